@@ -1,0 +1,39 @@
+// Ids and titles. Each one's form is part of its type, so it's checked once, where it's read.
+import unicode
+
+const max_id_size = 64
+pub const max_title_size = 200
+
+// Devices choose ids, so that they can refer to what they've made while they're offline.
+pub type NoteId = distinct Text where is_id(Str(it))
+
+pub type Title = Text where is_title(it), "must be 1 to 200 bytes, trimmed, without [, ] or #"
+
+// Titles that differ only in case, or in how an accent was typed, have the same key.
+pub type TitleKey = distinct Text
+
+pub fn title_key(title: Str) -> TitleKey { TitleKey(unicode.name_key(title)) }
+
+fn is_id(text: Str) -> Bool {
+  1 <= text.size <= max_id_size
+    and text.bytes.all(c => c.is_letter() or c.is_digit() or c is '-' | '_')
+}
+
+// A title has to fit between a link's brackets.
+fn is_title(text: Str) -> Bool {
+  1 <= text.size <= max_title_size
+    and unicode.trim(text) == text
+    and text.bytes.all(c => c >= ' ' and c is not '[' | ']' | '#' | 0x7f)
+}
+
+// Returns a title such as "Ideas (2)", shortened if there's no room for the number.
+pub fn numbered(title: Title, number: Int) -> Title {
+  suffix = " ({number})"
+  Title.of("{title.first_bytes(max_title_size - suffix.size)}{suffix}")
+    else panic("the start of a title and a number make a title")
+}
+
+expect numbered("Ideas", 2) == "Ideas (2)"
+expect Title.of("é".repeat(100)) is some(long) and numbered(long, 10) == "{"é".repeat(97)} (10)"
+expect ["", " a", "a ", "a#b", "a]", "[a", "a\nb"].all(text => Title.of(text) is none)
+expect title_key("Café") == title_key("CAFE\u{301}")
