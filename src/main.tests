@@ -17,17 +17,45 @@ fn sign_in(connection: Str, device: Str) -> List<Text> {
   send(connection, "\{\"token\":\"{device}-0123456789abcdef\"}")
 }
 
-const create_bees = `{"type":"create","note":"bees","title":"Bees"}`
+fn saved(number: Int, revision: Int) -> Text {
+  "\{\"type\":\"saved\",\"number\":{number},\"revision\":{revision}}"
+}
+
+const create_bees = `{"number":1,"seen":0,"type":"create","note":"bees","title":"Bees"}`
 
 test "a confirmed note survives a power failure" {
   with_server(() => {
-    expect sign_in("before", "laptop") == [`{"type":"welcome","device":"laptop"}`]
-    expect send("before", create_bees) == [`{"type":"saved"}`]
+    expect sign_in("before", "laptop") == [`{"type":"welcome","device":"laptop","next_number":1}`]
+    expect send("before", create_bees) == [saved(1, 1)]
 
     power_loss()
     start([])
     _ = sign_in("after", "tablet")
-    expect send("after", create_bees) == [`{"type":"refused","reason":"id_taken"}`]
+    expect send("after", create_bees) == [`{"type":"refused","number":1,"reason":"id_taken"}`]
+  })
+}
+
+// This runs many times, with a crash, a power loss or a bad disk at each write and sync in turn.
+test "whatever fails, a confirmed edit is kept, and one that's sent again is applied once" {
+  with_server(() => {
+    _ = sign_in("before", "laptop")
+    replies = simulate(() => send("before", create_bees))
+
+    welcome = sign_in("after", "laptop")[0]
+    if replies.has(saved(1, 1)) { expect welcome.contains(`"next_number":2`) }
+    expect send("after", create_bees)[0] == saved(1, 1)
+    expect sign_in("later", "laptop")[0].contains(`"next_number":2`)
+  })
+}
+
+test "a refused edit doesn't use up its number, so the edits after it wait" {
+  with_server(() => {
+    _ = sign_in("laptop", "laptop")
+    expect send("laptop", create_bees.replace(`"seen":0`, `"seen":1`))
+      == [`{"type":"refused","number":1,"reason":"unknown_revision"}`]
+    expect send("laptop", create_bees.replace(`"number":1`, `"number":2`))
+      == [`{"type":"refused","number":2,"reason":"out_of_order"}`]
+    expect send("laptop", create_bees)[0] == saved(1, 1)
   })
 }
 

@@ -1,10 +1,20 @@
 // All that the server saves.
+import format
+import json { Json }
+import sha256
 import server/saved_state
 import server/store
 import ./collection { Collection }
 import ./edits { Edit }
+import ./receipts { EditNumber, Receipts }
+import ./refusal { Refusal }
+import ./stamps { Author, Device, Revision, Stamp }
 
-pub type State { pub readonly collection: Collection = Collection.new() }
+pub type State {
+  pub readonly revision: Revision = 0,
+  pub readonly collection: Collection = Collection.new(),
+  pub readonly receipts: Receipts = Receipts.new(),
+}
 
 pub State is store.Tables
 
@@ -14,4 +24,21 @@ pub State is saved_state.Stored {
   fn rules(_before: State, _after: State, edit _tx: saved_state.Tx) {}
 }
 
-pub fn State.submit(edit self, change: Edit) { edits.apply(edit @collection, change) }
+pub fn State.new() -> State { State {} }
+
+// An edit as a device sends it.
+pub data Submission is Json { number: EditNumber, seen: Revision, change: format.Flat<Edit> }
+
+// Applies an edit unless it's a repeat, and returns the revision that it was saved as. If this
+// fails, discard the State.
+pub fn State.submit(edit self, device: Device, submission: Submission) -> Revision {
+  digest = sha256.sha256(json.encode(submission))
+  if @receipts.find_repeat(device, submission.number, digest) is some(revision) { return revision }
+  if submission.seen > @revision { fail Refusal.unknown_revision }
+
+  @revision += 1
+  author = Author { stamp: Stamp { device, revision: @revision }, seen: submission.seen }
+  edits.apply(edit @collection, submission.change.value)
+  @receipts.add(author.stamp, digest)
+  @revision
+}

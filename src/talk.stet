@@ -6,10 +6,10 @@ import server/auth_throttle
 import server/config
 import server/listener
 import server/rules
-import ./edits { Edit }
-import ./protocol { Closing, Hello, Message, Refused, Welcome }
+import ./protocol { Closing, Hello, Message, Refused, Saved, Welcome }
 import ./refusal { Refusal }
-import ./state { database }
+import ./stamps { Device }
+import ./state { database, Submission }
 
 const max_hello_size = 4 << 10
 const max_line_size = 8 << 20
@@ -30,13 +30,14 @@ fn serve_device(edit connection: listener.Connection, tokens: config.Tokens) {
   connection.mark_idle()
   hello = parse<Hello>(connection.read_line(max_hello_size))
   device = sign_in(connection, hello.token, tokens)
-  connection.send(Message.welcome(Welcome { device }).line())
+  next_number = database.state().receipts.next_number(device)
+  connection.send(Message.welcome(Welcome { device, next_number }).line())
 
   connection.idle_timeout = forever  // A device may only listen. TCP keepalive drops a dead one.
   loop {
     connection.mark_idle()
-    change = parse<Edit>(connection.read_line(max_line_size))
-    connection.send(save(change).line())
+    submission = parse<Submission>(connection.read_line(max_line_size))
+    connection.send(save(device, submission).line())
   }
 }
 
@@ -46,18 +47,22 @@ fn parse<T: json.Json + Owned>(line: [u8]) -> T {
 }
 
 // Returns the name of the device that has this token.
-fn sign_in(connection: listener.Connection, token: Str, tokens: config.Tokens) -> Text {
+fn sign_in(connection: listener.Connection, token: Str, tokens: config.Tokens) -> Device {
   match auth_throttle.verify_token_text(connection.socket, token, tokens) {
-    :valid(device) => device
+    :valid(name) => Device(name)
     :invalid => fail Closing { reason: :bad_token }
     :try_later => fail Closing { reason: :unavailable }
   }
 }
 
-fn save(change: Edit) -> Message {
-  database.change(rules.no_caller(), (state, _) => state.submit(change)) catch e {
+fn save(device: Device, submission: Submission) -> Message {
+  number = submission.number
+  revision = database.change(
+    rules.no_caller(),
+    (state, _) => state.submit(device, submission),
+  ) catch e {
     match e {
-      Refusal(reason) => return :refused(Refused { reason })
+      Refusal(reason) => return :refused(Refused { number, reason })
       error.Error(failure) => {
         Log.line("can't save an edit: {failure}")
         fail Closing { reason: :unavailable }
@@ -65,7 +70,7 @@ fn save(change: Edit) -> Message {
     }
   }
 
-  :saved
+  :saved(Saved { number, revision })
 }
 
 pub fn send_goodbye(socket: net.Conn, end: listener.EndReason) {
