@@ -1,17 +1,62 @@
 // What a device can do to the collection. Each edit works on a draft, which is discarded if the
 // edit is refused.
 import json { Json }
-import ./collection { Collection }
-import ./names { NoteId, Title }
+import ./collection { Collection, Place }
+import ./names { NoteId, ParagraphId, Title }
+import ./refusal { Refusal }
+import ./stamps { Author }
 
-pub type Edit = create(Create)
+pub type Edit = create(Create) | insert(Insert) | rewrite(Writing) | remove(Remove)
 
 pub Edit is Json { tag = :member("type") }
 
-pub data Create { note: NoteId, title: Title }
+pub data Create { note: NoteId, title: Title, paragraphs: List<Writing> = [] }
+pub data Insert { note: NoteId, after: ParagraphId? = none, paragraph: ParagraphId, text: Text }
+pub data Writing { paragraph: ParagraphId, text: Text }
+pub data Remove { paragraph: ParagraphId }
 
-pub fn apply(edit collection: Collection, change: Edit) {
+pub fn apply(edit collection: Collection, author: Author, change: Edit) {
   match change {
-    :create(create) => collection.add_note(create.note, create.title)
+    :create(request) => create(edit collection, author, request)
+    :insert(request) => insert(edit collection, author, request)
+    :rewrite(request) => write(edit collection, author, request.paragraph, request.text)
+    :remove(request) => {
+      check_paragraph(collection, request.paragraph)
+      collection.remove(author, request.paragraph)
+    }
   }
+}
+
+fn create(edit collection: Collection, author: Author, request: Create) {
+  collection.add_note(request.note, request.title)
+  ids = request.paragraphs.map(writing => writing.paragraph)
+  collection.add_paragraphs(ids, :start_of(request.note))
+  for writing in request.paragraphs {
+    write(edit collection, author, writing.paragraph, writing.text)
+  }
+}
+
+fn insert(edit collection: Collection, author: Author, request: Insert) {
+  collection.add_paragraphs([request.paragraph], place(collection, request.note, request.after))
+  write(edit collection, author, request.paragraph, request.text)
+}
+
+fn write(edit collection: Collection, author: Author, id: ParagraphId, text: Text) {
+  check_paragraph(collection, id)
+  collection.rewrite(author, id, text)
+}
+
+fn place(collection: Collection, note: NoteId, after: ParagraphId?) -> Place {
+  check_note(collection, note)
+  neighbor = after else return :start_of(note)
+  check_paragraph(collection, neighbor)
+  :after(neighbor)
+}
+
+fn check_note(collection: Collection, id: NoteId) {
+  if not collection.notes.has(id) { fail Refusal.unknown_note }
+}
+
+fn check_paragraph(collection: Collection, id: ParagraphId) {
+  if not collection.paragraphs.has(id) { fail Refusal.unknown_paragraph }
 }

@@ -6,6 +6,7 @@ pub const max_title_size = 200
 
 // Devices choose ids, so that they can refer to what they've made while they're offline.
 pub type NoteId = distinct Text where is_id(Str(it))
+pub type ParagraphId = distinct Text where is_id(Str(it))
 
 pub type Title = Text where is_title(it), "must be 1 to 200 bytes, trimmed, without [, ] or #"
 

@@ -38,7 +38,7 @@ pub fn State.submit(edit self, device: Device, submission: Submission) -> Revisi
 
   @revision += 1
   author = Author { stamp: Stamp { device, revision: @revision }, seen: submission.seen }
-  edits.apply(edit @collection, submission.change.value)
+  edits.apply(edit @collection, author, submission.change.value)
   @receipts.add(author.stamp, digest)
   @revision
 }

@@ -1,0 +1,64 @@
+import ./helpers as do { Desk }
+
+// Both devices have seen this note.
+fn desk_with_bees() -> Desk {
+  var desk = Desk.new()
+  desk.laptop(do.create("a", "Bees", ["one", "two"]))
+  desk.sync_tablet()
+  desk
+}
+
+test "a title that's in use gets a number" {
+  var desk = desk_with_bees()
+  desk.tablet(do.create("b", "bees"))
+  desk.laptop(do.create("c", "Bees"))
+  expect desk.read("b") == "bees (2): "
+  expect desk.read("c") == "Bees (3): "
+}
+
+test "conflicting rewrites are both kept, until a device that has seen both rewrites them" {
+  var desk = desk_with_bees()
+  desk.laptop(do.rewrite("a1", "laptop's"))
+  desk.tablet(do.rewrite("a1", "tablet's draft"))
+  desk.tablet(do.rewrite("a1", "tablet's"))
+  expect desk.read("a") == "Bees: laptop's | tablet's / two"
+
+  desk.laptop(do.rewrite("a1", "agreed"))
+  expect desk.read("a") == "Bees: agreed / two"
+}
+
+test "identical rewrites are shown once" {
+  var desk = desk_with_bees()
+  desk.laptop(do.rewrite("a1", "same"))
+  desk.tablet(do.rewrite("a1", "same"))
+  expect desk.read("a") == "Bees: same / two"
+}
+
+test "a rewrite outlives a removal that hadn't seen it, whichever arrives first" {
+  var desk = desk_with_bees()
+  desk.laptop(do.remove("a1"))
+  desk.laptop(do.rewrite("a2", "laptop's"))
+  expect desk.read("a") == "Bees: laptop's"
+
+  desk.tablet(do.rewrite("a1", "tablet's"))
+  desk.tablet(do.remove("a2"))
+  expect desk.read("a") == "Bees: tablet's / laptop's"
+}
+
+test "a new paragraph goes after its neighbor, even one that has been removed" {
+  var desk = desk_with_bees()
+  desk.laptop(do.remove("a1"))
+  desk.laptop(do.insert("a", none, "top", "first"))
+  desk.tablet(do.insert("a", "a1", "new", "between"))
+  expect desk.read("a") == "Bees: first / between / two"
+}
+
+test "an edit that names something unknown, or reuses an id, is refused" {
+  var desk = desk_with_bees()
+  expect desk.laptop(do.create("a", "Wasps")) fails :id_taken
+  expect desk.laptop(do.insert("a", none, "a2", "")) fails :id_taken
+  expect desk.laptop(do.insert("b", none, "new", "")) fails :unknown_note
+  expect desk.laptop(do.insert("a", "new", "new", "")) fails :unknown_paragraph
+  expect desk.laptop(do.rewrite("a3", "")) fails :unknown_paragraph
+  expect desk.laptop(do.remove("a3")) fails :unknown_paragraph
+}

@@ -1,0 +1,50 @@
+// A State with two devices, for tests that need no connection.
+import format
+import ./edits { Create, Edit, Insert, Remove, Writing }
+import ./names { NoteId, ParagraphId, Title }
+import ./stamps { Device, Revision }
+import ./state { State, Submission }
+import ./views
+
+// The laptop is always up to date. The tablet is offline, and only learns what has happened when
+// the test calls `sync_tablet`.
+pub type Desk { pub state: State, tablet_seen: Revision = 0 }
+
+pub fn Desk.new() -> Desk { Desk { state: State.new() } }
+
+pub fn Desk.laptop(edit self, change: Edit) { @submit("laptop", @state.revision, change) }
+
+pub fn Desk.tablet(edit self, change: Edit) { @submit("tablet", @tablet_seen, change) }
+
+pub fn Desk.sync_tablet(edit self) { @tablet_seen = @state.revision }
+
+pub fn Desk.submit(edit self, device: Device, seen: Revision, change: Edit) {
+  var draft = copy @state
+  number = draft.receipts.next_number(device)
+  _ = draft.submit(device, Submission { number, seen, change: format.Flat(change) })
+  @state = draft
+}
+
+// Returns a note as "Title: first / second", with " | " between a paragraph's versions.
+pub fn Desk.read(self, id: NoteId) -> Text {
+  view = views.note_view(@state.collection, id)
+  texts = view.paragraphs.map(paragraph => paragraph.versions.map(it => it.text).join(" | "))
+  "{view.title}: {texts.join(" / ")}"
+}
+
+// The paragraphs of the note "a" get the ids "a1", "a2" and so on.
+pub fn create(note: NoteId, title: Title, texts: [Str] = []) -> Edit {
+  paragraphs = List.filled_by(texts.size, i => {
+    Writing { paragraph: ParagraphId("{Str(note)}{i + 1}"), text: texts[i] }
+  })
+
+  :create(Create { note, title, paragraphs })
+}
+
+pub fn insert(note: NoteId, after: ParagraphId?, paragraph: ParagraphId, text: Str) -> Edit {
+  :insert(Insert { note, after, paragraph, text })
+}
+
+pub fn rewrite(paragraph: ParagraphId, text: Str) -> Edit { :rewrite(Writing { paragraph, text }) }
+
+pub fn remove(paragraph: ParagraphId) -> Edit { :remove(Remove { paragraph }) }

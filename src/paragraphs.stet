@@ -1,0 +1,55 @@
+// One paragraph, and the rule for conflicting edits. Other modules can't write its versions.
+import server/store
+import ./names { NoteId }
+import ./stamps { Author, Stamp }
+
+pub data Version { stamp: Stamp, content: Text }
+
+// A paragraph has one version, or several while its rewrites conflict. A removed paragraph has
+// none, but keeps its place, since an offline device may still rewrite it or add another after it.
+pub type Paragraph { pub note: NoteId, pub readonly versions: List<Version> = [] }
+
+pub Paragraph is store.Row, Equal
+
+pub fn Paragraph.new(note: NoteId) -> Paragraph { Paragraph { note } }
+
+pub fn Paragraph.is_removed(self) -> Bool { @versions.is_empty() }
+
+// Whether another device wrote this version after the author last heard from the server.
+spec fn is_news_to(version: Version, author: Author) -> Bool {
+  version.stamp.device != author.stamp.device and version.stamp.revision > author.seen
+}
+
+pub fn Paragraph.remove(edit self, author: Author) {
+  // What the author hadn't seen is kept, and nothing else is.
+  claim every version in old @versions { @versions.has(version) == is_news_to(version, author) }
+  claim every version in @versions { (old @versions).has(version) }
+
+  @versions.retain(version => not author.knows(version.stamp))
+}
+
+pub fn Paragraph.rewrite(edit self, author: Author, content: Text) {
+  // The new text is kept, along with what the author hadn't seen, and nothing else is.
+  spec written = Version { stamp: author.stamp, content }
+  claim @versions.has(written)
+  claim every version in old @versions {
+    if is_news_to(version, author) { @versions.has(version) }
+  }
+
+  claim every version in @versions {
+    version == written or ((old @versions).has(version) and is_news_to(version, author))
+  }
+
+  @remove(author)
+  @versions.push(Version { stamp: author.stamp, content })
+}
+
+// Devices that happened to write the same thing have no conflict to show.
+pub fn Paragraph.distinct_versions(self) -> List<Version> {
+  var found = List<Version>()
+  for version in @versions {
+    if not found.any(earlier => earlier.content == version.content) { found.push(version) }
+  }
+
+  found
+}
