@@ -1,5 +1,6 @@
 // These tests run the real main on a simulated network, disk and clock.
-import server/scenarios { checkpoint, power_loss, send_sigterm, start, write_bytes }
+import tasks
+import server/scenarios { checkpoint, power_loss, send_sigterm, set_disk_fault, start, write_bytes }
 
 with scenarios
 
@@ -9,28 +10,36 @@ fn with_server(scenario: fn()) {
 }
 
 // Sends a line on the named connection, which stays open, and returns the lines that come back.
-fn send(connection: Str, line: Str) -> List<Text> {
-  write_bytes(connection, "{line}\n", 10s).bytes().utf8_lossy().lines().map(reply => Text(reply))
+fn send(connection: Str, line: Str) -> List<Text> { exchange(connection, "{line}\n") }
+
+fn receive(connection: Str) -> List<Text> { exchange(connection, "") }
+
+fn exchange(connection: Str, text: Str) -> List<Text> {
+  write_bytes(connection, text, 10s).bytes().utf8_lossy().lines().map(reply => Text(reply))
 }
 
-fn sign_in(connection: Str, device: Str) -> List<Text> {
-  send(connection, "\{\"token\":\"{device}-0123456789abcdef\"}")
+fn sign_in(connection: Str, device: Str, seen: Int = 0) -> List<Text> {
+  send(connection, "\{\"token\":\"{device}-0123456789abcdef\",\"seen\":{seen}}")
 }
 
 fn saved(number: Int, revision: Int) -> Text {
   "\{\"type\":\"saved\",\"number\":{number},\"revision\":{revision}}"
 }
 
+fn synced(revision: Int) -> Text { "\{\"type\":\"synced\",\"revision\":{revision}}" }
+
+const bees = `{"type":"note","note":"bees","title":"Bees","paragraphs":[]}`
 const create_bees = `{"number":1,"seen":0,"type":"create","note":"bees","title":"Bees"}`
 
 test "a confirmed note survives a power failure" {
   with_server(() => {
-    expect sign_in("before", "laptop") == [`{"type":"welcome","device":"laptop","next_number":1}`]
-    expect send("before", create_bees) == [saved(1, 1)]
+    expect sign_in("before", "laptop")
+      == [`{"type":"welcome","device":"laptop","next_number":1}`, synced(0)]
+    expect send("before", create_bees) == [saved(1, 1), bees, synced(1)]
 
     power_loss()
     start([])
-    _ = sign_in("after", "tablet")
+    expect sign_in("after", "tablet")[1..] == [bees, synced(1)]
     expect send("after", create_bees) == [`{"type":"refused","number":1,"reason":"id_taken"}`]
   })
 }
@@ -48,6 +57,64 @@ test "whatever fails, a confirmed edit is kept, and one that's sent again is app
   })
 }
 
+test "an open device is sent each change, and one that returns is sent just what it missed" {
+  with_server(() => {
+    _ = sign_in("laptop", "laptop")
+    _ = sign_in("tablet", "tablet")
+    _ = send("laptop", create_bees)
+    expect receive("tablet") == [bees, synced(1)]
+
+    _ = send("laptop", `{"number":2,"seen":1,"type":"create","note":"ants","title":"Ants"}`)
+    expect sign_in("returning", "tablet", seen: 1)[1..]
+      == [`{"type":"note","note":"ants","title":"Ants","paragraphs":[]}`, synced(2)]
+    expect sign_in("ahead", "tablet", seen: 3) == [`{"type":"closing","reason":"unknown_revision"}`]
+  })
+}
+
+test "an edit that can't be saved isn't shown to anyone" {
+  with_server(() => {
+    _ = sign_in("laptop", "laptop")
+    _ = sign_in("tablet", "tablet")
+    set_disk_fault(:full)
+    expect send("laptop", create_bees) == [`{"type":"closing","reason":"unavailable"}`]
+    expect receive("tablet").is_empty()
+  })
+}
+
+test "devices that rewrite a paragraph at once both end up with both texts" {
+  with_server(() => {
+    devices = ["laptop", "tablet"]
+    for device in devices { _ = sign_in(device, device) }
+    _ = send("laptop", create_bees)
+    _ = send(
+      "tablet",
+      `{"number":1,"seen":1,"type":"insert","note":"bees","paragraph":"p","text":"old"}`,
+    )
+
+    rewrite = `{"number":2,"seen":2,"type":"rewrite","paragraph":"p","text":"by NAME"}`
+    replies = simulate(only: [], () => {
+      tasks.map(devices, device => send(device, rewrite.replace("NAME", device)))
+    })
+
+    for i, device in devices {
+      lines = replies[i] + receive(device)
+      latest = lines.last_where(line => line.contains(`"type":"note"`)) else panic("no note")
+      expect latest.contains("by laptop") and latest.contains("by tablet")
+      expect not latest.contains("old") and lines.has(synced(4))
+    }
+  })
+}
+
+test "an edit that's sent on two connections at once is applied once" {
+  with_server(() => {
+    connections = ["stale", "fresh"]
+    for connection in connections { _ = sign_in(connection, "laptop") }
+    replies = simulate(only: [], () => tasks.map(connections, name => send(name, create_bees)))
+    expect replies.all(lines => lines.has(saved(1, 1)))
+    expect sign_in("tablet", "tablet")[1..] == [bees, synced(1)]
+  })
+}
+
 test "a refused edit doesn't use up its number, so the edits after it wait" {
   with_server(() => {
     _ = sign_in("laptop", "laptop")
@@ -61,7 +128,7 @@ test "a refused edit doesn't use up its number, so the edits after it wait" {
 
 test "a stranger is told nothing and changes nothing" {
   with_server(() => {
-    reply = write_bytes("guesser", `{"token":"guess"}` + "\n{create_bees}\n", 1s)
+    reply = write_bytes("guesser", `{"token":"guess","seen":0}` + "\n{create_bees}\n", 1s)
     expect reply.bytes() == `{"type":"closing","reason":"bad_token"}` + "\n"
     expect reply.is_closed()
     expect send("hasty", create_bees)[0].starts_with(`{"type":"closing","reason":"malformed"`)

@@ -6,6 +6,7 @@ import server/saved_state
 import server/store
 import ./collection { Collection }
 import ./edits { Edit }
+import ./feed { Feed }
 import ./receipts { EditNumber, Receipts }
 import ./refusal { Refusal }
 import ./stamps { Author, Device, Revision, Stamp }
@@ -13,6 +14,7 @@ import ./stamps { Author, Device, Revision, Stamp }
 pub type State {
   pub readonly revision: Revision = 0,
   pub readonly collection: Collection = Collection.new(),
+  pub readonly feed: Feed = Feed.new(),
   pub readonly receipts: Receipts = Receipts.new(),
 }
 
@@ -38,7 +40,9 @@ pub fn State.submit(edit self, device: Device, submission: Submission) -> Revisi
 
   @revision += 1
   author = Author { stamp: Stamp { device, revision: @revision }, seen: submission.seen }
+  before = copy @collection
   edits.apply(edit @collection, author, submission.change.value)
+  @feed.record(before, @collection, @revision)
   @receipts.add(author.stamp, digest)
   @revision
 }

@@ -1,4 +1,4 @@
-// Handles one connection. An edit is confirmed only once it's on disk.
+// Handles one connection. An edit is confirmed, and shown to other devices, only once it's on disk.
 import error
 import json
 import net
@@ -8,7 +8,7 @@ import server/listener
 import server/rules
 import ./protocol { Closing, Hello, Message, Refused, Saved, Welcome }
 import ./refusal { Refusal }
-import ./stamps { Device }
+import ./stamps { Device, Revision }
 import ./state { database, Submission }
 
 const max_hello_size = 4 << 10
@@ -30,15 +30,31 @@ fn serve_device(edit connection: listener.Connection, tokens: config.Tokens) {
   connection.mark_idle()
   hello = parse<Hello>(connection.read_line(max_hello_size))
   device = sign_in(connection, hello.token, tokens)
+  if hello.seen > database.state().revision { fail Closing { reason: :unknown_revision } }
   next_number = database.state().receipts.next_number(device)
   connection.send(Message.welcome(Welcome { device, next_number }).line())
 
   connection.idle_timeout = forever  // A device may only listen. TCP keepalive drops a dead one.
+  var sent = catch_up(edit connection, hello.seen)
   loop {
+    // Edits that have already arrived go first, so a burst of them doesn't resend a note for each.
+    if database.state().revision > sent and not connection.buffered().has('\n') {
+      sent = catch_up(edit connection, sent)
+    }
+
+    news = database.watch(state => state.revision > sent) catch e { fail unavailable(e) }
     connection.mark_idle()
-    submission = parse<Submission>(connection.read_line(max_line_size))
-    connection.send(save(device, submission).line())
+    line = connection.read_line_or(max_line_size, news.key, () => news.is_due()) else continue
+    connection.send(save(device, parse<Submission>(line)).line())
   }
+}
+
+// Returns the revision that the device has been brought to. Its updates all come from one snapshot,
+// whatever is saved while they're being sent.
+fn catch_up(edit connection: listener.Connection, seen: Revision) -> Revision {
+  snapshot = database.state()
+  protocol.send_updates(snapshot, seen, message => connection.send(message.line()))
+  snapshot.revision
 }
 
 // Unknown fields are refused, since a misspelled one would otherwise change what an edit does.
@@ -63,14 +79,16 @@ fn save(device: Device, submission: Submission) -> Message {
   ) catch e {
     match e {
       Refusal(reason) => return :refused(Refused { number, reason })
-      error.Error(failure) => {
-        Log.line("can't save an edit: {failure}")
-        fail Closing { reason: :unavailable }
-      }
+      error.Error(failure) => fail unavailable(failure)
     }
   }
 
   :saved(Saved { number, revision })
+}
+
+fn unavailable(failure: error.Error) -> Closing {
+  Log.line("the store failed: {failure}")
+  Closing { reason: :unavailable }
 }
 
 pub fn send_goodbye(socket: net.Conn, end: listener.EndReason) {
