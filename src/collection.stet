@@ -1,9 +1,10 @@
 // The stored notes and paragraphs. No row is ever removed, so a stored id always finds its row.
 import server/store
 import ./names { NoteId, ParagraphId, Title, TitleKey, title_key }
-import ./paragraphs { Paragraph }
+import ./paragraphs { Paragraph, Piece }
 import ./refusal { Refusal }
-import ./stamps { Author }
+import ./stamps { Author, Revision }
+import ./titles { Naming }
 
 pub data Note { title: Title, paragraphs: List<ParagraphId> = [] }
 
@@ -15,9 +16,24 @@ pub NoteIndexes is store.Indexes<NoteId, Note> {
   fn add_keys(edit self, _id: NoteId, note: Note) { @title.add_unique(title_key(note.title)) }
 }
 
+pub data ParagraphIndexes { linked_note: store.Index<NoteId> }
+
+pub ParagraphIndexes is store.Indexes<ParagraphId, Paragraph> {
+  fn add_keys(edit self, _id: ParagraphId, paragraph: Paragraph) {
+    for piece in paragraph.pieces() {
+      match piece {
+        :words(_) => {}
+        :link(link) => @linked_note.add(link.note)
+      }
+    }
+  }
+}
+
 pub type Collection {
   pub readonly notes: store.Table<NoteId, Note, store.InMemory, NoteIndexes> = store.Table(),
-  pub readonly paragraphs: store.Table<ParagraphId, Paragraph> = store.Table(),
+  pub readonly paragraphs: store.Table<ParagraphId, Paragraph, store.InMemory, ParagraphIndexes> =
+    store.Table(),
+  pub readonly namings: store.Table<(TitleKey, Revision), Naming> = store.Table(),
 }
 
 pub Collection is store.Tables
@@ -32,15 +48,43 @@ fn Collection.update_note(edit self, id: NoteId, change: fn(edit Note)) {
   if not @notes.update(id, change) { panic("no such note") }
 }
 
-pub fn Collection.add_note(edit self, id: NoteId, title: Title) {
+pub fn Collection.add_note(edit self, author: Author, id: NoteId, title: Title) {
   if @notes.has(id) { fail Refusal.id_taken }
-  @notes.insert(id, Note { title: @free_title(title) })
+  @notes.insert(id, Note { title: @claim_title(author, id, title) })
+}
+
+pub fn Collection.rename(edit self, author: Author, id: NoteId, title: Title) {
+  granted = @claim_title(author, id, title)
+  @update_note(id, note => note.title = granted)
+}
+
+// ## Titles
+
+pub fn Collection.meaning(self, key: TitleKey, author: Author) -> NoteId? {
+  titles.meaning(@namings.all().under(key).values(), author)
+}
+
+// Records that the author asked for this title, and returns the one that the note gets.
+fn Collection.claim_title(edit self, author: Author, id: NoteId, title: Title) -> Title {
+  granted = @free_title(id, title)
+  stamp = author.stamp
+  was_free = granted == title
+  @add_naming(title, Naming { stamp, note: id, was_asked_for: true, was_granted: was_free })
+  if not was_free {
+    @add_naming(granted, Naming { stamp, note: id, was_asked_for: false, was_granted: true })
+  }
+
+  granted
+}
+
+fn Collection.add_naming(edit self, title: Title, naming: Naming) {
+  @namings.insert((title_key(title), naming.stamp.revision), naming)
 }
 
 // An offline device can't know which titles are in use, so a clash gets a number and not a refusal.
-fn Collection.free_title(self, wanted: Title) -> Title {
+fn Collection.free_title(self, id: NoteId, wanted: Title) -> Title {
   var title = copy wanted, number = 1
-  while @notes.find(it => it.title, title_key(title)) is not none {
+  while @notes.find(it => it.title, title_key(title)) is some((holder, _)) and holder != id {
     number += 1
     title = names.numbered(wanted, number)
   }
@@ -56,6 +100,10 @@ pub fn Collection.paragraph(self, id: ParagraphId) -> Paragraph {
 
 fn Collection.update_paragraph(edit self, id: ParagraphId, change: fn(edit Paragraph)) {
   if not @paragraphs.update(id, change) { panic("no such paragraph") }
+}
+
+pub fn Collection.paragraphs_linking_to(self, id: NoteId) -> List<ParagraphId> {
+  @paragraphs.all_with_key(it => it.linked_note, id).keys()
 }
 
 // The new paragraphs have no versions yet.
@@ -88,7 +136,7 @@ fn Collection.list_at(edit self, ids: [ParagraphId], place: Place) -> NoteId {
   id
 }
 
-pub fn Collection.rewrite(edit self, author: Author, id: ParagraphId, content: Text) {
+pub fn Collection.rewrite(edit self, author: Author, id: ParagraphId, content: List<Piece>) {
   @update_paragraph(id, paragraph => paragraph.rewrite(author, content))
 }
 

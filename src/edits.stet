@@ -2,15 +2,17 @@
 // edit is refused.
 import json { Json }
 import ./collection { Collection, Place }
+import ./links
 import ./names { NoteId, ParagraphId, Title }
 import ./refusal { Refusal }
 import ./stamps { Author }
 
-pub type Edit = create(Create) | insert(Insert) | rewrite(Writing) | remove(Remove)
+pub type Edit = create(Create) | rename(Rename) | insert(Insert) | rewrite(Writing) | remove(Remove)
 
 pub Edit is Json { tag = :member("type") }
 
 pub data Create { note: NoteId, title: Title, paragraphs: List<Writing> = [] }
+pub data Rename { note: NoteId, title: Title }
 pub data Insert { note: NoteId, after: ParagraphId? = none, paragraph: ParagraphId, text: Text }
 pub data Writing { paragraph: ParagraphId, text: Text }
 pub data Remove { paragraph: ParagraphId }
@@ -18,6 +20,10 @@ pub data Remove { paragraph: ParagraphId }
 pub fn apply(edit collection: Collection, author: Author, change: Edit) {
   match change {
     :create(request) => create(edit collection, author, request)
+    :rename(request) => {
+      check_note(collection, request.note)
+      collection.rename(author, request.note, request.title)
+    }
     :insert(request) => insert(edit collection, author, request)
     :rewrite(request) => write(edit collection, author, request.paragraph, request.text)
     :remove(request) => {
@@ -28,7 +34,7 @@ pub fn apply(edit collection: Collection, author: Author, change: Edit) {
 }
 
 fn create(edit collection: Collection, author: Author, request: Create) {
-  collection.add_note(request.note, request.title)
+  collection.add_note(author, request.note, request.title)
   ids = request.paragraphs.map(writing => writing.paragraph)
   collection.add_paragraphs(ids, :start_of(request.note))
   for writing in request.paragraphs {
@@ -43,7 +49,7 @@ fn insert(edit collection: Collection, author: Author, request: Insert) {
 
 fn write(edit collection: Collection, author: Author, id: ParagraphId, text: Text) {
   check_paragraph(collection, id)
-  collection.rewrite(author, id, text)
+  collection.rewrite(author, id, links.resolve(collection, author, text))
 }
 
 fn place(collection: Collection, note: NoteId, after: ParagraphId?) -> Place {

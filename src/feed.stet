@@ -25,8 +25,14 @@ pub fn Feed.texts_since(self, seen: Revision) -> List<NoteId> {
 
 // Works from the rows that differ, so that no kind of edit can forget to report what it touched.
 pub fn Feed.record(edit self, before: Collection, after: Collection, revision: Revision) {
-  _ = after.notes.all_changes(before.notes, (id, _, _) => {
+  _ = after.notes.all_changes(before.notes, (id, old_note, note) => {
     @texts.put(id, revision)
+    if old_note?.title != note?.title {
+      for source in after.paragraphs_linking_to(id) {
+        @texts.put(after.paragraph(source).note, revision)
+      }
+    }
+
     true
   })
 

@@ -1,6 +1,6 @@
 // A State with two devices, for tests that need no connection.
 import format
-import ./edits { Create, Edit, Insert, Remove, Writing }
+import ./edits { Create, Edit, Insert, Remove, Rename, Writing }
 import ./names { NoteId, ParagraphId, Title }
 import ./stamps { Device, Revision }
 import ./state { State, Submission }
@@ -32,6 +32,9 @@ pub fn Desk.read(self, id: NoteId) -> Text {
   "{view.title}: {texts.join(" / ")}"
 }
 
+// The notes whose text an open device is sent after the latest edit.
+pub fn Desk.last_texts_sent(self) -> List<NoteId> { @state.feed.texts_since(@state.revision - 1) }
+
 // The paragraphs of the note "a" get the ids "a1", "a2" and so on.
 pub fn create(note: NoteId, title: Title, texts: [Str] = []) -> Edit {
   paragraphs = List.filled_by(texts.size, i => {
@@ -40,6 +43,8 @@ pub fn create(note: NoteId, title: Title, texts: [Str] = []) -> Edit {
 
   :create(Create { note, title, paragraphs })
 }
+
+pub fn rename(note: NoteId, title: Title) -> Edit { :rename(Rename { note, title }) }
 
 pub fn insert(note: NoteId, after: ParagraphId?, paragraph: ParagraphId, text: Str) -> Edit {
   :insert(Insert { note, after, paragraph, text })

@@ -3,7 +3,11 @@ import server/store
 import ./names { NoteId }
 import ./stamps { Author, Stamp }
 
-pub data Version { stamp: Stamp, content: Text }
+pub type Piece = words(Text) | link(Link)
+
+pub data Link { note: NoteId }
+
+pub data Version { stamp: Stamp, content: List<Piece> }
 
 // A paragraph has one version, or several while its rewrites conflict. A removed paragraph has
 // none, but keeps its place, since an offline device may still rewrite it or add another after it.
@@ -14,6 +18,8 @@ pub Paragraph is store.Row, Equal
 pub fn Paragraph.new(note: NoteId) -> Paragraph { Paragraph { note } }
 
 pub fn Paragraph.is_removed(self) -> Bool { @versions.is_empty() }
+
+pub fn Paragraph.pieces(self) -> List<Piece> { @versions.flat_map(version => version.content) }
 
 // Whether another device wrote this version after the author last heard from the server.
 spec fn is_news_to(version: Version, author: Author) -> Bool {
@@ -28,7 +34,7 @@ pub fn Paragraph.remove(edit self, author: Author) {
   @versions.retain(version => not author.knows(version.stamp))
 }
 
-pub fn Paragraph.rewrite(edit self, author: Author, content: Text) {
+pub fn Paragraph.rewrite(edit self, author: Author, content: List<Piece>) {
   // The new text is kept, along with what the author hadn't seen, and nothing else is.
   spec written = Version { stamp: author.stamp, content }
   claim @versions.has(written)
@@ -42,14 +48,4 @@ pub fn Paragraph.rewrite(edit self, author: Author, content: Text) {
 
   @remove(author)
   @versions.push(Version { stamp: author.stamp, content })
-}
-
-// Devices that happened to write the same thing have no conflict to show.
-pub fn Paragraph.distinct_versions(self) -> List<Version> {
-  var found = List<Version>()
-  for version in @versions {
-    if not found.any(earlier => earlier.content == version.content) { found.push(version) }
-  }
-
-  found
 }

@@ -23,7 +23,11 @@ pub State is store.Tables
 pub const database = saved_state.Database<State>.new()
 
 pub State is saved_state.Stored {
-  fn rules(_before: State, _after: State, edit _tx: saved_state.Tx) {}
+  // This runs after every change, and nothing is saved if a rule is broken.
+  fn rules(before: State, after: State, edit tx: saved_state.Tx) {
+    past_is_fixed = after.collection.namings.all_old_rows(before.collection.namings, _ => false)
+    tx.guard_rule("what a title once meant is never changed", past_is_fixed)
+  }
 }
 
 pub fn State.new() -> State { State {} }

@@ -1,5 +1,6 @@
 // What a device is shown of a note.
 import ./collection { Collection }
+import ./links
 import ./names { NoteId, ParagraphId, Title }
 import ./stamps { Device }
 
@@ -14,8 +15,9 @@ pub fn note_view(collection: Collection, id: NoteId) -> NoteView {
   note = collection.note(id)
   var paragraphs = List<ParagraphView>()
   for paragraph in note.paragraphs {
-    versions = collection.paragraph(paragraph).distinct_versions().map(version => {
-      VersionView { device: version.stamp.device, text: version.content }
+    stored = collection.paragraph(paragraph).versions
+    versions = links.distinct_versions(collection, stored).map(version => {
+      VersionView { device: version.stamp.device, text: links.spell(collection, version.content) }
     })
 
     if not versions.is_empty() { paragraphs.push(ParagraphView { paragraph, versions }) }

@@ -1,0 +1,50 @@
+import ./helpers as do { Desk }
+
+// Both devices have seen these notes.
+fn desk_with_link() -> Desk {
+  var desk = Desk.new()
+  desk.laptop(do.create("a", "Bees", ["one", "two"]))
+  desk.laptop(do.create("j", "Journal", ["see [[bees]]"]))
+  desk.sync_tablet()
+  desk
+}
+
+test "a link is rewritten when its note is renamed" {
+  var desk = desk_with_link()
+  expect desk.read("j") == "Journal: see [[Bees]]"
+
+  desk.laptop(do.rename("a", "Honeybees"))
+  expect desk.read("j") == "Journal: see [[Honeybees]]"
+  expect desk.last_texts_sent() == ["a", "j"]
+}
+
+test "a link that was written offline doesn't go to a note that has since taken its title" {
+  var desk = desk_with_link()
+  desk.laptop(do.rename("a", "Honeybees"))
+  desk.laptop(do.create("b", "Bees"))
+  desk.tablet(do.create("t", "Tablet", ["[[Bees]]"]))
+  expect desk.read("t") == "Tablet: [[Honeybees]]"
+
+  desk.sync_tablet()
+  desk.tablet(do.rewrite("t1", "[[Honeybees]] [[Bees]]"))
+  desk.laptop(do.rename("b", "Spelling bees"))
+  expect desk.read("t") == "Tablet: [[Honeybees]] [[Spelling bees]]"
+}
+
+test "an offline device's link to its own new note follows that note to a numbered title" {
+  var desk = desk_with_link()
+  desk.laptop(do.create("l", "Ideas"))
+  desk.tablet(do.create("t", "Ideas"))
+  desk.tablet(do.rewrite("a1", "[[Ideas]]"))
+  desk.sync_tablet()
+  desk.tablet(do.rewrite("a2", "[[Ideas]]"))
+  expect desk.read("a") == "Bees: [[Ideas (2)]] / [[Ideas]]"
+}
+
+test "the later of two renames wins, and links by every one of the titles find the note" {
+  var desk = desk_with_link()
+  desk.laptop(do.rename("a", "Apis"))
+  desk.tablet(do.rename("a", "BEES"))
+  desk.laptop(do.rewrite("j1", "[[Apis]] [[Bees]]"))
+  expect desk.read("j") == "Journal: [[BEES]] [[BEES]]"
+}

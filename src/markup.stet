@@ -1,0 +1,33 @@
+// Finds the links in a paragraph's text. Any text is valid, since brackets that don't make a link
+// are just words.
+import unicode
+import ./names { Title }
+
+pub type Mark = words(Text) | title(Title)
+
+pub fn parse(text: Str) -> List<Mark> {
+  var marks = List<Mark>(), taken = 0, at = 0
+  while text.bytes[at..].find_bytes("[[") is some(offset) {
+    start = at + offset
+    at = start + 1
+    inside = bracketed(text[start + 2..]) else continue
+    mark = parse_link(inside) else continue
+    if start > taken { marks.push(:words(text[taken..start])) }
+    marks.push(mark)
+    taken = start + inside.size + 4
+    at = taken
+  }
+
+  if taken < text.size { marks.push(:words(text[taken..])) }
+  marks
+}
+
+const brackets = ascii_set("[]")
+
+// Returns the text up to the next bracket, if that's the start of "]]".
+fn bracketed(text: Str) -> Str? {
+  end = try text.find_in(brackets)
+  if text[end..].starts_with("]]") { text[..end] } else { none }
+}
+
+fn parse_link(inside: Str) -> Mark? { :title(try Title.of(unicode.trim(inside))) }
