@@ -16,7 +16,7 @@ pub NoteIndexes is store.Indexes<NoteId, Note> {
   fn add_keys(edit self, _id: NoteId, note: Note) { @title.add_unique(title_key(note.title)) }
 }
 
-pub data ParagraphIndexes { linked_note: store.Index<NoteId> }
+pub data ParagraphIndexes { linked_note: store.Index<NoteId>, cited: store.Index<ParagraphId> }
 
 pub ParagraphIndexes is store.Indexes<ParagraphId, Paragraph> {
   fn add_keys(edit self, _id: ParagraphId, paragraph: Paragraph) {
@@ -24,6 +24,7 @@ pub ParagraphIndexes is store.Indexes<ParagraphId, Paragraph> {
       match piece {
         :words(_) => {}
         :link(link) => @linked_note.add(link.note)
+        :passage(passage) => @cited.add(passage.paragraph)
       }
     }
   }
@@ -98,12 +99,21 @@ pub fn Collection.paragraph(self, id: ParagraphId) -> Paragraph {
   @paragraphs.get(id) else panic("no such paragraph")
 }
 
+// This is none if there's no such paragraph, as when a text cites one that hasn't been sent yet.
+pub fn Collection.home_of(self, id: ParagraphId) -> NoteId? {
+  @paragraphs.read(id, paragraph => paragraph.note)
+}
+
 fn Collection.update_paragraph(edit self, id: ParagraphId, change: fn(edit Paragraph)) {
   if not @paragraphs.update(id, change) { panic("no such paragraph") }
 }
 
 pub fn Collection.paragraphs_linking_to(self, id: NoteId) -> List<ParagraphId> {
   @paragraphs.all_with_key(it => it.linked_note, id).keys()
+}
+
+pub fn Collection.paragraphs_citing(self, id: ParagraphId) -> List<ParagraphId> {
+  @paragraphs.all_with_key(it => it.cited, id).keys()
 }
 
 // The new paragraphs have no versions yet.
@@ -113,6 +123,21 @@ pub fn Collection.add_paragraphs(edit self, ids: [ParagraphId], place: Place) {
     if @paragraphs.has(id) { fail Refusal.id_taken }
     @paragraphs.insert(id, Paragraph.new(note))
   }
+}
+
+// Takes each paragraph from whichever note it's now in.
+pub fn Collection.move_paragraphs(edit self, ids: [ParagraphId], place: Place) {
+  moved = Set.of(ids)
+  if moved.size < ids.size or (place is :after(neighbor) and moved.has(neighbor)) {
+    fail Refusal.repeated_paragraph
+  }
+
+  for source in Set.of(ids.map(id => @paragraph(id).note)) {
+    @update_note(source, note => note.paragraphs.retain(id => not moved.has(id)))
+  }
+
+  note = @list_at(ids, place)
+  for id in ids { @update_paragraph(id, paragraph => paragraph.note = note) }
 }
 
 // Adds ids to a note's list, and returns that note.

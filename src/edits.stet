@@ -7,14 +7,23 @@ import ./names { NoteId, ParagraphId, Title }
 import ./refusal { Refusal }
 import ./stamps { Author }
 
-pub type Edit = create(Create) | rename(Rename) | insert(Insert) | rewrite(Writing) | remove(Remove)
+pub type Edit =
+  | create(Create)
+  | rename(Rename)
+  | split(Split)
+  | insert(Insert)
+  | rewrite(Writing)
+  | move(Move)
+  | remove(Remove)
 
 pub Edit is Json { tag = :member("type") }
 
 pub data Create { note: NoteId, title: Title, paragraphs: List<Writing> = [] }
 pub data Rename { note: NoteId, title: Title }
+pub data Split { paragraphs: List<ParagraphId>, new_note: NoteId, title: Title }
 pub data Insert { note: NoteId, after: ParagraphId? = none, paragraph: ParagraphId, text: Text }
 pub data Writing { paragraph: ParagraphId, text: Text }
+pub data Move { paragraphs: List<ParagraphId>, note: NoteId, after: ParagraphId? = none }
 pub data Remove { paragraph: ParagraphId }
 
 pub fn apply(edit collection: Collection, author: Author, change: Edit) {
@@ -24,8 +33,14 @@ pub fn apply(edit collection: Collection, author: Author, change: Edit) {
       check_note(collection, request.note)
       collection.rename(author, request.note, request.title)
     }
+    :split(request) => {
+      collection.add_note(author, request.new_note, request.title)
+      move(edit collection, request.paragraphs, :start_of(request.new_note))
+    }
     :insert(request) => insert(edit collection, author, request)
     :rewrite(request) => write(edit collection, author, request.paragraph, request.text)
+    :move(request) =>
+      move(edit collection, request.paragraphs, place(collection, request.note, request.after))
     :remove(request) => {
       check_paragraph(collection, request.paragraph)
       collection.remove(author, request.paragraph)
@@ -52,6 +67,12 @@ fn write(edit collection: Collection, author: Author, id: ParagraphId, text: Tex
   collection.rewrite(author, id, links.resolve(collection, author, text))
 }
 
+fn move(edit collection: Collection, ids: [ParagraphId], to: Place) {
+  for id in ids { check_paragraph(collection, id) }
+  collection.move_paragraphs(ids, to)
+}
+
+// If another device has moved the neighbor to a different note, the place has gone with it.
 fn place(collection: Collection, note: NoteId, after: ParagraphId?) -> Place {
   check_note(collection, note)
   neighbor = after else return :start_of(note)

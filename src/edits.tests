@@ -53,6 +53,31 @@ test "a new paragraph goes after its neighbor, even one that has been removed" {
   expect desk.read("a") == "Bees: first / between / two"
 }
 
+test "offline edits follow their paragraphs through a split" {
+  var desk = desk_with_bees()
+  desk.laptop(do.split(["a2"], "b", "Hives"))
+  desk.tablet(do.rewrite("a2", "second"))
+  desk.tablet(do.insert("a", "a2", "new", "third"))
+  expect desk.read("a") == "Bees: one"
+  expect desk.read("b") == "Hives: second / third"
+}
+
+test "a paragraph that two devices split off goes with the later split" {
+  var desk = desk_with_bees()
+  desk.laptop(do.split(["a1", "a2"], "b", "Hives"))
+  desk.tablet(do.split(["a2"], "c", "Honey"))
+  expect [desk.read("a"), desk.read("b"), desk.read("c")] == ["Bees: ", "Hives: one", "Honey: two"]
+}
+
+test "paragraphs can be put in another order" {
+  var desk = desk_with_bees()
+  desk.laptop(do.move(["a1"], "a", "a2"))
+  expect desk.read("a") == "Bees: two / one"
+  expect desk.laptop(do.move(["a1"], "a", "a1")) fails :repeated_paragraph
+  expect desk.laptop(do.move(["a1", "a1"], "a", none)) fails :repeated_paragraph
+  expect desk.laptop(do.move(["a3"], "a", none)) fails :unknown_paragraph
+}
+
 test "an edit that names something unknown, or reuses an id, is refused" {
   var desk = desk_with_bees()
   expect desk.laptop(do.create("a", "Wasps")) fails :id_taken

@@ -2,7 +2,7 @@
 // changed since the revision that it has, so one that's slow or offline needs no queue.
 import server/store
 import ./collection { Collection }
-import ./names { NoteId }
+import ./names { NoteId, ParagraphId }
 import ./stamps { Revision }
 
 data ByRevision { revision: store.Index<Revision> }
@@ -25,19 +25,44 @@ pub fn Feed.texts_since(self, seen: Revision) -> List<NoteId> {
 
 // Works from the rows that differ, so that no kind of edit can forget to report what it touched.
 pub fn Feed.record(edit self, before: Collection, after: Collection, revision: Revision) {
-  _ = after.notes.all_changes(before.notes, (id, old_note, note) => {
-    @texts.put(id, revision)
-    if old_note?.title != note?.title {
-      for source in after.paragraphs_linking_to(id) {
-        @texts.put(after.paragraph(source).note, revision)
-      }
+  difference = compare(before, after)
+  for id in stale_texts(after, difference) { @texts.put(id, revision) }
+}
+
+// What one edit changed.
+data Difference {
+  notes: List<NoteId> = [],  // Every note whose row differs.
+  renamed: List<NoteId> = [],
+  paragraphs: List<ParagraphId> = [],  // Every paragraph whose row differs.
+  placed: List<ParagraphId> = [],      // Those that are new, or in a different note.
+}
+
+fn compare(before: Collection, after: Collection) -> Difference {
+  var difference = Difference {}
+  _ = after.notes.all_changes(before.notes, (id, earlier, later) => {
+    difference.notes.push(id)
+    if earlier?.title != later?.title { difference.renamed.push(id) }
+    true
+  })
+
+  _ = after.paragraphs.all_changes(before.paragraphs, (id, earlier, later) => {
+    difference.paragraphs.push(id)
+    if earlier?.note != later?.note { difference.placed.push(id) }
+    true
+  })
+
+  difference
+}
+
+fn stale_texts(collection: Collection, difference: Difference) -> Set<NoteId> {
+  var stale = Set.of(difference.paragraphs)
+  for id in difference.placed { stale.extend(collection.paragraphs_citing(id)) }
+  for id in difference.renamed {
+    stale.extend(collection.paragraphs_linking_to(id))
+    for paragraph in collection.note(id).paragraphs {
+      stale.extend(collection.paragraphs_citing(paragraph))
     }
+  }
 
-    true
-  })
-
-  _ = after.paragraphs.all_changes(before.paragraphs, (id, _, _) => {
-    @texts.put(after.paragraph(id).note, revision)
-    true
-  })
+  Set.of(difference.notes + stale.map(id => collection.paragraph(id).note))
 }

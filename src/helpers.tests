@@ -1,6 +1,6 @@
 // A State with two devices, for tests that need no connection.
 import format
-import ./edits { Create, Edit, Insert, Remove, Rename, Writing }
+import ./edits { Create, Edit, Insert, Move, Remove, Rename, Split, Writing }
 import ./names { NoteId, ParagraphId, Title }
 import ./stamps { Device, Revision }
 import ./state { State, Submission }
@@ -46,10 +46,18 @@ pub fn create(note: NoteId, title: Title, texts: [Str] = []) -> Edit {
 
 pub fn rename(note: NoteId, title: Title) -> Edit { :rename(Rename { note, title }) }
 
+pub fn split(paragraphs: List<ParagraphId>, new_note: NoteId, title: Title) -> Edit {
+  :split(Split { paragraphs, new_note, title })
+}
+
 pub fn insert(note: NoteId, after: ParagraphId?, paragraph: ParagraphId, text: Str) -> Edit {
   :insert(Insert { note, after, paragraph, text })
 }
 
 pub fn rewrite(paragraph: ParagraphId, text: Str) -> Edit { :rewrite(Writing { paragraph, text }) }
+
+pub fn move(paragraphs: List<ParagraphId>, note: NoteId, after: ParagraphId?) -> Edit {
+  :move(Move { paragraphs, note, after })
+}
 
 pub fn remove(paragraph: ParagraphId) -> Edit { :remove(Remove { paragraph }) }

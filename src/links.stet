@@ -3,7 +3,7 @@
 import ./collection { Collection }
 import ./markup
 import ./names { title_key }
-import ./paragraphs { Link, Piece, Version }
+import ./paragraphs { Link, Passage, Piece, Version }
 import ./stamps { Author }
 
 pub fn resolve(collection: Collection, author: Author, text: Str) -> List<Piece> {
@@ -15,6 +15,7 @@ pub fn resolve(collection: Collection, author: Author, text: Str) -> List<Piece>
         some(note) => :link(Link { note })
         none => :words("[[{title}]]")
       }
+      :passage(passage) => :passage(passage)
     })
   }
 
@@ -29,7 +30,17 @@ fn spell_piece(collection: Collection, piece: Piece) -> Text {
   match piece {
     :words(words) => words
     :link(link) => "[[{collection.note(link.note).title}]]"
+    :passage(passage) => spell_passage(collection, passage)
   }
+}
+
+fn spell_passage(collection: Collection, passage: Passage) -> Text {
+  title: Text = match collection.home_of(passage.paragraph) {
+    some(home) => collection.note(home).title
+    none => passage.typed_title
+  }
+
+  "[[{title}#{Str(passage.paragraph)}]]"
 }
 
 // Versions that read the same have no conflict to show.

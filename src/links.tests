@@ -48,3 +48,23 @@ test "the later of two renames wins, and links by every one of the titles find t
   desk.laptop(do.rewrite("j1", "[[Apis]] [[Bees]]"))
   expect desk.read("j") == "Journal: [[BEES]] [[BEES]]"
 }
+
+test "after a split, a link to the note stays and a link to a paragraph follows it" {
+  var desk = desk_with_link()
+  desk.laptop(do.split(["a2"], "b", "Hives"))
+  desk.tablet(do.rewrite("j1", "[[Bees]] [[Bees#a1]] [[Bees#a2]]"))
+  expect desk.read("j") == "Journal: [[Bees]] [[Bees#a1]] [[Hives#a2]]"
+
+  desk.laptop(do.rename("b", "Combs"))
+  expect desk.last_texts_sent() == ["b", "j"]
+}
+
+test "a link to a paragraph that hasn't arrived is left as it was typed" {
+  var desk = desk_with_link()
+  desk.laptop(do.rewrite("j1", "[[Later#b1]]"))
+  expect desk.read("j") == "Journal: [[Later#b1]]"
+
+  desk.laptop(do.create("b", "Hives", ["here"]))
+  expect desk.read("j") == "Journal: [[Hives#b1]]"
+  expect desk.last_texts_sent() == ["b", "j"]
+}

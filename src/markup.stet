@@ -1,9 +1,13 @@
 // Finds the links in a paragraph's text. Any text is valid, since brackets that don't make a link
 // are just words.
 import unicode
-import ./names { Title }
+import ./names { ParagraphId, Title }
+import ./paragraphs { Passage }
 
-pub type Mark = words(Text) | title(Title)
+pub type Mark =
+  | words(Text)
+  | title(Title)      // [[Title]]
+  | passage(Passage)  // [[Title#paragraph]]
 
 pub fn parse(text: Str) -> List<Mark> {
   var marks = List<Mark>(), taken = 0, at = 0
@@ -30,4 +34,10 @@ fn bracketed(text: Str) -> Str? {
   if text[end..].starts_with("]]") { text[..end] } else { none }
 }
 
-fn parse_link(inside: Str) -> Mark? { :title(try Title.of(unicode.trim(inside))) }
+fn parse_link(inside: Str) -> Mark? {
+  (before_hash, after_hash) = inside.cut('#')
+  title = unicode.trim(before_hash)
+  id = after_hash else return :title(try Title.of(title))
+  if not title.is_empty() and Title.of(title) is none { return none }
+  :passage(Passage { paragraph: try names.parse_paragraph_id(id), typed_title: title })
+}

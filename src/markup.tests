@@ -5,7 +5,24 @@ test "a link is a title in double brackets" {
   expect parse("[[a [[Bees]]") == [:words("[[a "), :title("Bees")]
 }
 
+test "a link to a paragraph has its id, and needs no title" {
+  expect parse("[[Bees#p1]]") == [:passage(Passage { paragraph: "p1", typed_title: "Bees" })]
+  expect parse("[[#p1]]") == [:passage(Passage { paragraph: "p1", typed_title: "" })]
+}
+
 test "other brackets are words" {
-  text = each("[[", "]]", "[[]]", "[[ ]]", "[[a]", "[[a]b]]", "[[a\nb]]", "[[1, 2], [3, 4]]")
+  text = each(
+    "[[",
+    "]]",
+    "[[]]",
+    "[[ ]]",
+    "[[a]",
+    "[[a]b]]",
+    "[[a\nb]]",
+    "[[a#]]",
+    "[[a#b c]]",
+    "[[a\nb#c]]",
+    "[[1, 2], [3, 4]]",
+  )
   expect parse(text) == [:words(text)]
 }

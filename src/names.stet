@@ -15,6 +15,10 @@ pub type TitleKey = distinct Text
 
 pub fn title_key(title: Str) -> TitleKey { TitleKey(unicode.name_key(title)) }
 
+pub fn parse_paragraph_id(text: Str) -> ParagraphId? {
+  if is_id(text) { ParagraphId(text) } else { none }
+}
+
 fn is_id(text: Str) -> Bool {
   1 <= text.size <= max_id_size
     and text.bytes.all(c => c.is_letter() or c.is_digit() or c is '-' | '_')

@@ -1,11 +1,15 @@
 // One paragraph, and the rule for conflicting edits. Other modules can't write its versions.
 import server/store
-import ./names { NoteId }
+import ./names { NoteId, ParagraphId }
 import ./stamps { Author, Stamp }
 
-pub type Piece = words(Text) | link(Link)
+pub type Piece = words(Text) | link(Link) | passage(Passage)
 
 pub data Link { note: NoteId }
+
+// Refers to one paragraph, in whichever note it now is. `typed_title` is only shown for as long as
+// there's no such paragraph.
+pub data Passage { paragraph: ParagraphId, typed_title: Text }
 
 pub data Version { stamp: Stamp, content: List<Piece> }
 
