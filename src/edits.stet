@@ -11,6 +11,8 @@ pub type Edit =
   | create(Create)
   | rename(Rename)
   | split(Split)
+  | merge(Merge)
+  | delete(Delete)
   | insert(Insert)
   | rewrite(Writing)
   | move(Move)
@@ -21,6 +23,8 @@ pub Edit is Json { tag = :member("type") }
 pub data Create { note: NoteId, title: Title, paragraphs: List<Writing> = [] }
 pub data Rename { note: NoteId, title: Title }
 pub data Split { paragraphs: List<ParagraphId>, new_note: NoteId, title: Title }
+pub data Merge { note: NoteId, into: NoteId }
+pub data Delete { note: NoteId, paragraphs: List<ParagraphId> }
 pub data Insert { note: NoteId, after: ParagraphId? = none, paragraph: ParagraphId, text: Text }
 pub data Writing { paragraph: ParagraphId, text: Text }
 pub data Move { paragraphs: List<ParagraphId>, note: NoteId, after: ParagraphId? = none }
@@ -35,12 +39,25 @@ pub fn apply(edit collection: Collection, author: Author, change: Edit) {
     }
     :split(request) => {
       collection.add_note(author, request.new_note, request.title)
-      move(edit collection, request.paragraphs, :start_of(request.new_note))
+      move(edit collection, author, request.paragraphs, :start_of(request.new_note))
+    }
+    :merge(request) => {
+      for id in [request.note, request.into] { check_note(collection, id) }
+      collection.merge(author, request.note, request.into)
+    }
+    :delete(request) => {
+      check_note(collection, request.note)
+      for id in request.paragraphs { check_paragraph(collection, id) }
+      collection.delete(author, request.note, request.paragraphs)
     }
     :insert(request) => insert(edit collection, author, request)
     :rewrite(request) => write(edit collection, author, request.paragraph, request.text)
-    :move(request) =>
-      move(edit collection, request.paragraphs, place(collection, request.note, request.after))
+    :move(request) => move(
+      edit collection,
+      author,
+      request.paragraphs,
+      place(collection, request.note, request.after),
+    )
     :remove(request) => {
       check_paragraph(collection, request.paragraph)
       collection.remove(author, request.paragraph)
@@ -67,9 +84,9 @@ fn write(edit collection: Collection, author: Author, id: ParagraphId, text: Tex
   collection.rewrite(author, id, links.resolve(collection, author, text))
 }
 
-fn move(edit collection: Collection, ids: [ParagraphId], to: Place) {
+fn move(edit collection: Collection, author: Author, ids: [ParagraphId], to: Place) {
   for id in ids { check_paragraph(collection, id) }
-  collection.move_paragraphs(ids, to)
+  collection.move_paragraphs(author, ids, to)
 }
 
 // If another device has moved the neighbor to a different note, the place has gone with it.

@@ -78,6 +78,62 @@ test "paragraphs can be put in another order" {
   expect desk.laptop(do.move(["a3"], "a", none)) fails :unknown_paragraph
 }
 
+test "offline edits to a merged note go to the note that took it in" {
+  var desk = desk_with_bees()
+  desk.laptop(do.create("b", "Insects", ["ants"]))
+  desk.laptop(do.merge("a", "b"))
+  desk.tablet(do.rewrite("a2", "second"))
+  desk.tablet(do.insert("a", none, "new", "top"))
+  expect [desk.read("a"), desk.read("b")] == ["gone", "Insects: top / ants / one / second"]
+
+  desk.tablet(do.rename("a", "Apis"))
+  desk.tablet(do.delete("a", ["a1", "a2", "new"]))
+  expect desk.read("b") == "Insects: top / ants / one / second"
+}
+
+test "two notes that are merged into each other become one" {
+  var desk = desk_with_bees()
+  desk.tablet(do.create("b", "Insects", ["ants"]))
+  desk.laptop(do.merge("a", "b"))
+  desk.tablet(do.merge("b", "a"))
+  expect [desk.read("a"), desk.read("b")] == ["gone", "Insects: ants / one / two"]
+}
+
+test "deleting a note spares what the device hadn't seen in it" {
+  var desk = desk_with_bees()
+  desk.laptop(do.insert("a", "a2", "new", "three"))
+  desk.laptop(do.split(["a2"], "b", "Hives"))
+  desk.tablet(do.delete("a", ["a1", "a2"]))
+  expect [desk.read("a"), desk.read("b")] == ["Bees: three", "Hives: two"]
+}
+
+test "writing in a deleted note brings it back" {
+  var desk = desk_with_bees()
+  desk.tablet(do.create("t", "Tablet", ["mine"]))
+  desk.laptop(do.delete("a", ["a1", "a2"]))
+  expect desk.read("a") == "gone"
+
+  desk.laptop(do.create("b", "Bees"))
+  desk.tablet(match each(0..4) {
+    0 => do.rewrite("a1", "mine")
+    1 => do.insert("a", none, "new", "mine")
+    2 => do.move(["t1"], "a", none)
+    else => do.merge("t", "a")
+  })
+
+  expect desk.read("a") == "Bees (2): mine"
+}
+
+test "a note that's brought back has the title that its writer gave it" {
+  var desk = desk_with_bees()
+  desk.laptop(do.delete("a", ["a1", "a2"]))
+  desk.tablet(do.rename("a", "Apis"))
+  expect desk.read("a") == "gone"
+
+  desk.tablet(do.rewrite("a1", "mine"))
+  expect desk.read("a") == "Apis: mine"
+}
+
 test "an edit that names something unknown, or reuses an id, is refused" {
   var desk = desk_with_bees()
   expect desk.laptop(do.create("a", "Wasps")) fails :id_taken

@@ -31,23 +31,29 @@ pub fn Feed.record(edit self, before: Collection, after: Collection, revision: R
 
 // What one edit changed.
 data Difference {
-  notes: List<NoteId> = [],  // Every note whose row differs.
-  renamed: List<NoteId> = [],
+  notes: List<NoteId> = [],            // Every note whose row differs.
+  headings: List<NoteId> = [],         // Those that are new, renamed, merged, deleted or revived.
   paragraphs: List<ParagraphId> = [],  // Every paragraph whose row differs.
-  placed: List<ParagraphId> = [],      // Those that are new, or in a different note.
+  placed: List<ParagraphId> = [],      // Those that are new, removed, restored or in another note.
 }
 
 fn compare(before: Collection, after: Collection) -> Difference {
   var difference = Difference {}
   _ = after.notes.all_changes(before.notes, (id, earlier, later) => {
     difference.notes.push(id)
-    if earlier?.title != later?.title { difference.renamed.push(id) }
+    if earlier.map(note => note.heading()) != later.map(note => note.heading()) {
+      difference.headings.push(id)
+    }
+
     true
   })
 
   _ = after.paragraphs.all_changes(before.paragraphs, (id, earlier, later) => {
     difference.paragraphs.push(id)
-    if earlier?.note != later?.note { difference.placed.push(id) }
+    if earlier?.note != later?.note or before.is_removed(id) != after.is_removed(id) {
+      difference.placed.push(id)
+    }
+
     true
   })
 
@@ -57,7 +63,7 @@ fn compare(before: Collection, after: Collection) -> Difference {
 fn stale_texts(collection: Collection, difference: Difference) -> Set<NoteId> {
   var stale = Set.of(difference.paragraphs)
   for id in difference.placed { stale.extend(collection.paragraphs_citing(id)) }
-  for id in difference.renamed {
+  for id in difference.headings {
     stale.extend(collection.paragraphs_linking_to(id))
     for paragraph in collection.note(id).paragraphs {
       stale.extend(collection.paragraphs_citing(paragraph))

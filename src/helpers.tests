@@ -1,6 +1,6 @@
 // A State with two devices, for tests that need no connection.
 import format
-import ./edits { Create, Edit, Insert, Move, Remove, Rename, Split, Writing }
+import ./edits { Create, Delete, Edit, Insert, Merge, Move, Remove, Rename, Split, Writing }
 import ./names { NoteId, ParagraphId, Title }
 import ./stamps { Device, Revision }
 import ./state { State, Submission }
@@ -27,6 +27,7 @@ pub fn Desk.submit(edit self, device: Device, seen: Revision, change: Edit) {
 
 // Returns a note as "Title: first / second", with " | " between a paragraph's versions.
 pub fn Desk.read(self, id: NoteId) -> Text {
+  if @state.collection.heading(id).status is not :live { return "gone" }
   view = views.note_view(@state.collection, id)
   texts = view.paragraphs.map(paragraph => paragraph.versions.map(it => it.text).join(" | "))
   "{view.title}: {texts.join(" / ")}"
@@ -48,6 +49,12 @@ pub fn rename(note: NoteId, title: Title) -> Edit { :rename(Rename { note, title
 
 pub fn split(paragraphs: List<ParagraphId>, new_note: NoteId, title: Title) -> Edit {
   :split(Split { paragraphs, new_note, title })
+}
+
+pub fn merge(note: NoteId, into: NoteId) -> Edit { :merge(Merge { note, into }) }
+
+pub fn delete(note: NoteId, paragraphs: List<ParagraphId>) -> Edit {
+  :delete(Delete { note, paragraphs })
 }
 
 pub fn insert(note: NoteId, after: ParagraphId?, paragraph: ParagraphId, text: Str) -> Edit {

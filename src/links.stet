@@ -1,8 +1,8 @@
 // Turns the titles in a device's text into ids as it's saved, and the ids back into present titles
 // as it's sent. So a rename changes no stored paragraph.
-import ./collection { Collection }
+import ./collection { Collection, Heading }
 import ./markup
-import ./names { title_key }
+import ./names { NoteId, title_key }
 import ./paragraphs { Link, Passage, Piece, Version }
 import ./stamps { Author }
 
@@ -14,6 +14,11 @@ pub fn resolve(collection: Collection, author: Author, text: Str) -> List<Piece>
       :title(title) => match collection.meaning(title_key(title), author) {
         some(note) => :link(Link { note })
         none => :words("[[{title}]]")
+      }
+      :pinned(note, as_typed) => if collection.notes.has(note) {
+        :link(Link { note })
+      } else {
+        :words(as_typed)
       }
       :passage(passage) => :passage(passage)
     })
@@ -29,18 +34,27 @@ pub fn spell(collection: Collection, content: [Piece]) -> Text {
 fn spell_piece(collection: Collection, piece: Piece) -> Text {
   match piece {
     :words(words) => words
-    :link(link) => "[[{collection.note(link.note).title}]]"
+    :link(link) => spell_link(collection, link.note)
     :passage(passage) => spell_passage(collection, passage)
   }
 }
 
-fn spell_passage(collection: Collection, passage: Passage) -> Text {
-  title: Text = match collection.home_of(passage.paragraph) {
-    some(home) => collection.note(home).title
-    none => passage.typed_title
+// Another note may take a deleted one's title, so a link to that has to carry its id.
+fn spell_link(collection: Collection, linked: NoteId) -> Text {
+  id = collection.successor(linked)
+  Heading { title, status } = collection.heading(id)
+  match status {
+    :live => "[[{title}]]"
+    :deleted => "[[{title}#deleted:{Str(id)}]]"
+    :merged(_) => panic("a successor hasn't been merged")
   }
+}
 
-  "[[{title}#{Str(passage.paragraph)}]]"
+fn spell_passage(collection: Collection, passage: Passage) -> Text {
+  id = Str(passage.paragraph)
+  home = collection.home_of(passage.paragraph) else return "[[{passage.typed_title}#{id}]]"
+  marker = if collection.is_removed(passage.paragraph) { "removed:" } else { "" }
+  "[[{collection.heading(home).title}#{marker}{id}]]"
 }
 
 // Versions that read the same have no conflict to show.

@@ -68,3 +68,37 @@ test "a link to a paragraph that hasn't arrived is left as it was typed" {
   expect desk.read("j") == "Journal: [[Hives#b1]]"
   expect desk.last_texts_sent() == ["b", "j"]
 }
+
+test "links follow a note through merges" {
+  var desk = desk_with_link()
+  desk.laptop(do.create("b", "Insects"))
+  desk.laptop(do.create("c", "Animals"))
+  desk.laptop(do.merge("a", "b"))
+  desk.laptop(do.merge("b", "c"))
+  expect desk.last_texts_sent() == ["b", "c", "j"]
+
+  desk.laptop(do.create("d", "Bees"))
+  desk.tablet(do.rename("a", "Apis"))
+  desk.tablet(do.insert("j", "j1", "j2", "[[Bees#a1]] [[Apis]]"))
+  expect desk.read("j") == "Journal: see [[Animals]] / [[Animals#a1]] [[Animals]]"
+}
+
+test "a link to a deleted note says so, and doesn't go to the next note with its title" {
+  var desk = desk_with_link()
+  desk.laptop(do.delete("a", ["a1", "a2"]))
+  desk.laptop(do.create("b", "Bees"))
+  expect desk.read("j") == "Journal: see [[Bees#deleted:a]]"
+
+  text = "[[Bees#deleted:a]] [[Bees#removed:a1]] [[Bees]]"
+  desk.laptop(do.rewrite("j1", text))
+  expect desk.read("j") == "Journal: {text}"
+
+  desk.tablet(do.rewrite("a1", "back"))
+  expect desk.read("j") == "Journal: [[Bees (2)]] [[Bees (2)#a1]] [[Bees]]"
+}
+
+test "a link can name its note by id" {
+  var desk = desk_with_link()
+  desk.laptop(do.rewrite("j1", "[[#note:a]] [[Journal#note:a]] [[ x #note:nothing]]"))
+  expect desk.read("j") == "Journal: [[Bees]] [[Bees]] [[ x #note:nothing]]"
+}

@@ -1,13 +1,14 @@
 // Finds the links in a paragraph's text. Any text is valid, since brackets that don't make a link
 // are just words.
 import unicode
-import ./names { ParagraphId, Title }
+import ./names { NoteId, Title }
 import ./paragraphs { Passage }
 
 pub type Mark =
   | words(Text)
-  | title(Title)      // [[Title]]
-  | passage(Passage)  // [[Title#paragraph]]
+  | title(Title)                          // [[Title]]
+  | pinned(note: NoteId, as_typed: Text)  // [[Title#note:id]] or [[Title#deleted:id]]
+  | passage(Passage)                      // [[Title#id]] or [[Title#removed:id]]
 
 pub fn parse(text: Str) -> List<Mark> {
   var marks = List<Mark>(), taken = 0, at = 0
@@ -37,7 +38,12 @@ fn bracketed(text: Str) -> Str? {
 fn parse_link(inside: Str) -> Mark? {
   (before_hash, after_hash) = inside.cut('#')
   title = unicode.trim(before_hash)
-  id = after_hash else return :title(try Title.of(title))
+  target = after_hash else return :title(try Title.of(title))
   if not title.is_empty() and Title.of(title) is none { return none }
-  :passage(Passage { paragraph: try names.parse_paragraph_id(id), typed_title: title })
+  if target.cut(':') is ("note" | "deleted", some(id)) {
+    return :pinned(try names.parse_note_id(id), "[[{inside}]]")
+  }
+
+  paragraph = try names.parse_paragraph_id(target.trim_prefix("removed:"))
+  :passage(Passage { paragraph, typed_title: title })
 }

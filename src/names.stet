@@ -15,6 +15,10 @@ pub type TitleKey = distinct Text
 
 pub fn title_key(title: Str) -> TitleKey { TitleKey(unicode.name_key(title)) }
 
+pub fn parse_note_id(text: Str) -> NoteId? {
+  if is_id(text) { NoteId(text) } else { none }
+}
+
 pub fn parse_paragraph_id(text: Str) -> ParagraphId? {
   if is_id(text) { ParagraphId(text) } else { none }
 }

@@ -1,5 +1,6 @@
 // The messages on a connection, each of which is a line of JSON.
 import json { Json }
+import ./names { NoteId }
 import ./receipts { EditNumber }
 import ./refusal { Refusal }
 import ./stamps { Device, Revision }
@@ -15,6 +16,7 @@ pub type Message =
   | saved(Saved)
   | refused(Refused)
   | note(NoteView)
+  | gone(Gone)
   | synced(Synced)
   | closing(Closing)
 
@@ -23,6 +25,7 @@ pub Message is Json { tag = :member("type") }
 pub data Welcome { device: Device, next_number: EditNumber }
 pub data Saved { number: EditNumber, revision: Revision }
 pub data Refused { number: EditNumber, reason: Refusal }
+pub data Gone { note: NoteId, merged_into: NoteId? = none }
 pub data Synced { revision: Revision }
 pub data Closing { reason: ClosingReason, detail: Text? = none }
 
@@ -37,7 +40,13 @@ pub fn Message.line(self) -> Text { "{json.encode(self)}\n" }
 
 // Sends what a device at revision `seen` needs in order to catch up, ending with `synced`.
 pub fn send_updates<E: Copy>(state: State, seen: Revision, send: fn(Message) fails E) fails E {
-  for id in state.feed.texts_since(seen) { send(:note(views.note_view(state.collection, id))) }
+  for id in state.feed.texts_since(seen) {
+    send(match state.collection.heading(id).status {
+      :live => :note(views.note_view(state.collection, id))
+      :merged(into) => :gone(Gone { note: id, merged_into: into })
+      :deleted => :gone(Gone { note: id })
+    })
+  }
 
   send(:synced(Synced { revision: state.revision }))
 }

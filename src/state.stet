@@ -27,6 +27,12 @@ pub State is saved_state.Stored {
   fn rules(before: State, after: State, edit tx: saved_state.Tx) {
     past_is_fixed = after.collection.namings.all_old_rows(before.collection.namings, _ => false)
     tx.guard_rule("what a title once meant is never changed", past_is_fixed)
+
+    merges_are_final = after.collection.notes.all_old_rows(
+      before.collection.notes,
+      note => note.status is not :merged(_),
+    )
+    tx.guard_rule("a merged note always leads to the same place", merges_are_final)
   }
 }
 
