@@ -2,15 +2,21 @@
 import ./names { NoteId }
 import ./stamps { Author, Stamp }
 
-// Records an edit that gave a note a title, or tried to. If a device asks for "Ideas" and its note
-// gets "Ideas (2)", the first was only asked for and the second was only granted.
-pub data Naming { stamp: Stamp, note: NoteId, was_asked_for: Bool, was_granted: Bool }
+// Records an edit that gave a note a title, or tried to.
+pub data Naming { stamp: Stamp, note: NoteId, kind: Kind }
+
+// If a device asks for "Ideas" and its note gets "Ideas (2)", each title has a naming.
+pub table Kind   | was_asked_for: Bool | was_granted: Bool {
+  as_asked       | true                | true
+  only_asked_for | true                | false
+  only_granted   | false               | true
+}
 
 // Until a device hears from the server, it shows the title that it asked for. After that, it shows
 // the one that was granted.
 fn Naming.was_shown_to(self, author: Author) -> Bool {
-  if @stamp.revision <= author.seen { return @was_granted }
-  @was_asked_for and @stamp.device == author.stamp.device
+  if @stamp.revision <= author.seen { return @kind.was_granted }
+  @kind.was_asked_for and @stamp.device == author.stamp.device
 }
 
 // Returns the last note that the author knew by this title, whose namings are given oldest first.
@@ -36,8 +42,8 @@ pub fn meaning(namings: [Naming], author: Author) -> NoteId? {
 }
 
 spec fn had_shown(naming: Naming, author: Author) -> Bool {
-  (naming.was_granted and naming.stamp.revision <= author.seen)
-    or (naming.was_asked_for
+  (naming.kind is :as_asked | :only_granted and naming.stamp.revision <= author.seen)
+    or (naming.kind is :as_asked | :only_asked_for
       and naming.stamp.revision > author.seen
       and naming.stamp.device == author.stamp.device)
 }

@@ -1,0 +1,85 @@
+// A note's life: it's added, renamed, merged, deleted and revived.
+part of collection
+
+pub fn Collection.note(self, id: NoteId) -> Note { @notes.get(id) else panic("no such note") }
+
+// Unlike `note`, this doesn't copy the list of paragraphs.
+pub fn Collection.heading(self, id: NoteId) -> Heading {
+  @notes.read(id, note => note.heading()) else panic("no such note")
+}
+
+// Returns the note that this one has become, through any number of merges.
+pub fn Collection.successor(self, id: NoteId) -> NoteId {
+  var current = copy id
+  while @heading(current).status is :merged(into) { current = into }
+  current
+}
+
+// Returns this note, and every one that has become part of it.
+fn Collection.with_predecessors(self, id: NoteId) -> List<NoteId> {
+  var found: List<NoteId> = [id], done = 0
+  while done < found.size {
+    found.append(@notes.all_with_key(it => it.merged_into, found[done]).keys())
+    done += 1
+  }
+
+  found
+}
+
+fn Collection.update_note(edit self, id: NoteId, change: fn(edit Note)) {
+  if not @notes.update(id, change) { panic("no such note") }
+}
+
+pub fn Collection.add_note(edit self, author: Author, id: NoteId, title: Title) {
+  if @notes.has(id) { fail Refusal.id_taken }
+  @notes.insert(id, Note { title: @claim_title(author, id, title) })
+}
+
+pub fn Collection.rename(edit self, author: Author, id: NoteId, title: Title) {
+  status = @heading(id).status
+  if status is :live {
+    granted = @claim_title(author, id, title)
+    return @update_note(id, note => note.title = granted)
+  }
+
+  // The note has gone, but the author's next edits may link to it by this title, or revive it.
+  @add_naming(author, id, title, :only_asked_for)
+  if status is :deleted { @update_note(id, note => note.title = title) }
+}
+
+// Either note may have been merged already. Joining their successors can't make a circle.
+pub fn Collection.merge(edit self, author: Author, id: NoteId, into: NoteId) {
+  (source_id, target_id) = (@successor(id), @successor(into))
+  if source_id == target_id { return }
+
+  source = @note(source_id)
+  @update_note(source_id, note => note.status = :merged(target_id))
+  if source.status is :live { @revive(author, target_id) }
+  @move_paragraphs(author, source.paragraphs, :end_of(target_id))
+}
+
+// Removes those of the listed paragraphs that are still in the note. If that leaves anything, which
+// the author can't have seen there, the note stays.
+pub fn Collection.delete(edit self, author: Author, id: NoteId, listed: [ParagraphId]) {
+  note = @note(id)
+  if note.status is not :live { return }
+  for paragraph in listed {
+    if @home_of(paragraph) == id { @remove(author, paragraph) }
+  }
+
+  if note.paragraphs.all(paragraph => @is_removed(paragraph)) {
+    @update_note(id, emptied => emptied.status = :deleted)
+  }
+}
+
+// Brings back a deleted note, because something has been written in it.
+fn Collection.revive(edit self, author: Author, id: NoteId) {
+  heading = @heading(id)
+  if heading.status is not :deleted { return }
+  title = @free_title(id, heading.title)
+  @add_naming(author, id, title, :only_granted)
+  @update_note(id, note => {
+    note.title = title
+    note.status = :live
+  })
+}
