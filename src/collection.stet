@@ -5,11 +5,12 @@ import server/store
 import ./names { NoteId, ParagraphId, Title, TitleKey, title_key }
 import ./paragraphs { Paragraph, Piece }
 import ./refusal { Refusal }
-import ./stamps { Author, Revision }
+import ./stamps { Author, Revision, Stamp }
 import ./titles { Naming }
 
-// Only a live note holds its title, or any paragraph that hasn't been removed.
-pub type Status = live | merged(into: NoteId) | deleted
+// Only a live note holds its title, or any paragraph that hasn't been removed. A missing note
+// is a placeholder, which was made by a link to a title that meant nothing to its author.
+pub type Status = live | merged(into: NoteId) | deleted | missing(first_link: Stamp)
 
 pub data Note { title: Title, status: Status = :live, paragraphs: List<ParagraphId> = [] }
 
@@ -18,7 +19,11 @@ pub data Heading { title: Title, status: Status }
 
 pub fn Note.heading(self) -> Heading { Heading { title: @title, status: @status } }
 
-pub data NoteIndexes { title: store.Index<TitleKey>, merged_into: store.Index<NoteId> }
+pub data NoteIndexes {
+  title: store.Index<TitleKey>,
+  merged_into: store.Index<NoteId>,
+  missing_title: store.Index<TitleKey>,
+}
 
 pub NoteIndexes is store.Indexes<NoteId, Note> {
   fn add_keys(edit self, _id: NoteId, note: Note) {
@@ -26,6 +31,7 @@ pub NoteIndexes is store.Indexes<NoteId, Note> {
       :live => @title.add_unique(title_key(note.title))
       :merged(into) => @merged_into.add(into)
       :deleted => {}
+      :missing(_) => @missing_title.add(title_key(note.title))
     }
   }
 }

@@ -31,11 +31,13 @@ fn Collection.update_note(edit self, id: NoteId, change: fn(edit Note)) {
 }
 
 pub fn Collection.add_note(edit self, author: Author, id: NoteId, title: Title) {
-  if @notes.has(id) { fail Refusal.id_taken }
+  if @notes.has(id) or id.is_placeholder() { fail Refusal.id_taken }
   @notes.insert(id, Note { title: @claim_title(author, id, title) })
+  @take_over_placeholders(author, id, title)
 }
 
 pub fn Collection.rename(edit self, author: Author, id: NoteId, title: Title) {
+  @take_over_placeholders(author, id, title)
   status = @heading(id).status
   if status is :live {
     granted = @claim_title(author, id, title)

@@ -1,8 +1,29 @@
 // Gives out titles, and keeps their history.
 part of collection
 
-pub fn Collection.meaning(self, key: TitleKey, author: Author) -> NoteId? {
-  titles.meaning(@namings.all().under(key).values(), author)
+// Returns the note that the author means by a title, or else a placeholder for it.
+pub fn Collection.target_for(edit self, author: Author, title: Title) -> NoteId {
+  namings = @namings.all().under(title_key(title)).values()
+  if titles.meaning(namings, author) is some(id) { return id }
+  if @placeholders_known_to(author, title).first() is some(id) { return id }
+
+  id = names.placeholder_id(@notes.size())
+  @notes.insert(id, Note { title, status: :missing(author.stamp) })
+  id
+}
+
+fn Collection.placeholders_known_to(self, author: Author, title: Title) -> List<NoteId> {
+  @notes.all_with_key(it => it.missing_title, title_key(title)).keys().filter(id => {
+    @heading(id).status is :missing(first_link) and author.knows(first_link)
+  })
+}
+
+// Someone who knows of a link to a missing note, and gives a note that title, has supplied it. To
+// anyone else, the shared title is a coincidence.
+fn Collection.take_over_placeholders(edit self, author: Author, id: NoteId, title: Title) {
+  for placeholder in @placeholders_known_to(author, title) {
+    @update_note(placeholder, note => note.status = :merged(id))
+  }
 }
 
 // Records that the author asked for this title, and returns the one that the note gets.

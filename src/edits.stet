@@ -81,7 +81,8 @@ fn insert(edit collection: Collection, author: Author, request: Insert) {
 
 fn write(edit collection: Collection, author: Author, id: ParagraphId, text: Text) {
   check_paragraph(collection, id)
-  collection.rewrite(author, id, links.resolve(collection, author, text))
+  content = links.resolve(edit collection, author, text)
+  collection.rewrite(author, id, content)
 }
 
 fn move(edit collection: Collection, author: Author, ids: [ParagraphId], to: Place) {
@@ -98,7 +99,7 @@ fn place(collection: Collection, note: NoteId, after: ParagraphId?) -> Place {
 }
 
 fn check_note(collection: Collection, id: NoteId) {
-  if not collection.notes.has(id) { fail Refusal.unknown_note }
+  if id.is_placeholder() or not collection.notes.has(id) { fail Refusal.unknown_note }
 }
 
 fn check_paragraph(collection: Collection, id: ParagraphId) {

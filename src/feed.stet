@@ -26,7 +26,9 @@ pub fn Feed.texts_since(self, seen: Revision) -> List<NoteId> {
 // Works from the rows that differ, so that no kind of edit can forget to report what it touched.
 pub fn Feed.record(edit self, before: Collection, after: Collection, revision: Revision) {
   difference = compare(before, after)
-  for id in stale_texts(after, difference) { @texts.put(id, revision) }
+  for id in stale_texts(after, difference) {
+    if not id.is_placeholder() { @texts.put(id, revision) }
+  }
 }
 
 // What one edit changed.

@@ -2,19 +2,16 @@
 // as it's sent. So a rename changes no stored paragraph.
 import ./collection { Collection, Heading }
 import ./markup
-import ./names { NoteId, title_key }
+import ./names { NoteId }
 import ./paragraphs { Link, Passage, Piece, Version }
 import ./stamps { Author }
 
-pub fn resolve(collection: Collection, author: Author, text: Str) -> List<Piece> {
+pub fn resolve(edit collection: Collection, author: Author, text: Str) -> List<Piece> {
   var content = List<Piece>()
   for mark in markup.parse(text) {
     content.push(match mark {
       :words(words) => :words(words)
-      :title(title) => match collection.meaning(title_key(title), author) {
-        some(note) => :link(Link { note })
-        none => :words("[[{title}]]")
-      }
+      :title(title) => :link(Link { note: collection.target_for(author, title) })
       :pinned(note, as_typed) => if collection.notes.has(note) {
         :link(Link { note })
       } else {
@@ -39,13 +36,14 @@ fn spell_piece(collection: Collection, piece: Piece) -> Text {
   }
 }
 
-// Another note may take a deleted one's title, so a link to that has to carry its id.
+// Only a live note can be told by its title, so a link to any other has to carry its id.
 fn spell_link(collection: Collection, linked: NoteId) -> Text {
   id = collection.successor(linked)
   Heading { title, status } = collection.heading(id)
   match status {
     :live => "[[{title}]]"
     :deleted => "[[{title}#deleted:{Str(id)}]]"
+    :missing(_) => "[[{title}#missing:{Str(id)}]]"
     :merged(_) => panic("a successor hasn't been merged")
   }
 }

@@ -102,3 +102,37 @@ test "a link can name its note by id" {
   desk.laptop(do.rewrite("j1", "[[#note:a]] [[Journal#note:a]] [[ x #note:nothing]]"))
   expect desk.read("j") == "Journal: [[Bees]] [[Bees]] [[ x #note:nothing]]"
 }
+
+test "a link to a missing note waits for someone who knows of it to supply the note" {
+  var desk = desk_with_link()
+  desk.tablet(do.rewrite("j1", "[[Wasps]] [[wasps]]"))
+  expect desk.read("j") == "Journal: [[Wasps#missing:~2]] [[Wasps#missing:~2]]"
+  expect desk.last_texts_sent() == ["j"]
+
+  desk.laptop(do.rewrite("j1", "[[Wasps#missing:~2]]"))
+  change = each(do.create("b", "Wasps"), do.rename("a", "Wasps"))
+  if each(true, false) { desk.laptop(change) } else { desk.tablet(change) }
+  expect desk.read("j") == "Journal: [[Wasps]]"
+  expect desk.last_texts_sent().has("j")
+}
+
+test "a link to a missing note ignores one that was made without knowing of it" {
+  var desk = desk_with_link()
+  desk.laptop(do.create("l", "Ideas"))
+  desk.tablet(do.rewrite("j1", "[[Ideas]]"))
+  expect desk.read("j") == "Journal: [[Ideas#missing:~3]]"
+
+  desk.laptop(do.rewrite("a1", "[[Plans]]"))
+  desk.tablet(do.create("p", "Plans"))
+  expect desk.read("a") == "Bees: [[Plans#missing:~4]] / two"
+
+  desk.tablet(do.create("t", "Ideas"))
+  expect desk.read("j") == "Journal: [[Ideas (2)]]"
+}
+
+test "a placeholder can't be edited, and its id can't be taken" {
+  var desk = desk_with_link()
+  desk.laptop(do.rewrite("j1", "[[Wasps]]"))
+  expect desk.laptop(do.insert("~2", none, "new", "")) fails :unknown_note
+  expect desk.laptop(do.create("~3", "Ants")) fails :id_taken
+}

@@ -7,7 +7,7 @@ import ./paragraphs { Passage }
 pub type Mark =
   | words(Text)
   | title(Title)                          // [[Title]]
-  | pinned(note: NoteId, as_typed: Text)  // [[Title#note:id]] or [[Title#deleted:id]]
+  | pinned(note: NoteId, as_typed: Text)  // [[Title#note:id]], or deleted:id or missing:id
   | passage(Passage)                      // [[Title#id]] or [[Title#removed:id]]
 
 pub fn parse(text: Str) -> List<Mark> {
@@ -40,7 +40,7 @@ fn parse_link(inside: Str) -> Mark? {
   title = unicode.trim(before_hash)
   target = after_hash else return :title(try Title.of(title))
   if not title.is_empty() and Title.of(title) is none { return none }
-  if target.cut(':') is ("note" | "deleted", some(id)) {
+  if target.cut(':') is ("note" | "deleted" | "missing", some(id)) {
     return :pinned(try names.parse_note_id(id), "[[{inside}]]")
   }
 

@@ -5,7 +5,7 @@ const max_id_size = 64
 pub const max_title_size = 200
 
 // Devices choose ids, so that they can refer to what they've made while they're offline.
-pub type NoteId = distinct Text where is_id(Str(it))
+pub type NoteId = distinct Text where is_note_id(Str(it))
 pub type ParagraphId = distinct Text where is_id(Str(it))
 
 pub type Title = Text where is_title(it), "must be 1 to 200 bytes, trimmed, without [, ] or #"
@@ -16,12 +16,19 @@ pub type TitleKey = distinct Text
 pub fn title_key(title: Str) -> TitleKey { TitleKey(unicode.name_key(title)) }
 
 pub fn parse_note_id(text: Str) -> NoteId? {
-  if is_id(text) { NoteId(text) } else { none }
+  if is_note_id(text) { NoteId(text) } else { none }
 }
 
 pub fn parse_paragraph_id(text: Str) -> ParagraphId? {
   if is_id(text) { ParagraphId(text) } else { none }
 }
+
+// The server makes up a placeholder's id, in a form that a device can't give to a note.
+pub fn placeholder_id(number: Size) -> NoteId { NoteId("~{number}") }
+
+pub fn NoteId.is_placeholder(self) -> Bool { Str(self).starts_with("~") }
+
+fn is_note_id(text: Str) -> Bool { is_id(text.trim_prefix("~")) }
 
 fn is_id(text: Str) -> Bool {
   1 <= text.size <= max_id_size

@@ -45,6 +45,7 @@ pub fn send_updates<E: Copy>(state: State, seen: Revision, send: fn(Message) fai
       :live => :note(views.note_view(state.collection, id))
       :merged(into) => :gone(Gone { note: id, merged_into: into })
       :deleted => :gone(Gone { note: id })
+      :missing(_) => panic("the feed leaves out placeholders")
     })
   }
 
