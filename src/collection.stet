@@ -1,9 +1,9 @@
 // The stored notes and paragraphs. No row is ever removed, so a stored id always finds its row.
-part collection_notes, collection_titles, collection_paragraphs
+part collection_notes, collection_titles, collection_paragraphs, collection_history
 
 import server/store
 import ./names { NoteId, ParagraphId, Title, TitleKey, title_key }
-import ./paragraphs { Paragraph, Piece }
+import ./paragraphs { Link, Paragraph, Piece, Version }
 import ./refusal { Refusal }
 import ./stamps { Author, Revision, Stamp }
 import ./titles { Naming }
@@ -55,6 +55,12 @@ pub type Collection {
   pub readonly paragraphs: store.Table<ParagraphId, Paragraph, store.InMemory, ParagraphIndexes> =
     store.Table(),
   pub readonly namings: store.Table<(TitleKey, Revision), Naming> = store.Table(),
+
+  // The heading that a note had until that revision.
+  past_headings: store.Table<(NoteId, Revision), Heading> = store.Table(),
+
+  // The key has the revision that ended a version, and then the one that wrote it.
+  past_links: store.Table<(ParagraphId, Revision, Revision), VersionLinks> = store.Table(),
 }
 
 pub Collection is store.Tables

@@ -41,12 +41,12 @@ pub fn Collection.rename(edit self, author: Author, id: NoteId, title: Title) {
   status = @heading(id).status
   if status is :live {
     granted = @claim_title(author, id, title)
-    return @update_note(id, note => note.title = granted)
+    return @set_heading(author, id, granted, :live)
   }
 
   // The note has gone, but the author's next edits may link to it by this title, or revive it.
   @add_naming(author, id, title, :only_asked_for)
-  if status is :deleted { @update_note(id, note => note.title = title) }
+  if status is :deleted { @set_heading(author, id, title, :deleted) }
 }
 
 // Either note may have been merged already. Joining their successors can't make a circle.
@@ -55,7 +55,7 @@ pub fn Collection.merge(edit self, author: Author, id: NoteId, into: NoteId) {
   if source_id == target_id { return }
 
   source = @note(source_id)
-  @update_note(source_id, note => note.status = :merged(target_id))
+  @set_status(author, source_id, :merged(target_id))
   if source.status is :live { @revive(author, target_id) }
   @move_paragraphs(author, source.paragraphs, :end_of(target_id))
 }
@@ -69,9 +69,7 @@ pub fn Collection.delete(edit self, author: Author, id: NoteId, listed: [Paragra
     if @home_of(paragraph) == id { @remove(author, paragraph) }
   }
 
-  if note.paragraphs.all(paragraph => @is_removed(paragraph)) {
-    @update_note(id, emptied => emptied.status = :deleted)
-  }
+  if note.paragraphs.all(paragraph => @is_removed(paragraph)) { @set_status(author, id, :deleted) }
 }
 
 // Brings back a deleted note, because something has been written in it.
@@ -80,8 +78,5 @@ fn Collection.revive(edit self, author: Author, id: NoteId) {
   if heading.status is not :deleted { return }
   title = @free_title(id, heading.title)
   @add_naming(author, id, title, :only_granted)
-  @update_note(id, note => {
-    note.title = title
-    note.status = :live
-  })
+  @set_heading(author, id, title, :live)
 }

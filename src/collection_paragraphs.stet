@@ -78,10 +78,12 @@ fn Collection.list_at(edit self, ids: [ParagraphId], place: Place) -> NoteId {
 }
 
 pub fn Collection.rewrite(edit self, author: Author, id: ParagraphId, content: List<Piece>) {
+  @keep_past_links(author, id)
   @update_paragraph(id, paragraph => paragraph.rewrite(author, content))
   @revive(author, @paragraph(id).note)
 }
 
 pub fn Collection.remove(edit self, author: Author, id: ParagraphId) {
+  @keep_past_links(author, id)
   @update_paragraph(id, paragraph => paragraph.remove(author))
 }

@@ -22,7 +22,7 @@ fn Collection.placeholders_known_to(self, author: Author, title: Title) -> List<
 // anyone else, the shared title is a coincidence.
 fn Collection.take_over_placeholders(edit self, author: Author, id: NoteId, title: Title) {
   for placeholder in @placeholders_known_to(author, title) {
-    @update_note(placeholder, note => note.status = :merged(id))
+    @set_status(author, placeholder, :merged(id))
   }
 }
 

@@ -81,7 +81,7 @@ fn insert(edit collection: Collection, author: Author, request: Insert) {
 
 fn write(edit collection: Collection, author: Author, id: ParagraphId, text: Text) {
   check_paragraph(collection, id)
-  content = links.resolve(edit collection, author, text)
+  content = links.resolve(edit collection, author, id, text)
   collection.rewrite(author, id, content)
 }
 

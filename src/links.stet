@@ -2,16 +2,27 @@
 // as it's sent. So a rename changes no stored paragraph.
 import ./collection { Collection, Heading }
 import ./markup
-import ./names { NoteId }
+import ./names { NoteId, ParagraphId, title_key }
 import ./paragraphs { Link, Passage, Piece, Version }
 import ./stamps { Author }
 
-pub fn resolve(edit collection: Collection, author: Author, text: Str) -> List<Piece> {
+// Returns the content for a paragraph's new text. A link that was already there keeps its note.
+pub fn resolve(
+  edit collection: Collection,
+  author: Author,
+  id: ParagraphId,
+  text: Str,
+) -> List<Piece> {
+  shown = collection.links_shown_to(author, id)
   var content = List<Piece>()
   for mark in markup.parse(text) {
     content.push(match mark {
       :words(words) => :words(words)
-      :title(title) => :link(Link { note: collection.target_for(author, title) })
+      :title(title) => {
+        typed = title_key(title)
+        note = shown.get(typed) else collection.target_for(author, title)
+        :link(Link { note, typed })
+      }
       :pinned(note, as_typed) => if collection.notes.has(note) {
         :link(Link { note })
       } else {

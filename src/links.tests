@@ -136,3 +136,38 @@ test "a placeholder can't be edited, and its id can't be taken" {
   expect desk.laptop(do.insert("~2", none, "new", "")) fails :unknown_note
   expect desk.laptop(do.create("~3", "Ants")) fails :id_taken
 }
+
+test "a paragraph's links don't switch when their own device reuses the title offline" {
+  var desk = desk_with_link()
+  desk.tablet(do.rename("a", "Honeybees"))
+  desk.tablet(do.create("b", "Bees"))
+  desk.tablet(do.rewrite("j1", "do see [[Bees]]"))
+  desk.tablet(do.insert("j", "j1", "j2", "new [[Bees]]"))
+  expect desk.read("j") == "Journal: do see [[Honeybees]] / new [[Bees]]"
+
+  desk.tablet(do.rename("b", "Spelling bees"))
+  desk.tablet(do.create("c", "Bees"))
+  desk.tablet(do.rewrite("j1", "[[Bees]]!"))
+  desk.tablet(do.rewrite("j2", "[[Bees]]!"))
+  expect desk.read("j") == "Journal: [[Honeybees]]! / [[Spelling bees]]!"
+}
+
+test "nor do they switch if another device has replaced the text and merged the note meanwhile" {
+  var desk = desk_with_link()
+  desk.laptop(do.rewrite("j1", "nothing"))
+  desk.laptop(do.create("i", "Insects"))
+  desk.laptop(do.merge("a", "i"))
+  desk.tablet(do.rename("a", "Honeybees"))
+  desk.tablet(do.create("b", "Bees"))
+  desk.tablet(do.rewrite("j1", "do see [[Bees]]"))
+  expect desk.read("j") == "Journal: nothing | do see [[Insects]]"
+}
+
+test "a title that a paragraph no longer shows is free to mean a new note" {
+  var desk = desk_with_link()
+  desk.laptop(do.rename("a", "Honeybees"))
+  desk.sync_tablet()
+  desk.tablet(do.create("b", "Bees"))
+  desk.tablet(do.rewrite("j1", "[[Honeybees]] and [[Bees]]"))
+  expect desk.read("j") == "Journal: [[Honeybees]] and [[Bees]]"
+}

@@ -1,11 +1,12 @@
 // One paragraph, and the rule for conflicting edits. Other modules can't write its versions.
 import server/store
-import ./names { NoteId, ParagraphId }
+import ./names { NoteId, ParagraphId, TitleKey }
 import ./stamps { Author, Stamp }
 
 pub type Piece = words(Text) | link(Link) | passage(Passage)
 
-pub data Link { note: NoteId }
+// `typed` is the title that its author wrote, or none if the author gave the note's id.
+pub data Link { note: NoteId, typed: TitleKey? = none }
 
 // Refers to one paragraph, in whichever note it now is. `typed_title` is only shown for as long as
 // there's no such paragraph.
