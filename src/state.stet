@@ -5,10 +5,12 @@ import sha256
 import server/saved_state
 import server/store
 import ./collection { Collection }
+import ./difference
 import ./edits { Edit }
 import ./feed { Feed }
 import ./receipts { EditNumber, Receipts }
 import ./refusal { Refusal }
+import ./sizes
 import ./stamps { Author, Device, Revision, Stamp }
 
 pub type State {
@@ -52,7 +54,10 @@ pub fn State.submit(edit self, device: Device, submission: Submission) -> Revisi
   author = Author { stamp: Stamp { device, revision: @revision }, seen: submission.seen }
   before = copy @collection
   edits.apply(edit @collection, author, submission.change.value)
-  @feed.record(before, @collection, @revision)
+  changed = difference.compare(before, @collection)
+  for id in changed.homes(@collection) { sizes.check_note(@collection, id) }
+
+  @feed.record(@collection, changed, @revision)
   @receipts.add(author.stamp, digest)
   @revision
 }

@@ -1,0 +1,12 @@
+import ./helpers as do { Desk }
+
+test "no edit can take a note over 4 MiB" {
+  var desk = Desk.new()
+  desk.laptop(do.create("a", "Full", ["x".repeat(4_194_304 - 500), "[[Full]]"]))
+  desk.laptop(do.create("b", "Other", ["y"]))
+  expect desk.laptop(do.rewrite("a2", "[[Full]]!")) fails :too_large
+  expect desk.laptop(do.insert("a", none, "new", "")) fails :too_large
+  expect desk.laptop(do.move(["b1"], "a", none)) fails :too_large
+  expect desk.laptop(do.merge("a", "b")) fails :too_large
+  expect desk.laptop(do.rename("a", "A longer title")) succeeds
+}
