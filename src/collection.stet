@@ -36,7 +36,11 @@ pub NoteIndexes is store.Indexes<NoteId, Note> {
   }
 }
 
-pub data ParagraphIndexes { linked_note: store.Index<NoteId>, cited: store.Index<ParagraphId> }
+pub data ParagraphIndexes {
+  linked_note: store.Index<NoteId>,
+  cited: store.Index<ParagraphId>,  // by a link or an embed
+  embedded: store.Index<ParagraphId>,
+}
 
 pub ParagraphIndexes is store.Indexes<ParagraphId, Paragraph> {
   fn add_keys(edit self, _id: ParagraphId, paragraph: Paragraph) {
@@ -45,6 +49,10 @@ pub ParagraphIndexes is store.Indexes<ParagraphId, Paragraph> {
         :words(_) => {}
         :link(link) => @linked_note.add(link.note)
         :passage(passage) => @cited.add(passage.paragraph)
+        :embed(passage) => {
+          @cited.add(passage.paragraph)
+          @embedded.add(passage.paragraph)
+        }
       }
     }
   }

@@ -30,6 +30,18 @@ pub fn Collection.paragraphs_citing(self, id: ParagraphId) -> List<ParagraphId> 
   @paragraphs.all_with_key(it => it.cited, id).keys()
 }
 
+// Returns these paragraphs, and every one that shows them through any number of embeds.
+pub fn Collection.with_embedders(self, take ids: Set<ParagraphId>) -> Set<ParagraphId> {
+  var waiting = ids.keys()
+  while waiting.pop() is some(id) {
+    for embedder in @paragraphs.all_with_key(it => it.embedded, id).keys() {
+      if ids.add(embedder) { waiting.push(embedder) }
+    }
+  }
+
+  ids
+}
+
 // The new paragraphs have no versions yet.
 pub fn Collection.add_paragraphs(edit self, ids: [ParagraphId], place: Place) {
   note = @list_at(ids, place)

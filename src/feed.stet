@@ -40,5 +40,7 @@ fn stale_texts(collection: Collection, difference: Difference) -> Set<NoteId> {
     }
   }
 
-  Set.of(difference.notes + stale.map(id => collection.paragraph(id).note))
+  Set.of(
+    difference.notes + collection.with_embedders(stale).map(id => collection.paragraph(id).note)
+  )
 }

@@ -33,6 +33,12 @@ pub fn Desk.read(self, id: NoteId) -> Text {
   "{view.title}: {texts.join(" / ")}"
 }
 
+// Returns the expanded text of each of a note's versions that has embeds.
+pub fn Desk.shown(self, id: NoteId) -> List<Text> {
+  view = views.note_view(@state.collection, id)
+  view.paragraphs.flat_map(paragraph => paragraph.versions.filter_map(version => version.shown))
+}
+
 // The notes whose text an open device is sent after the latest edit.
 pub fn Desk.last_texts_sent(self) -> List<NoteId> { @state.feed.texts_since(@state.revision - 1) }
 

@@ -29,6 +29,7 @@ pub fn resolve(
         :words(as_typed)
       }
       :passage(passage) => :passage(passage)
+      :embed(passage) => :embed(passage)
     })
   }
 
@@ -39,11 +40,12 @@ pub fn spell(collection: Collection, content: [Piece]) -> Text {
   content.map(piece => spell_piece(collection, piece)).join("")
 }
 
-fn spell_piece(collection: Collection, piece: Piece) -> Text {
+pub fn spell_piece(collection: Collection, piece: Piece) -> Text {
   match piece {
     :words(words) => words
     :link(link) => spell_link(collection, link.note)
     :passage(passage) => spell_passage(collection, passage)
+    :embed(passage) => "!{spell_passage(collection, passage)}"
   }
 }
 

@@ -1,5 +1,5 @@
-// Finds the links in a paragraph's text. Any text is valid, since brackets that don't make a link
-// are just words.
+// Finds the links and embeds in a paragraph's text. Any text is valid, since brackets that don't
+// make a link are just words.
 import unicode
 import ./names { NoteId, Title }
 import ./paragraphs { Passage }
@@ -9,6 +9,7 @@ pub type Mark =
   | title(Title)                          // [[Title]]
   | pinned(note: NoteId, as_typed: Text)  // [[Title#note:id]], or deleted:id or missing:id
   | passage(Passage)                      // [[Title#id]] or [[Title#removed:id]]
+  | embed(Passage)                        // The same, after a "!"
 
 pub fn parse(text: Str) -> List<Mark> {
   var marks = List<Mark>(), taken = 0, at = 0
@@ -16,8 +17,14 @@ pub fn parse(text: Str) -> List<Mark> {
     start = at + offset
     at = start + 1
     inside = bracketed(text[start + 2..]) else continue
-    mark = parse_link(inside) else continue
-    if start > taken { marks.push(:words(text[taken..start])) }
+    var mark = parse_link(inside) else continue
+    var words = text[taken..start]
+    if mark is :passage(passage) and words.strip_suffix("!") is some(rest) {
+      mark = :embed(passage)
+      words = rest
+    }
+
+    if not words.is_empty() { marks.push(:words(words)) }
     marks.push(mark)
     taken = start + inside.size + 4
     at = taken

@@ -10,6 +10,11 @@ test "a link to a paragraph has its id, and needs no title" {
   expect parse("[[#p1]]") == [:passage(Passage { paragraph: "p1", typed_title: "" })]
 }
 
+test "only a paragraph can be embedded" {
+  expect parse("a![[#p1]]") == [:words("a"), :embed(Passage { paragraph: "p1", typed_title: "" })]
+  expect parse("![[Bees]]") == [:words("!"), :title("Bees")]
+}
+
 test "other brackets are words" {
   text = each(
     "[[",

@@ -3,7 +3,7 @@ import server/store
 import ./names { NoteId, ParagraphId, TitleKey }
 import ./stamps { Author, Stamp }
 
-pub type Piece = words(Text) | link(Link) | passage(Passage)
+pub type Piece = words(Text) | link(Link) | passage(Passage) | embed(Passage)
 
 // `typed` is the title that its author wrote, or none if the author gave the note's id.
 pub data Link { note: NoteId, typed: TitleKey? = none }
