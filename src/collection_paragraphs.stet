@@ -30,6 +30,11 @@ pub fn Collection.paragraphs_citing(self, id: ParagraphId) -> List<ParagraphId> 
   @paragraphs.all_with_key(it => it.cited, id).keys()
 }
 
+// Returns those that link to, or embed, any of this note's paragraphs.
+pub fn Collection.paragraphs_citing_note(self, id: NoteId) -> List<ParagraphId> {
+  @note(id).paragraphs.flat_map(paragraph => @paragraphs_citing(paragraph))
+}
+
 // Returns these paragraphs, and every one that shows them through any number of embeds.
 pub fn Collection.with_embedders(self, take ids: Set<ParagraphId>) -> Set<ParagraphId> {
   var waiting = ids.keys()

@@ -1,6 +1,8 @@
-// Keeps the revision at which each note last changed. A device catches up by asking what has
-// changed since the revision that it has, so one that's slow or offline needs no queue.
+// Keeps the revision at which each note's text, and its backlinks, last changed. A device catches
+// up by asking what has changed since the revision that it has, so one that's slow or offline needs
+// no queue.
 import server/store
+import ./backlinks
 import ./collection { Collection }
 import ./difference { Difference }
 import ./names { NoteId }
@@ -14,33 +16,46 @@ ByRevision is store.Indexes<NoteId, Revision> {
 
 type LastChanged = store.Table<NoteId, Revision, store.InMemory, ByRevision>
 
-pub type Feed { texts: LastChanged = store.Table() }
+pub type Feed { texts: LastChanged = store.Table(), backlinks: LastChanged = store.Table() }
 
 pub Feed is store.Tables
 
 pub fn Feed.new() -> Feed { Feed {} }
 
-pub fn Feed.texts_since(self, seen: Revision) -> List<NoteId> {
-  @texts.all_by(it => it.revision).after(seen).keys()
+pub fn Feed.texts_since(self, seen: Revision) -> List<NoteId> { since(@texts, seen) }
+
+pub fn Feed.backlinks_since(self, seen: Revision) -> List<NoteId> { since(@backlinks, seen) }
+
+fn since(changes: LastChanged, seen: Revision) -> List<NoteId> {
+  changes.all_by(it => it.revision).after(seen).keys()
 }
 
-pub fn Feed.record(edit self, after: Collection, difference: Difference, revision: Revision) {
-  for id in stale_texts(after, difference) {
-    if not id.is_placeholder() { @texts.put(id, revision) }
+pub fn Feed.record(
+  edit self,
+  before: Collection,
+  after: Collection,
+  difference: Difference,
+  revision: Revision,
+) {
+  mark(edit @texts, stale_texts(after, difference), revision)
+  mark(edit @backlinks, backlinks.stale(before, after, difference), revision)
+}
+
+fn mark(edit changes: LastChanged, ids: Set<NoteId>, revision: Revision) {
+  for id in ids {
+    if not id.is_placeholder() { changes.put(id, revision) }
   }
 }
 
+// Returns the notes that an edit may have made read differently.
 fn stale_texts(collection: Collection, difference: Difference) -> Set<NoteId> {
-  var stale = Set.of(difference.paragraphs)
-  for id in difference.placed { stale.extend(collection.paragraphs_citing(id)) }
+  var respelled = Set.of(difference.paragraphs)
+  for id in difference.placed { respelled.extend(collection.paragraphs_citing(id)) }
   for id in difference.headings {
-    stale.extend(collection.paragraphs_linking_to(id))
-    for paragraph in collection.note(id).paragraphs {
-      stale.extend(collection.paragraphs_citing(paragraph))
-    }
+    respelled.extend(collection.paragraphs_linking_to(id))
+    respelled.extend(collection.paragraphs_citing_note(id))
   }
 
-  Set.of(
-    difference.notes + collection.with_embedders(stale).map(id => collection.paragraph(id).note)
-  )
+  homes = collection.with_embedders(respelled).filter_map(id => collection.home_of(id))
+  Set.of(difference.notes + homes)
 }

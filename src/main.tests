@@ -29,17 +29,18 @@ fn saved(number: Int, revision: Int) -> Text {
 fn synced(revision: Int) -> Text { "\{\"type\":\"synced\",\"revision\":{revision}}" }
 
 const bees = `{"type":"note","note":"bees","title":"Bees","paragraphs":[]}`
+const no_backlinks = `{"type":"backlinks","note":"bees","from":[]}`
 const create_bees = `{"number":1,"seen":0,"type":"create","note":"bees","title":"Bees"}`
 
 test "a confirmed note survives a power failure" {
   with_server(() => {
     expect sign_in("before", "laptop")
       == [`{"type":"welcome","device":"laptop","next_number":1}`, synced(0)]
-    expect send("before", create_bees) == [saved(1, 1), bees, synced(1)]
+    expect send("before", create_bees) == [saved(1, 1), bees, no_backlinks, synced(1)]
 
     power_loss()
     start([])
-    expect sign_in("after", "tablet")[1..] == [bees, synced(1)]
+    expect sign_in("after", "tablet")[1..] == [bees, no_backlinks, synced(1)]
     expect send("after", create_bees) == [`{"type":"refused","number":1,"reason":"id_taken"}`]
   })
 }
@@ -62,12 +63,50 @@ test "an open device is sent each change, and one that returns is sent just what
     _ = sign_in("laptop", "laptop")
     _ = sign_in("tablet", "tablet")
     _ = send("laptop", create_bees)
-    expect receive("tablet") == [bees, synced(1)]
+    expect receive("tablet") == [bees, no_backlinks, synced(1)]
 
     _ = send("laptop", `{"number":2,"seen":1,"type":"create","note":"ants","title":"Ants"}`)
-    expect sign_in("returning", "tablet", seen: 1)[1..]
-      == [`{"type":"note","note":"ants","title":"Ants","paragraphs":[]}`, synced(2)]
+    expect sign_in("returning", "tablet", seen: 1)[1..] == [
+      `{"type":"note","note":"ants","title":"Ants","paragraphs":[]}`,
+      no_backlinks.replace("bees", "ants"),
+      synced(2),
+    ]
     expect sign_in("ahead", "tablet", seen: 3) == [`{"type":"closing","reason":"unknown_revision"}`]
+  })
+}
+
+test "a tablet's offline link and embed catch up with a split and a rename" {
+  with_server(() => {
+    _ = sign_in("laptop", "laptop")
+    for line in [
+      create_bees,
+      `{"number":2,"seen":1,"type":"insert","note":"bees","paragraph":"p","text":"They dance."}`,
+      `{"number":3,"seen":2,"type":"split","paragraphs":["p"],"new_note":"dance","title":"Dance"}`,
+      `{"number":4,"seen":3,"type":"rename","note":"bees","title":"Apis"}`,
+      `{"number":5,"seen":4,"type":"create","note":"spelling","title":"Bees"}`,
+    ] {
+      _ = send("laptop", line)
+    }
+
+    _ = sign_in("tablet", "tablet", seen: 2)
+    _ = send(
+      "tablet",
+      `{"number":1,"seen":2,"type":"create","note":"log","title":"Log",`
+        + `"paragraphs":[{"paragraph":"q","text":"[[Bees]]: ![[Bees#p]]"}]}`,
+    )
+    expect receive("laptop") == [
+      `{"type":"note","note":"log","title":"Log","paragraphs":[{"paragraph":"q","versions":[`
+        + `{"device":"tablet","text":"[[Apis]]: ![[Dance#p]]","shown":"[[Apis]]: They dance."}]}]}`,
+      `{"type":"backlinks","note":"bees","from":[{"note":"log","title":"Log"}]}`,
+      `{"type":"backlinks","note":"dance","from":[{"note":"log","title":"Log"}]}`,
+      `{"type":"backlinks","note":"log","from":[]}`,
+      synced(6),
+    ]
+
+    _ = send("laptop", `{"number":6,"seen":6,"type":"merge","note":"dance","into":"bees"}`)
+    lines = receive("tablet")
+    expect lines.has(`{"type":"gone","note":"dance","merged_into":"bees"}`)
+    expect lines.any(line => line.contains("[[Apis]]: ![[Apis#p]]"))
   })
 }
 
@@ -111,7 +150,7 @@ test "an edit that's sent on two connections at once is applied once" {
     for connection in connections { _ = sign_in(connection, "laptop") }
     replies = simulate(only: [], () => tasks.map(connections, name => send(name, create_bees)))
     expect replies.all(lines => lines.has(saved(1, 1)))
-    expect sign_in("tablet", "tablet")[1..] == [bees, synced(1)]
+    expect sign_in("tablet", "tablet")[1..] == [bees, no_backlinks, synced(1)]
   })
 }
 

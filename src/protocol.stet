@@ -1,5 +1,6 @@
 // The messages on a connection, each of which is a line of JSON.
 import json { Json }
+import ./backlinks { Backlink }
 import ./names { NoteId }
 import ./receipts { EditNumber }
 import ./refusal { Refusal }
@@ -17,6 +18,7 @@ pub type Message =
   | refused(Refused)
   | note(NoteView)
   | gone(Gone)
+  | backlinks(Backlinks)
   | synced(Synced)
   | closing(Closing)
 
@@ -26,6 +28,7 @@ pub data Welcome { device: Device, next_number: EditNumber }
 pub data Saved { number: EditNumber, revision: Revision }
 pub data Refused { number: EditNumber, reason: Refusal }
 pub data Gone { note: NoteId, merged_into: NoteId? = none }
+pub data Backlinks { note: NoteId, from: List<Backlink> }
 pub data Synced { revision: Revision }
 pub data Closing { reason: ClosingReason, detail: Text? = none }
 
@@ -47,6 +50,11 @@ pub fn send_updates<E: Copy>(state: State, seen: Revision, send: fn(Message) fai
       :deleted => :gone(Gone { note: id })
       :missing(_) => panic("the feed leaves out placeholders")
     })
+  }
+
+  for id in state.feed.backlinks_since(seen) {
+    if state.collection.heading(id).status is not :live { continue }
+    send(:backlinks(Backlinks { note: id, from: backlinks.of(state.collection, id) }))
   }
 
   send(:synced(Synced { revision: state.revision }))

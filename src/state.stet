@@ -57,7 +57,7 @@ pub fn State.submit(edit self, device: Device, submission: Submission) -> Revisi
   changed = difference.compare(before, @collection)
   for id in changed.homes(@collection) { sizes.check_note(@collection, id) }
 
-  @feed.record(@collection, changed, @revision)
+  @feed.record(before, @collection, changed, @revision)
   @receipts.add(author.stamp, digest)
   @revision
 }
