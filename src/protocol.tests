@@ -1,0 +1,313 @@
+// Three devices edit at random, and seldom sync. A model records what each of them meant, and after
+// every edit, that's compared with what the server sends.
+import random { Rng }
+import ./edits { Edit, Create }
+import ./helpers as do { Desk }
+import ./names { ParagraphId, Title }
+import ./views { VersionView }
+
+// ## What the server sends
+
+type Replica {
+  notes: Map<NoteId, NoteView> = Map(),
+  backlinks: Map<NoteId, List<Backlink>> = Map(),
+  revision: Revision = 0,
+}
+
+fn Replica.catch_up(edit self, state: State) {
+  seen = @revision
+  send_updates(state, seen, message => match message {
+    :note(view) => @notes[view.note] = view
+    :backlinks(list) => @backlinks[list.note] = list.from
+    :gone(gone) => {
+      _ = @notes.swap_remove(gone.note)
+      _ = @backlinks.swap_remove(gone.note)
+    }
+    :synced(synced) => @revision = synced.revision
+    else => panic("that isn't an update")
+  })
+}
+
+fn Replica.versions(self, id: Str) -> List<VersionView> {
+  for _, note in @notes {
+    if note.paragraphs.first_where(it => Str(it.paragraph) == id) is some(found) {
+      return found.versions
+    }
+  }
+
+  []
+}
+
+// Every text here is a word that's never used again, and then its links, with ";" before each.
+fn word_of(text: Str) -> Text { text.cut(';').0 }
+
+// Returns the id in "![[Title#id]]" or "![[Title#removed:id]]".
+fn embedded_id(part: Str) -> Str? {
+  if not part.starts_with("!") { return none }
+  (try part.cut('#').1).trim_prefix("removed:").trim_suffix("]]")
+}
+
+fn Replica.expand(self, text: Str, open: List<Text>) -> Text {
+  parts = text.split(';').map(part => {
+    id = embedded_id(part) else return Text(part)
+    if open.any(it => it == id) { return "[circular embed]" }
+    texts = @versions(id).map(version => @expand(version.text, open + [Text(id)]))
+    if texts.is_empty() { return "[removed paragraph]" }
+    if texts.size == 1 { texts[0] } else { "[conflict: {texts.join(" | ")}]" }
+  })
+
+  parts.join(";")
+}
+
+// ## What was meant
+
+// A guess is a link to any title, known or not, and may lead anywhere.
+type Intent = link(NoteId) | embed(ParagraphId) | guess
+
+type Model {
+  intents: Map<Text, List<Intent>> = Map(),  // By the word that begins the text.
+  kept_words: Set<Text> = Set(),
+  homes: Map<ParagraphId, NoteId> = Map(),
+  merged_into: Map<NoteId, NoteId> = Map(),
+}
+
+fn Model.follow(self, id: NoteId) -> NoteId { @follow(@merged_into.get(id) else return id) }
+
+fn Model.home(self, id: ParagraphId) -> NoteId { @follow(@homes.get(id) else panic("no home")) }
+
+fn Model.drop_words(edit self, texts: [Text]) {
+  for text in texts { @kept_words.swap_remove(word_of(text)) }
+}
+
+fn Model.check_links(self, replica: Replica, text: Str) {
+  parts = text.split(';').list()[1..]
+  intents = @intents.get(word_of(text)) else panic("nobody wrote that")
+  expect parts.size == intents.size
+  for i, intent in intents {
+    match intent {
+      :link(id) => match replica.notes.get(@follow(id)) {
+        some(note) => expect parts[i] == "[[{note.title}]]"
+        none => expect parts[i].ends_with("#deleted:{Str(@follow(id))}]]")
+      }
+      :embed(id) => {
+        expect embedded_id(parts[i]) == Str(id)
+        if replica.notes.get(@home(id)) is some(note) {
+          expect parts[i].starts_with("![[{note.title}#")
+        }
+      }
+      :guess => {}
+    }
+  }
+}
+
+fn Model.links_to(self, source: NoteView, target: NoteView) -> Bool {
+  source.paragraphs.flat_map(paragraph => paragraph.versions).any(version => {
+    version.text.split(';').any(part => match embedded_id(part) {
+      some(id) => @home(ParagraphId(id)) == target.note
+      none => part == "[[{target.title}]]"
+    })
+  })
+}
+
+fn Model.check(self, replica: Replica) {
+  notes = replica.notes.values()
+  var words = List<Text>()
+  for note in notes {
+    for paragraph in note.paragraphs {
+      expect @home(paragraph.paragraph) == note.note
+      for version in paragraph.versions {
+        words.push(word_of(version.text))
+        @check_links(replica, version.text)
+        expect (version.shown else version.text)
+          == replica.expand(version.text, [Text(paragraph.paragraph)])
+      }
+    }
+
+    sources = notes.filter(source => source.note != note.note and @links_to(source, note))
+    expect replica.backlinks.get(note.note)
+      == sources
+        .map(it => Backlink { note: it.note, title: it.title })
+        .sorted_by(it => Text(it.title))
+  }
+
+  expect words.sorted() == @kept_words.keys().sorted()
+}
+
+// ## Devices
+
+// What a device shows: the last update that it received, with its own edits on top.
+type Screen {
+  replica: Replica = Replica {},
+  titles: Map<NoteId, Title> = Map(),
+  homes: Map<ParagraphId, NoteId> = Map(),
+  texts: Map<ParagraphId, List<Text>> = Map(),
+}
+
+fn Screen.sync(edit self, state: State) {
+  @replica.catch_up(state)
+  self = Screen { replica: @replica }
+  for id, note in @replica.notes {
+    @titles[id] = note.title
+    for paragraph in note.paragraphs {
+      @homes[paragraph.paragraph] = id
+      @texts[paragraph.paragraph] = paragraph.versions.map(version => version.text)
+    }
+  }
+}
+
+fn Screen.paragraphs_in(self, note: NoteId) -> List<ParagraphId> {
+  @homes.filter_map((id, home) => if home == note { id } else { none })
+}
+
+fn Screen.title(self, note: NoteId) -> Title { @titles.get(note) else panic("it isn't shown") }
+
+// So few that devices keep reusing them.
+const title_pool: List<Title> = ["A", "B", "C", "D", "A (2)"]
+
+type Action = create | rename | split | merge | delete | insert | rewrite | move | remove
+
+type Run { rng: Rng, model: Model = Model {}, step: Int = 0 }
+
+fn Run.pick<T: Copy + Owned>(edit self, items: [T]) -> T? { @rng.choice(items) }
+
+// Writes a new text for a paragraph, which keeps the links of the old one and may add another.
+fn Run.write(edit self, edit screen: Screen, id: ParagraphId) -> Text {
+  old_texts = screen.texts.get(id) else []
+  word = "w{@step}"
+  var text = copy word, intents = List<Intent>()
+  if @pick(old_texts) is some(kept) and @rng.below(5) > 0 {
+    text.add(kept.trim_prefix(word_of(kept)))
+    intents = @model.intents.get(word_of(kept)) else panic("nobody wrote that")
+  }
+
+  // A title can't mean two notes in one paragraph.
+  if @new_link(screen) is some((link, intent)) and not old_texts.any(it => it.contains(link)) {
+    text.add(";{link}")
+    intents.push(intent)
+  }
+
+  @model.drop_words(old_texts)
+  @model.kept_words.add(word)
+  @model.intents[word] = intents
+  screen.texts[id] = [text]
+  text
+}
+
+fn Run.new_link(edit self, screen: Screen) -> (Text, Intent)? {
+  match @rng.below(6) {
+    0 => ("[[{try @pick(title_pool)}]]", :guess)
+    1 | 2 => {
+      id = try @pick(screen.homes.keys())
+      ("![[{screen.title(try screen.homes.get(id))}#{Str(id)}]]", :embed(id))
+    }
+    else => {
+      id = try @pick(screen.titles.keys())
+      ("[[{screen.title(id)}]]", :link(id))
+    }
+  }
+}
+
+fn Run.free_title(edit self, screen: Screen) -> Title? {
+  @pick(title_pool.filter(title => not screen.titles.values().has(title)))
+}
+
+// Puts a paragraph in a note, at the start or after a neighbor, and returns that neighbor.
+fn Run.place(edit self, edit screen: Screen, id: ParagraphId, note: NoteId) -> ParagraphId? {
+  others = screen.paragraphs_in(note).filter(other => other != id)
+  neighbor = if @rng.below(3) == 0 { none } else { @pick(others) }
+  screen.homes[id] = note
+  @model.homes[id] = if neighbor is some(other) { @model.home(other) } else { note }
+  neighbor
+}
+
+fn Run.forget(edit self, edit screen: Screen, id: ParagraphId, is_removed: Bool) {
+  texts = screen.texts.swap_remove(id) else panic("it isn't shown")
+  _ = screen.homes.swap_remove(id)
+  if is_removed { @model.drop_words(texts) }
+}
+
+// Makes an edit on the screen and in the model, unless the screen has nothing to make it on.
+fn Run.act(edit self, edit screen: Screen, action: Action) -> Edit? {
+  (new_note, new_paragraph) = (NoteId("n{@step}"), ParagraphId("p{@step}"))
+  (note, paragraph) = (@pick(screen.titles.keys()), @pick(screen.homes.keys()))
+  match action {
+    :create => {
+      screen.titles[new_note] = try @free_title(screen)
+      do.create(new_note, screen.title(new_note))
+    }
+    :rename => {
+      (id, title) = (try note, try @free_title(screen))
+      screen.titles[id] = title
+      do.rename(id, title)
+    }
+    :split => {
+      moved = screen.paragraphs_in(try note).filter(_ => @rng.below(2) == 0)
+      screen.titles[new_note] = try @free_title(screen)
+      for id in moved {
+        screen.homes[id] = new_note
+        @model.homes[id] = new_note
+      }
+
+      do.split(moved, new_note, screen.title(new_note))
+    }
+    :merge => {
+      id = try note
+      into = try @pick(screen.titles.keys().filter(other => other != id))
+      for moved in screen.paragraphs_in(id) { screen.homes[moved] = into }
+      _ = screen.titles.swap_remove(id)
+      (source, target) = (@model.follow(id), @model.follow(into))
+      if source != target { @model.merged_into[source] = target }
+      do.merge(id, into)
+    }
+    :delete => {
+      id = try note
+      listed = screen.paragraphs_in(id)
+      for each_id in listed {
+        @forget(edit screen, each_id, is_removed: @model.home(each_id) == id)
+      }
+
+      _ = screen.titles.swap_remove(id)
+      do.delete(id, listed)
+    }
+    :insert => {
+      id = try note
+      neighbor = @place(edit screen, new_paragraph, id)
+      do.insert(id, neighbor, new_paragraph, @write(edit screen, new_paragraph))
+    }
+    :rewrite => do.rewrite(try paragraph, @write(edit screen, try paragraph))
+    :move => do.move([try paragraph], try note, @place(edit screen, try paragraph, try note))
+    :remove => {
+      @forget(edit screen, try paragraph, is_removed: true)
+      do.remove(try paragraph)
+    }
+  }
+}
+
+fn check_random_run(seed: u64, steps: Int) {
+  var run = Run { rng: random.new(seed) }, desk = Desk.new(), watcher = Replica {}
+  var screens = List.filled(3, Screen {})
+  actions = Action.all[..] + [:create, :rename, :insert, :insert, :rewrite, :rewrite, :rewrite]
+  for step in 0..steps {
+    run.step = step
+    device = run.rng.below(3)
+    edit screen = screens[device]
+    if run.rng.below([1, 5, 12][device]) == 0 {
+      screen.sync(desk.state)
+      expect screen.replica == watcher
+    }
+
+    action = actions[run.rng.below(actions.size)]
+    change = run.act(edit screen, action) else continue
+    desk.submit(Device("device-{device}"), screen.replica.revision, change)
+
+    // The watcher is only sent what changed, so this also finds an update that's left out.
+    watcher.catch_up(desk.state)
+    run.model.check(watcher)
+    for id, view in watcher.notes { expect view == views.note_view(desk.state.collection, id) }
+  }
+}
+
+test "links, texts, embeds and backlinks are what their authors meant" (seed: u64) {
+  set_time_limit(120s)
+  check_random_run(seed, 120)
+}
