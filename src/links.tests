@@ -97,6 +97,14 @@ test "a link to a deleted note says so, and doesn't go to the next note with its
   expect desk.read("j") == "Journal: [[Bees (2)]] [[Bees (2)#a1]] [[Bees]]"
 }
 
+test "a link to a paragraph is refreshed when that's removed" {
+  var desk = desk_with_link()
+  desk.laptop(do.rewrite("j1", "[[Bees#a1]]"))
+  desk.laptop(do.remove("a1"))
+  expect desk.read("j") == "Journal: [[Bees#removed:a1]]"
+  expect desk.last_texts_sent() == ["a", "j"]
+}
+
 test "a link can name its note by id" {
   var desk = desk_with_link()
   desk.laptop(do.rewrite("j1", "[[#note:a]] [[Journal#note:a]] [[ x #note:nothing]]"))
