@@ -5,6 +5,7 @@ import ./collection { Collection, Place }
 import ./links
 import ./names { NoteId, ParagraphId, Title }
 import ./refusal { Refusal }
+import ./sizes
 import ./stamps { Author }
 
 pub type Edit =
@@ -30,7 +31,17 @@ pub data Writing { paragraph: ParagraphId, text: Text }
 pub data Move { paragraphs: List<ParagraphId>, note: NoteId, after: ParagraphId? = none }
 pub data Remove { paragraph: ParagraphId }
 
+fn Edit.texts(self) -> List<Str> {
+  match self {
+    :create(request) => request.paragraphs.map(writing => writing.text[..])
+    :insert(request) => [request.text]
+    :rewrite(request) => [request.text]
+    :rename(_) | :split(_) | :merge(_) | :delete(_) | :move(_) | :remove(_) => []
+  }
+}
+
 pub fn apply(edit collection: Collection, author: Author, change: Edit) {
+  sizes.check_texts(change.texts())
   match change {
     :create(request) => create(edit collection, author, request)
     :rename(request) => {

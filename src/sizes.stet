@@ -1,5 +1,6 @@
 // Limits a note's size, so that it can always be sent as one message.
 import ./collection { Collection }
+import ./markup
 import ./names { NoteId }
 import ./paragraphs { Paragraph }
 import ./refusal { Refusal }
@@ -16,6 +17,16 @@ pub fn size_of(paragraph: Paragraph) -> Int {
   paragraph_overhead + paragraph.versions.sum(version => {
     version.content.sum(piece => if piece is :words(words) { words.size } else { link_size })
   })
+}
+
+// Refuses texts that couldn't fit in any note, before the work of resolving their links.
+pub fn check_texts(texts: [Str]) {
+  size = texts.sum(text => {
+    paragraph_overhead
+      + markup.parse(text).sum(mark => if mark is :words(words) { words.size } else { link_size })
+  })
+
+  if size > max_note_size { fail Refusal.too_large }
 }
 
 pub fn check_note(collection: Collection, id: NoteId) {

@@ -2,6 +2,7 @@
 import error
 import json
 import net
+import tasks
 import server/auth_throttle
 import server/config
 import server/listener
@@ -22,7 +23,7 @@ pub const options: listener.Options = listener.Options {
 
 pub fn handle_connection(edit connection: listener.Connection, tokens: config.Tokens) {
   serve_device(edit connection, tokens) catch Closing(closing) {
-    connection.send(Message.closing(closing).line())
+    send(edit connection, :closing(closing))
   }
 }
 
@@ -32,7 +33,7 @@ fn serve_device(edit connection: listener.Connection, tokens: config.Tokens) {
   device = sign_in(connection, hello.token, tokens)
   if hello.seen > database.state().revision { fail Closing { reason: :unknown_revision } }
   next_number = database.state().receipts.next_number(device)
-  connection.send(Message.welcome(Welcome { device, next_number }).line())
+  send(edit connection, :welcome(Welcome { device, next_number }))
 
   connection.idle_timeout = forever  // A device may only listen. TCP keepalive drops a dead one.
   var sent = catch_up(edit connection, hello.seen)
@@ -45,7 +46,7 @@ fn serve_device(edit connection: listener.Connection, tokens: config.Tokens) {
     news = database.watch(state => state.revision > sent) catch e { fail unavailable(e) }
     connection.mark_idle()
     line = connection.read_line_or(max_line_size, news.key, () => news.is_due()) else continue
-    connection.send(save(device, parse<Submission>(line)).line())
+    send(edit connection, save(device, parse<Submission>(line)))
   }
 }
 
@@ -53,8 +54,17 @@ fn serve_device(edit connection: listener.Connection, tokens: config.Tokens) {
 // whatever is saved while they're being sent.
 fn catch_up(edit connection: listener.Connection, seen: Revision) -> Revision {
   snapshot = database.state()
-  protocol.send_updates(snapshot, seen, message => connection.send(message.line()))
+  protocol.send_updates(snapshot, seen, message => {
+    send(edit connection, message)
+    _ = tasks.yield_now()  // A long catch-up mustn't hold up the other devices.
+  })
+
   snapshot.revision
+}
+
+// A device that has been offline may write all of its edits before it reads anything.
+fn send(edit connection: listener.Connection, message: Message) {
+  connection.send_while_reading(message.line(), max_buffered: max_line_size)
 }
 
 // Unknown fields are refused, since a misspelled one would otherwise change what an edit does.
