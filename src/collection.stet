@@ -1,6 +1,7 @@
 // The stored notes and paragraphs. No row is ever removed, so a stored id always finds its row.
 part collection_notes, collection_titles, collection_paragraphs, collection_history
 
+import server/saved_state
 import server/store
 import ./names { NoteId, ParagraphId, Title, TitleKey, title_key }
 import ./paragraphs { Link, Paragraph, Piece, Version }
@@ -62,7 +63,7 @@ pub type Collection {
   pub readonly notes: store.Table<NoteId, Note, store.InMemory, NoteIndexes> = store.Table(),
   pub readonly paragraphs: store.Table<ParagraphId, Paragraph, store.InMemory, ParagraphIndexes> =
     store.Table(),
-  pub readonly namings: store.Table<(TitleKey, Revision), Naming> = store.Table(),
+  namings: store.Table<(TitleKey, Revision), Naming> = store.Table(),
 
   // The heading that a note had until that revision.
   past_headings: store.Table<(NoteId, Revision), Heading> = store.Table(),
@@ -74,3 +75,12 @@ pub type Collection {
 pub Collection is store.Tables
 
 pub fn Collection.new() -> Collection { Collection {} }
+
+// This runs after every edit, and nothing is saved if a rule is broken.
+pub fn Collection.guard_rules(self, before: Collection, edit tx: saved_state.Tx) {
+  past_is_fixed = @namings.all_old_rows(before.namings, _ => false)
+  tx.guard_rule("what a title once meant is never changed", past_is_fixed)
+
+  merges_are_final = @notes.all_old_rows(before.notes, note => note.status is not :merged(_))
+  tx.guard_rule("a merged note always leads to the same place", merges_are_final)
+}

@@ -24,6 +24,7 @@ pub fn Expander.expand(
   @open.push(id)
   for piece in content {
     text.add(match piece {
+      // allow(may-not-terminate): each level adds to `open`, whose size is limited.
       :embed(passage) => @embedded_text(collection, passage.paragraph)
       :words(_) | :link(_) | :passage(_) => links.spell_piece(collection, piece)
     })

@@ -179,3 +179,20 @@ test "a title that a paragraph no longer shows is free to mean a new note" {
   desk.tablet(do.rewrite("j1", "[[Honeybees]] and [[Bees]]"))
   expect desk.read("j") == "Journal: [[Honeybees]] and [[Bees]]"
 }
+
+const fragments = [
+  "[[", "]]", "[", "]", "!", "#", " ", "é", "Bees", "a1", "note:a", "[[Bees]]", "[[New]]",
+]
+
+type Fragment = Int where 0 <= it < fragments.size
+
+test "a text that's sent back as it was received doesn't change" (parts: List<Fragment>) {
+  var desk = desk_with_link()
+  desk.laptop(do.rewrite("j1", parts.map(part => fragments[part]).join("")))
+  if each(true, false) { desk.laptop(do.delete("a", ["a1", "a2"])) }
+  desk.laptop(do.create("b", "Bees"))
+
+  received = desk.read("j")
+  desk.laptop(do.rewrite("j1", received.trim_prefix("Journal: ")))
+  expect desk.read("j") == received
+}

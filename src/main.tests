@@ -188,6 +188,20 @@ test "a malformed line is explained, and closes the connection" {
   })
 }
 
+test "a misspelled field or a number out of range is malformed" {
+  with_server(() => {
+    for i, line in [
+      create_bees.replace(`"title"`, `"paragraph":[],"title"`),
+      create_bees.replace(`"number":1`, `"number":0`),
+      create_bees.replace(`"seen":0`, `"seen":-1`),
+      create_bees.replace(`"bees"`, `"two words"`),
+    ] {
+      _ = sign_in("try-{i}", "laptop")
+      expect send("try-{i}", line)[0].starts_with(`{"type":"closing","reason":"malformed"`)
+    }
+  })
+}
+
 test "a shutdown doesn't wait for an idle device" {
   with_server(() => {
     _ = sign_in("laptop", "laptop")

@@ -25,16 +25,8 @@ pub State is store.Tables
 pub const database = saved_state.Database<State>.new()
 
 pub State is saved_state.Stored {
-  // This runs after every change, and nothing is saved if a rule is broken.
   fn rules(before: State, after: State, edit tx: saved_state.Tx) {
-    past_is_fixed = after.collection.namings.all_old_rows(before.collection.namings, _ => false)
-    tx.guard_rule("what a title once meant is never changed", past_is_fixed)
-
-    merges_are_final = after.collection.notes.all_old_rows(
-      before.collection.notes,
-      note => note.status is not :merged(_),
-    )
-    tx.guard_rule("a merged note always leads to the same place", merges_are_final)
+    after.collection.guard_rules(before.collection, edit tx)
   }
 }
 

@@ -7,6 +7,7 @@ import server/auth_throttle
 import server/config
 import server/listener
 import server/rules
+import server/saved_state
 import ./protocol { Closing, Hello, Message, Refused, Saved, Welcome }
 import ./refusal { Refusal }
 import ./stamps { Device, Revision }
@@ -22,6 +23,10 @@ pub const options: listener.Options = listener.Options {
 }
 
 pub fn handle_connection(edit connection: listener.Connection, tokens: config.Tokens) {
+  // Nothing is saved, and no note is sent, until the connection has given a valid token.
+  claim before saved_state.Database.change { auth_throttle.verify_token_text returned :valid(_) }
+  claim before protocol.send_updates { auth_throttle.verify_token_text returned :valid(_) }
+
   serve_device(edit connection, tokens) catch Closing(closing) {
     send(edit connection, :closing(closing))
   }
