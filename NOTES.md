@@ -12,3 +12,30 @@
 4. A device that has caught up has the same text, embeds and backlinks as the server.
 5. An edit that the server confirmed survives a crash, and sending it again doesn't apply it twice.
 6. Only my own devices can read or change my notes.
+
+## Other rules
+**Titles**
+- A title that's in use gets a number, as in "Ideas (2)". Its device's offline links to "Ideas" follow it there.
+- A title that a note has given up still leads to that note, even a deleted one, until the writer has seen another note take it.
+- If a device gives a title to another note while offline, a paragraph that already showed that title keeps its link, and other paragraphs get the new note.
+- Brackets that don't make a link are plain text, and so is a link by an unknown note id. A whole note can't be embedded.
+
+**Edits that cross**
+- Of two renames of a note, or two splits or moves of a paragraph, the one that arrives later wins.
+- A new paragraph goes after its neighbor, wherever that has gone. A split takes only the paragraphs that it lists.
+- Conflicting rewrites that read the same are shown once. A rewrite by a device that has seen all of the versions ends the conflict.
+- A deletion spares the paragraphs that have left the note, and any text that its device hadn't seen. The note stays if anything is left in it.
+- Writing in a deleted note, or moving or merging into it, brings it back with just that text.
+- Merging or adding to a note that has been merged acts on the note that took it in. Renaming or deleting it leaves that note alone.
+
+**What's sent**
+- Backlinks are in the order of their titles, and leave out a note's links to itself.
+- A device may be sent a note or a list that hasn't changed, or told that a note it never had is gone.
+
+**Limits**
+- A note holds 4 MiB, in which a link or an embed counts as 300 bytes, and each paragraph, even a removed one, as 100 more. An edit that would exceed that is refused, even if it's another device's text that took the room.
+- A note's embeds may show another 4 MiB, and go 100 deep.
+- A line may be 8 MiB, and the first one 4 KiB. A malformed line closes the connection.
+- A repeat of one of a device's last 10,000 edits is confirmed again. An older one is refused with `number_used`.
+- The history of titles and links is never dropped, since a device may be offline for any length of time. It's held in memory with the notes.
+- A device that's ahead of the server is turned away. After a restore from a backup, every device has to start again from revision 0.
