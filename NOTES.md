@@ -1,7 +1,7 @@
 # Notes
 
 ## Open questions
-- **What does a link to a title that no note has ever had mean?** It's shown as missing, and goes to the first note that's given that title by a device that knew of the link. A note that another device made without knowing of the link counts as unrelated.
+- **What does a link to a title that no note has ever had mean?** It's shown as missing, and goes to the first note that's given that title by a device that knew of the link. A note that another device made without knowing of the link counts as unrelated. A second link, by a device that was showing the first as missing, goes wherever the first does, even if the note reached the server before it. If that device knew of several, it follows the oldest.
 - **Which half of a split note does a link to the whole note mean?** The half that keeps the note's id. A link to a paragraph follows that paragraph.
 - **Is there more than one researcher?** No. A server holds one collection, and each of its devices may read and change all of it.
 

@@ -23,16 +23,16 @@ pub fn Note.heading(self) -> Heading { Heading { title: @title, status: @status 
 pub data NoteIndexes {
   title: store.Index<TitleKey>,
   merged_into: store.Index<NoteId>,
-  missing_title: store.Index<TitleKey>,
+  placeholder_title: store.Index<TitleKey>,  // even once its note has been supplied
 }
 
 pub NoteIndexes is store.Indexes<NoteId, Note> {
-  fn add_keys(edit self, _id: NoteId, note: Note) {
+  fn add_keys(edit self, id: NoteId, note: Note) {
+    if id.is_placeholder() { @placeholder_title.add(title_key(note.title)) }
     match note.status {
       :live => @title.add_unique(title_key(note.title))
       :merged(into) => @merged_into.add(into)
-      :deleted => {}
-      :missing(_) => @missing_title.add(title_key(note.title))
+      :deleted | :missing(_) => {}
     }
   }
 }

@@ -31,14 +31,19 @@ pub fn Collection.links_shown_to(self, author: Author, id: ParagraphId) -> Map<T
 fn Collection.title_at(self, revision: Revision, linked: NoteId) -> Title? {
   var id = copy linked
   loop {
-    next_change = @past_headings.all().under(id).after((id, revision)).limit(1).values()
-    heading = next_change.first() else @heading(id)
+    heading = @heading_at(revision, id)
     match heading.status {
       :live => return heading.title
       :merged(into) => id = into
       :deleted | :missing(_) => return none
     }
   }
+}
+
+// For a note that's newer than the revision, this is its first heading.
+fn Collection.heading_at(self, revision: Revision, id: NoteId) -> Heading {
+  next_change = @past_headings.all().under(id).after((id, revision)).limit(1).values()
+  next_change.first() else @heading(id)
 }
 
 fn links_of(version: Version) -> VersionLinks {

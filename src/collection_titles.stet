@@ -12,17 +12,23 @@ pub fn Collection.target_for(edit self, author: Author, title: Title) -> NoteId 
   id
 }
 
+// Returns the placeholders that the author knew of and thought were still missing, oldest first.
+// Another device may have supplied their notes since.
 fn Collection.placeholders_known_to(self, author: Author, title: Title) -> List<NoteId> {
-  @notes.all_with_key(it => it.missing_title, title_key(title)).keys().filter(id => {
-    @heading(id).status is :missing(first_link) and author.knows(first_link)
+  ids = @notes.all_with_key(it => it.placeholder_title, title_key(title)).keys()
+  known = ids.filter_map(id => {
+    :missing(first_link) = @heading_at(author.seen, id).status else return none
+    if author.knows(first_link) { (first_link.revision, id) } else { none }
   })
+
+  known.sorted_by(((revision, _)) => revision).map(((_, id)) => id)
 }
 
 // Someone who knows of a link to a missing note, and gives a note that title, has supplied it. To
 // anyone else, the shared title is a coincidence.
 fn Collection.take_over_placeholders(edit self, author: Author, id: NoteId, title: Title) {
   for placeholder in @placeholders_known_to(author, title) {
-    @set_status(author, placeholder, :merged(id))
+    if @heading(placeholder).status is :missing(_) { @set_status(author, placeholder, :merged(id)) }
   }
 }
 

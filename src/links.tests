@@ -138,6 +138,38 @@ test "a link to a missing note ignores one that was made without knowing of it" 
   expect desk.read("j") == "Journal: [[Ideas (2)]]"
 }
 
+test "a second link to a missing note finds it, whether it arrives before or after the note" {
+  var desk = Desk.new()
+  desk.laptop(do.create("l", "Log", ["[[Elk]]"]))
+  desk.laptop(do.create("d", "Deer"))
+  desk.sync_tablet()
+
+  is_link_first = each(true, false)
+  link = do.create("t", "Tablet", ["[[elk]]"])
+  if is_link_first { desk.tablet(link) }
+  desk.submit("laptop", 2, each(do.create("e", "Elk"), do.rename("d", "Elk")))
+  if not is_link_first { desk.tablet(link) }
+  expect [desk.read("l"), desk.read("t")] == ["Log: [[Elk]]", "Tablet: [[Elk]]"]
+}
+
+test "a missing note that two devices supply stays with the first" {
+  var desk = Desk.new()
+  desk.laptop(do.create("l", "Log", ["[[Elk]]"]))
+  desk.sync_tablet()
+  desk.laptop(do.create("e", "Elk"))
+  desk.tablet(do.create("t", "Elk", ["[[Elk]]"]))
+  expect [desk.read("l"), desk.read("t")] == ["Log: [[Elk]]", "Elk (2): [[Elk (2)]]"]
+}
+
+test "a link joins the oldest of the missing links that its writer knew by that title" {
+  var desk = Desk.new()
+  for i in 0..8 { desk.laptop(do.create(NoteId("n{i}"), "Filler")) }
+  desk.laptop(do.create("l", "Log", ["[[Elk]]"]))
+  desk.tablet(do.create("t", "Tablet", ["[[Elk]]"]))
+  desk.laptop(do.insert("t", "t1", "t2", "[[Elk]]"))
+  expect desk.read("t") == "Tablet: [[Elk#missing:~11]] / [[Elk#missing:~9]]"
+}
+
 test "a placeholder can't be edited, and its id can't be taken" {
   var desk = desk_with_link()
   desk.laptop(do.rewrite("j1", "[[Wasps]]"))
