@@ -38,4 +38,10 @@
 - A line may be 8 MiB, and the first one 4 KiB. A malformed line closes the connection.
 - A repeat of one of a device's last 10,000 edits is confirmed again. An older one is refused with `number_used`.
 - The history of titles and links is never dropped, since a device may be offline for any length of time. It's held in memory with the notes.
-- A device that's ahead of the server is turned away. After a restore from a backup, every device has to start again from revision 0.
+
+**Restarts and restores**
+- A device is believed about a revision only if the saved data shows that the server was at that revision between one of the device's sign-ins and the next stop. Otherwise its sign-in or its edit gets `unknown_revision`. A device that's given a new name in DEVICES has to start again too.
+- Every device is believed about the revisions up to the server's first restart. So an emptied data folder is only noticed while a device is ahead of it. Set `DATA_THERE=1` to keep the server from starting on one.
+- Restoring a newer backup, after devices have synced with an older one, isn't always noticed either. Start every device again after that.
+- When a device is turned away after a restart, the revision skips past the one that it gave, so that the edits it made on lost revisions are refused too.
+- Each start is saved, and so is each device's first sign-in after it. That works on a full disk, but not on one that takes no writes at all.

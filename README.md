@@ -69,6 +69,8 @@ The server's messages have a `type` too:
 
 A device should show a batch of updates only once its `synced` has come, and that revision includes all of the device's own edits. That revision is then its `seen`. It may send 8 MiB of edits before it has to read.
 
+`unknown_revision` means that the server has been restored from a backup that lacks what the device has. The device has to start again: it signs in with `seen` 0, and replaces its notes with those that it's sent. To save an edit from before that, it sends it with `seen` 0 and a number from `next_number`, so that no other device's text is replaced. A title in such an edit can only mean a note that the device itself gave that title, so write other links as `[[Title#note:n]]`.
+
 ## What's proved, and what's tested
 **Proved**
 - Rewriting or removing a paragraph keeps each version that another device wrote after the author's `seen`, and drops the rest. A rewrite's new text is kept.

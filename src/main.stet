@@ -8,6 +8,7 @@ import system
 import tasks
 import server/config
 import server/listener
+import server/rules
 import server/saved_state
 import ./state { database }
 import ./talk
@@ -29,12 +30,20 @@ fn run_listener(address: net.Address, tokens: config.Tokens) {
   if not has_listened { tasks.quit(1) }
 }
 
+fn record_start() {
+  database.change(rules.no_caller(), (state, tx) => {
+    tx.allow_when_full()
+    state.start()
+  })
+}
+
 fn main() {
   system.private_file_modes()  // so that this machine's other users can't read the notes
   options = cli.read<Options>("notes")
   tokens = config.tokens_from_env("DEVICES")
   folder: Path = options.data?.path() else "data"
   with saved_state.Store = database.open_in(folder, saved_state.Options {}) {
+    record_start()
     database.upkeep().run(() => run_listener(options.listen, tokens))
   }
 }

@@ -58,6 +58,59 @@ test "whatever fails, a confirmed edit is kept, and one that's sent again is app
   })
 }
 
+fn rewrite(number: Int, seen: Int, text: Str) -> Text {
+  "\{\"number\":{number},\"seen\":{seen},\"text\":\"{text}\"," + `"type":"rewrite","paragraph":"p"}`
+}
+
+const create_with_text = `{"number":1,"seen":0,"type":"create","note":"bees","title":"Bees",`
+  + `"paragraphs":[{"paragraph":"p","text":"old"}]}`
+
+fn files_on_disk() -> Map<Text, List<u8>> {
+  scenarios.main_host().edit_disk(disk => copy disk.files)
+}
+
+test "after a restore, a device that has lost revisions can't miss or overwrite the new ones" {
+  with_server(() => {
+    for device in ["laptop", "tablet"] { _ = sign_in("lost-{device}", device) }
+    _ = send("lost-laptop", create_with_text)
+    backup = files_on_disk()
+    for number in [2, 3] { _ = send("lost-laptop", rewrite(number, 1, "lost")) }
+    expect receive("lost-tablet").has(synced(3))
+
+    send_sigterm()
+    for path, _ in files_on_disk() { scenarios.remove_file(path) }
+    for path, contents in backup { scenarios.write_file(path, contents) }
+    start([])
+    _ = sign_in("laptop", "laptop")
+    _ = send("laptop", rewrite(2, 1, "laptop's"))
+    ants = `{"number":3,"seen":2,"type":"create","note":"ants","title":"Ants"}`
+    expect send("laptop", ants)[0] == saved(3, 3)
+    expect sign_in("stale", "tablet", seen: 3) == [`{"type":"closing","reason":"unknown_revision"}`]
+
+    everything = sign_in("tablet", "tablet").join("")
+    expect everything.contains("laptop's") and everything.contains("Ants")
+    expect send("tablet", rewrite(1, 3, "tablet's"))
+      == [`{"type":"refused","number":1,"reason":"unknown_revision"}`]
+
+    both = send("tablet", rewrite(1, 0, "tablet's"))[1]
+    expect both.contains("laptop's") and both.contains("tablet's")
+  })
+}
+
+test "whatever fails, a device is believed about a revision that it was sent" {
+  with_server(() => {
+    start([])
+    _ = sign_in("laptop", "laptop")
+    _ = send("laptop", create_bees)
+    replies = simulate(() => sign_in("before", "tablet"))
+
+    power_loss()
+    start([])
+    seen = if replies.has(synced(1)) { 1 } else { 0 }
+    expect sign_in("after", "tablet", seen).last() == synced(1)
+  })
+}
+
 test "an open device is sent each change, and one that returns is sent just what it missed" {
   with_server(() => {
     _ = sign_in("laptop", "laptop")
@@ -120,6 +173,16 @@ test "an edit that can't be saved isn't shown to anyone" {
   })
 }
 
+test "notes can still be read after a restart on a full disk" {
+  with_server(() => {
+    _ = sign_in("laptop", "laptop")
+    _ = send("laptop", create_bees)
+    scenarios.main_host().edit_disk(disk => { disk.free_bytes = 0 })
+    start([])
+    expect sign_in("tablet", "tablet")[1..] == [bees, no_backlinks, synced(1)]
+  })
+}
+
 test "devices that rewrite a paragraph at once both end up with both texts" {
   with_server(() => {
     devices = ["laptop", "tablet"]
@@ -130,9 +193,9 @@ test "devices that rewrite a paragraph at once both end up with both texts" {
       `{"number":1,"seen":1,"type":"insert","note":"bees","paragraph":"p","text":"old"}`,
     )
 
-    rewrite = `{"number":2,"seen":2,"type":"rewrite","paragraph":"p","text":"by NAME"}`
+    template = `{"number":2,"seen":2,"type":"rewrite","paragraph":"p","text":"by NAME"}`
     replies = simulate(only: [], () => {
-      tasks.map(devices, device => send(device, rewrite.replace("NAME", device)))
+      tasks.map(devices, device => send(device, template.replace("NAME", device)))
     })
 
     for i, device in devices {

@@ -34,7 +34,7 @@ pub data Closing { reason: ClosingReason, detail: Text? = none }
 
 pub type ClosingReason =
   | bad_token
-  | unknown_revision  // The device is ahead of the server, which may have been restored.
+  | unknown_revision  // `seen` was never sent to the device, or was lost in a restore.
   | malformed         // A line isn't a message, and `detail` says why.
   | too_long          // A line is over the limit.
   | unavailable       // Connect again later, and send the edits that weren't confirmed.

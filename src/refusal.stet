@@ -3,7 +3,7 @@
 pub type Refusal =
   | out_of_order        // The device's earlier edits haven't all been saved.
   | number_used         // The device has already saved a different edit with this number.
-  | unknown_revision    // `seen` is a revision that the collection hasn't reached.
+  | unknown_revision    // `seen` is a revision that the device can't have been sent.
   | id_taken            // A new note or paragraph has an id that has been used before.
   | unknown_note        // No note has ever had this id.
   | unknown_paragraph   // No paragraph has ever had this id.

@@ -1,6 +1,6 @@
 // Who made an edit, and what they knew when they made it.
 
-// The number of edits that the collection has had, from all devices.
+// Each edit, from any device, adds 1 to the revision. Some are skipped after a restore.
 pub type Revision = Int where it >= 0
 
 // A device's name, from the server's settings.

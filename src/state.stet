@@ -12,12 +12,17 @@ import ./receipts { EditNumber, Receipts }
 import ./refusal { Refusal }
 import ./sizes
 import ./stamps { Author, Device, Revision, Stamp }
+import ./visits { Visits }
+
+// No server gets this far, and it leaves room below 2^53, where some JSON readers lose count.
+const max_lost_revision = 1 << 48
 
 pub type State {
   pub readonly revision: Revision = 0,
   pub readonly collection: Collection = Collection.new(),
   pub readonly feed: Feed = Feed.new(),
   pub readonly receipts: Receipts = Receipts.new(),
+  visits: Visits = Visits.new(),
 }
 
 pub State is store.Tables
@@ -32,6 +37,28 @@ pub State is saved_state.Stored {
 
 pub fn State.new() -> State { State {} }
 
+// Call this each time that the server starts, before any device signs in.
+pub fn State.start(edit self) { @visits.start_run(@revision) }
+
+fn State.may_have_sent(self, device: Device, seen: Revision) -> Bool {
+  seen <= @revision and @visits.covers(device, seen)
+}
+
+// Begins a device's visit, or returns false if its revision was lost in a restore.
+pub fn State.admit(edit self, device: Device, seen: Revision) -> Bool {
+  if @may_have_sent(device, seen) {
+    @visits.begin(device, @revision)
+    return true
+  }
+
+  // It may hold edits that it made on lost revisions, so its next visit has to begin after those.
+  if not @visits.is_visiting(device) and @revision <= seen < max_lost_revision {
+    @revision = seen + 1
+  }
+
+  false
+}
+
 // An edit as a device sends it.
 pub data Submission is Json { number: EditNumber, seen: Revision, change: format.Flat<Edit> }
 
@@ -40,7 +67,7 @@ pub data Submission is Json { number: EditNumber, seen: Revision, change: format
 pub fn State.submit(edit self, device: Device, submission: Submission) -> Revision {
   digest = sha256.sha256(json.encode(submission))
   if @receipts.find_repeat(device, submission.number, digest) is some(revision) { return revision }
-  if submission.seen > @revision { fail Refusal.unknown_revision }
+  if not @may_have_sent(device, submission.seen) { fail Refusal.unknown_revision }
 
   @revision += 1
   author = Author { stamp: Stamp { device, revision: @revision }, seen: submission.seen }

@@ -36,7 +36,7 @@ fn serve_device(edit connection: listener.Connection, tokens: config.Tokens) {
   connection.mark_idle()
   hello = parse<Hello>(connection.read_line(max_hello_size))
   device = sign_in(connection, hello.token, tokens)
-  if hello.seen > database.state().revision { fail Closing { reason: :unknown_revision } }
+  admit(device, hello.seen)
   next_number = database.state().receipts.next_number(device)
   send(edit connection, :welcome(Welcome { device, next_number }))
 
@@ -84,6 +84,18 @@ fn sign_in(connection: listener.Connection, token: Str, tokens: config.Tokens) -
     :invalid => fail Closing { reason: :bad_token }
     :try_later => fail Closing { reason: :unavailable }
   }
+}
+
+// The visit is on disk before the device is sent any revision.
+fn admit(device: Device, seen: Revision) {
+  is_admitted = database.change(rules.no_caller(), (state, tx) => {
+    tx.allow_when_full()
+    state.admit(device, seen)
+  }) catch e {
+    fail unavailable(e)
+  }
+
+  if not is_admitted { fail Closing { reason: :unknown_revision } }
 }
 
 fn save(device: Device, submission: Submission) -> Message {

@@ -1,0 +1,63 @@
+import ./helpers as do { Desk }
+
+fn Desk.restart(edit self) { @state.start() }
+
+fn Desk.admit(edit self, device: Device, seen: Revision) -> Bool { @state.admit(device, seen) }
+
+// The server has started on a backup of revision 1. The tablet had reached revision 3.
+fn restored_desk(backup_knows_tablet: Bool = true) -> Desk {
+  var desk = Desk.new()
+  for _ in 0..each(0, 1, 2) { desk.restart() }  // With 0, the backup is older than visits.
+  expect desk.admit("laptop", 0)
+  if backup_knows_tablet { expect desk.admit("tablet", 0) }
+  desk.laptop(do.create("a", "Bees", ["backed up"]))
+
+  desk.restart()
+  expect desk.admit("laptop", 1)
+  desk
+}
+
+test "a device that has a lost revision is turned away, however far the server has got" {
+  backup_knows_tablet = each(true, false)
+  var desk = restored_desk(backup_knows_tablet)
+  for _ in 0..each(0..5) { desk.laptop(do.rewrite("a1", "laptop's")) }
+  if each(true, false) { desk.restart() }
+  expect not desk.admit("tablet", 3)
+  expect not desk.admit("tablet", 3)
+  expect desk.admit("tablet", if backup_knows_tablet { each(0, 1) } else { 0 })
+}
+
+test "an edit that was made on a lost revision is refused, even once its device has started again" {
+  var desk = restored_desk()
+  for _ in 0..each(1..5) { desk.laptop(do.rewrite("a1", "laptop's")) }
+  expect not desk.admit("tablet", 3)
+  expect desk.admit("tablet", 0)
+  desk.laptop(do.create("b", "Ants"))
+  expect desk.submit("tablet", each(2, 3), do.rewrite("a1", "tablet's")) fails :unknown_revision
+
+  desk.submit("tablet", 0, do.rewrite("a1", "tablet's"))
+  expect desk.read("a") == "Bees: laptop's | tablet's"
+}
+
+test "a device that stays offline through restarts is still believed" {
+  var desk = restored_desk()
+  expect desk.admit("tablet", 1)
+  desk.laptop(do.rewrite("a1", "seen"))
+  desk.sync_tablet()
+  for title in ["Apis", "Honeybees"] {
+    desk.restart()
+    expect desk.admit("laptop", desk.state.revision)
+    desk.laptop(do.rename("a", title))
+  }
+
+  expect desk.admit("tablet", 2)
+  desk.tablet(do.rewrite("a1", "[[Bees]]"))
+  expect desk.read("a") == "Honeybees: [[Honeybees]]"
+  expect desk.state.revision == 5
+}
+
+test "an absurd revision doesn't use up the numbers" {
+  var desk = restored_desk()
+  expect not desk.admit("tablet", each(1 << 48, Int.max_value()))
+  expect desk.state.revision == 1
+}

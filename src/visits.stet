@@ -1,0 +1,54 @@
+// Which revisions each device may have been sent.
+//
+// After a restore from a backup, new edits get the numbers of the lost ones, so a number alone
+// doesn't say what a device has seen. The server can't tell a restore from any other start. But the
+// backup doesn't have the sign-ins that came after it either. So a device is only believed about a
+// revision that falls in one of its visits, which lasts from its sign-in until the server stops.
+import server/store
+import ./stamps { Device, Revision }
+
+// Counts the times that the server has been restarted.
+type Run = Int where it >= 0
+
+data Visit { run: Run, first: Revision }
+
+// Nothing can have been restored before the first restart, so every device is believed until then.
+const first_run = Visit { run: 0, first: 0 }
+
+pub type Visits {
+  has_started: Bool = false,
+  run: Run = 0,
+  last_revisions: store.Table<Run, Revision> = store.Table(),  // of the runs that have ended
+  by_device: store.Table<Device, List<Visit>> = store.Table(),
+}
+
+pub Visits is store.Tables
+
+pub fn Visits.new() -> Visits { Visits {} }
+
+fn Visits.of(self, device: Device) -> List<Visit> { @by_device.get(device) else [first_run] }
+
+// A visit that hasn't ended covers all the revisions that are still to come.
+pub fn Visits.covers(self, device: Device, seen: Revision) -> Bool {
+  @of(device).any(visit => visit.first <= seen <= (@last_revisions.get(visit.run) else seen))
+}
+
+pub fn Visits.is_visiting(self, device: Device) -> Bool {
+  @of(device).any(visit => visit.run == @run)
+}
+
+pub fn Visits.begin(edit self, device: Device, revision: Revision) {
+  if @is_visiting(device) { return }
+  @by_device.put(device, @of(device) + [Visit { run: @run, first: revision }])
+}
+
+// Ends every visit at the revision that the server found on its disk.
+pub fn Visits.start_run(edit self, revision: Revision) {
+  // Data that was saved before visits were recorded has had its first run too.
+  if @has_started or revision > 0 {
+    @last_revisions.insert(@run, revision)
+    @run += 1
+  }
+
+  @has_started = true
+}
