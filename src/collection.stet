@@ -1,5 +1,9 @@
 // The stored notes and paragraphs. No row is ever removed, so a stored id always finds its row.
-part collection_notes, collection_titles, collection_paragraphs, collection_history
+part collection_notes
+part collection_titles
+part collection_paragraphs
+part collection_history
+part collection_rules
 
 import server/saved_state
 import server/store
@@ -75,12 +79,3 @@ pub type Collection {
 pub Collection is store.Tables
 
 pub fn Collection.new() -> Collection { Collection {} }
-
-// This runs after every edit, and nothing is saved if a rule is broken.
-pub fn Collection.guard_rules(self, before: Collection, edit tx: saved_state.Tx) {
-  past_is_fixed = @namings.all_old_rows(before.namings, _ => false)
-  tx.guard_rule("what a title once meant is never changed", past_is_fixed)
-
-  merges_are_final = @notes.all_old_rows(before.notes, note => note.status is not :merged(_))
-  tx.guard_rule("a merged note always leads to the same place", merges_are_final)
-}

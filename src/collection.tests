@@ -1,11 +1,24 @@
 // These tests break each rule on purpose, which no edit does.
 
+fn author_at(revision: Revision) -> Author {
+  Author { stamp: Stamp { device: "laptop", revision }, seen: 0 }
+}
+
+// "a" has been merged into "b", which holds "p" and "q". "c" holds "r", and "d" has been deleted.
 fn is_allowed(change: fn(edit Collection)) -> Bool {
-  author = Author { stamp: Stamp { device: "laptop", revision: 1 }, seen: 0 }
+  author = author_at(1)
   var before = Collection.new()
   before.add_note(author, "a", "Bees")
   before.add_note(author, "b", "Insects")
+  before.add_note(author, "c", "Ants")
+  before.add_note(author, "d", "Wasps")
+  before.add_paragraphs(["p", "q"], :start_of("b"))
+  before.add_paragraphs(["r"], :start_of("c"))
+  before.add_paragraphs(["s"], :start_of("d"))
+  before.rewrite(author, "p", [:link(Link { note: "c" })])
+  before.rewrite(author_at(2), "p", [:words("text")])
   before.merge(author, "a", "b")
+  before.delete(author, "d", ["s"])
 
   var after = copy before, tx = saved_state.fake_tx("", Moment.epoch())
   change(edit after)
@@ -14,7 +27,43 @@ fn is_allowed(change: fn(edit Collection)) -> Bool {
 }
 
 test "a title's history and a merge can't be undone" {
-  expect is_allowed(after => after.update_note("b", note => note.status = :deleted))
+  expect is_allowed(after => after.update_note("c", note => note.status = :deleted))
   expect not is_allowed(after => after.update_note("a", note => note.status = :live))
   expect not is_allowed(after => after.namings.remove(("bees", 1)))
+  expect not is_allowed(after => after.past_headings.remove(("a", 1)))
+  expect not is_allowed(after => after.past_links.remove(("p", 2, 1)))
+}
+
+fn may_list(id: NoteId, paragraphs: List<ParagraphId>) -> Bool {
+  is_allowed(after => after.update_note(id, note => note.paragraphs = paragraphs))
+}
+
+test "a note can't drop or repeat a paragraph, or list one that isn't its own" {
+  expect may_list("b", ["q", "p"])
+  expect not may_list("b", ["p"])
+  expect not may_list("b", ["p", "q", "p"])
+  expect not may_list("b", ["p", "q", "r"])
+  expect not may_list("b", ["p", "q", "unknown"])
+}
+
+test "a paragraph can't come, go or move without its note's list" {
+  expect not is_allowed(after => after.paragraphs.insert("new", Paragraph.new("b")))
+  expect not is_allowed(after => after.paragraphs.remove("q"))
+  expect not is_allowed(after => after.notes.remove("c"))
+  expect not is_allowed(after => {
+    after.update_paragraph("p", paragraph => paragraph.note = "c")
+    if each(true, false) {
+      after.update_note("b", note => note.paragraphs = ["q"])
+    } else {
+      after.update_note("c", note => note.paragraphs.push("p"))
+    }
+  })
+}
+
+test "text can't be left in a note that has gone" {
+  status = each(Status.deleted, :merged("c"))
+  expect not is_allowed(after => after.update_note("b", note => note.status = status))
+  expect not is_allowed(after => {
+    after.update_paragraph("s", paragraph => paragraph.rewrite(author_at(3), []))
+  })
 }

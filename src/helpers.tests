@@ -1,5 +1,6 @@
 // A State with two devices, for tests that need no connection.
 import format
+import server/saved_state
 import ./edits { Create, Delete, Edit, Insert, Merge, Move, Remove, Rename, Split, Writing }
 import ./names { NoteId, ParagraphId, Title }
 import ./stamps { Device, Revision }
@@ -22,6 +23,10 @@ pub fn Desk.submit(edit self, device: Device, seen: Revision, change: Edit) {
   var draft = copy @state
   number = draft.receipts.next_number(device)
   _ = draft.submit(device, Submission { number, seen, change: format.Flat(change) })
+
+  var tx = saved_state.fake_tx("", Moment.epoch())
+  saved_state.run_rules(@state, draft, edit tx)
+  expect tx.broken_rule is none
   @state = draft
 }
 
