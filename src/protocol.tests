@@ -1,7 +1,7 @@
 // Three devices edit at random, and seldom sync. A model records what each of them meant, and after
 // every edit, that's compared with what the server sends.
 import random { Rng }
-import ./edits { Edit, Create }
+import ./edits { Create, Edit, Writing }
 import ./helpers as do { Desk }
 import ./names { ParagraphId, Title }
 import ./views { VersionView }
@@ -64,16 +64,78 @@ fn Replica.expand(self, text: Str, open: List<Text>) -> Text {
 // A guess is a link to any title, known or not, and may lead anywhere.
 type Intent = link(NoteId) | embed(ParagraphId) | guess
 
+// Its paragraphs include those that have been removed.
+type ModelNote { title: Text, is_gone: Bool = false, paragraphs: List<ParagraphId> = [] }
+
 type Model {
   intents: Map<Text, List<Intent>> = Map(),  // By the word that begins the text.
-  kept_words: Set<Text> = Set(),
-  homes: Map<ParagraphId, NoteId> = Map(),
+  kept_words: Map<Text, ParagraphId> = Map(),
+  notes: Map<NoteId, ModelNote> = Map(),
   merged_into: Map<NoteId, NoteId> = Map(),
 }
 
 fn Model.follow(self, id: NoteId) -> NoteId { @follow(@merged_into.get(id) else return id) }
 
-fn Model.home(self, id: ParagraphId) -> NoteId { @follow(@homes.get(id) else panic("no home")) }
+fn Model.note(self, id: NoteId) -> edit ModelNote { @notes.get(id) else panic("no such note") }
+
+fn Model.home(self, id: ParagraphId) -> NoteId {
+  for home, note in @notes {
+    if note.paragraphs.has(id) { return home }
+  }
+
+  panic("no home")
+}
+
+fn Model.has_text(self, id: ParagraphId) -> Bool { @kept_words.any((_, holder) => holder == id) }
+
+// Makes a note live, under this title or the first numbered one that's free.
+fn Model.give_title(edit self, id: NoteId, wanted: Text) {
+  taken = @notes.filter_map((other, note) => {
+    if other == id or note.is_gone { none } else { note.title.lower_ascii() }
+  })
+
+  var title = copy wanted, number = 2
+  while taken.has(title.lower_ascii()) {
+    title = "{wanted} ({number})"
+    number += 1
+  }
+
+  @notes[id] = ModelNote { title, paragraphs: @notes.get(id)?.paragraphs else [] }
+}
+
+fn Model.revive(edit self, id: NoteId) {
+  if @note(id).is_gone { @give_title(id, @note(id).title) }
+}
+
+fn Model.rename(edit self, id: NoteId, title: Text) {
+  if @note(id).is_gone { @note(id).title = title } else { @give_title(id, title) }
+}
+
+// Puts paragraphs after their neighbor, wherever that is, or else at the start of the note.
+fn Model.put(edit self, ids: List<ParagraphId>, note: NoteId, neighbor: ParagraphId?) {
+  home = if neighbor is some(other) { @home(other) } else { @follow(note) }
+  for id in @notes.keys() { @note(id).paragraphs.retain(it => not ids.has(it)) }
+
+  others = @note(home).paragraphs
+  index = if others.find_where(it => it == neighbor) is some(at) { at + 1 } else { 0 }
+  @note(home).paragraphs = others[..index] + ids + others[index..]
+  if ids.any(id => @has_text(id)) { @revive(home) }
+}
+
+fn Model.merge(edit self, id: NoteId, into: NoteId) {
+  (source, target) = (@follow(id), @follow(into))
+  if source == target { return }
+
+  was = copy @note(source)
+  @merged_into[source] = target
+  @note(source).is_gone = true
+  if not was.is_gone { @revive(target) }
+  @put(was.paragraphs, target, @note(target).paragraphs.last())
+}
+
+fn Model.delete_if_empty(edit self, id: NoteId) {
+  if not @note(id).paragraphs.any(it => @has_text(it)) { @note(id).is_gone = true }
+}
 
 fn Model.drop_words(edit self, texts: [Text]) {
   for text in texts { @kept_words.swap_remove(word_of(text)) }
@@ -111,11 +173,16 @@ fn Model.links_to(self, source: NoteView, target: NoteView) -> Bool {
 
 fn Model.check(self, replica: Replica) {
   notes = replica.notes.values()
+  expect notes.size == @notes.count((_, note) => not note.is_gone)
+
   var words = List<Text>()
   for note in notes {
+    meant = @note(note.note)
+    expect not meant.is_gone and note.title == meant.title
+    expect note.paragraphs.map(it => it.paragraph) == meant.paragraphs.filter(id => @has_text(id))
     for paragraph in note.paragraphs {
-      expect @home(paragraph.paragraph) == note.note
       for version in paragraph.versions {
+        expect @kept_words.get(word_of(version.text)) == paragraph.paragraph
         words.push(word_of(version.text))
         @check_links(replica, version.text)
         expect (version.shown else version.text)
@@ -127,7 +194,7 @@ fn Model.check(self, replica: Replica) {
     expect replica.backlinks.get(note.note)
       == sources
         .map(it => Backlink { note: it.note, title: it.title })
-        .sorted_by(it => Text(it.title))
+        .sorted_by(it => it.title.lower_ascii())
   }
 
   expect words.sorted() == @kept_words.keys().sorted()
@@ -162,7 +229,7 @@ fn Screen.paragraphs_in(self, note: NoteId) -> List<ParagraphId> {
 fn Screen.title(self, note: NoteId) -> Title { @titles.get(note) else panic("it isn't shown") }
 
 // So few that devices keep reusing them.
-const title_pool: List<Title> = ["A", "B", "C", "D", "A (2)"]
+const title_pool: List<Title> = ["A", "a", "B", "b", "C", "D", "A (2)", "a (2)"]
 
 type Action = create | rename | split | merge | delete | insert | rewrite | move | remove
 
@@ -181,13 +248,15 @@ fn Run.write(edit self, edit screen: Screen, id: ParagraphId) -> Text {
   }
 
   // A title can't mean two notes in one paragraph.
-  if @new_link(screen) is some((link, intent)) and not old_texts.any(it => it.contains(link)) {
+  if @new_link(screen) is some((link, intent))
+      and not old_texts.any(it => it.lower_ascii().contains(link.lower_ascii())) {
     text.add(";{link}")
     intents.push(intent)
   }
 
   @model.drop_words(old_texts)
-  @model.kept_words.add(word)
+  @model.kept_words[word] = id
+  @model.revive(@model.home(id))
   @model.intents[word] = intents
   screen.texts[id] = [text]
   text
@@ -207,16 +276,22 @@ fn Run.new_link(edit self, screen: Screen) -> (Text, Intent)? {
   }
 }
 
-fn Run.free_title(edit self, screen: Screen) -> Title? {
-  @pick(title_pool.filter(title => not screen.titles.values().has(title)))
+// Shows a note under a title that the screen has for no other.
+fn Run.retitle(edit self, edit screen: Screen, id: NoteId) -> Title? {
+  title = try @pick(title_pool.filter(title => {
+    screen.titles.all((other, taken) => other == id or not taken.equals_no_case_ascii(title))
+  }))
+
+  screen.titles[id] = title
+  title
 }
 
-// Puts a paragraph in a note, at the start or after a neighbor, and returns that neighbor.
-fn Run.place(edit self, edit screen: Screen, id: ParagraphId, note: NoteId) -> ParagraphId? {
-  others = screen.paragraphs_in(note).filter(other => other != id)
+// Puts paragraphs in a note, at the start or after a neighbor, and returns that neighbor.
+fn Run.place(edit self, edit screen: Screen, ids: List<ParagraphId>, note: NoteId) -> ParagraphId? {
+  others = screen.paragraphs_in(note).filter(other => not ids.has(other))
   neighbor = if @rng.below(3) == 0 { none } else { @pick(others) }
-  screen.homes[id] = note
-  @model.homes[id] = if neighbor is some(other) { @model.home(other) } else { note }
+  for id in ids { screen.homes[id] = note }
+  @model.put(ids, note, neighbor)
   neighbor
 }
 
@@ -232,31 +307,34 @@ fn Run.act(edit self, edit screen: Screen, action: Action) -> Edit? {
   (note, paragraph) = (@pick(screen.titles.keys()), @pick(screen.homes.keys()))
   match action {
     :create => {
-      screen.titles[new_note] = try @free_title(screen)
-      do.create(new_note, screen.title(new_note))
+      title = try @retitle(edit screen, new_note)
+      @model.give_title(new_note, title)
+      if @rng.below(2) == 0 { return do.create(new_note, title) }
+
+      _ = @place(edit screen, [new_paragraph], new_note)
+      writing = Writing { paragraph: new_paragraph, text: @write(edit screen, new_paragraph) }
+      Edit.create(Create { note: new_note, title, paragraphs: [writing] })
     }
     :rename => {
-      (id, title) = (try note, try @free_title(screen))
-      screen.titles[id] = title
+      id = try note
+      title = try @retitle(edit screen, id)
+      @model.rename(id, title)
       do.rename(id, title)
     }
     :split => {
-      moved = screen.paragraphs_in(try note).filter(_ => @rng.below(2) == 0)
-      screen.titles[new_note] = try @free_title(screen)
-      for id in moved {
-        screen.homes[id] = new_note
-        @model.homes[id] = new_note
-      }
-
-      do.split(moved, new_note, screen.title(new_note))
+      var moved = screen.paragraphs_in(try note).filter(_ => @rng.below(2) == 0)
+      @rng.shuffle(edit moved)
+      title = try @retitle(edit screen, new_note)
+      @model.give_title(new_note, title)
+      _ = @place(edit screen, moved, new_note)
+      do.split(moved, new_note, title)
     }
     :merge => {
       id = try note
       into = try @pick(screen.titles.keys().filter(other => other != id))
       for moved in screen.paragraphs_in(id) { screen.homes[moved] = into }
       _ = screen.titles.swap_remove(id)
-      (source, target) = (@model.follow(id), @model.follow(into))
-      if source != target { @model.merged_into[source] = target }
+      @model.merge(id, into)
       do.merge(id, into)
     }
     :delete => {
@@ -267,15 +345,20 @@ fn Run.act(edit self, edit screen: Screen, action: Action) -> Edit? {
       }
 
       _ = screen.titles.swap_remove(id)
+      @model.delete_if_empty(id)
       do.delete(id, listed)
     }
     :insert => {
       id = try note
-      neighbor = @place(edit screen, new_paragraph, id)
+      neighbor = @place(edit screen, [new_paragraph], id)
       do.insert(id, neighbor, new_paragraph, @write(edit screen, new_paragraph))
     }
     :rewrite => do.rewrite(try paragraph, @write(edit screen, try paragraph))
-    :move => do.move([try paragraph], try note, @place(edit screen, try paragraph, try note))
+    :move => {
+      var moved: List<ParagraphId> = [try paragraph]
+      if @rng.below(2) == 0 { moved.push_unique(try @pick(screen.homes.keys())) }
+      do.move(moved, try note, @place(edit screen, moved, try note))
+    }
     :remove => {
       @forget(edit screen, try paragraph, is_removed: true)
       do.remove(try paragraph)
