@@ -41,11 +41,15 @@ fn Replica.versions(self, id: Str) -> List<VersionView> {
 // Every text here is a word that's never used again, and then its links, with ";" before each.
 fn word_of(text: Str) -> Text { text.cut(';').0 }
 
-// Returns the id in "![[Title#id]]" or "![[Title#removed:id]]".
-fn embedded_id(part: Str) -> Str? {
-  if not part.starts_with("!") { return none }
-  (try part.cut('#').1).trim_prefix("removed:").trim_suffix("]]")
+fn links_in(text: Str) -> List<Text> { text.split(';').list()[1..].map(link => Text(link)) }
+
+// Returns the id in "[[Title#id]]" or "[[Title#removed:id]]", with or without a "!".
+fn cited_id(part: Str) -> Str? {
+  id = (try part.cut('#').1).trim_prefix("removed:").trim_suffix("]]")
+  if id.has(':') { none } else { id }
 }
+
+fn embedded_id(part: Str) -> Str? { cited_id(try part.strip_prefix("!")) }
 
 fn Replica.expand(self, text: Str, open: List<Text>) -> Text {
   parts = text.split(';').map(part => {
@@ -61,8 +65,25 @@ fn Replica.expand(self, text: Str, open: List<Text>) -> Text {
 
 // ## What was meant
 
-// A guess is a link to any title, known or not, and may lead anywhere.
-type Intent = link(NoteId) | embed(ParagraphId) | guess
+type Intent = link(NoteId) | passage(ParagraphId) | embed(ParagraphId)
+
+// A note that has been linked to, but not written.
+type Awaited { id: NoteId, title: Text }
+
+// What titles mean, to the server or to one device.
+type Glossary {
+  last_holders: Map<Text, NoteId> = Map(),  // By the title in lower case.
+  awaited: List<Awaited> = [],              // The oldest is first.
+}
+
+fn Glossary.awaited_as(self, title: Str) -> List<NoteId> {
+  @awaited.filter(it => it.title.equals_no_case_ascii(title)).map(it => it.id)
+}
+
+fn Glossary.meaning(self, title: Str) -> NoteId? {
+  if @last_holders.get(title.lower_ascii()) is some(id) { return id }
+  @awaited_as(title).first()
+}
 
 // Its paragraphs include those that have been removed.
 type ModelNote { title: Text, is_gone: Bool = false, paragraphs: List<ParagraphId> = [] }
@@ -71,7 +92,8 @@ type Model {
   intents: Map<Text, List<Intent>> = Map(),  // By the word that begins the text.
   kept_words: Map<Text, ParagraphId> = Map(),
   notes: Map<NoteId, ModelNote> = Map(),
-  merged_into: Map<NoteId, NoteId> = Map(),
+  merged_into: Map<NoteId, NoteId> = Map(),  // It also has the awaited notes that were supplied.
+  glossary: Glossary = Glossary {},
 }
 
 fn Model.follow(self, id: NoteId) -> NoteId { @follow(@merged_into.get(id) else return id) }
@@ -101,6 +123,12 @@ fn Model.give_title(edit self, id: NoteId, wanted: Text) {
   }
 
   @notes[id] = ModelNote { title, paragraphs: @notes.get(id)?.paragraphs else [] }
+  @glossary.last_holders[title.lower_ascii()] = id
+}
+
+fn Model.supply(edit self, awaited: NoteId, note: NoteId) {
+  if not @merged_into.has(awaited) { @merged_into[awaited] = note }
+  @glossary.awaited.retain(it => it.id != awaited)
 }
 
 fn Model.revive(edit self, id: NoteId) {
@@ -141,30 +169,44 @@ fn Model.drop_words(edit self, texts: [Text]) {
   for text in texts { @kept_words.swap_remove(word_of(text)) }
 }
 
-fn Model.check_links(self, replica: Replica, text: Str) {
-  parts = text.split(';').list()[1..]
-  intents = @intents.get(word_of(text)) else panic("nobody wrote that")
-  expect parts.size == intents.size
-  for i, intent in intents {
-    match intent {
-      :link(id) => match replica.notes.get(@follow(id)) {
-        some(note) => expect parts[i] == "[[{note.title}]]"
-        none => expect parts[i].ends_with("#deleted:{Str(@follow(id))}]]")
+fn Model.spell(self, intent: Intent) -> Text {
+  match intent {
+    :link(linked) => {
+      id = @follow(linked)
+      if @glossary.awaited.first_where(it => it.id == id) is some(awaited) {
+        return "[[{awaited.title}#missing:{Str(id)}]]"
       }
-      :embed(id) => {
-        expect embedded_id(parts[i]) == Str(id)
-        if replica.notes.get(@home(id)) is some(note) {
-          expect parts[i].starts_with("![[{note.title}#")
-        }
-      }
-      :guess => {}
+
+      note = @note(id)
+      if note.is_gone { "[[{note.title}#deleted:{Str(id)}]]" } else { "[[{note.title}]]" }
     }
+    :passage(id) => @spell_passage(id)
+    :embed(id) => "!{@spell_passage(id)}"
   }
+}
+
+fn Model.spell_passage(self, id: ParagraphId) -> Text {
+  marker = if @has_text(id) { "" } else { "removed:" }
+  "[[{@note(@home(id)).title}#{marker}{Str(id)}]]"
+}
+
+fn Model.intents_of(self, text: Str) -> List<Intent> {
+  @intents.get(word_of(text)) else panic("nobody wrote that")
+}
+
+// Returns what a link already means in these texts, if they have it.
+fn Model.intent_in(self, texts: [Text], link: Str) -> Intent? {
+  for text in texts {
+    at = links_in(text).find_where(it => it.equals_no_case_ascii(link)) else continue
+    return @intents_of(text)[at]
+  }
+
+  none
 }
 
 fn Model.links_to(self, source: NoteView, target: NoteView) -> Bool {
   source.paragraphs.flat_map(paragraph => paragraph.versions).any(version => {
-    version.text.split(';').any(part => match embedded_id(part) {
+    version.text.split(';').any(part => match cited_id(part) {
       some(id) => @home(ParagraphId(id)) == target.note
       none => part == "[[{target.title}]]"
     })
@@ -184,7 +226,7 @@ fn Model.check(self, replica: Replica) {
       for version in paragraph.versions {
         expect @kept_words.get(word_of(version.text)) == paragraph.paragraph
         words.push(word_of(version.text))
-        @check_links(replica, version.text)
+        expect links_in(version.text) == @intents_of(version.text).map(intent => @spell(intent))
         expect (version.shown else version.text)
           == replica.expand(version.text, [Text(paragraph.paragraph)])
       }
@@ -208,11 +250,12 @@ type Screen {
   titles: Map<NoteId, Title> = Map(),
   homes: Map<ParagraphId, NoteId> = Map(),
   texts: Map<ParagraphId, List<Text>> = Map(),
+  glossary: Glossary = Glossary {},
 }
 
-fn Screen.sync(edit self, state: State) {
+fn Screen.sync(edit self, state: State, glossary: Glossary) {
   @replica.catch_up(state)
-  self = Screen { replica: @replica }
+  self = Screen { replica: @replica, glossary }
   for id, note in @replica.notes {
     @titles[id] = note.title
     for paragraph in note.paragraphs {
@@ -229,29 +272,38 @@ fn Screen.paragraphs_in(self, note: NoteId) -> List<ParagraphId> {
 fn Screen.title(self, note: NoteId) -> Title { @titles.get(note) else panic("it isn't shown") }
 
 // So few that devices keep reusing them.
-const title_pool: List<Title> = ["A", "a", "B", "b", "C", "D", "A (2)", "a (2)"]
+const common_titles: List<Title> = ["A", "a", "B", "b", "C", "D", "A (2)", "a (2)"]
 
 type Action = create | rename | split | merge | delete | insert | rewrite | move | remove
 
-type Run { rng: Rng, model: Model = Model {}, step: Int = 0 }
+type Run { rng: Rng, model: Model = Model {}, step: Int = 0, awaited_count: Int = 0 }
 
 fn Run.pick<T: Copy + Owned>(edit self, items: [T]) -> T? { @rng.choice(items) }
 
+// New titles keep coming into use, so that there are always some that no note has had.
+fn Run.title_pool(self) -> List<Title> {
+  fresh = ["New {@step / 15}", "NEW {@step / 15}", "new {@step / 15 + 1}"]
+  common_titles + fresh.filter_map(title => Title.of(title))
+}
+
 // Writes a new text for a paragraph, which keeps the links of the old one and may add another.
 fn Run.write(edit self, edit screen: Screen, id: ParagraphId) -> Text {
-  old_texts = screen.texts.get(id) else []
+  old_texts = copy screen.texts.get(id) else []
   word = "w{@step}"
   var text = copy word, intents = List<Intent>()
   if @pick(old_texts) is some(kept) and @rng.below(5) > 0 {
     text.add(kept.trim_prefix(word_of(kept)))
-    intents = @model.intents.get(word_of(kept)) else panic("nobody wrote that")
+    intents = @model.intents_of(kept)
   }
 
-  // A title can't mean two notes in one paragraph.
-  if @new_link(screen) is some((link, intent))
-      and not old_texts.any(it => it.lower_ascii().contains(link.lower_ascii())) {
+  if @rng.below(4) == 0 and @pick(@title_pool()) is some(title) {
+    // This may be a title that has been given up, or one that no note has had.
+    text.add(";[[{title}]]")
+    intents.push(@model.intent_in(old_texts, "[[{title}]]") else :link(@guess(edit screen, title)))
+  } else if @new_link(screen) is some((link, intent)) {
+    // A title can't mean two notes in one paragraph.
     text.add(";{link}")
-    intents.push(intent)
+    intents.push(@model.intent_in(old_texts, link) else intent)
   }
 
   @model.drop_words(old_texts)
@@ -262,27 +314,39 @@ fn Run.write(edit self, edit screen: Screen, id: ParagraphId) -> Text {
   text
 }
 
+// Returns the note that a device means by a title, which it may only be hoping for.
+fn Run.guess(edit self, edit screen: Screen, title: Text) -> NoteId {
+  if screen.glossary.meaning(title) is some(id) { return id }
+
+  awaited = Awaited { id: NoteId("~{@model.notes.size + @awaited_count}"), title }
+  @awaited_count += 1
+  screen.glossary.awaited.push(awaited)
+  @model.glossary.awaited.push(awaited)
+  awaited.id
+}
+
+// Returns a link to something that's on the screen. Where it has an id, its title may be wrong.
 fn Run.new_link(edit self, screen: Screen) -> (Text, Intent)? {
-  match @rng.below(6) {
-    0 => ("[[{try @pick(title_pool)}]]", :guess)
-    1 | 2 => {
-      id = try @pick(screen.homes.keys())
-      ("![[{screen.title(try screen.homes.get(id))}#{Str(id)}]]", :embed(id))
-    }
-    else => {
-      id = try @pick(screen.titles.keys())
-      ("[[{screen.title(id)}]]", :link(id))
-    }
+  any_title = if @rng.below(3) == 0 { "" } else { Text(try @pick(@title_pool())) }
+  (note, paragraph) = (try @pick(screen.titles.keys()), @pick(screen.homes.keys()))
+  match @rng.below(7) {
+    0 | 1 => ("![[{any_title}#{Str(try paragraph)}]]", :embed(try paragraph))
+    2 => ("[[{any_title}#{Str(try paragraph)}]]", :passage(try paragraph))
+    3 => ("[[{any_title}#note:{Str(note)}]]", :link(note))
+    4 => ("[[{screen.title(note).lower_ascii()}]]", :link(note))
+    else => ("[[{screen.title(note)}]]", :link(note))
   }
 }
 
 // Shows a note under a title that the screen has for no other.
 fn Run.retitle(edit self, edit screen: Screen, id: NoteId) -> Title? {
-  title = try @pick(title_pool.filter(title => {
+  title = try @pick(@title_pool().filter(title => {
     screen.titles.all((other, taken) => other == id or not taken.equals_no_case_ascii(title))
   }))
 
   screen.titles[id] = title
+  screen.glossary.last_holders[title.lower_ascii()] = id
+  for awaited in screen.glossary.awaited_as(title) { @model.supply(awaited, id) }
   title
 }
 
@@ -373,15 +437,18 @@ fn check_random_run(seed: u64, steps: Int) {
   for step in 0..steps {
     run.step = step
     device = run.rng.below(3)
+    name = Device("device-{device}")
     edit screen = screens[device]
+    if step % 25 == 0 { desk.state.start() }
+    expect desk.state.admit(name, screen.replica.revision)
     if run.rng.below([1, 5, 12][device]) == 0 {
-      screen.sync(desk.state)
+      screen.sync(desk.state, run.model.glossary)
       expect screen.replica == watcher
     }
 
     action = actions[run.rng.below(actions.size)]
     change = run.act(edit screen, action) else continue
-    desk.submit(Device("device-{device}"), screen.replica.revision, change)
+    desk.submit(name, screen.replica.revision, change)
 
     // The watcher is only sent what changed, so this also finds an update that's left out.
     watcher.catch_up(desk.state)
