@@ -212,6 +212,16 @@ test "a title that a paragraph no longer shows is free to mean a new note" {
   expect desk.read("j") == "Journal: [[Honeybees]] and [[Bees]]"
 }
 
+test "so is one that its device took out offline, even if another device has replaced that text" {
+  var desk = desk_with_link()
+  desk.tablet(do.rewrite("j1", "no link"))
+  desk.laptop(do.rewrite("j1", "laptop's"))
+  desk.tablet(do.rename("a", "Honeybees"))
+  desk.tablet(do.create("b", "Bees"))
+  desk.tablet(do.rewrite("j1", "[[Bees]]"))
+  expect desk.read("j") == "Journal: laptop's | [[Bees]]"
+}
+
 const fragments = [
   "[[", "]]", "[", "]", "!", "#", " ", "é", "Bees", "a1", "note:a", "[[Bees]]", "[[New]]",
 ]
