@@ -3,7 +3,7 @@ part collection_notes
 part collection_titles
 part collection_paragraphs
 part collection_history
-part collection_rules
+part collection_rules, collection_spec
 
 import server/saved_state
 import server/store

@@ -10,6 +10,10 @@ pub fn Collection.heading(self, id: NoteId) -> Heading {
 
 // Returns the note that this one has become, through any number of merges.
 pub fn Collection.successor(self, id: NoteId) -> NoteId {
+  claim @status(result) is some(status) and status is not :merged(_)
+  claim if @placeholders_are_apart() and not id.is_placeholder() { not result.is_placeholder() }
+  claim if @status(id) is not some(:merged(_)) { result == id }
+
   var current = copy id
   while @heading(current).status is :merged(into) { current = into }
   current
@@ -31,12 +35,16 @@ fn Collection.update_note(edit self, id: NoteId, change: fn(edit Note)) {
 }
 
 pub fn Collection.add_note(edit self, author: Author, id: NoteId, title: Title) {
+  claim if succeeds and (old self).is_sound() { @is_sound() }
+
   if @notes.has(id) or id.is_placeholder() { fail Refusal.id_taken }
   @notes.insert(id, Note { title: @claim_title(author, id, title) })
   @take_over_placeholders(author, id, title)
 }
 
 pub fn Collection.rename(edit self, author: Author, id: NoteId, title: Title) {
+  claim if (old self).is_sound() and not id.is_placeholder() { @is_sound() }
+
   @take_over_placeholders(author, id, title)
   status = @heading(id).status
   if status is :live {
@@ -51,6 +59,9 @@ pub fn Collection.rename(edit self, author: Author, id: NoteId, title: Title) {
 
 // Either note may have been merged already. Joining their successors can't make a circle.
 pub fn Collection.merge(edit self, author: Author, id: NoteId, into: NoteId) {
+  claim if succeeds and (old self).is_sound() and not into.is_placeholder() { @is_sound() }
+  claim @has_same_texts(old self)
+
   (source_id, target_id) = (@successor(id), @successor(into))
   if source_id == target_id { return }
 
@@ -63,6 +74,9 @@ pub fn Collection.merge(edit self, author: Author, id: NoteId, into: NoteId) {
 // Removes those of the listed paragraphs that are still in the note. If that leaves anything, which
 // the author can't have seen there, the note stays.
 pub fn Collection.delete(edit self, author: Author, id: NoteId, listed: [ParagraphId]) {
+  claim if (old self).is_sound() { @is_sound() }
+  claim @keeps_unseen(old self, author)
+
   note = @note(id)
   if note.status is not :live { return }
   for paragraph in listed {
@@ -74,6 +88,15 @@ pub fn Collection.delete(edit self, author: Author, id: NoteId, listed: [Paragra
 
 // Brings back a deleted note, because something has been written in it.
 fn Collection.revive(edit self, author: Author, id: NoteId) {
+  claim @has_same_lists(old self)
+  claim @notes.differs_only_at(old @notes, id)
+  claim @status(id)
+    == if (old self).status(id) is some(:deleted) {
+      some(Status.live)
+    } else {
+      (old self).status(id)
+    }
+
   heading = @heading(id)
   if heading.status is not :deleted { return }
   title = @free_title(id, heading.title)

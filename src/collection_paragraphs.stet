@@ -3,6 +3,10 @@ part of collection
 
 pub type Place = start_of(NoteId) | end_of(NoteId) | after(ParagraphId)
 
+pub spec fn Place.is_in_placeholder(self) -> Bool {
+  self is :start_of(note) | :end_of(note) and note.is_placeholder()
+}
+
 pub fn Collection.paragraph(self, id: ParagraphId) -> Paragraph {
   @paragraphs.get(id) else panic("no such paragraph")
 }
@@ -49,8 +53,20 @@ pub fn Collection.with_embedders(self, take ids: Set<ParagraphId>) -> Set<Paragr
 
 // The new paragraphs have no versions yet.
 pub fn Collection.add_paragraphs(edit self, ids: [ParagraphId], place: Place) {
+  claim if succeeds and (old self).is_sound() and not place.is_in_placeholder() { @is_sound() }
+  claim @has_same_texts(old self)
+
   note = @list_at(ids, place)
-  for id in ids {
+  for done, id in ids {
+    invariant @has_same_texts(old self)
+    invariant every added: ParagraphId {
+      if ids[..done].has(added) {
+        ids[..done].count_of(added) == 1 and (old self).home(added) is none and @home(added) == note
+      } else {
+        @home(added) == (old self).home(added)
+      }
+    }
+
     if @paragraphs.has(id) { fail Refusal.id_taken }
     @paragraphs.insert(id, Paragraph.new(note))
   }
@@ -58,22 +74,73 @@ pub fn Collection.add_paragraphs(edit self, ids: [ParagraphId], place: Place) {
 
 // Takes each paragraph from whichever note it's now in.
 pub fn Collection.move_paragraphs(edit self, author: Author, ids: [ParagraphId], place: Place) {
+  claim if succeeds and (old self).is_sound_but_for(ids) and not place.is_in_placeholder() {
+    @is_sound()
+  }
+
+  claim @has_same_texts(old self)
+
   moved = Set.of(ids)
   if moved.size < ids.size or (place is :after(neighbor) and moved.has(neighbor)) {
     fail Refusal.repeated_paragraph
   }
 
-  for source in Set.of(ids.map(id => @paragraph(id).note)) {
-    @update_note(source, note => note.paragraphs.retain(id => not moved.has(id)))
+  prove every id: ParagraphId {
+    ids.count_of(id) == if moved.has(id) { 1 } else { 0 }
   }
 
+  sources = Set.of(ids.map(id => @paragraph(id).note))
+  prove every id in ids { @home(id) is some(source) and sources.has(source) }
+  @unlist(moved, sources)
   note = @list_at(ids, place)
-  for id in ids { @update_paragraph(id, paragraph => paragraph.note = note) }
+  @set_homes(ids, note)
+  prove if (old self).lists_are_exact() { @lists_are_exact() }
+  prove if (old self).is_sound_but_for(ids) and not place.is_in_placeholder() {
+    @status(note) is some(:live | :deleted) and @is_sound_but_for(ids)
+  }
+
   if ids.any(id => not @is_removed(id)) { @revive(author, note) }
+}
+
+fn Collection.unlist(edit self, ids: Set<ParagraphId>, sources: Set<NoteId>) {
+  claim @has_same_statuses(old self)
+  claim every note: NoteId {
+    every id: ParagraphId {
+      @times_listed(note, id)
+        == if sources.has(note) and ids.has(id) { 0 } else { (old self).times_listed(note, id) }
+    }
+  }
+
+  for source in sources {
+    @update_note(source, note => note.paragraphs.retain(id => not ids.has(id)))
+  }
+}
+
+fn Collection.set_homes(edit self, ids: [ParagraphId], note: NoteId) {
+  claim @has_same_texts(old self)
+  claim every id: ParagraphId {
+    if ids.has(id) { @home(id) == note } else { @home(id) == (old self).home(id) }
+  }
+
+  for id in ids { @update_paragraph(id, paragraph => paragraph.note = note) }
 }
 
 // Adds ids to a note's list, and returns that note.
 fn Collection.list_at(edit self, ids: [ParagraphId], place: Place) -> NoteId {
+  claim @has_same_statuses(old self)
+  claim every note: NoteId {
+    every each: ParagraphId {
+      @times_listed(note, each)
+        == (old self).times_listed(note, each)
+          + (if note == result { ids.count_of(each) } else { 0 })
+    }
+  }
+
+  claim match place {
+    :start_of(note) | :end_of(note) => result == (old self).successor(note)
+    :after(neighbor) => @home(neighbor) == result
+  }
+
   id = match place {
     :start_of(note) | :end_of(note) => @successor(note)
     :after(neighbor) => @paragraph(neighbor).note
@@ -95,12 +162,18 @@ fn Collection.list_at(edit self, ids: [ParagraphId], place: Place) -> NoteId {
 }
 
 pub fn Collection.rewrite(edit self, author: Author, id: ParagraphId, content: List<Piece>) {
+  claim if (old self).is_sound() { @is_sound() }
+  claim @keeps_unseen(old self, author)
+
   @keep_past_links(author, id)
   @update_paragraph(id, paragraph => paragraph.rewrite(author, content))
   @revive(author, @paragraph(id).note)
 }
 
 pub fn Collection.remove(edit self, author: Author, id: ParagraphId) {
+  claim if (old self).is_sound() { @is_sound() }
+  claim @keeps_unseen(old self, author)
+
   @keep_past_links(author, id)
   @update_paragraph(id, paragraph => paragraph.remove(author))
 }

@@ -3,6 +3,8 @@ part of collection
 
 // Returns the note that the author means by a title, or else a placeholder for it.
 pub fn Collection.target_for(edit self, author: Author, title: Title) -> NoteId {
+  claim if (old self).is_sound() { @is_sound() }
+
   namings = @namings.all().under(title_key(title)).values()
   if titles.meaning(namings, author) is some(id) { return id }
   if @placeholders_known_to(author, title).first() is some(id) { return id }
@@ -27,6 +29,8 @@ fn Collection.placeholders_known_to(self, author: Author, title: Title) -> List<
 // Someone who knows of a link to a missing note, and gives a note that title, has supplied it. To
 // anyone else, the shared title is a coincidence.
 fn Collection.take_over_placeholders(edit self, author: Author, id: NoteId, title: Title) {
+  claim if (old self).is_sound() and not id.is_placeholder() { @is_sound() }
+
   for placeholder in @placeholders_known_to(author, title) {
     if @heading(placeholder).status is :missing(_) { @set_status(author, placeholder, :merged(id)) }
   }

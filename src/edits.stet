@@ -41,6 +41,9 @@ fn Edit.texts(self) -> List<Str> {
 }
 
 pub fn apply(edit collection: Collection, author: Author, change: Edit) {
+  claim collection.keeps_unseen(old collection, author)
+  claim if succeeds and (old collection).is_sound() { collection.is_sound() }
+
   sizes.check_texts(change.texts())
   match change {
     :create(request) => create(edit collection, author, request)
@@ -77,6 +80,9 @@ pub fn apply(edit collection: Collection, author: Author, change: Edit) {
 }
 
 fn create(edit collection: Collection, author: Author, request: Create) {
+  claim collection.keeps_unseen(old collection, author)
+  claim if succeeds and (old collection).is_sound() { collection.is_sound() }
+
   collection.add_note(author, request.note, request.title)
   ids = request.paragraphs.map(writing => writing.paragraph)
   collection.add_paragraphs(ids, :start_of(request.note))
@@ -91,6 +97,9 @@ fn insert(edit collection: Collection, author: Author, request: Insert) {
 }
 
 fn write(edit collection: Collection, author: Author, id: ParagraphId, text: Text) {
+  claim collection.keeps_unseen(old collection, author)
+  claim if succeeds and (old collection).is_sound() { collection.is_sound() }
+
   check_paragraph(collection, id)
   content = links.resolve(edit collection, author, id, text)
   collection.rewrite(author, id, content)

@@ -13,6 +13,8 @@ pub fn resolve(
   id: ParagraphId,
   text: Str,
 ) -> List<Piece> {
+  claim if (old collection).is_sound() { collection.is_sound() }
+
   shown = collection.links_shown_to(author, id)
   var content = List<Piece>()
   for mark in markup.parse(text) {

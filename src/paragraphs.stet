@@ -27,7 +27,7 @@ pub fn Paragraph.is_removed(self) -> Bool { @versions.is_empty() }
 pub fn Paragraph.pieces(self) -> List<Piece> { @versions.flat_map(version => version.content) }
 
 // Whether another device wrote this version after the author last heard from the server.
-spec fn is_news_to(version: Version, author: Author) -> Bool {
+pub spec fn is_news_to(version: Version, author: Author) -> Bool {
   version.stamp.device != author.stamp.device and version.stamp.revision > author.seen
 }
 

@@ -8,6 +8,7 @@ import ./collection { Collection }
 import ./difference
 import ./edits { Edit }
 import ./feed { Feed }
+import ./names { ParagraphId }
 import ./receipts { EditNumber, Receipts }
 import ./refusal { Refusal }
 import ./sizes
@@ -32,8 +33,16 @@ pub const database = saved_state.Database<State>.new()
 pub State is saved_state.Stored {
   fn rules(before: State, after: State, edit tx: saved_state.Tx) {
     after.collection.guard_rules(before.collection, edit tx)
+    if not tx.skips_proof {
+      proved require if before.is_valid() { after.is_valid() }
+    }
   }
 }
+
+// This is true of a new server, and `rules` has every change prove that it stays true.
+spec fn State.is_valid(self) -> Bool { @collection.is_sound() }
+
+pub proof fn new_state_is_valid() { claim State {}.is_valid() }
 
 pub fn State.new() -> State { State {} }
 
@@ -65,6 +74,22 @@ pub data Submission is Json { number: EditNumber, seen: Revision, change: format
 // Applies an edit unless it's a repeat, and returns the revision that it was saved as. If this
 // fails, discard the State.
 pub fn State.submit(edit self, device: Device, submission: Submission) -> Revision {
+  claim if succeeds and (old self).is_valid() { @is_valid() }
+
+  // Whatever the edit, a text that its device hadn't seen is still in a live note, just once.
+  claim if succeeds and (old self).is_valid() {
+    every id: ParagraphId {
+      every version in (old @collection).versions(id) {
+        if version.stamp.device != device and version.stamp.revision > submission.seen {
+          @collection.versions(id).has(version)
+            and @collection.home(id) is some(note)
+            and @collection.status(note) is some(:live)
+            and @collection.times_listed(note, id) == 1
+        }
+      }
+    }
+  }
+
   digest = sha256.sha256(json.encode(submission))
   if @receipts.find_repeat(device, submission.number, digest) is some(revision) { return revision }
   if not @may_have_sent(device, submission.seen) { fail Refusal.unknown_revision }
