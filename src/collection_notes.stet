@@ -35,6 +35,8 @@ fn Collection.update_note(edit self, id: NoteId, change: fn(edit Note)) {
 }
 
 pub fn Collection.add_note(edit self, author: Author, id: NoteId, title: Title) {
+  claim @extends_history(old self, author.stamp.revision)
+  claim if succeeds { @was_asked_for(title_key(title), author.stamp, id) }
   claim if succeeds and (old self).is_sound() { @is_sound() }
 
   if @notes.has(id) or id.is_placeholder() { fail Refusal.id_taken }
@@ -43,6 +45,8 @@ pub fn Collection.add_note(edit self, author: Author, id: NoteId, title: Title) 
 }
 
 pub fn Collection.rename(edit self, author: Author, id: NoteId, title: Title) {
+  claim @extends_history(old self, author.stamp.revision)
+  claim @was_asked_for(title_key(title), author.stamp, id)
   claim if (old self).is_sound() and not id.is_placeholder() { @is_sound() }
 
   @take_over_placeholders(author, id, title)
@@ -59,6 +63,7 @@ pub fn Collection.rename(edit self, author: Author, id: NoteId, title: Title) {
 
 // Either note may have been merged already. Joining their successors can't make a circle.
 pub fn Collection.merge(edit self, author: Author, id: NoteId, into: NoteId) {
+  claim @extends_history(old self, author.stamp.revision)
   claim if succeeds and (old self).is_sound() and not into.is_placeholder() { @is_sound() }
   claim @has_same_texts(old self)
 
@@ -74,6 +79,7 @@ pub fn Collection.merge(edit self, author: Author, id: NoteId, into: NoteId) {
 // Removes those of the listed paragraphs that are still in the note. If that leaves anything, which
 // the author can't have seen there, the note stays.
 pub fn Collection.delete(edit self, author: Author, id: NoteId, listed: [ParagraphId]) {
+  claim @extends_history(old self, author.stamp.revision)
   claim if (old self).is_sound() { @is_sound() }
   claim @keeps_unseen(old self, author)
 
@@ -88,6 +94,7 @@ pub fn Collection.delete(edit self, author: Author, id: NoteId, listed: [Paragra
 
 // Brings back a deleted note, because something has been written in it.
 fn Collection.revive(edit self, author: Author, id: NoteId) {
+  claim @extends_history(old self, author.stamp.revision)
   claim @has_same_lists(old self)
   claim @notes.differs_only_at(old @notes, id)
   claim @status(id)

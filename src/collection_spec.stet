@@ -63,6 +63,111 @@ pub spec fn Collection.keeps_unseen(self, before: Collection, author: Author) ->
   }
 }
 
+// ## The history of titles
+
+pub spec fn Collection.holds_title(self, id: NoteId, key: TitleKey) -> Bool {
+  @notes.row(id) is some(note)
+    and note.status is :live
+    and title_key(note.title) returns _
+    and title_key(note.title) == key
+}
+
+// The note that was given this title at that revision, if any was.
+pub spec fn Collection.granted_to(self, key: TitleKey, revision: Revision) -> NoteId? {
+  naming = @namings.row((key, revision)) else return none
+  if naming.kind is :only_asked_for { none } else { naming.note }
+}
+
+pub spec fn Collection.is_last_grant(self, key: TitleKey, revision: Revision, id: NoteId) -> Bool {
+  @granted_to(key, revision) == id
+    and every later: Revision { later <= revision or @granted_to(key, later) is none }
+}
+
+// The history of each live note's title ends with that note.
+pub spec fn Collection.titles_are_recorded(self) -> Bool {
+  every id: NoteId {
+    every key: TitleKey {
+      if @holds_title(id, key) {
+        any revision: Revision { @is_last_grant(key, revision, id) }
+      }
+    }
+  }
+}
+
+pub spec fn Collection.namings_match_keys(self) -> Bool {
+  every key: (TitleKey, Revision) {
+    if @namings.row(key) is some(naming) { naming.stamp.revision == key.1 }
+  }
+}
+
+pub spec fn Collection.has_history_to(self, now: Revision) -> Bool {
+  @titles_are_recorded()
+    and @namings_match_keys()
+    and every key: (TitleKey, Revision) { key.1 <= now or @namings.row(key) is none }
+}
+
+pub spec fn Collection.shares_history_to(self, other: Collection, end: Revision) -> Bool {
+  every key: (TitleKey, Revision) { key.1 > end or @namings.row(key) == other.namings.row(key) }
+}
+
+// The history has only gained namings of this revision, and has one for each title that has moved.
+pub spec fn Collection.extends_history(self, before: Collection, now: Revision) -> Bool {
+  only_adds = every key: (TitleKey, Revision) {
+    @namings.row(key) == before.namings.row(key)
+      or (key.1 == now
+        and before.namings.row(key) is none
+        and @namings.row(key)?.stamp.revision == now)
+  }
+
+  only_adds and every id: NoteId {
+    every key: TitleKey {
+      if @holds_title(id, key) and @granted_to(key, now) != id {
+        before.holds_title(id, key) and @granted_to(key, now) == before.granted_to(key, now)
+      }
+    }
+  }
+}
+
+pub spec fn Collection.was_asked_for(self, key: TitleKey, stamp: Stamp, id: NoteId) -> Bool {
+  @namings.row((key, stamp.revision)) is some(naming)
+    and naming.stamp == stamp
+    and naming.note == id
+    and naming.kind is not :only_granted
+}
+
+pub spec fn Collection.has_asked_since(
+  self,
+  device: stamps.Device,
+  key: TitleKey,
+  since: Revision,
+) -> Bool {
+  any revision: Revision {
+    revision > since
+      and @namings.row((key, revision)) is some(naming)
+      and naming.stamp.device == device
+      and naming.kind is not :only_granted
+  }
+}
+
+// The note that the author saw take this title at that revision, if it saw one.
+pub spec fn Collection.seen_named(
+  self,
+  author: Author,
+  key: TitleKey,
+  revision: Revision,
+) -> NoteId? {
+  naming = @namings.row((key, revision)) else return none
+  if titles.had_shown(naming, author) { naming.note } else { none }
+}
+
+// This is the last note that the author knew by the title.
+pub spec fn Collection.means(self, author: Author, key: TitleKey, id: NoteId) -> Bool {
+  any revision: Revision {
+    @seen_named(author, key, revision) == id
+      and every later: Revision { later <= revision or @seen_named(author, key, later) is none }
+  }
+}
+
 // ## What a step of an edit leaves alone
 
 pub spec fn Collection.has_same_lists(self, before: Collection) -> Bool {
@@ -77,4 +182,10 @@ pub spec fn Collection.has_same_texts(self, before: Collection) -> Bool {
 
 pub spec fn Collection.has_same_statuses(self, before: Collection) -> Bool {
   every id: NoteId { @status(id) == before.status(id) }
+}
+
+pub spec fn Collection.has_same_titles(self, before: Collection) -> Bool {
+  every id: NoteId {
+    every key: TitleKey { @holds_title(id, key) == before.holds_title(id, key) }
+  }
 }

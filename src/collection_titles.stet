@@ -3,15 +3,48 @@ part of collection
 
 // Returns the note that the author means by a title, or else a placeholder for it.
 pub fn Collection.target_for(edit self, author: Author, title: Title) -> NoteId {
+  claim every id: NoteId {
+    if @namings_match_keys() and (old self).means(author, title_key(title), id) { result == id }
+  }
+
+  claim @has_same_titles(old self)
   claim if (old self).is_sound() { @is_sound() }
 
-  namings = @namings.all().under(title_key(title)).values()
+  namings = @history_of(title_key(title))
   if titles.meaning(namings, author) is some(id) { return id }
   if @placeholders_known_to(author, title).first() is some(id) { return id }
 
   id = names.placeholder_id(@notes.size())
   @notes.insert(id, Note { title, status: :missing(author.stamp) })
   id
+}
+
+fn Collection.history_of(self, key: TitleKey) -> List<Naming> {
+  claim every revision: Revision {
+    if @namings.row((key, revision)) is some(naming) { result.has(naming) }
+  }
+
+  claim if @namings_match_keys() {
+    every naming in result { @namings.row((key, naming.stamp.revision)) == naming }
+  }
+
+  claim if @namings_match_keys() {
+    every later in 0..result.size {
+      every i in 0..later { result[i].stamp.revision < result[later].stamp.revision }
+    }
+  }
+
+  rows = @namings.all().under(key).to_list()
+  prove every row in rows { row.0.0 == key and @namings.row(row.0) == row.1 }
+  prove every later in 0..rows.size {
+    every i in 0..later { rows[i].0 < rows[later].0 }
+  }
+
+  prove every later in 0..rows.size {
+    every i in 0..later { rows[i].0.1 < rows[later].0.1 }
+  }
+
+  rows.map(((_, naming)) => naming)
 }
 
 // Returns the placeholders that the author knew of and thought were still missing, oldest first.
@@ -29,6 +62,7 @@ fn Collection.placeholders_known_to(self, author: Author, title: Title) -> List<
 // Someone who knows of a link to a missing note, and gives a note that title, has supplied it. To
 // anyone else, the shared title is a coincidence.
 fn Collection.take_over_placeholders(edit self, author: Author, id: NoteId, title: Title) {
+  claim @has_same_titles(old self)
   claim if (old self).is_sound() and not id.is_placeholder() { @is_sound() }
 
   for placeholder in @placeholders_known_to(author, title) {
@@ -38,6 +72,9 @@ fn Collection.take_over_placeholders(edit self, author: Author, id: NoteId, titl
 
 // Records that the author asked for this title, and returns the one that the note gets.
 fn Collection.claim_title(edit self, author: Author, id: NoteId, title: Title) -> Title {
+  claim @was_asked_for(title_key(title), author.stamp, id)
+  claim @granted_to(title_key(result), author.stamp.revision) == id
+
   granted = @free_title(id, title)
   if granted == title {
     @add_naming(author, id, title, :as_asked)
@@ -56,6 +93,8 @@ fn Collection.add_naming(edit self, author: Author, note: NoteId, title: Title, 
 
 // An offline device can't know which titles are in use, so a clash gets a number and not a refusal.
 fn Collection.free_title(self, id: NoteId, wanted: Title) -> Title {
+  claim every other: NoteId { other == id or not @holds_title(other, title_key(result)) }
+
   var title = copy wanted, number = 1
   while @notes.find(it => it.title, title_key(title)) is some((holder, _)) and holder != id {
     number += 1
@@ -63,4 +102,66 @@ fn Collection.free_title(self, id: NoteId, wanted: Title) -> Title {
   }
 
   title
+}
+
+// A title that a device was shown on a note still means that note, whatever has happened since,
+// unless the device itself has given that title to one.
+pub proof fn a_shown_title_keeps_its_meaning(
+  shown: Collection,
+  now: Collection,
+  author: Author,
+  key: TitleKey,
+  id: NoteId,
+) {
+  require shown.has_history_to(author.seen) and shown.holds_title(id, key)
+  require now.namings_match_keys() and now.shares_history_to(shown, author.seen)
+  require not now.has_asked_since(author.stamp.device, key, author.seen)
+  claim now.means(author, key, id)
+}
+
+// Then it means the last note that the device gave it to, even if that note got a numbered title.
+pub proof fn a_title_given_offline_means_that_note(
+  now: Collection,
+  author: Author,
+  key: TitleKey,
+  stamp: Stamp,
+  id: NoteId,
+) {
+  require now.namings_match_keys() and now.was_asked_for(key, stamp, id)
+  require stamp.device == author.stamp.device and stamp.revision > author.seen
+  require not now.has_asked_since(stamp.device, key, stamp.revision)
+  claim now.means(author, key, id)
+}
+
+pub proof fn an_edit_keeps_the_history(
+  before: Collection,
+  after: Collection,
+  was: Revision,
+  now: Revision,
+) {
+  require was < now and after.extends_history(before, now)
+  claim after.shares_history_to(before, was)
+  claim if before.has_history_to(was) { after.has_history_to(now) }
+
+  if before.has_history_to(was) {
+    prove every id: NoteId {
+      every key: TitleKey {
+        if after.holds_title(id, key) and after.granted_to(key, now) == id {
+          after.is_last_grant(key, now, id)
+        }
+      }
+    }
+
+    prove every id: NoteId {
+      every key: TitleKey {
+        every revision: Revision {
+          if after.holds_title(id, key)
+              and after.granted_to(key, now) != id
+              and before.is_last_grant(key, revision, id) {
+            after.is_last_grant(key, revision, id)
+          }
+        }
+      }
+    }
+  }
 }

@@ -41,6 +41,7 @@ fn Edit.texts(self) -> List<Str> {
 }
 
 pub fn apply(edit collection: Collection, author: Author, change: Edit) {
+  claim collection.extends_history(old collection, author.stamp.revision)
   claim collection.keeps_unseen(old collection, author)
   claim if succeeds and (old collection).is_sound() { collection.is_sound() }
 
@@ -80,6 +81,7 @@ pub fn apply(edit collection: Collection, author: Author, change: Edit) {
 }
 
 fn create(edit collection: Collection, author: Author, request: Create) {
+  claim collection.extends_history(old collection, author.stamp.revision)
   claim collection.keeps_unseen(old collection, author)
   claim if succeeds and (old collection).is_sound() { collection.is_sound() }
 
@@ -97,6 +99,7 @@ fn insert(edit collection: Collection, author: Author, request: Insert) {
 }
 
 fn write(edit collection: Collection, author: Author, id: ParagraphId, text: Text) {
+  claim collection.extends_history(old collection, author.stamp.revision)
   claim collection.keeps_unseen(old collection, author)
   claim if succeeds and (old collection).is_sound() { collection.is_sound() }
 

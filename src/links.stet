@@ -13,6 +13,7 @@ pub fn resolve(
   id: ParagraphId,
   text: Str,
 ) -> List<Piece> {
+  claim collection.extends_history(old collection, author.stamp.revision)
   claim if (old collection).is_sound() { collection.is_sound() }
 
   shown = collection.links_shown_to(author, id)

@@ -35,12 +35,16 @@ pub State is saved_state.Stored {
     after.collection.guard_rules(before.collection, edit tx)
     if not tx.skips_proof {
       proved require if before.is_valid() { after.is_valid() }
+      proved require after.revision >= before.revision
+      proved require after.collection.shares_history_to(before.collection, before.revision)
     }
   }
 }
 
 // This is true of a new server, and `rules` has every change prove that it stays true.
-spec fn State.is_valid(self) -> Bool { @collection.is_sound() }
+spec fn State.is_valid(self) -> Bool {
+  @collection.is_sound() and @collection.has_history_to(@revision)
+}
 
 pub proof fn new_state_is_valid() { claim State {}.is_valid() }
 
@@ -74,6 +78,8 @@ pub data Submission is Json { number: EditNumber, seen: Revision, change: format
 // Applies an edit unless it's a repeat, and returns the revision that it was saved as. If this
 // fails, discard the State.
 pub fn State.submit(edit self, device: Device, submission: Submission) -> Revision {
+  claim @revision >= old @revision
+  claim @collection.shares_history_to(old @collection, old @revision)
   claim if succeeds and (old self).is_valid() { @is_valid() }
 
   // Whatever the edit, a text that its device hadn't seen is still in a live note, just once.
@@ -98,6 +104,7 @@ pub fn State.submit(edit self, device: Device, submission: Submission) -> Revisi
   author = Author { stamp: Stamp { device, revision: @revision }, seen: submission.seen }
   before = copy @collection
   edits.apply(edit @collection, author, submission.change.value)
+  proof collection.an_edit_keeps_the_history(before, @collection, old @revision, @revision)
   changed = difference.compare(before, @collection)
   for id in changed.homes(@collection) { sizes.check_note(@collection, id) }
 

@@ -41,7 +41,7 @@ pub fn meaning(namings: [Naming], author: Author) -> NoteId? {
   namings.last_where(naming => naming.was_shown_to(author))?.note
 }
 
-spec fn had_shown(naming: Naming, author: Author) -> Bool {
+pub spec fn had_shown(naming: Naming, author: Author) -> Bool {
   (naming.kind is :as_asked | :only_granted and naming.stamp.revision <= author.seen)
     or (naming.kind is :as_asked | :only_asked_for
       and naming.stamp.revision > author.seen
