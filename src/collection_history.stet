@@ -8,32 +8,103 @@ data VersionLinks { stamp: Stamp, links: List<Link> }
 
 // Returns the notes that the author's copy of this paragraph links to, by the titles that it shows.
 pub fn Collection.links_shown_to(self, author: Author, id: ParagraphId) -> Map<TitleKey, NoteId> {
-  replaced_since = @past_links.all().under(id).after((id, author.seen)).values()
-  known = (replaced_since + @paragraph(id).versions.map(version => links_of(version))).filter(
-    version => author.knows(version.stamp)
-  )
+  spec versions = @versions_known_to(author, id)
+
+  // A title only stands for a note that the author knew this paragraph to link to.
+  claim every _, note in result {
+    any version in versions {
+      any link in version.links { link.note == note }
+    }
+  }
+
+  // Unless it has rewritten the paragraph since, each link is found by the title that it was sent.
+  claim if every version in versions { version.stamp.revision <= author.seen } {
+    every version in versions {
+      every link in version.links { @is_found_by_title(result, author.seen, link) }
+    }
+  }
+
+  // If it has, each link in its last text is found by the title that it typed.
+  claim every draft in versions {
+    if draft.stamp.revision > author.seen and every other in versions {
+      other == draft or other.stamp.revision < draft.stamp.revision
+    } {
+      every link in draft.links {
+        if link.typed is some(typed) {
+          result.get(typed) is some(note) and draft.links.has(Link { note, typed })
+        }
+      }
+    }
+  }
+
+  known = @versions_known_to(author, id)
   latest = known.max_by(version => version.stamp.revision) else return Map()
 
   // Its own text stays as it was typed until it hears from the server.
-  if latest.stamp.revision > author.seen {
-    return Map.of_pairs(latest.links.filter_map(link => link.typed.map(key => (key, link.note))))
+  if latest.stamp.revision > author.seen { return by_typed_title(latest.links) }
+  @by_title_at(author.seen, known.flat_map(version => version.links))
+}
+
+// Returns the versions that the author has had, and hasn't heard the server replace.
+fn Collection.versions_known_to(self, author: Author, id: ParagraphId) -> List<VersionLinks> {
+  // That it finds the right replaced versions is only tested.
+  claim every version in result { author.knows(version.stamp) }
+  claim every version in @versions(id) {
+    if author.knows(version.stamp) { result.has(links_of(version)) }
+  }
+
+  replaced_since = @past_links.all().under(id).after((id, author.seen)).values()
+  present = @paragraph(id).versions.map(version => links_of(version))
+  (replaced_since + present).filter(version => author.knows(version.stamp))
+}
+
+fn by_typed_title(links: [Link]) -> Map<TitleKey, NoteId> {
+  claim every link in links {
+    if link.typed is some(typed) { result.has(typed) }
+  }
+
+  claim every typed, note in result { links.has(Link { note, typed }) }
+
+  Map.of_pairs(links.filter_map(link => link.typed.map(key => (key, link.note))))
+}
+
+fn Collection.by_title_at(self, revision: Revision, links: [Link]) -> Map<TitleKey, NoteId> {
+  claim every link in links { @is_found_by_title(result, revision, link) }
+  claim every _, note in result {
+    any link in links { link.note == note }
   }
 
   var shown = Map<TitleKey, NoteId>()
-  for link in known.flat_map(version => version.links) {
-    if @title_at(author.seen, link.note) is some(title) { shown[title_key(title)] = link.note }
+  for done, link in links {
+    invariant every earlier in links[..done] {
+      if @title_at(revision, earlier.note) is some(key) { shown.has(key) }
+    }
+
+    invariant every key, note in shown { @title_at(revision, note) == key }
+
+    if @title_at(revision, link.note) is some(key) { shown[key] = link.note }
   }
 
   shown
 }
 
+spec fn Collection.is_found_by_title(
+  self,
+  shown: Map<TitleKey, NoteId>,
+  revision: Revision,
+  link: Link,
+) -> Bool {
+  key = @title_at(revision, link.note) else return true
+  shown.get(key) is some(note) and @title_at(revision, note) == key
+}
+
 // Returns the title that a link to this note had at that revision, if the note was live.
-fn Collection.title_at(self, revision: Revision, linked: NoteId) -> Title? {
+fn Collection.title_at(self, revision: Revision, linked: NoteId) -> TitleKey? {
   var id = copy linked
   loop {
     heading = @heading_at(revision, id)
     match heading.status {
-      :live => return heading.title
+      :live => return title_key(heading.title)
       :merged(into) => id = into
       :deleted | :missing(_) => return none
     }
@@ -47,13 +118,24 @@ fn Collection.heading_at(self, revision: Revision, id: NoteId) -> Heading {
 }
 
 fn links_of(version: Version) -> VersionLinks {
+  claim result.stamp == version.stamp
+  claim every link: Link { result.links.has(link) == version.content.has(:link(link)) }
+
   links = version.content.filter_map(piece => if piece is :link(link) { link } else { none })
   VersionLinks { stamp: version.stamp, links }
 }
 
 // Call this before the author replaces or removes the versions that it knows.
 fn Collection.keep_past_links(edit self, author: Author, id: ParagraphId) {
-  for version in @paragraph(id).versions.filter(version => author.knows(version.stamp)) {
+  claim @records_links(old self, author.stamp.revision)
+  claim every version in @versions(id) {
+    if author.knows(version.stamp) { @has_past_links(id, version, author.stamp.revision) }
+  }
+
+  known = @paragraph(id).versions.filter(version => author.knows(version.stamp))
+  for done, version in known {
+    invariant every earlier in known[..done] { @has_past_links(id, earlier, author.stamp.revision) }
+
     past = links_of(version)
 
     // Most edits replace a device's own plain text, and no later edit needs to know about that.

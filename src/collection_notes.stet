@@ -79,6 +79,7 @@ pub fn Collection.merge(edit self, author: Author, id: NoteId, into: NoteId) {
 // Removes those of the listed paragraphs that are still in the note. If that leaves anything, which
 // the author can't have seen there, the note stays.
 pub fn Collection.delete(edit self, author: Author, id: NoteId, listed: [ParagraphId]) {
+  claim @records_links(old self, author.stamp.revision)
   claim @extends_history(old self, author.stamp.revision)
   claim if (old self).is_sound() { @is_sound() }
   claim @keeps_unseen(old self, author)

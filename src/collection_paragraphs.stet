@@ -166,6 +166,7 @@ fn Collection.list_at(edit self, ids: [ParagraphId], place: Place) -> NoteId {
 }
 
 pub fn Collection.rewrite(edit self, author: Author, id: ParagraphId, content: List<Piece>) {
+  claim @records_links(old self, author.stamp.revision)
   claim @extends_history(old self, author.stamp.revision)
   claim if (old self).is_sound() { @is_sound() }
   claim @keeps_unseen(old self, author)
@@ -176,6 +177,7 @@ pub fn Collection.rewrite(edit self, author: Author, id: ParagraphId, content: L
 }
 
 pub fn Collection.remove(edit self, author: Author, id: ParagraphId) {
+  claim @records_links(old self, author.stamp.revision)
   claim if (old self).is_sound() { @is_sound() }
   claim @keeps_unseen(old self, author)
 

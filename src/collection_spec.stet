@@ -168,6 +168,31 @@ pub spec fn Collection.means(self, author: Author, key: TitleKey, id: NoteId) ->
   }
 }
 
+// ## The links that a paragraph showed
+
+// What a device may have been shown is kept, for each version that's replaced at this revision.
+pub spec fn Collection.records_links(self, before: Collection, now: Revision) -> Bool {
+  only_adds = every key: (ParagraphId, Revision, Revision) {
+    before.past_links.row(key) is none or @past_links.row(key) == before.past_links.row(key)
+  }
+
+  only_adds and every id: ParagraphId {
+    every version in before.versions(id) {
+      @versions(id).has(version) or @has_past_links(id, version, now)
+    }
+  }
+}
+
+spec fn Collection.has_past_links(self, id: ParagraphId, version: Version, end: Revision) -> Bool {
+  every link: Link {
+    if version.content.has(:link(link)) {
+      @past_links.row((id, end, version.stamp.revision)) is some(past)
+        and past.stamp == version.stamp
+        and past.links.has(link)
+    }
+  }
+}
+
 // ## What a step of an edit leaves alone
 
 pub spec fn Collection.has_same_lists(self, before: Collection) -> Bool {

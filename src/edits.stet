@@ -41,6 +41,7 @@ fn Edit.texts(self) -> List<Str> {
 }
 
 pub fn apply(edit collection: Collection, author: Author, change: Edit) {
+  claim collection.records_links(old collection, author.stamp.revision)
   claim collection.extends_history(old collection, author.stamp.revision)
   claim collection.keeps_unseen(old collection, author)
   claim if succeeds and (old collection).is_sound() { collection.is_sound() }
@@ -81,6 +82,7 @@ pub fn apply(edit collection: Collection, author: Author, change: Edit) {
 }
 
 fn create(edit collection: Collection, author: Author, request: Create) {
+  claim collection.records_links(old collection, author.stamp.revision)
   claim collection.extends_history(old collection, author.stamp.revision)
   claim collection.keeps_unseen(old collection, author)
   claim if succeeds and (old collection).is_sound() { collection.is_sound() }
@@ -99,6 +101,7 @@ fn insert(edit collection: Collection, author: Author, request: Insert) {
 }
 
 fn write(edit collection: Collection, author: Author, id: ParagraphId, text: Text) {
+  claim collection.records_links(old collection, author.stamp.revision)
   claim collection.extends_history(old collection, author.stamp.revision)
   claim collection.keeps_unseen(old collection, author)
   claim if succeeds and (old collection).is_sound() { collection.is_sound() }

@@ -2,7 +2,7 @@
 // as it's sent. So a rename changes no stored paragraph.
 import ./collection { Collection, Heading }
 import ./markup
-import ./names { NoteId, ParagraphId, title_key }
+import ./names { NoteId, ParagraphId, TitleKey, title_key }
 import ./paragraphs { Link, Passage, Piece, Version }
 import ./stamps { Author }
 
@@ -13,12 +13,36 @@ pub fn resolve(
   id: ParagraphId,
   text: Str,
 ) -> List<Piece> {
+  claim if markup.parse(text) returns marks {
+    result.size == marks.size and every i, mark in marks {
+      if mark is :title(title) {
+        result[i] is :link(link)
+          and is_meant(
+            old collection,
+            author,
+            (old collection).links_shown_to(author, id),
+            title_key(title),
+            link,
+          )
+      }
+    }
+  }
+
   claim collection.extends_history(old collection, author.stamp.revision)
   claim if (old collection).is_sound() { collection.is_sound() }
 
   shown = collection.links_shown_to(author, id)
   var content = List<Piece>()
-  for mark in markup.parse(text) {
+  parsed = markup.parse(text)
+  for done, mark in parsed {
+    invariant content.size == done
+    invariant every i in 0..done {
+      if parsed[i] is :title(title) {
+        content[i] is :link(link)
+          and is_meant(old collection, author, shown, title_key(title), link)
+      }
+    }
+
     content.push(match mark {
       :words(words) => :words(words)
       :title(title) => {
@@ -37,6 +61,21 @@ pub fn resolve(
   }
 
   content
+}
+
+// A title that the paragraph showed keeps its note. Any other means the last note known by it.
+spec fn is_meant(
+  collection: Collection,
+  author: Author,
+  shown: Map<TitleKey, NoteId>,
+  key: TitleKey,
+  link: Link,
+) -> Bool {
+  if link.typed != key { return false }
+  if shown.get(key) is some(note) { return link.note == note }
+  every note: NoteId {
+    if collection.namings_match_keys() and collection.means(author, key, note) { link.note == note }
+  }
 }
 
 pub fn spell(collection: Collection, content: [Piece]) -> Text {
