@@ -113,8 +113,25 @@ fn Collection.title_at(self, revision: Revision, linked: NoteId) -> TitleKey? {
 
 // For a note that's newer than the revision, this is its first heading.
 fn Collection.heading_at(self, revision: Revision, id: NoteId) -> Heading {
-  next_change = @past_headings.all().under(id).after((id, revision)).limit(1).values()
-  next_change.first() else @heading(id)
+  claim every next: Revision {
+    if next > revision and @past_headings.row((id, next)) is some(past) and every at: Revision {
+      not (revision < at < next) or @past_headings.row((id, at)) is none
+    } {
+      result == past
+    }
+  }
+
+  claim if every at: Revision { at <= revision or @past_headings.row((id, at)) is none } {
+    result == @heading(id)
+  }
+
+  next_change = @past_headings.all().under(id).after((id, revision)).limit(1).to_list()
+  prove every row in next_change {
+    row.0.0 == id and row.0.1 > revision and @past_headings.row(row.0) == row.1
+  }
+
+  (_, heading) = next_change.first() else return @heading(id)
+  heading
 }
 
 fn links_of(version: Version) -> VersionLinks {

@@ -10,12 +10,20 @@ pub fn Collection.heading(self, id: NoteId) -> Heading {
 
 // Returns the note that this one has become, through any number of merges.
 pub fn Collection.successor(self, id: NoteId) -> NoteId {
+  claim @has_become(id, result)
   claim @status(result) is some(status) and status is not :merged(_)
   claim if @placeholders_are_apart() and not id.is_placeholder() { not result.is_placeholder() }
   claim if @status(id) is not some(:merged(_)) { result == id }
 
   var current = copy id
-  while @heading(current).status is :merged(into) { current = into }
+  spec var hops = Hops { count: 0 }
+  while @heading(current).status is :merged(into) {
+    invariant hops.count >= 0 and @after_merges(id, hops.count) == current
+
+    current = into
+    spec hops = Hops { count: hops.count + 1 }
+  }
+
   current
 }
 
@@ -35,6 +43,7 @@ fn Collection.update_note(edit self, id: NoteId, change: fn(edit Note)) {
 }
 
 pub fn Collection.add_note(edit self, author: Author, id: NoteId, title: Title) {
+  claim @records_headings(old self, author.stamp.revision)
   claim @extends_history(old self, author.stamp.revision)
   claim if succeeds { @was_asked_for(title_key(title), author.stamp, id) }
   claim if succeeds and (old self).is_sound() { @is_sound() }
@@ -45,6 +54,7 @@ pub fn Collection.add_note(edit self, author: Author, id: NoteId, title: Title) 
 }
 
 pub fn Collection.rename(edit self, author: Author, id: NoteId, title: Title) {
+  claim @records_headings(old self, author.stamp.revision)
   claim @extends_history(old self, author.stamp.revision)
   claim @was_asked_for(title_key(title), author.stamp, id)
   claim if (old self).is_sound() and not id.is_placeholder() { @is_sound() }
@@ -63,6 +73,7 @@ pub fn Collection.rename(edit self, author: Author, id: NoteId, title: Title) {
 
 // Either note may have been merged already. Joining their successors can't make a circle.
 pub fn Collection.merge(edit self, author: Author, id: NoteId, into: NoteId) {
+  claim @records_headings(old self, author.stamp.revision)
   claim @extends_history(old self, author.stamp.revision)
   claim if succeeds and (old self).is_sound() and not into.is_placeholder() { @is_sound() }
   claim @has_same_texts(old self)
@@ -79,6 +90,7 @@ pub fn Collection.merge(edit self, author: Author, id: NoteId, into: NoteId) {
 // Removes those of the listed paragraphs that are still in the note. If that leaves anything, which
 // the author can't have seen there, the note stays.
 pub fn Collection.delete(edit self, author: Author, id: NoteId, listed: [ParagraphId]) {
+  claim @records_headings(old self, author.stamp.revision)
   claim @records_links(old self, author.stamp.revision)
   claim @extends_history(old self, author.stamp.revision)
   claim if (old self).is_sound() { @is_sound() }
@@ -95,6 +107,7 @@ pub fn Collection.delete(edit self, author: Author, id: NoteId, listed: [Paragra
 
 // Brings back a deleted note, because something has been written in it.
 fn Collection.revive(edit self, author: Author, id: NoteId) {
+  claim @records_headings(old self, author.stamp.revision)
   claim @extends_history(old self, author.stamp.revision)
   claim @has_same_lists(old self)
   claim @notes.differs_only_at(old @notes, id)

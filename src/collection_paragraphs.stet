@@ -53,6 +53,7 @@ pub fn Collection.with_embedders(self, take ids: Set<ParagraphId>) -> Set<Paragr
 
 // The new paragraphs have no versions yet.
 pub fn Collection.add_paragraphs(edit self, ids: [ParagraphId], place: Place) {
+  claim every now: Revision { @records_headings(old self, now) }
   claim @has_same_titles(old self)
   claim if succeeds and (old self).is_sound() and not place.is_in_placeholder() { @is_sound() }
   claim @has_same_texts(old self)
@@ -75,6 +76,7 @@ pub fn Collection.add_paragraphs(edit self, ids: [ParagraphId], place: Place) {
 
 // Takes each paragraph from whichever note it's now in.
 pub fn Collection.move_paragraphs(edit self, author: Author, ids: [ParagraphId], place: Place) {
+  claim @records_headings(old self, author.stamp.revision)
   claim @extends_history(old self, author.stamp.revision)
   claim if succeeds and (old self).is_sound_but_for(ids) and not place.is_in_placeholder() {
     @is_sound()
@@ -105,6 +107,7 @@ pub fn Collection.move_paragraphs(edit self, author: Author, ids: [ParagraphId],
 }
 
 fn Collection.unlist(edit self, ids: Set<ParagraphId>, sources: Set<NoteId>) {
+  claim every now: Revision { @records_headings(old self, now) }
   claim @has_same_titles(old self)
   claim @has_same_statuses(old self)
   claim every note: NoteId {
@@ -130,6 +133,7 @@ fn Collection.set_homes(edit self, ids: [ParagraphId], note: NoteId) {
 
 // Adds ids to a note's list, and returns that note.
 fn Collection.list_at(edit self, ids: [ParagraphId], place: Place) -> NoteId {
+  claim every now: Revision { @records_headings(old self, now) }
   claim @has_same_titles(old self)
   claim @has_same_statuses(old self)
   claim every note: NoteId {
@@ -166,6 +170,7 @@ fn Collection.list_at(edit self, ids: [ParagraphId], place: Place) -> NoteId {
 }
 
 pub fn Collection.rewrite(edit self, author: Author, id: ParagraphId, content: List<Piece>) {
+  claim @records_headings(old self, author.stamp.revision)
   claim @records_links(old self, author.stamp.revision)
   claim @extends_history(old self, author.stamp.revision)
   claim if (old self).is_sound() { @is_sound() }

@@ -193,6 +193,39 @@ spec fn Collection.has_past_links(self, id: ParagraphId, version: Version, end: 
   }
 }
 
+// If a note's heading has changed, the one that it had is kept under this revision.
+pub spec fn Collection.records_headings(self, before: Collection, now: Revision) -> Bool {
+  every id: NoteId {
+    was = before.notes.row(id)
+    if was is some(earlier) {
+      @notes.row(id) is some(note)
+        and if @past_headings.row((id, now)) == before.past_headings.row((id, now)) {
+          note.title == earlier.title and note.status == earlier.status
+        } else {
+          before.past_headings.row((id, now)) is none
+            and @past_headings.row((id, now)) is some(past)
+            and past.title == earlier.title
+            and past.status == earlier.status
+        }
+    }
+  }
+}
+
+// ## Merges
+
+spec data Hops { count: Int }
+
+spec fn Collection.after_merges(self, id: NoteId, count: Int) -> NoteId {
+  if count <= 0 { return id }
+  previous = @after_merges(id, count - 1)
+  if @status(previous) is some(:merged(into)) { into } else { previous }
+}
+
+// The merges from one note end at the other.
+pub spec fn Collection.has_become(self, id: NoteId, end: NoteId) -> Bool {
+  @status(end) is not some(:merged(_)) and any hops: Hops { @after_merges(id, hops.count) == end }
+}
+
 // ## What a step of an edit leaves alone
 
 pub spec fn Collection.has_same_lists(self, before: Collection) -> Bool {

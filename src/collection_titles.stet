@@ -3,6 +3,7 @@ part of collection
 
 // Returns the note that the author means by a title, or else a placeholder for it.
 pub fn Collection.target_for(edit self, author: Author, title: Title) -> NoteId {
+  claim @records_headings(old self, author.stamp.revision)
   claim every id: NoteId {
     if @namings_match_keys() and (old self).means(author, title_key(title), id) { result == id }
   }
@@ -62,6 +63,7 @@ fn Collection.placeholders_known_to(self, author: Author, title: Title) -> List<
 // Someone who knows of a link to a missing note, and gives a note that title, has supplied it. To
 // anyone else, the shared title is a coincidence.
 fn Collection.take_over_placeholders(edit self, author: Author, id: NoteId, title: Title) {
+  claim @records_headings(old self, author.stamp.revision)
   claim @has_same_titles(old self)
   claim if (old self).is_sound() and not id.is_placeholder() { @is_sound() }
 

@@ -41,6 +41,7 @@ fn Edit.texts(self) -> List<Str> {
 }
 
 pub fn apply(edit collection: Collection, author: Author, change: Edit) {
+  claim collection.records_headings(old collection, author.stamp.revision)
   claim collection.records_links(old collection, author.stamp.revision)
   claim collection.extends_history(old collection, author.stamp.revision)
   claim collection.keeps_unseen(old collection, author)
@@ -82,6 +83,7 @@ pub fn apply(edit collection: Collection, author: Author, change: Edit) {
 }
 
 fn create(edit collection: Collection, author: Author, request: Create) {
+  claim collection.records_headings(old collection, author.stamp.revision)
   claim collection.records_links(old collection, author.stamp.revision)
   claim collection.extends_history(old collection, author.stamp.revision)
   claim collection.keeps_unseen(old collection, author)
@@ -101,6 +103,7 @@ fn insert(edit collection: Collection, author: Author, request: Insert) {
 }
 
 fn write(edit collection: Collection, author: Author, id: ParagraphId, text: Text) {
+  claim collection.records_headings(old collection, author.stamp.revision)
   claim collection.records_links(old collection, author.stamp.revision)
   claim collection.extends_history(old collection, author.stamp.revision)
   claim collection.keeps_unseen(old collection, author)

@@ -13,6 +13,7 @@ pub fn resolve(
   id: ParagraphId,
   text: Str,
 ) -> List<Piece> {
+  claim collection.records_headings(old collection, author.stamp.revision)
   claim if markup.parse(text) returns marks {
     result.size == marks.size and every i, mark in marks {
       if mark is :title(title) {
@@ -93,6 +94,15 @@ pub fn spell_piece(collection: Collection, piece: Piece) -> Text {
 
 // Only a live note can be told by its title, so a link to any other has to carry its id.
 fn spell_link(collection: Collection, linked: NoteId) -> Text {
+  spec end = collection.successor(linked)
+  claim collection.has_become(linked, end)
+  claim collection.notes.row(end) is some(note) and match note.status {
+    :live => result == "[[{note.title}]]"
+    :deleted => result == "[[{note.title}#deleted:{Str(end)}]]"
+    :missing(_) => result == "[[{note.title}#missing:{Str(end)}]]"
+    :merged(_) => false
+  }
+
   id = collection.successor(linked)
   Heading { title, status } = collection.heading(id)
   match status {
@@ -104,6 +114,15 @@ fn spell_link(collection: Collection, linked: NoteId) -> Text {
 }
 
 fn spell_passage(collection: Collection, passage: Passage) -> Text {
+  claim if collection.home(passage.paragraph) is some(home)
+      and collection.notes.row(home) is some(note) {
+    if collection.versions(passage.paragraph).size > 0 {
+      result == "[[{note.title}#{Str(passage.paragraph)}]]"
+    } else {
+      result == "[[{note.title}#removed:{Str(passage.paragraph)}]]"
+    }
+  }
+
   id = Str(passage.paragraph)
   home = collection.home_of(passage.paragraph) else return "[[{passage.typed_title}#{id}]]"
   marker = if collection.is_removed(passage.paragraph) { "removed:" } else { "" }

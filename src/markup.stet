@@ -12,8 +12,20 @@ pub type Mark =
   | embed(Passage)                        // The same, after a "!"
 
 pub fn parse(text: Str) -> List<Mark> {
+  // A link to a live note reads back as that title, whatever the title is.
+  claim every title: Title {
+    if text == "[[{title}]]" { result == [Mark.title(title)] }
+  }
+
   var marks = List<Mark>(), taken = 0, at = 0
   while text.bytes[at..].find_bytes("[[") is some(offset) {
+    invariant every title: Title {
+      if text == "[[{title}]]" {
+        (at == 0 and taken == 0 and marks.size == 0)
+          or (at == text.size and taken == at and marks == [Mark.title(title)])
+      }
+    }
+
     start = at + offset
     at = start + 1
     inside = bracketed(text[start + 2..]) else continue
@@ -38,11 +50,21 @@ const brackets = ascii_set("[]")
 
 // Returns the text up to the next bracket, if that's the start of "]]".
 fn bracketed(text: Str) -> Str? {
+  claim every end in 0..text.size - 1 {
+    if text.bytes[end] == ']'
+        and text.bytes[end + 1] == ']'
+        and every i in 0..end { text.bytes[i] is not '[' | ']' } {
+      result is some(found) and found.bytes == text.bytes[..end]
+    }
+  }
+
   end = try text.find_in(brackets)
   if text[end..].starts_with("]]") { text[..end] } else { none }
 }
 
 fn parse_link(inside: Str) -> Mark? {
+  claim if Title.of(inside) is some(title) { result == Mark.title(title) }
+
   (before_hash, after_hash) = inside.cut('#')
   title = unicode.trim(before_hash)
   target = after_hash else return :title(try Title.of(title))
