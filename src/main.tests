@@ -241,6 +241,19 @@ test "a stranger is told nothing and changes nothing" {
   })
 }
 
+test "a stranger gets the same replies whatever the notes are" {
+  with_server(() => {
+    if each(true, false) {
+      _ = sign_in("laptop", "laptop")
+      _ = send("laptop", create_with_text)
+    }
+
+    for seen in 0..3 {
+      expect sign_in("try-{seen}", "nobody", seen) == [`{"type":"closing","reason":"bad_token"}`]
+    }
+  })
+}
+
 test "a malformed line is explained, and closes the connection" {
   with_server(() => {
     _ = sign_in("laptop", "laptop")

@@ -19,7 +19,23 @@ pub Receipts is store.Tables
 
 pub fn Receipts.new() -> Receipts { Receipts {} }
 
+// This stays true once the number's own receipt has been dropped.
+pub spec fn Receipts.has_used(self, device: Device, number: EditNumber) -> Bool {
+  any later: EditNumber { later >= number and @rows.row((device, later)) is not none }
+}
+
+pub spec fn Receipts.remembers(self, before: Receipts) -> Bool {
+  every device: Device {
+    every number: EditNumber {
+      @has_used(device, number) or not before.has_used(device, number)
+    }
+  }
+}
+
 pub fn Receipts.next_number(self, device: Device) -> EditNumber {
+  claim result == 1 or @rows.row((device, result - 1)) is not none
+  claim every number: EditNumber { number < result or @rows.row((device, number)) is none }
+
   latest = @rows.all().under(device).reversed().first() else return 1
   latest.key().1 + 1
 }
@@ -35,7 +51,11 @@ pub fn Receipts.find_repeat(self, device: Device, number: EditNumber, digest: Di
 }
 
 pub fn Receipts.add(edit self, stamp: Stamp, digest: Digest) {
+  claim @has_used(stamp.device, (old self).next_number(stamp.device))
+  claim @remembers(old self)
+
   number = @next_number(stamp.device)
   @rows.insert((stamp.device, number), Receipt { digest, revision: stamp.revision })
   if number > receipts_per_device { @rows.remove((stamp.device, number - receipts_per_device)) }
+  prove @rows.row((stamp.device, number)) is not none
 }

@@ -35,6 +35,7 @@ pub State is saved_state.Stored {
     after.collection.guard_rules(before.collection, edit tx)
     if not tx.skips_proof {
       proved require if before.is_valid() { after.is_valid() }
+      proved require after.receipts.remembers(before.receipts)
       proved require after.revision >= before.revision
       proved require after.collection.shares_history_to(before.collection, before.revision)
     }
@@ -43,7 +44,9 @@ pub State is saved_state.Stored {
 
 // This is true of a new server, and `rules` has every change prove that it stays true.
 spec fn State.is_valid(self) -> Bool {
-  @collection.is_sound() and @collection.has_history_to(@revision)
+  @collection.is_sound()
+    and @collection.has_history_to(@revision)
+    and @visits.is_valid_at(@revision)
 }
 
 pub proof fn new_state_is_valid() { claim State {}.is_valid() }
@@ -51,7 +54,23 @@ pub proof fn new_state_is_valid() { claim State {}.is_valid() }
 pub fn State.new() -> State { State {} }
 
 // Call this each time that the server starts, before any device signs in.
-pub fn State.start(edit self) { @visits.start_run(@revision) }
+pub fn State.start(edit self) {
+  // A restart turns no device away.
+  claim every device: Device {
+    every seen: Revision {
+      @may_have_sent(device, seen) == (old self).may_have_sent(device, seen)
+    }
+  }
+
+  // If this is a backup, no device is believed about any revision that came after it.
+  claim if (old self).is_valid() and (@revision > 0 or not (old @visits).is_new()) {
+    every device: Device {
+      every lost: Revision { lost <= @revision or not @visits.covers(device, lost) }
+    }
+  }
+
+  @visits.start_run(@revision)
+}
 
 fn State.may_have_sent(self, device: Device, seen: Revision) -> Bool {
   seen <= @revision and @visits.covers(device, seen)
@@ -59,6 +78,17 @@ fn State.may_have_sent(self, device: Device, seen: Revision) -> Bool {
 
 // Begins a device's visit, or returns false if its revision was lost in a restore.
 pub fn State.admit(edit self, device: Device, seen: Revision) -> Bool {
+  claim result == (seen <= old @revision and (old @visits).covers(device, seen))
+
+  // Signing in only vouches for this device, and for the revisions from now on.
+  claim every other: Device {
+    every revision: Revision {
+      if not result or other != device or revision < @revision {
+        @visits.covers(other, revision) == (old @visits).covers(other, revision)
+      }
+    }
+  }
+
   if @may_have_sent(device, seen) {
     @visits.begin(device, @revision)
     return true
@@ -95,6 +125,15 @@ pub fn State.submit(edit self, device: Device, submission: Submission) -> Revisi
       }
     }
   }
+
+  // An edit changes nothing unless its device is believed about what it has seen.
+  claim identical(self, old self) or (old self).may_have_sent(device, submission.seen)
+  claim identical(@visits, old @visits)
+
+  // A confirmed edit uses up its number for good, and one with a used number changes nothing.
+  claim if succeeds { @receipts.has_used(device, submission.number) }
+  claim @receipts.remembers(old @receipts)
+  claim if (old @receipts).has_used(device, submission.number) { identical(self, old self) }
 
   digest = sha256.sha256(json.encode(submission))
   if @receipts.find_repeat(device, submission.number, digest) is some(revision) { return revision }

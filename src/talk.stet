@@ -27,6 +27,22 @@ pub fn handle_connection(edit connection: listener.Connection, tokens: config.To
   claim before saved_state.Database.change { auth_throttle.verify_token_text returned :valid(_) }
   claim before protocol.send_updates { auth_throttle.verify_token_text returned :valid(_) }
 
+  // Nor is the store read, so not even a refusal can depend on the notes.
+  claim before saved_state.Database.state { auth_throttle.verify_token_text returned :valid(_) }
+  claim before saved_state.Database.watch { auth_throttle.verify_token_text returned :valid(_) }
+  claim never uses saved_state.Store except [
+    saved_state.Database.change,
+    saved_state.Database.state,
+    saved_state.Database.watch,
+  ]
+
+  // An edit is saved in the name of the device whose token that was.
+  claim before save(device, _) {
+    any auth_throttle.verify_token_text(_, _, _) returned verdict {
+      verdict is :valid(name) and Device(name) == device
+    }
+  }
+
   serve_device(edit connection, tokens) catch Closing(closing) {
     send(edit connection, :closing(closing))
   }
@@ -119,6 +135,8 @@ fn unavailable(failure: error.Error) -> Closing {
 }
 
 pub fn send_goodbye(socket: net.Conn, end: listener.EndReason) {
+  claim never uses saved_state.Store  // A stranger may be sent this.
+
   reason: protocol.ClosingReason = match end {
     :full | :draining => :unavailable
     :too_long => :too_long

@@ -37,7 +37,35 @@ pub fn Visits.is_visiting(self, device: Device) -> Bool {
   @of(device).any(visit => visit.run == @run)
 }
 
+// Each earlier run has ended by this revision, and the present one hasn't ended.
+pub spec fn Visits.is_valid_at(self, revision: Revision) -> Bool {
+  runs_have_ended = every run: Run {
+    if run < @run {
+      @last_revisions.row(run) is some(last) and last <= revision
+    } else {
+      @last_revisions.row(run) is none
+    }
+  }
+
+  runs_have_ended and every device: Device {
+    if @by_device.row(device) is some(visits) {
+      every visit in visits { visit.run <= @run }
+    }
+  }
+}
+
+pub spec fn Visits.is_new(self) -> Bool { not @has_started }
+
 pub fn Visits.begin(edit self, device: Device, revision: Revision) {
+  claim if (old self).is_valid_at(revision) { @is_valid_at(revision) }
+  claim every other: Device {
+    every seen: Revision {
+      if other != device or seen < revision {
+        @covers(other, seen) == (old self).covers(other, seen)
+      }
+    }
+  }
+
   if @is_visiting(device) { return }
   @by_device.put(device, @of(device) + [Visit { run: @run, first: revision }])
 }
