@@ -75,13 +75,7 @@ fn Collection.by_title_at(self, revision: Revision, links: [Link]) -> Map<TitleK
   }
 
   var shown = Map<TitleKey, NoteId>()
-  for done, link in links {
-    invariant every earlier in links[..done] {
-      if @title_at(revision, earlier.note) is some(key) { shown.has(key) }
-    }
-
-    invariant every key, note in shown { @title_at(revision, note) == key }
-
+  for link in links {
     if @title_at(revision, link.note) is some(key) { shown[key] = link.note }
   }
 

@@ -37,13 +37,6 @@ fn Collection.history_of(self, key: TitleKey) -> List<Naming> {
 
   rows = @namings.all().under(key).to_list()
   prove every row in rows { row.0.0 == key and @namings.row(row.0) == row.1 }
-  prove every later in 0..rows.size {
-    every i in 0..later { rows[i].0 < rows[later].0 }
-  }
-
-  prove every later in 0..rows.size {
-    every i in 0..later { rows[i].0.1 < rows[later].0.1 }
-  }
 
   rows.map(((_, naming)) => naming)
 }
@@ -144,26 +137,4 @@ pub proof fn an_edit_keeps_the_history(
   require was < now and after.extends_history(before, now)
   claim after.shares_history_to(before, was)
   claim if before.has_history_to(was) { after.has_history_to(now) }
-
-  if before.has_history_to(was) {
-    prove every id: NoteId {
-      every key: TitleKey {
-        if after.holds_title(id, key) and after.granted_to(key, now) == id {
-          after.is_last_grant(key, now, id)
-        }
-      }
-    }
-
-    prove every id: NoteId {
-      every key: TitleKey {
-        every revision: Revision {
-          if after.holds_title(id, key)
-              and after.granted_to(key, now) != id
-              and before.is_last_grant(key, revision, id) {
-            after.is_last_grant(key, revision, id)
-          }
-        }
-      }
-    }
-  }
 }

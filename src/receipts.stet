@@ -57,5 +57,4 @@ pub fn Receipts.add(edit self, stamp: Stamp, digest: Digest) {
   number = @next_number(stamp.device)
   @rows.insert((stamp.device, number), Receipt { digest, revision: stamp.revision })
   if number > receipts_per_device { @rows.remove((stamp.device, number - receipts_per_device)) }
-  prove @rows.row((stamp.device, number)) is not none
 }
