@@ -196,8 +196,7 @@ spec fn Collection.has_past_links(self, id: ParagraphId, version: Version, end: 
 // If a note's heading has changed, the one that it had is kept under this revision.
 pub spec fn Collection.records_headings(self, before: Collection, now: Revision) -> Bool {
   every id: NoteId {
-    was = before.notes.row(id)
-    if was is some(earlier) {
+    if before.notes.row(id) is some(earlier) {
       @notes.row(id) is some(note)
         and if @past_headings.row((id, now)) == before.past_headings.row((id, now)) {
           note.title == earlier.title and note.status == earlier.status

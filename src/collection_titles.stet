@@ -3,6 +3,11 @@ part of collection
 
 // Returns the note that the author means by a title, or else a placeholder for it.
 pub fn Collection.target_for(edit self, author: Author, title: Title) -> NoteId {
+  // It never picks a real note that the author didn't know by this title.
+  claim if @namings_match_keys() and not result.is_placeholder() {
+    any revision: Revision { @seen_named(author, title_key(title), revision) == result }
+  }
+
   claim @records_headings(old self, author.stamp.revision)
   claim every id: NoteId {
     if @namings_match_keys() and (old self).means(author, title_key(title), id) { result == id }
@@ -44,6 +49,8 @@ fn Collection.history_of(self, key: TitleKey) -> List<Naming> {
 // Returns the placeholders that the author knew of and thought were still missing, oldest first.
 // Another device may have supplied their notes since.
 fn Collection.placeholders_known_to(self, author: Author, title: Title) -> List<NoteId> {
+  claim every id in result { id.is_placeholder() }
+
   ids = @notes.all_with_key(it => it.placeholder_title, title_key(title)).keys()
   known = ids.filter_map(id => {
     :missing(first_link) = @heading_at(author.seen, id).status else return none

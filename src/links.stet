@@ -84,6 +84,8 @@ pub fn spell(collection: Collection, content: [Piece]) -> Text {
 }
 
 pub fn spell_piece(collection: Collection, piece: Piece) -> Text {
+  claim if piece is :link(link) { result == spell_link(collection, link.note) }
+
   match piece {
     :words(words) => words
     :link(link) => spell_link(collection, link.note)

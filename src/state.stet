@@ -33,6 +33,8 @@ pub const database = saved_state.Database<State>.new()
 pub State is saved_state.Stored {
   fn rules(before: State, after: State, edit tx: saved_state.Tx) {
     after.collection.guard_rules(before.collection, edit tx)
+
+    // These never run. Every change to the store has to prove them.
     if not tx.skips_proof {
       proved require if before.is_valid() { after.is_valid() }
       proved require after.receipts.remembers(before.receipts)
