@@ -4,6 +4,7 @@
 - **What does a link to a title that no note has ever had mean?** It's shown as missing, and goes to the first note that's given that title by a device that knew of the link. A note that another device made without knowing of the link counts as unrelated. A second link, by a device that was showing the first as missing, goes wherever the first does, even if the note reached the server before it. If that device knew of several, it follows the oldest.
 - **Which half of a split note does a link to the whole note mean?** The half that keeps the note's id. A link to a paragraph follows that paragraph.
 - **Is there more than one researcher?** No. A server holds one collection, and each of its devices may read and change all of it.
+- **What becomes of an unsent edit that was made on a revision that a restore has lost?** It's refused, since the server can't know what its device had seen. The device may send it again with `seen` 0, as README.md says.
 
 ## Rules that must always hold
 1. A link leads to the note that I meant when I wrote it, under that note's present title. It never switches to an unrelated note that later takes the same title.
@@ -43,5 +44,5 @@
 - A device is believed about a revision only if the saved data shows that the server was at that revision between one of the device's sign-ins and the next stop. Otherwise its sign-in or its edit gets `unknown_revision`. A device that's given a new name in DEVICES has to start again too.
 - Every device is believed about the revisions up to the server's first restart. So an emptied data folder is only noticed while a device is ahead of it. Set `DATA_THERE=1` to keep the server from starting on one.
 - Restoring a newer backup, after devices have synced with an older one, isn't always noticed either. Start every device again after that.
-- When a device is turned away after a restart, the revision skips past the one that it gave, so that the edits it made on lost revisions are refused too.
+- When a device is turned away after a restart, the revision skips past the one that it gave, so that the edits it made on lost revisions are refused too. A device that starts again without having been turned away has to give those `seen` 0 by itself.
 - Each start is saved, and so is each device's first sign-in after it. That works on a full disk, but not on one that takes no writes at all.

@@ -72,14 +72,28 @@ A device should show a batch of updates only once its `synced` has come, and tha
 `unknown_revision` means that the server has been restored from a backup that lacks what the device has. The device has to start again: it signs in with `seen` 0, and replaces its notes with those that it's sent. To save an edit from before that, it sends it with `seen` 0 and a number from `next_number`, so that no other device's text is replaced. A title in such an edit can only mean a note that the device itself gave that title, so write other links as `[[Title#note:n]]`.
 
 ## What's proved, and what's tested
-**Proved**
-- Rewriting or removing a paragraph keeps each version that another device wrote after the author's `seen`, and drops the rest. A rewrite's new text is kept.
-- Given a title's history, the title means the last note that the author knew by it, and never one that took it without the author's knowledge. Recording that history, and keeping the links that a paragraph already had, are only tested.
-- A connection can't save an edit or be sent notes until it has given a valid token. This takes the library's check of the token on trust.
+The proofs take the store's tables and the library's check of a token on trust. They don't rule out a panic, or show that an edit is accepted. Those about saved data start from an empty server, so rows that an earlier release saved aren't checked.
 
-**Checked on every edit:** no two notes share a title, a title's history is never changed, and a merge is never undone.
+**Proved about links**
+- Every edit records the titles that it gives out, and leaves their earlier history alone. It also keeps the titles and links that it replaces.
+- So a title that a device was shown on a note still means that note, whatever has happened since. If the device has itself given that title to a note since, it means that one. A title is never looked up as a note that its writer didn't know by it.
+- A title that a paragraph already showed keeps its note instead, given the versions and titles that the device had. Finding those again, for replaced versions and merged notes, is only tested.
+- A link is written back with the present title of its note, after any merges, or of the note that now holds its paragraph. `[[Title]]` by itself reads back as that title.
+- Only tested: which missing note a link waits for and which note supplies it, reading a link that has an id, and finding links in a longer text.
 
-**Only tested:** everything else.
-- Random offline edits from three devices are compared with a model of what each meant. That covers links, conflicts, splits, merges, deletions, embeds, backlinks and the updates that are sent.
-- Simulated crashes, disk faults and races show that a confirmed edit is kept, and is applied once.
+**Proved about text**
+- After any edit, including a deletion, merge, split or move, each text that another device wrote after its `seen` is still in its paragraph, in a live note. Each paragraph is listed once, by its own note alone.
+- Rewriting or removing a paragraph drops just the versions that the device had seen. A rewrite's new text is kept.
+- Only tested: the order of paragraphs, which note an edit puts them in, and turning a stored note into a message.
+
+**Proved about devices**
+- Until a connection has given a valid token, the store is neither read nor changed for it. Its edits are saved under that token's device.
+- A confirmed edit uses up its number for good, and an edit with a used number changes nothing.
+- A restart turns no device away. After a start on a backup, a device is only believed about a later revision if it has signed in again by that revision, and an edit whose `seen` isn't believed changes nothing. That the server saves each start and sign-in is only tested, and NOTES.md has the restores that can go unnoticed.
+
+**Checked on every edit:** no two notes share a title, the history of titles and links is never changed, a merge is never undone, a paragraph is listed once by its own note, and only a live note has text.
+
+**Only tested:** everything else, including embeds, backlinks and which updates are sent.
+- Random offline edits from three devices are compared with a model of what each meant. That covers titles, the order of paragraphs, conflicts, splits, merges, deletions, embeds, backlinks and the updates that are sent. It draws links by title, in either case, by note and by paragraph, and titles that have been given up or that no note has had.
+- Simulated crashes, disk faults and races show that a confirmed edit is kept, and is applied once. A simulated restore shows that a device with a lost revision is turned away.
 - test/large.py runs the built server with 5,000 notes, and with the largest notes and lines that it allows.
