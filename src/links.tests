@@ -41,6 +41,19 @@ test "an offline device's link to its own new note follows that note to a number
   expect desk.read("a") == "Bees: [[Ideas (2)]] / [[Ideas]]"
 }
 
+test "a title that a device borrows offline and gives back still means the note that shows it" {
+  var desk = desk_with_link()
+  desk.laptop(do.create("b", "Ants"))
+  desk.sync_tablet()
+  if each(true, false) { desk.laptop(do.rename("a", "Honeybees")) }
+
+  borrower: NoteId = each("b", "new")
+  desk.tablet(if borrower == "b" { do.rename("b", "Bees") } else { do.create("new", "Bees") })
+  desk.tablet(each(do.rename(borrower, "Ants"), do.delete(borrower, []), do.merge(borrower, "j")))
+  desk.tablet(do.create("t", "Tablet", ["[[Bees]]"]))
+  expect desk.read("t") == "Tablet: [[{desk.state.collection.heading("a").title}]]"
+}
+
 test "the later of two renames wins, and links by every one of the titles find the note" {
   var desk = desk_with_link()
   desk.laptop(do.rename("a", "Apis"))
