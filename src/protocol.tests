@@ -248,6 +248,7 @@ fn Model.check(self, replica: Replica) {
 type Screen {
   replica: Replica = Replica {},
   titles: Map<NoteId, Title> = Map(),
+  named_at: Map<NoteId, Int> = Map(),  // The step at which the device itself gave a title.
   homes: Map<ParagraphId, NoteId> = Map(),
   texts: Map<ParagraphId, List<Text>> = Map(),
   glossary: Glossary = Glossary {},
@@ -270,6 +271,12 @@ fn Screen.paragraphs_in(self, note: NoteId) -> List<ParagraphId> {
 }
 
 fn Screen.title(self, note: NoteId) -> Title { @titles.get(note) else panic("it isn't shown") }
+
+// Returns the note that the screen shows under this title, or of several, the one named last.
+fn Screen.holder(self, title: Str) -> NoteId? {
+  holders = @titles.keys().filter(id => @title(id).equals_no_case_ascii(title))
+  holders.max_by(id => @named_at.get(id) else -1)
+}
 
 // So few that devices keep reusing them.
 const common_titles: List<Title> = ["A", "a", "B", "b", "C", "D", "A (2)", "a (2)"]
@@ -316,6 +323,7 @@ fn Run.write(edit self, edit screen: Screen, id: ParagraphId) -> Text {
 
 // Returns the note that a device means by a title, which it may only be hoping for.
 fn Run.guess(edit self, edit screen: Screen, title: Text) -> NoteId {
+  if screen.holder(title) is some(id) { return id }
   if screen.glossary.meaning(title) is some(id) { return id }
 
   awaited = Awaited { id: NoteId("~{@model.notes.size + @awaited_count}"), title }
@@ -329,22 +337,23 @@ fn Run.guess(edit self, edit screen: Screen, title: Text) -> NoteId {
 fn Run.new_link(edit self, screen: Screen) -> (Text, Intent)? {
   any_title = if @rng.below(3) == 0 { "" } else { Text(try @pick(@title_pool())) }
   (note, paragraph) = (try @pick(screen.titles.keys()), @pick(screen.homes.keys()))
+  title = screen.title(note)
   match @rng.below(7) {
     0 | 1 => ("![[{any_title}#{Str(try paragraph)}]]", :embed(try paragraph))
     2 => ("[[{any_title}#{Str(try paragraph)}]]", :passage(try paragraph))
     3 => ("[[{any_title}#note:{Str(note)}]]", :link(note))
-    4 => ("[[{screen.title(note).lower_ascii()}]]", :link(note))
-    else => ("[[{screen.title(note)}]]", :link(note))
+    4 => ("[[{title.lower_ascii()}]]", :link(try screen.holder(title)))
+    else => ("[[{title}]]", :link(try screen.holder(title)))
   }
 }
 
-// Shows a note under a title that the screen has for no other.
+// Shows a note under a title. Now and then, the screen has that title for another note too.
 fn Run.retitle(edit self, edit screen: Screen, id: NoteId) -> Title? {
-  title = try @pick(@title_pool().filter(title => {
-    screen.titles.all((other, taken) => other == id or not taken.equals_no_case_ascii(title))
-  }))
-
+  may_clash = @rng.below(2) == 0
+  title =
+    try @pick(@title_pool().filter(title => may_clash or (screen.holder(title) else id) == id))
   screen.titles[id] = title
+  screen.named_at[id] = @step
   screen.glossary.last_holders[title.lower_ascii()] = id
   for awaited in screen.glossary.awaited_as(title) { @model.supply(awaited, id) }
   title
@@ -430,6 +439,16 @@ fn Run.act(edit self, edit screen: Screen, action: Action) -> Edit? {
   }
 }
 
+// Each title on a screen leads to the note that shows it. This is tried on a copy of the server.
+fn Model.check_titles(self, take desk: Desk, device: Device, screen: Screen) {
+  titles = screen.titles.values()
+  text = titles.map(title => "[[{title}]]").join("")
+  desk.submit(device, screen.replica.revision, do.create("trial", "Trial", [text]))
+
+  holders = titles.filter_map(title => screen.holder(title))
+  expect desk.read("trial") == "Trial: {holders.map(id => @spell(:link(id))).join("")}"
+}
+
 fn check_random_run(seed: u64, steps: Int) {
   var run = Run { rng: random.new(seed) }, desk = Desk.new(), watcher = Replica {}
   var screens = List.filled(3, Screen {})
@@ -453,6 +472,7 @@ fn check_random_run(seed: u64, steps: Int) {
     // The watcher is only sent what changed, so this also finds an update that's left out.
     watcher.catch_up(desk.state)
     run.model.check(watcher)
+    run.model.check_titles(copy desk, name, screen)
     for id, view in watcher.notes { expect view == views.note_view(desk.state.collection, id) }
   }
 }
