@@ -76,7 +76,7 @@ The proofs take the store's tables and the library's check of a token on trust. 
 
 **Proved about links**
 - Every edit records the titles that it gives out, and leaves their earlier history alone. It also keeps the titles and links that it replaces.
-- So a title that a device was shown on a note still means that note, whatever has happened since. If the device has itself given that title to a note since, it means that one. A title is never looked up as a note that its writer didn't know by it.
+- So a title that a device was shown on a note still means that note, whatever has happened since. If the device has itself given that title to another note since, it means that one, and goes back once the device renames, merges or deletes that one. A title is never looked up as a note that its writer didn't know by it.
 - A title that a paragraph already showed keeps its note instead, given the versions and titles that the device had. Finding the replaced versions, and the title that each link then had, is only tested.
 - A link is written back with the present title of its note, after any merges, or of the note that now holds its paragraph. `[[Title]]` by itself reads back as that title.
 - Only tested: which missing note a link waits for and which note supplies it, reading a link that has an id, and finding links in a longer text.

@@ -10,7 +10,7 @@ import server/store
 import ./names { NoteId, ParagraphId, Title, TitleKey, title_key }
 import ./paragraphs { Link, Paragraph, Piece, Version }
 import ./refusal { Refusal }
-import ./stamps { Author, Revision, Stamp }
+import ./stamps { Author, Device, Revision, Stamp }
 import ./titles { Naming }
 
 // Only a live note holds its title, or any paragraph that hasn't been removed. A missing note
@@ -68,6 +68,10 @@ pub type Collection {
   pub readonly paragraphs: store.Table<ParagraphId, Paragraph, store.InMemory, ParagraphIndexes> =
     store.Table(),
   namings: store.Table<(TitleKey, Revision), Naming> = store.Table(),
+
+  // When each device last took a note's title off its own screen, by renaming, merging or deleting
+  // the note.
+  releases: store.Table<(NoteId, Device), Revision> = store.Table(),
 
   // The heading that a note had until that revision.
   past_headings: store.Table<(NoteId, Revision), Heading> = store.Table(),

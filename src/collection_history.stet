@@ -107,16 +107,12 @@ fn Collection.title_at(self, revision: Revision, linked: NoteId) -> TitleKey? {
 
 // For a note that's newer than the revision, this is its first heading.
 fn Collection.heading_at(self, revision: Revision, id: NoteId) -> Heading {
-  claim every next: Revision {
-    if next > revision and @past_headings.row((id, next)) is some(past) and every at: Revision {
-      not (revision < at < next) or @past_headings.row((id, at)) is none
-    } {
-      result == past
+  claim if @has_changed_since(id, revision) {
+    any at: Revision {
+      @is_next_change(id, revision, at) and @past_headings.row((id, at)) == result
     }
-  }
-
-  claim if every at: Revision { at <= revision or @past_headings.row((id, at)) is none } {
-    result == @heading(id)
+  } else {
+    @notes.row(id) is some(note) and result.title == note.title and result.status == note.status
   }
 
   next_change = @past_headings.all().under(id).after((id, revision)).limit(1).to_list()
@@ -124,7 +120,8 @@ fn Collection.heading_at(self, revision: Revision, id: NoteId) -> Heading {
     row.0.0 == id and row.0.1 > revision and @past_headings.row(row.0) == row.1
   }
 
-  (_, heading) = next_change.first() else return @heading(id)
+  ((_, next), heading) = next_change.first() else return @heading(id)
+  prove @is_next_change(id, revision, next) and @past_headings.row((id, next)) == heading
   heading
 }
 

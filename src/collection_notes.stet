@@ -59,6 +59,7 @@ pub fn Collection.rename(edit self, author: Author, id: NoteId, title: Title) {
   claim @was_asked_for(title_key(title), author.stamp, id)
   claim if (old self).is_sound() and not id.is_placeholder() { @is_sound() }
 
+  @release_title(author, id)
   @take_over_placeholders(author, id, title)
   status = @heading(id).status
   if status is :live {
@@ -78,6 +79,7 @@ pub fn Collection.merge(edit self, author: Author, id: NoteId, into: NoteId) {
   claim if succeeds and (old self).is_sound() and not into.is_placeholder() { @is_sound() }
   claim @has_same_texts(old self)
 
+  @release_title(author, id)
   (source_id, target_id) = (@successor(id), @successor(into))
   if source_id == target_id { return }
 
@@ -96,6 +98,7 @@ pub fn Collection.delete(edit self, author: Author, id: NoteId, listed: [Paragra
   claim if (old self).is_sound() { @is_sound() }
   claim @keeps_unseen(old self, author)
 
+  @release_title(author, id)
   note = @note(id)
   if note.status is not :live { return }
   for paragraph in listed {

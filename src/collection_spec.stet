@@ -137,7 +137,7 @@ pub spec fn Collection.was_asked_for(self, key: TitleKey, stamp: Stamp, id: Note
 
 pub spec fn Collection.has_asked_since(
   self,
-  device: stamps.Device,
+  device: Device,
   key: TitleKey,
   since: Revision,
 ) -> Bool {
@@ -160,11 +160,100 @@ pub spec fn Collection.seen_named(
   if titles.had_shown(naming, author) { naming.note } else { none }
 }
 
-// This is the last note that the author knew by the title.
-pub spec fn Collection.means(self, author: Author, key: TitleKey, id: NoteId) -> Bool {
+// When the device last renamed, merged or deleted the note, or 0 if it never has.
+pub spec fn Collection.released_at(self, device: Device, id: NoteId) -> Revision {
+  @releases.row((id, device)) else 0
+}
+
+// This is the first change to the note's heading after the revision.
+spec fn Collection.is_next_change(self, id: NoteId, revision: Revision, next: Revision) -> Bool {
+  next > revision and @past_headings.row((id, next)) is not none and every at: Revision {
+    not (revision < at < next) or @past_headings.row((id, at)) is none
+  }
+}
+
+spec fn Collection.has_changed_since(self, id: NoteId, revision: Revision) -> Bool {
+  any at: Revision { at > revision and @past_headings.row((id, at)) is not none }
+}
+
+// By the recorded headings, the note was live under this title at that revision.
+pub spec fn Collection.held_title_at(self, revision: Revision, id: NoteId, key: TitleKey) -> Bool {
+  if not @has_changed_since(id, revision) { return @holds_title(id, key) }
+  any next: Revision {
+    @is_next_change(id, revision, next)
+      and @past_headings.row((id, next)) is some(past)
+      and past.status is :live
+      and title_key(past.title) returns _
+      and title_key(past.title) == key
+  }
+}
+
+// The author saw a note take this title at that revision, and its screen still has it there.
+pub spec fn Collection.is_on_screen(
+  self,
+  author: Author,
+  key: TitleKey,
+  revision: Revision,
+) -> Bool {
+  id = @seen_named(author, key, revision) else return false
+  released = @released_at(author.stamp.device, id)
+  if revision > author.seen { return released <= revision }
+  released <= author.seen and @held_title_at(author.seen, id, key)
+}
+
+// Whatever the author saw take this title after that revision, it named offline and has let go.
+pub spec fn Collection.has_taken_back_after(
+  self,
+  author: Author,
+  key: TitleKey,
+  revision: Revision,
+) -> Bool {
+  every later: Revision {
+    if later > revision and @seen_named(author, key, later) is some(id) {
+      later > author.seen and @released_at(author.stamp.device, id) > later
+    }
+  }
+}
+
+// The author's screen shows this note under the title, and no other that was given it later.
+pub spec fn Collection.shows(self, author: Author, key: TitleKey, id: NoteId) -> Bool {
+  any revision: Revision {
+    @seen_named(author, key, revision) == id
+      and @is_on_screen(author, key, revision)
+      and @has_taken_back_after(author, key, revision)
+  }
+}
+
+// This is the last note that the author knew by the title. If the author gave it the title offline,
+// no note on its screen has the title now.
+pub spec fn Collection.last_knew(self, author: Author, key: TitleKey, id: NoteId) -> Bool {
   any revision: Revision {
     @seen_named(author, key, revision) == id
       and every later: Revision { later <= revision or @seen_named(author, key, later) is none }
+      and (revision <= author.seen or every at: Revision { not @is_on_screen(author, key, at) })
+  }
+}
+
+pub spec fn Collection.means(self, author: Author, key: TitleKey, id: NoteId) -> Bool {
+  @shows(author, key, id) or @last_knew(author, key, id)
+}
+
+// The edit has recorded this release, if it makes one, and no other.
+pub spec fn Collection.records_release(
+  self,
+  before: Collection,
+  stamp: Stamp,
+  released: NoteId?,
+) -> Bool {
+  every device: Device {
+    every id: NoteId {
+      @released_at(device, id)
+        == if device == stamp.device and released == id {
+          stamp.revision
+        } else {
+          before.released_at(device, id)
+        }
+    }
   }
 }
 
@@ -244,5 +333,11 @@ pub spec fn Collection.has_same_statuses(self, before: Collection) -> Bool {
 pub spec fn Collection.has_same_titles(self, before: Collection) -> Bool {
   every id: NoteId {
     every key: TitleKey { @holds_title(id, key) == before.holds_title(id, key) }
+  }
+}
+
+pub spec fn Collection.keeps_meanings(self, before: Collection, author: Author) -> Bool {
+  every id: NoteId {
+    every key: TitleKey { @means(author, key, id) or not before.means(author, key, id) }
   }
 }

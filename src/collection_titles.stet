@@ -14,15 +14,62 @@ pub fn Collection.target_for(edit self, author: Author, title: Title) -> NoteId 
   }
 
   claim @has_same_titles(old self)
+  claim @keeps_meanings(old self, author)
   claim if (old self).is_sound() { @is_sound() }
 
-  namings = @history_of(title_key(title))
-  if titles.meaning(namings, author) is some(id) { return id }
+  if @note_known_as(author, title_key(title)) is some(id) { return id }
   if @placeholders_known_to(author, title).first() is some(id) { return id }
 
   id = names.placeholder_id(@notes.size())
   @notes.insert(id, Note { title, status: :missing(author.stamp) })
   id
+}
+
+// A title means the note that the author's screen shows under it, or else the last that it did.
+fn Collection.note_known_as(self, author: Author, key: TitleKey) -> NoteId? {
+  claim if @namings_match_keys() and result is some(id) {
+    any revision: Revision { @seen_named(author, key, revision) == id }
+  }
+
+  claim every id: NoteId {
+    if @namings_match_keys() and @means(author, key, id) { result == id }
+  }
+
+  namings = @history_of(key)
+  @note_on_screen(author, key, namings) else titles.meaning(namings, author)
+}
+
+// If the screen has the title twice, this is the note that was given it last.
+fn Collection.note_on_screen(self, author: Author, key: TitleKey, namings: [Naming]) -> NoteId? {
+  naming = try namings.last_where(naming => {
+    naming.was_shown_to(author) and not @is_taken_back(author, naming)
+  })
+
+  if naming.stamp.revision > author.seen { return naming.note }
+  if @has_released(author.stamp.device, naming.note, author.seen) { return none }
+  if @had_title(author.seen, naming.note, key) { naming.note } else { none }
+}
+
+fn Collection.had_title(self, revision: Revision, id: NoteId, key: TitleKey) -> Bool {
+  claim result == @held_title_at(revision, id, key)
+
+  heading = @heading_at(revision, id)
+  heading.status is :live and title_key(heading.title) == key
+}
+
+// Whether the author gave a note this title while offline, and has already thought better of it.
+fn Collection.is_taken_back(self, author: Author, naming: Naming) -> Bool {
+  revision = naming.stamp.revision
+  revision > author.seen and @has_released(author.stamp.device, naming.note, revision)
+}
+
+fn Collection.has_released(self, device: Device, id: NoteId, since: Revision) -> Bool {
+  @releases.get((id, device)) is some(revision) and revision > since
+}
+
+// Call this even if the edit leaves the note alone, since its device can't know that yet.
+fn Collection.release_title(edit self, author: Author, id: NoteId) {
+  @releases.put((id, author.stamp.device), author.stamp.revision)
 }
 
 fn Collection.history_of(self, key: TitleKey) -> List<Naming> {
@@ -121,7 +168,8 @@ pub proof fn a_shown_title_keeps_its_meaning(
   claim now.means(author, key, id)
 }
 
-// Then it means the last note that the device gave it to, even if that note got a numbered title.
+// Then it means the last note that the device gave it to and has left it on, even if that note got
+// a numbered title.
 pub proof fn a_title_given_offline_means_that_note(
   now: Collection,
   author: Author,
@@ -131,7 +179,24 @@ pub proof fn a_title_given_offline_means_that_note(
 ) {
   require now.namings_match_keys() and now.was_asked_for(key, stamp, id)
   require stamp.device == author.stamp.device and stamp.revision > author.seen
-  require not now.has_asked_since(stamp.device, key, stamp.revision)
+  require now.released_at(stamp.device, id) <= stamp.revision
+  require now.has_taken_back_after(author, key, stamp.revision)
+  claim now.means(author, key, id)
+}
+
+// If it has left it on none of those, the title goes back to the note that still shows it.
+pub proof fn a_borrowed_title_goes_back(
+  shown: Collection,
+  now: Collection,
+  author: Author,
+  key: TitleKey,
+  id: NoteId,
+) {
+  require shown.has_history_to(author.seen) and shown.holds_title(id, key)
+  require now.namings_match_keys() and now.shares_history_to(shown, author.seen)
+  require now.held_title_at(author.seen, id, key)
+  require now.released_at(author.stamp.device, id) <= author.seen
+  require now.has_taken_back_after(author, key, author.seen)
   claim now.means(author, key, id)
 }
 

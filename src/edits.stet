@@ -40,7 +40,21 @@ fn Edit.texts(self) -> List<Str> {
   }
 }
 
+// The note whose title this edit takes off its device's screen.
+spec fn Edit.released_note(self) -> NoteId? {
+  match self {
+    :rename(request) => request.note
+    :merge(request) => request.note
+    :delete(request) => request.note
+    :create(_) | :split(_) | :insert(_) | :rewrite(_) | :move(_) | :remove(_) => none
+  }
+}
+
 pub fn apply(edit collection: Collection, author: Author, change: Edit) {
+  claim if succeeds {
+    collection.records_release(old collection, author.stamp, change.released_note())
+  }
+
   claim collection.records_headings(old collection, author.stamp.revision)
   claim collection.records_links(old collection, author.stamp.revision)
   claim collection.extends_history(old collection, author.stamp.revision)

@@ -37,6 +37,7 @@ pub fn resolve(
   parsed = markup.parse(text)
   for done, mark in parsed {
     invariant content.size == done
+    invariant collection.keeps_meanings(old collection, author)
     invariant every i in 0..done {
       if parsed[i] is :title(title) {
         content[i] is :link(link)

@@ -54,6 +54,16 @@ test "a title that a device borrows offline and gives back still means the note 
   expect desk.read("t") == "Tablet: [[{desk.state.collection.heading("a").title}]]"
 }
 
+test "a title that no note on the screen has means the last note that had it there" {
+  var desk = desk_with_link()
+  desk.laptop(do.rename("a", "Honeybees"))
+  if each(true, false) { desk.sync_tablet() } else { desk.tablet(do.rename("a", "Apis")) }
+  desk.tablet(do.create("b", "Bees"))
+  desk.tablet(do.rename("b", "Spelling"))
+  desk.tablet(do.create("t", "Tablet", ["[[Bees]]"]))
+  expect desk.read("t") == "Tablet: [[Spelling]]"
+}
+
 test "the later of two renames wins, and links by every one of the titles find the note" {
   var desk = desk_with_link()
   desk.laptop(do.rename("a", "Apis"))

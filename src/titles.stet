@@ -14,7 +14,7 @@ pub table Kind   | was_asked_for: Bool | was_granted: Bool {
 
 // Until a device hears from the server, it shows the title that it asked for. After that, it shows
 // the one that was granted.
-fn Naming.was_shown_to(self, author: Author) -> Bool {
+pub fn Naming.was_shown_to(self, author: Author) -> Bool {
   if @stamp.revision <= author.seen { return @kind.was_granted }
   @kind.was_asked_for and @stamp.device == author.stamp.device
 }
