@@ -193,6 +193,14 @@ test "a link joins the oldest of the missing links that its writer knew by that 
   expect desk.read("t") == "Tablet: [[Elk#missing:~11]] / [[Elk#missing:~9]]"
 }
 
+test "correcting the title of a missing link changes the note that it waits for" {
+  var desk = desk_with_link()
+  desk.laptop(do.rewrite("j1", "[[Wsaps]]"))
+  desk.laptop(do.rewrite("j1", "[[Wasps#missing:~2]] [[Bees#missing:~2]]"))
+  desk.laptop(do.create("b", "Wasps"))
+  expect desk.read("j") == "Journal: [[Wasps]] [[Bees]]"
+}
+
 test "a placeholder can't be edited, and its id can't be taken" {
   var desk = desk_with_link()
   desk.laptop(do.rewrite("j1", "[[Wasps]]"))

@@ -39,6 +39,19 @@ test "an edit that was made on a lost revision is refused, even once its device 
   expect desk.read("a") == "Bees: laptop's | tablet's"
 }
 
+test "a missing link that was lost in a restore doesn't go to the note that gets its id" {
+  var desk = Desk.new()
+  desk.laptop(do.create("a", "Bees", ["backed up"]))
+  var lost = copy desk
+  lost.laptop(do.rewrite("a1", "[[Wasps]]"))
+  expect lost.read("a") == "Bees: [[Wasps#missing:~1]]"
+
+  desk.laptop(do.insert("a", "a1", "a2", "[[Taxes]]"))
+  desk.laptop(do.create("b", "Taxes"))
+  desk.submit("tablet", 0, do.create("t", "Tablet", ["[[Wasps#missing:~1]] sting"]))
+  expect desk.read("t") == "Tablet: [[Wasps#missing:~4]] sting"
+}
+
 test "a device that stays offline through restarts is still believed" {
   var desk = restored_desk()
   expect desk.admit("tablet", 1)
