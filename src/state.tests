@@ -1,4 +1,5 @@
 import ./helpers as do { Desk }
+import ./names { NoteId, Title }
 
 fn Desk.restart(edit self) { @state.start() }
 
@@ -50,6 +51,55 @@ test "a missing link that was lost in a restore doesn't go to the note that gets
   desk.laptop(do.create("b", "Taxes"))
   desk.submit("tablet", 0, do.create("t", "Tablet", ["[[Wasps#missing:~1]] sting"]))
   expect desk.read("t") == "Tablet: [[Wasps#missing:~4]] sting"
+}
+
+table Topic | title: Title {
+  elk       | "Elk"
+  moss      | "Moss"
+  taxes     | "Taxes"
+  wasps     | "Wasps"
+}
+
+type Step = link_to(Topic) | write_up(Topic)
+
+// No step changes a title, so a link that comes to read as another one has switched.
+fn Desk.follow(edit self, steps: [Step]) {
+  for step in steps {
+    match step {
+      :link_to(topic) => {
+        id = ParagraphId("p{@state.revision}")
+        @laptop(do.insert("log", none, id, "[[{topic.title}]]"))
+      }
+      :write_up(topic) => {
+        id = NoteId(topic.name)
+        if not @state.collection.notes.has(id) { @laptop(do.create(id, topic.title)) }
+      }
+    }
+  }
+}
+
+fn linked_titles(text: Str) -> List<Text> {
+  text.split_text("[[").list()[1..].map(link => Text(link.cut(']').0.cut('#').0))
+}
+
+test "links that are sent again after a restore keep their titles, whatever has happened since" (
+  backed_up: [Step; 2],
+  lost: [Step; 4],
+  since: [Step; 4],
+) {
+  var desk = Desk.new()
+  desk.laptop(do.create("log", "Log"))
+  desk.follow(backed_up)
+  var before_restore = copy desk
+  before_restore.follow(lost)
+  text = before_restore.read("log")
+
+  desk.follow(since)
+  desk.submit("tablet", 0, do.create("t", "Tablet", [text]))
+  expect linked_titles(desk.read("t")) == linked_titles(text)
+
+  links = desk.state.collection.paragraph("t1").pieces().count(piece => piece is :link(_))
+  expect links == linked_titles(text).size
 }
 
 test "a device that stays offline through restarts is still believed" {
