@@ -20,7 +20,7 @@
 - A title that a note has given up still leads to that note, even a deleted one, until the writer has seen another note take it.
 - If an offline device shows one title on two notes, a link means the one that it named last. Once it has renamed, merged or deleted one of them, a link means the other.
 - If a device gives a title to another note while offline, a paragraph that already showed that title keeps its link, and other paragraphs get the new note.
-- Brackets that don't make a link are plain text, and so is a link by an unknown note id. A whole note can't be embedded.
+- Brackets that don't make a link are plain text, and so is a link by an unknown note id, or a `missing` link without its title. A whole note can't be embedded.
 
 **Edits that cross**
 - Of two renames of a note, or two splits or moves of a paragraph, the one that arrives later wins.

@@ -30,7 +30,7 @@ The laptop is sent the tablet's note, with `"text":"[[Honeybees]]: ![[Honeybees#
 | `[[Title#p]]` | A link to the paragraph whose id is `p`, wherever it now is. The id decides, and the title may be left out |
 | `![[Title#p]]` | An embed of that paragraph |
 | `[[Title#note:n]]` | A link to the note whose id is `n`, whatever its title |
-| `[[Title#deleted:n]]`, `[[Title#missing:n]]`, `[[Title#removed:p]]` | How the server writes a link to a deleted note, a note that hasn't been written, and a removed paragraph. Send these back as they are |
+| `[[Title#deleted:n]]`, `[[Title#missing:n]]`, `[[Title#removed:p]]` | How the server writes a link to a deleted note, a note that hasn't been written, and a removed paragraph. Send these back as they are. A `missing` link whose id doesn't go with its title is read as `[[Title]]` |
 
 Where an embed can't be filled in, it's shown as `[circular embed]`, `[removed paragraph]`, `[missing paragraph]`, `[embed too deep]` or `[embed too large]`. A paragraph that's in conflict is embedded as `[conflict: one | other]`.
 

@@ -93,6 +93,12 @@ fn Collection.history_of(self, key: TitleKey) -> List<Naming> {
   rows.map(((_, naming)) => naming)
 }
 
+// A placeholder's id says nothing without its title, since a restored server gives the ids out
+// again.
+pub fn Collection.is_placeholder_for(self, id: NoteId, title: Title) -> Bool {
+  @notes.all_with_key(it => it.placeholder_title, title_key(title)).keys().has(id)
+}
+
 // Returns the placeholders that the author knew of and thought were still missing, oldest first.
 // Another device may have supplied their notes since.
 fn Collection.placeholders_known_to(self, author: Author, title: Title) -> List<NoteId> {

@@ -47,7 +47,8 @@ pub fn resolve(
 
     content.push(match mark {
       :words(words) => :words(words)
-      :title(title) => {
+      :missing(note, title) if collection.is_placeholder_for(note, title) => :link(Link { note })
+      :title(title) | :missing(_, title) => {
         typed = title_key(title)
         note = shown.get(typed) else collection.target_for(author, title)
         :link(Link { note, typed })

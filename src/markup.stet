@@ -7,7 +7,8 @@ import ./paragraphs { Passage }
 pub type Mark =
   | words(Text)
   | title(Title)                          // [[Title]]
-  | pinned(note: NoteId, as_typed: Text)  // [[Title#note:id]], or deleted:id or missing:id
+  | pinned(note: NoteId, as_typed: Text)  // [[Title#note:id]] or [[Title#deleted:id]]
+  | missing(note: NoteId, title: Title)   // [[Title#missing:id]], with a placeholder's id
   | passage(Passage)                      // [[Title#id]] or [[Title#removed:id]]
   | embed(Passage)                        // The same, after a "!"
 
@@ -70,7 +71,9 @@ fn parse_link(inside: Str) -> Mark? {
   target = after_hash else return :title(try Title.of(title))
   if not title.is_empty() and Title.of(title) is none { return none }
   if target.cut(':') is ("note" | "deleted" | "missing", some(id)) {
-    return :pinned(try names.parse_note_id(id), "[[{inside}]]")
+    note = try names.parse_note_id(id)
+    if note.is_placeholder() { return :missing(note, try Title.of(title)) }
+    return :pinned(note, "[[{inside}]]")
   }
 
   paragraph = try names.parse_paragraph_id(target.trim_prefix("removed:"))

@@ -27,6 +27,7 @@ test "other brackets are words" {
     "[[a#]]",
     "[[a#b c]]",
     "[[a\nb#c]]",
+    "[[#missing:~1]]",
     "[[1, 2], [3, 4]]",
   )
   expect parse(text) == [:words(text)]
