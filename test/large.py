@@ -4,21 +4,25 @@
 import contextlib
 import json
 import os
+import resource
 import socket
 import subprocess
+import tempfile
 import time
 
 PORT = int(os.environ["PORT"])
 TOKENS = {name: f"{name}-0123456789abcdef" for name in ["laptop", "tablet"]}
 NOTES = 5000
 MAX_NOTE_SIZE = 4 << 20
+BACKLOG = 3000
+LINKED_NOTES = 10
 
 
 @contextlib.contextmanager
-def server():
+def server(folder="data"):
     devices = ",".join(f"{name}:{token}" for name, token in TOKENS.items())
     process = subprocess.Popen(
-        [os.environ["PROGRAM"], "--listen", f"127.0.0.1:{PORT}"],
+        [os.environ["PROGRAM"], "--listen", f"127.0.0.1:{PORT}", "--data", folder],
         env={**os.environ, "DEVICES": devices},
         stdout=subprocess.PIPE,
     )
@@ -143,6 +147,34 @@ def use_largest_notes(laptop):
         assert laptop.submit([create("over", "Over", [""] * 200_000)]) == "too_large"
         assert Device("tablet").submit([create("over", "Over", ["x" * (8 << 20)])]) == "too_long"
 
+
+def cpu_seconds(edits, is_offline):
+    """Returns what a new server spends on these edits, which noise affects less than the clock."""
+    before = resource.getrusage(resource.RUSAGE_CHILDREN)
+    with tempfile.TemporaryDirectory(dir=".") as folder, server(folder):
+        tablet = Device("tablet")
+        notes = [create(f"n{i}", f"Note {i}", ["text"]) for i in range(LINKED_NOTES)]
+        assert tablet.submit(notes) == "saved"
+        if not is_offline:
+            edits = [{**edit, "seen": seen} for seen, edit in enumerate(edits, tablet.seen)]
+        assert tablet.submit(edits) == "saved"
+    after = resource.getrusage(resource.RUSAGE_CHILDREN)
+    return after.ru_utime + after.ru_stime - before.ru_utime - before.ru_stime
+
+
+def check_backlog(what, edits):
+    """Edits that were all made offline cost about what they would have cost one at a time."""
+    online, offline = (cpu_seconds(edits, is_offline) for is_offline in [False, True])
+    print(f"{offline:6.2f} s  {what} offline, against {online:.2f} s online", flush=True)
+    assert offline < 3 * online
+
+
+def rewrite_with_links(i):
+    links = " ".join(f"[[Note {linked}]]" for linked in range(LINKED_NOTES))
+    return {"type": "rewrite", "paragraph": "n0-0", "text": f"{links} {i}"}
+
+
+check_backlog("type in a paragraph that has links", [rewrite_with_links(i) for i in range(BACKLOG)])
 
 with server() as process:
     laptop, tablet = Device("laptop"), Device("tablet")
