@@ -14,7 +14,7 @@ PORT = int(os.environ["PORT"])
 TOKENS = {name: f"{name}-0123456789abcdef" for name in ["laptop", "tablet"]}
 NOTES = 5000
 MAX_NOTE_SIZE = 4 << 20
-BACKLOG = 3000
+BACKLOG = 5000
 LINKED_NOTES = 10
 
 
@@ -162,19 +162,48 @@ def cpu_seconds(edits, is_offline):
     return after.ru_utime + after.ru_stime - before.ru_utime - before.ru_stime
 
 
-def check_backlog(what, edits):
-    """Edits that were all made offline cost about what they would have cost one at a time."""
+def linking_text(i):
+    return " ".join(f"[[Note {linked}]]" for linked in range(LINKED_NOTES)) + f" {i}"
+
+
+# Each of these returns one round of a habit. Between them, they have every kind of edit.
+def keep_typing(i):
+    return [{"type": "rewrite", "paragraph": "n0-0", "text": linking_text(i)}]
+
+
+def remove_and_undo(i):
+    return [{"type": "remove", "paragraph": "n0-0"}, *keep_typing(i)]
+
+
+def rename_and_link(i):
+    return [
+        {"type": "rename", "note": "n1", "title": f"Draft {i}"},
+        {"type": "rewrite", "paragraph": "n0-0", "text": f"[[Draft {i}]] [[Unwritten]]"},
+    ]
+
+
+def rearrange(i):
+    return [
+        create(f"a{i}", "Inbox", []),
+        {"type": "insert", "note": f"a{i}", "paragraph": f"p{i}", "text": "[[Inbox]] [[Note 1]]"},
+        {"type": "split", "paragraphs": [f"p{i}"], "new_note": f"b{i}", "title": "Part"},
+        {"type": "move", "paragraphs": [f"p{i}"], "note": f"a{i}"},
+        {"type": "merge", "note": f"b{i}", "into": f"a{i}"},
+        {"type": "delete", "note": f"a{i}", "paragraphs": [f"p{i}"]},
+    ]
+
+
+def check_backlog(habit):
+    """An edit costs about the same, however many its device has made since it was last online."""
+    edits = [edit for i in range(BACKLOG // len(habit(0))) for edit in habit(i)]
     online, offline = (cpu_seconds(edits, is_offline) for is_offline in [False, True])
-    print(f"{offline:6.2f} s  {what} offline, against {online:.2f} s online", flush=True)
-    assert offline < 3 * online
+    print(f"{offline:6.2f} s  {habit.__name__} offline, against {online:.2f} s online", flush=True)
+    return offline < 3 * online
 
 
-def rewrite_with_links(i):
-    links = " ".join(f"[[Note {linked}]]" for linked in range(LINKED_NOTES))
-    return {"type": "rewrite", "paragraph": "n0-0", "text": f"{links} {i}"}
-
-
-check_backlog("type in a paragraph that has links", [rewrite_with_links(i) for i in range(BACKLOG)])
+habits = [keep_typing, remove_and_undo, rename_and_link, rearrange]
+slow_habits = [habit.__name__ for habit in habits if not check_backlog(habit)]
+assert not slow_habits, slow_habits
 
 with server() as process:
     laptop, tablet = Device("laptop"), Device("tablet")
