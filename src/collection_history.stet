@@ -45,7 +45,8 @@ pub fn Collection.links_shown_to(self, author: Author, id: ParagraphId) -> Map<T
   @by_title_at(author.seen, known.flat_map(version => version.links))
 }
 
-// Returns the versions that the author has had, and hasn't heard the server replace.
+// Returns the versions that the author has had, and hasn't heard the server replace. It looks no
+// further back than the last that the author wrote offline, which took the place of all the others.
 fn Collection.versions_known_to(self, author: Author, id: ParagraphId) -> List<VersionLinks> {
   // That it finds the right replaced versions is only tested.
   claim every version in result { author.knows(version.stamp) }
@@ -53,9 +54,15 @@ fn Collection.versions_known_to(self, author: Author, id: ParagraphId) -> List<V
     if author.knows(version.stamp) { result.has(links_of(version)) }
   }
 
-  replaced_since = @past_links.all().under(id).after((id, author.seen)).values()
   present = @paragraph(id).versions.map(version => links_of(version))
-  (replaced_since + present).filter(version => author.knows(version.stamp))
+  var known = present.filter(version => author.knows(version.stamp))
+  for row in @past_links.all().under(id).after((id, author.seen)).reversed() {
+    if known.any(version => version.stamp.revision > author.seen) { break }
+    replaced = row.value()
+    if author.knows(replaced.stamp) { known.push(replaced) }
+  }
+
+  known
 }
 
 fn by_typed_title(links: [Link]) -> Map<TitleKey, NoteId> {
