@@ -1,6 +1,12 @@
 # Notes
 
 ## Open questions
+- **May revisions be large numbers that jump at each start?** Today they count up from 0, so two copies of the data use the same ones. That breaks rules 2 and 4 without warning in the three cases under "Restarts and restores": a device misses notes, and can overwrite text that it never saw. Starting once on the wrong `--data` folder and then going back is enough. Beginning each run at the clock's time in microseconds would keep the copies apart with the same messages, but devices would have to hold 53-bit revisions, and the clock would have to be right.
+- **Should there be a way to write `[[…]]` that isn't a link?** There's none, so R's `x[[1]]` comes back as `x[[1#missing:~7]]`, and the shell's `[[ -f x ]]` loses its spaces too. The alternative is to leave text between backticks alone.
+- **Should a split, move or merge bring back text that another device has deleted?** It doesn't, since that device had seen the text. So a paragraph that's split off offline is kept if the split arrives first, and is lost if the deletion does.
+- **If two devices merge one note into different notes, should those two become one?** They do. After "A into B" and an offline "A into C", all of B is in C. The alternative is to ignore the later merge.
+- **Should a link keep its note when it's cut from one paragraph and pasted in another?** Not if its own device has given that title to another note while offline, since the server can't tell it from a new link. A device can avoid that by sending `[[Title#note:n]]`.
+- **Should a conflicting rewrite be kept even if it overfills its note?** It's refused with `too_large`, so the device has to hold on to it. The alternative is to let conflicts exceed the 4 MiB.
 - **What does a link to a title that no note has ever had mean?** It's shown as missing, and goes to the first note that's given that title by a device that knew of the link. A note that another device made without knowing of the link counts as unrelated. A second link, by a device that was showing the first as missing, goes wherever the first does, even if the note reached the server before it. If that device knew of several, it follows the oldest.
 - **Which half of a split note does a link to the whole note mean?** The half that keeps the note's id. A link to a paragraph follows that paragraph.
 - **Is there more than one researcher?** No. A server holds one collection, and each of its devices may read and change all of it.
@@ -36,7 +42,7 @@
 
 **Limits**
 - A note holds 4 MiB, in which a link or an embed counts as 300 bytes, and each paragraph, even a removed one, as 100 more. An edit that would exceed that is refused, even if it's another device's text that took the room.
-- A note's embeds may show another 4 MiB, and go 100 deep.
+- A note's embeds may show another 4 MiB, and go 100 deep. They take that room in order, so after a large tangle of them, even a short one may be shown as too large.
 - A line may be 8 MiB, and the first one 4 KiB. A malformed line closes the connection.
 - A repeat of one of a device's last 10,000 edits is confirmed again. An older one is refused with `number_used`.
 - The history of titles and links is never dropped, since a device may be offline for any length of time. It's held in memory with the notes.
@@ -44,6 +50,6 @@
 **Restarts and restores**
 - A device is believed about a revision only if the saved data shows that the server was at that revision between one of the device's sign-ins and the next stop. Otherwise its sign-in or its edit gets `unknown_revision`. A device that's given a new name in DEVICES has to start again too.
 - Every device is believed about the revisions up to the server's first restart. So an emptied data folder is only noticed while a device is ahead of it. Set `DATA_THERE=1` to keep the server from starting on one.
-- Restoring a newer backup, after devices have synced with an older one, isn't always noticed either. Start every device again after that.
+- Restoring a newer backup, after devices have synced with an older one or an empty folder, isn't always noticed either. Start every device again after that.
 - When a device is turned away after a restart, the revision skips past the one that it gave, so that the edits it made on lost revisions are refused too. A device that starts again without having been turned away has to give those `seen` 0 by itself.
 - Each start is saved, and so is each device's first sign-in after it. That works on a full disk, but not on one that takes no writes at all.

@@ -52,7 +52,7 @@ Each message is a line of JSON. A device begins with `{"token":…,"seen":…}`,
 | `move` | `paragraphs`, `note`, optional `after` | Moves paragraphs, which keep their links and embeds |
 | `remove` | `paragraph` | Removes the versions that the device has seen |
 
-Devices choose the ids of new notes and paragraphs, such as UUIDs. An id is 1 to 64 letters, digits, `-` and `_`, and can't be used again. A title is 1 to 200 bytes, with no `[`, `]`, `#` or control character, and no space at either end. A device leaves the rewriting of links to the server.
+Devices choose the ids of new notes and paragraphs, such as UUIDs. An id is 1 to 64 letters, digits, `-` and `_`, and can't be used again. A title is 1 to 200 bytes, with no `[`, `]`, `#` or ASCII control character, and no space at either end. A device leaves the rewriting of links to the server.
 
 The server's messages have a `type` too:
 
@@ -60,30 +60,31 @@ The server's messages have a `type` too:
 |-|-|-|
 | `welcome` | `device`, `next_number` | The token was accepted |
 | `saved` | `number`, `revision` | The edit is on disk |
-| `refused` | `number`, `reason` | Nothing changed, and the number is still unused. src/refusal.stet explains each reason |
+| `refused` | `number`, `reason` | Nothing changed, and the number is still unused, unless the reason is `number_used`. src/refusal.stet explains each reason |
 | `note` | `note`, `title`, `paragraphs` of `{paragraph, versions}` | A note as it now is. A version has `device` and `text`, and `shown` if it has embeds. There are several if rewrites have conflicted |
 | `gone` | `note`, optional `merged_into` | The note was deleted or merged, so drop it and its backlinks |
 | `backlinks` | `note`, `from` of `{note, title}` | The notes that link to it or embed it |
 | `synced` | `revision` | The updates since the last `synced` bring the device to this revision |
 | `closing` | `reason`, optional `detail` | The connection ends. src/protocol.stet explains each reason |
 
-A device should show a batch of updates only once its `synced` has come, and that revision includes all of the device's own edits. That revision is then its `seen`. It may send 8 MiB of edits before it has to read.
+A device should show a batch of updates only once its `synced` has come, and that revision includes all of the device's own edits. That revision is then its `seen`. It may send 8 MiB of edits before it has to read. Only its last 10,000 edits can be confirmed again, so after a broken connection it should count those that it had sent below `next_number` as saved.
 
 `unknown_revision` means that the server has been restored from a backup that lacks what the device has. The device has to start again: it signs in with `seen` 0, and replaces its notes with those that it's sent. To save an edit from before that, it sends it with `seen` 0 and a number from `next_number`, so that no other device's text is replaced. A title in such an edit can only mean a note that the device itself gave that title, so write other links as `[[Title#note:n]]`.
 
 ## What's proved, and what's tested
-The proofs take the store's tables and the library's check of a token on trust. They don't rule out a panic, or show that an edit is accepted. Those about saved data start from an empty server, so rows that an earlier release saved aren't checked.
+The proofs take the store's tables and the library's check of a token on trust. They don't rule out a panic, or show that an edit is accepted. That an accepted edit stores the words and links that were sent is only tested, since the steps below are proved one by one. Those about saved data start from an empty server, so rows that an earlier release saved aren't checked.
 
 **Proved about links**
 - Every edit records the titles that it gives out, and leaves their earlier history alone. It also keeps the titles and links that it replaces.
-- So a title that a device was shown on a note still means that note, whatever has happened since. If the device has itself given that title to another note since, it means that one, and goes back once the device renames, merges or deletes that one. A title is never looked up as a note that its writer didn't know by it.
+- So a title that a device was shown on a note still means that note, whatever other devices have done since. A title is never looked up as a note that its writer didn't know by it.
+- If the device has itself given that title to another note since, it means that one. Once the device renames, merges or deletes that one, the title goes back to a note that still shows it there.
 - A title that a paragraph already showed keeps its note instead, given the versions and titles that the device had. Finding the replaced versions, and the title that each link then had, is only tested.
 - A link is written back with the present title of its note, after any merges, or of the note that now holds its paragraph. `[[Title]]` by itself reads back as that title.
 - Only tested: which missing note a link waits for and which note supplies it, reading a link that has an id, and finding links in a longer text.
 
 **Proved about text**
 - After any edit, including a deletion, merge, split or move, each text that another device wrote after its `seen` is still in its paragraph, in a live note. Each paragraph is listed once, by its own note alone.
-- Rewriting or removing a paragraph drops just the versions that the device had seen. A rewrite's new text is kept.
+- The step that rewrites or removes a paragraph drops just the versions that the device had seen, and keeps the new text that it's given.
 - Only tested: the order of paragraphs, which note an edit puts them in, and turning a stored note into a message.
 
 **Proved about devices**
@@ -94,6 +95,6 @@ The proofs take the store's tables and the library's check of a token on trust. 
 **Checked on every edit:** no two notes share a title, the history of titles and links is never changed, a merge is never undone, a paragraph is listed once by its own note, and only a live note has text.
 
 **Only tested:** everything else, including embeds, backlinks and which updates are sent.
-- Random offline edits from three devices are compared with a model of what each meant. That covers titles, the order of paragraphs, conflicts, splits, merges, deletions, embeds, backlinks and the updates that are sent. It draws links by title, in either case, by note and by paragraph, and titles that have been given up or that no note has had.
-- Simulated crashes, disk faults and races show that a confirmed edit is kept, and is applied once. A simulated restore shows that a device with a lost revision is turned away.
-- test/large.py runs the built server with 5,000 notes, and with the largest notes and lines that it allows.
+- Random offline edits from three devices are compared with a model of what each meant. That covers titles, the order of paragraphs, conflicts, splits, merges, deletions, embeds, backlinks and the updates that are sent. It draws links by title, in either case, by note and by paragraph, and titles that have been given up, that a screen shows twice or that no note has had. After each edit, it tries every title on that device's screen.
+- Simulated crashes, disk faults and races show that a confirmed edit is kept, and is applied once. A simulated restore shows that a device with a lost revision is turned away, and random ones show that links keep their titles when they're sent again.
+- test/large.py runs the built server with 5,000 notes, and with the largest notes and lines that it allows. It also checks that 5,000 edits cost about the same offline as online.

@@ -1,8 +1,8 @@
 // Why an edit was refused. A refused edit changes nothing. A conflict with another device is never
-// a reason, since conflicts are always settled.
+// a reason, unless keeping both texts would overfill a note.
 pub type Refusal =
   | out_of_order        // The device's earlier edits haven't all been saved.
-  | number_used         // The device has already saved a different edit with this number.
+  | number_used         // The number went to a different edit, or to one too old to compare.
   | unknown_revision    // `seen` is a revision that the device can't have been sent.
   | id_taken            // A new note or paragraph has an id that has been used before.
   | unknown_note        // No note has ever had this id.
