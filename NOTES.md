@@ -1,7 +1,7 @@
 # Notes
 
 ## Open questions
-- **May revisions be large numbers that jump at each start?** Today they count up from 0, so two copies of the data use the same ones. That breaks rules 2 and 4 without warning in the three cases under "Restarts and restores": a device misses notes, and can overwrite text that it never saw. Starting once on the wrong `--data` folder and then going back is enough. Beginning each run at the clock's time in microseconds would keep the copies apart with the same messages, but devices would have to hold 53-bit revisions, and the clock would have to be right.
+- **May revisions be large numbers that jump at each start?** Today they count up from 0, so two copies of the data use the same ones. That breaks rules 2 and 4 without warning in the three cases under "Restarts and restores": a device misses notes, and can overwrite text that it never saw. It's enough to start on the wrong `--data` folder, make one edit there, and go back. Beginning each run at the clock's time in microseconds would keep the copies apart with the same messages, but devices would have to hold 53-bit revisions, and the clock would have to be right.
 - **Should there be a way to write `[[…]]` that isn't a link?** There's none, so R's `x[[1]]` comes back as `x[[1#missing:~7]]`, and the shell's `[[ -f x ]]` loses its spaces too. The alternative is to leave text between backticks alone.
 - **Should a split, move or merge bring back text that another device has deleted?** It doesn't, since that device had seen the text. So a paragraph that's split off offline is kept if the split arrives first, and is lost if the deletion does.
 - **If two devices merge one note into different notes, should those two become one?** They do. After "A into B" and an offline "A into C", all of B is in C. The alternative is to ignore the later merge.
