@@ -28,6 +28,18 @@ fn saved(number: Int, revision: Int) -> Text {
 
 fn synced(revision: Int) -> Text { "\{\"type\":\"synced\",\"revision\":{revision}}" }
 
+// The revision in the last of these lines, which is a `synced` or a `saved`.
+fn revision_in(lines: [Text]) -> Int {
+  digits = lines[lines.size - 1].cut_text(`"revision":`).1 else panic("no revision")
+  digits.trim_suffix("}").to_int() else panic("not a number")
+}
+
+fn submission(number: Int, seen: Int, fields: Str) -> Text {
+  "\{\"number\":{number},\"seen\":{seen},{fields}}"
+}
+
+const turned_away = `{"type":"closing","reason":"unknown_revision"}`
+const not_believed = `{"type":"refused","number":1,"reason":"unknown_revision"}`
 const bees = `{"type":"note","note":"bees","title":"Bees","paragraphs":[]}`
 const no_backlinks = `{"type":"backlinks","note":"bees","from":[]}`
 const create_bees = `{"number":1,"seen":0,"type":"create","note":"bees","title":"Bees"}`
@@ -36,11 +48,13 @@ test "a confirmed note survives a power failure" {
   with_server(() => {
     expect sign_in("before", "laptop")
       == [`{"type":"welcome","device":"laptop","next_number":1}`, synced(0)]
-    expect send("before", create_bees) == [saved(1, 1), bees, no_backlinks, synced(1)]
+    replies = send("before", create_bees)
+    first = revision_in(replies)
+    expect first > 0 and replies == [saved(1, first), bees, no_backlinks, synced(first)]
 
     power_loss()
     start([])
-    expect sign_in("after", "tablet")[1..] == [bees, no_backlinks, synced(1)]
+    expect sign_in("after", "tablet")[1..] == [bees, no_backlinks, synced(first)]
     expect send("after", create_bees) == [`{"type":"refused","number":1,"reason":"id_taken"}`]
   })
 }
@@ -52,14 +66,23 @@ test "whatever fails, a confirmed edit is kept, and one that's sent again is app
     replies = simulate(() => send("before", create_bees))
 
     welcome = sign_in("after", "laptop")[0]
-    if replies.has(saved(1, 1)) { expect welcome.contains(`"next_number":2`) }
-    expect send("after", create_bees)[0] == saved(1, 1)
-    expect sign_in("later", "laptop")[0].contains(`"next_number":2`)
+    again = send("after", create_bees)[0]
+    if replies.first_where(line => line.contains(`"saved"`)) is some(confirmation) {
+      expect welcome.contains(`"next_number":2`) and again == confirmation
+    }
+
+    later = sign_in("later", "laptop")
+    expect later[0].contains(`"next_number":2`) and again == saved(1, revision_in(later))
   })
 }
 
 fn rewrite(number: Int, seen: Int, text: Str) -> Text {
-  "\{\"number\":{number},\"seen\":{seen},\"text\":\"{text}\"," + `"type":"rewrite","paragraph":"p"}`
+  submission(number, seen, `"type":"rewrite","paragraph":"p","text":"TEXT"`.replace("TEXT", text))
+}
+
+fn create(number: Int, seen: Int, title: Str) -> Text {
+  id = title.lower_ascii()
+  submission(number, seen, "\"type\":\"create\",\"note\":\"{id}\",\"title\":\"{title}\"")
 }
 
 const create_with_text = `{"number":1,"seen":0,"type":"create","note":"bees","title":"Bees",`
@@ -69,28 +92,31 @@ fn files_on_disk() -> Map<Text, List<u8>> {
   scenarios.main_host().edit_disk(disk => copy disk.files)
 }
 
+fn start_on(files: Map<Text, List<u8>>) {
+  send_sigterm()
+  for path, _ in files_on_disk() { scenarios.remove_file(path) }
+  for path, contents in files { scenarios.write_file(path, contents) }
+  start([])
+}
+
 test "after a restore, a device that has lost revisions can't miss or overwrite the new ones" {
   with_server(() => {
     for device in ["laptop", "tablet"] { _ = sign_in("lost-{device}", device) }
-    _ = send("lost-laptop", create_with_text)
+    first = revision_in(send("lost-laptop", create_with_text))
     backup = files_on_disk()
-    for number in [2, 3] { _ = send("lost-laptop", rewrite(number, 1, "lost")) }
-    expect receive("lost-tablet").has(synced(3))
+    for number in [2, 3] { _ = send("lost-laptop", rewrite(number, first, "lost")) }
+    lost = first + 2
+    expect receive("lost-tablet").has(synced(lost))
 
-    send_sigterm()
-    for path, _ in files_on_disk() { scenarios.remove_file(path) }
-    for path, contents in backup { scenarios.write_file(path, contents) }
-    start([])
+    start_on(backup)
     _ = sign_in("laptop", "laptop")
-    _ = send("laptop", rewrite(2, 1, "laptop's"))
-    ants = `{"number":3,"seen":2,"type":"create","note":"ants","title":"Ants"}`
-    expect send("laptop", ants)[0] == saved(3, 3)
-    expect sign_in("stale", "tablet", seen: 3) == [`{"type":"closing","reason":"unknown_revision"}`]
+    second = revision_in(send("laptop", rewrite(2, first, "laptop's")))
+    expect send("laptop", create(3, second, "Ants"))[0] == saved(3, second + 1)
+    expect sign_in("stale", "tablet", lost) == [turned_away]
 
     everything = sign_in("tablet", "tablet").join("")
     expect everything.contains("laptop's") and everything.contains("Ants")
-    expect send("tablet", rewrite(1, 3, "tablet's"))
-      == [`{"type":"refused","number":1,"reason":"unknown_revision"}`]
+    expect send("tablet", rewrite(1, lost, "tablet's")) == [not_believed]
 
     both = send("tablet", rewrite(1, 0, "tablet's"))[1]
     expect both.contains("laptop's") and both.contains("tablet's")
@@ -101,13 +127,13 @@ test "whatever fails, a device is believed about a revision that it was sent" {
   with_server(() => {
     start([])
     _ = sign_in("laptop", "laptop")
-    _ = send("laptop", create_bees)
+    first = revision_in(send("laptop", create_bees))
     replies = simulate(() => sign_in("before", "tablet"))
 
     power_loss()
     start([])
-    seen = if replies.has(synced(1)) { 1 } else { 0 }
-    expect sign_in("after", "tablet", seen).last() == synced(1)
+    seen = if replies.has(synced(first)) { first } else { 0 }
+    expect sign_in("after", "tablet", seen).last() == synced(first)
   })
 }
 
@@ -115,48 +141,46 @@ test "an open device is sent each change, and one that returns is sent just what
   with_server(() => {
     _ = sign_in("laptop", "laptop")
     _ = sign_in("tablet", "tablet")
-    _ = send("laptop", create_bees)
-    expect receive("tablet") == [bees, no_backlinks, synced(1)]
+    first = revision_in(send("laptop", create_bees))
+    expect receive("tablet") == [bees, no_backlinks, synced(first)]
 
-    _ = send("laptop", `{"number":2,"seen":1,"type":"create","note":"ants","title":"Ants"}`)
-    expect sign_in("returning", "tablet", seen: 1)[1..] == [
+    _ = send("laptop", create(2, first, "Ants"))
+    expect sign_in("returning", "tablet", seen: first)[1..] == [
       `{"type":"note","note":"ants","title":"Ants","paragraphs":[]}`,
       no_backlinks.replace("bees", "ants"),
-      synced(2),
+      synced(first + 1),
     ]
-    expect sign_in("ahead", "tablet", seen: 3) == [`{"type":"closing","reason":"unknown_revision"}`]
+    expect sign_in("ahead", "tablet", seen: first + 2) == [turned_away]
   })
 }
 
 test "a tablet's offline link and embed catch up with a split and a rename" {
   with_server(() => {
     _ = sign_in("laptop", "laptop")
-    for line in [
-      create_bees,
-      `{"number":2,"seen":1,"type":"insert","note":"bees","paragraph":"p","text":"They dance."}`,
-      `{"number":3,"seen":2,"type":"split","paragraphs":["p"],"new_note":"dance","title":"Dance"}`,
-      `{"number":4,"seen":3,"type":"rename","note":"bees","title":"Apis"}`,
-      `{"number":5,"seen":4,"type":"create","note":"spelling","title":"Bees"}`,
+    first = revision_in(send("laptop", create_bees))
+    for i, fields in [
+      `"type":"insert","note":"bees","paragraph":"p","text":"They dance."`,
+      `"type":"split","paragraphs":["p"],"new_note":"dance","title":"Dance"`,
+      `"type":"rename","note":"bees","title":"Apis"`,
+      `"type":"create","note":"spelling","title":"Bees"`,
     ] {
-      _ = send("laptop", line)
+      _ = send("laptop", submission(2 + i, first + i, fields))
     }
 
-    _ = sign_in("tablet", "tablet", seen: 2)
-    _ = send(
-      "tablet",
-      `{"number":1,"seen":2,"type":"create","note":"log","title":"Log",`
-        + `"paragraphs":[{"paragraph":"q","text":"[[Bees]]: ![[Bees#p]]"}]}`,
-    )
+    _ = sign_in("tablet", "tablet", seen: first + 1)
+    log = `"type":"create","note":"log","title":"Log",`
+      + `"paragraphs":[{"paragraph":"q","text":"[[Bees]]: ![[Bees#p]]"}]`
+    _ = send("tablet", submission(1, first + 1, log))
     expect receive("laptop") == [
       `{"type":"note","note":"log","title":"Log","paragraphs":[{"paragraph":"q","versions":[`
         + `{"device":"tablet","text":"[[Apis]]: ![[Dance#p]]","shown":"[[Apis]]: They dance."}]}]}`,
       `{"type":"backlinks","note":"bees","from":[{"note":"log","title":"Log"}]}`,
       `{"type":"backlinks","note":"dance","from":[{"note":"log","title":"Log"}]}`,
       `{"type":"backlinks","note":"log","from":[]}`,
-      synced(6),
+      synced(first + 5),
     ]
 
-    _ = send("laptop", `{"number":6,"seen":6,"type":"merge","note":"dance","into":"bees"}`)
+    _ = send("laptop", submission(6, first + 5, `"type":"merge","note":"dance","into":"bees"`))
     lines = receive("tablet")
     expect lines.has(`{"type":"gone","note":"dance","merged_into":"bees"}`)
     expect lines.any(line => line.contains("[[Apis]]: ![[Apis#p]]"))
@@ -176,10 +200,10 @@ test "an edit that can't be saved isn't shown to anyone" {
 test "notes can still be read after a restart on a full disk" {
   with_server(() => {
     _ = sign_in("laptop", "laptop")
-    _ = send("laptop", create_bees)
+    first = revision_in(send("laptop", create_bees))
     scenarios.main_host().edit_disk(disk => { disk.free_bytes = 0 })
     start([])
-    expect sign_in("tablet", "tablet")[1..] == [bees, no_backlinks, synced(1)]
+    expect sign_in("tablet", "tablet")[1..] == [bees, no_backlinks, synced(first)]
   })
 }
 
@@ -187,22 +211,19 @@ test "devices that rewrite a paragraph at once both end up with both texts" {
   with_server(() => {
     devices = ["laptop", "tablet"]
     for device in devices { _ = sign_in(device, device) }
-    _ = send("laptop", create_bees)
-    _ = send(
-      "tablet",
-      `{"number":1,"seen":1,"type":"insert","note":"bees","paragraph":"p","text":"old"}`,
-    )
+    first = revision_in(send("laptop", create_bees))
+    insert = `"type":"insert","note":"bees","paragraph":"p","text":"old"`
+    _ = send("tablet", submission(1, first, insert))
 
-    template = `{"number":2,"seen":2,"type":"rewrite","paragraph":"p","text":"by NAME"}`
     replies = simulate(only: [], () => {
-      tasks.map(devices, device => send(device, template.replace("NAME", device)))
+      tasks.map(devices, device => send(device, rewrite(2, first + 1, "by {device}")))
     })
 
     for i, device in devices {
       lines = replies[i] + receive(device)
       latest = lines.last_where(line => line.contains(`"type":"note"`)) else panic("no note")
       expect latest.contains("by laptop") and latest.contains("by tablet")
-      expect not latest.contains("old") and lines.has(synced(4))
+      expect not latest.contains("old") and lines.has(synced(first + 3))
     }
   })
 }
@@ -212,19 +233,21 @@ test "an edit that's sent on two connections at once is applied once" {
     connections = ["stale", "fresh"]
     for connection in connections { _ = sign_in(connection, "laptop") }
     replies = simulate(only: [], () => tasks.map(connections, name => send(name, create_bees)))
-    expect replies.all(lines => lines.has(saved(1, 1)))
-    expect sign_in("tablet", "tablet")[1..] == [bees, no_backlinks, synced(1)]
+    first = revision_in(replies[0])
+    expect replies.all(lines => lines.has(saved(1, first)))
+    expect sign_in("tablet", "tablet")[1..] == [bees, no_backlinks, synced(first)]
   })
 }
 
 test "a refused edit doesn't use up its number, so the edits after it wait" {
   with_server(() => {
     _ = sign_in("laptop", "laptop")
-    expect send("laptop", create_bees.replace(`"seen":0`, `"seen":1`))
-      == [`{"type":"refused","number":1,"reason":"unknown_revision"}`]
+    expect send("laptop", create_bees.replace(`"seen":0`, `"seen":1`)) == [not_believed]
     expect send("laptop", create_bees.replace(`"number":1`, `"number":2`))
       == [`{"type":"refused","number":2,"reason":"out_of_order"}`]
-    expect send("laptop", create_bees)[0] == saved(1, 1)
+
+    replies = send("laptop", create_bees)
+    expect replies[0] == saved(1, revision_in(replies))
   })
 }
 
