@@ -123,6 +123,68 @@ test "after a restore, a device that has lost revisions can't miss or overwrite 
   })
 }
 
+test "a revision from an older backup isn't believed back on the newer data" {
+  with_server(() => {
+    for device in ["laptop", "tablet"] { _ = sign_in("first-{device}", device) }
+    first = revision_in(send("first-laptop", create_with_text))
+    backup = files_on_disk()
+    laptop_seen = revision_in(send("first-laptop", rewrite(2, first, "waggle")))
+    newer = files_on_disk()
+
+    start_on(backup)
+    _ = sign_in("astray", "tablet", first)
+    stray = revision_in(send("astray", create(1, first, "Stray")))
+
+    start_on(newer)
+    expect sign_in("stale", "tablet", stray) == [turned_away]
+    _ = sign_in("tablet", "tablet")
+    expect send("tablet", rewrite(1, stray, "hum")) == [not_believed]
+
+    both = send("tablet", rewrite(1, 0, "hum"))[1]
+    expect both.contains("waggle") and both.contains("hum")
+    expect sign_in("laptop", "laptop", laptop_seen)[1] == both
+  })
+}
+
+test "a revision from one data folder isn't believed in another" {
+  with_server(() => {
+    _ = sign_in("first", "laptop")
+    laptop_seen = revision_in(send("first", create_bees))
+    right_folder = files_on_disk()
+
+    start_on(Map())
+    _ = sign_in("astray", "tablet")
+    _ = send("astray", create(1, 0, "Stray"))
+    stray = revision_in(send("astray", create(2, 0, "Other")))
+    expect sign_in("elsewhere", "laptop", laptop_seen) == [turned_away]
+
+    start_on(right_folder)
+    expect sign_in("laptop", "laptop", laptop_seen)[1..] == [synced(laptop_seen)]
+    for number in 2..5 { _ = send("laptop", create(number, laptop_seen, "N{number}")) }
+    expect sign_in("stale", "tablet", stray) == [turned_away]
+  })
+}
+
+test "an edit on a lost revision is refused, though its device started again by itself" {
+  with_server(() => {
+    _ = sign_in("first", "laptop")
+    first = revision_in(send("first", create_with_text))
+    backup = files_on_disk()
+    _ = sign_in("lost", "tablet")
+    lost = revision_in(send("lost", create(1, first, "Lost")))
+
+    start_on(backup)
+    for device in ["tablet", "laptop"] { _ = sign_in(device, device) }
+    _ = send("laptop", rewrite(2, first, "waggle"))
+    waggle = receive("tablet")[0]
+    expect send("tablet", rewrite(1, lost, "hum")) == [not_believed]
+
+    // The edit may still have the number that it was given before the restore.
+    expect send("tablet", rewrite(2, lost, "hum")) == [not_believed.replace("1", "2")]
+    expect waggle.contains("waggle") and sign_in("later", "laptop")[1] == waggle
+  })
+}
+
 test "whatever fails, a device is believed about a revision that it was sent" {
   with_server(() => {
     start([])
