@@ -1,3 +1,4 @@
+import random
 import ./helpers as do { Desk }
 import ./names { NoteId, Title }
 
@@ -123,4 +124,62 @@ test "an absurd revision doesn't use up the numbers" {
   var desk = restored_desk()
   expect not desk.admit("tablet", each(1 << 48, Int.max_value()))
   expect desk.state.revision == 1
+}
+
+// One copy of the data, with the steps of the test that are in its history.
+type Folder { desk: Desk = Desk.new(), steps: Set<Int> = Set(), last_edit: Int? = none }
+
+// At `step`, a device was sent the revision that the step `last_edit` had made.
+type Delivery { device: Device, revision: Revision, step: Int, last_edit: Int? }
+
+fn Folder.check(self, delivery: Delivery) {
+  var desk = copy @desk
+  Delivery { device, revision, step, last_edit } = delivery
+  if @steps.has(step) {
+    expect desk.admit(device, revision)
+    expect desk.submit(device, revision, do.create("trial", "Trial")) succeeds
+  } else if last_edit is some(made) and not @steps.has(made) {
+    expect desk.admit(device, 0)
+    expect desk.submit(device, revision, do.create("trial", "Trial")) fails :unknown_revision
+    expect not desk.admit(device, revision)
+  }
+}
+
+test "whichever copy the server starts on, it believes its own revisions and no others" (
+  seed: u64,
+) {
+  var rng = random.new(seed), folder = Folder {}, deliveries = List<Delivery>()
+  var copies: List<Folder> = [Folder {}]
+  folder.desk.restart()
+  for step in 0..30 {
+    device = Device("device-{rng.below(2)}")
+    match rng.below(5) {
+      0 => copies.push(copy folder)
+      1 => {
+        copies.push(folder)
+        folder = copy copies[rng.below(copies.size)]
+        folder.desk.restart()
+      }
+      else => {
+        // The device may try an old revision before it starts again.
+        if rng.choice(deliveries) is some(old_one) {
+          _ = folder.desk.admit(device, old_one.revision)
+        }
+
+        expect folder.desk.admit(device, 0)
+        for i in 0..rng.below(3) {
+          before = folder.desk.state.revision
+          folder.desk.submit(device, before, do.create(NoteId("n{step}-{i}"), "Note"))
+          expect before < folder.desk.state.revision < 1 << 53
+          folder.last_edit = step
+        }
+
+        folder.steps.add(step)
+        revision = folder.desk.state.revision
+        deliveries.push(Delivery { device, revision, step, last_edit: folder.last_edit })
+      }
+    }
+
+    for delivery in deliveries { folder.check(delivery) }
+  }
 }
