@@ -1,7 +1,6 @@
 # Notes
 
 ## Open questions
-- **May revisions be large numbers that jump at each start?** Today they count up from 0, so two copies of the data use the same ones. That breaks rules 2 and 4 without warning in the three cases under "Restarts and restores": a device misses notes, and can overwrite text that it never saw. It's enough to start on the wrong `--data` folder, make one edit there, and go back. Beginning each run at the clock's time in microseconds would keep the copies apart with the same messages, but devices would have to hold 53-bit revisions, and the clock would have to be right.
 - **Should there be a way to write `[[…]]` that isn't a link?** There's none, so R's `x[[1]]` comes back as `x[[1#missing:~7]]`, and the shell's `[[ -f x ]]` loses its spaces too. The alternative is to leave text between backticks alone.
 - **Should a split, move or merge bring back text that another device has deleted?** It doesn't, since that device had seen the text. So a paragraph that's split off offline is kept if the split arrives first, and is lost if the deletion does.
 - **If two devices merge one note into different notes, should those two become one?** They do. After "A into B" and an offline "A into C", all of B is in C. The alternative is to ignore the later merge.
@@ -14,7 +13,7 @@
 
 ## Rules that must always hold
 1. A link leads to the note that I meant when I wrote it, under that note's present title. It never switches to an unrelated note that later takes the same title.
-2. Nothing that I wrote is overwritten or deleted by a device that hadn't seen it. Conflicting rewrites are both kept.
+2. Nothing that I wrote is overwritten or deleted by a device that hadn't seen it, whichever copy of the data the server starts on. Conflicting rewrites are both kept.
 3. An embed shows its paragraph's present text, wherever splits and merges have taken it. A circle of embeds stops with a marker.
 4. A device that has caught up has the same text, embeds and backlinks as the server.
 5. An edit that the server confirmed survives a crash, and sending it again doesn't apply it twice.
@@ -48,8 +47,7 @@
 - The history of titles and links is never dropped, since a device may be offline for any length of time. It's held in memory with the notes.
 
 **Restarts and restores**
-- A device is believed about a revision only if the saved data shows that the server was at that revision between one of the device's sign-ins and the next stop. Otherwise its sign-in or its edit gets `unknown_revision`. A device that's given a new name in DEVICES has to start again too.
-- Every device is believed about the revisions up to the server's first restart. So an emptied data folder is only noticed while a device is ahead of it. Set `DATA_THERE=1` to keep the server from starting on one.
-- Restoring a newer backup, after devices have synced with an older one or an empty folder, isn't always noticed either. Start every device again after that.
-- When a device is turned away after a restart, the revision skips past the one that it gave, so that the edits it made on lost revisions are refused too. A device that starts again without having been turned away has to give those `seen` 0 by itself.
+- A device is believed about a revision only if the saved data shows that the server was at that revision between one of the device's sign-ins and the next stop. Otherwise its sign-in or its edit gets `unknown_revision`, whatever the edit's number is. A device that's given a new name in DEVICES has to start again too.
+- Every device is believed about the revisions that this data was at before its first restart.
+- A start by itself leaves the revision as it was, so an empty server is at 0. Set `DATA_THERE=1` to keep the server from starting on an empty folder.
 - Each start is saved, and so is each device's first sign-in after it. That works on a full disk, but not on one that takes no writes at all.

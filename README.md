@@ -9,16 +9,17 @@ Build it with `stet build`, and give each device a name and a random token of it
 
 Connections aren't encrypted, so reach it from other machines through a VPN or an SSH tunnel.
 
-In this example, a laptop renames a note and reuses its title. Then a tablet sends a link and an embed that it wrote before that, at revision 1. Run it in bash:
+In this example, a laptop renames a note and reuses its title. Then a tablet sends a link and an embed that it wrote before that, at the revision `$first`. Run it in bash, on a new server:
 
     exec 3<> /dev/tcp/127.0.0.1/7000 4<> /dev/tcp/127.0.0.1/7000
     echo '{"token":"2f1c9a7e5b3d4086a1c7","seen":0}
-    {"number":1,"seen":0,"type":"create","note":"a","title":"Bees","paragraphs":[{"paragraph":"p","text":"They dance."}]}
-    {"number":2,"seen":1,"type":"rename","note":"a","title":"Honeybees"}
-    {"number":3,"seen":2,"type":"create","note":"b","title":"Bees"}' >&3
+    {"number":1,"seen":0,"type":"create","note":"a","title":"Bees","paragraphs":[{"paragraph":"p","text":"They dance."}]}' >&3
+    first=$(timeout 1 cat <&3 | tail -n 1 | tr -dc 0-9)
+    echo '{"number":2,"seen":'$first',"type":"rename","note":"a","title":"Honeybees"}
+    {"number":3,"seen":'$first',"type":"create","note":"b","title":"Bees"}' >&3
     timeout 1 cat <&3
-    echo '{"token":"8d40b6e2c95f1a73d0e4","seen":1}
-    {"number":1,"seen":1,"type":"create","note":"c","title":"Log","paragraphs":[{"paragraph":"q","text":"[[Bees]]: ![[Bees#p]]"}]}' >&4
+    echo '{"token":"8d40b6e2c95f1a73d0e4","seen":'$first'}
+    {"number":1,"seen":'$first',"type":"create","note":"c","title":"Log","paragraphs":[{"paragraph":"q","text":"[[Bees]]: ![[Bees#p]]"}]}' >&4
     timeout 1 cat <&3
 
 The laptop is sent the tablet's note, with `"text":"[[Honeybees]]: ![[Honeybees#p]]"` and `"shown":"[[Honeybees]]: They dance."`.
@@ -69,7 +70,12 @@ The server's messages have a `type` too:
 
 A device should show a batch of updates only once its `synced` has come, and that revision includes all of the device's own edits. That revision is then its `seen`. It may send 8 MiB of edits before it has to read. Only its last 10,000 edits can be confirmed again, so after a broken connection it should count those that it had sent below `next_number` as saved.
 
-`unknown_revision` means that the server has been restored from a backup that lacks what the device has. The device has to start again: it signs in with `seen` 0, and replaces its notes with those that it's sent. To save an edit from before that, it sends it with `seen` 0 and a number from `next_number`, so that no other device's text is replaced. A title in such an edit can only mean a note that the device itself gave that title, so write other links as `[[Title#note:n]]`.
+## Revisions and restores
+Revisions rise and stay below 2^53, so a device needs more than 32 bits for one. The first edit after each start jumps ahead by a random amount, so that two copies of the data don't use the same revisions. That doesn't depend on the clock. If a copy has had 10,000 edits of its own, the chance that it mistakes another's revision for one of them is about one in ten million. Revisions from releases that counted 1, 2, 3 are still believed, and two copies may share those.
+
+`unknown_revision`, at sign-in or on an edit, means that the server is on a copy of the data that lacks what the device has, such as a backup or another folder. The device has to start again: it signs in with `seen` 0, and replaces its notes with those that it's sent. It also has to start again if it's welcomed with a `next_number` that isn't above the number of its last confirmed edit, since that edit has been lost.
+
+To save an edit from before it started again, a device sends it with `seen` 0 and a number from `next_number`, so that no other device's text is replaced. A title in such an edit can only mean a note that the device itself gave that title, so write other links as `[[Title#note:n]]`.
 
 ## What's proved, and what's tested
 The proofs take the store's tables and the library's check of a token on trust. They don't rule out a panic, or show that an edit is accepted. That an accepted edit stores the words and links that were sent is only tested, since the steps below are proved one by one. Those about saved data start from an empty server, so rows that an earlier release saved aren't checked.
@@ -90,11 +96,11 @@ The proofs take the store's tables and the library's check of a token on trust. 
 **Proved about devices**
 - Until a connection has given a valid token, the store is neither read nor changed for it. Its edits are saved under that token's device.
 - A confirmed edit uses up its number for good, and an edit with a used number changes nothing.
-- A restart turns no device away. After a start on a backup, a device is only believed about a later revision if it has signed in again by that revision, and an edit whose `seen` isn't believed changes nothing. That the server saves each start and sign-in is only tested, and NOTES.md has the restores that can go unnoticed.
+- A restart turns no device away. After a start on a backup, a device is only believed about a later revision if it has signed in again by that revision, and none is believed about a revision that was jumped over. An edit whose `seen` isn't believed gets `unknown_revision`, and changes nothing. That the server saves each start and sign-in, and that its jumps keep copies apart, is only tested.
 
-**Checked on every edit:** no two notes share a title, the history of titles and links is never changed, a merge is never undone, a paragraph is listed once by its own note, and only a live note has text.
+**Checked on every edit:** the revision is below 2^53, no two notes share a title, the history of titles and links is never changed, a merge is never undone, a paragraph is listed once by its own note, and only a live note has text.
 
 **Only tested:** everything else, including embeds, backlinks and which updates are sent.
 - Random offline edits from three devices are compared with a model of what each meant. That covers titles, the order of paragraphs, conflicts, splits, merges, deletions, embeds, backlinks and the updates that are sent. It draws links by title, in either case, by note and by paragraph, and titles that have been given up, that a screen shows twice or that no note has had. After each edit, it tries every title on that device's screen.
-- Simulated crashes, disk faults and races show that a confirmed edit is kept, and is applied once. A simulated restore shows that a device with a lost revision is turned away, and random ones show that links keep their titles when they're sent again.
+- Simulated crashes, disk faults and races show that a confirmed edit is kept, and is applied once. Simulated restores, and random switches among copies of the data, show that each copy believes the revisions that it sent and none that another made, and that links keep their titles when they're sent again.
 - test/large.py runs the built server with 5,000 notes, and with the largest notes and lines that it allows. It also checks that 5,000 edits cost about the same offline as online.

@@ -6,12 +6,15 @@ import ./names { NoteId, ParagraphId, Title }
 import ./stamps { Device, Revision }
 import ./state { State, Submission }
 import ./views
+import ./visits
 
 // The laptop is always up to date. The tablet is offline, and only learns what has happened when
 // the test calls `sync_tablet`.
 pub type Desk { pub state: State, tablet_seen: Revision = 0 }
 
 pub fn Desk.new() -> Desk { Desk { state: State.new() } }
+
+pub fn Desk.restart(edit self) { @state.start(visits.random_skip(@state.revision)) }
 
 pub fn Desk.laptop(edit self, change: Edit) { @submit("laptop", @state.revision, change) }
 

@@ -12,6 +12,7 @@ import server/rules
 import server/saved_state
 import ./state { database }
 import ./talk
+import ./visits
 
 data Options is cli.Cli {
   listen: net.Address,  // where devices connect
@@ -31,9 +32,10 @@ fn run_listener(address: net.Address, tokens: config.Tokens) {
 }
 
 fn record_start() {
+  skip = visits.random_skip(database.state().revision)
   database.change(rules.no_caller(), (state, tx) => {
     tx.allow_when_full()
-    state.start()
+    state.start(skip)
   })
 }
 

@@ -199,6 +199,19 @@ test "whatever fails, a device is believed about a revision that it was sent" {
   })
 }
 
+test "a restart turns no device away, even if the clock was set back" {
+  with_server(() => {
+    _ = sign_in("before", "laptop")
+    first = revision_in(send("before", create_bees))
+
+    send_sigterm()
+    scenarios.move_clock(scenarios.day * -400)
+    start([])
+    expect sign_in("after", "laptop", first)[1..] == [synced(first)]
+    expect revision_in(send("after", create(2, first, "Ants"))) > first
+  })
+}
+
 test "an open device is sent each change, and one that returns is sent just what it missed" {
   with_server(() => {
     _ = sign_in("laptop", "laptop")

@@ -34,7 +34,7 @@ pub data Closing { reason: ClosingReason, detail: Text? = none }
 
 pub type ClosingReason =
   | bad_token
-  | unknown_revision  // `seen` was never sent to the device, or was lost in a restore.
+  | unknown_revision  // `seen` was never sent to the device by this copy of the data.
   | malformed         // A line isn't a message, and `detail` says why.
   | too_long          // A line is over the limit.
   | unavailable       // Connect again later, and send the edits that weren't confirmed.

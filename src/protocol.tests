@@ -458,7 +458,7 @@ fn check_random_run(seed: u64, steps: Int) {
     device = run.rng.below(3)
     name = Device("device-{device}")
     edit screen = screens[device]
-    if step % 25 == 0 { desk.state.start() }
+    if step % 25 == 0 { desk.restart() }
     expect desk.state.admit(name, screen.replica.revision)
     if run.rng.below([1, 5, 12][device]) == 0 {
       screen.sync(desk.state, run.model.glossary)

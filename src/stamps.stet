@@ -1,6 +1,6 @@
 // Who made an edit, and what they knew when they made it.
 
-// Each edit, from any device, adds 1 to the revision. Some are skipped after a restore.
+// Each edit, from any device, adds 1 to the revision, but the first after a start adds far more.
 pub type Revision = Int where it >= 0
 
 // A device's name, from the server's settings.

@@ -15,9 +15,6 @@ import ./sizes
 import ./stamps { Author, Device, Revision, Stamp }
 import ./visits { Visits }
 
-// No server gets this far, and it leaves room below 2^53, where some JSON readers lose count.
-const max_lost_revision = 1 << 48
-
 pub type State {
   pub readonly revision: Revision = 0,
   pub readonly collection: Collection = Collection.new(),
@@ -33,6 +30,7 @@ pub const database = saved_state.Database<State>.new()
 pub State is saved_state.Stored {
   fn rules(before: State, after: State, edit tx: saved_state.Tx) {
     after.collection.guard_rules(before.collection, edit tx)
+    tx.guard_rule("a revision is below 2^53", after.revision < visits.revision_limit)
 
     // These never run. Every change to the store has to prove them.
     if not tx.skips_proof {
@@ -55,8 +53,9 @@ pub proof fn new_state_is_valid() { claim State {}.is_valid() }
 
 pub fn State.new() -> State { State {} }
 
-// Call this each time that the server starts, before any device signs in.
-pub fn State.start(edit self) {
+// Call this each time that the server starts, before any device signs in. `skip` comes from
+// `visits.random_skip`.
+pub fn State.start(edit self, skip: Size) {
   // A restart turns no device away.
   claim every device: Device {
     every seen: Revision {
@@ -71,16 +70,19 @@ pub fn State.start(edit self) {
     }
   }
 
-  @visits.start_run(@revision)
+  claim @visits.revision_after(@revision) == old @revision + skip + 1
+
+  @visits.start_run(@revision, skip)
 }
 
 fn State.may_have_sent(self, device: Device, seen: Revision) -> Bool {
   seen <= @revision and @visits.covers(device, seen)
 }
 
-// Begins a device's visit, or returns false if its revision was lost in a restore.
+// Begins a device's visit, or returns false if this copy of the data never sent it that revision.
 pub fn State.admit(edit self, device: Device, seen: Revision) -> Bool {
   claim result == (seen <= old @revision and (old @visits).covers(device, seen))
+  claim @revision == old @revision
 
   // Signing in only vouches for this device, and for the revisions from now on.
   claim every other: Device {
@@ -91,17 +93,9 @@ pub fn State.admit(edit self, device: Device, seen: Revision) -> Bool {
     }
   }
 
-  if @may_have_sent(device, seen) {
-    @visits.begin(device, @revision)
-    return true
-  }
-
-  // It may hold edits that it made on lost revisions, so its next visit has to begin after those.
-  if not @visits.is_visiting(device) and @revision <= seen < max_lost_revision {
-    @revision = seen + 1
-  }
-
-  false
+  if not @may_have_sent(device, seen) { return false }
+  @visits.begin(device, @revision)
+  true
 }
 
 // An edit as a device sends it.
@@ -130,18 +124,29 @@ pub fn State.submit(edit self, device: Device, submission: Submission) -> Revisi
 
   // An edit changes nothing unless its device is believed about what it has seen.
   claim identical(self, old self) or (old self).may_have_sent(device, submission.seen)
+  claim if not (old self).may_have_sent(device, submission.seen) { fails Refusal.unknown_revision }
   claim identical(@visits, old @visits)
+
+  // The only revision that it makes believable is its own, and not any that it jumped over.
+  claim @revision == old @revision or @revision == (old @visits).revision_after(old @revision)
+  claim if (old self).is_valid() {
+    every other: Device {
+      every seen: Revision {
+        seen == @revision or @may_have_sent(other, seen) == (old self).may_have_sent(other, seen)
+      }
+    }
+  }
 
   // A confirmed edit uses up its number for good, and one with a used number changes nothing.
   claim if succeeds { @receipts.has_used(device, submission.number) }
   claim @receipts.remembers(old @receipts)
   claim if (old @receipts).has_used(device, submission.number) { identical(self, old self) }
 
+  if not @may_have_sent(device, submission.seen) { fail Refusal.unknown_revision }
   digest = sha256.sha256(json.encode(submission))
   if @receipts.find_repeat(device, submission.number, digest) is some(revision) { return revision }
-  if not @may_have_sent(device, submission.seen) { fail Refusal.unknown_revision }
 
-  @revision += 1
+  @revision = @visits.revision_after(@revision)
   author = Author { stamp: Stamp { device, revision: @revision }, seen: submission.seen }
   before = copy @collection
   edits.apply(edit @collection, author, submission.change.value)

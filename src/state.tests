@@ -1,27 +1,27 @@
+import clock { FakeRandom }
 import random
 import ./helpers as do { Desk }
 import ./names { NoteId, Title }
 
-fn Desk.restart(edit self) { @state.start() }
-
 fn Desk.admit(edit self, device: Device, seen: Revision) -> Bool { @state.admit(device, seen) }
 
-// The server has started on a backup of revision 1. The tablet had reached revision 3.
-fn restored_desk(backup_knows_tablet: Bool = true) -> Desk {
+// The server has started on a backup of revision 1. The tablet had reached revision 3. With a
+// `skip` of 0, which is what earlier releases had, new edits get the numbers of the lost ones.
+fn restored_desk(skip: Size = 0, backup_knows_tablet: Bool = true) -> Desk {
   var desk = Desk.new()
-  for _ in 0..each(0, 1, 2) { desk.restart() }  // With 0, the backup is older than visits.
+  for _ in 0..each(0, 1, 2) { desk.state.start(0) }  // With 0, the backup is older than visits.
   expect desk.admit("laptop", 0)
   if backup_knows_tablet { expect desk.admit("tablet", 0) }
   desk.laptop(do.create("a", "Bees", ["backed up"]))
 
-  desk.restart()
+  desk.state.start(skip)
   expect desk.admit("laptop", 1)
   desk
 }
 
 test "a device that has a lost revision is turned away, however far the server has got" {
   backup_knows_tablet = each(true, false)
-  var desk = restored_desk(backup_knows_tablet)
+  var desk = restored_desk(each(0, 1000), backup_knows_tablet)
   for _ in 0..each(0..5) { desk.laptop(do.rewrite("a1", "laptop's")) }
   if each(true, false) { desk.restart() }
   expect not desk.admit("tablet", 3)
@@ -30,7 +30,7 @@ test "a device that has a lost revision is turned away, however far the server h
 }
 
 test "an edit that was made on a lost revision is refused, even once its device has started again" {
-  var desk = restored_desk()
+  var desk = restored_desk(skip: 1000)
   for _ in 0..each(1..5) { desk.laptop(do.rewrite("a1", "laptop's")) }
   expect not desk.admit("tablet", 3)
   expect desk.admit("tablet", 0)
@@ -109,7 +109,7 @@ test "a device that stays offline through restarts is still believed" {
   desk.laptop(do.rewrite("a1", "seen"))
   desk.sync_tablet()
   for title in ["Apis", "Honeybees"] {
-    desk.restart()
+    desk.state.start(1000)
     expect desk.admit("laptop", desk.state.revision)
     desk.laptop(do.rename("a", title))
   }
@@ -117,13 +117,19 @@ test "a device that stays offline through restarts is still believed" {
   expect desk.admit("tablet", 2)
   desk.tablet(do.rewrite("a1", "[[Bees]]"))
   expect desk.read("a") == "Honeybees: [[Honeybees]]"
-  expect desk.state.revision == 5
+  expect desk.state.revision == 2005
 }
 
 test "an absurd revision doesn't use up the numbers" {
   var desk = restored_desk()
   expect not desk.admit("tablet", each(1 << 48, Int.max_value()))
   expect desk.state.revision == 1
+}
+
+test "ten restarts a day for 25 years still leave plenty of revisions to choose from" {
+  var revision = 0
+  for _ in 0..10 * 365 * 25 { revision += visits.random_skip(revision) + 1000 }
+  expect revision < 6 << 50
 }
 
 // One copy of the data, with the steps of the test that are in its history.
@@ -145,9 +151,9 @@ fn Folder.check(self, delivery: Delivery) {
   }
 }
 
-test "whichever copy the server starts on, it believes its own revisions and no others" (
-  seed: u64,
-) {
+// Generated answers would give two copies the same jump far more often than real ones do.
+test "whichever copy the server starts on, it believes its own revisions and no others" (seed: u64)
+    with Random = FakeRandom { seed } {
   var rng = random.new(seed), folder = Folder {}, deliveries = List<Delivery>()
   var copies: List<Folder> = [Folder {}]
   folder.desk.restart()

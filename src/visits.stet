@@ -1,9 +1,10 @@
 // Which revisions each device may have been sent.
 //
-// After a restore from a backup, new edits get the numbers of the lost ones, so a number alone
-// doesn't say what a device has seen. The server can't tell a restore from any other start. But the
-// backup doesn't have the sign-ins that came after it either. So a device is only believed about a
-// revision that falls in one of its visits, which lasts from its sign-in until the server stops.
+// The server can't tell a restore, or a wrong folder, from any other start. So each run skips a
+// random number of revisions before its first edit, and two copies of the data go on with different
+// ones. A device is only believed about a revision that wasn't skipped, and that falls in one of
+// its visits. A visit lasts from its sign-in until the server stops, and a backup lacks the later
+// ones.
 import server/store
 import ./stamps { Device, Revision }
 
@@ -12,7 +13,18 @@ type Run = Int where it >= 0
 
 data Visit { run: Run, first: Revision }
 
-// Nothing can have been restored before the first restart, so every device is believed until then.
+// A run finds the data at the revision `from`, and its first edit makes the revision `to`.
+data Jump { from: Revision, to: Revision }
+
+fn Jump.skips(self, revision: Revision) -> Bool { @from < revision < @to }
+
+// From here on, some JSON readers lose count.
+pub const revision_limit = 1 << 53
+
+// This is a small share of the revisions that are left, so that restarts don't use them up.
+pub fn random_skip(revision: Revision) -> Size { Random.below((revision_limit - revision) >> 16) }
+
+// Every device counts as having visited the first run, since the oldest data has no sign-ins.
 const first_run = Visit { run: 0, first: 0 }
 
 pub type Visits {
@@ -20,6 +32,7 @@ pub type Visits {
   run: Run = 0,
   last_revisions: store.Table<Run, Revision> = store.Table(),  // of the runs that have ended
   by_device: store.Table<Device, List<Visit>> = store.Table(),
+  jumps: store.Table<Run, Jump> = store.Table(),  // An earlier release's runs have none.
 }
 
 pub Visits is store.Tables
@@ -30,12 +43,18 @@ fn Visits.of(self, device: Device) -> List<Visit> { @by_device.get(device) else 
 
 // A visit that hasn't ended covers all the revisions that are still to come.
 pub fn Visits.covers(self, device: Device, seen: Revision) -> Bool {
-  @of(device).any(visit => visit.first <= seen <= (@last_revisions.get(visit.run) else seen))
+  @of(device).any(visit => {
+    visit.first <= seen <= (@last_revisions.get(visit.run) else seen)
+      and not (@jumps.get(visit.run) is some(jump) and jump.skips(seen))
+  })
 }
 
-pub fn Visits.is_visiting(self, device: Device) -> Bool {
-  @of(device).any(visit => visit.run == @run)
+pub fn Visits.revision_after(self, revision: Revision) -> Revision {
+  next = revision + 1
+  if @jumps.get(@run) is some(jump) and jump.skips(next) { jump.to } else { next }
 }
+
+fn Visits.is_visiting(self, device: Device) -> Bool { @of(device).any(visit => visit.run == @run) }
 
 // Each earlier run has ended by this revision, and the present one hasn't ended.
 pub spec fn Visits.is_valid_at(self, revision: Revision) -> Bool {
@@ -71,7 +90,7 @@ pub fn Visits.begin(edit self, device: Device, revision: Revision) {
 }
 
 // Ends every visit at the revision that the server found on its disk.
-pub fn Visits.start_run(edit self, revision: Revision) {
+pub fn Visits.start_run(edit self, revision: Revision, skip: Size) {
   // Data that was saved before visits were recorded has had its first run too.
   if @has_started or revision > 0 {
     @last_revisions.insert(@run, revision)
@@ -79,4 +98,5 @@ pub fn Visits.start_run(edit self, revision: Revision) {
   }
 
   @has_started = true
+  @jumps.insert(@run, Jump { from: revision, to: revision + skip + 1 })
 }
