@@ -1,3 +1,4 @@
+import ./backlinks
 import ./helpers as do { Desk }
 
 // Both devices have seen these notes.
@@ -268,4 +269,29 @@ test "a text that's sent back as it was received doesn't change" (parts: List<Fr
   received = desk.read("j")
   desk.laptop(do.rewrite("j1", received.trim_prefix("Journal: ")))
   expect desk.read("j") == received
+}
+
+test "code comes back as it was typed, and a backtick without a partner doesn't start any" {
+  var desk = desk_with_link()
+  start = each(
+    "`x[[1]]` and `[[Bees]]`, but",
+    "```\nif [[ -f x ]]; then echo `date` ![[#a1]]; fi\n```",
+    "5` from",
+  )
+  desk.laptop(do.rewrite("j1", "{start} [[Bees]]"))
+  desk.laptop(do.rename("a", "Apis"))
+  expect desk.read("j") == "Journal: {start} [[Apis]]"
+  expect desk.shown("j").is_empty()
+}
+
+test "a backtick in a title doesn't turn its link into code" {
+  var desk = desk_with_link()
+  desk.laptop(do.rewrite("j1", "5` from [[Bees]]"))
+  desk.laptop(do.rename("a", "Hawai`i"))
+  expect desk.read("j") == "Journal: 5` from [[Hawai`i]]"
+
+  desk.laptop(do.rewrite("j1", "6` from [[Hawai`i]]"))
+  desk.laptop(do.rename("a", "Maui"))
+  expect desk.read("j") == "Journal: 6` from [[Maui]]"
+  expect backlinks.of(desk.state.collection, "a").map(it => it.note) == ["j"]
 }
