@@ -18,6 +18,7 @@
 4. A device that has caught up has the same text, embeds and backlinks as the server.
 5. An edit that the server confirmed survives a crash, and sending it again doesn't apply it twice.
 6. Only my own devices can read or change my notes.
+7. Code comes back exactly as I typed it.
 
 ## Other rules
 **Titles**
@@ -26,6 +27,10 @@
 - If an offline device shows one title on two notes, a link means the one that it named last. Once it has renamed, merged or deleted one of them, a link means the other.
 - If a device gives a title to another note while offline, a paragraph that already showed that title keeps its link, and other paragraphs get the new note.
 - Brackets that don't make a link are plain text, and so is a link by an unknown note id, or a `missing` link without its title. A whole note can't be embedded.
+
+**Code**
+- Brackets that have the form of a link keep their backticks to themselves, even inside code, or with an unknown id.
+- A paragraph that an earlier release saved keeps its links, even between backticks, until it's rewritten.
 
 **Edits that cross**
 - Of two renames of a note, or two splits or moves of a paragraph, the one that arrives later wins.

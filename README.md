@@ -33,6 +33,8 @@ The laptop is sent the tablet's note, with `"text":"[[Honeybees]]: ![[Honeybees#
 | `[[Title#note:n]]` | A link to the note whose id is `n`, whatever its title |
 | `[[Title#deleted:n]]`, `[[Title#missing:n]]`, `[[Title#removed:p]]` | How the server writes a link to a deleted note, a note that hasn't been written, and a removed paragraph. Send these back as they are. A `missing` link whose id doesn't go with its title is read as `[[Title]]` |
 
+Code goes from a run of backticks to the next run of the same length in that paragraph, even across line breaks. It comes back exactly as typed, and makes no link, embed or backlink. A run without a partner is ordinary text. A backtick within a link's own brackets belongs to its title, and neither opens nor closes code.
+
 Where an embed can't be filled in, it's shown as `[circular embed]`, `[removed paragraph]`, `[missing paragraph]`, `[embed too deep]` or `[embed too large]`. A paragraph that's in conflict is embedded as `[conflict: one | other]`.
 
 ## The protocol
@@ -86,7 +88,7 @@ The proofs take the store's tables and the library's check of a token on trust. 
 - If the device has itself given that title to another note since, it means that one. Once the device renames, merges or deletes that one, the title goes back to a note that still shows it there.
 - A title that a paragraph already showed keeps its note instead, given the versions and titles that the device had. Finding the replaced versions, and the title that each link then had, is only tested.
 - A link is written back with the present title of its note, after any merges, or of the note that now holds its paragraph. `[[Title]]` by itself reads back as that title.
-- Only tested: which missing note a link waits for and which note supplies it, reading a link that has an id, and finding links in a longer text.
+- Only tested: which missing note a link waits for and which note supplies it, reading a link that has an id, and finding links and code in a longer text.
 
 **Proved about text**
 - After any edit, including a deletion, merge, split or move, each text that another device wrote after its `seen` is still in its paragraph, in a live note. Each paragraph is listed once, by its own note alone.
@@ -102,5 +104,6 @@ The proofs take the store's tables and the library's check of a token on trust. 
 
 **Only tested:** everything else, including embeds, backlinks and which updates are sent.
 - Random offline edits from three devices are compared with a model of what each meant. That covers titles, the order of paragraphs, conflicts, splits, merges, deletions, embeds, backlinks and the updates that are sent. It draws links by title, in either case, by note and by paragraph, and titles that have been given up, that a screen shows twice or that no note has had. After each edit, it tries every title on that device's screen.
+- Random texts show that code comes back as typed, also when embedded, and that no rename turns a link into code.
 - Simulated crashes, disk faults and races show that a confirmed edit is kept, and is applied once. Simulated restores, and random switches among copies of the data, show that each copy believes the revisions that it sent and none that another made, and that links keep their titles when they're sent again.
 - test/large.py runs the built server with 5,000 notes, and with the largest notes and lines that it allows. It also checks that 5,000 edits cost about the same offline as online.

@@ -343,7 +343,7 @@ test "through renames and rewrites, code stays as typed and every other link sta
     desk.laptop(do.rename("a", title))
     text = expected.replace("@", title)
     expect desk.read("j") == "Journal: {text}"
-    expect desk.shown("j").size == if expected.has('!') { 1 } else { 0 }
+    expect desk.shown("j").size == if expected.contains("![[@") { 1 } else { 0 }
     expect desk.shown("e") == [expected.replace("![[@#a1]]", "one").replace("@", title)]
     expect backlinks.of(desk.state.collection, "a").size == if expected.has('@') { 1 } else { 0 }
     desk.laptop(do.rewrite("j1", text))

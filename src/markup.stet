@@ -1,5 +1,6 @@
 // Finds the links and embeds in a paragraph's text. Any text is valid, since brackets that don't
-// make a link are just words.
+// make a link are just words. So is code, which goes from a run of backticks to the next run of
+// that size.
 import unicode
 import ./names { NoteId, Title }
 import ./paragraphs { Passage }
@@ -18,8 +19,9 @@ pub fn parse(text: Str) -> List<Mark> {
     if text == "[[{title}]]" { result == [Mark.title(title)] }
   }
 
+  last_runs = last_runs_by_size(text)
   var marks = List<Mark>(), taken = 0, at = 0
-  while text.bytes[at..].find_bytes("[[") is some(offset) {
+  while text.bytes[at..].find_in(openers) is some(offset) {
     invariant every title: Title {
       if text == "[[{title}]]" {
         (at == 0 and taken == 0 and marks.size == 0)
@@ -28,10 +30,14 @@ pub fn parse(text: Str) -> List<Mark> {
     }
 
     start = at + offset
+    if text[start] == '`' {
+      at = end_of_code(text, run_at(text, start), last_runs)
+      continue
+    }
+
     at = start + 1
-    inside = bracketed(text[start + 2..]) else continue
-    var mark = parse_link(inside) else continue
-    var words = text[taken..start]
+    (link, end) = link_at(text, start) else continue
+    var mark = link, words = text[taken..start]
     if mark is :passage(passage) and words.strip_suffix("!") is some(rest) {
       mark = :embed(passage)
       words = rest
@@ -39,7 +45,7 @@ pub fn parse(text: Str) -> List<Mark> {
 
     if not words.is_empty() { marks.push(:words(words)) }
     marks.push(mark)
-    taken = start + inside.size + 4
+    taken = end
     at = taken
   }
 
@@ -47,7 +53,54 @@ pub fn parse(text: Str) -> List<Mark> {
   marks
 }
 
+const openers = ascii_set("[`")
 const brackets = ascii_set("[]")
+
+// A run of backticks.
+data Run { size: Int, end: Int }
+
+fn run_at(text: Str, start: Int) -> Run {
+  end = text.bytes.skip(start, "`")
+  Run { size: end - start, end }
+}
+
+// A backtick within a link's brackets belongs to its title, even after a run that has opened code.
+// Otherwise a rename could give that run a partner.
+fn next_run(text: Str, from: Int) -> Run? {
+  var at = from
+  loop {
+    at += try text.bytes[at..].find_in(openers)
+    if text[at] == '`' { return run_at(text, at) }
+    at = if link_at(text, at) is some((_, end)) { end } else { at + 1 }
+  }
+}
+
+// These have no partner after them, and a search for each would read the rest of the text.
+fn last_runs_by_size(text: Str) -> Map<Int, Run> {
+  var runs = Map<Int, Run>(), at = 0
+  while text.bytes[at..].has('`') and next_run(text, at) is some(run) {
+    runs[run.size] = run
+    at = run.end
+  }
+
+  runs
+}
+
+// Returns the end of this run's partner, or its own end if it has none.
+fn end_of_code(text: Str, opening: Run, last_runs: Map<Int, Run>) -> Int {
+  if last_runs.get(opening.size) == opening { return opening.end }
+  var run = opening
+  loop {
+    run = next_run(text, run.end) else panic("a later run has this size")
+    if run.size == opening.size { return run.end }
+  }
+}
+
+// Returns the link that starts here, and where it ends.
+fn link_at(text: Str, start: Int) -> (Mark, Int)? {
+  inside = try bracketed(try text[start..].strip_prefix("[["))
+  (try parse_link(inside), start + inside.size + 4)
+}
 
 // Returns the text up to the next bracket, if that's the start of "]]".
 fn bracketed(text: Str) -> Str? {

@@ -141,6 +141,15 @@ def use_largest_notes(laptop):
     doubling = [f"![[#bomb-{i + 1}]]" * 2 for i in range(90)] + ["end"]
     save(laptop, "add embeds that double 90 times", create("bomb", "Bomb", doubling))
 
+    room = MAX_NOTE_SIZE - 100
+    for note, what, text in [
+        ("code", "the longest code", "`" + "x[[1]]" * (room // 6 - 1) + "`"),
+        ("spans", "the most pieces of code", "` " * (room // 2)),
+        ("runs", "the most runs without a partner", "[".join("`" * i for i in range(1, 2890))),
+    ]:
+        save(laptop, f"add {what}", create(note, note, [text]))
+        assert laptop.first_version(note)["text"] == text
+
     with timed("refuse the longest lines"):
         unknown = [f"[[{i}]]" for i in range(800_000)]
         assert laptop.submit([create("over", "Over", ["".join(unknown)])]) == "too_large"
