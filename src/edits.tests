@@ -134,6 +134,38 @@ test "a note that's brought back has the title that its writer gave it" {
   expect desk.read("a") == "Apis: mine"
 }
 
+// Both devices have also seen a note that embeds Bees' second paragraph.
+fn desk_with_log() -> Desk {
+  var desk = desk_with_bees()
+  desk.laptop(do.create("l", "Log", ["![[Bees#a2]]"]))
+  desk.sync_tablet()
+  desk
+}
+
+test "a split brings back a deleted paragraph, unless its device had seen the deletion" {
+  var desk = desk_with_log()
+  desk.laptop(do.delete("a", ["a1", "a2"]))
+  has_seen = each(false, true)
+  if has_seen { desk.sync_tablet() }
+  desk.tablet(do.split(["a2"], "s", "Stings"))
+  expect desk.read("a") == "gone"
+  if has_seen {
+    expect desk.read("s") == "Stings: "
+  } else {
+    expect [desk.read("s"), desk.read("l")] == ["Stings: two", "Log: ![[Stings#a2]]"]
+    expect desk.shown("l") == ["two"]
+  }
+}
+
+test "a merge brings back a deleted note, but not what had been removed from it" {
+  var desk = desk_with_log()
+  desk.laptop(do.remove("a1"))
+  desk.laptop(do.delete("a", ["a2"]))
+  desk.tablet(do.merge("a", "l"))
+  expect desk.read("l") == "Log: ![[Log#a2]] / two"
+  expect desk.shown("l") == ["two"]
+}
+
 test "an edit that names something unknown, or reuses an id, is refused" {
   var desk = desk_with_bees()
   expect desk.laptop(do.create("a", "Wasps")) fails :id_taken

@@ -262,6 +262,23 @@ test "a tablet's offline link and embed catch up with a split and a rename" {
   })
 }
 
+test "a paragraph that was split off offline outlives a deletion and a restart" {
+  with_server(() => {
+    _ = sign_in("laptop", "laptop")
+    first = revision_in(send("laptop", create_with_text))
+    _ = send("laptop", submission(2, first, `"type":"delete","note":"bees","paragraphs":["p"]`))
+
+    power_loss()
+    start([])
+    _ = sign_in("tablet", "tablet", first)
+    split = `"type":"split","paragraphs":["p"],"new_note":"s","title":"Stings"`
+    expect send("tablet", submission(1, first, split)).has(
+      `{"type":"note","note":"s","title":"Stings",`
+        + `"paragraphs":[{"paragraph":"p","versions":[{"device":"laptop","text":"old"}]}]}`
+    )
+  })
+}
+
 test "an edit that can't be saved isn't shown to anyone" {
   with_server(() => {
     _ = sign_in("laptop", "laptop")
