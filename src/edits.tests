@@ -1,4 +1,5 @@
 import ./helpers as do { Desk }
+import ./stamps { Device, Revision }
 
 // Both devices have seen this note.
 fn desk_with_bees() -> Desk {
@@ -164,6 +165,57 @@ test "a merge brings back a deleted note, but not what had been removed from it"
   desk.tablet(do.merge("a", "l"))
   expect desk.read("l") == "Log: ![[Log#a2]] / two"
   expect desk.shown("l") == ["two"]
+}
+
+type Writer = tablet | phone
+type Touch = rewrite | remove | insert_after
+data Retouch { writer: Writer, touch: Touch, is_first: Bool, is_behind: Bool }
+
+fn Desk.retouch(edit self, retouch: Retouch, seen: Revision, word: Str) {
+  id: ParagraphId = if retouch.is_first { "a1" } else { "a2" }
+  text = "{word} [[#note:l]] ![[#l1]]"
+  @submit(
+    Device(retouch.writer.name),
+    if retouch.is_behind { 0 } else { seen },
+    match retouch.touch {
+      :rewrite => do.rewrite(id, text)
+      :remove => do.remove(id)
+      :insert_after => do.insert("a", id, ParagraphId(word), text)
+    },
+  )
+}
+
+test "the notes are the same whether a deletion arrives before or after a split, move or merge" (
+  earlier: [Retouch?; 3],
+  crossing: [Retouch?; 3],
+) {
+  var start = desk_with_log()
+  for i, step in earlier {
+    if step is some(retouch) { start.retouch(retouch, start.state.revision, "earlier{i}") }
+  }
+
+  seen = start.state.revision
+  shown = start.state.collection.note("a").paragraphs
+    .filter(id => not start.state.collection.is_removed(id))
+  carry = each(
+    do.split(["a2"], "new", "Stings"),
+    do.move(["a2", "a1"], "l", "l1"),
+    do.move(["a2"], "a", none),
+    do.merge("a", "l"),
+  )
+  outcomes = [true, false].map(is_deletion_first => {
+    var desk = copy start
+    if is_deletion_first { desk.submit("laptop", seen, do.delete("a", shown)) }
+    for i, step in crossing {
+      if step is some(retouch) { desk.retouch(retouch, seen, "crossing{i}") }
+    }
+
+    desk.submit("tablet", seen, carry)
+    if not is_deletion_first { desk.submit("laptop", seen, do.delete("a", shown)) }
+    desk.state.collection.notes.all().keys().map(id => (desk.read(id), desk.shown(id)))
+  })
+
+  expect outcomes[0] == outcomes[1]
 }
 
 test "an edit that names something unknown, or reuses an id, is refused" {

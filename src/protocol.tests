@@ -88,9 +88,13 @@ fn Glossary.meaning(self, title: Str) -> NoteId? {
 // Its paragraphs include those that have been removed.
 type ModelNote { title: Text, is_gone: Bool = false, paragraphs: List<ParagraphId> = [] }
 
+type Deletion { note: NoteId, step: Int }
+type DeletedWord { paragraph: ParagraphId, deletions: List<Deletion> = [] }
+
 type Model {
   intents: Map<Text, List<Intent>> = Map(),  // By the word that begins the text.
   kept_words: Map<Text, ParagraphId> = Map(),
+  deleted_words: Map<Text, DeletedWord> = Map(),
   notes: Map<NoteId, ModelNote> = Map(),
   merged_into: Map<NoteId, NoteId> = Map(),  // It also has the awaited notes that were supplied.
   glossary: Glossary = Glossary {},
@@ -140,17 +144,30 @@ fn Model.rename(edit self, id: NoteId, title: Text) {
 }
 
 // Puts paragraphs after their neighbor, wherever that is, or else at the start of the note.
-fn Model.put(edit self, ids: List<ParagraphId>, note: NoteId, neighbor: ParagraphId?) {
+fn Model.put(
+  edit self,
+  screen: Screen,
+  ids: List<ParagraphId>,
+  note: NoteId,
+  neighbor: ParagraphId?,
+) {
   home = if neighbor is some(other) { @home(other) } else { @follow(note) }
   for id in @notes.keys() { @note(id).paragraphs.retain(it => not ids.has(it)) }
 
   others = @note(home).paragraphs
   index = if others.find_where(it => it == neighbor) is some(at) { at + 1 } else { 0 }
   @note(home).paragraphs = others[..index] + ids + others[index..]
+  for word, deleted in copy @deleted_words {
+    if not ids.has(deleted.paragraph) { continue }
+    if deleted.deletions.any(it => it.note == home or screen.knows(it)) { continue }
+    @kept_words[word] = deleted.paragraph
+    @deleted_words.swap_remove(word)
+  }
+
   if ids.any(id => @has_text(id)) { @revive(home) }
 }
 
-fn Model.merge(edit self, id: NoteId, into: NoteId) {
+fn Model.merge(edit self, screen: Screen, id: NoteId, into: NoteId) {
   (source, target) = (@follow(id), @follow(into))
   if source == target { return }
 
@@ -158,15 +175,28 @@ fn Model.merge(edit self, id: NoteId, into: NoteId) {
   @merged_into[source] = target
   @note(source).is_gone = true
   if not was.is_gone { @revive(target) }
-  @put(was.paragraphs, target, @note(target).paragraphs.last())
+  @put(screen, was.paragraphs, target, @note(target).paragraphs.last())
 }
 
 fn Model.delete_if_empty(edit self, id: NoteId) {
   if not @note(id).paragraphs.any(it => @has_text(it)) { @note(id).is_gone = true }
 }
 
-fn Model.drop_words(edit self, texts: [Text]) {
-  for text in texts { @kept_words.swap_remove(word_of(text)) }
+fn Model.drop_words(edit self, words: [Text]) {
+  for word in words {
+    @kept_words.swap_remove(word)
+    @deleted_words.swap_remove(word)
+  }
+}
+
+fn Model.delete_words(edit self, words: [Text], deletion: Deletion) {
+  for word in words {
+    if @kept_words.swap_remove(word) is some(paragraph) {
+      @deleted_words[word] = DeletedWord { paragraph }
+    }
+
+    if edit @deleted_words.get(word) is some(deleted) { deleted.deletions.push(deletion) }
+  }
 }
 
 fn Model.spell(self, intent: Intent) -> Text {
@@ -252,11 +282,20 @@ type Screen {
   homes: Map<ParagraphId, NoteId> = Map(),
   texts: Map<ParagraphId, List<Text>> = Map(),
   glossary: Glossary = Glossary {},
+  synced_at: Int = 0,
+  deleted_words: Map<Text, DeletedWord> = Map(),  // It would show these, but for a deletion.
+  own_deletions: List<Deletion> = [],
 }
 
-fn Screen.sync(edit self, state: State, glossary: Glossary) {
+fn Screen.sync(edit self, state: State, model: Model, step: Int) {
   @replica.catch_up(state)
-  self = Screen { replica: @replica, glossary }
+  self = Screen {
+    replica: @replica,
+    glossary: model.glossary,
+    synced_at: step,
+    deleted_words: model.deleted_words,
+  }
+
   for id, note in @replica.notes {
     @titles[id] = note.title
     for paragraph in note.paragraphs {
@@ -264,6 +303,20 @@ fn Screen.sync(edit self, state: State, glossary: Glossary) {
       @texts[paragraph.paragraph] = paragraph.versions.map(version => version.text)
     }
   }
+}
+
+fn Screen.knows(self, deletion: Deletion) -> Bool {
+  deletion.step < @synced_at or @own_deletions.has(deletion)
+}
+
+// Returns the words that an edit of this paragraph replaces.
+fn Screen.words_in(self, id: ParagraphId) -> List<Text> {
+  (@texts.get(id) else []).map(text => word_of(text))
+    + @deleted_words.filter_map((word, deleted) => if deleted.paragraph == id {
+      word
+    } else {
+      none
+    })
 }
 
 fn Screen.paragraphs_in(self, note: NoteId) -> List<ParagraphId> {
@@ -313,7 +366,7 @@ fn Run.write(edit self, edit screen: Screen, id: ParagraphId) -> Text {
     intents.push(@model.intent_in(old_texts, link) else intent)
   }
 
-  @model.drop_words(old_texts)
+  @model.drop_words(screen.words_in(id))
   @model.kept_words[word] = id
   @model.revive(@model.home(id))
   @model.intents[word] = intents
@@ -364,14 +417,13 @@ fn Run.place(edit self, edit screen: Screen, ids: List<ParagraphId>, note: NoteI
   others = screen.paragraphs_in(note).filter(other => not ids.has(other))
   neighbor = if @rng.below(3) == 0 { none } else { @pick(others) }
   for id in ids { screen.homes[id] = note }
-  @model.put(ids, note, neighbor)
+  @model.put(screen, ids, note, neighbor)
   neighbor
 }
 
-fn Run.forget(edit self, edit screen: Screen, id: ParagraphId, is_removed: Bool) {
-  texts = screen.texts.swap_remove(id) else panic("it isn't shown")
-  _ = screen.homes.swap_remove(id)
-  if is_removed { @model.drop_words(texts) }
+fn Screen.forget(edit self, id: ParagraphId) {
+  _ = @texts.swap_remove(id) else panic("it isn't shown")
+  _ = @homes.swap_remove(id)
 }
 
 // Makes an edit on the screen and in the model, unless the screen has nothing to make it on.
@@ -407,16 +459,19 @@ fn Run.act(edit self, edit screen: Screen, action: Action) -> Edit? {
       into = try @pick(screen.titles.keys().filter(other => other != id))
       for moved in screen.paragraphs_in(id) { screen.homes[moved] = into }
       _ = screen.titles.swap_remove(id)
-      @model.merge(id, into)
+      @model.merge(screen, id, into)
       do.merge(id, into)
     }
     :delete => {
       id = try note
       listed = screen.paragraphs_in(id)
+      deletion = Deletion { note: id, step: @step }
       for each_id in listed {
-        @forget(edit screen, each_id, is_removed: @model.home(each_id) == id)
+        if @model.home(each_id) == id { @model.delete_words(screen.words_in(each_id), deletion) }
+        screen.forget(each_id)
       }
 
+      screen.own_deletions.push(deletion)
       _ = screen.titles.swap_remove(id)
       @model.delete_if_empty(id)
       do.delete(id, listed)
@@ -433,7 +488,8 @@ fn Run.act(edit self, edit screen: Screen, action: Action) -> Edit? {
       do.move(moved, try note, @place(edit screen, moved, try note))
     }
     :remove => {
-      @forget(edit screen, try paragraph, is_removed: true)
+      @model.drop_words(screen.words_in(try paragraph))
+      screen.forget(try paragraph)
       do.remove(try paragraph)
     }
   }
@@ -461,7 +517,7 @@ fn check_random_run(seed: u64, steps: Int) {
     if step % 25 == 0 { desk.restart() }
     expect desk.state.admit(name, screen.replica.revision)
     if run.rng.below([1, 5, 12][device]) == 0 {
-      screen.sync(desk.state, run.model.glossary)
+      screen.sync(desk.state, run.model, step)
       expect screen.replica == watcher
     }
 
