@@ -2,7 +2,7 @@
 
 ## Open questions
 - **Should there be a way to write `[[…]]` that isn't a link?** There's none, so R's `x[[1]]` comes back as `x[[1#missing:~7]]`, and the shell's `[[ -f x ]]` loses its spaces too. The alternative is to leave text between backticks alone.
-- **Should a split, move or merge bring back text that another device has deleted?** It doesn't, since that device had seen the text. So a paragraph that's split off offline is kept if the split arrives first, and is lost if the deletion does.
+- **Should a move within a note bring back text that an unseen deletion of that note took?** It doesn't. The text would have been deleted had the move arrived first, and it was never taken out of the note. A later move out of it still brings it back.
 - **If two devices merge one note into different notes, should those two become one?** They do. After "A into B" and an offline "A into C", all of B is in C. The alternative is to ignore the later merge.
 - **Should a link keep its note when it's cut from one paragraph and pasted in another?** Not if its own device has given that title to another note while offline, since the server can't tell it from a new link. A device can avoid that by sending `[[Title#note:n]]`.
 - **Should a conflicting rewrite be kept even if it overfills its note?** It's refused with `too_large`, so the device has to hold on to it. The alternative is to let conflicts exceed the 4 MiB.
@@ -19,6 +19,7 @@
 5. An edit that the server confirmed survives a crash, and sending it again doesn't apply it twice.
 6. Only my own devices can read or change my notes.
 7. Code comes back exactly as I typed it.
+8. Text that I take out of a note survives another device's deletion of that note, whichever arrives first.
 
 ## Other rules
 **Titles**
@@ -37,6 +38,8 @@
 - A new paragraph goes after its neighbor, wherever that has gone. A split takes only the paragraphs that it lists.
 - Conflicting rewrites that read the same are shown once. A rewrite by a device that has seen all of the versions ends the conflict.
 - A deletion spares the paragraphs that have left the note, and any text that its device hadn't seen. The note stays if anything is left in it.
+- Text that's brought back keeps its device and its age. So a rewrite or a removal by a device that had seen the deletion replaces it, whichever arrives first.
+- If two devices delete a note, neither brings its text back.
 - Writing in a deleted note, or moving or merging into it, brings it back with just that text.
 - Merging or adding to a note that has been merged acts on the note that took it in. Renaming or deleting it leaves that note alone.
 
@@ -49,7 +52,7 @@
 - A note's embeds may show another 4 MiB, and go 100 deep. They take that room in order, so after a large tangle of them, even a short one may be shown as too large.
 - A line may be 8 MiB, and the first one 4 KiB. A malformed line closes the connection.
 - A repeat of one of a device's last 10,000 edits is confirmed again. An older one is refused with `number_used`.
-- The history of titles and links is never dropped, since a device may be offline for any length of time. It's held in memory with the notes.
+- The history of titles and links is never dropped, since a device may be offline for any length of time. Nor is a deleted note's text, unless its paragraphs are removed or rewritten. Both are held in memory with the notes, and don't count toward a note's size.
 
 **Restarts and restores**
 - A device is believed about a revision only if the saved data shows that the server was at that revision between one of the device's sign-ins and the next stop. Otherwise its sign-in or its edit gets `unknown_revision`, whatever the edit's number is. A device that's given a new name in DEVICES has to start again too.

@@ -55,6 +55,8 @@ Each message is a line of JSON. A device begins with `{"token":…,"seen":…}`,
 | `move` | `paragraphs`, `note`, optional `after` | Moves paragraphs, which keep their links and embeds |
 | `remove` | `paragraph` | Removes the versions that the device has seen |
 
+A split, move or merge by a device that hadn't seen a note's deletion brings back the text that the deletion took from the paragraphs that it carries out of that note. A merge carries them all. Text that a `remove` or a `rewrite` replaced, or would have but for the deletion, doesn't come back. Nor does text that was deleted by a release that didn't keep it.
+
 Devices choose the ids of new notes and paragraphs, such as UUIDs. An id is 1 to 64 letters, digits, `-` and `_`, and can't be used again. A title is 1 to 200 bytes, with no `[`, `]`, `#` or ASCII control character, and no space at either end. A device leaves the rewriting of links to the server.
 
 The server's messages have a `type` too:
@@ -93,7 +95,8 @@ The proofs take the store's tables and the library's check of a token on trust. 
 **Proved about text**
 - After any edit, including a deletion, merge, split or move, each text that another device wrote after its `seen` is still in its paragraph, in a live note. Each paragraph is listed once, by its own note alone.
 - The step that rewrites or removes a paragraph drops just the versions that the device had seen, and keeps the new text that it's given.
-- Only tested: the order of paragraphs, which note an edit puts them in, and turning a stored note into a message.
+- A deletion keeps aside every version that it takes. A split, move or merge gives the paragraphs that it carries each version that's aside, unless its device had seen the deletion or is putting them in the deleted note. It changes no other text.
+- Only tested: that such a version stays aside until it's brought back, removed or rewritten, the order of paragraphs, which note an edit puts them in, and turning a stored note into a message.
 
 **Proved about devices**
 - Until a connection has given a valid token, the store is neither read nor changed for it. Its edits are saved under that token's device.
@@ -104,6 +107,7 @@ The proofs take the store's tables and the library's check of a token on trust. 
 
 **Only tested:** everything else, including embeds, backlinks and which updates are sent.
 - Random offline edits from three devices are compared with a model of what each meant. That covers titles, the order of paragraphs, conflicts, splits, merges, deletions, embeds, backlinks and the updates that are sent. It draws links by title, in either case, by note and by paragraph, and titles that have been given up, that a screen shows twice or that no note has had. After each edit, it tries every title on that device's screen.
+- Random edits around a deletion show that the text is the same whether it arrives before or after a split, move or merge.
 - Random texts show that code comes back as typed, also when embedded, and that no rename turns a link into code.
 - Simulated crashes, disk faults and races show that a confirmed edit is kept, and is applied once. Simulated restores, and random switches among copies of the data, show that each copy believes the revisions that it sent and none that another made, and that links keep their titles when they're sent again.
 - test/large.py runs the built server with 5,000 notes, and with the largest notes and lines that it allows. It also checks that 5,000 edits cost about the same offline as online.

@@ -1,7 +1,8 @@
-// The stored notes and paragraphs. No row is ever removed, so a stored id always finds its row.
+// The stored notes and paragraphs. None is ever removed, so a stored id always finds its row.
 part collection_notes
 part collection_titles
 part collection_paragraphs
+part collection_deletions
 part collection_history
 part collection_rules, collection_spec
 
@@ -78,6 +79,9 @@ pub type Collection {
 
   // The key has the revision that ended a version, and then the one that wrote it.
   past_links: store.Table<(ParagraphId, Revision, Revision), VersionLinks> = store.Table(),
+
+  // The text that a split, move or merge may still bring back.
+  deleted_versions: store.Table<ParagraphId, List<DeletedVersion>> = store.Table(),
 }
 
 pub Collection is store.Tables

@@ -77,7 +77,12 @@ pub fn Collection.merge(edit self, author: Author, id: NoteId, into: NoteId) {
   claim @records_headings(old self, author.stamp.revision)
   claim @extends_history(old self, author.stamp.revision)
   claim if succeeds and (old self).is_sound() and not into.is_placeholder() { @is_sound() }
-  claim @has_same_texts(old self)
+  claim @keeps_texts(old self)
+  claim if succeeds
+      and (old self).status(id) is not some(:merged(_))
+      and (old self).successor(into) != id {
+    @brings_back(old self, author, (old self).note(id).paragraphs)
+  }
 
   @release_title(author, id)
   (source_id, target_id) = (@successor(id), @successor(into))
@@ -97,14 +102,22 @@ pub fn Collection.delete(edit self, author: Author, id: NoteId, listed: [Paragra
   claim @extends_history(old self, author.stamp.revision)
   claim if (old self).is_sound() { @is_sound() }
   claim @keeps_unseen(old self, author)
+  claim @keeps_deleted(old self, author.stamp, id)
 
   @release_title(author, id)
   note = @note(id)
-  if note.status is not :live { return }
-  for paragraph in listed {
-    if @home_of(paragraph) == id { @remove(author, paragraph) }
+  once_each = Set.of(listed)
+  for paragraph in once_each {
+    invariant @keeps_deleted(old self, author.stamp, id)
+    invariant if (old self).is_sound() { @is_sound() }
+    invariant every other: ParagraphId {
+      if _rest.has(other) { @versions(other) == (old self).versions(other) }
+    }
+
+    if @home_of(paragraph) == id { @delete_versions(author, paragraph) }
   }
 
+  if note.status is not :live { return }
   if note.paragraphs.all(paragraph => @is_removed(paragraph)) { @set_status(author, id, :deleted) }
 }
 

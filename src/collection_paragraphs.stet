@@ -74,7 +74,8 @@ pub fn Collection.add_paragraphs(edit self, ids: [ParagraphId], place: Place) {
   }
 }
 
-// Takes each paragraph from whichever note it's now in.
+// Takes each paragraph from whichever note it's now in, with any text that a deletion took from it
+// without the author's knowledge.
 pub fn Collection.move_paragraphs(edit self, author: Author, ids: [ParagraphId], place: Place) {
   claim @records_headings(old self, author.stamp.revision)
   claim @extends_history(old self, author.stamp.revision)
@@ -82,7 +83,8 @@ pub fn Collection.move_paragraphs(edit self, author: Author, ids: [ParagraphId],
     @is_sound()
   }
 
-  claim @has_same_texts(old self)
+  claim @keeps_texts(old self)
+  claim if succeeds { @brings_back(old self, author, ids) }
 
   moved = Set.of(ids)
   if moved.size < ids.size or (place is :after(neighbor) and moved.has(neighbor)) {
@@ -103,6 +105,7 @@ pub fn Collection.move_paragraphs(edit self, author: Author, ids: [ParagraphId],
     @status(note) is some(:live | :deleted) and @is_sound_but_for(ids)
   }
 
+  @bring_all_back(author, ids, note)
   if ids.any(id => not @is_removed(id)) { @revive(author, note) }
 }
 
@@ -176,12 +179,22 @@ pub fn Collection.rewrite(edit self, author: Author, id: ParagraphId, content: L
   claim if (old self).is_sound() { @is_sound() }
   claim @keeps_unseen(old self, author)
 
+  @forget_deleted(author, id)
   @keep_past_links(author, id)
   @update_paragraph(id, paragraph => paragraph.rewrite(author, content))
   @revive(author, @paragraph(id).note)
 }
 
 pub fn Collection.remove(edit self, author: Author, id: ParagraphId) {
+  claim @records_links(old self, author.stamp.revision)
+  claim if (old self).is_sound() { @is_sound() }
+  claim @keeps_unseen(old self, author)
+
+  @forget_deleted(author, id)
+  @drop_versions(author, id)
+}
+
+fn Collection.drop_versions(edit self, author: Author, id: ParagraphId) {
   claim @records_links(old self, author.stamp.revision)
   claim if (old self).is_sound() { @is_sound() }
   claim @keeps_unseen(old self, author)

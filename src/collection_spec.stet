@@ -63,6 +63,71 @@ pub spec fn Collection.keeps_unseen(self, before: Collection, author: Author) ->
   }
 }
 
+// ## Deleted text
+
+spec fn Collection.deleted_from(self, id: ParagraphId) -> [DeletedVersion] {
+  if @deleted_versions.row(id) is some(deleted) { deleted } else { [] }
+}
+
+// The version was only taken by deletions that the author hadn't seen, and of other notes.
+pub spec fn Collection.can_bring_back(
+  self,
+  author: Author,
+  id: ParagraphId,
+  version: Version,
+  destination: NoteId,
+) -> Bool {
+  any deleted in @deleted_from(id) {
+    deleted.version == version and every deletion in deleted.deletions {
+      deletion.stamp.device != author.stamp.device
+        and deletion.stamp.revision > author.seen
+        and deletion.note != destination
+    }
+  }
+}
+
+// Each version is still in its paragraph, or is kept as one that this deletion took.
+pub spec fn Collection.keeps_deleted(self, before: Collection, stamp: Stamp, note: NoteId) -> Bool {
+  every id: ParagraphId {
+    every version in before.versions(id) {
+      @versions(id).has(version) or any deleted in @deleted_from(id) {
+        deleted.version == version and deleted.deletions == [Deletion { stamp, note }]
+      }
+    }
+  }
+}
+
+// The paragraph has what it had, and what can be brought back, and nothing else.
+spec fn Collection.has_brought_back(
+  self,
+  before: Collection,
+  author: Author,
+  id: ParagraphId,
+  destination: NoteId,
+) -> Bool {
+  every version: Version {
+    @versions(id).has(version)
+      == (before.versions(id).has(version)
+        or before.can_bring_back(author, id, version, destination))
+  }
+}
+
+// That's true of each carried paragraph, and the others have the text that they had.
+pub spec fn Collection.brings_back(
+  self,
+  before: Collection,
+  author: Author,
+  carried: [ParagraphId],
+) -> Bool {
+  every id: ParagraphId {
+    if carried.has(id) {
+      @home(id) is some(home) and @has_brought_back(before, author, id, home)
+    } else {
+      @versions(id) == before.versions(id)
+    }
+  }
+}
+
 // ## The history of titles
 
 pub spec fn Collection.holds_title(self, id: NoteId, key: TitleKey) -> Bool {
@@ -324,6 +389,16 @@ pub spec fn Collection.has_same_lists(self, before: Collection) -> Bool {
 
 pub spec fn Collection.has_same_texts(self, before: Collection) -> Bool {
   every id: ParagraphId { @versions(id) == before.versions(id) }
+}
+
+spec fn Collection.has_same_text_in(self, before: Collection, id: ParagraphId) -> Bool {
+  @versions(id) == before.versions(id) and @deleted_from(id) == before.deleted_from(id)
+}
+
+pub spec fn Collection.keeps_texts(self, before: Collection) -> Bool {
+  every id: ParagraphId {
+    every version in before.versions(id) { @versions(id).has(version) }
+  }
 }
 
 pub spec fn Collection.has_same_statuses(self, before: Collection) -> Bool {

@@ -61,6 +61,24 @@ pub fn apply(edit collection: Collection, author: Author, change: Edit) {
   claim collection.keeps_unseen(old collection, author)
   claim if succeeds and (old collection).is_sound() { collection.is_sound() }
 
+  // A deletion keeps what it takes, and a device that hadn't seen it brings back what it carries.
+  claim if succeeds {
+    match change {
+      :delete(request) => collection.keeps_deleted(old collection, author.stamp, request.note)
+      :split(request) => collection.brings_back(old collection, author, request.paragraphs)
+      :move(request) => collection.brings_back(old collection, author, request.paragraphs)
+      :merge(request) => if (old collection).status(request.note) is not some(:merged(_))
+          and (old collection).successor(request.into) != request.note {
+        collection.brings_back(
+          old collection,
+          author,
+          (old collection).note(request.note).paragraphs,
+        )
+      }
+      :create(_) | :rename(_) | :insert(_) | :rewrite(_) | :remove(_) => true
+    }
+  }
+
   sizes.check_texts(change.texts())
   match change {
     :create(request) => create(edit collection, author, request)

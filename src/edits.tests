@@ -167,6 +167,26 @@ test "a merge brings back a deleted note, but not what had been removed from it"
   expect desk.shown("l") == ["two"]
 }
 
+test "a device that has deleted the note itself brings nothing back, even if it wasn't the first" {
+  var desk = desk_with_bees()
+  if each(true, false) { desk.laptop(do.delete("a", ["a1", "a2"])) }
+  desk.tablet(do.delete("a", ["a1", "a2"]))
+  desk.tablet(do.split(["a2"], "s", "Stings"))
+  expect desk.read("s") == "Stings: "
+
+  desk.submit("phone", 1, do.split(["a2"], "h", "Hives"))
+  expect desk.read("h") == "Hives: two"
+}
+
+test "text that the deleting device went on to replace doesn't come back" {
+  var desk = desk_with_bees()
+  desk.laptop(do.delete("a", ["a1", "a2"]))
+  desk.laptop(do.remove("a1"))
+  desk.laptop(do.rewrite("a2", "new"))
+  desk.tablet(do.split(["a1", "a2"], "s", "Stings"))
+  expect desk.read("s") == "Stings: new"
+}
+
 type Writer = tablet | phone
 type Touch = rewrite | remove | insert_after
 data Retouch { writer: Writer, touch: Touch, is_first: Bool, is_behind: Bool }
@@ -215,7 +235,11 @@ test "the notes are the same whether a deletion arrives before or after a split,
     desk.state.collection.notes.all().keys().map(id => (desk.read(id), desk.shown(id)))
   })
 
-  expect outcomes[0] == outcomes[1]
+  // Writing in the deleted note brings that back too, and it stays when its text is moved out.
+  var expected = copy outcomes[1]
+  was_revived = crossing.any(step => step is some(retouch) and retouch.touch is not :remove)
+  if was_revived and carry is not :merge(_) and expected[0].0 == "gone" { expected[0].0 = "Bees: " }
+  expect outcomes[0] == expected
 }
 
 test "an edit that names something unknown, or reuses an id, is refused" {

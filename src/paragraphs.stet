@@ -54,3 +54,13 @@ pub fn Paragraph.rewrite(edit self, author: Author, content: List<Piece>) {
   @remove(author)
   @versions.push(Version { stamp: author.stamp, content })
 }
+
+// Puts deleted versions back where they would have been.
+pub fn Paragraph.restore(edit self, versions: [Version]) {
+  claim every version: Version {
+    @versions.has(version) == ((old @versions).has(version) or versions.has(version))
+  }
+
+  @versions.extend(versions)
+  @versions.sort_by(version => version.stamp.revision)
+}

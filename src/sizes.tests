@@ -10,3 +10,13 @@ test "no edit can take a note over 4 MiB" {
   expect desk.laptop(do.merge("a", "b")) fails :too_large
   expect desk.laptop(do.rename("a", "A longer title")) succeeds
 }
+
+test "deleted text takes no room until it's brought back" {
+  var desk = Desk.new()
+  desk.laptop(do.create("a", "Large", ["x".repeat(3 << 20)]))
+  desk.laptop(do.create("b", "Other", ["y".repeat(2 << 20)]))
+  desk.sync_tablet()
+  desk.laptop(do.delete("a", ["a1"]))
+  expect desk.tablet(do.move(["a1"], "b", none)) fails :too_large
+  expect desk.tablet(do.move(["b1"], "a", none)) succeeds
+}

@@ -136,7 +136,12 @@ def use_largest_notes(laptop):
     save(laptop, "split them off", split)
     save(laptop, "merge them back", {"type": "merge", "note": "s", "into": "many"})
     assert len(laptop.notes["many"]["paragraphs"]) == count
+    tablet = Device("tablet")
     save(laptop, "delete them", {"type": "delete", "note": "many", "paragraphs": ids})
+    save(tablet, "bring them back", {**split, "new_note": "back", "title": "Back"})
+    tablet.socket.shutdown(socket.SHUT_RDWR)
+    laptop.sync(tablet.seen)
+    assert len(laptop.notes["back"]["paragraphs"]) == count
 
     doubling = [f"![[#bomb-{i + 1}]]" * 2 for i in range(90)] + ["end"]
     save(laptop, "add embeds that double 90 times", create("bomb", "Bomb", doubling))

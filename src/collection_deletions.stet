@@ -1,0 +1,76 @@
+// Keeps the text that deleting a note took, since an offline device may have moved it out first.
+part of collection
+
+data Deletion { stamp: Stamp, note: NoteId }
+
+// The first deletion took this version, and any others would have.
+data DeletedVersion { version: Version, deletions: List<Deletion> }
+
+// A move within the deleted note wouldn't have saved it, even by arriving first.
+fn DeletedVersion.is_saved_by(self, author: Author, destination: NoteId) -> Bool {
+  @deletions.all(deletion => not author.knows(deletion.stamp) and deletion.note != destination)
+}
+
+fn Collection.set_deleted(edit self, id: ParagraphId, take deleted: List<DeletedVersion>) {
+  if deleted.is_empty() { @deleted_versions.remove(id) } else { @deleted_versions.put(id, deleted) }
+}
+
+fn Collection.delete_versions(edit self, author: Author, id: ParagraphId) {
+  claim @records_links(old self, author.stamp.revision)
+  claim if (old self).is_sound() { @is_sound() }
+  claim @keeps_unseen(old self, author)
+  claim (old self).home(id) is some(note) and @keeps_deleted(old self, author.stamp, note)
+  claim every other: ParagraphId { other == id or @has_same_text_in(old self, other) }
+
+  paragraph = @paragraph(id)
+  deletion = Deletion { stamp: author.stamp, note: paragraph.note }
+  var earlier = @deleted_versions.get(id) else []
+  for edit deleted in earlier {
+    if author.knows(deleted.version.stamp) { deleted.deletions.push(deletion) }
+  }
+
+  known = paragraph.versions.filter(version => author.knows(version.stamp))
+  taken = known.map(version => DeletedVersion { version, deletions: [deletion] })
+  @set_deleted(id, earlier + taken)
+  @drop_versions(author, id)
+}
+
+// Call this when the author replaces or removes the versions that it knows.
+fn Collection.forget_deleted(edit self, author: Author, id: ParagraphId) {
+  deleted = @deleted_versions.get(id) else return
+  @set_deleted(id, deleted.filter(it => not author.knows(it.version.stamp)))
+}
+
+// Call this once the author has moved the paragraphs.
+fn Collection.bring_all_back(edit self, author: Author, ids: [ParagraphId], destination: NoteId) {
+  proved require every id: ParagraphId { ids.count_of(id) <= 1 }
+  claim every id: ParagraphId { @home(id) == (old self).home(id) }
+  claim @keeps_texts(old self)
+  claim every id in ids { @has_brought_back(old self, author, id, destination) }
+  claim every id: ParagraphId { ids.has(id) or @versions(id) == (old self).versions(id) }
+
+  for done, moved in ids {
+    invariant every id: ParagraphId {
+      if not ids[..done].has(id) { @has_same_text_in(old self, id) }
+    }
+
+    invariant every id: ParagraphId {
+      if ids[..done].has(id) { @has_brought_back(old self, author, id, destination) }
+    }
+
+    @bring_back(author, moved, destination)
+  }
+}
+
+fn Collection.bring_back(edit self, author: Author, id: ParagraphId, destination: NoteId) {
+  claim @has_brought_back(old self, author, id, destination)
+  claim every other: ParagraphId { other == id or @has_same_text_in(old self, other) }
+  claim every other: ParagraphId { @home(other) == (old self).home(other) }
+
+  deleted = @deleted_versions.get(id) else return
+  saved = deleted.filter(it => it.is_saved_by(author, destination)).map(it => it.version)
+  if saved.is_empty() { return }
+
+  @set_deleted(id, deleted.filter(it => not it.is_saved_by(author, destination)))
+  @update_paragraph(id, paragraph => paragraph.restore(saved))
+}
