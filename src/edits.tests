@@ -100,6 +100,20 @@ test "two notes that are merged into each other become one" {
   expect [desk.read("a"), desk.read("b")] == ["gone", "Insects: ants / one / two"]
 }
 
+test "a second merge of a note is confirmed, and changes no note" {
+  var desk = desk_with_bees()
+  desk.laptop(do.create("i", "Inbox", ["new"]))
+  desk.laptop(do.create("t", "Taxes", ["due"]))
+  desk.laptop(do.create("l", "Log", ["[[Inbox]] [[Bees]]"]))
+  desk.sync_tablet()
+  desk.laptop(do.merge("i", "a"))
+  if each(false, true) { desk.sync_tablet() }
+  desk.tablet(do.merge("i", "t"))
+  expect [desk.read("a"), desk.read("t"), desk.read("l")]
+    == ["Bees: one / two / new", "Taxes: due", "Log: [[Bees]] [[Bees]]"]
+  expect desk.last_texts_sent().is_empty()
+}
+
 test "deleting a note spares what the device hadn't seen in it" {
   var desk = desk_with_bees()
   desk.laptop(do.insert("a", "a2", "new", "three"))
