@@ -61,6 +61,14 @@ pub fn apply(edit collection: Collection, author: Author, change: Edit) {
   claim collection.keeps_unseen(old collection, author)
   claim if succeeds and (old collection).is_sound() { collection.is_sound() }
 
+  // A note only becomes part of another if the edit is a merge of that very note.
+  claim every id: NoteId {
+    if not id.is_placeholder() and collection.status(id) is some(:merged(_)) {
+      collection.status(id) == (old collection).status(id)
+        or (change is :merge(request) and request.note == id)
+    }
+  }
+
   // A deletion keeps what it takes, and a device that hadn't seen it brings back what it carries.
   claim if succeeds {
     match change {

@@ -167,9 +167,9 @@ fn Model.put(
   if ids.any(id => @has_text(id)) { @revive(home) }
 }
 
-fn Model.merge(edit self, screen: Screen, id: NoteId, into: NoteId) {
-  (source, target) = (@follow(id), @follow(into))
-  if source == target { return }
+fn Model.merge(edit self, screen: Screen, source: NoteId, into: NoteId) {
+  target = @follow(into)
+  if source == target or @merged_into.has(source) { return }
 
   was = copy @note(source)
   @merged_into[source] = target
