@@ -3,7 +3,7 @@
 ## Open questions
 - **Should there be a way to write `[[…]]` that isn't a link?** There's none, so R's `x[[1]]` comes back as `x[[1#missing:~7]]`, and the shell's `[[ -f x ]]` loses its spaces too. The alternative is to leave text between backticks alone.
 - **Should a move within a note bring back text that an unseen deletion of that note took?** It doesn't. The text would have been deleted had the move arrived first, and it was never taken out of the note. A later move out of it still brings it back.
-- **If two devices merge one note into different notes, should those two become one?** They do. After "A into B" and an offline "A into C", all of B is in C. The alternative is to ignore the later merge.
+- **Should a second merge of a note bring back text that has since been deleted?** It doesn't, since it changes no note. So if the laptop merges Inbox into Bees and deletes Bees, the tablet's offline merge of Inbox into Taxes doesn't save Inbox's text. A split or a move of those paragraphs does.
 - **Should a link keep its note when it's cut from one paragraph and pasted in another?** Not if its own device has given that title to another note while offline, since the server can't tell it from a new link. A device can avoid that by sending `[[Title#note:n]]`.
 - **Should a conflicting rewrite be kept even if it overfills its note?** It's refused with `too_large`, so the device has to hold on to it. The alternative is to let conflicts exceed the 4 MiB.
 - **What does a link to a title that no note has ever had mean?** It's shown as missing, and goes to the first note that's given that title by a device that knew of the link. A note that another device made without knowing of the link counts as unrelated. A second link, by a device that was showing the first as missing, goes wherever the first does, even if the note reached the server before it. If that device knew of several, it follows the oldest.
@@ -41,7 +41,7 @@
 - Text that's brought back keeps its device and its age. So a rewrite or a removal by a device that had seen the deletion replaces it, whichever arrives first.
 - If two devices delete a note, neither brings its text back.
 - Writing in a deleted note, or moving or merging into it, brings it back with just that text.
-- Merging or adding to a note that has been merged acts on the note that took it in. Renaming or deleting it leaves that note alone.
+- Merging into or adding to a note that has been merged acts on the note that took it in. Renaming or deleting it leaves that note alone.
 
 **What's sent**
 - Backlinks are in the order of their titles, and leave out a note's links to itself.

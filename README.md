@@ -48,7 +48,7 @@ Each message is a line of JSON. A device begins with `{"token":…,"seen":…}`,
 | `create` | `note`, `title`, optional `paragraphs` of `{paragraph, text}` | Adds a note |
 | `rename` | `note`, `title` | Changes its title |
 | `split` | `paragraphs`, `new_note`, `title` | Moves those paragraphs to a new note |
-| `merge` | `note`, `into` | Adds a note to the end of another, which takes over its links |
+| `merge` | `note`, `into` | Adds a note to the end of another, which takes over its links. If `note` has already been merged, this is confirmed and changes no note |
 | `delete` | `note`, `paragraphs` | Deletes a note. List every paragraph that the device shows in it |
 | `insert` | `note`, optional `after`, `paragraph`, `text` | Adds a paragraph after another, or at the start |
 | `rewrite` | `paragraph`, `text` | Replaces the versions that the device has seen |
@@ -90,6 +90,7 @@ The proofs take the store's tables and the library's check of a token on trust. 
 - If the device has itself given that title to another note since, it means that one. Once the device renames, merges or deletes that one, the title goes back to a note that still shows it there.
 - A title that a paragraph already showed keeps its note instead, given the versions and titles that the device had. Finding the replaced versions, and the title that each link then had, is only tested.
 - A link is written back with the present title of its note, after any merges, or of the note that now holds its paragraph. `[[Title]]` by itself reads back as that title.
+- No edit merges any note but the one that it names, and a second merge of a note changes no note.
 - Only tested: which missing note a link waits for and which note supplies it, reading a link that has an id, and finding links and code in a longer text.
 
 **Proved about text**

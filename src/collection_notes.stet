@@ -47,6 +47,7 @@ pub fn Collection.add_note(edit self, author: Author, id: NoteId, title: Title) 
   claim @extends_history(old self, author.stamp.revision)
   claim if succeeds { @was_asked_for(title_key(title), author.stamp, id) }
   claim if succeeds and (old self).is_sound() { @is_sound() }
+  claim @merges_only(old self, none)
 
   if @notes.has(id) or id.is_placeholder() { fail Refusal.id_taken }
   @notes.insert(id, Note { title: @claim_title(author, id, title) })
@@ -58,6 +59,7 @@ pub fn Collection.rename(edit self, author: Author, id: NoteId, title: Title) {
   claim @extends_history(old self, author.stamp.revision)
   claim @was_asked_for(title_key(title), author.stamp, id)
   claim if (old self).is_sound() and not id.is_placeholder() { @is_sound() }
+  claim @merges_only(old self, none)
 
   @release_title(author, id)
   @take_over_placeholders(author, id, title)
@@ -72,11 +74,17 @@ pub fn Collection.rename(edit self, author: Author, id: NoteId, title: Title) {
   if status is :deleted { @set_heading(author, id, title, :deleted) }
 }
 
-// Either note may have been merged already. Joining their successors can't make a circle.
+// The first merge of a note stands. If `into` has been merged, this one follows it, unless that
+// would make a circle.
 pub fn Collection.merge(edit self, author: Author, id: NoteId, into: NoteId) {
   claim @records_headings(old self, author.stamp.revision)
   claim @extends_history(old self, author.stamp.revision)
   claim if succeeds and (old self).is_sound() and not into.is_placeholder() { @is_sound() }
+  claim @merges_only(old self, id)
+  claim if (old self).status(id) is some(:merged(_)) {
+    succeeds and identical(@notes, old @notes) and identical(@paragraphs, old @paragraphs)
+  }
+
   claim @keeps_texts(old self)
   claim if succeeds
       and (old self).status(id) is not some(:merged(_))
@@ -85,12 +93,16 @@ pub fn Collection.merge(edit self, author: Author, id: NoteId, into: NoteId) {
   }
 
   @release_title(author, id)
-  (source_id, target_id) = (@successor(id), @successor(into))
-  if source_id == target_id { return }
+  source = @note(id)
+  target_id = @successor(into)
+  if source.status is :merged(_) or target_id == id { return }
 
-  source = @note(source_id)
-  @set_status(author, source_id, :merged(target_id))
+  @set_status(author, id, :merged(target_id))
   if source.status is :live { @revive(author, target_id) }
+  prove if (old self).is_sound() and not into.is_placeholder() {
+    @is_sound_but_for(source.paragraphs)
+  }
+
   @move_paragraphs(author, source.paragraphs, :end_of(target_id))
 }
 
@@ -103,6 +115,7 @@ pub fn Collection.delete(edit self, author: Author, id: NoteId, listed: [Paragra
   claim if (old self).is_sound() { @is_sound() }
   claim @keeps_unseen(old self, author)
   claim @keeps_deleted(old self, author.stamp, id)
+  claim @merges_only(old self, none)
 
   @release_title(author, id)
   note = @note(id)

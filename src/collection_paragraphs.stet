@@ -83,6 +83,7 @@ pub fn Collection.move_paragraphs(edit self, author: Author, ids: [ParagraphId],
     @is_sound()
   }
 
+  claim @merges_only(old self, none)
   claim @keeps_texts(old self)
   claim if succeeds { @brings_back(old self, author, ids) }
 

@@ -379,6 +379,15 @@ pub spec fn Collection.has_become(self, id: NoteId, end: NoteId) -> Bool {
   @status(end) is not some(:merged(_)) and any hops: Hops { @after_merges(id, hops.count) == end }
 }
 
+// No other note has been merged. A placeholder is, when its note is supplied.
+pub spec fn Collection.merges_only(self, before: Collection, merged: NoteId?) -> Bool {
+  every id: NoteId {
+    if not id.is_placeholder() and merged != id and @status(id) is some(:merged(_)) {
+      @status(id) == before.status(id)
+    }
+  }
+}
+
 // ## What a step of an edit leaves alone
 
 pub spec fn Collection.has_same_lists(self, before: Collection) -> Bool {

@@ -16,6 +16,7 @@ pub fn Collection.target_for(edit self, author: Author, title: Title) -> NoteId 
   claim @has_same_titles(old self)
   claim @keeps_meanings(old self, author)
   claim if (old self).is_sound() { @is_sound() }
+  claim @merges_only(old self, none)
 
   if @note_known_as(author, title_key(title)) is some(id) { return id }
   if @placeholders_known_to(author, title).first() is some(id) { return id }
@@ -119,6 +120,7 @@ fn Collection.take_over_placeholders(edit self, author: Author, id: NoteId, titl
   claim @records_headings(old self, author.stamp.revision)
   claim @has_same_titles(old self)
   claim if (old self).is_sound() and not id.is_placeholder() { @is_sound() }
+  claim @merges_only(old self, none)
 
   for placeholder in @placeholders_known_to(author, title) {
     if @heading(placeholder).status is :missing(_) { @set_status(author, placeholder, :merged(id)) }

@@ -50,6 +50,10 @@ spec fn Edit.released_note(self) -> NoteId? {
   }
 }
 
+spec fn Edit.merged_note(self) -> NoteId? {
+  if self is :merge(request) { request.note } else { none }
+}
+
 pub fn apply(edit collection: Collection, author: Author, change: Edit) {
   claim if succeeds {
     collection.records_release(old collection, author.stamp, change.released_note())
@@ -62,12 +66,7 @@ pub fn apply(edit collection: Collection, author: Author, change: Edit) {
   claim if succeeds and (old collection).is_sound() { collection.is_sound() }
 
   // A note only becomes part of another if the edit is a merge of that very note.
-  claim every id: NoteId {
-    if not id.is_placeholder() and collection.status(id) is some(:merged(_)) {
-      collection.status(id) == (old collection).status(id)
-        or (change is :merge(request) and request.note == id)
-    }
-  }
+  claim collection.merges_only(old collection, change.merged_note())
 
   // A deletion keeps what it takes, and a device that hadn't seen it brings back what it carries.
   claim if succeeds {
@@ -128,11 +127,14 @@ fn create(edit collection: Collection, author: Author, request: Create) {
   claim collection.extends_history(old collection, author.stamp.revision)
   claim collection.keeps_unseen(old collection, author)
   claim if succeeds and (old collection).is_sound() { collection.is_sound() }
+  claim collection.merges_only(old collection, none)
 
   collection.add_note(author, request.note, request.title)
   ids = request.paragraphs.map(writing => writing.paragraph)
   collection.add_paragraphs(ids, :start_of(request.note))
   for writing in request.paragraphs {
+    invariant collection.merges_only(old collection, none)
+
     write(edit collection, author, writing.paragraph, writing.text)
   }
 }
@@ -148,6 +150,7 @@ fn write(edit collection: Collection, author: Author, id: ParagraphId, text: Tex
   claim collection.extends_history(old collection, author.stamp.revision)
   claim collection.keeps_unseen(old collection, author)
   claim if succeeds and (old collection).is_sound() { collection.is_sound() }
+  claim collection.merges_only(old collection, none)
 
   check_paragraph(collection, id)
   content = links.resolve(edit collection, author, id, text)

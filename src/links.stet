@@ -30,6 +30,7 @@ pub fn resolve(
   }
 
   claim collection.extends_history(old collection, author.stamp.revision)
+  claim collection.merges_only(old collection, none)
   claim if (old collection).is_sound() { collection.is_sound() }
 
   shown = collection.links_shown_to(author, id)
