@@ -4,12 +4,6 @@
 - **Should there be a way to write `[[…]]` that isn't a link?** There's none, so R's `x[[1]]` comes back as `x[[1#missing:~7]]`, and the shell's `[[ -f x ]]` loses its spaces too. The alternative is to leave text between backticks alone.
 - **Should a move within a note bring back text that an unseen deletion of that note took?** It doesn't. The text would have been deleted had the move arrived first, and it was never taken out of the note. A later move out of it still brings it back.
 - **Should a second merge of a note bring back text that has since been deleted?** It doesn't, since it changes no note. So if the laptop merges Inbox into Bees and deletes Bees, the tablet's offline merge of Inbox into Taxes doesn't save Inbox's text. A split or a move of those paragraphs does.
-- **Should a link keep its note when it's cut from one paragraph and pasted in another?** Not if its own device has given that title to another note while offline, since the server can't tell it from a new link. A device can avoid that by sending `[[Title#note:n]]`.
-- **Should a conflicting rewrite be kept even if it overfills its note?** It's refused with `too_large`, so the device has to hold on to it. The alternative is to let conflicts exceed the 4 MiB.
-- **What does a link to a title that no note has ever had mean?** It's shown as missing, and goes to the first note that's given that title by a device that knew of the link. A note that another device made without knowing of the link counts as unrelated. A second link, by a device that was showing the first as missing, goes wherever the first does, even if the note reached the server before it. If that device knew of several, it follows the oldest.
-- **Which half of a split note does a link to the whole note mean?** The half that keeps the note's id. A link to a paragraph follows that paragraph.
-- **Is there more than one researcher?** No. A server holds one collection, and each of its devices may read and change all of it.
-- **What becomes of an unsent edit that was made on a revision that a restore has lost?** It's refused, since the server can't know what its device had seen. The device may send it again with `seen` 0, as README.md says.
 
 ## Rules that must always hold
 1. A link leads to the note that I meant when I wrote it, under that note's present title. It never switches to an unrelated note that later takes the same title.
@@ -22,11 +16,17 @@
 8. Text that I take out of a note survives another device's deletion of that note, whichever arrives first.
 
 ## Other rules
+**Devices**
+- A server holds one researcher's collection, and each of its devices may read and change all of it.
+
 **Titles**
 - A title that's in use gets a number, as in "Ideas (2)". Its device's offline links to "Ideas" follow it there.
 - A title that a note has given up still leads to that note, even a deleted one, until the writer has seen another note take it.
 - If an offline device shows one title on two notes, a link means the one that it named last. Once it has renamed, merged or deleted one of them, a link means the other.
-- If a device gives a title to another note while offline, a paragraph that already showed that title keeps its link, and other paragraphs get the new note.
+- If a device gives a title to another note while offline, a paragraph that already showed that title keeps its link, and other paragraphs get the new note, even if the link was pasted from the first.
+- A link to a title that no note has had is shown as missing, and goes to the first note that's given that title by a device that knew of the link. A note that another device made without knowing of the link counts as unrelated.
+- A second link, by a device that was showing the first as missing, goes wherever the first does, even if the note reached the server before it. If that device knew of several, it follows the oldest.
+- After a split, a link to the whole note means the half that keeps the note's id. A link to a paragraph follows that paragraph.
 - Brackets that don't make a link are plain text, and so is a link by an unknown note id, or a `missing` link without its title. A whole note can't be embedded.
 
 **Code**
@@ -48,7 +48,7 @@
 - A device may be sent a note or a list that hasn't changed, or told that a note it never had is gone.
 
 **Limits**
-- A note holds 4 MiB, in which a link or an embed counts as 300 bytes, and each paragraph, even a removed one, as 100 more. An edit that would exceed that is refused, even if it's another device's text that took the room.
+- A note holds 4 MiB, in which a link or an embed counts as 300 bytes, and each paragraph, even a removed one, as 100 more. An edit that would exceed that is refused, even if it's another device's text that took the room, or the edit is a conflicting rewrite.
 - A note's embeds may show another 4 MiB, and go 100 deep. They take that room in order, so after a large tangle of them, even a short one may be shown as too large.
 - A line may be 8 MiB, and the first one 4 KiB. A malformed line closes the connection.
 - A repeat of one of a device's last 10,000 edits is confirmed again. An older one is refused with `number_used`.
@@ -57,5 +57,6 @@
 **Restarts and restores**
 - A device is believed about a revision only if the saved data shows that the server was at that revision between one of the device's sign-ins and the next stop. Otherwise its sign-in or its edit gets `unknown_revision`, whatever the edit's number is. A device that's given a new name in DEVICES has to start again too.
 - Every device is believed about the revisions that this data was at before its first restart.
+- An unsent edit that was made on a revision that a restore has lost is refused, since the server can't know what its device had seen. The device may send it again with `seen` 0.
 - A start by itself leaves the revision as it was, so an empty server is at 0. Set `DATA_THERE=1` to keep the server from starting on an empty folder.
 - Each start is saved, and so is each device's first sign-in after it. That works on a full disk, but not on one that takes no writes at all.

@@ -81,6 +81,10 @@ Revisions rise and stay below 2^53, so a device needs more than 32 bits for one.
 
 To save an edit from before it started again, a device sends it with `seen` 0 and a number from `next_number`, so that no other device's text is replaced. A title in such an edit can only mean a note that the device itself gave that title, so write other links as `[[Title#note:n]]`.
 
+## Limits
+- **A pasted link can switch notes.** If a device gives a title to another note while offline, and then pastes an older link with that title into another paragraph, the server takes it for a link to the new note. To keep its note, the device should send a pasted link as `[[Title#note:n]]`.
+- **A conflict can overfill a note.** A note holds 4 MiB, counting every version. A rewrite that doesn't fit beside the one that it conflicts with is refused with `too_large`, so the device has to hold on to its text. It can make room with a split or a move, and send the rewrite again with the same `seen` and the next number. Or it can save the text in another note.
+
 ## What's proved, and what's tested
 The proofs take the store's tables and the library's check of a token on trust. They don't rule out a panic, or show that an edit is accepted. That an accepted edit stores the words and links that were sent is only tested, since the steps below are proved one by one. Those about saved data start from an empty server, so rows that an earlier release saved aren't checked.
 
