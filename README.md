@@ -115,4 +115,4 @@ The proofs take the store's tables and the library's check of a token on trust. 
 - Random edits around a deletion show that the text is the same whether it arrives before or after a split, move or merge.
 - Random texts show that code comes back as typed, also when embedded, and that no rename turns a link into code.
 - Simulated crashes, disk faults and races show that a confirmed edit is kept, and is applied once. Simulated restores, and random switches among copies of the data, show that each copy believes the revisions that it sent and none that another made, and that links keep their titles when they're sent again.
-- test/large.py runs the built server with 5,000 notes, and with the largest notes and lines that it allows. It also checks that 5,000 edits cost about the same offline as online.
+- test/large.py runs the built server with 5,000 notes, and with the largest notes and lines that it allows. test/backlog.py checks that 5,000 edits cost about the same offline as online.
