@@ -81,14 +81,10 @@ pub fn Collection.merge(edit self, author: Author, id: NoteId, into: NoteId) {
   claim @extends_history(old self, author.stamp.revision)
   claim if succeeds and (old self).is_sound() and not into.is_placeholder() { @is_sound() }
   claim @merges_only(old self, id)
-  claim if (old self).status(id) is some(:merged(_)) {
-    succeeds and identical(@notes, old @notes) and identical(@paragraphs, old @paragraphs)
-  }
-
   claim @keeps_texts(old self)
-  claim if succeeds
-      and (old self).status(id) is not some(:merged(_))
-      and (old self).successor(into) != id {
+  claim if (old self).status(id) is some(:merged(_)) or (old self).successor(into) == id {
+    succeeds and identical(@notes, old @notes) and identical(@paragraphs, old @paragraphs)
+  } else if succeeds {
     @brings_back(old self, author, (old self).note(id).paragraphs)
   }
 
