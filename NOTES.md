@@ -1,7 +1,6 @@
 # Notes
 
 ## Open questions
-- **Should there be a way to write `[[…]]` that isn't a link?** There's none, so R's `x[[1]]` comes back as `x[[1#missing:~7]]`, and the shell's `[[ -f x ]]` loses its spaces too. The alternative is to leave text between backticks alone.
 - **Should a move within a note bring back text that an unseen deletion of that note took?** It doesn't. The text would have been deleted had the move arrived first, and it was never taken out of the note. A later move out of it still brings it back.
 - **Should a second merge of a note bring back text that has since been deleted?** It doesn't, since it changes no note. So if the laptop merges Inbox into Bees and deletes Bees, the tablet's offline merge of Inbox into Taxes doesn't save Inbox's text. A split or a move of those paragraphs does.
 
