@@ -201,6 +201,20 @@ test "text that the deleting device went on to replace doesn't come back" {
   expect desk.read("s") == "Stings: new"
 }
 
+test "text that has come back isn't replaced by a device that synced while it was deleted" {
+  var desk = desk_with_bees()
+  desk.laptop(do.rewrite("a2", "laptop's"))
+  desk.laptop(do.delete("a", ["a1", "a2"]))
+  desk.submit("phone", 1, do.rewrite("a2", "phone's draft"))
+  seen = desk.state.revision
+  desk.tablet(do.split(["a2"], "s", "Stings"))
+  desk.submit("phone", seen, do.rewrite("a2", "phone's"))
+  expect desk.read("s") == "Stings: laptop's | phone's"
+
+  desk.submit("laptop", seen, do.remove("a2"))
+  expect desk.read("s") == "Stings: phone's"
+}
+
 type Writer = tablet | phone
 type Touch = rewrite | remove | insert_after
 data Retouch { writer: Writer, touch: Touch, is_first: Bool, is_behind: Bool }
