@@ -1,3 +1,4 @@
+import random
 import ./helpers as do { Desk }
 import ./stamps { Device, Revision }
 
@@ -213,6 +214,37 @@ test "text that has come back isn't replaced by a device that synced while it wa
 
   desk.submit("laptop", seen, do.remove("a2"))
   expect desk.read("s") == "Stings: phone's"
+}
+
+fn Desk.texts_of(self, id: ParagraphId) -> List<Text> {
+  @state.collection.paragraph(id).versions.map(it => links.spell(@state.collection, it.content))
+}
+
+test "however often text is deleted and comes back, only a device that has shown it can take it" (
+  seed: u64,
+) {
+  var rng = random.new(seed), desk = desk_with_bees()
+  var seen = [0; 3], has_shown = List.filled(3, Set<Text>())
+  for step in 0..60 {
+    device = rng.below(3)
+    before = desk.texts_of("a1")
+    if rng.below(3) == 0 {
+      seen[device] = desk.state.revision
+      has_shown[device].extend(before)
+    }
+
+    text = "w{step}"
+    has_shown[device].add(text)
+    desk.submit(Device("device-{device}"), seen[device], match rng.below(7) {
+      0 | 1 => do.delete(desk.state.collection.paragraph("a1").note, ["a1"])
+      2 | 3 => do.split(["a1"], NoteId(text), "Part")
+      4 | 5 => do.rewrite("a1", text)
+      else => do.remove("a1")
+    })
+
+    after = desk.texts_of("a1")
+    expect before.all(it => after.has(it) or has_shown[device].has(it))
+  }
 }
 
 type Writer = tablet | phone

@@ -88,13 +88,15 @@ fn Glossary.meaning(self, title: Str) -> NoteId? {
 // Its paragraphs include those that have been removed.
 type ModelNote { title: Text, is_gone: Bool = false, paragraphs: List<ParagraphId> = [] }
 
-type Deletion { note: NoteId, step: Int }
+type Deletion { note: NoteId, step: Int, device: Int }
 type DeletedWord { paragraph: ParagraphId, deletions: List<Deletion> = [] }
 
 type Model {
   intents: Map<Text, List<Intent>> = Map(),  // By the word that begins the text.
   kept_words: Map<Text, ParagraphId> = Map(),
   deleted_words: Map<Text, DeletedWord> = Map(),
+  writers: Map<Text, Int> = Map(),
+  brought_back: Set<(Text, Int)> = Set(),  // Each word, with the step that had deleted it.
   notes: Map<NoteId, ModelNote> = Map(),
   merged_into: Map<NoteId, NoteId> = Map(),  // It also has the awaited notes that were supplied.
   glossary: Glossary = Glossary {},
@@ -161,6 +163,7 @@ fn Model.put(
     if not ids.has(deleted.paragraph) { continue }
     if deleted.deletions.any(it => it.note == home or screen.knows(it)) { continue }
     @kept_words[word] = deleted.paragraph
+    @brought_back.add((word, deleted.deletions[0].step))
     @deleted_words.swap_remove(word)
   }
 
@@ -276,6 +279,7 @@ fn Model.check(self, replica: Replica) {
 
 // What a device shows: the last update that it received, with its own edits on top.
 type Screen {
+  device: Int,
   replica: Replica = Replica {},
   titles: Map<NoteId, Title> = Map(),
   named_at: Map<NoteId, Int> = Map(),  // The step at which the device itself gave a title.
@@ -290,6 +294,7 @@ type Screen {
 fn Screen.sync(edit self, state: State, model: Model, step: Int) {
   @replica.catch_up(state)
   self = Screen {
+    device: @device,
     replica: @replica,
     glossary: model.glossary,
     synced_at: step,
@@ -307,16 +312,6 @@ fn Screen.sync(edit self, state: State, model: Model, step: Int) {
 
 fn Screen.knows(self, deletion: Deletion) -> Bool {
   deletion.step < @synced_at or @own_deletions.has(deletion)
-}
-
-// Returns the words that an edit of this paragraph replaces.
-fn Screen.words_in(self, id: ParagraphId) -> List<Text> {
-  (@texts.get(id) else []).map(text => word_of(text))
-    + @deleted_words.filter_map((word, deleted) => if deleted.paragraph == id {
-      word
-    } else {
-      none
-    })
 }
 
 fn Screen.paragraphs_in(self, note: NoteId) -> List<ParagraphId> {
@@ -346,6 +341,21 @@ fn Run.title_pool(self) -> List<Title> {
   common_titles + fresh.filter_map(title => Title.of(title))
 }
 
+// An edit replaces the words on its screen, and those that are only off it because they're deleted.
+// If one of those has come back, only a device that wrote or deleted it may replace it.
+fn Run.replaced_words(self, screen: Screen, id: ParagraphId) -> List<Text> {
+  var words = (screen.texts.get(id) else []).map(text => word_of(text))
+  for word, deleted in screen.deleted_words {
+    deletion = deleted.deletions[0]
+    is_unseen = @model.brought_back.has((word, deletion.step))
+      and deletion.device != screen.device
+      and @model.writers.get(word) != screen.device
+    if deleted.paragraph == id and not is_unseen { words.push(word) }
+  }
+
+  words
+}
+
 // Writes a new text for a paragraph, which keeps the links of the old one and may add another.
 fn Run.write(edit self, edit screen: Screen, id: ParagraphId) -> Text {
   old_texts = copy screen.texts.get(id) else []
@@ -366,8 +376,9 @@ fn Run.write(edit self, edit screen: Screen, id: ParagraphId) -> Text {
     intents.push(@model.intent_in(old_texts, link) else intent)
   }
 
-  @model.drop_words(screen.words_in(id))
+  @model.drop_words(@replaced_words(screen, id))
   @model.kept_words[word] = id
+  @model.writers[word] = screen.device
   @model.revive(@model.home(id))
   @model.intents[word] = intents
   screen.texts[id] = [text]
@@ -465,9 +476,12 @@ fn Run.act(edit self, edit screen: Screen, action: Action) -> Edit? {
     :delete => {
       id = try note
       listed = screen.paragraphs_in(id)
-      deletion = Deletion { note: id, step: @step }
+      deletion = Deletion { note: id, step: @step, device: screen.device }
       for each_id in listed {
-        if @model.home(each_id) == id { @model.delete_words(screen.words_in(each_id), deletion) }
+        if @model.home(each_id) == id {
+          @model.delete_words(@replaced_words(screen, each_id), deletion)
+        }
+
         screen.forget(each_id)
       }
 
@@ -488,7 +502,7 @@ fn Run.act(edit self, edit screen: Screen, action: Action) -> Edit? {
       do.move(moved, try note, @place(edit screen, moved, try note))
     }
     :remove => {
-      @model.drop_words(screen.words_in(try paragraph))
+      @model.drop_words(@replaced_words(screen, try paragraph))
       screen.forget(try paragraph)
       do.remove(try paragraph)
     }
@@ -507,7 +521,7 @@ fn Model.check_titles(self, take desk: Desk, device: Device, screen: Screen) {
 
 fn check_random_run(seed: u64, steps: Int) {
   var run = Run { rng: random.new(seed) }, desk = Desk.new(), watcher = Replica {}
-  var screens = List.filled(3, Screen {})
+  var screens = List.filled_by(3, device => Screen { device })
   actions = Action.all[..] + [:create, :rename, :insert, :insert, :rewrite, :rewrite, :rewrite]
   for step in 0..steps {
     run.step = step
