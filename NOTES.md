@@ -37,7 +37,7 @@
 - A new paragraph goes after its neighbor, wherever that has gone. A split takes only the paragraphs that it lists.
 - Conflicting rewrites that read the same are shown once. A rewrite by a device that has seen all of the versions ends the conflict.
 - A deletion spares the paragraphs that have left the note, and any text that its device hadn't seen. The note stays if anything is left in it.
-- Text that's brought back keeps its device and its age. So a rewrite or a removal by a device that had seen the deletion replaces it, whichever arrives first.
+- Text that's brought back keeps its device, and its place among the versions. A device that last synced while it was deleted counts as not having seen it, unless that device wrote it or deleted it.
 - If two devices delete a note, neither brings its text back.
 - Writing in a deleted note, or moving or merging into it, brings it back with just that text.
 - Merging into or adding to a note that has been merged acts on the note that took it in. Renaming or deleting it leaves that note alone.

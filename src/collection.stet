@@ -9,7 +9,7 @@ part collection_rules, collection_spec
 import server/saved_state
 import server/store
 import ./names { NoteId, ParagraphId, Title, TitleKey, title_key }
-import ./paragraphs { Link, Paragraph, Piece, Version }
+import ./paragraphs { Absence, Link, Paragraph, Piece, Version }
 import ./refusal { Refusal }
 import ./stamps { Author, Device, Revision, Stamp }
 import ./titles { Naming }

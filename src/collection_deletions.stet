@@ -11,6 +11,11 @@ fn DeletedVersion.is_saved_by(self, author: Author, destination: NoteId) -> Bool
   @deletions.all(deletion => not author.knows(deletion.stamp) and deletion.note != destination)
 }
 
+fn DeletedVersion.restored_at(self, end: Revision) -> Version {
+  absence = Absence { deletion: @deletions[0].stamp, end }
+  Version { ..@version, absences: @version.absences + [absence] }
+}
+
 fn Collection.set_deleted(edit self, id: ParagraphId, take deleted: List<DeletedVersion>) {
   if deleted.is_empty() { @deleted_versions.remove(id) } else { @deleted_versions.put(id, deleted) }
 }
@@ -26,10 +31,10 @@ fn Collection.delete_versions(edit self, author: Author, id: ParagraphId) {
   deletion = Deletion { stamp: author.stamp, note: paragraph.note }
   var earlier = @deleted_versions.get(id) else []
   for edit deleted in earlier {
-    if author.knows(deleted.version.stamp) { deleted.deletions.push(deletion) }
+    if deleted.version.is_known_to(author) { deleted.deletions.push(deletion) }
   }
 
-  known = paragraph.versions.filter(version => author.knows(version.stamp))
+  known = paragraph.versions.filter(version => version.is_known_to(author))
   taken = known.map(version => DeletedVersion { version, deletions: [deletion] })
   @set_deleted(id, earlier + taken)
   @drop_versions(author, id)
@@ -38,7 +43,7 @@ fn Collection.delete_versions(edit self, author: Author, id: ParagraphId) {
 // Call this when the author replaces or removes the versions that it knows.
 fn Collection.forget_deleted(edit self, author: Author, id: ParagraphId) {
   deleted = @deleted_versions.get(id) else return
-  @set_deleted(id, deleted.filter(it => not author.knows(it.version.stamp)))
+  @set_deleted(id, deleted.filter(it => not it.version.is_known_to(author)))
 }
 
 // Call this once the author has moved the paragraphs.
@@ -68,7 +73,9 @@ fn Collection.bring_back(edit self, author: Author, id: ParagraphId, destination
   claim every other: ParagraphId { @home(other) == (old self).home(other) }
 
   deleted = @deleted_versions.get(id) else return
-  saved = deleted.filter(it => it.is_saved_by(author, destination)).map(it => it.version)
+  saved = deleted
+    .filter(it => it.is_saved_by(author, destination))
+    .map(it => it.restored_at(author.stamp.revision))
   if saved.is_empty() { return }
 
   @set_deleted(id, deleted.filter(it => not it.is_saved_by(author, destination)))

@@ -144,10 +144,10 @@ fn links_of(version: Version) -> VersionLinks {
 fn Collection.keep_past_links(edit self, author: Author, id: ParagraphId) {
   claim @records_links(old self, author.stamp.revision)
   claim every version in @versions(id) {
-    if author.knows(version.stamp) { @has_past_links(id, version, author.stamp.revision) }
+    if version.is_known_to(author) { @has_past_links(id, version, author.stamp.revision) }
   }
 
-  known = @paragraph(id).versions.filter(version => author.knows(version.stamp))
+  known = @paragraph(id).versions.filter(version => version.is_known_to(author))
   for done, version in known {
     invariant every earlier in known[..done] { @has_past_links(id, earlier, author.stamp.revision) }
 

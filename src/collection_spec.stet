@@ -69,6 +69,13 @@ spec fn Collection.deleted_from(self, id: ParagraphId) -> [DeletedVersion] {
   if @deleted_versions.row(id) is some(deleted) { deleted } else { [] }
 }
 
+spec fn DeletedVersion.comes_back_as(self, version: Version, end: Revision) -> Bool {
+  version.stamp == @version.stamp
+    and version.content == @version.content
+    and @deletions.first() is some(first)
+    and version.absences == @version.absences + [Absence { deletion: first.stamp, end }]
+}
+
 // The version was only taken by deletions that the author hadn't seen, and of other notes.
 pub spec fn Collection.can_bring_back(
   self,
@@ -78,7 +85,7 @@ pub spec fn Collection.can_bring_back(
   destination: NoteId,
 ) -> Bool {
   any deleted in @deleted_from(id) {
-    deleted.version == version and every deletion in deleted.deletions {
+    deleted.comes_back_as(version, author.stamp.revision) and every deletion in deleted.deletions {
       deletion.stamp.device != author.stamp.device
         and deletion.stamp.revision > author.seen
         and deletion.note != destination

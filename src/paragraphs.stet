@@ -1,7 +1,7 @@
 // One paragraph, and the rule for conflicting edits. Other modules can't write its versions.
 import server/store
 import ./names { NoteId, ParagraphId, TitleKey }
-import ./stamps { Author, Stamp }
+import ./stamps { Author, Revision, Stamp }
 
 pub type Piece = words(Text) | link(Link) | passage(Passage) | embed(Passage)
 
@@ -12,7 +12,20 @@ pub data Link { note: NoteId, typed: TitleKey? = none }
 // there's no such paragraph.
 pub data Passage { paragraph: ParagraphId, typed_title: Text }
 
-pub data Version { stamp: Stamp, content: List<Piece> }
+// A deletion took a version, and it was brought back at the revision `end`.
+pub data Absence { deletion: Stamp, end: Revision }
+
+pub data Version { stamp: Stamp, content: List<Piece>, absences: List<Absence> = [] }
+
+// A device that synced during an absence may never have been sent this version.
+pub fn Version.is_known_to(self, author: Author) -> Bool {
+  device = author.stamp.device
+  was_absent = @absences.any(absence => {
+    absence.deletion.revision <= author.seen < absence.end and absence.deletion.device != device
+  })
+
+  if was_absent { @stamp.device == device } else { author.knows(@stamp) }
+}
 
 // A paragraph has one version, or several while its rewrites conflict. A removed paragraph has
 // none, but keeps its place, since an offline device may still rewrite it or add another after it.
@@ -26,9 +39,15 @@ pub fn Paragraph.is_removed(self) -> Bool { @versions.is_empty() }
 
 pub fn Paragraph.pieces(self) -> List<Piece> { @versions.flat_map(version => version.content) }
 
-// Whether another device wrote this version after the author last heard from the server.
+// Whether another device wrote this version after the author last heard from the server, or had
+// deleted it by then.
 pub spec fn is_news_to(version: Version, author: Author) -> Bool {
-  version.stamp.device != author.stamp.device and version.stamp.revision > author.seen
+  version.stamp.device != author.stamp.device
+    and (version.stamp.revision > author.seen or any absence in version.absences {
+      absence.deletion.device != author.stamp.device
+        and absence.deletion.revision <= author.seen
+        and author.seen < absence.end
+    })
 }
 
 pub fn Paragraph.remove(edit self, author: Author) {
@@ -36,7 +55,7 @@ pub fn Paragraph.remove(edit self, author: Author) {
   claim every version in old @versions { @versions.has(version) == is_news_to(version, author) }
   claim every version in @versions { (old @versions).has(version) }
 
-  @versions.retain(version => not author.knows(version.stamp))
+  @versions.retain(version => not version.is_known_to(author))
 }
 
 pub fn Paragraph.rewrite(edit self, author: Author, content: List<Piece>) {
