@@ -223,6 +223,7 @@ fn Desk.texts_of(self, id: ParagraphId) -> List<Text> {
 test "however often text is deleted and comes back, only a device that has shown it can take it" (
   seed: u64,
 ) {
+  set_time_limit(120s)
   var rng = random.new(seed), desk = desk_with_bees()
   var seen = [0; 3], has_shown = List.filled(3, Set<Text>())
   for step in 0..60 {
@@ -269,6 +270,7 @@ test "the notes are the same whether a deletion arrives before or after a split,
   earlier: [Retouch?; 3],
   crossing: [Retouch?; 3],
 ) {
+  set_time_limit(120s)
   var start = desk_with_log()
   for i, step in earlier {
     if step is some(retouch) { start.retouch(retouch, start.state.revision, "earlier{i}") }

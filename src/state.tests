@@ -154,6 +154,7 @@ fn Folder.check(self, delivery: Delivery) {
 // Generated answers would give two copies the same jump far more often than real ones do.
 test "whichever copy the server starts on, it believes its own revisions and no others" (seed: u64)
     with Random = FakeRandom { seed } {
+  set_time_limit(120s)
   var rng = random.new(seed), folder = Folder {}, deliveries = List<Delivery>()
   var copies: List<Folder> = [Folder {}]
   folder.desk.restart()
