@@ -1,8 +1,8 @@
 # Notes
 
 ## Open questions
-- **Should a move within a note bring back text that an unseen deletion of that note took?** It doesn't. The text would have been deleted had the move arrived first, and it was never taken out of the note. A later move out of it still brings it back.
-- **Should a second merge of a note bring back text that has since been deleted?** It doesn't, since it changes no note. So if the laptop merges Inbox into Bees and deletes Bees, the tablet's offline merge of Inbox into Taxes doesn't save Inbox's text. A split or a move of those paragraphs does.
+- **Should a revert that leaves a note's title as it is supply a missing link to that title?** It does, if its device knew of the link, since a rename to the same title does.
+- **Should a revert take back a paragraph that had moved to a note that's now in the trash?** It does, since no other note shows it. If that other note is then brought back, it comes without the paragraph, whose text there can still be read in its past.
 
 ## Rules that must always hold
 1. A link leads to the note that I meant when I wrote it, under that note's present title. It never switches to an unrelated note that later takes the same title.
@@ -13,6 +13,9 @@
 6. Only my own devices can read or change my notes.
 7. Code comes back exactly as I typed it.
 8. Text that I take out of a note survives another device's deletion of that note, whichever arrives first.
+9. Any text that the server has confirmed since it began to keep history can be read back from its note's history, whatever happens to the note later.
+10. A link in text that I read back or put back leads to the note that I meant when I wrote it.
+11. A revert never changes the text that another note holds, and never takes text that its device hadn't seen.
 
 ## Other rules
 **Devices**
@@ -38,9 +41,23 @@
 - Conflicting rewrites that read the same are shown once. A rewrite by a device that has seen all of the versions ends the conflict.
 - A deletion spares the paragraphs that have left the note, and any text that its device hadn't seen. The note stays if anything is left in it.
 - Text that's brought back keeps its device, and its place among the versions. A device that last synced while it was deleted counts as not having seen it, unless that device wrote it or deleted it.
+- A move within a note doesn't bring back text that an unseen deletion of that note took. A later move out of it still does.
+- A second merge of a note brings back no deleted text. So if the laptop merges Inbox into Bees and deletes Bees, the tablet's offline merge of Inbox into Taxes doesn't save Inbox's text. A split or a move of those paragraphs does.
 - If two devices delete a note, neither brings its text back.
 - Writing in a deleted note, or moving or merging into it, brings it back with just that text.
 - Merging into or adding to a note that has been merged acts on the note that took it in. Renaming or deleting it leaves that note alone.
+
+**History**
+- An edit that leaves a note reading as it did adds no entry, even if it's a revert, or another device's rewrite in the same words.
+- Renaming a deleted note adds an entry, and merging one adds none. Neither changes its place or its title in the trash.
+- The trash's `merged_into` is the note that took it in at the time, as in `gone`.
+- A "start" entry has the revision that the data was at, and the time of the upgrade. A note that had gone by then has an empty history.
+
+**Reverts**
+- Text that a device counts as not having seen, because it was deleted when the device last synced, gets its revert refused with `unseen_change`.
+- A paragraph stays if any move or merge since that entry brought it from another note, even one that began in this note. One that only a revert brought doesn't stay.
+- A paragraph that's removed, or that the revert takes, keeps its place after the one that it followed.
+- Until a device hears from the server, the links that it put back have the titles that they had at its `seen`, or that it has typed since.
 
 **What's sent**
 - Backlinks are in the order of their titles, and leave out a note's links to itself.
@@ -51,7 +68,7 @@
 - A note's embeds may show another 4 MiB, and go 100 deep. They take that room in order, so after a large tangle of them, even a short one may be shown as too large.
 - A line may be 8 MiB, and the first one 4 KiB. A malformed line closes the connection.
 - A repeat of one of a device's last 10,000 edits is confirmed again. An older one is refused with `number_used`.
-- The history of titles and links is never dropped, since a device may be offline for any length of time. Nor is a deleted note's text, unless its paragraphs are removed or rewritten. Both are held in memory with the notes, and don't count toward a note's size.
+- The history of titles and links is never dropped, since a device may be offline for any length of time. Nor are a note's entries and its past text. All of those are held in memory with the notes, and don't count toward a note's size.
 
 **Restarts and restores**
 - A device is believed about a revision only if the saved data shows that the server was at that revision between one of the device's sign-ins and the next stop. Otherwise its sign-in or its edit gets `unknown_revision`, whatever the edit's number is. A device that's given a new name in DEVICES has to start again too.
