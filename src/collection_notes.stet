@@ -8,6 +8,11 @@ pub fn Collection.heading(self, id: NoteId) -> Heading {
   @notes.read(id, note => note.heading()) else panic("no such note")
 }
 
+// This is false if there's no such note.
+pub fn Collection.is_live(self, id: NoteId) -> Bool {
+  @notes.read(id, note => note.status) is some(:live)
+}
+
 // Returns the note that this one has become, through any number of merges.
 pub fn Collection.successor(self, id: NoteId) -> NoteId {
   claim @has_become(id, result)

@@ -20,6 +20,16 @@ pub fn Collection.is_removed(self, id: ParagraphId) -> Bool {
   @paragraphs.read(id, paragraph => paragraph.is_removed()) else panic("no such paragraph")
 }
 
+// This is none if the paragraph has been removed, or there's no such paragraph.
+pub fn Collection.note_showing(self, id: ParagraphId) -> NoteId? {
+  home = try @home_of(id)
+  if @is_removed(id) { none } else { home }
+}
+
+pub fn Collection.paragraphs_shown_in(self, id: NoteId) -> List<ParagraphId> {
+  @note(id).paragraphs.filter(paragraph => not @is_removed(paragraph))
+}
+
 fn Collection.update_paragraph(edit self, id: ParagraphId, change: fn(edit Paragraph)) {
   if not @paragraphs.update(id, change) { panic("no such paragraph") }
 }

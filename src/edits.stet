@@ -2,6 +2,7 @@
 // edit is refused.
 import json { Json }
 import ./collection { Collection, Place }
+import ./history { Cause }
 import ./links
 import ./names { NoteId, ParagraphId, Title }
 import ./refusal { Refusal }
@@ -30,6 +31,20 @@ pub data Insert { note: NoteId, after: ParagraphId? = none, paragraph: Paragraph
 pub data Writing { paragraph: ParagraphId, text: Text }
 pub data Move { paragraphs: List<ParagraphId>, note: NoteId, after: ParagraphId? = none }
 pub data Remove { paragraph: ParagraphId }
+
+pub fn Edit.cause(self) -> Cause {
+  match self {
+    :create(_) => :create
+    :rename(_) => :rename
+    :split(_) => :split
+    :merge(_) => :merge
+    :delete(_) => :delete
+    :insert(_) => :insert
+    :rewrite(_) => :rewrite
+    :move(_) => :move
+    :remove(_) => :remove
+  }
+}
 
 fn Edit.texts(self) -> List<Str> {
   match self {

@@ -14,7 +14,9 @@ pub type Desk { pub state: State, tablet_seen: Revision = 0 }
 
 pub fn Desk.new() -> Desk { Desk { state: State.new() } }
 
-pub fn Desk.restart(edit self) { @state.start(visits.random_skip(@state.revision)) }
+pub fn Desk.start(edit self, skip: Size) { @state.start(skip, Moment.epoch()) }
+
+pub fn Desk.restart(edit self) { @start(visits.random_skip(@state.revision)) }
 
 pub fn Desk.laptop(edit self, change: Edit) { @submit("laptop", @state.revision, change) }
 
@@ -25,7 +27,7 @@ pub fn Desk.sync_tablet(edit self) { @tablet_seen = @state.revision }
 pub fn Desk.submit(edit self, device: Device, seen: Revision, change: Edit) {
   var draft = copy @state
   number = draft.receipts.next_number(device)
-  _ = draft.submit(device, Submission { number, seen, change: format.Flat(change) })
+  _ = draft.submit(device, Submission { number, seen, change: format.Flat(change) }, Moment.epoch())
 
   var tx = saved_state.fake_tx("", Moment.epoch())
   saved_state.run_rules(@state, draft, edit tx)
@@ -45,6 +47,12 @@ pub fn Desk.read(self, id: NoteId) -> Text {
 pub fn Desk.shown(self, id: NoteId) -> List<Text> {
   view = views.note_view(@state.collection, id)
   view.paragraphs.flat_map(paragraph => paragraph.versions.filter_map(version => version.shown))
+}
+
+// Returns a note's entries, newest first, each as "2 laptop rename".
+pub fn Desk.entries(self, id: NoteId) -> List<Text> {
+  @state.history.newest(id, none, 1000)
+    .map(((revision, entry)) => { "{revision} {Str(entry.device else "-")} {entry.cause.name}" })
 }
 
 // The notes whose text an open device is sent after the latest edit.

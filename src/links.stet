@@ -144,3 +144,22 @@ pub fn distinct_versions(collection: Collection, versions: [Version]) -> List<Ve
 
   distinct
 }
+
+// Whether two lists of versions read the same, whoever wrote them, and will go on doing so.
+pub fn read_the_same(collection: Collection, these: [Version], those: [Version]) -> Bool {
+  readings(collection, these) == readings(collection, those)
+}
+
+// Words may be spelled like a link, but they won't follow it through a rename.
+data Spelling { text: Text, is_words: Bool }
+
+fn readings(collection: Collection, versions: [Version]) -> List<List<Spelling>> {
+  var distinct = List<List<Spelling>>()
+  for version in versions {
+    distinct.push_unique(version.content.map(piece => {
+      Spelling { text: spell_piece(collection, piece), is_words: piece is :words(_) }
+    }))
+  }
+
+  distinct
+}

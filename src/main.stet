@@ -35,7 +35,7 @@ fn record_start() {
   skip = visits.random_skip(database.state().revision)
   database.change(rules.no_caller(), (state, tx) => {
     tx.allow_when_full()
-    state.start(skip)
+    state.start(skip, tx.now)
   })
 }
 

@@ -8,6 +8,7 @@ import ./collection { Collection }
 import ./difference
 import ./edits { Edit }
 import ./feed { Feed }
+import ./history { History }
 import ./names { ParagraphId }
 import ./receipts { EditNumber, Receipts }
 import ./refusal { Refusal }
@@ -19,6 +20,7 @@ pub type State {
   pub readonly revision: Revision = 0,
   pub readonly collection: Collection = Collection.new(),
   pub readonly feed: Feed = Feed.new(),
+  pub readonly history: History = History.new(),
   pub readonly receipts: Receipts = Receipts.new(),
   visits: Visits = Visits.new(),
 }
@@ -30,6 +32,7 @@ pub const database = saved_state.Database<State>.new()
 pub State is saved_state.Stored {
   fn rules(before: State, after: State, edit tx: saved_state.Tx) {
     after.collection.guard_rules(before.collection, edit tx)
+    after.history.guard_rules(before.history, edit tx)
     tx.guard_rule("a revision is below 2^53", after.revision < visits.revision_limit)
 
     // These never run. Every change to the store has to prove them.
@@ -55,7 +58,7 @@ pub fn State.new() -> State { State {} }
 
 // Call this each time that the server starts, before any device signs in. `skip` comes from
 // `visits.random_skip`.
-pub fn State.start(edit self, skip: Size) {
+pub fn State.start(edit self, skip: Size, now: Moment) {
   // A restart turns no device away.
   claim every device: Device {
     every seen: Revision {
@@ -73,6 +76,7 @@ pub fn State.start(edit self, skip: Size) {
   claim @visits.revision_after(@revision) == old @revision + skip + 1
 
   @visits.start_run(@revision, skip)
+  @history.start(@collection, @revision, now)
 }
 
 fn State.may_have_sent(self, device: Device, seen: Revision) -> Bool {
@@ -103,7 +107,7 @@ pub data Submission is Json { number: EditNumber, seen: Revision, change: format
 
 // Applies an edit unless it's a repeat, and returns the revision that it was saved as. If this
 // fails, discard the State.
-pub fn State.submit(edit self, device: Device, submission: Submission) -> Revision {
+pub fn State.submit(edit self, device: Device, submission: Submission, now: Moment) -> Revision {
   claim @revision >= old @revision
   claim @collection.shares_history_to(old @collection, old @revision)
   claim if succeeds and (old self).is_valid() { @is_valid() }
@@ -149,12 +153,14 @@ pub fn State.submit(edit self, device: Device, submission: Submission) -> Revisi
   @revision = @visits.revision_after(@revision)
   author = Author { stamp: Stamp { device, revision: @revision }, seen: submission.seen }
   before = copy @collection
-  edits.apply(edit @collection, author, submission.change.value)
+  change = submission.change.value
+  edits.apply(edit @collection, author, change)
   proof collection.an_edit_keeps_the_history(before, @collection, old @revision, @revision)
   changed = difference.compare(before, @collection)
   for id in changed.homes(@collection) { sizes.check_note(@collection, id) }
 
   @feed.record(before, @collection, changed, @revision)
+  @history.record(before, @collection, changed, author.stamp, change.cause(), now)
   @receipts.add(author.stamp, digest)
   @revision
 }

@@ -9,12 +9,12 @@ fn Desk.admit(edit self, device: Device, seen: Revision) -> Bool { @state.admit(
 // `skip` of 0, which is what earlier releases had, new edits get the numbers of the lost ones.
 fn restored_desk(skip: Size = 0, backup_knows_tablet: Bool = true) -> Desk {
   var desk = Desk.new()
-  for _ in 0..each(0, 1, 2) { desk.state.start(0) }  // With 0, the backup is older than visits.
+  for _ in 0..each(0, 1, 2) { desk.start(0) }  // With 0, the backup is older than visits.
   expect desk.admit("laptop", 0)
   if backup_knows_tablet { expect desk.admit("tablet", 0) }
   desk.laptop(do.create("a", "Bees", ["backed up"]))
 
-  desk.state.start(skip)
+  desk.start(skip)
   expect desk.admit("laptop", 1)
   desk
 }
@@ -109,7 +109,7 @@ test "a device that stays offline through restarts is still believed" {
   desk.laptop(do.rewrite("a1", "seen"))
   desk.sync_tablet()
   for title in ["Apis", "Honeybees"] {
-    desk.state.start(1000)
+    desk.start(1000)
     expect desk.admit("laptop", desk.state.revision)
     desk.laptop(do.rename("a", title))
   }
@@ -118,6 +118,27 @@ test "a device that stays offline through restarts is still believed" {
   desk.tablet(do.rewrite("a1", "[[Bees]]"))
   expect desk.read("a") == "Honeybees: [[Honeybees]]"
   expect desk.state.revision == 2005
+}
+
+// An earlier release saved this data, so it has no history.
+fn upgraded_desk() -> Desk {
+  var desk = Desk.new()
+  desk.laptop(do.create("a", "Bees", ["dance", "[[Unwritten]]"]))
+  desk.laptop(do.create("o", "Old", ["lost"]))
+  desk.laptop(do.delete("o", ["o1"]))
+  desk.state.history = History.new()
+  desk.start(0)
+  expect desk.admit("laptop", 3)
+  desk
+}
+
+test "an upgrade gives each live note one entry, which a restart doesn't repeat" {
+  var desk = upgraded_desk()
+  desk.laptop(do.create("n", "New"))
+  desk.restart()
+  expect desk.entries("a") == ["3 - start"]
+  expect desk.entries("n") == ["4 laptop create"]
+  expect desk.entries("o").is_empty() and desk.entries("~1").is_empty()
 }
 
 test "an absurd revision doesn't use up the numbers" {

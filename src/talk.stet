@@ -118,7 +118,7 @@ fn save(device: Device, submission: Submission) -> Message {
   number = submission.number
   revision = database.change(
     rules.no_caller(),
-    (state, _) => state.submit(device, submission),
+    (state, tx) => state.submit(device, submission, tx.now),
   ) catch e {
     match e {
       Refusal(reason) => return :refused(Refused { number, reason })

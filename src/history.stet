@@ -1,0 +1,86 @@
+// Which edits have changed each note. It's worked out from the rows that differ, so no kind of edit
+// can forget to add its entries.
+import server/saved_state
+import server/store
+import ./collection { Collection }
+import ./difference { Difference }
+import ./links
+import ./names { NoteId }
+import ./stamps { Device, Revision, Stamp }
+
+// An edit's type, or `start` for a note that's older than its history.
+pub type Cause = start | create | rename | split | merge | delete | insert | rewrite | move | remove
+
+// `time` is in Unix seconds, and `is_live` says how the edit left the note.
+pub data Entry { device: Device?, cause: Cause, time: Int, is_live: Bool }
+
+pub type History { entries: store.Table<(NoteId, Revision), Entry> = store.Table() }
+
+pub History is store.Tables
+
+pub fn History.new() -> History { History {} }
+
+pub fn History.guard_rules(self, before: History, edit tx: saved_state.Tx) {
+  is_fixed = @entries.all_old_rows(before.entries, _ => false)
+  tx.guard_rule("a note's history is never changed", is_fixed)
+}
+
+// Returns up to `count` of a note's entries that are below a revision, newest first.
+pub fn History.newest(self, id: NoteId, below: Revision?, count: Size) -> List<(Revision, Entry)> {
+  rows = @entries.all().under(id).before(below.map(revision => (id, revision)))
+  rows.reversed().limit(count).map(row => (row.key().1, row.value()))
+}
+
+// Gives a first entry to each live note that an earlier release saved. Any other has one already.
+pub fn History.start(edit self, collection: Collection, revision: Revision, now: Moment) {
+  for id in collection.notes.all().keys() {
+    if collection.is_live(id) and @newest(id, none, 1).is_empty() {
+      entry = Entry { device: none, cause: :start, time: now.seconds(), is_live: true }
+      @entries.insert((id, revision), entry)
+    }
+  }
+}
+
+pub fn History.record(
+  edit self,
+  before: Collection,
+  after: Collection,
+  difference: Difference,
+  stamp: Stamp,
+  cause: Cause,
+  now: Moment,
+) {
+  for id in changed_notes(before, after, difference) {
+    entry = Entry { device: stamp.device, cause, time: now.seconds(), is_live: after.is_live(id) }
+    @entries.insert((id, stamp.revision), entry)
+  }
+}
+
+// Returns the notes whose title, text, order of paragraphs or being live an edit has changed.
+fn changed_notes(before: Collection, after: Collection, difference: Difference) -> Set<NoteId> {
+  var changed = Set<NoteId>()
+  for id in difference.headings {
+    if id.is_placeholder() { continue }
+    if before.is_live(id) != after.is_live(id)
+        or before.heading(id).title != after.heading(id).title {
+      changed.add(id)
+    }
+  }
+
+  for id in difference.paragraphs {
+    (was_in, is_in) = (before.note_showing(id), after.note_showing(id))
+    if was_in != is_in {
+      changed.extend([was_in, is_in].filter_map(note => note))
+    } else if is_in is some(note) and not changed.has(note) {
+      (was, now) = (before.paragraph(id).versions, after.paragraph(id).versions)
+      if not links.read_the_same(after, was, now) { changed.add(note) }
+    }
+  }
+
+  for id in difference.notes {
+    if id.is_placeholder() or changed.has(id) { continue }
+    if before.paragraphs_shown_in(id) != after.paragraphs_shown_in(id) { changed.add(id) }
+  }
+
+  changed
+}
