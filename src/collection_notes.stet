@@ -8,6 +8,9 @@ pub fn Collection.heading(self, id: NoteId) -> Heading {
   @notes.read(id, note => note.heading()) else panic("no such note")
 }
 
+// Whether a device has ever made this note.
+pub fn Collection.has_note(self, id: NoteId) -> Bool { not id.is_placeholder() and @notes.has(id) }
+
 // This is false if there's no such note.
 pub fn Collection.is_live(self, id: NoteId) -> Bool {
   @notes.read(id, note => note.status) is some(:live)

@@ -186,7 +186,7 @@ fn place(collection: Collection, note: NoteId, after: ParagraphId?) -> Place {
 }
 
 fn check_note(collection: Collection, id: NoteId) {
-  if id.is_placeholder() or not collection.notes.has(id) { fail Refusal.unknown_note }
+  if not collection.has_note(id) { fail Refusal.unknown_note }
 }
 
 fn check_paragraph(collection: Collection, id: ParagraphId) {

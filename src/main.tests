@@ -1,6 +1,8 @@
 // These tests run the real main on a simulated network, disk and clock.
+import json
 import tasks
 import server/scenarios { checkpoint, power_loss, send_sigterm, set_disk_fault, start, write_bytes }
+import ./questions { EntryView }
 
 with scenarios
 
@@ -279,6 +281,45 @@ test "a paragraph that was split off offline outlives a deletion and a restart" 
   })
 }
 
+const ask_history = `{"type":"history","note":"bees"}`
+
+fn entries_in(answer: Str) -> List<EntryView> {
+  json.parse(answer).at("entries").decode<List<EntryView>>()
+}
+
+test "a note's history says who changed it and when, and outlives a power failure" {
+  with_server(() => {
+    for device in ["laptop", "tablet"] { _ = sign_in(device, device) }
+    first = revision_in(send("laptop", create_with_text))
+    scenarios.move_clock(scenarios.day)
+    _ = send("tablet", rewrite(1, first, "waggle"))
+
+    power_loss()
+    start([])
+    _ = sign_in("after", "laptop")
+    answers = send("after", ask_history)
+    times = entries_in(answers[0]).map(entry => entry.time)
+    expect 86_400 <= times[0] - times[1] < 86_460
+    expect answers == [
+      `{"type":"history","note":"bees","entries":[`
+        + "\{\"revision\":{first + 1},\"device\":\"tablet\",\"edit\":\"rewrite\",\"time\":{times[0]}},"
+        + "\{\"revision\":{first},\"device\":\"laptop\",\"edit\":\"create\",\"time\":{times[1]}}"
+        + `],"more":false}`,
+    ]
+  })
+}
+
+test "answers come in order, after the updates that are due, even if one has no answer" {
+  with_server(() => {
+    _ = sign_in("laptop", "laptop")
+    lines = send("laptop", [ask_history, create_bees, ask_history].join("\n"))
+    expect lines[0] == `{"type":"no_answer","note":"bees","reason":"unknown_note"}`
+
+    first = entries_in(lines[5])[0].revision
+    expect lines[1..5] == [saved(1, first), bees, no_backlinks, synced(first)] and lines.size == 6
+  })
+}
+
 test "an edit that can't be saved isn't shown to anyone" {
   with_server(() => {
     _ = sign_in("laptop", "laptop")
@@ -349,6 +390,7 @@ test "a stranger is told nothing and changes nothing" {
     expect reply.bytes() == `{"type":"closing","reason":"bad_token"}` + "\n"
     expect reply.is_closed()
     expect send("hasty", create_bees)[0].starts_with(`{"type":"closing","reason":"malformed"`)
+    expect send("nosy", ask_history)[0].starts_with(`{"type":"closing","reason":"malformed"`)
     expect send("long", "x".repeat(5000)) == [`{"type":"closing","reason":"too_long"}`]
 
     _ = sign_in("laptop", "laptop")
@@ -386,6 +428,8 @@ test "a misspelled field or a number out of range is malformed" {
       create_bees.replace(`"number":1`, `"number":0`),
       create_bees.replace(`"seen":0`, `"seen":-1`),
       create_bees.replace(`"bees"`, `"two words"`),
+      ask_history.replace("}", `,"seen":0}`),
+      ask_history.replace("}", `,"before":-1}`),
     ] {
       _ = sign_in("try-{i}", "laptop")
       expect send("try-{i}", line)[0].starts_with(`{"type":"closing","reason":"malformed"`)

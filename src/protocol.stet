@@ -2,13 +2,14 @@
 import json { Json }
 import ./backlinks { Backlink }
 import ./names { NoteId }
+import ./questions { HistoryView, NoAnswer, Question }
 import ./receipts { EditNumber }
 import ./refusal { Refusal }
 import ./stamps { Device, Revision }
 import ./state { State }
 import ./views { NoteView }
 
-// A device's first line. Each of its later lines is a `state.Submission`.
+// A device's first line. Each of its later lines is a `state.Submission` or a `Question`.
 pub data Hello is Json { token: Text, seen: Revision }
 
 // What the server sends.
@@ -20,6 +21,8 @@ pub type Message =
   | gone(Gone)
   | backlinks(Backlinks)
   | synced(Synced)
+  | history(HistoryView)
+  | no_answer(NoAnswer)
   | closing(Closing)
 
 pub Message is Json { tag = :member("type") }
@@ -58,4 +61,12 @@ pub fn send_updates<E: Copy>(state: State, seen: Revision, send: fn(Message) fai
   }
 
   send(:synced(Synced { revision: state.revision }))
+}
+
+pub fn answer(state: State, question: Question) -> Message {
+  match question {
+    :history(asked) => Message.history(questions.history_view(state, asked))
+  } catch failure {
+    :no_answer(failure)
+  }
 }

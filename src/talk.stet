@@ -9,9 +9,10 @@ import server/listener
 import server/rules
 import server/saved_state
 import ./protocol { Closing, Hello, Message, Refused, Saved, Welcome }
+import ./questions { Question }
 import ./refusal { Refusal }
 import ./stamps { Device, Revision }
-import ./state { database, Submission }
+import ./state { database, State, Submission }
 
 const max_hello_size = 4 << 10
 const max_line_size = 8 << 20
@@ -26,6 +27,7 @@ pub fn handle_connection(edit connection: listener.Connection, tokens: config.To
   // Nothing is saved, and no note is sent, until the connection has given a valid token.
   claim before saved_state.Database.change { auth_throttle.verify_token_text returned :valid(_) }
   claim before protocol.send_updates { auth_throttle.verify_token_text returned :valid(_) }
+  claim before protocol.answer { auth_throttle.verify_token_text returned :valid(_) }
 
   // Nor is the store read, so not even a refusal can depend on the notes.
   claim before saved_state.Database.state { auth_throttle.verify_token_text returned :valid(_) }
@@ -57,24 +59,26 @@ fn serve_device(edit connection: listener.Connection, tokens: config.Tokens) {
   send(edit connection, :welcome(Welcome { device, next_number }))
 
   connection.idle_timeout = forever  // A device may only listen. TCP keepalive drops a dead one.
-  var sent = catch_up(edit connection, hello.seen)
+  var sent = catch_up(edit connection, database.state(), hello.seen)
   loop {
     // Edits that have already arrived go first, so a burst of them doesn't resend a note for each.
     if database.state().revision > sent and not connection.buffered().has('\n') {
-      sent = catch_up(edit connection, sent)
+      sent = catch_up(edit connection, database.state(), sent)
     }
 
     news = database.watch(state => state.revision > sent) catch e { fail unavailable(e) }
     connection.mark_idle()
     line = connection.read_line_or(max_line_size, news.key, () => news.is_due()) else continue
-    send(edit connection, save(device, parse<Submission>(line)))
+    match parse_request(line) {
+      :submission(submission) => send(edit connection, save(device, submission))
+      :question(question) => sent = answer(edit connection, sent, question)
+    }
   }
 }
 
 // Returns the revision that the device has been brought to. Its updates all come from one snapshot,
 // whatever is saved while they're being sent.
-fn catch_up(edit connection: listener.Connection, seen: Revision) -> Revision {
-  snapshot = database.state()
+fn catch_up(edit connection: listener.Connection, snapshot: State, seen: Revision) -> Revision {
   protocol.send_updates(snapshot, seen, message => {
     send(edit connection, message)
     _ = tasks.yield_now()  // A long catch-up mustn't hold up the other devices.
@@ -83,9 +87,31 @@ fn catch_up(edit connection: listener.Connection, seen: Revision) -> Revision {
   snapshot.revision
 }
 
+// Returns the revision that the device has been brought to. The answer comes from that very
+// revision, or a title that's copied from it could mean another note.
+fn answer(edit connection: listener.Connection, sent: Revision, question: Question) -> Revision {
+  snapshot = database.state()
+  if snapshot.revision > sent { _ = catch_up(edit connection, snapshot, sent) }
+  send(edit connection, protocol.answer(snapshot, question))
+  _ = tasks.yield_now()  // A burst of questions mustn't hold up the other devices.
+  snapshot.revision
+}
+
 // A device that has been offline may write all of its edits before it reads anything.
 fn send(edit connection: listener.Connection, message: Message) {
   connection.send_while_reading(message.line(), max_buffered: max_line_size)
+}
+
+type Request = submission(Submission) | question(Question)
+
+// Most lines are edits, so those are only read once.
+fn parse_request(line: [u8]) -> Request {
+  submission = parse<Submission>(line) catch malformed {
+    if questions.is_question(line) { return :question(parse<Question>(line)) }
+    fail malformed
+  }
+
+  :submission(submission)
 }
 
 // Unknown fields are refused, since a misspelled one would otherwise change what an edit does.

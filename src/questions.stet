@@ -1,0 +1,46 @@
+// What a device can ask about the history of its notes. A question changes nothing.
+import json { Json }
+import ./history { Cause }
+import ./names { NoteId }
+import ./stamps { Device, Revision }
+import ./state { State }
+
+const entries_per_answer = 100
+
+pub type Question = | history(HistoryQuestion)
+
+pub Question is Json { tag = :member("type") }
+
+pub data HistoryQuestion { note: NoteId, before: Revision? = none }
+
+type QuestionType = | history
+
+data Tagged is Json { type: QuestionType }
+
+// Whether a line has a question's `type`, whatever its other fields are.
+pub fn is_question(line: [u8]) -> Bool {
+  line.utf8() is some(text) and json.try_decode<Tagged>(text) is not none
+}
+
+pub data NoAnswer { note: NoteId, reason: Reason }
+
+pub type Reason = | unknown_note  // No note has ever had this id.
+
+pub data HistoryView { note: NoteId, entries: List<EntryView>, more: Bool }
+pub data EntryView { revision: Revision, device: Device?, cause: Cause, time: Int }
+
+pub EntryView is Json { cause as "edit" }
+
+pub fn history_view(state: State, question: HistoryQuestion) -> HistoryView {
+  check_note(state, question.note)
+  found = state.history.newest(question.note, question.before, entries_per_answer + 1)
+  entries = found.first_items(entries_per_answer).map(((revision, entry)) => {
+    EntryView { revision, device: entry.device, cause: entry.cause, time: entry.time }
+  })
+
+  HistoryView { note: question.note, entries, more: found.size > entries_per_answer }
+}
+
+fn check_note(state: State, note: NoteId) {
+  if not state.collection.has_note(note) { fail NoAnswer { note, reason: :unknown_note } }
+}
