@@ -113,7 +113,7 @@ fn Collection.title_at(self, revision: Revision, linked: NoteId) -> TitleKey? {
 }
 
 // For a note that's newer than the revision, this is its first heading.
-fn Collection.heading_at(self, revision: Revision, id: NoteId) -> Heading {
+pub fn Collection.heading_at(self, revision: Revision, id: NoteId) -> Heading {
   claim if @has_changed_since(id, revision) {
     any at: Revision {
       @is_next_change(id, revision, at) and @past_headings.row((id, at)) == result

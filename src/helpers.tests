@@ -3,9 +3,10 @@ import format
 import server/saved_state
 import ./edits { Create, Delete, Edit, Insert, Merge, Move, Remove, Rename, Split, Writing }
 import ./names { NoteId, ParagraphId, Title }
+import ./questions { PastQuestion }
 import ./stamps { Device, Revision }
 import ./state { State, Submission }
-import ./views
+import ./views { ParagraphView }
 import ./visits
 
 // The laptop is always up to date. The tablet is offline, and only learns what has happened when
@@ -39,8 +40,17 @@ pub fn Desk.submit(edit self, device: Device, seen: Revision, change: Edit) {
 pub fn Desk.read(self, id: NoteId) -> Text {
   if @state.collection.heading(id).status is not :live { return "gone" }
   view = views.note_view(@state.collection, id)
-  texts = view.paragraphs.map(paragraph => paragraph.versions.map(it => it.text).join(" | "))
-  "{view.title}: {texts.join(" / ")}"
+  describe(view.title, view.paragraphs)
+}
+
+pub fn Desk.past(self, note: NoteId, revision: Revision) -> Text {
+  view = questions.past_view(@state, PastQuestion { note, revision })
+  describe(view.title, view.paragraphs)
+}
+
+fn describe(title: Title, paragraphs: [ParagraphView]) -> Text {
+  texts = paragraphs.map(paragraph => paragraph.versions.map(it => it.text).join(" | "))
+  "{title}: {texts.join(" / ")}"
 }
 
 // Returns the expanded text of each of a note's versions that has embeds.

@@ -1,11 +1,15 @@
-// Which edits have changed each note. It's worked out from the rows that differ, so no kind of edit
-// can forget to add its entries.
+// Which edits have changed each note, and what they replaced. It's worked out from the rows that
+// differ, so no kind of edit can forget to record itself. Whatever no later edit has replaced is
+// read from the collection.
+part history_texts, history_order
+
 import server/saved_state
 import server/store
 import ./collection { Collection }
 import ./difference { Difference }
 import ./links
-import ./names { NoteId }
+import ./names { NoteId, ParagraphId, Title }
+import ./paragraphs { Piece, Version }
 import ./stamps { Device, Revision, Stamp }
 
 // An edit's type, or `start` for a note that's older than its history.
@@ -14,7 +18,19 @@ pub type Cause = start | create | rename | split | merge | delete | insert | rew
 // `time` is in Unix seconds, and `is_live` says how the edit left the note.
 pub data Entry { device: Device?, cause: Cause, time: Int, is_live: Bool }
 
-pub type History { entries: store.Table<(NoteId, Revision), Entry> = store.Table() }
+pub data PastNote { title: Title, paragraphs: List<PastParagraph> }
+pub data PastParagraph { id: ParagraphId, versions: List<Version> }
+
+pub type History {
+  entries: store.Table<(NoteId, Revision), Entry> = store.Table(),
+
+  // The versions that a paragraph had until that revision.
+  past_versions: store.Table<(ParagraphId, Revision), List<PastVersion>> = store.Table(),
+  contents: store.Table<ContentNumber, List<Piece>> = store.Table(),
+
+  // The paragraph that followed an anchor until that revision.
+  past_followers: store.Table<(NoteId, Anchor, Revision), ParagraphId?> = store.Table(),
+}
 
 pub History is store.Tables
 
@@ -22,6 +38,9 @@ pub fn History.new() -> History { History {} }
 
 pub fn History.guard_rules(self, before: History, edit tx: saved_state.Tx) {
   is_fixed = @entries.all_old_rows(before.entries, _ => false)
+    and @past_versions.all_old_rows(before.past_versions, _ => false)
+    and @contents.all_old_rows(before.contents, _ => false)
+    and @past_followers.all_old_rows(before.past_followers, _ => false)
   tx.guard_rule("a note's history is never changed", is_fixed)
 }
 
@@ -29,6 +48,18 @@ pub fn History.guard_rules(self, before: History, edit tx: saved_state.Tx) {
 pub fn History.newest(self, id: NoteId, below: Revision?, count: Size) -> List<(Revision, Entry)> {
   rows = @entries.all().under(id).before(below.map(revision => (id, revision)))
   rows.reversed().limit(count).map(row => (row.key().1, row.value()))
+}
+
+// Returns what a note showed after one of its entries, or none unless that entry left it live.
+pub fn History.note_at(self, collection: Collection, revision: Revision, id: NoteId) -> PastNote? {
+  entry = try @entries.get((id, revision))
+  if not entry.is_live { return none }
+  shown = @order_at(collection, revision, id).filter_map(paragraph => {
+    versions = @versions_at(collection, revision, paragraph)
+    if versions.is_empty() { none } else { PastParagraph { id: paragraph, versions } }
+  })
+
+  PastNote { title: collection.heading_at(revision, id).title, paragraphs: shown }
 }
 
 // Gives a first entry to each live note that an earlier release saved. Any other has one already.
@@ -53,6 +84,18 @@ pub fn History.record(
   for id in changed_notes(before, after, difference) {
     entry = Entry { device: stamp.device, cause, time: now.seconds(), is_live: after.is_live(id) }
     @entries.insert((id, stamp.revision), entry)
+  }
+
+  for id in difference.paragraphs {
+    was = before.paragraphs.get(id) else continue
+    if was.versions != after.paragraph(id).versions {
+      @keep_versions(id, was.versions, stamp.revision)
+    }
+  }
+
+  for id in difference.notes {
+    was = before.notes.get(id) else continue
+    @keep_order(id, was.paragraphs, after.note(id).paragraphs, stamp.revision)
   }
 }
 

@@ -53,13 +53,47 @@ test "a rewrite that turns words into a link adds an entry, though they're spell
   expect desk.entries("l") == ["4 laptop rewrite", "1 laptop create"]
 }
 
+test "an entry takes room for what changed, however long its note is" {
+  var desk = Desk.new()
+  desk.laptop(do.create("a", "Bees", List.filled(200, "words"[..])))
+  desk.laptop(
+    each(
+      do.rename("a", "Apis"),
+      do.rewrite("a7", "other words"),
+      do.insert("a", none, "new", "more words"),
+      do.remove("a7"),
+      do.move(["a2"], "a", "a190"),
+      do.split(["a100"], "b", "Hives"),
+    )
+  )
+  kept = desk.state.history
+  expect kept.past_versions.size() + kept.contents.size() + kept.past_followers.size() <= 3
+}
+
+test "a text that stays as it is through many rewrites is kept once" {
+  var desk = Desk.new()
+  desk.laptop(do.create("a", "Bees", ["long"]))
+  for _ in 0..5 { desk.laptop(do.rewrite("a1", "long")) }
+  for i in 0..5 { desk.tablet(do.rewrite("a1", "draft {i}")) }
+  expect desk.past("a", 9) == "Bees: long | draft 2"
+  expect desk.state.history.contents.all().values().count(it => it == [:words("long")]) == 1
+}
+
 // This breaks the rule on purpose, which no edit does.
 test "nothing can be dropped from the history" {
   var desk = Desk.new()
   desk.laptop(do.create("a", "Bees", ["one", "two"]))
+  desk.laptop(do.rewrite("a1", "first"))
+  desk.laptop(do.move(["a2"], "a", none))
 
   var after = copy desk.state.history, tx = saved_state.fake_tx("", Moment.epoch())
-  after.entries.remove(("a", 1))
+  match each(0..4) {
+    0 => after.entries.remove(("a", 1))
+    1 => after.past_versions.remove(("a1", 2))
+    2 => after.contents.put(0, [])
+    else => after.past_followers.remove(("a", "", 3))
+  }
+
   after.guard_rules(desk.state.history, edit tx)
   expect tx.broken_rule is not none
 }

@@ -287,7 +287,7 @@ fn entries_in(answer: Str) -> List<EntryView> {
   json.parse(answer).at("entries").decode<List<EntryView>>()
 }
 
-test "a note's history says who changed it and when, and outlives a power failure" {
+test "a note's history and its past outlive a power failure" {
   with_server(() => {
     for device in ["laptop", "tablet"] { _ = sign_in(device, device) }
     first = revision_in(send("laptop", create_with_text))
@@ -305,6 +305,14 @@ test "a note's history says who changed it and when, and outlives a power failur
         + "\{\"revision\":{first + 1},\"device\":\"tablet\",\"edit\":\"rewrite\",\"time\":{times[0]}},"
         + "\{\"revision\":{first},\"device\":\"laptop\",\"edit\":\"create\",\"time\":{times[1]}}"
         + `],"more":false}`,
+    ]
+
+    question = "\"type\":\"past\",\"note\":\"bees\",\"revision\":"
+    expect send("after", "\{{question}{first - 1}}\n\{{question}{first}}") == [
+      `{"type":"no_answer","note":"bees","reason":"unknown_past"}`,
+      "\{{question}{first},"
+        + `"title":"Bees",`
+        + `"paragraphs":[{"paragraph":"p","versions":[{"device":"laptop","text":"old"}]}]}`,
     ]
   })
 }

@@ -2,7 +2,7 @@
 import json { Json }
 import ./backlinks { Backlink }
 import ./names { NoteId }
-import ./questions { HistoryView, NoAnswer, Question }
+import ./questions { HistoryView, NoAnswer, PastView, Question }
 import ./receipts { EditNumber }
 import ./refusal { Refusal }
 import ./stamps { Device, Revision }
@@ -22,6 +22,7 @@ pub type Message =
   | backlinks(Backlinks)
   | synced(Synced)
   | history(HistoryView)
+  | past(PastView)
   | no_answer(NoAnswer)
   | closing(Closing)
 
@@ -66,6 +67,7 @@ pub fn send_updates<E: Copy>(state: State, seen: Revision, send: fn(Message) fai
 pub fn answer(state: State, question: Question) -> Message {
   match question {
     :history(asked) => Message.history(questions.history_view(state, asked))
+    :past(asked) => :past(questions.past_view(state, asked))
   } catch failure {
     :no_answer(failure)
   }

@@ -1,19 +1,22 @@
 // What a device can ask about the history of its notes. A question changes nothing.
 import json { Json }
 import ./history { Cause }
-import ./names { NoteId }
+import ./links
+import ./names { NoteId, Title }
 import ./stamps { Device, Revision }
 import ./state { State }
+import ./views { ParagraphView, VersionView }
 
 const entries_per_answer = 100
 
-pub type Question = | history(HistoryQuestion)
+pub type Question = history(HistoryQuestion) | past(PastQuestion)
 
 pub Question is Json { tag = :member("type") }
 
 pub data HistoryQuestion { note: NoteId, before: Revision? = none }
+pub data PastQuestion { note: NoteId, revision: Revision }
 
-type QuestionType = | history
+type QuestionType = history | past
 
 data Tagged is Json { type: QuestionType }
 
@@ -24,7 +27,9 @@ pub fn is_question(line: [u8]) -> Bool {
 
 pub data NoAnswer { note: NoteId, reason: Reason }
 
-pub type Reason = | unknown_note  // No note has ever had this id.
+pub type Reason =
+  | unknown_note  // No note has ever had this id.
+  | unknown_past  // The revision isn't an entry that left the note live.
 
 pub data HistoryView { note: NoteId, entries: List<EntryView>, more: Bool }
 pub data EntryView { revision: Revision, device: Device?, cause: Cause, time: Int }
@@ -39,6 +44,30 @@ pub fn history_view(state: State, question: HistoryQuestion) -> HistoryView {
   })
 
   HistoryView { note: question.note, entries, more: found.size > entries_per_answer }
+}
+
+pub data PastView {
+  note: NoteId,
+  revision: Revision,
+  title: Title,
+  paragraphs: List<ParagraphView>,
+}
+
+pub fn past_view(state: State, question: PastQuestion) -> PastView {
+  PastQuestion { note, revision } = question
+  check_note(state, note)
+  past = state.history.note_at(state.collection, revision, note)
+    else fail NoAnswer { note, reason: :unknown_past }
+  paragraphs = past.paragraphs.map(paragraph => {
+    versions = links.distinct_versions(state.collection, paragraph.versions).map(version => {
+      text = links.spell(state.collection, version.content)
+      VersionView { device: version.stamp.device, text, shown: none }
+    })
+
+    ParagraphView { paragraph: paragraph.id, versions }
+  })
+
+  PastView { note, revision, title: past.title, paragraphs }
 }
 
 fn check_note(state: State, note: NoteId) {

@@ -24,4 +24,30 @@ test "a note that was never written has no history, even if it's linked to" {
   var desk = Desk.new()
   desk.laptop(do.create("a", "Bees", ["[[Wasps]]"]))
   expect desk.page(each("b", "~1"), none) fails NoAnswer { reason: :unknown_note, .. }
+  expect desk.past(each("b", "~1"), 1) fails NoAnswer { reason: :unknown_note, .. }
+}
+
+test "a note's past has its old title and text, with links as they're written today" {
+  var desk = Desk.new()
+  desk.laptop(do.create("a", "Bees", ["dance"]))
+  desk.laptop(do.create("l", "Log", ["[[Bees]] ![[Bees#a1]]"]))
+  desk.sync_tablet()
+  desk.tablet(do.rewrite("a1", "waggle"))
+  desk.laptop(do.rename("a", "Apis"))
+  desk.restart()
+  expect [1, 3, 4].map(at => desk.past("a", at)) == ["Bees: dance", "Bees: waggle", "Apis: waggle"]
+  expect past_view(desk.state, PastQuestion { note: "l", revision: 2 }).paragraphs[0].versions
+    == [VersionView { device: "laptop", text: "[[Apis]] ![[Apis#a1]]", shown: none }]
+  expect desk.past("l", each(0, 1, 3, 5)) fails NoAnswer { reason: :unknown_past, .. }
+}
+
+test "a note that has gone keeps its past, but not at the entry that took it away" {
+  var desk = Desk.new()
+  desk.laptop(do.create("a", "Bees"))
+  desk.laptop(do.create("i", "Inbox", ["idea"]))
+  desk.tablet(do.rewrite("i1", "plan"))
+  desk.laptop(each(do.merge("i", "a"), do.delete("i", ["i1"])))
+  desk.laptop(do.rewrite("i1", "done"))
+  expect [desk.past("i", 2), desk.past("i", 3)] == ["Inbox: idea", "Inbox: idea | plan"]
+  expect desk.past("i", 4) fails NoAnswer { reason: :unknown_past, .. }
 }
