@@ -21,6 +21,9 @@ pub data Entry { device: Device?, cause: Cause, time: Int, is_live: Bool }
 pub data PastNote { title: Title, paragraphs: List<PastParagraph> }
 pub data PastParagraph { id: ParagraphId, versions: List<Version> }
 
+// A note that has gone, with the last entry that left it live and the one that took it away.
+pub data Departure { note: NoteId, last_live: Revision, gone: Revision }
+
 pub type History {
   entries: store.Table<(NoteId, Revision), Entry> = store.Table(),
 
@@ -60,6 +63,25 @@ pub fn History.note_at(self, collection: Collection, revision: Revision, id: Not
   })
 
   PastNote { title: collection.heading_at(revision, id).title, paragraphs: shown }
+}
+
+// Returns the notes that have gone and have a past, the most recently gone first.
+pub fn History.trash(self, collection: Collection) -> List<Departure> {
+  gone = collection.notes.all().keys().filter(id => not collection.is_live(id))
+  gone.filter_map(id => @departure(id)).sorted_by(departure => -departure.gone)
+}
+
+fn History.departure(self, note: NoteId) -> Departure? {
+  var gone: Revision? = none
+  for row in @entries.all().under(note).reversed() {
+    if row.value().is_live {
+      return Departure { note, last_live: row.key().1, gone: try gone }
+    }
+
+    gone = row.key().1
+  }
+
+  none
 }
 
 // Gives a first entry to each live note that an earlier release saved. Any other has one already.

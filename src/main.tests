@@ -325,6 +325,7 @@ test "answers come in order, after the updates that are due, even if one has no 
 
     first = entries_in(lines[5])[0].revision
     expect lines[1..5] == [saved(1, first), bees, no_backlinks, synced(first)] and lines.size == 6
+    expect send("laptop", `{"type":"trash"}`) == [`{"type":"trash","notes":[]}`]
   })
 }
 
@@ -438,6 +439,7 @@ test "a misspelled field or a number out of range is malformed" {
       create_bees.replace(`"bees"`, `"two words"`),
       ask_history.replace("}", `,"seen":0}`),
       ask_history.replace("}", `,"before":-1}`),
+      `{"type":"trash","note":"bees"}`,
     ] {
       _ = sign_in("try-{i}", "laptop")
       expect send("try-{i}", line)[0].starts_with(`{"type":"closing","reason":"malformed"`)

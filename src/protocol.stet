@@ -2,7 +2,7 @@
 import json { Json }
 import ./backlinks { Backlink }
 import ./names { NoteId }
-import ./questions { HistoryView, NoAnswer, PastView, Question }
+import ./questions { HistoryView, NoAnswer, PastView, Question, TrashView }
 import ./receipts { EditNumber }
 import ./refusal { Refusal }
 import ./stamps { Device, Revision }
@@ -23,6 +23,7 @@ pub type Message =
   | synced(Synced)
   | history(HistoryView)
   | past(PastView)
+  | trash(TrashView)
   | no_answer(NoAnswer)
   | closing(Closing)
 
@@ -68,6 +69,7 @@ pub fn answer(state: State, question: Question) -> Message {
   match question {
     :history(asked) => Message.history(questions.history_view(state, asked))
     :past(asked) => :past(questions.past_view(state, asked))
+    :trash => :trash(questions.trash_view(state))
   } catch failure {
     :no_answer(failure)
   }

@@ -9,14 +9,14 @@ import ./views { ParagraphView, VersionView }
 
 const entries_per_answer = 100
 
-pub type Question = history(HistoryQuestion) | past(PastQuestion)
+pub type Question = history(HistoryQuestion) | past(PastQuestion) | trash
 
 pub Question is Json { tag = :member("type") }
 
 pub data HistoryQuestion { note: NoteId, before: Revision? = none }
 pub data PastQuestion { note: NoteId, revision: Revision }
 
-type QuestionType = history | past
+type QuestionType = history | past | trash
 
 data Tagged is Json { type: QuestionType }
 
@@ -68,6 +68,24 @@ pub fn past_view(state: State, question: PastQuestion) -> PastView {
   })
 
   PastView { note, revision, title: past.title, paragraphs }
+}
+
+pub data TrashView { notes: List<TrashedNote> }
+pub data TrashedNote { note: NoteId, title: Title, revision: Revision, merged_into: NoteId? = none }
+
+pub fn trash_view(state: State) -> TrashView {
+  notes = state.history.trash(state.collection).map(departure => {
+    (note, revision) = (departure.note, departure.last_live)
+    status = state.collection.heading(note).status
+    TrashedNote {
+      note,
+      title: state.collection.heading_at(revision, note).title,
+      revision,
+      merged_into: if status is :merged(into) { into } else { none },
+    }
+  })
+
+  TrashView { notes }
 }
 
 fn check_note(state: State, note: NoteId) {

@@ -51,3 +51,26 @@ test "a note that has gone keeps its past, but not at the entry that took it awa
   expect [desk.past("i", 2), desk.past("i", 3)] == ["Inbox: idea", "Inbox: idea | plan"]
   expect desk.past("i", 4) fails NoAnswer { reason: :unknown_past, .. }
 }
+
+test "the trash has each note as it last was, and the most recently gone is first" {
+  var desk = Desk.new()
+  desk.laptop(do.create("a", "Bees", ["[[Unwritten]]"]))
+  desk.laptop(do.create("b", "Ants"))
+  desk.laptop(do.create("c", "Inbox"))
+  desk.laptop(do.create("l", "Log"))
+  desk.laptop(do.delete("b", []))
+  desk.laptop(do.merge("c", "l"))
+  desk.laptop(do.delete("a", ["a1"]))
+  desk.tablet(do.rename("b", "Too late"))
+  expect desk.entries("b") == ["8 tablet rename", "5 laptop delete", "2 laptop create"]
+  expect trash_view(desk.state).notes == [
+    TrashedNote { note: "a", title: "Bees", revision: 1 },
+    TrashedNote { note: "c", title: "Inbox", revision: 3, merged_into: "l" },
+    TrashedNote { note: "b", title: "Ants", revision: 2 },
+  ]
+
+  desk.tablet(do.rewrite("a1", "back"))
+  desk.tablet(do.merge("b", "a"))
+  expect trash_view(desk.state).notes.map(it => (it.note, it.merged_into))
+    == [("c", "l"), ("b", "a")]
+}

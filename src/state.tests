@@ -139,6 +139,7 @@ test "an upgrade gives each live note one entry, which a restart doesn't repeat"
   expect desk.entries("a") == ["3 - start"]
   expect desk.entries("n") == ["4 laptop create"]
   expect desk.entries("o").is_empty() and desk.entries("~1").is_empty()
+  expect desk.state.history.trash(desk.state.collection).is_empty()
 }
 
 test "an absurd revision doesn't use up the numbers" {
