@@ -4,7 +4,8 @@ import random { Rng }
 import ./edits { Create, Edit, Writing }
 import ./helpers as do { Desk }
 import ./names { ParagraphId, Title }
-import ./views { VersionView }
+import ./questions { PastQuestion, TrashedNote }
+import ./views { ParagraphView, VersionView }
 
 // ## What the server sends
 
@@ -91,15 +92,22 @@ type ModelNote { title: Text, is_gone: Bool = false, paragraphs: List<ParagraphI
 type Deletion { note: NoteId, step: Int, device: Int }
 type DeletedWord { paragraph: ParagraphId, deletions: List<Deletion> = [] }
 
+// All that a note shows. Each paragraph has the words of its versions.
+type Snapshot { title: Text, is_live: Bool, paragraphs: List<(ParagraphId, List<Text>)> }
+type Change { revision: Revision, device: Int, action: Action }
+type ModelEntry { change: Change, snapshot: Snapshot }
+
 type Model {
   intents: Map<Text, List<Intent>> = Map(),  // By the word that begins the text.
   kept_words: Map<Text, ParagraphId> = Map(),
   deleted_words: Map<Text, DeletedWord> = Map(),
   writers: Map<Text, Int> = Map(),
+  ranks: Map<Text, Int> = Map(),           // The order in which the words were written.
   brought_back: Set<(Text, Int)> = Set(),  // Each word, with the step that had deleted it.
   notes: Map<NoteId, ModelNote> = Map(),
   merged_into: Map<NoteId, NoteId> = Map(),  // It also has the awaited notes that were supplied.
   glossary: Glossary = Glossary {},
+  entries: Map<NoteId, List<ModelEntry>> = Map(),
 }
 
 fn Model.follow(self, id: NoteId) -> NoteId { @follow(@merged_into.get(id) else return id) }
@@ -115,6 +123,17 @@ fn Model.home(self, id: ParagraphId) -> NoteId {
 }
 
 fn Model.has_text(self, id: ParagraphId) -> Bool { @kept_words.any((_, holder) => holder == id) }
+
+fn Model.words_in(self, id: ParagraphId) -> List<Text> {
+  words = @kept_words.filter_map((word, holder) => if holder == id { Text(word) } else { none })
+  words.sorted_by(word => @ranks.get(word) else panic("nobody wrote that"))
+}
+
+fn Model.add_word(edit self, word: Text, id: ParagraphId, device: Int) {
+  @kept_words[word] = id
+  @writers[word] = device
+  @ranks[word] = @writers.size
+}
 
 // Makes a note live, under this title or the first numbered one that's free.
 fn Model.give_title(edit self, id: NoteId, wanted: Text) {
@@ -275,6 +294,63 @@ fn Model.check(self, replica: Replica) {
   expect words.sorted() == @kept_words.keys().sorted()
 }
 
+// ## History
+
+fn Model.snapshot(self, id: NoteId) -> Snapshot {
+  note = @note(id)
+  paragraphs = note.paragraphs.map(it => (copy it, @words_in(it))).filter(it => not it.1.is_empty())
+  Snapshot { title: note.title, is_live: not note.is_gone, paragraphs }
+}
+
+fn Model.record(edit self, change: Change) {
+  for id in @notes.keys() {
+    snapshot = @snapshot(id)
+    if @entries.get(id)?.last() is some(last) {
+      is_final = @merged_into.has(id) and not last.snapshot.is_live
+      if is_final or last.snapshot == snapshot { continue }
+    }
+
+    @entries.get_or_insert(id, []).push(ModelEntry { change, snapshot })
+  }
+}
+
+fn Model.view(self, snapshot: Snapshot) -> List<ParagraphView> {
+  snapshot.paragraphs.map(((paragraph, words)) => {
+    versions = words.map(word => {
+      text = word + @intents_of(word).map(intent => ";{@spell(intent)}").join("")
+      writer = @writers.get(word) else panic("nobody wrote that")
+      VersionView { device: Device("device-{writer}"), text, shown: none }
+    })
+
+    ParagraphView { paragraph, versions }
+  })
+}
+
+fn Model.check_history(self, desk: Desk) {
+  var trash = List<(Revision, TrashedNote)>()
+  for note, entries in @entries {
+    expect desk.entries(note).reversed() == entries.map(entry => {
+      "{entry.change.revision} device-{entry.change.device} {entry.change.action.name}"
+    })
+
+    for i, entry in entries {
+      revision = entry.change.revision
+      reply = answer(desk.state, :past(PastQuestion { note, revision }))
+      expect (reply is :past(_)) == entry.snapshot.is_live
+      :past(past) = reply else continue
+      expect past.title == entry.snapshot.title and past.paragraphs == @view(entry.snapshot)
+      if entries.get(i + 1) is some(next) and entries[i + 1..].all(it => not it.snapshot.is_live) {
+        merged_into = @merged_into.get(note)
+        trash.push(
+          (next.change.revision, TrashedNote { note, title: past.title, revision, merged_into })
+        )
+      }
+    }
+  }
+
+  expect questions.trash_view(desk.state).notes == trash.sorted_by(it => -it.0).map(it => it.1)
+}
+
 // ## Devices
 
 // What a device shows: the last update that it received, with its own edits on top.
@@ -377,8 +453,7 @@ fn Run.write(edit self, edit screen: Screen, id: ParagraphId) -> Text {
   }
 
   @model.drop_words(@replaced_words(screen, id))
-  @model.kept_words[word] = id
-  @model.writers[word] = screen.device
+  @model.add_word(word, id, screen.device)
   @model.revive(@model.home(id))
   @model.intents[word] = intents
   screen.texts[id] = [text]
@@ -538,16 +613,20 @@ fn check_random_run(seed: u64, steps: Int) {
     action = actions[run.rng.below(actions.size)]
     change = run.act(edit screen, action) else continue
     desk.submit(name, screen.replica.revision, change)
+    run.model.record(Change { revision: desk.state.revision, device, action })
 
     // The watcher is only sent what changed, so this also finds an update that's left out.
     watcher.catch_up(desk.state)
     run.model.check(watcher)
     run.model.check_titles(copy desk, name, screen)
     for id, view in watcher.notes { expect view == views.note_view(desk.state.collection, id) }
+    if step % 40 == 20 { run.model.check_history(desk) }
   }
+
+  run.model.check_history(desk)
 }
 
-test "links, texts, embeds and backlinks are what their authors meant" (seed: u64) {
+test "links, texts, embeds, backlinks and history are what their authors meant" (seed: u64) {
   set_time_limit(120s)
   check_random_run(seed, 120)
 }
