@@ -15,8 +15,8 @@ fn is_allowed(change: fn(edit Collection)) -> Bool {
   before.add_paragraphs(["p", "q"], :start_of("b"))
   before.add_paragraphs(["r"], :start_of("c"))
   before.add_paragraphs(["s"], :start_of("d"))
-  before.rewrite(author, "p", [:link(Link { note: "c" })])
-  before.rewrite(author_at(2), "p", [:words("text")])
+  before.rewrite(author, "p", [[:link(Link { note: "c" })]])
+  before.rewrite(author_at(2), "p", [[:words("text")]])
   before.merge(author, "a", "b")
   before.delete(author, "d", ["s"])
 
@@ -64,6 +64,22 @@ test "text can't be left in a note that has gone" {
   status = each(Status.deleted, :merged("c"))
   expect not is_allowed(after => after.update_note("b", note => note.status = status))
   expect not is_allowed(after => {
-    after.update_paragraph("s", paragraph => paragraph.rewrite(author_at(3), []))
+    after.update_paragraph("s", paragraph => paragraph.rewrite(author_at(3), [[]]))
   })
+}
+
+test "a device is shown the links in all the versions that one edit wrote" {
+  var collection = Collection.new()
+  collection.add_note(author_at(1), "a", "Bees")
+  collection.add_note(author_at(2), "b", "Ants")
+  collection.add_paragraphs(["p"], :start_of("a"))
+  (bees, ants) = (Link { note: "a", typed: "bees" }, Link { note: "b", typed: "ants" })
+  collection.rewrite(author_at(3), "p", [[:link(bees)], [:link(ants)]])
+  if each(true, false) {
+    collection.remove(Author { stamp: Stamp { device: "phone", revision: 4 }, seen: 3 }, "p")
+  }
+
+  reader = each(author_at(5), Author { stamp: Stamp { device: "tablet", revision: 5 }, seen: 3 })
+  shown = collection.links_shown_to(reader, "p")
+  expect shown.size == 2 and shown.get("bees") == "a" and shown.get("ants") == "b"
 }

@@ -3,7 +3,7 @@
 // title, and mustn't switch when it sends their paragraph again.
 part of collection
 
-// What's kept of a version once it has been replaced or removed.
+// The links in what one edit wrote in a paragraph, which are kept once that's replaced or removed.
 data VersionLinks { stamp: Stamp, links: List<Link> }
 
 // Returns the notes that the author's copy of this paragraph links to, by the titles that it shows.
@@ -51,10 +51,11 @@ fn Collection.versions_known_to(self, author: Author, id: ParagraphId) -> List<V
   // That it finds the right replaced versions is only tested.
   claim every version in result { author.knows(version.stamp) }
   claim every version in @versions(id) {
-    if author.knows(version.stamp) { result.has(links_of(version)) }
+    if author.knows(version.stamp) { result.has(links_of(version.stamp, @versions(id))) }
   }
 
-  present = @paragraph(id).versions.map(version => links_of(version))
+  versions = @paragraph(id).versions
+  present = versions.map(version => links_of(version.stamp, versions))
   var known = present.filter(version => author.knows(version.stamp))
   for row in @past_links.all().under(id).after((id, author.seen)).reversed() {
     if known.any(version => version.stamp.revision > author.seen) { break }
@@ -132,12 +133,26 @@ pub fn Collection.heading_at(self, revision: Revision, id: NoteId) -> Heading {
   heading
 }
 
-fn links_of(version: Version) -> VersionLinks {
-  claim result.stamp == version.stamp
-  claim every link: Link { result.links.has(link) == version.content.has(:link(link)) }
+fn links_of(stamp: Stamp, versions: [Version]) -> VersionLinks {
+  claim result.stamp == stamp
+  claim every link: Link {
+    result.links.has(link)
+      == any version in versions { version.stamp == stamp and version.content.has(:link(link)) }
+  }
 
-  links = version.content.filter_map(piece => if piece is :link(link) { link } else { none })
-  VersionLinks { stamp: version.stamp, links }
+  links = versions.flat_map(version => if version.stamp == stamp {
+    links_in(version.content)
+  } else {
+    []
+  })
+
+  VersionLinks { stamp, links }
+}
+
+fn links_in(content: [Piece]) -> List<Link> {
+  claim every link: Link { result.has(link) == content.has(:link(link)) }
+
+  content.filter_map(piece => if piece is :link(link) { link } else { none })
 }
 
 // Call this before the author replaces or removes the versions that it knows.
@@ -151,7 +166,8 @@ fn Collection.keep_past_links(edit self, author: Author, id: ParagraphId) {
   for done, version in known {
     invariant every earlier in known[..done] { @has_past_links(id, earlier, author.stamp.revision) }
 
-    past = links_of(version)
+    if known[..done].any(earlier => earlier.stamp == version.stamp) { continue }
+    past = links_of(version.stamp, known)
 
     // Most edits replace a device's own plain text, and no later edit needs to know about that.
     if past.links.is_empty() and past.stamp.device == author.stamp.device { continue }

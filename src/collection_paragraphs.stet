@@ -183,7 +183,7 @@ fn Collection.list_at(edit self, ids: [ParagraphId], place: Place) -> NoteId {
   id
 }
 
-pub fn Collection.rewrite(edit self, author: Author, id: ParagraphId, content: List<Piece>) {
+pub fn Collection.rewrite(edit self, author: Author, id: ParagraphId, contents: [List<Piece>]) {
   claim @records_headings(old self, author.stamp.revision)
   claim @records_links(old self, author.stamp.revision)
   claim @extends_history(old self, author.stamp.revision)
@@ -192,7 +192,7 @@ pub fn Collection.rewrite(edit self, author: Author, id: ParagraphId, content: L
 
   @forget_deleted(author, id)
   @keep_past_links(author, id)
-  @update_paragraph(id, paragraph => paragraph.rewrite(author, content))
+  @update_paragraph(id, paragraph => paragraph.rewrite(author, contents))
   @revive(author, @paragraph(id).note)
 }
 

@@ -169,7 +169,7 @@ fn write(edit collection: Collection, author: Author, id: ParagraphId, text: Tex
 
   check_paragraph(collection, id)
   content = links.resolve(edit collection, author, id, text)
-  collection.rewrite(author, id, content)
+  collection.rewrite(author, id, [content])
 }
 
 fn move(edit collection: Collection, author: Author, ids: [ParagraphId], to: Place) {

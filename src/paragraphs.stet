@@ -58,20 +58,22 @@ pub fn Paragraph.remove(edit self, author: Author) {
   @versions.retain(version => not version.is_known_to(author))
 }
 
-pub fn Paragraph.rewrite(edit self, author: Author, content: List<Piece>) {
+// Each of the contents becomes a version. There are several if a conflict is being put back.
+pub fn Paragraph.rewrite(edit self, author: Author, contents: [List<Piece>]) {
   // The new text is kept, along with what the author hadn't seen, and nothing else is.
-  spec written = Version { stamp: author.stamp, content }
-  claim @versions.has(written)
+  claim every content in contents { @versions.has(Version { stamp: author.stamp, content }) }
   claim every version in old @versions {
     if is_news_to(version, author) { @versions.has(version) }
   }
 
   claim every version in @versions {
-    version == written or ((old @versions).has(version) and is_news_to(version, author))
+    (contents.has(version.content)
+        and version == Version { stamp: author.stamp, content: version.content })
+      or ((old @versions).has(version) and is_news_to(version, author))
   }
 
   @remove(author)
-  @versions.push(Version { stamp: author.stamp, content })
+  @versions.append(contents.map(content => Version { stamp: author.stamp, content }))
 }
 
 // Puts deleted versions back where they would have been.
