@@ -30,7 +30,10 @@ pub fn stale(before: Collection, after: Collection, difference: Difference) -> S
 
   // A link to a paragraph counts for whichever note holds it.
   for id in difference.placed {
-    if after.paragraphs_citing(id).is_empty() { continue }
+    if after.paragraphs_citing(id).is_empty() and before.paragraphs_citing(id).is_empty() {
+      continue
+    }
+
     found.extend([before.home_of(id), after.home_of(id)].filter_map(home => home))
   }
 

@@ -45,3 +45,15 @@ test "a rewrite that keeps its links sends no backlinks" {
   desk.laptop(do.rewrite("j1", "more on [[Bees]]"))
   expect desk.last_backlinks_sent().is_empty()
 }
+
+test "a revert that takes a paragraph back, and drops the last link to it, updates its old note" {
+  var desk = Desk.new()
+  desk.laptop(do.create("a", "Bees", ["one", "two"]))
+  desk.laptop(do.split(["a2"], "b", "Hives"))
+  desk.laptop(do.rewrite("a1", "[[Hives#a2]]"))
+  desk.laptop(do.remove("a2"))
+  expect desk.backlinks("b") == "Bees"
+
+  desk.laptop(do.revert("a", 1))
+  expect desk.backlinks("b") == "" and desk.last_backlinks_sent().has("b")
+}

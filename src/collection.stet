@@ -70,8 +70,8 @@ pub type Collection {
     store.Table(),
   namings: store.Table<(TitleKey, Revision), Naming> = store.Table(),
 
-  // When each device last took a note's title off its own screen, by renaming, merging or deleting
-  // the note.
+  // When each device last took a note's title off its own screen, by renaming, reverting, merging
+  // or deleting the note.
   releases: store.Table<(NoteId, Device), Revision> = store.Table(),
 
   // The heading that a note had until that revision.

@@ -1,4 +1,5 @@
-// Keeps the text that deleting a note took, since an offline device may have moved it out first.
+// Keeps the text that deleting or reverting a note took, since an offline device may have moved it
+// out first.
 part of collection
 
 data Deletion { stamp: Stamp, note: NoteId }
@@ -18,6 +19,25 @@ fn DeletedVersion.restored_at(self, end: Revision) -> Version {
 
 fn Collection.set_deleted(edit self, id: ParagraphId, take deleted: List<DeletedVersion>) {
   if deleted.is_empty() { @deleted_versions.remove(id) } else { @deleted_versions.put(id, deleted) }
+}
+
+// Takes the text that the author knows from those of the listed paragraphs that are in this note.
+pub fn Collection.delete_paragraphs(edit self, author: Author, id: NoteId, listed: [ParagraphId]) {
+  claim @records_links(old self, author.stamp.revision)
+  claim if (old self).is_sound() { @is_sound() }
+  claim @keeps_unseen(old self, author)
+  claim @keeps_deleted(old self, author.stamp, id)
+
+  once_each = Set.of(listed)
+  for paragraph in once_each {
+    invariant @keeps_deleted(old self, author.stamp, id)
+    invariant if (old self).is_sound() { @is_sound() }
+    invariant every other: ParagraphId {
+      if _rest.has(other) { @versions(other) == (old self).versions(other) }
+    }
+
+    if @home_of(paragraph) == id { @delete_versions(author, paragraph) }
+  }
 }
 
 fn Collection.delete_versions(edit self, author: Author, id: ParagraphId) {

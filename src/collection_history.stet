@@ -101,7 +101,7 @@ spec fn Collection.is_found_by_title(
 }
 
 // Returns the title that a link to this note had at that revision, if the note was live.
-fn Collection.title_at(self, revision: Revision, linked: NoteId) -> TitleKey? {
+pub fn Collection.title_at(self, revision: Revision, linked: NoteId) -> TitleKey? {
   var id = copy linked
   loop {
     heading = @heading_at(revision, id)

@@ -82,6 +82,14 @@ pub fn Collection.rename(edit self, author: Author, id: NoteId, title: Title) {
   if status is :deleted { @set_heading(author, id, title, :deleted) }
 }
 
+// Renames a note that hasn't been merged, and brings it back if it has been deleted.
+pub fn Collection.reinstate(edit self, author: Author, id: NoteId, title: Title) {
+  @release_title(author, id)
+  @take_over_placeholders(author, id, title)
+  granted = @claim_title(author, id, title)
+  @set_heading(author, id, granted, :live)
+}
+
 // The first merge of a note stands. If `into` has been merged, this one follows it, unless that
 // would make a circle.
 pub fn Collection.merge(edit self, author: Author, id: NoteId, into: NoteId) {
@@ -123,17 +131,7 @@ pub fn Collection.delete(edit self, author: Author, id: NoteId, listed: [Paragra
 
   @release_title(author, id)
   note = @note(id)
-  once_each = Set.of(listed)
-  for paragraph in once_each {
-    invariant @keeps_deleted(old self, author.stamp, id)
-    invariant if (old self).is_sound() { @is_sound() }
-    invariant every other: ParagraphId {
-      if _rest.has(other) { @versions(other) == (old self).versions(other) }
-    }
-
-    if @home_of(paragraph) == id { @delete_versions(author, paragraph) }
-  }
-
+  @delete_paragraphs(author, id, listed)
   if note.status is not :live { return }
   if note.paragraphs.all(paragraph => @is_removed(paragraph)) { @set_status(author, id, :deleted) }
 }

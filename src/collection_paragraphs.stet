@@ -30,6 +30,12 @@ pub fn Collection.paragraphs_shown_in(self, id: NoteId) -> List<ParagraphId> {
   @note(id).paragraphs.filter(paragraph => not @is_removed(paragraph))
 }
 
+pub fn Collection.has_unseen_text(self, author: Author, id: NoteId) -> Bool {
+  @note(id).paragraphs.any(paragraph => {
+    @paragraph(paragraph).versions.any(version => not version.is_known_to(author))
+  })
+}
+
 fn Collection.update_paragraph(edit self, id: ParagraphId, change: fn(edit Paragraph)) {
   if not @paragraphs.update(id, change) { panic("no such paragraph") }
 }
@@ -118,6 +124,14 @@ pub fn Collection.move_paragraphs(edit self, author: Author, ids: [ParagraphId],
 
   @bring_all_back(author, ids, note)
   if ids.any(id => not @is_removed(id)) { @revive(author, note) }
+}
+
+// Puts paragraphs at the start of a note in this order. Unlike a move, this brings no text back.
+pub fn Collection.arrange(edit self, id: NoteId, order: [ParagraphId]) {
+  once_each = Set.of(order)
+  @unlist(once_each, Set.of(order.map(paragraph => @paragraph(paragraph).note)))
+  note = @list_at(once_each.keys(), :start_of(id))
+  @set_homes(order.filter(paragraph => @home_of(paragraph) != note), note)
 }
 
 fn Collection.unlist(edit self, ids: Set<ParagraphId>, sources: Set<NoteId>) {

@@ -232,7 +232,7 @@ pub spec fn Collection.seen_named(
   if titles.had_shown(naming, author) { naming.note } else { none }
 }
 
-// When the device last renamed, merged or deleted the note, or 0 if it never has.
+// When the device last renamed, reverted, merged or deleted the note, or 0 if it never has.
 pub spec fn Collection.released_at(self, device: Device, id: NoteId) -> Revision {
   @releases.row((id, device)) else 0
 }

@@ -2,12 +2,13 @@
 // edit is refused.
 import json { Json }
 import ./collection { Collection, Place }
-import ./history { Cause }
+import ./history { Cause, History }
 import ./links
 import ./names { NoteId, ParagraphId, Title }
 import ./refusal { Refusal }
+import ./reverts
 import ./sizes
-import ./stamps { Author }
+import ./stamps { Author, Revision }
 
 pub type Edit =
   | create(Create)
@@ -19,6 +20,7 @@ pub type Edit =
   | rewrite(Writing)
   | move(Move)
   | remove(Remove)
+  | revert(Revert)
 
 pub Edit is Json { tag = :member("type") }
 
@@ -31,6 +33,7 @@ pub data Insert { note: NoteId, after: ParagraphId? = none, paragraph: Paragraph
 pub data Writing { paragraph: ParagraphId, text: Text }
 pub data Move { paragraphs: List<ParagraphId>, note: NoteId, after: ParagraphId? = none }
 pub data Remove { paragraph: ParagraphId }
+pub data Revert { note: NoteId, revision: Revision }
 
 pub fn Edit.cause(self) -> Cause {
   match self {
@@ -43,6 +46,7 @@ pub fn Edit.cause(self) -> Cause {
     :rewrite(_) => :rewrite
     :move(_) => :move
     :remove(_) => :remove
+    :revert(_) => :revert
   }
 }
 
@@ -51,7 +55,7 @@ fn Edit.texts(self) -> List<Str> {
     :create(request) => request.paragraphs.map(writing => writing.text[..])
     :insert(request) => [request.text]
     :rewrite(request) => [request.text]
-    :rename(_) | :split(_) | :merge(_) | :delete(_) | :move(_) | :remove(_) => []
+    :rename(_) | :split(_) | :merge(_) | :delete(_) | :move(_) | :remove(_) | :revert(_) => []
   }
 }
 
@@ -61,6 +65,7 @@ spec fn Edit.released_note(self) -> NoteId? {
     :rename(request) => request.note
     :merge(request) => request.note
     :delete(request) => request.note
+    :revert(request) => request.note
     :create(_) | :split(_) | :insert(_) | :rewrite(_) | :move(_) | :remove(_) => none
   }
 }
@@ -69,7 +74,7 @@ spec fn Edit.merged_note(self) -> NoteId? {
   if self is :merge(request) { request.note } else { none }
 }
 
-pub fn apply(edit collection: Collection, author: Author, change: Edit) {
+pub fn apply(edit collection: Collection, history: History, author: Author, change: Edit) {
   claim if succeeds {
     collection.records_release(old collection, author.stamp, change.released_note())
   }
@@ -97,7 +102,7 @@ pub fn apply(edit collection: Collection, author: Author, change: Edit) {
           (old collection).note(request.note).paragraphs,
         )
       }
-      :create(_) | :rename(_) | :insert(_) | :rewrite(_) | :remove(_) => true
+      :create(_) | :rename(_) | :insert(_) | :rewrite(_) | :remove(_) | :revert(_) => true
     }
   }
 
@@ -133,6 +138,8 @@ pub fn apply(edit collection: Collection, author: Author, change: Edit) {
       check_paragraph(collection, request.paragraph)
       collection.remove(author, request.paragraph)
     }
+    :revert(request) =>
+      reverts.revert(edit collection, history, author, request.note, request.revision)
   }
 }
 

@@ -1,7 +1,7 @@
 // A State with two devices, for tests that need no connection.
 import format
 import server/saved_state
-import ./edits { Create, Delete, Edit, Insert, Merge, Move, Remove, Rename, Split, Writing }
+import ./edits { Create, Delete, Edit, Insert, Merge, Move, Remove, Rename, Revert, Split, Writing }
 import ./names { NoteId, ParagraphId, Title }
 import ./questions { PastQuestion }
 import ./stamps { Device, Revision }
@@ -100,3 +100,5 @@ pub fn move(paragraphs: List<ParagraphId>, note: NoteId, after: ParagraphId?) ->
 }
 
 pub fn remove(paragraph: ParagraphId) -> Edit { :remove(Remove { paragraph }) }
+
+pub fn revert(note: NoteId, revision: Revision) -> Edit { :revert(Revert { note, revision }) }

@@ -10,10 +10,21 @@ import ./difference { Difference }
 import ./links
 import ./names { NoteId, ParagraphId, Title }
 import ./paragraphs { Piece, Version }
-import ./stamps { Device, Revision, Stamp }
+import ./stamps { Author, Device, Revision, Stamp }
 
 // An edit's type, or `start` for a note that's older than its history.
-pub type Cause = start | create | rename | split | merge | delete | insert | rewrite | move | remove
+pub type Cause =
+  | start
+  | create
+  | rename
+  | split
+  | merge
+  | delete
+  | insert
+  | rewrite
+  | move
+  | remove
+  | revert
 
 // `time` is in Unix seconds, and `is_live` says how the edit left the note.
 pub data Entry { device: Device?, cause: Cause, time: Int, is_live: Bool }
@@ -26,6 +37,12 @@ pub data Departure { note: NoteId, last_live: Revision, gone: Revision }
 
 pub type History {
   entries: store.Table<(NoteId, Revision), Entry> = store.Table(),
+
+  // Each device's newest entry, so that a revert needn't read through a long backlog.
+  last_entries: store.Table<(NoteId, Device), Revision> = store.Table(),
+
+  // When a move or a merge last brought the paragraph here from another note.
+  arrivals: store.Table<(NoteId, ParagraphId), Revision> = store.Table(),
 
   // The versions that a paragraph had until that revision.
   past_versions: store.Table<(ParagraphId, Revision), List<PastVersion>> = store.Table(),
@@ -63,6 +80,18 @@ pub fn History.note_at(self, collection: Collection, revision: Revision, id: Not
   })
 
   PastNote { title: collection.heading_at(revision, id).title, paragraphs: shown }
+}
+
+// Whether another device has made an entry in the note since the author last heard from the server.
+pub fn History.has_news_for(self, author: Author, id: NoteId) -> Bool {
+  @last_entries.all()
+    .under(id)
+    .to_list()
+    .any((((_, device), revision)) => { not author.knows(Stamp { device, revision }) })
+}
+
+pub fn History.was_brought_since(self, revision: Revision, note: NoteId, id: ParagraphId) -> Bool {
+  @arrivals.get((note, id)) is some(arrival) and arrival > revision
 }
 
 // Returns the notes that have gone and have a past, the most recently gone first.
@@ -106,6 +135,14 @@ pub fn History.record(
   for id in changed_notes(before, after, difference) {
     entry = Entry { device: stamp.device, cause, time: now.seconds(), is_live: after.is_live(id) }
     @entries.insert((id, stamp.revision), entry)
+    @last_entries.put((id, stamp.device), stamp.revision)
+  }
+
+  if cause is :move | :merge {
+    for id in difference.placed {
+      home = after.paragraph(id).note
+      if before.home_of(id) != home { @arrivals.put((home, id), stamp.revision) }
+    }
   }
 
   for id in difference.paragraphs {

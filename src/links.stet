@@ -82,6 +82,16 @@ spec fn is_meant(
   }
 }
 
+// Returns an old version's content as the author would have typed it, with the titles that it was
+// showing. The titles that were first typed may mean other notes to it by now.
+pub fn retyped(collection: Collection, author: Author, version: Version) -> List<Piece> {
+  if version.stamp.revision > author.seen { return version.content }
+  version.content.map(piece => {
+    :link(link) = piece else return piece
+    :link(Link { ..link, typed: collection.title_at(author.seen, link.note) })
+  })
+}
+
 pub fn spell(collection: Collection, content: [Piece]) -> Text {
   content.map(piece => spell_piece(collection, piece)).join("")
 }

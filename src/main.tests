@@ -307,11 +307,9 @@ test "a note's history and its past outlive a power failure" {
         + `],"more":false}`,
     ]
 
-    question = "\"type\":\"past\",\"note\":\"bees\",\"revision\":"
-    expect send("after", "\{{question}{first - 1}}\n\{{question}{first}}") == [
+    expect send("after", "{ask_past(first - 1)}\n{ask_past(first)}") == [
       `{"type":"no_answer","note":"bees","reason":"unknown_past"}`,
-      "\{{question}{first},"
-        + `"title":"Bees",`
+      "\{\"type\":\"past\",\"note\":\"bees\",\"revision\":{first},\"title\":\"Bees\","
         + `"paragraphs":[{"paragraph":"p","versions":[{"device":"laptop","text":"old"}]}]}`,
     ]
   })
@@ -326,6 +324,33 @@ test "answers come in order, after the updates that are due, even if one has no 
     first = entries_in(lines[5])[0].revision
     expect lines[1..5] == [saved(1, first), bees, no_backlinks, synced(first)] and lines.size == 6
     expect send("laptop", `{"type":"trash"}`) == [`{"type":"trash","notes":[]}`]
+  })
+}
+
+fn revert(number: Int, seen: Int, revision: Int) -> Text {
+  submission(number, seen, "\"type\":\"revert\",\"note\":\"bees\",\"revision\":{revision}")
+}
+
+fn ask_past(revision: Int) -> Text {
+  "\{\"type\":\"past\",\"note\":\"bees\",\"revision\":{revision}}"
+}
+
+test "a revert waits until its device has seen every change, and is then applied once" {
+  with_server(() => {
+    for device in ["laptop", "tablet"] { _ = sign_in(device, device) }
+    first = revision_in(send("laptop", create_with_text))
+    _ = send("laptop", rewrite(2, first, "waggle"))
+    _ = send("tablet", rewrite(1, first + 1, "hum"))
+    expect receive("laptop")[0].contains("hum")
+    expect send("laptop", revert(3, first + 1, first))
+      == [`{"type":"refused","number":3,"reason":"unseen_change"}`]
+
+    replies = send("laptop", revert(3, first + 2, first))
+    expect replies[0] == saved(3, first + 3)
+    expect replies[1].contains(`[{"device":"laptop","text":"old"}]`)
+    expect send("laptop", revert(3, first + 2, first)) == [saved(3, first + 3)]
+    expect entries_in(send("laptop", ask_history)[0]).size == 4
+    expect send("laptop", ask_past(first + 2))[0].contains(`[{"device":"tablet","text":"hum"}]`)
   })
 }
 

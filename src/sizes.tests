@@ -20,3 +20,13 @@ test "deleted text takes no room until it's brought back" {
   expect desk.tablet(do.move(["a1"], "b", none)) fails :too_large
   expect desk.tablet(do.move(["b1"], "a", none)) succeeds
 }
+
+test "a revert is refused if the old text doesn't fit beside what has been moved in" {
+  var desk = Desk.new()
+  desk.laptop(do.create("a", "Large", ["x".repeat(3 << 20)]))
+  desk.laptop(do.create("b", "Other", ["y".repeat(2 << 20)]))
+  desk.laptop(do.remove("a1"))
+  desk.laptop(do.merge("b", "a"))
+  expect desk.tablet(do.revert("a", 1)) fails :unseen_change
+  expect desk.laptop(do.revert("a", 1)) fails :too_large
+}

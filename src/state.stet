@@ -154,7 +154,7 @@ pub fn State.submit(edit self, device: Device, submission: Submission, now: Mome
   author = Author { stamp: Stamp { device, revision: @revision }, seen: submission.seen }
   before = copy @collection
   change = submission.change.value
-  edits.apply(edit @collection, author, change)
+  edits.apply(edit @collection, @history, author, change)
   proof collection.an_edit_keeps_the_history(before, @collection, old @revision, @revision)
   changed = difference.compare(before, @collection)
   for id in changed.homes(@collection) { sizes.check_note(@collection, id) }

@@ -142,6 +142,16 @@ test "an upgrade gives each live note one entry, which a restart doesn't repeat"
   expect desk.state.history.trash(desk.state.collection).is_empty()
 }
 
+test "a note can be put back as it was at an upgrade" {
+  var desk = upgraded_desk()
+  desk.laptop(do.rewrite("a1", "waggle"))
+  desk.laptop(do.move(["a2"], "a", none))
+  desk.laptop(do.rename("a", "Apis"))
+  desk.laptop(do.revert("a", 3))
+  expect desk.read("a") == "Bees: dance / [[Unwritten#missing:~1]]"
+  expect desk.laptop(do.revert("o", each(2, 3))) fails :unknown_past
+}
+
 test "an absurd revision doesn't use up the numbers" {
   var desk = restored_desk()
   expect not desk.admit("tablet", each(1 << 48, Int.max_value()))
