@@ -39,8 +39,15 @@ fn Replica.versions(self, id: Str) -> List<VersionView> {
   []
 }
 
-// Every text here is a word that's never used again, and then its links, with ";" before each.
-fn word_of(text: Str) -> Text { text.cut(';').0 }
+// Every text here is a word that's never typed again, and then its links, with ";" before each.
+// A word that's put back is a new version, so the model adds "@" and a number to tell it apart.
+fn word_of(text: Str) -> Text { text.cut(';').0.cut('@').0 }
+
+fn shown_once(words: [Text]) -> List<Text> {
+  words.filter(word => words.first_where(it => word_of(it) == word_of(word)) == word)
+}
+
+fn reading(words: [Text]) -> List<Text> { shown_once(words).map(word => word_of(word)) }
 
 fn links_in(text: Str) -> List<Text> { text.split(';').list()[1..].map(link => Text(link)) }
 
@@ -94,8 +101,11 @@ type DeletedWord { paragraph: ParagraphId, deletions: List<Deletion> = [] }
 
 // All that a note shows. Each paragraph has the words of its versions.
 type Snapshot { title: Text, is_live: Bool, paragraphs: List<(ParagraphId, List<Text>)> }
-type Change { revision: Revision, device: Int, action: Action }
+type Change { step: Int, revision: Revision, device: Int, action: Action }
 type ModelEntry { change: Change, snapshot: Snapshot }
+
+// A paragraph was carried in from another note, when this one had so many entries.
+type Arrival { paragraph: ParagraphId, note: NoteId, entry_count: Int }
 
 type Model {
   intents: Map<Text, List<Intent>> = Map(),  // By the word that begins the text.
@@ -108,6 +118,7 @@ type Model {
   merged_into: Map<NoteId, NoteId> = Map(),  // It also has the awaited notes that were supplied.
   glossary: Glossary = Glossary {},
   entries: Map<NoteId, List<ModelEntry>> = Map(),
+  arrivals: List<Arrival> = [],
 }
 
 fn Model.follow(self, id: NoteId) -> NoteId { @follow(@merged_into.get(id) else return id) }
@@ -173,6 +184,16 @@ fn Model.put(
   neighbor: ParagraphId?,
 ) {
   home = if neighbor is some(other) { @home(other) } else { @follow(note) }
+  for paragraph in ids {
+    if @notes.any((id, other) => id != home and other.paragraphs.has(paragraph)) {
+      @arrivals.push(Arrival {
+        paragraph,
+        note: home,
+        entry_count: @entries.get(home)?.size else 0,
+      })
+    }
+  }
+
   for id in @notes.keys() { @note(id).paragraphs.retain(it => not ids.has(it)) }
 
   others = @note(home).paragraphs
@@ -246,6 +267,10 @@ fn Model.intents_of(self, text: Str) -> List<Intent> {
   @intents.get(word_of(text)) else panic("nobody wrote that")
 }
 
+fn Model.text(self, word: Str) -> Text {
+  word_of(word) + @intents_of(word).map(intent => ";{@spell(intent)}").join("")
+}
+
 // Returns what a link already means in these texts, if they have it.
 fn Model.intent_in(self, texts: [Text], link: Str) -> Intent? {
   for text in texts {
@@ -269,15 +294,14 @@ fn Model.check(self, replica: Replica) {
   notes = replica.notes.values()
   expect notes.size == @notes.count((_, note) => not note.is_gone)
 
-  var words = List<Text>()
   for note in notes {
     meant = @note(note.note)
     expect not meant.is_gone and note.title == meant.title
     expect note.paragraphs.map(it => it.paragraph) == meant.paragraphs.filter(id => @has_text(id))
     for paragraph in note.paragraphs {
+      expect paragraph.versions.map(it => word_of(it.text))
+        == reading(@words_in(paragraph.paragraph))
       for version in paragraph.versions {
-        expect @kept_words.get(word_of(version.text)) == paragraph.paragraph
-        words.push(word_of(version.text))
         expect links_in(version.text) == @intents_of(version.text).map(intent => @spell(intent))
         expect (version.shown else version.text)
           == replica.expand(version.text, [Text(paragraph.paragraph)])
@@ -291,7 +315,7 @@ fn Model.check(self, replica: Replica) {
         .sorted_by(it => it.title.lower_ascii())
   }
 
-  expect words.sorted() == @kept_words.keys().sorted()
+  expect @kept_words.all((_, paragraph) => replica.notes.has(@home(paragraph)))
 }
 
 // ## History
@@ -302,12 +326,16 @@ fn Model.snapshot(self, id: NoteId) -> Snapshot {
   Snapshot { title: note.title, is_live: not note.is_gone, paragraphs }
 }
 
+fn Snapshot.as_read(self) -> Snapshot {
+  Snapshot { ..self, paragraphs: @paragraphs.map(((id, words)) => (copy id, reading(words))) }
+}
+
 fn Model.record(edit self, change: Change) {
   for id in @notes.keys() {
     snapshot = @snapshot(id)
     if @entries.get(id)?.last() is some(last) {
       is_final = @merged_into.has(id) and not last.snapshot.is_live
-      if is_final or last.snapshot == snapshot { continue }
+      if is_final or last.snapshot.as_read() == snapshot.as_read() { continue }
     }
 
     @entries.get_or_insert(id, []).push(ModelEntry { change, snapshot })
@@ -316,10 +344,9 @@ fn Model.record(edit self, change: Change) {
 
 fn Model.view(self, snapshot: Snapshot) -> List<ParagraphView> {
   snapshot.paragraphs.map(((paragraph, words)) => {
-    versions = words.map(word => {
-      text = word + @intents_of(word).map(intent => ";{@spell(intent)}").join("")
+    versions = shown_once(words).map(word => {
       writer = @writers.get(word) else panic("nobody wrote that")
-      VersionView { device: Device("device-{writer}"), text, shown: none }
+      VersionView { device: Device("device-{writer}"), text: @text(word), shown: none }
     })
 
     ParagraphView { paragraph, versions }
@@ -361,6 +388,9 @@ type Screen {
   named_at: Map<NoteId, Int> = Map(),  // The step at which the device itself gave a title.
   homes: Map<ParagraphId, NoteId> = Map(),
   texts: Map<ParagraphId, List<Text>> = Map(),
+  words: Map<ParagraphId, List<Text>> = Map(),
+  past_texts: Map<Text, Text> = Map(),  // By word, as the device would read them back.
+  word_count: Int = 0,                  // How many had been written when it synced.
   glossary: Glossary = Glossary {},
   synced_at: Int = 0,
   deleted_words: Map<Text, DeletedWord> = Map(),  // It would show these, but for a deletion.
@@ -373,6 +403,8 @@ fn Screen.sync(edit self, state: State, model: Model, step: Int) {
     device: @device,
     replica: @replica,
     glossary: model.glossary,
+    past_texts: Map.of(model.intents.keys(), word => (copy word, model.text(word))),
+    word_count: model.writers.size,
     synced_at: step,
     deleted_words: model.deleted_words,
   }
@@ -382,6 +414,7 @@ fn Screen.sync(edit self, state: State, model: Model, step: Int) {
     for paragraph in note.paragraphs {
       @homes[paragraph.paragraph] = id
       @texts[paragraph.paragraph] = paragraph.versions.map(version => version.text)
+      @words[paragraph.paragraph] = model.words_in(paragraph.paragraph)
     }
   }
 }
@@ -405,9 +438,15 @@ fn Screen.holder(self, title: Str) -> NoteId? {
 // So few that devices keep reusing them.
 const common_titles: List<Title> = ["A", "a", "B", "b", "C", "D", "A (2)", "a (2)"]
 
-type Action = create | rename | split | merge | delete | insert | rewrite | move | remove
+type Action = create | rename | split | merge | delete | insert | rewrite | move | remove | revert
 
-type Run { rng: Rng, model: Model = Model {}, step: Int = 0, awaited_count: Int = 0 }
+type Run {
+  rng: Rng,
+  model: Model = Model {},
+  step: Int = 0,
+  awaited_count: Int = 0,
+  refusal: Refusal? = none,
+}
 
 fn Run.pick<T: Copy + Owned>(edit self, items: [T]) -> T? { @rng.choice(items) }
 
@@ -420,16 +459,19 @@ fn Run.title_pool(self) -> List<Title> {
 // An edit replaces the words on its screen, and those that are only off it because they're deleted.
 // If one of those has come back, only a device that wrote or deleted it may replace it.
 fn Run.replaced_words(self, screen: Screen, id: ParagraphId) -> List<Text> {
-  var words = (screen.texts.get(id) else []).map(text => word_of(text))
+  var words = copy screen.words.get(id) else []
   for word, deleted in screen.deleted_words {
-    deletion = deleted.deletions[0]
-    is_unseen = @model.brought_back.has((word, deletion.step))
-      and deletion.device != screen.device
-      and @model.writers.get(word) != screen.device
-    if deleted.paragraph == id and not is_unseen { words.push(word) }
+    if deleted.paragraph == id and @has_seen(screen, word) { words.push_unique(word) }
   }
 
   words
+}
+
+fn Run.has_seen(self, screen: Screen, word: Text) -> Bool {
+  if @model.writers.get(word) == screen.device { return true }
+  if @model.ranks.get(word) is some(rank) and rank > screen.word_count { return false }
+  deletion = (screen.deleted_words.get(word) else return true).deletions[0]
+  deletion.device == screen.device or not @model.brought_back.has((word, deletion.step))
 }
 
 // Writes a new text for a paragraph, which keeps the links of the old one and may add another.
@@ -457,6 +499,8 @@ fn Run.write(edit self, edit screen: Screen, id: ParagraphId) -> Text {
   @model.revive(@model.home(id))
   @model.intents[word] = intents
   screen.texts[id] = [text]
+  screen.words[id] = [word]
+  screen.past_texts[word] = text
   text
 }
 
@@ -491,11 +535,15 @@ fn Run.retitle(edit self, edit screen: Screen, id: NoteId) -> Title? {
   may_clash = @rng.below(2) == 0
   title =
     try @pick(@title_pool().filter(title => may_clash or (screen.holder(title) else id) == id))
+  @show_title(edit screen, id, title)
+  title
+}
+
+fn Run.show_title(edit self, edit screen: Screen, id: NoteId, title: Title) {
   screen.titles[id] = title
   screen.named_at[id] = @step
   screen.glossary.last_holders[title.lower_ascii()] = id
   for awaited in screen.glossary.awaited_as(title) { @model.supply(awaited, id) }
-  title
 }
 
 // Puts paragraphs in a note, at the start or after a neighbor, and returns that neighbor.
@@ -510,6 +558,71 @@ fn Run.place(edit self, edit screen: Screen, ids: List<ParagraphId>, note: NoteI
 fn Screen.forget(edit self, id: ParagraphId) {
   _ = @texts.swap_remove(id) else panic("it isn't shown")
   _ = @homes.swap_remove(id)
+}
+
+fn Run.revert_refusal(self, screen: Screen, id: NoteId, past: Snapshot) -> Refusal? {
+  if @model.merged_into.has(id) { return :merged }
+  if not past.is_live { return :unknown_past }
+  changes = (@model.entries.get(id) else []).map(entry => entry.change)
+  words = @model.snapshot(id).paragraphs.flat_map(it => it.1)
+  is_behind = changes.any(it => it.step >= screen.synced_at and it.device != screen.device)
+  if is_behind or not words.all(word => @has_seen(screen, word)) { :unseen_change } else { none }
+}
+
+// A revert also reaches paragraphs that aren't on its screen.
+fn Run.seen_words(self, screen: Screen, id: ParagraphId) -> List<Text> {
+  deleted = @model.deleted_words.filter((_, it) => it.paragraph == id).keys()
+  (@model.words_in(id) + deleted).filter(word => @has_seen(screen, word))
+}
+
+fn Run.put_back(edit self, edit screen: Screen, id: ParagraphId, words: [Text]) {
+  if reading(@model.words_in(id)) != reading(words) {
+    @model.drop_words(@seen_words(screen, id))
+    for word in words {
+      @model.add_word("{word_of(word)}@{@model.writers.size}", id, screen.device)
+    }
+  }
+
+  screen.texts[id] = reading(words).filter_map(word => screen.past_texts.get(word))
+  screen.words[id] = @seen_words(screen, id)
+}
+
+fn Run.revert(edit self, edit screen: Screen, id: NoteId, entry_index: Int, past: Snapshot) {
+  listed = copy @model.note(id).paragraphs
+  @show_title(edit screen, id, Title.of(past.title) else panic("that isn't a title"))
+  @model.give_title(id, past.title)
+
+  var order = List<ParagraphId>()
+  for (paragraph, words) in past.paragraphs {
+    if @model.has_text(paragraph) and @model.home(paragraph) != id { continue }
+    @model.note(@model.home(paragraph)).paragraphs.retain(it => it != paragraph)
+    @put_back(edit screen, paragraph, words)
+    screen.homes[paragraph] = id
+    order.push(paragraph)
+  }
+
+  deletion = Deletion { note: id, step: @step, device: screen.device }
+  screen.own_deletions.push(deletion)
+  arrivals = @model.arrivals.filter(it => it.note == id and it.entry_count > entry_index)
+  for paragraph in listed {
+    if order.has(paragraph) or not @model.has_text(paragraph) { continue }
+    if arrivals.any(it => it.paragraph == paragraph) {
+      order.push(paragraph)
+    } else {
+      @model.delete_words(@seen_words(screen, paragraph), deletion)
+      if screen.texts.has(paragraph) { screen.forget(paragraph) }
+    }
+  }
+
+  for i, paragraph in listed {
+    if order.has(paragraph) { continue }
+    order.insert(
+      if i > 0 and order.find(listed[i - 1]) is some(at) { at + 1 } else { 0 },
+      paragraph,
+    )
+  }
+
+  @model.note(id).paragraphs = order
 }
 
 // Makes an edit on the screen and in the model, unless the screen has nothing to make it on.
@@ -581,6 +694,15 @@ fn Run.act(edit self, edit screen: Screen, action: Action) -> Edit? {
       screen.forget(try paragraph)
       do.remove(try paragraph)
     }
+    :revert => {
+      // This favors the notes that have changed most.
+      id = try @pick(@model.entries.entry_list().flat_map(it => List.filled(it.value.size, it.key)))
+      entries = copy try @model.entries.get(id)
+      index = @rng.below(entries.size)
+      @refusal = @revert_refusal(screen, id, entries[index].snapshot)
+      if @refusal is none { @revert(edit screen, id, index, entries[index].snapshot) }
+      do.revert(id, entries[index].change.revision)
+    }
   }
 }
 
@@ -594,10 +716,10 @@ fn Model.check_titles(self, take desk: Desk, device: Device, screen: Screen) {
   expect desk.read("trial") == "Trial: {holders.map(id => @spell(:link(id))).join("")}"
 }
 
-fn check_random_run(seed: u64, steps: Int) {
+fn check_random_run(seed: u64, steps: Int, favorites: [Action]) {
   var run = Run { rng: random.new(seed) }, desk = Desk.new(), watcher = Replica {}
   var screens = List.filled_by(3, device => Screen { device })
-  actions = Action.all[..] + [:create, :rename, :insert, :insert, :rewrite, :rewrite, :rewrite]
+  actions = Action.all[..] + favorites
   for step in 0..steps {
     run.step = step
     device = run.rng.below(3)
@@ -612,8 +734,17 @@ fn check_random_run(seed: u64, steps: Int) {
 
     action = actions[run.rng.below(actions.size)]
     change = run.act(edit screen, action) else continue
+    if run.refusal.take() is some(expected) {
+      desk.submit(name, screen.replica.revision, change) catch reason {
+        expect reason == expected
+        continue
+      }
+
+      panic("that should have been refused")
+    }
+
     desk.submit(name, screen.replica.revision, change)
-    run.model.record(Change { revision: desk.state.revision, device, action })
+    run.model.record(Change { step, revision: desk.state.revision, device, action })
 
     // The watcher is only sent what changed, so this also finds an update that's left out.
     watcher.catch_up(desk.state)
@@ -628,5 +759,10 @@ fn check_random_run(seed: u64, steps: Int) {
 
 test "links, texts, embeds, backlinks and history are what their authors meant" (seed: u64) {
   set_time_limit(120s)
-  check_random_run(seed, 120)
+  check_random_run(seed, 130, [:create, :rename, :insert, :insert, :rewrite, :rewrite, :rewrite])
+}
+
+test "so they are when notes keep being put back" (seed: u64) {
+  set_time_limit(120s)
+  check_random_run(seed, 130, List.filled(6, Action.revert) + [:insert, :move, :rewrite, :rewrite])
 }
