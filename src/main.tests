@@ -354,6 +354,53 @@ test "a revert waits until its device has seen every change, and is then applied
   })
 }
 
+test "whatever fails, a revert is saved with its entry, and what it replaced can be read back" {
+  with_server(() => {
+    _ = sign_in("before", "laptop")
+    first = revision_in(send("before", create_with_text))
+    _ = send("before", rewrite(2, first, "waggle"))
+    replies = simulate(() => send("before", revert(3, first + 1, first)))
+
+    is_back = sign_in("after", "laptop")[1].contains(`"text":"old"`)
+    expect is_back or not replies.any(line => line.contains(`"saved"`))
+    expect entries_in(send("after", ask_history)[0]).size == if is_back { 3 } else { 2 }
+    expect send("after", ask_past(first + 1))[0].contains("waggle")
+  })
+}
+
+test "a revert that races with a rewrite never takes its text" {
+  with_server(() => {
+    for device in ["laptop", "tablet"] { _ = sign_in(device, device) }
+    first = revision_in(send("laptop", create_with_text))
+    _ = send("laptop", rewrite(2, first, "waggle"))
+
+    edits = [("laptop", revert(3, first + 1, first)), ("tablet", rewrite(1, first + 1, "hum"))]
+    replies = simulate(only: [], () => tasks.map(edits, ((device, line)) => send(device, line)))
+    note = sign_in("later", "laptop")[1]
+    expect note.contains("hum") and not note.contains("waggle")
+    expect note.contains("old") != replies[0].any(line => line.contains("unseen_change"))
+  })
+}
+
+test "an answer has the titles that its device was last sent, even during a rename" {
+  with_server(() => {
+    for device in ["laptop", "tablet"] { _ = sign_in(device, device) }
+    first = revision_in(send("laptop", create_with_text.replace("old", "[[Bees]]")))
+    requests = [
+      ("laptop", "{create(2, first, "Ants")}\n{ask_past(first)}\n{ask_past(first)}"),
+      ("tablet", submission(1, first, `"type":"rename","note":"bees","title":"Apis"`)),
+    ]
+    replies = simulate(only: [], () => tasks.map(requests, ((device, line)) => send(device, line)))
+
+    var is_renamed = false
+    expect replies[0].count(line => line.contains(`"past"`)) == 2
+    for line in replies[0] {
+      if line.contains(`"title":"Apis"`) { is_renamed = true }
+      if line.contains(`"past"`) { expect line.contains("[[Apis]]") == is_renamed }
+    }
+  })
+}
+
 test "an edit that can't be saved isn't shown to anyone" {
   with_server(() => {
     _ = sign_in("laptop", "laptop")

@@ -16,6 +16,9 @@ def cpu_seconds(edits, is_offline):
         tablet = Device("tablet")
         notes = [create(f"n{i}", f"Note {i}", ["text"]) for i in range(LINKED_NOTES)]
         assert tablet.submit(notes) == "saved"
+        for edit in edits:
+            if edit["type"] == "revert":
+                edit["revision"] = tablet.seen
         if not is_offline:
             edits = [{**edit, "seen": seen} for seen, edit in enumerate(edits, tablet.seen)]
         assert tablet.submit(edits) == "saved"
@@ -54,6 +57,14 @@ def rearrange(i):
     ]
 
 
+def rewrite_and_revert(i):
+    last = f"n{LINKED_NOTES - 1}"
+    return [
+        {"type": "rewrite", "paragraph": f"{last}-0", "text": linking_text(i)},
+        {"type": "revert", "note": last},  # to the revision that made it
+    ]
+
+
 def check_backlog(habit):
     """An edit costs about the same, however many its device has made since it was last online."""
     edits = [edit for i in range(BACKLOG // len(habit(0))) for edit in habit(i)]
@@ -62,6 +73,6 @@ def check_backlog(habit):
     return offline < 3 * online
 
 
-habits = [keep_typing, remove_and_undo, rename_and_link, rearrange]
+habits = [keep_typing, remove_and_undo, rename_and_link, rearrange, rewrite_and_revert]
 slow_habits = [habit.__name__ for habit in habits if not check_backlog(habit)]
 assert not slow_habits, slow_habits

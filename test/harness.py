@@ -4,7 +4,9 @@ import json
 import os
 import socket
 import subprocess
+import time
 
+MAX_NOTE_SIZE = 4 << 20
 PORT = int(os.environ["PORT"])
 TOKENS = {name: f"{name}-0123456789abcdef" for name in ["laptop", "tablet"]}
 
@@ -55,9 +57,13 @@ class Device:
             self.receive()
 
     def reply(self):
-        while (message := self.receive())["type"] not in ["saved", "refused", "closing"]:
+        while (message := self.receive())["type"] in ["note", "gone", "backlinks", "synced"]:
             pass
         return message
+
+    def ask(self, question):
+        self.send([question])
+        return self.reply()
 
     def submit(self, edits):
         """Sends every edit before it reads any reply, and then catches up."""
@@ -73,6 +79,18 @@ class Device:
 
     def first_version(self, note):
         return self.notes[note]["paragraphs"][0]["versions"][0]
+
+
+@contextlib.contextmanager
+def timed(what):
+    start = time.monotonic()
+    yield
+    print(f"{time.monotonic() - start:6.2f} s  {what}", flush=True)
+
+
+def save(device, what, *edits):
+    with timed(what):
+        assert device.submit(edits) == "saved"
 
 
 def paragraph_ids(note, count):

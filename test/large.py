@@ -1,26 +1,11 @@
 #!/usr/bin/env python3
 # Runs the built server at full size: a collection of thousands of notes, the largest notes and
 # lines that it allows, and a kill.
-import contextlib
 import socket
-import time
 
-from harness import Device, create, paragraph_ids, server
+from harness import MAX_NOTE_SIZE, Device, create, paragraph_ids, save, server, timed
 
 NOTES = 5000
-MAX_NOTE_SIZE = 4 << 20
-
-
-@contextlib.contextmanager
-def timed(what):
-    start = time.monotonic()
-    yield
-    print(f"{time.monotonic() - start:6.2f} s  {what}", flush=True)
-
-
-def save(device, what, *edits):
-    with timed(what):
-        assert device.submit(edits) == "saved"
 
 
 def use_large_collection(laptop, tablet):
