@@ -181,7 +181,7 @@ fn changed_notes(before: Collection, after: Collection, difference: Difference) 
 
   for id in difference.notes {
     if id.is_placeholder() or changed.has(id) { continue }
-    if before.paragraphs_shown_in(id) != after.paragraphs_shown_in(id) { changed.add(id) }
+    if is_reordered(before, after, id) { changed.add(id) }
   }
 
   changed

@@ -56,3 +56,20 @@ fn History.keep_order(
     if present.get(anchor) != some(follower) { @past_followers.insert((id, anchor, end), follower) }
   }
 }
+
+// Whether a note that shows the same paragraphs as before has them in another order.
+fn is_reordered(before: Collection, after: Collection, id: NoteId) -> Bool {
+  (earlier, later) = (before.note(id), after.note(id))
+  var was = earlier.paragraphs[..], now = later.paragraphs[..]
+  loop {
+    same = was.common_prefix(now).size
+    was = from_first_shown(before, was[same..])
+    now = from_first_shown(after, now[same..])
+    if was.first() != now.first() { return true }
+    if was.is_empty() { return false }
+  }
+}
+
+fn from_first_shown(collection: Collection, ids: [ParagraphId]) -> [ParagraphId] {
+  ids[(ids.find_where(id => not collection.is_removed(id)) else ids.size)..]
+}

@@ -157,19 +157,30 @@ pub fn distinct_versions(collection: Collection, versions: [Version]) -> List<Ve
 
 // Whether two lists of versions read the same, whoever wrote them, and will go on doing so.
 pub fn read_the_same(collection: Collection, these: [Version], those: [Version]) -> Bool {
-  readings(collection, these) == readings(collection, those)
+  (left, right) = (readings(collection, these), readings(collection, those))
+  pairs_match(left, right, (a, b) => contents_read_the_same(collection, a, b))
 }
 
-// Words may be spelled like a link, but they won't follow it through a rename.
-data Spelling { text: Text, is_words: Bool }
-
-fn readings(collection: Collection, versions: [Version]) -> List<List<Spelling>> {
-  var distinct = List<List<Spelling>>()
+fn readings(collection: Collection, versions: [Version]) -> List<[Piece]> {
+  var distinct = List<[Piece]>()
   for version in versions {
-    distinct.push_unique(version.content.map(piece => {
-      Spelling { text: spell_piece(collection, piece), is_words: piece is :words(_) }
-    }))
+    is_repeat = distinct.any(other => contents_read_the_same(collection, other, version.content))
+    if not is_repeat { distinct.push(version.content) }
   }
 
   distinct
+}
+
+fn contents_read_the_same(collection: Collection, these: [Piece], those: [Piece]) -> Bool {
+  pairs_match(these, those, (a, b) => {
+    if a == b { return true }
+
+    // Words may be spelled like a link, but they won't follow it through a rename.
+    if a is :words(_) or b is :words(_) { return false }
+    spell_piece(collection, a) == spell_piece(collection, b)
+  })
+}
+
+fn pairs_match<T>(these: [T], those: [T], matches: fn(T, T) -> Bool) -> Bool {
+  these.size == those.size and every i in 0..these.size { matches(these[i], those[i]) }
 }
