@@ -61,7 +61,7 @@ pub fn Desk.shown(self, id: NoteId) -> List<Text> {
 
 // Returns a note's entries, newest first, each as "2 laptop rename".
 pub fn Desk.entries(self, id: NoteId) -> List<Text> {
-  @state.history.newest(id, none, 1000)
+  @state.history.newest(@state.collection, id, none, 1000)
     .map(((revision, entry)) => { "{revision} {Str(entry.device else "-")} {entry.cause.name}" })
 }
 

@@ -26,8 +26,11 @@ pub type Cause =
   | remove
   | revert
 
-// `time` is in Unix seconds, and `is_live` says how the edit left the note.
-pub data Entry { device: Device?, cause: Cause, time: Int, is_live: Bool }
+// `time` is in Unix seconds. `was_live` and `is_live` say how the edit found the note, and left it.
+pub data Entry { device: Device?, cause: Cause, time: Int, was_live: Bool, is_live: Bool }
+
+// When this data began to have a history.
+data Beginning { revision: Revision, time: Int }
 
 pub data PastNote { title: Title, paragraphs: List<PastParagraph> }
 pub data PastParagraph { id: ParagraphId, versions: List<Version> }
@@ -36,6 +39,7 @@ pub data PastParagraph { id: ParagraphId, versions: List<Version> }
 pub data Departure { note: NoteId, last_live: Revision, gone: Revision }
 
 pub type History {
+  beginning: Beginning? = none,
   entries: store.Table<(NoteId, Revision), Entry> = store.Table(),
 
   // Each device's newest entry, so that a revert needn't read through a long backlog.
@@ -57,7 +61,8 @@ pub History is store.Tables
 pub fn History.new() -> History { History {} }
 
 pub fn History.guard_rules(self, before: History, edit tx: saved_state.Tx) {
-  is_fixed = @entries.all_old_rows(before.entries, _ => false)
+  is_fixed = (before.beginning is none or @beginning == before.beginning)
+    and @entries.all_old_rows(before.entries, _ => false)
     and @past_versions.all_old_rows(before.past_versions, _ => false)
     and @contents.all_old_rows(before.contents, _ => false)
     and @past_followers.all_old_rows(before.past_followers, _ => false)
@@ -65,15 +70,35 @@ pub fn History.guard_rules(self, before: History, edit tx: saved_state.Tx) {
 }
 
 // Returns up to `count` of a note's entries that are below a revision, newest first.
-pub fn History.newest(self, id: NoteId, below: Revision?, count: Size) -> List<(Revision, Entry)> {
+pub fn History.newest(
+  self,
+  collection: Collection,
+  id: NoteId,
+  below: Revision?,
+  count: Size,
+) -> List<(Revision, Entry)> {
   rows = @entries.all().under(id).before(below.map(revision => (id, revision)))
-  rows.reversed().limit(count).map(row => (row.key().1, row.value()))
+  var found = rows.reversed().limit(count).map(row => (row.key().1, row.value()))
+  if found.size < count and @start_entry(collection, id) is some((revision, entry)) {
+    if not (below is some(limit) and limit <= revision) { found.push((revision, entry)) }
+  }
+
+  found
+}
+
+// Each note that was live at the beginning has this entry. It has no row, so that an upgrade is a
+// small enough change to work on a full disk.
+fn History.start_entry(self, collection: Collection, id: NoteId) -> (Revision, Entry)? {
+  Beginning { revision, time } = try @beginning
+  oldest = @entries.all().under(id).limit(1).values()
+  if not (oldest.first()?.was_live else collection.is_live(id)) { return none }
+  (revision, Entry { device: none, cause: :start, time, was_live: true, is_live: true })
 }
 
 // Returns what a note showed after one of its entries, or none unless that entry left it live.
 pub fn History.note_at(self, collection: Collection, revision: Revision, id: NoteId) -> PastNote? {
-  entry = try @entries.get((id, revision))
-  if not entry.is_live { return none }
+  is_live = @entries.get((id, revision))?.is_live else (@start_entry(collection, id)?.0 == revision)
+  if not is_live { return none }
   shown = @order_at(collection, revision, id).filter_map(paragraph => {
     versions = @versions_at(collection, revision, paragraph)
     if versions.is_empty() { none } else { PastParagraph { id: paragraph, versions } }
@@ -97,30 +122,22 @@ pub fn History.was_brought_since(self, revision: Revision, note: NoteId, id: Par
 // Returns the notes that have gone and have a past, the most recently gone first.
 pub fn History.trash(self, collection: Collection) -> List<Departure> {
   gone = collection.notes.all().keys().filter(id => not collection.is_live(id))
-  gone.filter_map(id => @departure(id)).sorted_by(departure => -departure.gone)
+  gone.filter_map(id => @departure(collection, id)).sorted_by(departure => -departure.gone)
 }
 
-fn History.departure(self, note: NoteId) -> Departure? {
-  var gone: Revision? = none
+fn History.departure(self, collection: Collection, note: NoteId) -> Departure? {
   for row in @entries.all().under(note).reversed() {
-    if row.value().is_live {
-      return Departure { note, last_live: row.key().1, gone: try gone }
-    }
-
+    if not row.value().was_live { continue }
     gone = row.key().1
+    [(last_live, _)] = @newest(collection, note, gone, 1) else panic("an entry left it live")
+    return Departure { note, last_live, gone }
   }
 
   none
 }
 
-// Gives a first entry to each live note that an earlier release saved. Any other has one already.
-pub fn History.start(edit self, collection: Collection, revision: Revision, now: Moment) {
-  for id in collection.notes.all().keys() {
-    if collection.is_live(id) and @newest(id, none, 1).is_empty() {
-      entry = Entry { device: none, cause: :start, time: now.seconds(), is_live: true }
-      @entries.insert((id, revision), entry)
-    }
-  }
+pub fn History.start(edit self, revision: Revision, now: Moment) {
+  if @beginning is none { @beginning = Beginning { revision, time: now.seconds() } }
 }
 
 pub fn History.record(
@@ -133,7 +150,14 @@ pub fn History.record(
   now: Moment,
 ) {
   for id in changed_notes(before, after, difference) {
-    entry = Entry { device: stamp.device, cause, time: now.seconds(), is_live: after.is_live(id) }
+    entry = Entry {
+      device: stamp.device,
+      cause,
+      time: now.seconds(),
+      was_live: before.is_live(id),
+      is_live: after.is_live(id),
+    }
+
     @entries.insert((id, stamp.revision), entry)
     @last_entries.put((id, stamp.device), stamp.revision)
   }

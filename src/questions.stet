@@ -38,7 +38,8 @@ pub EntryView is Json { cause as "edit" }
 
 pub fn history_view(state: State, question: HistoryQuestion) -> HistoryView {
   check_note(state, question.note)
-  found = state.history.newest(question.note, question.before, entries_per_answer + 1)
+  found =
+    state.history.newest(state.collection, question.note, question.before, entries_per_answer + 1)
   entries = found.first_items(entries_per_answer).map(((revision, entry)) => {
     EntryView { revision, device: entry.device, cause: entry.cause, time: entry.time }
   })

@@ -76,7 +76,7 @@ pub fn State.start(edit self, skip: Size, now: Moment) {
   claim @visits.revision_after(@revision) == old @revision + skip + 1
 
   @visits.start_run(@revision, skip)
-  @history.start(@collection, @revision, now)
+  @history.start(@revision, now)
 }
 
 fn State.may_have_sent(self, device: Device, seen: Revision) -> Bool {

@@ -152,6 +152,21 @@ test "a note can be put back as it was at an upgrade" {
   expect desk.laptop(do.revert("o", each(2, 3))) fails :unknown_past
 }
 
+test "a note from before an upgrade can be taken out of the trash, and a newer one has no start" {
+  var desk = upgraded_desk()
+  desk.laptop(do.delete("a", ["a1", "a2"]))
+  desk.laptop(do.create("n", "New"))
+  desk.laptop(do.rewrite("o1", "back"))
+  expect desk.entries("a") == ["4 laptop delete", "3 - start"]
+  expect [3, 4].map(below => desk.state.history.newest(desk.state.collection, "a", below, 9).size)
+    == [0, 1]
+  expect desk.state.history.trash(desk.state.collection).map(it => it.last_live) == [3]
+  expect desk.laptop(do.revert(each("n", "o"), 3)) fails :unknown_past
+
+  desk.laptop(do.revert("a", 3))
+  expect desk.read("a") == "Bees: dance / [[Unwritten#missing:~1]]"
+}
+
 test "an absurd revision doesn't use up the numbers" {
   var desk = restored_desk()
   expect not desk.admit("tablet", each(1 << 48, Int.max_value()))
