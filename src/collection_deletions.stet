@@ -27,10 +27,13 @@ pub fn Collection.delete_paragraphs(edit self, author: Author, id: NoteId, liste
   claim if (old self).is_sound() { @is_sound() }
   claim @keeps_unseen(old self, author)
   claim @keeps_deleted(old self, author.stamp, id)
+  claim @keeps_text_outside(old self, id)
+  claim every other: ParagraphId { @home(other) == (old self).home(other) }
 
   once_each = Set.of(listed)
   for paragraph in once_each {
     invariant @keeps_deleted(old self, author.stamp, id)
+    invariant @keeps_text_outside(old self, id)
     invariant if (old self).is_sound() { @is_sound() }
     invariant every other: ParagraphId {
       if _rest.has(other) { @versions(other) == (old self).versions(other) }
@@ -46,6 +49,7 @@ fn Collection.delete_versions(edit self, author: Author, id: ParagraphId) {
   claim @keeps_unseen(old self, author)
   claim (old self).home(id) is some(note) and @keeps_deleted(old self, author.stamp, note)
   claim every other: ParagraphId { other == id or @has_same_text_in(old self, other) }
+  claim every other: ParagraphId { @home(other) == (old self).home(other) }
 
   paragraph = @paragraph(id)
   deletion = Deletion { stamp: author.stamp, note: paragraph.note }

@@ -164,7 +164,11 @@ fn Collection.keep_past_links(edit self, author: Author, id: ParagraphId) {
 
   known = @paragraph(id).versions.filter(version => version.is_known_to(author))
   for done, version in known {
-    invariant every earlier in known[..done] { @has_past_links(id, earlier, author.stamp.revision) }
+    invariant every earlier in known[..done] {
+      every other in known {
+        if other.stamp == earlier.stamp { @has_past_links(id, other, author.stamp.revision) }
+      }
+    }
 
     if known[..done].any(earlier => earlier.stamp == version.stamp) { continue }
     past = links_of(version.stamp, known)

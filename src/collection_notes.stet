@@ -84,6 +84,13 @@ pub fn Collection.rename(edit self, author: Author, id: NoteId, title: Title) {
 
 // Renames a note that hasn't been merged, and brings it back if it has been deleted.
 pub fn Collection.reinstate(edit self, author: Author, id: NoteId, title: Title) {
+  claim @records_headings(old self, author.stamp.revision)
+  claim @extends_history(old self, author.stamp.revision)
+  claim @was_asked_for(title_key(title), author.stamp, id)
+  claim if (old self).is_sound() and not id.is_placeholder() { @is_sound() }
+  claim @merges_only(old self, none)
+  claim @status(id) is some(:live)
+
   @release_title(author, id)
   @take_over_placeholders(author, id, title)
   granted = @claim_title(author, id, title)

@@ -26,10 +26,6 @@ pub fn Collection.note_showing(self, id: ParagraphId) -> NoteId? {
   if @is_removed(id) { none } else { home }
 }
 
-pub fn Collection.paragraphs_shown_in(self, id: NoteId) -> List<ParagraphId> {
-  @note(id).paragraphs.filter(paragraph => not @is_removed(paragraph))
-}
-
 pub fn Collection.has_unseen_text(self, author: Author, id: NoteId) -> Bool {
   @note(id).paragraphs.any(paragraph => {
     @paragraph(paragraph).versions.any(version => not version.is_known_to(author))
@@ -128,10 +124,33 @@ pub fn Collection.move_paragraphs(edit self, author: Author, ids: [ParagraphId],
 
 // Puts paragraphs at the start of a note in this order. Unlike a move, this brings no text back.
 pub fn Collection.arrange(edit self, id: NoteId, order: [ParagraphId]) {
-  once_each = Set.of(order)
-  @unlist(once_each, Set.of(order.map(paragraph => @paragraph(paragraph).note)))
-  note = @list_at(once_each.keys(), :start_of(id))
-  @set_homes(order.filter(paragraph => @home_of(paragraph) != note), note)
+  proved require @status(id) is some(:live)
+  claim every now: Revision { @records_headings(old self, now) }
+  claim @has_same_titles(old self)
+  claim @has_same_statuses(old self)
+  claim @has_same_texts(old self)
+  claim if (old self).is_sound() { @is_sound() }
+  claim every each: ParagraphId {
+    if order.has(each) { @home(each) == id } else { @home(each) == (old self).home(each) }
+  }
+
+  moved = Set.of(order)
+  if moved.size < order.size { panic("an order has each paragraph once") }
+  prove every each: ParagraphId {
+    order.count_of(each) == if moved.has(each) { 1 } else { 0 }
+  }
+
+  sources = Set.of(order.map(paragraph => @paragraph(paragraph).note))
+  prove every each in order { @home(each) is some(source) and sources.has(source) }
+  newcomers = order.filter(paragraph => @home_of(paragraph) != id)
+  @unlist(moved, sources)
+  _ = @list_at(order, :start_of(id))
+  @set_homes(newcomers, id)
+  prove every each: ParagraphId {
+    if moved.has(each) { @home(each) == id } else { @home(each) == (old self).home(each) }
+  }
+
+  prove if (old self).lists_are_exact() { @lists_are_exact() }
 }
 
 fn Collection.unlist(edit self, ids: Set<ParagraphId>, sources: Set<NoteId>) {

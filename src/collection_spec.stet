@@ -63,6 +63,17 @@ pub spec fn Collection.keeps_unseen(self, before: Collection, author: Author) ->
   }
 }
 
+// Each other note has the text that it had. It may only have given up a removed paragraph.
+pub spec fn Collection.keeps_text_outside(self, before: Collection, note: NoteId) -> Bool {
+  every id: ParagraphId {
+    if @home(id) == note {
+      before.home(id) == note or before.versions(id).size == 0
+    } else {
+      @home(id) == before.home(id) and @versions(id) == before.versions(id)
+    }
+  }
+}
+
 // ## Deleted text
 
 spec fn Collection.deleted_from(self, id: ParagraphId) -> [DeletedVersion] {

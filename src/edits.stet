@@ -106,6 +106,11 @@ pub fn apply(edit collection: Collection, history: History, author: Author, chan
     }
   }
 
+  // A revert never changes the text that another note holds.
+  claim if change is :revert(request) and (old collection).is_sound() {
+    collection.keeps_text_outside(old collection, request.note)
+  }
+
   sizes.check_texts(change.texts())
   match change {
     :create(request) => create(edit collection, author, request)

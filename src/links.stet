@@ -85,6 +85,15 @@ spec fn is_meant(
 // Returns an old version's content as the author would have typed it, with the titles that it was
 // showing. The titles that were first typed may mean other notes to it by now.
 pub fn retyped(collection: Collection, author: Author, version: Version) -> List<Piece> {
+  // Each link still leads to the note that it was written for, and all else is as it was.
+  claim result.size == version.content.size and every i, piece in version.content {
+    if piece is :link(link) {
+      result[i] is :link(kept) and kept.note == link.note
+    } else {
+      result[i] == piece
+    }
+  }
+
   if version.stamp.revision > author.seen { return version.content }
   version.content.map(piece => {
     :link(link) = piece else return piece

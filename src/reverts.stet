@@ -13,6 +13,15 @@ pub fn revert(
   id: NoteId,
   revision: Revision,
 ) {
+  claim if succeeds { collection.records_release(old collection, author.stamp, id) }
+  claim collection.records_headings(old collection, author.stamp.revision)
+  claim collection.records_links(old collection, author.stamp.revision)
+  claim collection.extends_history(old collection, author.stamp.revision)
+  claim collection.keeps_unseen(old collection, author)
+  claim if (old collection).is_sound() { collection.is_sound() }
+  claim collection.merges_only(old collection, none)
+  claim if (old collection).is_sound() { collection.keeps_text_outside(old collection, id) }
+
   if not collection.has_note(id) { fail Refusal.unknown_note }
   if collection.heading(id).status is :merged(_) { fail Refusal.merged }
   past = history.note_at(collection, revision, id) else fail Refusal.unknown_past
@@ -20,29 +29,84 @@ pub fn revert(
     fail Refusal.unseen_change
   }
 
-  returning = past.paragraphs.filter(it => (collection.note_showing(it.id) else id) == id)
-  returning_ids = Set.of(returning.map(it => it.id))
-  newer = collection.paragraphs_shown_in(id).filter(it => not returning_ids.has(it))
+  plan = make_plan(collection, history, id, revision, past.paragraphs)
+  collection.reinstate(author, id, past.title)
+  collection.arrange(id, plan.order)
+  for paragraph in plan.returning {
+    invariant if (old collection).is_sound() { collection.keeps_text_outside(old collection, id) }
+    invariant every each in plan.returning { collection.home(each.id) == id }
+
+    put_back(edit collection, author, paragraph)
+  }
+
+  collection.delete_paragraphs(author, id, plan.taken)
+}
+
+// `order` is the note's whole new list.
+data Plan { returning: List<PastParagraph>, taken: List<ParagraphId>, order: List<ParagraphId> }
+
+fn make_plan(
+  collection: Collection,
+  history: History,
+  id: NoteId,
+  revision: Revision,
+  past: [PastParagraph],
+) -> Plan {
+  claim every each in result.returning { result.order.has(each.id) }
+
+  // Any paragraph that it takes from another note has no text there.
+  claim if collection.lists_are_exact() {
+    every each in result.order {
+      collection.home(each) == id or collection.versions(each).size == 0
+    }
+  }
+
+  listed = collection.note(id).paragraphs
+  prove every each in listed { collection.times_listed(id, each) > 0 }
+  returning = past.filter(it => (collection.note_showing(it.id) else id) == id)
+  returning_ids = returning.map(it => it.id)
+  back = Set.of(returning_ids)
+  newer = listed.filter(it => not back.has(it) and not collection.is_removed(it))
   staying = newer.filter(it => history.was_brought_since(revision, id, it))
   taken = newer.filter(it => not history.was_brought_since(revision, id, it))
-  order = with_hidden(returning_ids.keys() + staying, collection.note(id).paragraphs)
-
-  collection.reinstate(author, id, past.title)
-  collection.arrange(id, order)
-  for paragraph in returning { put_back(edit collection, author, paragraph) }
-  collection.delete_paragraphs(author, id, taken)
+  Plan { returning, taken, order: with_hidden(returning_ids + staying, listed) }
 }
 
 // Adds the listed paragraphs that won't be shown, each after the one that it follows now, since an
 // offline device may still rewrite it or add another after it.
 fn with_hidden(shown: [ParagraphId], listed: [ParagraphId]) -> List<ParagraphId> {
+  claim every id: ParagraphId { result.has(id) == (shown.has(id) or listed.has(id)) }
+
   var ranks = Map<ParagraphId, Int>(), rank = -1
-  for at, id in shown { ranks[id] = at }
-  for id in listed { rank = ranks.get_or_insert(id, rank) }
-  ranks.entry_list().sorted_by(entry => entry.value).map(entry => entry.key)
+  for at, id in shown {
+    invariant every each: ParagraphId { ranks.has(each) == shown[..at].has(each) }
+
+    ranks[id] = at
+  }
+
+  for done, id in listed {
+    invariant every each: ParagraphId {
+      ranks.has(each) == (shown.has(each) or listed[..done].has(each))
+    }
+
+    rank = ranks.get_or_insert(id, rank)
+  }
+
+  ranks.keys().sorted_by(id => ranks.get(id) else panic("it's a key"))
 }
 
 fn put_back(edit collection: Collection, author: Author, past: PastParagraph) {
+  claim collection.records_headings(old collection, author.stamp.revision)
+  claim collection.records_links(old collection, author.stamp.revision)
+  claim collection.extends_history(old collection, author.stamp.revision)
+  claim collection.keeps_unseen(old collection, author)
+  claim if (old collection).is_sound() { collection.is_sound() }
+  claim collection.merges_only(old collection, none)
+  claim every id: ParagraphId {
+    collection.home(id) == (old collection).home(id)
+      and (id == past.id or collection.versions(id) == (old collection).versions(id))
+  }
+
   if links.read_the_same(collection, collection.paragraph(past.id).versions, past.versions) {
     return
   }

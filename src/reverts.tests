@@ -1,6 +1,7 @@
 import ./backlinks
 import ./helpers as do { Desk }
 import ./questions { TrashedNote }
+import ./views
 
 fn Desk.trash(self) -> List<TrashedNote> { questions.trash_view(@state).notes }
 
@@ -65,7 +66,8 @@ test "a revert leaves paragraphs that have gone to another note, or come from on
   desk.laptop(do.merge("i", "a"))
   desk.laptop(do.revert("a", 1))
   expect [desk.read("a"), desk.read("s")] == ["Bees: dance / honey / idea", "Stings: barb"]
-  expect desk.state.collection.paragraphs_shown_in("a") == ["a1", "a3", "i1"]
+  expect views.note_view(desk.state.collection, "a").paragraphs.map(it => it.paragraph)
+    == ["a1", "a3", "i1"]
 
   desk.laptop(do.revert("a", 7))
   expect desk.read("a") == "Bees: new / dance / idea"
