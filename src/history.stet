@@ -149,6 +149,9 @@ pub fn History.record(
   cause: Cause,
   now: Moment,
 ) {
+  claim @keeps_texts(old self)
+  claim every id in difference.paragraphs { @records_text(before, after, id, stamp.revision) }
+
   for id in changed_notes(before, after, difference) {
     entry = Entry {
       device: stamp.device,
@@ -169,13 +172,7 @@ pub fn History.record(
     }
   }
 
-  for id in difference.paragraphs {
-    was = before.paragraphs.get(id) else continue
-    if was.versions != after.paragraph(id).versions {
-      @keep_versions(id, was.versions, stamp.revision)
-    }
-  }
-
+  @keep_texts(before, after, difference.paragraphs, stamp.revision)
   for id in difference.notes {
     was = before.notes.get(id) else continue
     @keep_order(id, was.paragraphs, after.note(id).paragraphs, stamp.revision)

@@ -126,6 +126,9 @@ pub fn State.submit(edit self, device: Device, submission: Submission, now: Mome
     }
   }
 
+  // No edit drops or changes any text that the history has kept.
+  claim @history.keeps_texts(old @history)
+
   // An edit changes nothing unless its device is believed about what it has seen.
   claim identical(self, old self) or (old self).may_have_sent(device, submission.seen)
   claim if not (old self).may_have_sent(device, submission.seen) { fails Refusal.unknown_revision }
