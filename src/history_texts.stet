@@ -73,10 +73,7 @@ fn History.keep_texts(
   claim @keeps_texts(old self)
   claim every id in ids { @records_text(before, after, id, end) }
 
-  for done, id in ids {
-    invariant @keeps_texts(old self)
-    invariant every each in ids[..done] { @records_text(before, after, each, end) }
-
+  for id in ids {
     was = before.paragraphs.get(id) else continue
     if was.versions != after.paragraph(id).versions { @keep_versions(id, was.versions, end) }
   }
@@ -102,7 +99,6 @@ fn History.keep_versions(edit self, id: ParagraphId, versions: [Version], end: R
   previous = @past_versions.all().under(id).reversed().limit(1).values().flat_map(row => row)
   var kept = List<PastVersion>()
   for done, version in versions {
-    invariant @keeps_texts(old self)
     invariant kept.size == done and every i in 0..done {
       kept[i].stamp == versions[i].stamp and @contents.row(kept[i].content) == versions[i].content
     }

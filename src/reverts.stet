@@ -32,13 +32,7 @@ pub fn revert(
   plan = make_plan(collection, history, id, revision, past.paragraphs)
   collection.reinstate(author, id, past.title)
   collection.arrange(id, plan.order)
-  for paragraph in plan.returning {
-    invariant if (old collection).is_sound() { collection.keeps_text_outside(old collection, id) }
-    invariant every each in plan.returning { collection.home(each.id) == id }
-
-    put_back(edit collection, author, paragraph)
-  }
-
+  for paragraph in plan.returning { put_back(edit collection, author, paragraph) }
   collection.delete_paragraphs(author, id, plan.taken)
 }
 
