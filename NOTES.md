@@ -2,7 +2,7 @@
 
 ## Open questions
 - **Should a revert that leaves a note's title as it is supply a missing link to that title?** It does, if its device knew of the link, since a rename to the same title does.
-- **Should a revert take back a paragraph that had moved to a note that's now in the trash?** It does, since no other note shows it. If that other note is then brought back, it comes without the paragraph, whose text there can still be read in its past.
+- **Should a revert take back a paragraph that had moved to a note that's now in the trash?** It does, since no other note shows it. That counts as a rewrite, so neither a revert of that other note nor an offline split or merge of it then brings back the text that the paragraph had there, if the reverting device had seen it. That text can still be read in the other note's past.
 
 ## Rules that must always hold
 1. A link leads to the note that I meant when I wrote it, under that note's present title. It never switches to an unrelated note that later takes the same title.

@@ -1,6 +1,8 @@
 # Linked Notes Across Devices
 
-A TCP server that keeps a researcher's notes in step across devices. Notes link to one another by title and embed each other's paragraphs. The server resolves each link as it was meant when it was written, even on a device that was offline, and rewrites it as notes are renamed, split and merged. Open devices are sent changed text, refreshed embeds and backlinks.
+A TCP server that keeps a researcher's notes in step across devices. Notes link to one another by title and embed each other's paragraphs. The server resolves each link as it was meant when it was written, even on a device that was offline, and rewrites it as notes are renamed, split and merged. Open devices are sent changed text, refreshed embeds and backlinks. Any note can be read as it once was, and put back that way.
+
+**Removed text is kept.** Whatever is rewritten, removed or deleted stays in its note's history for good, on disk, in backups and in the server's memory. Every one of your devices can read it, and no edit erases it. So if you paste a password into a note by mistake, change the password.
 
 ## Running it
 Build it with `stet build`, and give each device a name and a random token of its own:
@@ -24,6 +26,22 @@ In this example, a laptop renames a note and reuses its title. Then a tablet sen
 
 The laptop is sent the tablet's note, with `"text":"[[Honeybees]]: ![[Honeybees#p]]"` and `"shown":"[[Honeybees]]: They dance."`.
 
+## Getting a deleted note back
+Ask for the trash, and revert the note to the revision that's listed with it. Run this in bash, on a new server:
+
+    exec 3<> /dev/tcp/127.0.0.1/7000
+    echo '{"token":"2f1c9a7e5b3d4086a1c7","seen":0}
+    {"number":1,"seen":0,"type":"create","note":"a","title":"Bees","paragraphs":[{"paragraph":"p","text":"They dance."}]}
+    {"number":2,"seen":0,"type":"delete","note":"a","paragraphs":["p"]}' >&3
+    seen=$(timeout 1 cat <&3 | tail -n 1 | tr -dc 0-9)
+    echo '{"type":"trash"}' >&3
+    revision=$(timeout 1 cat <&3 | tr -dc 0-9)
+    echo '{"type":"past","note":"a","revision":'$revision'}
+    {"number":3,"seen":'$seen',"type":"revert","note":"a","revision":'$revision'}' >&3
+    timeout 1 cat <&3
+
+The trash lists `{"note":"a","title":"Bees","revision":…}`, and `past` shows what will come back. After the revert, every device is sent the note, and links to it work again.
+
 ## Links
 | Text | Meaning |
 |-|-|
@@ -38,7 +56,7 @@ Code goes from a run of backticks to the next run of the same length in that par
 Where an embed can't be filled in, it's shown as `[circular embed]`, `[removed paragraph]`, `[missing paragraph]`, `[embed too deep]` or `[embed too large]`. A paragraph that's in conflict is embedded as `[conflict: one | other]`.
 
 ## The protocol
-Each message is a line of JSON. A device begins with `{"token":…,"seen":…}`, where `seen` is the revision that it has, or 0. Each line after that is an edit, with these fields:
+Each message is a line of JSON. A device begins with `{"token":…,"seen":…}`, where `seen` is the revision that it has, or 0. Each line after that is a question (see History) or an edit. An edit has these fields:
 - `number` counts the device's edits from 1. If no reply came, send the same edit again. It's applied only once.
 - `seen` is the revision that the device was showing when the edit was made, and not when it's sent. The device's own earlier edits count as seen.
 - `type` is one of these:
@@ -54,6 +72,7 @@ Each message is a line of JSON. A device begins with `{"token":…,"seen":…}`,
 | `rewrite` | `paragraph`, `text` | Replaces the versions that the device has seen |
 | `move` | `paragraphs`, `note`, optional `after` | Moves paragraphs, which keep their links and embeds |
 | `remove` | `paragraph` | Removes the versions that the device has seen |
+| `revert` | `note`, `revision` | Puts a note back as it was after that entry in its history |
 
 A split, move or merge by a device that hadn't seen a note's deletion brings back the text that the deletion took from the paragraphs that it carries out of that note. A merge carries them all. Text that a `remove` or a `rewrite` replaced, or would have but for the deletion, doesn't come back. Nor does text that was deleted by a release that didn't keep it.
 
@@ -73,6 +92,28 @@ The server's messages have a `type` too:
 | `closing` | `reason`, optional `detail` | The connection ends. src/protocol.stet explains each reason |
 
 A device should show a batch of updates only once its `synced` has come, and that revision includes all of the device's own edits. That revision is then its `seen`. It may send 8 MiB of edits before it has to read. Only its last 10,000 edits can be confirmed again, so after a broken connection it should count those that it had sent below `next_number` as saved.
+
+## History
+An edit adds an entry to each note whose title, text, order of paragraphs or being live it changes. A change that only shows through a link or an embed adds none. An entry has `revision`, `device`, `edit` (the edit's type) and `time` (the server's Unix seconds). It's never dropped, and takes room for the paragraphs that changed. On an upgrade, each live note gets one entry, with `edit` "start" and no `device`. Earlier releases can't open the data after that, so take a backup first.
+
+A question has no `number` or `seen`, and changes nothing. Its answer has the same `type` and any `note`, and comes in order, after any updates that are due.
+
+| Type | Fields | Answer |
+|-|-|-|
+| `history` | `note`, optional `before` | `entries`, the newest 100 below that revision, newest first, and `more`, which is true if there are older ones |
+| `past` | `note`, and the `revision` of an entry that left it live | That `revision`, and the `title` and `paragraphs` then, as in a `note` message but without `shown`. Links and embeds are written as they would be today, so the text can be copied |
+| `trash` | | `notes`, the deleted and merged notes that have such an entry, the most recently gone first. Each has `note`, the `title` and `revision` of its last such entry, and any `merged_into` |
+
+Failing that, the answer is `no_answer`, with the `note`, and a `reason` of `unknown_note` or `unknown_past`. The connection stays open.
+
+A `revert` takes the same `note` and `revision` as `past`:
+- The note takes its old title, as by a rename. A deleted note comes back.
+- It gets back the paragraphs that it showed then, in that order, with their ids and all their versions. But one that another note now shows stays there.
+- Text that's put back counts as rewritten by this device. A paragraph that already reads as it did keeps its versions.
+- Paragraphs that a move or a merge has since brought from another note stay, at the end. Any others are taken as a deletion takes them, so an offline split can still save them.
+- It's an entry like any other. To undo it, revert to the entry before it.
+
+It's refused for the first of these that applies: `unknown_note`; `merged`, since a merge is final; `unknown_past`; `unseen_change`, if since `seen` another device has made an entry in the note, or written text that's now in it; and `too_large`. After `unseen_change`, catch up, look at the note, and send the revert again with the same number and the new `seen`.
 
 ## Revisions and restores
 Revisions rise and stay below 2^53, so a device needs more than 32 bits for one. The first edit after each start jumps ahead by a random amount, so that two copies of the data don't use the same revisions. That doesn't depend on the clock. If a copy has had 10,000 edits of its own, the chance that it mistakes another's revision for one of them is about one in ten million. Revisions from releases that counted 1, 2, 3 are still believed, and two copies may share those.
@@ -98,21 +139,28 @@ The proofs take the store's tables and the library's check of a token on trust. 
 - Only tested: which missing note a link waits for and which note supplies it, reading a link that has an id, and finding links and code in a longer text.
 
 **Proved about text**
-- After any edit, including a deletion, merge, split or move, each text that another device wrote after its `seen` is still in its paragraph, in a live note. Each paragraph is listed once, by its own note alone.
+- After any edit, including a deletion, merge, split, move or revert, each text that another device wrote after its `seen` is still in its paragraph, in a live note. Each paragraph is listed once, by its own note alone.
 - The step that rewrites or removes a paragraph drops just the versions that the device had seen, and keeps the new text that it's given.
 - A deletion keeps aside every version that it takes. A split, move or merge gives the paragraphs that it carries each version that's aside, unless its device had seen the deletion or is putting them in the deleted note. It changes no other text.
 - Only tested: that such a version stays aside until it's brought back, removed or rewritten, the order of paragraphs, which note an edit puts them in, and turning a stored note into a message.
+
+**Proved about history**
+- Given the paragraphs that an edit changed, the history keeps exactly the versions that they had, with their devices and the notes that their links lead to. No later edit drops or changes those.
+- A paragraph's text at a revision is read from what was kept at its next change, or from its present text if there has been none.
+- A revert changes no text in another note, and takes no paragraph that another note shows.
+- The step that prepares old text to be put back keeps its words and embeds, and each link's note.
+- Only tested: finding the paragraphs that an edit changed, which edits add entries, a note's past title and order, the trash, turning the past into a message, which paragraphs a revert puts back, keeps or takes, and when it's refused. So that every confirmed text can be reached through some entry is only tested.
 
 **Proved about devices**
 - Until a connection has given a valid token, the store is neither read nor changed for it. Its edits are saved under that token's device.
 - A confirmed edit uses up its number for good, and an edit with a used number changes nothing.
 - A restart turns no device away. After a start on a backup, a device is only believed about a later revision if it has signed in again by that revision, and none is believed about a revision that was jumped over. An edit whose `seen` isn't believed gets `unknown_revision`, and changes nothing. That the server saves each start and sign-in, and that its jumps keep copies apart, is only tested.
 
-**Checked on every edit:** the revision is below 2^53, no two notes share a title, the history of titles and links is never changed, a merge is never undone, a paragraph is listed once by its own note, and only a live note has text.
+**Checked on every edit:** the revision is below 2^53, no two notes share a title, the history of titles, links and notes is never changed, a merge is never undone, a paragraph is listed once by its own note, and only a live note has text.
 
 **Only tested:** everything else, including embeds, backlinks and which updates are sent.
-- Random offline edits from three devices are compared with a model of what each meant. That covers titles, the order of paragraphs, conflicts, splits, merges, deletions, embeds, backlinks and the updates that are sent. It draws links by title, in either case, by note and by paragraph, and titles that have been given up, that a screen shows twice or that no note has had. After each edit, it tries every title on that device's screen.
+- Random offline edits from three devices are compared with a model of what each meant. That covers titles, the order of paragraphs, conflicts, splits, merges, deletions, reverts, embeds, backlinks, the updates that are sent, the trash, and each note's entries and its past at every one. It draws links by title, in either case, by note and by paragraph, and titles that have been given up, that a screen shows twice or that no note has had. After each edit, it tries every title on that device's screen.
 - Random edits around a deletion show that the text is the same whether it arrives before or after a split, move or merge.
 - Random texts show that code comes back as typed, also when embedded, and that no rename turns a link into code.
-- Simulated crashes, disk faults and races show that a confirmed edit is kept, and is applied once. Simulated restores, and random switches among copies of the data, show that each copy believes the revisions that it sent and none that another made, and that links keep their titles when they're sent again.
-- test/large.py runs the built server with 5,000 notes, and with the largest notes and lines that it allows. test/backlog.py checks that 5,000 edits cost about the same offline as online.
+- Simulated crashes, disk faults and races show that a confirmed edit is kept, and is applied once, and that a revert is saved with its entry and never takes a rewrite that races with it. Simulated restores, and random switches among copies of the data, show that each copy believes the revisions that it sent and none that another made, and that links keep their titles when they're sent again.
+- test/large.py runs the built server with 5,000 notes, and with the largest notes and lines that it allows. test/history.py reads the largest notes back and reverts them. test/backlog.py checks that 5,000 edits cost about the same offline as online.
