@@ -1,8 +1,7 @@
 # Notes
 
 ## Open questions
-- **Should a revert that leaves a note's title as it is supply a missing link to that title?** It does, if its device knew of the link, since a rename to the same title does.
-- **Should a revert take back a paragraph that had moved to a note that's now in the trash?** It does, since no other note shows it. That counts as a rewrite, so neither a revert of that other note nor an offline split or merge of it then brings back the text that the paragraph had there, if the reverting device had seen it. That text can still be read in the other note's past.
+- **What does `[[Bees|Wasps]]` mean if a note has the title "Bees|Wasps"?** Titles have always been allowed a `|`, and that's how a link to such a note is written. So by rule 1 it still means that note, even if there's a Bees too. While that note is live, a link to Bees with the label "Wasps" is written `[[Bees#note:n|Wasps]]`. The other way would be to forbid `|` in titles, and rename the notes that have one.
 
 ## Rules that must always hold
 1. A link leads to the note that I meant when I wrote it, under that note's present title. It never switches to an unrelated note that later takes the same title.
@@ -16,6 +15,7 @@
 9. Any text that the server has confirmed since it began to keep history can be read back from its note's history, whatever happens to the note later.
 10. A link in text that I read back or put back leads to the note that I meant when I wrote it.
 11. A revert never changes the text that another note holds, and never takes text that its device hadn't seen.
+12. A label comes back exactly as I typed it, whatever happens to the note or paragraph that it leads to.
 
 ## Other rules
 **Devices**
@@ -30,6 +30,12 @@
 - A second link, by a device that was showing the first as missing, goes wherever the first does, even if the note reached the server before it. If that device knew of several, it follows the oldest.
 - After a split, a link to the whole note means the half that keeps the note's id. A link to a paragraph follows that paragraph.
 - Brackets that don't make a link are plain text, and so is a link by an unknown note id, or a `missing` link without its title. A whole note can't be embedded.
+
+**Labels**
+- A label begins after the last `|`, so `[[A|B|c]]` is a link to "A|B". If what's before it isn't a link, as in `[[|c]]`, there's no label.
+- `[[A|B]]` is a whole title if a live note had that title at the device's `seen`, or the device has given it to a note since. A title that was given up before then, or that only a missing link has, doesn't count.
+- If a device gives a note the title "A|B" while offline, a paragraph that already showed a link to A with the label "B" keeps that link.
+- A revert gives no labels to text that an earlier release saved. Nor does sending back `[[A|B#missing:n]]`, until its `#missing:n` is taken off.
 
 **Code**
 - Brackets that have the form of a link keep their backticks to themselves, even inside code, or with an unknown id.
@@ -54,6 +60,8 @@
 - A "start" entry has the revision that the data was at, and the time of the upgrade. A note that had gone by then has an empty history.
 
 **Reverts**
+- A revert supplies a missing link to the note's title, if its device knew of the link, even if it leaves that title as it is.
+- A revert takes back a paragraph that had moved to a note that's now in the trash. That counts as a rewrite, so neither a revert of that other note nor an offline split or merge of it then brings back the text that the paragraph had there, if the reverting device had seen it. That text can still be read in the other note's past.
 - Text that a device counts as not having seen, because it was deleted when the device last synced, gets its revert refused with `unseen_change`.
 - A paragraph stays if any move or merge since that entry brought it from another note, even one that began in this note. One that only a revert brought doesn't stay.
 - A paragraph that's removed, or that the revert takes, keeps its place after the one that it followed.
@@ -64,8 +72,8 @@
 - A device may be sent a note or a list that hasn't changed, or told that a note it never had is gone.
 
 **Limits**
-- A note holds 4 MiB, in which a link or an embed counts as 300 bytes, and each paragraph, even a removed one, as 100 more. An edit that would exceed that is refused, even if it's another device's text that took the room, or the edit is a conflicting rewrite.
-- A note's embeds may show another 4 MiB, and go 100 deep. They take that room in order, so after a large tangle of them, even a short one may be shown as too large.
+- A note holds 4 MiB, in which a link or an embed counts as 300 bytes plus its label's, and each paragraph, even a removed one, as 100 more. An edit that would exceed that is refused, even if it's another device's text that took the room, or the edit is a conflicting rewrite.
+- A note's embeds may show another 4 MiB, and go 100 deep. They take that room in order, so after a large tangle of them, even a short one may be shown as too large. A link's label takes some of that room, and an embed's takes none.
 - A line may be 8 MiB, and the first one 4 KiB. A malformed line closes the connection.
 - A repeat of one of a device's last 10,000 edits is confirmed again. An older one is refused with `number_used`.
 - The history of titles and links is never dropped, since a device may be offline for any length of time. Nor are a note's entries and its past text. All of those are held in memory with the notes, and don't count toward a note's size.
