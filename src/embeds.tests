@@ -73,3 +73,20 @@ test "embeds that are too deep or too large stop with a marker" {
   expect doubled.starts_with("xxx") and doubled.ends_with("[embed too large]")
   expect doubled.size <= 4 << 20
 }
+
+test "a link is shown with its label, and an embed as it would be without one" {
+  var desk = Desk.new()
+  desk.laptop(do.create("h", "Hive"))
+  desk.laptop(do.create("b", "Bees", ["dance", "in the [[Hive|hive]]"]))
+  desk.laptop(do.create("l", "Log", ["[[#b2|here]]: ![[Bees#b2|quote]]"]))
+  desk.laptop(do.split(["b2"], "s", "Stings"))
+  expect desk.read("l") == "Log: [[Stings#b2|here]]: ![[Stings#b2|quote]]"
+  expect desk.shown("l") == ["[[Stings#b2|here]]: in the [[Hive|hive]]"]
+
+  desk.laptop(do.remove("b2"))
+  expect desk.read("l") == "Log: [[Stings#removed:b2|here]]: ![[Stings#removed:b2|quote]]"
+  expect desk.shown("l") == ["[[Stings#removed:b2|here]]: [removed paragraph]"]
+
+  desk.laptop(do.rewrite("l1", "![[Later#p|quote]]"))
+  expect desk.read("l") == "Log: ![[Later#p|quote]]" and desk.shown("l") == ["[missing paragraph]"]
+}

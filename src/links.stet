@@ -1,7 +1,7 @@
 // Turns the titles in a device's text into ids as it's saved, and the ids back into present titles
 // as it's sent. So a rename changes no stored paragraph.
 import ./collection { Collection, Heading }
-import ./markup
+import ./markup { link_text, Titled }
 import ./names { NoteId, ParagraphId, TitleKey, title_key }
 import ./paragraphs { Link, Passage, Piece, Version }
 import ./stamps { Author }
@@ -16,13 +16,13 @@ pub fn resolve(
   claim collection.records_headings(old collection, author.stamp.revision)
   claim if markup.parse(text) returns marks {
     result.size == marks.size and every i, mark in marks {
-      if mark is :title(title) {
+      if mark is :title(titled) {
         result[i] is :link(link)
           and is_meant(
             old collection,
             author,
             (old collection).links_shown_to(author, id),
-            title_key(title),
+            titled,
             link,
           )
       }
@@ -40,22 +40,22 @@ pub fn resolve(
     invariant content.size == done
     invariant collection.keeps_meanings(old collection, author)
     invariant every i in 0..done {
-      if parsed[i] is :title(title) {
-        content[i] is :link(link)
-          and is_meant(old collection, author, shown, title_key(title), link)
+      if parsed[i] is :title(titled) {
+        content[i] is :link(link) and is_meant(old collection, author, shown, titled, link)
       }
     }
 
     content.push(match mark {
       :words(words) => :words(words)
-      :missing(note, title) if collection.is_placeholder_for(note, title) => :link(Link { note })
-      :title(title) | :missing(_, title) => {
-        typed = title_key(title)
-        note = shown.get(typed) else collection.target_for(author, title)
-        :link(Link { note, typed })
+      :missing(note, titled) if collection.is_placeholder_for(note, titled.title) =>
+        :link(Link { note, label: titled.label })
+      :title(titled) | :missing(_, titled) => {
+        typed = title_key(titled.title)
+        note = shown.get(typed) else collection.target_for(author, titled.title)
+        :link(Link { note, typed, label: titled.label })
       }
-      :pinned(note, as_typed) => if collection.notes.has(note) {
-        :link(Link { note })
+      :pinned(note, label, as_typed) => if collection.notes.has(note) {
+        :link(Link { note, label })
       } else {
         :words(as_typed)
       }
@@ -72,10 +72,11 @@ spec fn is_meant(
   collection: Collection,
   author: Author,
   shown: Map<TitleKey, NoteId>,
-  key: TitleKey,
+  titled: Titled,
   link: Link,
 ) -> Bool {
-  if link.typed != key { return false }
+  key = title_key(titled.title)
+  if link.typed != key or link.label != titled.label { return false }
   if shown.get(key) is some(note) { return link.note == note }
   every note: NoteId {
     if collection.namings_match_keys() and collection.means(author, key, note) { link.note == note }
@@ -106,33 +107,33 @@ pub fn spell(collection: Collection, content: [Piece]) -> Text {
 }
 
 pub fn spell_piece(collection: Collection, piece: Piece) -> Text {
-  claim if piece is :link(link) { result == spell_link(collection, link.note) }
+  claim if piece is :link(link) { result == spell_link(collection, link) }
 
   match piece {
     :words(words) => words
-    :link(link) => spell_link(collection, link.note)
+    :link(link) => spell_link(collection, link)
     :passage(passage) => spell_passage(collection, passage)
     :embed(passage) => "!{spell_passage(collection, passage)}"
   }
 }
 
 // Only a live note can be told by its title, so a link to any other has to carry its id.
-fn spell_link(collection: Collection, linked: NoteId) -> Text {
-  spec end = collection.successor(linked)
-  claim collection.has_become(linked, end)
+fn spell_link(collection: Collection, link: Link) -> Text {
+  spec end = collection.successor(link.note)
+  claim collection.has_become(link.note, end)
   claim collection.notes.row(end) is some(note) and match note.status {
-    :live => result == "[[{note.title}]]"
-    :deleted => result == "[[{note.title}#deleted:{Str(end)}]]"
-    :missing(_) => result == "[[{note.title}#missing:{Str(end)}]]"
+    :live => result == link_text(note.title, link.label)
+    :deleted => result == link_text("{note.title}#deleted:{Str(end)}", link.label)
+    :missing(_) => result == link_text("{note.title}#missing:{Str(end)}", link.label)
     :merged(_) => false
   }
 
-  id = collection.successor(linked)
+  id = collection.successor(link.note)
   Heading { title, status } = collection.heading(id)
   match status {
-    :live => "[[{title}]]"
-    :deleted => "[[{title}#deleted:{Str(id)}]]"
-    :missing(_) => "[[{title}#missing:{Str(id)}]]"
+    :live => link_text(title, link.label)
+    :deleted => link_text("{title}#deleted:{Str(id)}", link.label)
+    :missing(_) => link_text("{title}#missing:{Str(id)}", link.label)
     :merged(_) => panic("a successor hasn't been merged")
   }
 }
@@ -141,16 +142,17 @@ fn spell_passage(collection: Collection, passage: Passage) -> Text {
   claim if collection.home(passage.paragraph) is some(home)
       and collection.notes.row(home) is some(note) {
     if collection.versions(passage.paragraph).size > 0 {
-      result == "[[{note.title}#{Str(passage.paragraph)}]]"
+      result == link_text("{note.title}#{Str(passage.paragraph)}", passage.label)
     } else {
-      result == "[[{note.title}#removed:{Str(passage.paragraph)}]]"
+      result == link_text("{note.title}#removed:{Str(passage.paragraph)}", passage.label)
     }
   }
 
   id = Str(passage.paragraph)
-  home = collection.home_of(passage.paragraph) else return "[[{passage.typed_title}#{id}]]"
+  home = collection.home_of(passage.paragraph)
+    else return link_text("{passage.typed_title}#{id}", passage.label)
   marker = if collection.is_removed(passage.paragraph) { "removed:" } else { "" }
-  "[[{collection.heading(home).title}#{marker}{id}]]"
+  link_text("{collection.heading(home).title}#{marker}{id}", passage.label)
 }
 
 // Versions that read the same have no conflict to show.

@@ -298,16 +298,18 @@ test "a backtick in a title doesn't turn its link into code" {
 }
 
 // The parts of a text. Outside code, one reads as `linked`, with its note's title in place of "@".
-table Part    | typed: Str     | linked: Str {
-  tick        | "`"            | "`"
-  two_ticks   | "``"           | "``"
-  words       | "é [x] [[y] "  | "é [x] [[y] "
-  line_break  | "\\\n\n"       | "\\\n\n"
-  link        | "[[ bees ]]"   | "[[@]]"
-  ticked_link | "[[``B`]]"     | "[[@]]"
-  pinned      | "[[`#note:a]]" | "[[@]]"
-  passage     | "[[``#a1]]"    | "[[@#a1]]"
-  embedding   | "![[#a1]]"     | "![[@#a1]]"
+table Part        | typed: Str     | linked: Str {
+  tick            | "`"            | "`"
+  two_ticks       | "``"           | "``"
+  words           | "é [x] [[y] "  | "é [x] [[y] "
+  line_break      | "\\\n\n"       | "\\\n\n"
+  link            | "[[ bees ]]"   | "[[@]]"
+  ticked_link     | "[[``B`]]"     | "[[@]]"
+  pinned          | "[[`#note:a]]" | "[[@]]"
+  passage         | "[[``#a1]]"    | "[[@#a1]]"
+  embedding       | "![[#a1]]"     | "![[@#a1]]"
+  labeled         | "[[bees|`B ]]" | "[[@|`B ]]"
+  labeled_passage | "[[#a1|``]]"   | "[[@#a1|``]]"
 }
 
 fn Part.is_ticks(self) -> Bool { self is :tick | :two_ticks }
@@ -348,4 +350,63 @@ test "through renames and rewrites, code stays as typed and every other link sta
     expect backlinks.of(desk.state.collection, "a").size == if expected.has('@') { 1 } else { 0 }
     desk.laptop(do.rewrite("j1", text))
   }
+}
+
+// ## Labels
+
+test "a label stays as it was typed when its note is renamed" {
+  var desk = desk_with_link()
+  desk.laptop(do.rewrite("j1", "many [[bees|bees]] fly, [[Bees|THEY  hum ]], see [[bees]]"))
+  desk.laptop(do.rename("a", "Apis"))
+  expect desk.read("j") == "Journal: many [[Apis|bees]] fly, [[Apis|THEY  hum ]], see [[Apis]]"
+  expect backlinks.of(desk.state.collection, "a").map(it => it.note) == ["j"]
+}
+
+test "a labeled link that was written offline leads to the note that was meant" {
+  var desk = desk_with_link()
+  desk.laptop(do.rename("a", "Apis"))
+  desk.laptop(do.create("b", "Bees"))
+  desk.tablet(do.create("l", "Log", ["[[Bees|the bees]] [[Any#note:a|them]]"]))
+  expect desk.read("l") == "Log: [[Apis|the bees]] [[Apis|them]]"
+  expect backlinks.of(desk.state.collection, "b").is_empty()
+}
+
+test "a label stays while its note is missing, written and deleted" {
+  var desk = Desk.new()
+  desk.laptop(do.create("l", "Log", ["[[Elk|an elk]]"]))
+  expect desk.read("l") == "Log: [[Elk#missing:~1|an elk]]"
+
+  desk.laptop(do.rewrite("l1", "[[Elk#missing:{each("~1", "~9")}|an elk]] ran"))
+  desk.laptop(do.create("e", "Elk"))
+  expect desk.read("l") == "Log: [[Elk|an elk]] ran"
+
+  desk.laptop(do.delete("e", []))
+  expect desk.read("l") == "Log: [[Elk#deleted:e|an elk]] ran"
+}
+
+test "what isn't a labeled link stays as it was typed" {
+  var desk = desk_with_link()
+  longest = "x".repeat(200)
+  other = each("[[Bees|{longest}x]]", "[[Bees|a\nb]]", "`[[Bees|code]]`", "[[ Bees #note:no| b ]]")
+  desk.laptop(do.create("l", "Log", ["[[Bees|{longest}]]", other]))
+  desk.laptop(do.rename("a", "Apis"))
+  expect desk.read("l") == "Log: [[Apis|{longest}]] / {other}"
+}
+
+test "a change to a label alone adds an entry, can conflict, and can be put back" {
+  var desk = Desk.new()
+  desk.laptop(do.create("b", "Bees"))
+  desk.laptop(do.create("l", "Log", ["[[Bees|one]]"]))
+  desk.sync_tablet()
+  desk.laptop(do.rewrite("l1", "[[Bees|two]]"))
+  desk.tablet(do.rewrite("l1", "[[Bees|Two]]"))
+  expect desk.read("l") == "Log: [[Bees|two]] | [[Bees|Two]]"
+  expect desk.entries("l") == ["4 tablet rewrite", "3 laptop rewrite", "2 laptop create"]
+
+  desk.laptop(do.create("a", "Apis"))
+  desk.laptop(do.merge("b", "a"))
+  expect desk.past("l", 2) == "Log: [[Apis|one]]"
+
+  desk.laptop(do.revert("l", 2))
+  expect desk.read("l") == "Log: [[Apis|one]]"
 }

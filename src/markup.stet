@@ -2,21 +2,24 @@
 // make a link are just words. So is code, which goes from a run of backticks to the next run of
 // that size.
 import unicode
-import ./names { NoteId, Title }
+import ./names { Label, NoteId, Title }
 import ./paragraphs { Passage }
 
+// Any link may have "|label" before its closing brackets.
 pub type Mark =
   | words(Text)
-  | title(Title)                          // [[Title]]
-  | pinned(note: NoteId, as_typed: Text)  // [[Title#note:id]] or [[Title#deleted:id]]
-  | missing(note: NoteId, title: Title)   // [[Title#missing:id]], with a placeholder's id
-  | passage(Passage)                      // [[Title#id]] or [[Title#removed:id]]
-  | embed(Passage)                        // The same, after a "!"
+  | title(Titled)  // [[Title]]
+  | pinned(note: NoteId, label: Label?, as_typed: Text)  // [[Title#note:id]] or #deleted:id
+  | missing(NoteId, Titled)  // [[Title#missing:id]], with a placeholder's id
+  | passage(Passage)  // [[Title#id]] or [[Title#removed:id]]
+  | embed(Passage)  // The same, after a "!"
+
+pub data Titled { title: Title, label: Label? = none }
 
 pub fn parse(text: Str) -> List<Mark> {
   // A link to a live note reads back as that title, whatever the title is.
   claim every title: Title {
-    if text == "[[{title}]]" { result == [Mark.title(title)] }
+    if text == "[[{title}]]" { result == [Mark.title(Titled { title })] }
   }
 
   last_runs = last_runs_by_size(text)
@@ -25,7 +28,7 @@ pub fn parse(text: Str) -> List<Mark> {
     invariant every title: Title {
       if text == "[[{title}]]" {
         (at == 0 and taken == 0 and marks.size == 0)
-          or (at == text.size and taken == at and marks == [Mark.title(title)])
+          or (at == text.size and taken == at and marks == [Mark.title(Titled { title })])
       }
     }
 
@@ -116,19 +119,34 @@ fn bracketed(text: Str) -> Str? {
   if text[end..].starts_with("]]") { text[..end] } else { none }
 }
 
-fn parse_link(inside: Str) -> Mark? {
-  claim if Title.of(inside) is some(title) { result == Mark.title(title) }
+fn parse_link(inside: Str) -> Mark? { parse_labeled(inside) else parse_target(inside, none) }
 
-  (before_hash, after_hash) = inside.cut('#')
+fn parse_labeled(inside: Str) -> Mark? {
+  (before_bar, after_bar) = inside.cut_last('|')
+  parse_target(before_bar, try Label.of(try after_bar))
+}
+
+// Reads the part of a link that comes before any label.
+fn parse_target(text: Str, label: Label?) -> Mark? {
+  claim if Title.of(text) is some(title) { result == Mark.title(Titled { title, label }) }
+
+  (before_hash, after_hash) = text.cut('#')
   title = unicode.trim(before_hash)
-  target = after_hash else return :title(try Title.of(title))
+  target = after_hash else return :title(Titled { title: try Title.of(title), label })
   if not title.is_empty() and Title.of(title) is none { return none }
   if target.cut(':') is ("note" | "deleted" | "missing", some(id)) {
     note = try names.parse_note_id(id)
-    if note.is_placeholder() { return :missing(note, try Title.of(title)) }
-    return :pinned(note, "[[{inside}]]")
+    if note.is_placeholder() {
+      return :missing(note, Titled { title: try Title.of(title), label })
+    }
+
+    return :pinned(note, label, link_text(text, label))
   }
 
   paragraph = try names.parse_paragraph_id(target.trim_prefix("removed:"))
-  :passage(Passage { paragraph, typed_title: title })
+  :passage(Passage { paragraph, typed_title: title, label })
+}
+
+pub fn link_text(target: Str, label: Label?) -> Text {
+  if label is some(words) { "[[{target}|{words}]]" } else { "[[{target}]]" }
 }

@@ -1,14 +1,19 @@
-// Ids and titles. Each one's form is part of its type, so it's checked once, where it's read.
+// Ids, titles and labels. Each one's form is part of its type, so it's checked once, where it's
+// read.
 import unicode
 
 const max_id_size = 64
 pub const max_title_size = 200
+const max_label_size = 200
 
 // Devices choose ids, so that they can refer to what they've made while they're offline.
 pub type NoteId = distinct Text where is_note_id(Str(it))
 pub type ParagraphId = distinct Text where is_id(Str(it))
 
 pub type Title = Text where is_title(it), "must be 1 to 200 bytes, trimmed, without [, ] or #"
+
+// A link's own wording.
+pub type Label = Text where is_label(it)
 
 // Titles that differ only in case, or in how an accent was typed, have the same key.
 pub type TitleKey = distinct Text
@@ -40,6 +45,11 @@ fn is_title(text: Str) -> Bool {
   1 <= text.size <= max_title_size
     and unicode.trim(text) == text
     and text.bytes.all(c => c >= ' ' and c is not '[' | ']' | '#' | 0x7f)
+}
+
+fn is_label(text: Str) -> Bool {
+  1 <= text.size <= max_label_size
+    and text.bytes.all(c => c >= ' ' and c is not '[' | ']' | '#' | '|' | 0x7f)
 }
 
 // Returns a title such as "Ideas (2)", shortened if there's no room for the number.

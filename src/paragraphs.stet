@@ -1,16 +1,16 @@
 // One paragraph, and the rule for conflicting edits. Other modules can't write its versions.
 import server/store
-import ./names { NoteId, ParagraphId, TitleKey }
+import ./names { Label, NoteId, ParagraphId, TitleKey }
 import ./stamps { Author, Revision, Stamp }
 
 pub type Piece = words(Text) | link(Link) | passage(Passage) | embed(Passage)
 
 // `typed` is the title that its author wrote, or none if the author gave the note's id.
-pub data Link { note: NoteId, typed: TitleKey? = none }
+pub data Link { note: NoteId, typed: TitleKey? = none, label: Label? = none }
 
 // Refers to one paragraph, in whichever note it now is. `typed_title` is only shown for as long as
 // there's no such paragraph.
-pub data Passage { paragraph: ParagraphId, typed_title: Text }
+pub data Passage { paragraph: ParagraphId, typed_title: Text, label: Label? = none }
 
 // A deletion took a version, and it was brought back at the revision `end`.
 pub data Absence { deletion: Stamp, end: Revision }
