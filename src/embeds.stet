@@ -37,7 +37,7 @@ pub fn Expander.expand(
 fn Expander.embedded_text(edit self, collection: Collection, id: ParagraphId) -> Text {
   if @open.has(id) { return "[circular embed]" }
   if @open.size > max_depth_of_embeds { return "[embed too deep]" }
-  size = collection.paragraphs.read(id, sizes.size_of) else return "[missing paragraph]"
+  size = collection.paragraphs.read(id, sizes.shown_size_of) else return "[missing paragraph]"
   if size > @room { return "[embed too large]" }
   @room -= size
 

@@ -12,6 +12,14 @@ pub data Link { note: NoteId, typed: TitleKey? = none, label: Label? = none }
 // there's no such paragraph.
 pub data Passage { paragraph: ParagraphId, typed_title: Text, label: Label? = none }
 
+pub fn Piece.label(self) -> Str? {
+  match self {
+    :words(_) => none
+    :link(link) => link.label
+    :passage(passage) | :embed(passage) => passage.label
+  }
+}
+
 // A deletion took a version, and it was brought back at the revision `end`.
 pub data Absence { deletion: Stamp, end: Revision }
 

@@ -30,3 +30,23 @@ test "a revert is refused if the old text doesn't fit beside what has been moved
   expect desk.tablet(do.revert("a", 1)) fails :unseen_change
   expect desk.laptop(do.revert("a", 1)) fails :too_large
 }
+
+test "a label's bytes count on top of its link's" {
+  var desk = Desk.new()
+  desk.laptop(do.create("b", "Bees", ["dance"]))
+  link = "{each("[[Bees", "[[#note:b", "[[Elk", "[[#b1", "![[#b1")}|{"é".repeat(100)}]]"
+  expect desk.laptop(do.create("l", "Log", [link + "x".repeat(4_193_705)])) fails :too_large
+  expect desk.laptop(do.create("l", "Log", [link + "x".repeat(4_193_704)])) succeeds
+}
+
+test "a link's label takes from the room for embeds, and an embed's doesn't" {
+  var desk = Desk.new()
+  filler = "x".repeat(4_194_304 - 801)
+  desk.laptop(do.create("b", "Big", [filler]))
+  desk.laptop(do.create("m", "Middle", ["[[Big|a]]![[#b1|quote]]"]))
+  desk.laptop(do.create("r", "Reader", ["![[#m1|quote]]"]))
+  expect desk.shown("r") == ["[[Big|a]]{filler}"]
+
+  desk.laptop(do.rewrite("m1", "[[Big|ab]]![[#b1]]"))
+  expect desk.shown("r") == ["[[Big|ab]][embed too large]"]
+}
