@@ -46,11 +46,13 @@ pub data ParagraphIndexes {
   linked_note: store.Index<NoteId>,
   cited: store.Index<ParagraphId>,  // by a link or an embed
   embedded: store.Index<ParagraphId>,
+  label: store.Index<TitleKey>,
 }
 
 pub ParagraphIndexes is store.Indexes<ParagraphId, Paragraph> {
   fn add_keys(edit self, _id: ParagraphId, paragraph: Paragraph) {
     for piece in paragraph.pieces() {
+      if piece.label() is some(label) { @label.add(title_key(label)) }
       match piece {
         :words(_) => {}
         :link(link) => @linked_note.add(link.note)

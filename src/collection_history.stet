@@ -31,7 +31,7 @@ pub fn Collection.links_shown_to(self, author: Author, id: ParagraphId) -> Map<T
     } {
       every link in draft.links {
         if link.typed is some(typed) {
-          result.get(typed) is some(note) and draft.links.has(Link { note, typed })
+          result.get(typed) is some(note) and has_typed_link(draft.links, typed, note)
         }
       }
     }
@@ -43,6 +43,23 @@ pub fn Collection.links_shown_to(self, author: Author, id: ParagraphId) -> Map<T
   // Its own text stays as it was typed until it hears from the server.
   if latest.stamp.revision > author.seen { return by_typed_title(latest.links) }
   @by_title_at(author.seen, known.flat_map(version => version.links))
+}
+
+// Returns the keys of the title and the label of each labeled link in that copy.
+pub fn Collection.labels_shown_to(
+  self,
+  author: Author,
+  id: ParagraphId,
+) -> Set<(TitleKey, TitleKey)> {
+  known = @versions_known_to(author, id)
+  latest = known.max_by(version => version.stamp.revision) else return Set()
+  is_as_typed = latest.stamp.revision > author.seen
+  links = if is_as_typed { latest.links } else { known.flat_map(version => version.links) }
+  Set.of(links.filter_map(link => {
+    label = try link.label
+    title = if is_as_typed { link.typed } else { @title_at(author.seen, link.note) }
+    (try title, title_key(label))
+  }))
 }
 
 // Returns the versions that the author has had, and hasn't heard the server replace. It looks no
@@ -71,9 +88,13 @@ fn by_typed_title(links: [Link]) -> Map<TitleKey, NoteId> {
     if link.typed is some(typed) { result.has(typed) }
   }
 
-  claim every typed, note in result { links.has(Link { note, typed }) }
+  claim every typed, note in result { has_typed_link(links, typed, note) }
 
   Map.of_pairs(links.filter_map(link => link.typed.map(key => (key, link.note))))
+}
+
+spec fn has_typed_link(links: [Link], typed: TitleKey, note: NoteId) -> Bool {
+  any link in links { link.typed == typed and link.note == note }
 }
 
 fn Collection.by_title_at(self, revision: Revision, links: [Link]) -> Map<TitleKey, NoteId> {

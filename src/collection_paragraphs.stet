@@ -51,6 +51,12 @@ pub fn Collection.paragraphs_citing_note(self, id: NoteId) -> List<ParagraphId> 
   @note(id).paragraphs.flat_map(paragraph => @paragraphs_citing(paragraph))
 }
 
+// Returns those with a label that reads like what follows this title's last bar.
+pub fn Collection.paragraphs_labeled_like(self, title: Title) -> List<ParagraphId> {
+  ending = title.cut_last('|').1 else return []
+  @paragraphs.all_with_key(it => it.label, title_key(ending)).keys()
+}
+
 // Returns these paragraphs, and every one that shows them through any number of embeds.
 pub fn Collection.with_embedders(self, take ids: Set<ParagraphId>) -> Set<ParagraphId> {
   var waiting = ids.keys()

@@ -51,6 +51,23 @@ fn Collection.note_on_screen(self, author: Author, key: TitleKey, namings: [Nami
   if @had_title(author.seen, naming.note, key) { naming.note } else { none }
 }
 
+// Whether a live note had this title when the author last heard from the server.
+pub fn Collection.was_sent_title(self, author: Author, key: TitleKey) -> Bool {
+  @history_of(key).any(naming => {
+    naming.stamp.revision <= author.seen and @had_title(author.seen, naming.note, key)
+  })
+}
+
+// Whether the author has given a note this title since then.
+pub fn Collection.has_given_title(self, author: Author, key: TitleKey) -> Bool {
+  @history_of(key)
+    .any(naming => naming.stamp.revision > author.seen and naming.was_shown_to(author))
+}
+
+pub fn Collection.is_live_title(self, key: TitleKey) -> Bool {
+  @notes.count_by(it => it.title, key) > 0
+}
+
 fn Collection.had_title(self, revision: Revision, id: NoteId, key: TitleKey) -> Bool {
   claim result == @held_title_at(revision, id, key)
 

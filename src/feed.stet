@@ -37,7 +37,7 @@ pub fn Feed.record(
   difference: Difference,
   revision: Revision,
 ) {
-  mark(edit @texts, stale_texts(after, difference), revision)
+  mark(edit @texts, stale_texts(before, after, difference), revision)
   mark(edit @backlinks, backlinks.stale(before, after, difference), revision)
 }
 
@@ -48,14 +48,23 @@ fn mark(edit changes: LastChanged, ids: Set<NoteId>, revision: Revision) {
 }
 
 // Returns the notes that an edit may have made read differently.
-fn stale_texts(collection: Collection, difference: Difference) -> Set<NoteId> {
+fn stale_texts(before: Collection, after: Collection, difference: Difference) -> Set<NoteId> {
   var respelled = Set.of(difference.paragraphs)
-  for id in difference.placed { respelled.extend(collection.paragraphs_citing(id)) }
+  for id in difference.placed { respelled.extend(after.paragraphs_citing(id)) }
   for id in difference.headings {
-    respelled.extend(collection.paragraphs_linking_to(id))
-    respelled.extend(collection.paragraphs_citing_note(id))
+    respelled.extend(after.paragraphs_linking_to(id))
+    respelled.extend(after.paragraphs_citing_note(id))
+
+    // A labeled link carries its note's id for as long as it would read as a live note's title.
+    if before.is_live(id) {
+      respelled.extend(after.paragraphs_labeled_like(before.heading(id).title))
+    }
+
+    if after.is_live(id) {
+      respelled.extend(after.paragraphs_labeled_like(after.heading(id).title))
+    }
   }
 
-  homes = collection.with_embedders(respelled).filter_map(id => collection.home_of(id))
+  homes = after.with_embedders(respelled).filter_map(id => after.home_of(id))
   Set.of(difference.notes + homes)
 }

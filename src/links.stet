@@ -1,8 +1,8 @@
 // Turns the titles in a device's text into ids as it's saved, and the ids back into present titles
 // as it's sent. So a rename changes no stored paragraph.
 import ./collection { Collection, Heading }
-import ./markup { link_text, Titled }
-import ./names { NoteId, ParagraphId, TitleKey, title_key }
+import ./markup { link_text, Mark, Titled }
+import ./names { Label, NoteId, ParagraphId, Title, TitleKey, title_key }
 import ./paragraphs { Link, Passage, Piece, Version }
 import ./stamps { Author }
 
@@ -14,7 +14,7 @@ pub fn resolve(
   text: Str,
 ) -> List<Piece> {
   claim collection.records_headings(old collection, author.stamp.revision)
-  claim if markup.parse(text) returns marks {
+  claim if parse_as_meant(old collection, author, id, text) returns marks {
     result.size == marks.size and every i, mark in marks {
       if mark is :title(titled) {
         result[i] is :link(link)
@@ -35,7 +35,7 @@ pub fn resolve(
 
   shown = collection.links_shown_to(author, id)
   var content = List<Piece>()
-  parsed = markup.parse(text)
+  parsed = parse_as_meant(collection, author, id, text)
   for done, mark in parsed {
     invariant content.size == done
     invariant collection.keeps_meanings(old collection, author)
@@ -61,10 +61,37 @@ pub fn resolve(
       }
       :passage(passage) => :passage(passage)
       :embed(passage) => :embed(passage)
+      :ambiguous(_, _) => panic("one reading has been chosen")
     })
   }
 
   content
+}
+
+// Parses a paragraph's new text, and chooses the reading of each [[A|B]] that its author meant.
+fn parse_as_meant(
+  collection: Collection,
+  author: Author,
+  id: ParagraphId,
+  text: Str,
+) -> List<Mark> {
+  marks = markup.parse(text)
+  if not marks.any(mark => mark is :ambiguous(_, _)) { return marks }
+
+  titles = collection.links_shown_to(author, id)
+  labels = collection.labels_shown_to(author, id)
+  marks.map(mark => {
+    :ambiguous(whole, labeled) = mark else return mark
+    key = title_key(whole)
+
+    // A title that's given offline doesn't take over a labeled link that was already there.
+    was_labeled = not titles.has(key)
+      and labeled.label is some(label)
+      and labels.has((title_key(labeled.title), title_key(label)))
+    is_whole = collection.was_sent_title(author, key)
+      or (collection.has_given_title(author, key) and not was_labeled)
+    :title(if is_whole { Titled { title: whole } } else { labeled })
+  })
 }
 
 // A title that the paragraph showed keeps its note. Any other means the last note known by it.
@@ -117,11 +144,14 @@ pub fn spell_piece(collection: Collection, piece: Piece) -> Text {
   }
 }
 
-// Only a live note can be told by its title, so a link to any other has to carry its id.
+// Only a live note can be told by its title, so a link to any other has to carry its id. So does
+// one whose title and label would be read back as another title.
 fn spell_link(collection: Collection, link: Link) -> Text {
   spec end = collection.successor(link.note)
   claim collection.has_become(link.note, end)
   claim collection.notes.row(end) is some(note) and match note.status {
+    :live if spells_a_title(collection, note.title, link.label) =>
+      result == link_text("{note.title}#note:{Str(end)}", link.label)
     :live => result == link_text(note.title, link.label)
     :deleted => result == link_text("{note.title}#deleted:{Str(end)}", link.label)
     :missing(_) => result == link_text("{note.title}#missing:{Str(end)}", link.label)
@@ -131,11 +161,17 @@ fn spell_link(collection: Collection, link: Link) -> Text {
   id = collection.successor(link.note)
   Heading { title, status } = collection.heading(id)
   match status {
+    :live if spells_a_title(collection, title, link.label) =>
+      link_text("{title}#note:{Str(id)}", link.label)
     :live => link_text(title, link.label)
     :deleted => link_text("{title}#deleted:{Str(id)}", link.label)
     :missing(_) => link_text("{title}#missing:{Str(id)}", link.label)
     :merged(_) => panic("a successor hasn't been merged")
   }
+}
+
+fn spells_a_title(collection: Collection, title: Title, label: Label?) -> Bool {
+  label is some(words) and collection.is_live_title(title_key("{title}|{words}"))
 }
 
 fn spell_passage(collection: Collection, passage: Passage) -> Text {

@@ -256,7 +256,8 @@ test "so is one that its device took out offline, even if another device has rep
 }
 
 const fragments = [
-  "[[", "]]", "[", "]", "!", "#", " ", "é", "Bees", "a1", "note:a", "[[Bees]]", "[[New]]",
+  "[[", "]]", "[", "]", "!", "#", " ", "é", "Bees", "a1", "note:a", "[[Bees]]", "[[New]]", "|",
+  "|é]]",
 ]
 
 type Fragment = Int where 0 <= it < fragments.size
@@ -409,4 +410,72 @@ test "a change to a label alone adds an entry, can conflict, and can be put back
 
   desk.laptop(do.revert("l", 2))
   expect desk.read("l") == "Log: [[Apis|one]]"
+}
+
+// ## Titles that have a bar
+
+test "a link keeps its note when that's given a title with a bar, and the text is sent back" {
+  var desk = desk_with_link()
+  desk.laptop(do.create("c", "Cats"))
+  title: Title = each("Cats|Dogs", "Bees | Wikipedia", "a|b|c", "Cats|", "|Cats", "|")
+  desk.laptop(do.rename("a", title))
+  expect desk.read("j") == "Journal: see [[{title}]]"
+
+  desk.laptop(do.rewrite("j1", "do see [[{title}]]"))
+  desk.laptop(do.insert("j", "j1", "j2", "[[{title}]] [[{title}|them]]"))
+  desk.laptop(do.rename("a", "Apis"))
+  expect desk.read("j") == "Journal: do see [[Apis]] / [[Apis]] [[Apis|them]]"
+}
+
+test "an offline link to a title with a bar finds its note, whoever has renamed that since" {
+  var desk = desk_with_link()
+  desk.tablet(do.create("w", "Bees|Wasps"))
+  if each(true, false) { desk.sync_tablet() }
+  rename = do.rename("w", "Both")
+  if each(true, false) { desk.laptop(rename) } else { desk.tablet(rename) }
+  desk.tablet(do.rewrite("j1", "[[Bees]] [[bees|wasps]]"))
+  expect desk.read("j") == "Journal: [[Bees]] [[Both]]"
+}
+
+test "a label isn't taken for a title that its writer hadn't seen, or had seen given up" {
+  var desk = desk_with_link()
+  desk.laptop(do.create("w", "Bees|Wasps"))
+  desk.tablet(do.rewrite("j1", "[[Bees|wasps]]"))
+  desk.laptop(each(do.rename("w", "Both"), do.delete("w", []), do.merge("w", "j")))
+  desk.laptop(do.insert("j", "j1", "j2", "[[Bees|Wasps]]"))
+  desk.laptop(do.rename("a", "Apis"))
+  expect desk.read("j") == "Journal: [[Apis|wasps]] / [[Apis|Wasps]]"
+}
+
+test "a labeled link carries its note's id for as long as it would read as another's title" {
+  var desk = desk_with_link()
+  label = each("Guêpes", "GUE\u{302}PES \u{a0}")
+  desk.laptop(do.rewrite("j1", "[[Bees|{label}]]"))
+  desk.laptop(do.create("e", "Embedder", ["![[#j1]]"]))
+  desk.laptop(do.create("w", "Bees|Guêpes"))
+  pinned = "[[Bees#note:a|{label}]]"
+  expect desk.read("j") == "Journal: {pinned}" and desk.last_texts_sent() == ["e", "j", "w"]
+
+  desk.laptop(do.insert("j", "j1", "j2", pinned))
+  desk.laptop(do.rewrite("j2", "{pinned} [[Bees|Guêpes]]"))
+  expect desk.read("j") == "Journal: {pinned} / {pinned} [[Bees|Guêpes]]"
+
+  desk.laptop(do.remove("j2"))
+  desk.laptop(each(do.rename("w", "Both"), do.delete("w", [])))
+  expect desk.read("j") == "Journal: [[Bees|{label}]]" and desk.last_texts_sent() == ["e", "j", "w"]
+}
+
+test "a paragraph's labeled link doesn't switch when its own device gives that title offline" {
+  var desk = desk_with_link()
+  desk.tablet(do.rewrite("j1", "[[Bees|Wasps]]"))
+  if each(true, false) { desk.sync_tablet() }
+  desk.tablet(do.create("w", "Bees|Wasps"))
+  desk.tablet(do.insert("j", "j1", "j2", "[[Bees|Wasps]] [[Bees |Wasps]]"))
+  for _ in 0..2 {
+    desk.tablet(do.rewrite("j1", "[[Bees|Wasps]]!"))
+    desk.tablet(do.rewrite("j2", "[[Bees|Wasps]] [[Bees |Wasps]]!"))
+  }
+
+  desk.laptop(do.rename("w", "Both"))
+  expect desk.read("j") == "Journal: [[Bees|Wasps]]! / [[Both]] [[Bees|Wasps]]!"
 }

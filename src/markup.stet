@@ -9,6 +9,7 @@ import ./paragraphs { Passage }
 pub type Mark =
   | words(Text)
   | title(Titled)  // [[Title]]
+  | ambiguous(whole: Title, labeled: Titled)  // [[A|B]], since a title may have a bar
   | pinned(note: NoteId, label: Label?, as_typed: Text)  // [[Title#note:id]] or #deleted:id
   | missing(NoteId, Titled)  // [[Title#missing:id]], with a placeholder's id
   | passage(Passage)  // [[Title#id]] or [[Title#removed:id]]
@@ -16,10 +17,16 @@ pub type Mark =
 
 pub data Titled { title: Title, label: Label? = none }
 
+spec fn Mark.reads_as(self, title: Title) -> Bool {
+  self == :title(Titled { title })
+    or (self is :ambiguous(whole, _) and whole == title and title.has('|'))
+}
+
 pub fn parse(text: Str) -> List<Mark> {
-  // A link to a live note reads back as that title, whatever the title is.
+  // A link to a live note reads back as that title, whatever the title is. If that has a bar, it
+  // may have a second reading.
   claim every title: Title {
-    if text == "[[{title}]]" { result == [Mark.title(Titled { title })] }
+    if text == "[[{title}]]" { result.size == 1 and result[0].reads_as(title) }
   }
 
   last_runs = last_runs_by_size(text)
@@ -28,7 +35,7 @@ pub fn parse(text: Str) -> List<Mark> {
     invariant every title: Title {
       if text == "[[{title}]]" {
         (at == 0 and taken == 0 and marks.size == 0)
-          or (at == text.size and taken == at and marks == [Mark.title(Titled { title })])
+          or (at == text.size and taken == at and marks.size == 1 and marks[0].reads_as(title))
       }
     }
 
@@ -119,7 +126,17 @@ fn bracketed(text: Str) -> Str? {
   if text[end..].starts_with("]]") { text[..end] } else { none }
 }
 
-fn parse_link(inside: Str) -> Mark? { parse_labeled(inside) else parse_target(inside, none) }
+fn parse_link(inside: Str) -> Mark? {
+  claim if Title.of(inside) is some(title) { result is some(mark) and mark.reads_as(title) }
+
+  without_label = parse_target(inside, none)
+  with_label = parse_labeled(inside) else return without_label
+  if without_label is some(:title(whole)) and with_label is :title(labeled) {
+    return :ambiguous(whole.title, labeled)
+  }
+
+  with_label
+}
 
 fn parse_labeled(inside: Str) -> Mark? {
   (before_bar, after_bar) = inside.cut_last('|')

@@ -36,8 +36,9 @@ test "other brackets are words" {
 }
 
 test "a label is what follows the last bar, with its case and spaces" {
-  expect parse("[[ Bees | THEY  hum ]]") == [link_to("Bees", " THEY  hum ")]
-  expect parse("[[a|b|c]]") == [link_to("a|b", "c")]
+  expect parse("[[ Bees | THEY  hum ]]")
+    == [:ambiguous("Bees | THEY  hum", Titled { title: "Bees", label: " THEY  hum " })]
+  expect parse("[[a|b|c]]") == [:ambiguous("a|b|c", Titled { title: "a|b", label: "c" })]
   expect parse("![[#p1| ]]") == [:embed(Passage { paragraph: "p1", typed_title: "", label: " " })]
 }
 
