@@ -479,3 +479,35 @@ test "a paragraph's labeled link doesn't switch when its own device gives that t
   desk.laptop(do.rename("w", "Both"))
   expect desk.read("j") == "Journal: [[Bees|Wasps]]! / [[Both]] [[Bees|Wasps]]!"
 }
+
+table BarTitle | title: Title {
+  plain        | "A"
+  barred       | "a|B"
+  spaced       | "A| b"
+  open         | "A|"
+  twice        | "A|b|b"
+  numbered     | "A|b (2)"
+}
+
+fn Desk.links_in(self, id: ParagraphId) -> List<(NoteId, Label?)> {
+  @state.collection.paragraph(id).pieces().filter_map(piece => {
+    if piece is :link(link) { (link.note, link.label) } else { none }
+  })
+}
+
+test "whatever the titles, a link that's copied as it was sent keeps its note and its label" (
+  titles: [BarTitle; 4],
+) {
+  var desk = Desk.new(), text = ""
+  for i, each_title in titles {
+    desk.laptop(do.create(NoteId("n{i}"), each_title.title))
+    for ending in ["", "|b", "|B ", "| b", "| ", "|b (2)"] { text.add("[[#note:n{i}{ending}]]") }
+  }
+
+  desk.laptop(do.create("l", "Log", [text]))
+  received = desk.read("l")
+  desk.sync_tablet()
+  for i in 0..4 { desk.laptop(do.rename(NoteId("n{i}"), titles[3 - i].title)) }
+  desk.tablet(do.create("c", "Copy", [received]))
+  expect desk.links_in("c1") == desk.links_in("l1") and desk.links_in("c1").size == 24
+}

@@ -51,9 +51,17 @@ fn reading(words: [Text]) -> List<Text> { shown_once(words).map(word => word_of(
 
 fn links_in(text: Str) -> List<Text> { text.split(';').list()[1..].map(link => Text(link)) }
 
-// Returns the id in "[[Title#id]]" or "[[Title#removed:id]]", with or without a "!".
+fn with_label(link: Str, label: Text?) -> Text {
+  if label is some(words) { "{link.trim_suffix("]]")}|{words}]]" } else { link }
+}
+
+fn without_label(link: Str) -> Text { "{link.cut_last('|').0}]]" }
+
+fn inside(link: Str) -> Str { link.trim_prefix("[[").trim_suffix("]]") }
+
+// Returns the id in "[[Title#id]]" or "[[Title#removed:id]]", with or without a "!" or a label.
 fn cited_id(part: Str) -> Str? {
-  id = (try part.cut('#').1).trim_prefix("removed:").trim_suffix("]]")
+  id = (try part.cut('#').1).trim_prefix("removed:").trim_suffix("]]").cut('|').0
   if id.has(':') { none } else { id }
 }
 
@@ -73,7 +81,8 @@ fn Replica.expand(self, text: Str, open: List<Text>) -> Text {
 
 // ## What was meant
 
-type Intent = link(NoteId) | passage(ParagraphId) | embed(ParagraphId)
+type Target = link(NoteId) | passage(ParagraphId) | embed(ParagraphId)
+type Intent { target: Target, label: Text? = none }
 
 // A note that has been linked to, but not written.
 type Awaited { id: NoteId, title: Text }
@@ -243,19 +252,27 @@ fn Model.delete_words(edit self, words: [Text], deletion: Deletion) {
 }
 
 fn Model.spell(self, intent: Intent) -> Text {
-  match intent {
-    :link(linked) => {
-      id = @follow(linked)
-      if @glossary.awaited.first_where(it => it.id == id) is some(awaited) {
-        return "[[{awaited.title}#missing:{Str(id)}]]"
-      }
-
-      note = @note(id)
-      if note.is_gone { "[[{note.title}#deleted:{Str(id)}]]" } else { "[[{note.title}]]" }
-    }
+  link = match intent.target {
+    :link(id) => @spell_link(@follow(id), intent.label)
     :passage(id) => @spell_passage(id)
     :embed(id) => "!{@spell_passage(id)}"
   }
+
+  with_label(link, intent.label)
+}
+
+fn Model.spell_link(self, id: NoteId, label: Text?) -> Text {
+  if @glossary.awaited.first_where(it => it.id == id) is some(awaited) {
+    return "[[{awaited.title}#missing:{Str(id)}]]"
+  }
+
+  note = @note(id)
+  if note.is_gone { return "[[{note.title}#deleted:{Str(id)}]]" }
+  needs_id = label is some(words) and @notes.any((_, other) => {
+    not other.is_gone and other.title.equals_no_case_ascii("{note.title}|{words}")
+  })
+
+  if needs_id { "[[{note.title}#note:{Str(id)}]]" } else { "[[{note.title}]]" }
 }
 
 fn Model.spell_passage(self, id: ParagraphId) -> Text {
@@ -271,21 +288,38 @@ fn Model.text(self, word: Str) -> Text {
   word_of(word) + @intents_of(word).map(intent => ";{@spell(intent)}").join("")
 }
 
-// Returns what a link already means in these texts, if they have it.
-fn Model.intent_in(self, texts: [Text], link: Str) -> Intent? {
+fn Model.unlabeled_links(self, text: Str) -> List<Text> {
+  (links, intents) = (links_in(text), @intents_of(text))
+  List.filled_by(links.size, i => {
+    if intents[i].label is none { links[i] } else { without_label(links[i]) }
+  })
+}
+
+// Returns where a link already leads in these texts, if they have it with any label or none.
+fn Model.target_in(self, texts: [Text], link: Str) -> Target? {
   for text in texts {
-    at = links_in(text).find_where(it => it.equals_no_case_ascii(link)) else continue
-    return @intents_of(text)[at]
+    at = @unlabeled_links(text).find_where(it => it.equals_no_case_ascii(link)) else continue
+    return @intents_of(text)[at].target
   }
 
   none
 }
 
+fn Model.is_labeled_in(self, texts: [Text], link: Str) -> Bool {
+  for text in texts {
+    for i, other in links_in(text) {
+      if other.equals_no_case_ascii(link) and @intents_of(text)[i].label is not none { return true }
+    }
+  }
+
+  false
+}
+
 fn Model.links_to(self, source: NoteView, target: NoteView) -> Bool {
   source.paragraphs.flat_map(paragraph => paragraph.versions).any(version => {
-    version.text.split(';').any(part => match cited_id(part) {
-      some(id) => @home(ParagraphId(id)) == target.note
-      none => part == "[[{target.title}]]"
+    @intents_of(version.text).any(intent => match intent.target {
+      :link(id) => @follow(id) == target.note
+      :passage(id) | :embed(id) => @home(id) == target.note
     })
   })
 }
@@ -385,7 +419,8 @@ type Screen {
   device: Int,
   replica: Replica = Replica {},
   titles: Map<NoteId, Title> = Map(),
-  named_at: Map<NoteId, Int> = Map(),  // The step at which the device itself gave a title.
+  named_at: Map<NoteId, Int> = Map(),    // The step at which the device itself gave a title.
+  titles_since_sync: Set<Text> = Set(),  // All that it has shown, in lower case.
   homes: Map<ParagraphId, NoteId> = Map(),
   texts: Map<ParagraphId, List<Text>> = Map(),
   words: Map<ParagraphId, List<Text>> = Map(),
@@ -411,6 +446,7 @@ fn Screen.sync(edit self, state: State, model: Model, step: Int) {
 
   for id, note in @replica.notes {
     @titles[id] = note.title
+    @titles_since_sync.add(note.title.lower_ascii())
     for paragraph in note.paragraphs {
       @homes[paragraph.paragraph] = id
       @texts[paragraph.paragraph] = paragraph.versions.map(version => version.text)
@@ -436,7 +472,10 @@ fn Screen.holder(self, title: Str) -> NoteId? {
 }
 
 // So few that devices keep reusing them.
-const common_titles: List<Title> = ["A", "a", "B", "b", "C", "D", "A (2)", "a (2)"]
+const common_titles: List<Title> = ["A", "a", "B", "b", "C", "D", "A (2)", "a (2)", "A|B", "a|b"]
+
+// Most of these make another title when they follow "A".
+const labels: List<Text> = ["B", "b", "B (2)", " mÿ  Words "]
 
 type Action = create | rename | split | merge | delete | insert | rewrite | move | remove | revert
 
@@ -484,14 +523,14 @@ fn Run.write(edit self, edit screen: Screen, id: ParagraphId) -> Text {
     intents = @model.intents_of(kept)
   }
 
-  if @rng.below(4) == 0 and @pick(@title_pool()) is some(title) {
-    // This may be a title that has been given up, or one that no note has had.
-    text.add(";[[{title}]]")
-    intents.push(@model.intent_in(old_texts, "[[{title}]]") else :link(@guess(edit screen, title)))
-  } else if @new_link(screen) is some((link, intent)) {
-    // A title can't mean two notes in one paragraph.
+  if @new_link(screen) is some((unlabeled, by_id)) {
+    label = if @rng.below(2) == 0 { @pick(labels) } else { none }
+    link = with_label(unlabeled, label)
     text.add(";{link}")
-    intents.push(@model.intent_in(old_texts, link) else intent)
+    intents.push(match by_id {
+      some(target) => Intent { target, label }
+      none => @intent_by_title(edit screen, old_texts, link)
+    })
   }
 
   @model.drop_words(@replaced_words(screen, id))
@@ -502,6 +541,17 @@ fn Run.write(edit self, edit screen: Screen, id: ParagraphId) -> Text {
   screen.words[id] = [word]
   screen.past_texts[word] = text
   text
+}
+
+fn Run.intent_by_title(edit self, edit screen: Screen, old_texts: [Text], link: Text) -> Intent {
+  is_whole_title = screen.titles_since_sync.has(inside(link).lower_ascii())
+    and not @model.is_labeled_in(old_texts, link)
+  label: Text? = if is_whole_title { none } else { inside(link).cut_last('|').1 }
+  unlabeled = if label is none { link } else { without_label(link) }
+
+  // A title can't mean two notes in one paragraph.
+  target = @model.target_in(old_texts, unlabeled) else :link(@guess(edit screen, inside(unlabeled)))
+  Intent { target, label }
 }
 
 // Returns the note that a device means by a title, which it may only be hoping for.
@@ -516,8 +566,11 @@ fn Run.guess(edit self, edit screen: Screen, title: Text) -> NoteId {
   awaited.id
 }
 
-// Returns a link to something that's on the screen. Where it has an id, its title may be wrong.
-fn Run.new_link(edit self, screen: Screen) -> (Text, Intent)? {
+// Returns a link, with its target if it has an id. Where it does, its title may be wrong.
+fn Run.new_link(edit self, screen: Screen) -> (Text, Target?)? {
+  // This may be a title that has been given up, or one that no note has had.
+  if @rng.below(4) == 0 { return ("[[{try @pick(@title_pool())}]]", none) }
+
   any_title = if @rng.below(3) == 0 { "" } else { Text(try @pick(@title_pool())) }
   (note, paragraph) = (try @pick(screen.titles.keys()), @pick(screen.homes.keys()))
   title = screen.title(note)
@@ -525,8 +578,8 @@ fn Run.new_link(edit self, screen: Screen) -> (Text, Intent)? {
     0 | 1 => ("![[{any_title}#{Str(try paragraph)}]]", :embed(try paragraph))
     2 => ("[[{any_title}#{Str(try paragraph)}]]", :passage(try paragraph))
     3 => ("[[{any_title}#note:{Str(note)}]]", :link(note))
-    4 => ("[[{title.lower_ascii()}]]", :link(try screen.holder(title)))
-    else => ("[[{title}]]", :link(try screen.holder(title)))
+    4 => ("[[{title.lower_ascii()}]]", none)
+    else => ("[[{title}]]", none)
   }
 }
 
@@ -542,6 +595,7 @@ fn Run.retitle(edit self, edit screen: Screen, id: NoteId) -> Title? {
 fn Run.show_title(edit self, edit screen: Screen, id: NoteId, title: Title) {
   screen.titles[id] = title
   screen.named_at[id] = @step
+  screen.titles_since_sync.add(title.lower_ascii())
   screen.glossary.last_holders[title.lower_ascii()] = id
   for awaited in screen.glossary.awaited_as(title) { @model.supply(awaited, id) }
 }
@@ -713,7 +767,8 @@ fn Model.check_titles(self, take desk: Desk, device: Device, screen: Screen) {
   desk.submit(device, screen.replica.revision, do.create("trial", "Trial", [text]))
 
   holders = titles.filter_map(title => screen.holder(title))
-  expect desk.read("trial") == "Trial: {holders.map(id => @spell(:link(id))).join("")}"
+  expect desk.read("trial")
+    == "Trial: {holders.map(id => @spell(Intent { target: :link(id) })).join("")}"
 }
 
 fn check_random_run(seed: u64, steps: Int, favorites: [Action]) {
