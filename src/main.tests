@@ -90,6 +90,23 @@ fn create(number: Int, seen: Int, title: Str) -> Text {
 const create_with_text = `{"number":1,"seen":0,"type":"create","note":"bees","title":"Bees",`
   + `"paragraphs":[{"paragraph":"p","text":"old"}]}`
 
+test "labels survive a rename and a power failure" {
+  with_server(() => {
+    _ = sign_in("before", "laptop")
+    first = revision_in(send("before", create_bees))
+    log = `"type":"create","note":"log","title":"Log","paragraphs":[{"paragraph":"r",`
+      + `"text":"many [[bees|bees]] fly, [[Bees|THEY  hum ]], see [[bees]]"}]`
+    _ = send("before", submission(2, first, log))
+    _ = send("before", submission(3, first + 1, `"type":"rename","note":"bees","title":"Apis"`))
+
+    power_loss()
+    start([])
+    lines = sign_in("after", "tablet")
+    expect lines.join("").contains(`"many [[Apis|bees]] fly, [[Apis|THEY  hum ]], see [[Apis]]"`)
+    expect lines.has(`{"type":"backlinks","note":"bees","from":[{"note":"log","title":"Log"}]}`)
+  })
+}
+
 fn files_on_disk() -> Map<Text, List<u8>> {
   scenarios.main_host().edit_disk(disk => copy disk.files)
 }

@@ -2,6 +2,7 @@ import clock { FakeRandom }
 import random
 import ./helpers as do { Desk }
 import ./names { NoteId, Title }
+import ./paragraphs { Link, Piece }
 
 fn Desk.admit(edit self, device: Device, seen: Revision) -> Bool { @state.admit(device, seen) }
 
@@ -165,6 +166,43 @@ test "a note from before an upgrade can be taken out of the trash, and a newer o
 
   desk.laptop(do.revert("a", 3))
   expect desk.read("a") == "Bees: dance / [[Unwritten#missing:~1]]"
+}
+
+// Writes a paragraph's content as a release without labels would have stored it.
+fn Desk.store(edit self, id: ParagraphId, content: List<Piece>) {
+  stamp = Stamp { device: "laptop", revision: @state.revision }
+  @state.collection.rewrite(Author { stamp, seen: stamp.revision - 1 }, id, [content])
+}
+
+test "text that an earlier release saved gains no labels until it's rewritten" {
+  var desk = Desk.new()
+  desk.laptop(do.create("b", "Bees", ["dance"]))
+  desk.laptop(do.create("l", "Log", [""]))
+  desk.store("l1", [:words("[[Bees#b1|here]]")])
+  desk.laptop(do.rename("b", "Apis"))
+  expect desk.read("l") == "Log: [[Bees#b1|here]]"
+
+  desk.laptop(do.rewrite("l1", "[[Bees#b1|here]]"))
+  expect desk.read("l") == "Log: [[Apis#b1|here]]"
+
+  desk.laptop(do.revert("l", 2))
+  expect desk.read("l") == "Log: [[Bees#b1|here]]"
+}
+
+test "a label that an earlier release took for a missing note's title works when it's typed again" {
+  var desk = Desk.new()
+  desk.laptop(do.create("b", "Bees"))
+
+  // The second paragraph makes the placeholder that such a release would have made.
+  desk.laptop(do.create("l", "Log", ["", "[[Bees|the bees#missing:~0]]"]))
+  desk.store("l1", [:link(Link { note: "~2", typed: "bees|the bees" })])
+  desk.submit(
+    "laptop",
+    each(1, 2),
+    do.rewrite("l1", "[[Bees|the bees#missing:~2]] [[Bees|the bees]]"),
+  )
+  desk.laptop(do.rename("b", "Apis"))
+  expect desk.read("l").starts_with("Log: [[Bees|the bees#missing:~2]] [[Apis|the bees]] / ")
 }
 
 test "an absurd revision doesn't use up the numbers" {

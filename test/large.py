@@ -64,12 +64,27 @@ def use_largest_notes(laptop):
         assert Device("tablet").submit([create("over", "Over", ["x" * (8 << 20)])]) == "too_long"
 
 
+def use_most_labels(laptop):
+    for note, label in [("shortest", "x"), ("longest", "x" * 200)]:
+        count = (MAX_NOTE_SIZE - 100) // (300 + len(label))
+        link = f"[[Center|{label}]]"
+        assert laptop.submit([create(note, note, [link * (count + 1)])]) == "too_large"
+        save(laptop, f"add the most of the {note} labels", create(note, note, [link * count]))
+        assert laptop.first_version(note)["text"] == link * count
+
+    text = laptop.first_version("shortest")["text"]
+    save(laptop, "rewrite them", {"type": "rewrite", "paragraph": "shortest-0", "text": text})
+    save(laptop, "add a title that reads like them", create("alike", "Center|x", []))
+    assert laptop.first_version("shortest")["text"] == text.replace("|", "#note:hub|")
+
+
 with server() as process:
     laptop, tablet = Device("laptop"), Device("tablet")
     use_large_collection(laptop, tablet)
     tablet.socket.shutdown(socket.SHUT_RDWR)
     laptop.sync(tablet.seen)
     use_largest_notes(laptop)
+    use_most_labels(laptop)
 
 with timed("restart after a kill, and send everything to a new device"), server() as process:
     fresh = Device("tablet")
