@@ -271,6 +271,15 @@ pub spec fn Collection.held_title_at(self, revision: Revision, id: NoteId, key: 
   }
 }
 
+// A note that the author had seen take this title still had it when the author last synced.
+pub spec fn Collection.had_sent(self, author: Author, key: TitleKey) -> Bool {
+  any revision: Revision {
+    revision <= author.seen
+      and @seen_named(author, key, revision) is some(id)
+      and @held_title_at(author.seen, id, key)
+  }
+}
+
 // The author saw a note take this title at that revision, and its screen still has it there.
 pub spec fn Collection.is_on_screen(
   self,

@@ -53,13 +53,21 @@ fn Collection.note_on_screen(self, author: Author, key: TitleKey, namings: [Nami
 
 // Whether a live note had this title when the author last heard from the server.
 pub fn Collection.was_sent_title(self, author: Author, key: TitleKey) -> Bool {
+  claim if @namings_match_keys() { result == @had_sent(author, key) }
+
   @history_of(key).any(naming => {
-    naming.stamp.revision <= author.seen and @had_title(author.seen, naming.note, key)
+    naming.stamp.revision <= author.seen
+      and naming.was_shown_to(author)
+      and @had_title(author.seen, naming.note, key)
   })
 }
 
 // Whether the author has given a note this title since then.
 pub fn Collection.has_given_title(self, author: Author, key: TitleKey) -> Bool {
+  claim if @namings_match_keys() {
+    result == @has_asked_since(author.stamp.device, key, author.seen)
+  }
+
   @history_of(key)
     .any(naming => naming.stamp.revision > author.seen and naming.was_shown_to(author))
 }

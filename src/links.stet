@@ -4,7 +4,7 @@ import ./collection { Collection, Heading }
 import ./markup { link_text, Mark, Titled }
 import ./names { Label, NoteId, ParagraphId, Title, TitleKey, title_key }
 import ./paragraphs { Link, Passage, Piece, Version }
-import ./stamps { Author }
+import ./stamps { Author, Revision }
 
 // Returns the content for a paragraph's new text. A link that was already there keeps its note.
 pub fn resolve(
@@ -29,6 +29,11 @@ pub fn resolve(
     }
   }
 
+  // Each link is stored with the label that it was typed with.
+  claim if parse_as_meant(old collection, author, id, text) returns marks {
+    result.size == marks.size and every i, mark in marks { keeps_label(mark, result[i]) }
+  }
+
   claim collection.extends_history(old collection, author.stamp.revision)
   claim collection.merges_only(old collection, none)
   claim if (old collection).is_sound() { collection.is_sound() }
@@ -38,6 +43,7 @@ pub fn resolve(
   parsed = parse_as_meant(collection, author, id, text)
   for done, mark in parsed {
     invariant content.size == done
+    invariant every i in 0..done { keeps_label(parsed[i], content[i]) }
     invariant collection.keeps_meanings(old collection, author)
     invariant every i in 0..done {
       if parsed[i] is :title(titled) {
@@ -68,6 +74,15 @@ pub fn resolve(
   content
 }
 
+// A link by an unknown id is stored as it was typed, label and all.
+spec fn keeps_label(mark: Mark, piece: Piece) -> Bool {
+  match piece {
+    :words(words) => mark is :words(typed) | :pinned(_, _, typed) and words == typed
+    :link(link) => link.label == mark.label()
+    :passage(passage) | :embed(passage) => passage.label == mark.label()
+  }
+}
+
 // Parses a paragraph's new text, and chooses the reading of each [[A|B]] that its author meant.
 fn parse_as_meant(
   collection: Collection,
@@ -75,6 +90,11 @@ fn parse_as_meant(
   id: ParagraphId,
   text: Str,
 ) -> List<Mark> {
+  claim if markup.parse(text) returns parsed {
+    result.size == parsed.size
+      and every i, mark in parsed { is_reading_of(collection, author, mark, result[i]) }
+  }
+
   marks = markup.parse(text)
   if not marks.any(mark => mark is :ambiguous(_, _)) { return marks }
 
@@ -92,6 +112,18 @@ fn parse_as_meant(
       or (collection.has_given_title(author, key) and not was_labeled)
     :title(if is_whole { Titled { title: whole } } else { labeled })
   })
+}
+
+// A title that the author was sent is never cut short to make a label. Nor is a label ever taken
+// for part of a title that the author didn't know.
+spec fn is_reading_of(collection: Collection, author: Author, mark: Mark, chosen: Mark) -> Bool {
+  :ambiguous(whole, labeled) = mark else return chosen == mark
+  key = title_key(whole)
+  was_known = any revision: Revision { collection.seen_named(author, key, revision) is not none }
+  :title(titled) = chosen else return false
+  is_whole = titled == Titled { title: whole }
+  if not collection.namings_match_keys() { return is_whole or titled == labeled }
+  (is_whole and was_known) or (titled == labeled and not collection.had_sent(author, key))
 }
 
 // A title that the paragraph showed keeps its note. Any other means the last note known by it.
@@ -113,10 +145,10 @@ spec fn is_meant(
 // Returns an old version's content as the author would have typed it, with the titles that it was
 // showing. The titles that were first typed may mean other notes to it by now.
 pub fn retyped(collection: Collection, author: Author, version: Version) -> List<Piece> {
-  // Each link still leads to the note that it was written for, and all else is as it was.
+  // Each link still has its label and the note that it was written for, and all else is as it was.
   claim result.size == version.content.size and every i, piece in version.content {
     if piece is :link(link) {
-      result[i] is :link(kept) and kept.note == link.note
+      result[i] is :link(kept) and kept.note == link.note and kept.label == link.label
     } else {
       result[i] == piece
     }
@@ -136,6 +168,12 @@ pub fn spell(collection: Collection, content: [Piece]) -> Text {
 pub fn spell_piece(collection: Collection, piece: Piece) -> Text {
   claim if piece is :link(link) { result == spell_link(collection, link) }
 
+  // Whatever has happened to the note or paragraph that it leads to, a link ends with its label.
+  claim if piece is :link(link) and link.label is some(label) { ends_with_label(result, label) }
+  claim if piece is :passage(passage) | :embed(passage) and passage.label is some(label) {
+    ends_with_label(result, label)
+  }
+
   match piece {
     :words(words) => words
     :link(link) => spell_link(collection, link)
@@ -143,6 +181,8 @@ pub fn spell_piece(collection: Collection, piece: Piece) -> Text {
     :embed(passage) => "!{spell_passage(collection, passage)}"
   }
 }
+
+spec fn ends_with_label(text: Str, label: Label) -> Bool { text.ends_with("|{label}]]") }
 
 // Only a live note can be told by its title, so a link to any other has to carry its id. So does
 // one whose title and label would be read back as another title.
@@ -171,6 +211,11 @@ fn spell_link(collection: Collection, link: Link) -> Text {
 }
 
 fn spells_a_title(collection: Collection, title: Title, label: Label?) -> Bool {
+  claim if label is none { not result }
+  claim every id: NoteId {
+    if label is some(words) and collection.holds_title(id, title_key("{title}|{words}")) { result }
+  }
+
   label is some(words) and collection.is_live_title(title_key("{title}|{words}"))
 }
 

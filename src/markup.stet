@@ -8,18 +8,27 @@ import ./paragraphs { Passage }
 // Any link may have "|label" before its closing brackets.
 pub type Mark =
   | words(Text)
-  | title(Titled)  // [[Title]]
-  | ambiguous(whole: Title, labeled: Titled)  // [[A|B]], since a title may have a bar
+  | title(Titled)                                        // [[Title]]
+  | ambiguous(whole: Title, labeled: Titled)             // [[A|B]], if that could be one title
   | pinned(note: NoteId, label: Label?, as_typed: Text)  // [[Title#note:id]] or #deleted:id
-  | missing(NoteId, Titled)  // [[Title#missing:id]], with a placeholder's id
-  | passage(Passage)  // [[Title#id]] or [[Title#removed:id]]
-  | embed(Passage)  // The same, after a "!"
+  | missing(NoteId, Titled)                              // [[Title#missing:id]], of a placeholder
+  | passage(Passage)                                     // [[Title#id]] or [[Title#removed:id]]
+  | embed(Passage)                                       // The same, after a "!"
 
 pub data Titled { title: Title, label: Label? = none }
 
 spec fn Mark.reads_as(self, title: Title) -> Bool {
   self == :title(Titled { title })
     or (self is :ambiguous(whole, _) and whole == title and title.has('|'))
+}
+
+pub spec fn Mark.label(self) -> Label? {
+  match self {
+    :words(_) => none
+    :title(titled) | :ambiguous(_, titled) | :missing(_, titled) => titled.label
+    :pinned(_, label, _) => label
+    :passage(passage) | :embed(passage) => passage.label
+  }
 }
 
 pub fn parse(text: Str) -> List<Mark> {
@@ -129,6 +138,11 @@ fn bracketed(text: Str) -> Str? {
 fn parse_link(inside: Str) -> Mark? {
   claim if Title.of(inside) is some(title) { result is some(mark) and mark.reads_as(title) }
 
+  // A label is exactly what was typed after the last bar.
+  claim if result is some(mark) and mark.label() is some(label) {
+    inside.cut_last('|').1 is some(typed) and typed == label
+  }
+
   without_label = parse_target(inside, none)
   with_label = parse_labeled(inside) else return without_label
   if without_label is some(:title(whole)) and with_label is :title(labeled) {
@@ -146,6 +160,7 @@ fn parse_labeled(inside: Str) -> Mark? {
 // Reads the part of a link that comes before any label.
 fn parse_target(text: Str, label: Label?) -> Mark? {
   claim if Title.of(text) is some(title) { result == Mark.title(Titled { title, label }) }
+  claim if result is some(mark) { mark.label() == label }
 
   (before_hash, after_hash) = text.cut('#')
   title = unicode.trim(before_hash)
@@ -165,5 +180,8 @@ fn parse_target(text: Str, label: Label?) -> Mark? {
 }
 
 pub fn link_text(target: Str, label: Label?) -> Text {
+  claim if label is none { result == "[[{target}]]" }
+  claim if label is some(words) { result == "[[{target}|{words}]]" }
+
   if label is some(words) { "[[{target}|{words}]]" } else { "[[{target}]]" }
 }
