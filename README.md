@@ -46,12 +46,19 @@ The trash lists `{"note":"a","title":"Bees","revision":…}`, and `past` shows w
 | Text | Meaning |
 |-|-|
 | `[[Title]]` | A link to a note. Case doesn't matter |
+| `[[Title\|label]]` | The same, in your own words. Every form below can have a label too |
 | `[[Title#p]]` | A link to the paragraph whose id is `p`, wherever it now is. The id decides, and the title may be left out |
 | `![[Title#p]]` | An embed of that paragraph |
 | `[[Title#note:n]]` | A link to the note whose id is `n`, whatever its title |
 | `[[Title#deleted:n]]`, `[[Title#missing:n]]`, `[[Title#removed:p]]` | How the server writes a link to a deleted note, a note that hasn't been written, and a removed paragraph. Send these back as they are. A `missing` link whose id doesn't go with its title is read as `[[Title]]` |
 
-Code goes from a run of backticks to the next run of the same length in that paragraph, even across line breaks. It comes back exactly as typed, and makes no link, embed or backlink. A run without a partner is ordinary text. A backtick within a link's own brackets belongs to its title, and neither opens nor closes code.
+A label keeps your wording. If you write `many [[Bees|bees]] fly` and rename the note, it becomes `many [[Apis|bees]] fly`.
+- It goes just before the closing brackets, as in `[[Bees#p|here]]` or `[[Bees#deleted:n|bees]]`. It's 1 to 200 bytes, with no `[`, `]`, `#`, `|` or ASCII control character, and its case and spaces are kept.
+- It's part of your text, so changing it adds a history entry and can conflict, and its bytes count toward the note's size. A link has its label in `shown` too. An embed's label is only in `text`.
+- A title may also have a `|`. If your device has a note called "Bees|Wasps", `[[Bees|Wasps]]` is a link to that note. A link to Bees with the label "Wasps" is then written `[[Bees#note:n|Wasps]]`, by you and by the server.
+- Text that an earlier release saved gains no labels until it's rewritten. If it shows `[[Bees|the bees#missing:n]]`, take off the `#missing:n`. Earlier releases can't open the data after the upgrade, so take a backup first.
+
+Code goes from a run of backticks to the next run of the same length in that paragraph, even across line breaks. It comes back exactly as typed, and makes no link, embed or backlink. A run without a partner is ordinary text. A backtick within a link's own brackets belongs to its title or label, and neither opens nor closes code.
 
 Where an embed can't be filled in, it's shown as `[circular embed]`, `[removed paragraph]`, `[missing paragraph]`, `[embed too deep]` or `[embed too large]`. A paragraph that's in conflict is embedded as `[conflict: one | other]`.
 
@@ -123,7 +130,7 @@ Revisions rise and stay below 2^53, so a device needs more than 32 bits for one.
 To save an edit from before it started again, a device sends it with `seen` 0 and a number from `next_number`, so that no other device's text is replaced. A title in such an edit can only mean a note that the device itself gave that title, so write other links as `[[Title#note:n]]`.
 
 ## Limits
-- **A pasted link can switch notes.** If a device gives a title to another note while offline, and then pastes an older link with that title into another paragraph, the server takes it for a link to the new note. To keep its note, the device should send a pasted link as `[[Title#note:n]]`.
+- **A pasted link can switch notes.** If a device gives a title to another note while offline, and then pastes an older link with that title into another paragraph, the server takes it for a link to the new note. The same goes for a pasted `[[Bees|Wasps]]`, if it has given a note that whole title. To keep its note, the device should send a pasted link as `[[Title#note:n]]`, with any label.
 - **A conflict can overfill a note.** A note holds 4 MiB, counting every version. A rewrite that doesn't fit beside the one that it conflicts with is refused with `too_large`, so the device has to hold on to its text. It can make room with a split or a move, and send the rewrite again with the same `seen` and the next number. Or it can save the text in another note.
 
 ## What's proved, and what's tested
@@ -134,9 +141,10 @@ The proofs take the store's tables and the library's check of a token on trust. 
 - So a title that a device was shown on a note still means that note, whatever other devices have done since. A title is never looked up as a note that its writer didn't know by it.
 - If the device has itself given that title to another note since, it means that one. Once the device renames, merges or deletes that one, the title goes back to a note that still shows it there.
 - A title that a paragraph already showed keeps its note instead, given the versions and titles that the device had. Finding the replaced versions, and the title that each link then had, is only tested.
-- A link is written back with the present title of its note, after any merges, or of the note that now holds its paragraph. `[[Title]]` by itself reads back as that title.
+- A link is written back with the present title of its note, after any merges, or of the note that now holds its paragraph. `[[Title]]` by itself reads back as that title. If the title has a `|`, that's for a device that was sent it on a live note.
+- A link's label is read as exactly what follows its last `|`, is stored and put back unchanged, and ends the link when that's written, whatever has happened to its note or paragraph. It's never taken for part of a title that its writer didn't know. A labeled link that would read as a live note's title is written with its own note's id.
 - No edit merges any note but the one that it names, and a second merge of a note changes no note.
-- Only tested: which missing note a link waits for and which note supplies it, reading a link that has an id, and finding links and code in a longer text.
+- Only tested: which missing note a link waits for and which note supplies it, reading a link that has an id, which endings are labels, what `[[A|B]]` means if that title was given offline or has been given up, and finding links and code in a longer text.
 
 **Proved about text**
 - After any edit, including a deletion, merge, split, move or revert, each text that another device wrote after its `seen` is still in its paragraph, in a live note. Each paragraph is listed once, by its own note alone.
@@ -148,7 +156,7 @@ The proofs take the store's tables and the library's check of a token on trust. 
 - Given the paragraphs that an edit changed, the history keeps exactly the versions that they had, with their devices and the notes that their links lead to. No later edit drops or changes those.
 - A paragraph's text at a revision is read from what was kept at its next change, or from its present text if there has been none.
 - A revert changes no text in another note, and takes no paragraph that another note shows.
-- The step that prepares old text to be put back keeps its words and embeds, and each link's note.
+- The step that prepares old text to be put back keeps its words and embeds, and each link's note and label.
 - Only tested: finding the paragraphs that an edit changed, which edits add entries, a note's past title and order, the trash, turning the past into a message, which paragraphs a revert puts back, keeps or takes, and when it's refused. So that every confirmed text can be reached through some entry is only tested.
 
 **Proved about devices**
@@ -159,8 +167,8 @@ The proofs take the store's tables and the library's check of a token on trust. 
 **Checked on every edit:** the revision is below 2^53, no two notes share a title, the history of titles, links and notes is never changed, a merge is never undone, a paragraph is listed once by its own note, and only a live note has text.
 
 **Only tested:** everything else, including embeds, backlinks and which updates are sent.
-- Random offline edits from three devices are compared with a model of what each meant. That covers titles, the order of paragraphs, conflicts, splits, merges, deletions, reverts, embeds, backlinks, the updates that are sent, the trash, and each note's entries and its past at every one. It draws links by title, in either case, by note and by paragraph, and titles that have been given up, that a screen shows twice or that no note has had. After each edit, it tries every title on that device's screen.
+- Random offline edits from three devices are compared with a model of what each meant. That covers titles, the order of paragraphs, conflicts, splits, merges, deletions, reverts, embeds, backlinks, the updates that are sent, the trash, and each note's entries and its past at every one. It draws links by title, in either case, by note and by paragraph, with and without labels, and titles that have a `|`, that have been given up, that a screen shows twice or that no note has had. After each edit, it tries every title on that device's screen.
 - Random edits around a deletion show that the text is the same whether it arrives before or after a split, move or merge.
-- Random texts show that code comes back as typed, also when embedded, and that no rename turns a link into code.
+- Random texts show that code comes back as typed, also when embedded, and that no rename turns a link into code. Random titles with a `|` show that a link that's copied as it was sent keeps its note and its label.
 - Simulated crashes, disk faults and races show that a confirmed edit is kept, and is applied once, and that a revert is saved with its entry and never takes a rewrite that races with it. Simulated restores, and random switches among copies of the data, show that each copy believes the revisions that it sent and none that another made, and that links keep their titles when they're sent again.
-- test/large.py runs the built server with 5,000 notes, and with the largest notes and lines that it allows. test/history.py reads the largest notes back and reverts them. test/backlog.py checks that 5,000 edits cost about the same offline as online.
+- test/large.py runs the built server with 5,000 notes, and with the largest notes and lines and the most labels that it allows. test/history.py reads the largest notes back and reverts them. test/backlog.py checks that 5,000 edits cost about the same offline as online.
