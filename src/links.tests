@@ -480,6 +480,17 @@ test "a paragraph's labeled link doesn't switch when its own device gives that t
   expect desk.read("j") == "Journal: [[Bees|Wasps]]! / [[Both]] [[Bees|Wasps]]!"
 }
 
+test "a paragraph keeps a title that it showed, even on a link that the server gave an id" {
+  var desk = desk_with_link()
+  desk.laptop(do.rewrite("j1", "[[Bees|Wasps]]"))
+  if each(true, false) { desk.laptop(do.create("w", "Bees|Wasps")) }
+  desk.sync_tablet()
+  desk.tablet(do.rename("a", "Apis"))
+  desk.tablet(do.create("b", "Bees"))
+  desk.tablet(do.rewrite("j1", "[[Bees]] [[Bees|them]]"))
+  expect desk.read("j") == "Journal: [[Apis]] [[Apis|them]]"
+}
+
 table BarTitle | title: Title {
   plain        | "A"
   barred       | "a|B"

@@ -295,10 +295,16 @@ fn Model.unlabeled_links(self, text: Str) -> List<Text> {
   })
 }
 
-// Returns where a link already leads in these texts, if they have it with any label or none.
-fn Model.target_in(self, texts: [Text], link: Str) -> Target? {
+// Returns where a link already leads in these texts, if they have it with any label or none. A link
+// still shows its title if it was the server that added its id.
+fn Model.target_in(self, screen: Screen, texts: [Text], link: Str) -> Target? {
   for text in texts {
-    at = @unlabeled_links(text).find_where(it => it.equals_no_case_ascii(link)) else continue
+    is_from_server = @ranks.get(word_of(text)) is some(rank) and rank <= screen.word_count
+    at = @unlabeled_links(text).find_where(other => {
+      title = if is_from_server { inside(other).cut_text("#note:").0 } else { inside(other) }
+      title.equals_no_case_ascii(inside(link))
+    }) else continue
+
     return @intents_of(text)[at].target
   }
 
@@ -550,7 +556,8 @@ fn Run.intent_by_title(edit self, edit screen: Screen, old_texts: [Text], link: 
   unlabeled = if label is none { link } else { without_label(link) }
 
   // A title can't mean two notes in one paragraph.
-  target = @model.target_in(old_texts, unlabeled) else :link(@guess(edit screen, inside(unlabeled)))
+  target = @model.target_in(screen, old_texts, unlabeled)
+    else :link(@guess(edit screen, inside(unlabeled)))
   Intent { target, label }
 }
 
