@@ -45,20 +45,19 @@ pub fn Collection.links_shown_to(self, author: Author, id: ParagraphId) -> Map<T
   @by_title_at(author.seen, known.flat_map(version => version.links))
 }
 
-// Returns the keys of the title and the label of each labeled link in that copy.
-pub fn Collection.labels_shown_to(
+// Returns the keys of the title and any label that each link has in that copy.
+pub fn Collection.wordings_shown_to(
   self,
   author: Author,
   id: ParagraphId,
-) -> Set<(TitleKey, TitleKey)> {
+) -> Set<(TitleKey, TitleKey?)> {
   known = @versions_known_to(author, id)
   latest = known.max_by(version => version.stamp.revision) else return Set()
   is_as_typed = latest.stamp.revision > author.seen
   links = if is_as_typed { latest.links } else { known.flat_map(version => version.links) }
   Set.of(links.filter_map(link => {
-    label = try link.label
     title = if is_as_typed { link.typed } else { @title_at(author.seen, link.note) }
-    (try title, title_key(label))
+    (try title, link.label.map(label => title_key(label)))
   }))
 }
 

@@ -98,16 +98,14 @@ fn parse_as_meant(
   marks = markup.parse(text)
   if not marks.any(mark => mark is :ambiguous(_, _)) { return marks }
 
-  titles = collection.links_shown_to(author, id)
-  labels = collection.labels_shown_to(author, id)
+  shown = collection.wordings_shown_to(author, id)
   marks.map(mark => {
     :ambiguous(whole, labeled) = mark else return mark
     key = title_key(whole)
 
     // A title that's given offline doesn't take over a labeled link that was already there.
-    was_labeled = not titles.has(key)
-      and labeled.label is some(label)
-      and labels.has((title_key(labeled.title), title_key(label)))
+    was_labeled = not shown.has((key, none))
+      and shown.has((title_key(labeled.title), labeled.label.map(label => title_key(label))))
     is_whole = collection.was_sent_title(author, key)
       or (collection.has_given_title(author, key) and not was_labeled)
     :title(if is_whole { Titled { title: whole } } else { labeled })

@@ -480,6 +480,18 @@ test "a paragraph's labeled link doesn't switch when its own device gives that t
   expect desk.read("j") == "Journal: [[Bees|Wasps]]! / [[Both]] [[Bees|Wasps]]!"
 }
 
+test "nor does it switch once the paragraph has a labeled link to the new note" {
+  var desk = desk_with_link()
+  desk.tablet(do.rewrite("j1", "[[Bees|Wasps]]"))
+  desk.tablet(do.create("w", "Bees|Wasps"))
+  for _ in 0..2 {
+    desk.tablet(do.rewrite("j1", "[[Bees|Wasps]] [[Bees|Wasps|both]]"))
+  }
+
+  desk.laptop(do.rename("w", "Both"))
+  expect desk.read("j") == "Journal: [[Bees|Wasps]] [[Both|both]]"
+}
+
 test "a paragraph keeps a title that it showed, even on a link that the server gave an id" {
   var desk = desk_with_link()
   desk.laptop(do.rewrite("j1", "[[Bees|Wasps]]"))
