@@ -134,37 +134,44 @@ To save an edit from before it started again, a device sends it with `seen` 0 an
 - **A conflict can overfill a note.** A note holds 4 MiB, counting every version. A rewrite that doesn't fit beside the one that it conflicts with is refused with `too_large`, so the device has to hold on to its text. It can make room with a split or a move, and send the rewrite again with the same `seen` and the next number. Or it can save the text in another note.
 
 ## What's proved, and what's tested
-The proofs take the store's tables and the library's check of a token on trust. They don't rule out a panic, or show that an edit is accepted. That an accepted edit stores the words and links that were sent is only tested, since the steps below are proved one by one. Those about saved data start from an empty server, so rows that an earlier release saved aren't checked.
+The proofs take the store's tables and the library's check of a token on trust. They don't rule out a panic, or show that an edit is accepted. Reading, storing and writing text are proved as separate steps, so it's only tested that together they give back the words, links and labels that were sent. The proofs about saved data start from an empty server, and don't cover what an earlier release saved. REVIEWS.md lists the known bugs, which are in parts that are only tested.
 
 **Proved about links**
 - Every edit records the titles that it gives out, and leaves their earlier history alone. It also keeps the titles and links that it replaces.
-- So a title that a device was shown on a note still means that note, whatever other devices have done since. A title is never looked up as a note that its writer didn't know by it.
-- If the device has itself given that title to another note since, it means that one. Once the device renames, merges or deletes that one, the title goes back to a note that still shows it there.
-- A title that a paragraph already showed keeps its note instead, given the versions and titles that the device had. Finding the replaced versions, and the title that each link then had, is only tested.
-- A link is written back with the present title of its note, after any merges, or of the note that now holds its paragraph. `[[Title]]` by itself reads back as that title. If the title has a `|`, that's for a device that was sent it on a live note.
-- A link's label is read as exactly what follows its last `|`, is stored and put back unchanged, and ends the link when that's written, whatever has happened to its note or paragraph. It's never taken for part of a title that its writer didn't know. A labeled link that would read as a live note's title is written with its own note's id.
+- So a title that a device was shown on a note still means that note, whatever other devices have done since.
+- If the device has itself given that title to another note since, it means that one. Once the device renames, merges or deletes that one, the title goes back to a note that the device still shows under it.
+- But a title that a paragraph already showed keeps its note in that paragraph. Working out which links and titles the paragraph showed is only tested.
+- Any other title means a note that had it by the device's `seen`, or one that the device gave it to, or else makes a missing link. Where a missing link ends up is only tested, so it isn't proved that such a link never goes to an unrelated note.
+- A link is written back with the present title of its note, after any merges, or of the note that now holds its paragraph. `[[Title]]` by itself reads back as that title. For a title with a `|`, that's only proved if the device was sent it on a live note.
 - No edit merges any note but the one that it names, and a second merge of a note changes no note.
-- Only tested: which missing note a link waits for and which note supplies it, reading a link that has an id, which endings are labels, what `[[A|B]]` means if that title was given offline or has been given up, and finding links and code in a longer text.
+- Only tested: which note a merge leads to, reading a link that has an id, and finding links and code in a longer text.
+
+**Proved about labels**
+- If a link is read as having a label, the label is exactly what follows its last `|`. It's stored, put back and written unchanged, whatever has happened to the link's note or paragraph.
+- `[[A|B]]` is only read as one title if a note had that title by the device's `seen`, or the device has given it to one. While a live note has it, a link to A with the label "B" is written with A's id.
+- Only tested: that a label is recognized as one, and what `[[A|B]]` means if that title was given offline or has been given up.
 
 **Proved about text**
-- After any edit, including a deletion, merge, split, move or revert, each text that another device wrote after its `seen` is still in its paragraph, in a live note. Each paragraph is listed once, by its own note alone.
+- After any edit, including a deletion, merge, split, move or revert, each text that another device wrote after the edit's `seen` is still in its paragraph, in a live note. Each paragraph is listed once, by its own note alone.
 - The step that rewrites or removes a paragraph drops just the versions that the device had seen, and keeps the new text that it's given.
-- A deletion keeps aside every version that it takes. A split, move or merge gives the paragraphs that it carries each version that's aside, unless its device had seen the deletion or is putting them in the deleted note. It changes no other text.
-- Only tested: that such a version stays aside until it's brought back, removed or rewritten, the order of paragraphs, which note an edit puts them in, and turning a stored note into a message.
+- A deletion keeps aside every version that it takes. A split, a move or a note's first merge brings those back in the paragraphs that it carries, unless its device had seen the deletion or is putting them in the deleted note. It changes no other text.
+- Only tested: that such a version stays aside until it's brought back, removed or rewritten, the order of paragraphs, which note an edit puts them in, and turning a stored note into a message. So it isn't proved that text taken out of a note survives that note's deletion, whichever arrives first.
 
 **Proved about history**
 - Given the paragraphs that an edit changed, the history keeps exactly the versions that they had, with their devices and the notes that their links lead to. No later edit drops or changes those.
 - A paragraph's text at a revision is read from what was kept at its next change, or from its present text if there has been none.
 - A revert changes no text in another note, and takes no paragraph that another note shows.
 - The step that prepares old text to be put back keeps its words and embeds, and each link's note and label.
-- Only tested: finding the paragraphs that an edit changed, which edits add entries, a note's past title and order, the trash, turning the past into a message, which paragraphs a revert puts back, keeps or takes, and when it's refused. So that every confirmed text can be reached through some entry is only tested.
+- Only tested: finding the paragraphs that an edit changed, which edits add entries, a note's past title and order, the trash, turning the past into a message, which paragraphs a revert puts back, keeps or takes, and when it's refused. So it isn't proved that every confirmed text can be read back.
 
 **Proved about devices**
 - Until a connection has given a valid token, the store is neither read nor changed for it. Its edits are saved under that token's device.
-- A confirmed edit uses up its number for good, and an edit with a used number changes nothing.
-- A restart turns no device away. After a start on a backup, a device is only believed about a later revision if it has signed in again by that revision, and none is believed about a revision that was jumped over. An edit whose `seen` isn't believed gets `unknown_revision`, and changes nothing. That the server saves each start and sign-in, and that its jumps keep copies apart, is only tested.
+- A confirmed edit uses up its number for good on that copy of the data, and an edit with a used number changes nothing.
+- An edit whose `seen` the server doesn't believe gets `unknown_revision`, and changes nothing. A restart doesn't change which revisions are believed, and a revision that was jumped over never is.
+- After a start on a backup, a device is only believed about a later revision if it had signed in again by then.
+- Only tested: that a device is believed about each revision that it was sent, that each start and sign-in is saved, and that the jumps keep copies of the data apart.
 
-**Checked on every edit:** the revision is below 2^53, no two notes share a title, the history of titles, links and notes is never changed, a merge is never undone, a paragraph is listed once by its own note, and only a live note has text.
+**Checked on every edit:** the revision is below 2^53, no two live notes share a title, the history of titles, links and notes is never changed, a merge is never undone, a paragraph is listed once by its own note, and only a live note has text.
 
 **Only tested:** everything else, including embeds, backlinks and which updates are sent.
 - Random offline edits from three devices are compared with a model of what each meant. That covers titles, the order of paragraphs, conflicts, splits, merges, deletions, reverts, embeds, backlinks, the updates that are sent, the trash, and each note's entries and its past at every one. It draws links by title, in either case, by note and by paragraph, with and without labels, and titles that have a `|`, that have been given up, that a screen shows twice or that no note has had. After each edit, it tries every title on that device's screen.
