@@ -33,3 +33,39 @@ Each was seen, and each follows the rules as they're written.
 - **Text about brackets can be changed.** ``Type `[[`, a title and ]] to link`` comes back as ``Type `[[`, a title and#missing:N]] to link``.
 
 Also noticed: 1,000 merges, each of the last result into the next note, took 62 s, with one link in each note. Merging the same notes straight into one took 0.9 s.
+
+## 2027-01-08, at e8c85a2
+This review looked where the one above didn't, whose bugs are still open. Tried on the built server:
+- Upgrades: 600 random runs of offline edits that began on one of five earlier releases, and passed through up to two more. Text, backlinks, repeats, the past and the trash all carried over. The two earlier releases that were tried on today's data refused it, and left it whole.
+- 1,364 pairings of one device's moves, splits and merges before a deletion with another's attempt to take text out of that note.
+- Long backlogs, long notes, thousands of notes with one title, tangled embeds, unusual Unicode titles, and Markdown that looks like links.
+- The 10,000th repeat, the longest line, 8 MiB sent without reading, a line sent a byte at a time among updates, and a half-closed connection.
+- Stops and kills in the middle of a backlog, copies of a running store, a write that fails, and full memory. A full disk wasn't tried.
+
+### Bugs
+Each case begins on a new server.
+
+**1. A paragraph that's moved to safety is lost with its old note, if the paragraph that it was put after went into that note.**
+- Input: the laptop creates Scratch with p "my proof", and Keep with a "intro" and q "junk" (R2). It moves q into Scratch, and deletes Scratch, listing q and p. The tablet, at `seen` R2, moves p to the end of Keep, so with `note` Keep and `after` q.
+- Right answer: Keep has "intro" and "my proof". By rule 8, text that's taken out of a note survives another device's deletion of that note, whichever arrives first. NOTES.md excepts only a move within a note, and the tablet's move was from Scratch to Keep.
+- What it did: the move was confirmed, and Keep has only "intro". p is in no live note, and can only be read in Scratch's past. The same happens if the move arrives between the laptop's two edits. If it arrives before both, or has `after` a, Keep has p.
+
+**2. Pasting a long text into a note takes minutes, and writes gigabytes.**
+- Input: create Readings with no paragraphs. Then send 20,000 inserts, each after the last, with UUIDs for ids and a line such as "2027-01-08 hive 3: 17 g". That's 0.5 MB of text, and well within a note's limit. No edit adds several new paragraphs to an existing note.
+- Right answer: seconds. The same inserts spread over notes of 20 paragraphs took 11 s and wrote 47 MB. As one `create`, the text took 0.2 s.
+- What it did: it took 441 s, and wrote 11 GB. With 5,000 inserts, it took 21 s and wrote 700 MB.
+
+**3. A link to a note that its device has just brought back goes to another note.**
+- Input: the laptop creates Bees with p "dance" (R1). The tablet, at `seen` R1, deletes it, creates another Bees, and renames that to Wasps. Still at R1, it undoes the deletion by rewriting p to "dance", and creates Log with `[[Bees]]`.
+- Right answer: `[[Bees]]`, by rule 1. NOTES.md says that writing in a deleted note brings it back, so that's the one note with this title, on the tablet and on the server.
+- What it did: Log has `[[Wasps]]`, and is in Wasps's backlinks. The link is right if the tablet syncs before writing it, or brings the note back by a revert.
+
+### Gaps for the owner to decide
+Each was seen, and each follows the rules as they're written.
+- **History can fill the memory, and then every edit is turned away.** With `STET_MEMORY=512MB` and 2,000 notes, 503 rewrites of a 27 KB paragraph that links to them all were enough. As many rewrites of plain text took 24 MB in all. From then on, even a small rewrite, a removal or a deletion gets `unavailable`, which tells the device to try again later. A restart made room for a few edits at most, and nothing drops history.
+- **Opposite merges can leave nothing.** The laptop merges Bees into Inbox and deletes Inbox. The tablet's offline merge of Inbox into Bees is confirmed, and both notes stay in the trash. If it arrives first, Bees has all the text. A move from Inbox into Bees is lost in the same way.
+- **Undoing a typo can capture a missing link.** Sky has `[[Mercury|the planet]]`, which rightly stays missing when the tablet makes an unrelated Mercury about the metal. After any revert of that note by a device that has synced, the link leads to the metal.
+- **Going from a backup back to newer data can lose an edit silently.** The laptop starts again on the backup, and sends edit 2 as the server stops. On the newer data it's welcomed with `next_number` 3, so README.md tells it to count that edit as saved, though it never was. Sending it again would have got `number_used`. Its offline rewrite there also replaces its own newer text, which it was no longer showing, without a conflict.
+- **A tangle of embeds makes each edit huge.** With 300 short notes that each embed two others, in circles, one rewrite sent the device 400 MB and took 6 s.
+- **Some common Markdown is changed.** `[[1]](url)` comes back as `[[1#missing:N]](url)`. `![[bee.png]]`, and `x[[1]]` in code that's indented or fenced with `~~~`, get a `#missing:N` too.
+- **A heading link doesn't follow its note.** `[[Bees#Life cycle]]` is plain text, and stays as it is after a rename. `[[Taxes#Intro]]` goes to whichever note has a paragraph with the id `Intro`.
