@@ -304,6 +304,34 @@ test "the notes are the same whether a deletion arrives before or after a split,
   expect outcomes[0] == expected
 }
 
+// Both devices have seen these, at revision 2.
+fn desk_with_scratch() -> Desk {
+  var desk = Desk.new()
+  desk.laptop(do.create("s", "Scratch", ["my proof"]))
+  desk.laptop(do.create("k", "Keep", ["intro", "junk"]))
+  desk.sync_tablet()
+  desk
+}
+
+test "a paragraph that's moved to safety doesn't follow its neighbor back into a deleted note" {
+  var desk = desk_with_scratch()
+  arrival = each(0..3)
+  rescue = do.move(["s1"], "k", "k2")
+  if arrival == 0 { desk.tablet(rescue) }
+  desk.submit("laptop", 2, do.move(["k2"], "s", none))
+  if arrival == 1 { desk.tablet(rescue) }
+  desk.submit("laptop", 2, do.delete("s", ["k2", "s1"]))
+  if arrival == 2 { desk.tablet(rescue) }
+  expect [desk.read("s"), desk.read("k")] == ["gone", "Keep: intro / my proof"]
+}
+
+test "a moved paragraph follows its neighbor into any other note" {
+  var desk = desk_with_scratch()
+  desk.laptop(do.split(["k2"], "o", "Other"))
+  desk.tablet(do.move(["s1"], "k", "k2"))
+  expect desk.read("o") == "Other: junk / my proof"
+}
+
 test "an edit that names something unknown, or reuses an id, is refused" {
   var desk = desk_with_bees()
   expect desk.laptop(do.create("a", "Wasps")) fails :id_taken
