@@ -304,7 +304,7 @@ test "the notes are the same whether a deletion arrives before or after a split,
   expect outcomes[0] == expected
 }
 
-// Both devices have seen these, at revision 2.
+// Both devices have seen these.
 fn desk_with_scratch() -> Desk {
   var desk = Desk.new()
   desk.laptop(do.create("s", "Scratch", ["my proof"]))
@@ -314,15 +314,10 @@ fn desk_with_scratch() -> Desk {
 }
 
 test "a paragraph that's moved to safety doesn't follow its neighbor back into a deleted note" {
-  var desk = desk_with_scratch()
-  arrival = each(0..3)
-  rescue = do.move(["s1"], "k", "k2")
-  if arrival == 0 { desk.tablet(rescue) }
-  desk.submit("laptop", 2, do.move(["k2"], "s", none))
-  if arrival == 1 { desk.tablet(rescue) }
-  desk.submit("laptop", 2, do.delete("s", ["k2", "s1"]))
-  if arrival == 2 { desk.tablet(rescue) }
-  expect [desk.read("s"), desk.read("k")] == ["gone", "Keep: intro / my proof"]
+  tidying = [do.move(["k2"], "s", none), do.delete("s", ["k2", "s1"])]
+  for desk in desk_with_scratch().every_crossing(tidying, [do.move(["s1"], "k", "k2")]) {
+    expect [desk.read("s"), desk.read("k")] == ["gone", "Keep: intro / my proof"]
+  }
 }
 
 test "a moved paragraph follows its neighbor into any other note" {
@@ -330,6 +325,39 @@ test "a moved paragraph follows its neighbor into any other note" {
   desk.laptop(do.split(["k2"], "o", "Other"))
   desk.tablet(do.move(["s1"], "k", "k2"))
   expect desk.read("o") == "Other: junk / my proof"
+}
+
+const rooms: List<NoteId> = ["s", "k", "o"]
+
+// Makes a move on a device's own copy of the notes, after any paragraph that it shows there.
+fn Desk.draw_move(edit self, edit rng: random.Rng, ids: List<ParagraphId>, note: NoteId) -> Edit {
+  others = @state.collection.note(note).paragraphs.filter(id => not ids.has(id))
+  change = do.move(ids, note, rng.choice(others))
+  @laptop(change)
+  change
+}
+
+test "text that's moved out of a note survives its deletion, wherever the other paragraphs go" (
+  seed: u64,
+) {
+  set_time_limit(120s)
+  var rng = random.new(seed), start = desk_with_scratch()
+  start.laptop(do.create("o", "Other", ["aside"]))
+  others: List<ParagraphId> = ["k1", "k2", "o1"]
+
+  var laptop = copy start, tablet = copy start, tidying = List<Edit>(), rescue = List<Edit>()
+  for _ in 0..3 {
+    tidying.push(laptop.draw_move(edit rng, [others[rng.below(3)]], rooms[rng.below(3)]))
+  }
+
+  tidying.push(do.delete("s", laptop.state.collection.note("s").paragraphs))
+  for moves_left in reverse 0..1 + rng.below(3) {
+    ids = others.filter(_ => rng.below(4) == 0) + [ParagraphId("s1")]
+    note = if moves_left == 0 { rooms[1 + rng.below(2)] } else { rooms[rng.below(3)] }
+    rescue.push(tablet.draw_move(edit rng, ids, note))
+  }
+
+  for desk in start.every_crossing(tidying, rescue) { expect desk.texts_of("s1") == ["my proof"] }
 }
 
 test "an edit that names something unknown, or reuses an id, is refused" {

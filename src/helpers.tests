@@ -36,6 +36,30 @@ pub fn Desk.submit(edit self, device: Device, seen: Revision, change: Edit) {
   @state = draft
 }
 
+// Both devices make edits, having seen all that's here. Returns the outcome of each order that those
+// can arrive in.
+pub fn Desk.every_crossing(self, laptops: [Edit], tablets: [Edit]) -> List<Desk> {
+  @crossings(@state.revision, laptops, tablets)
+}
+
+fn Desk.crossings(self, seen: Revision, laptops: [Edit], tablets: [Edit]) -> List<Desk> {
+  if laptops.is_empty() and tablets.is_empty() { return [copy self] }
+  var outcomes = List<Desk>()
+  if laptops.first() is some(change) {
+    var next = copy self
+    next.submit("laptop", seen, change)
+    outcomes.append(next.crossings(seen, laptops[1..], tablets))
+  }
+
+  if tablets.first() is some(change) {
+    var next = copy self
+    next.submit("tablet", seen, change)
+    outcomes.append(next.crossings(seen, laptops, tablets[1..]))
+  }
+
+  outcomes
+}
+
 // Returns a note as "Title: first / second", with " | " between a paragraph's versions.
 pub fn Desk.read(self, id: NoteId) -> Text {
   if @state.collection.heading(id).status is not :live { return "gone" }
