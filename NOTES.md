@@ -45,6 +45,8 @@
 **Edits that cross**
 - Of two renames of a note, or two splits or moves of a paragraph, the one that arrives later wins.
 - A new paragraph goes after its neighbor, wherever that has gone. A split takes only the paragraphs that it lists.
+- A moved paragraph follows its neighbor too, unless that has since gone into a note that it's being taken out of. Then it goes to the end of the note that the move names. That's decided for each paragraph of a move.
+- A paragraph is being taken out of each other note that its device has shown it in since `seen`. Unless the device has shown it in the note that the move names, it's also being taken out of the one that has it now.
 - Conflicting rewrites that read the same are shown once. A rewrite by a device that has seen all of the versions ends the conflict.
 - A deletion spares the paragraphs that have left the note, and any text that its device hadn't seen. The note stays if anything is left in it.
 - Text that's brought back keeps its device, and its place among the versions. A device that last synced while it was deleted counts as not having seen it, unless that device wrote it or deleted it.

@@ -2,6 +2,7 @@
 part collection_notes
 part collection_titles
 part collection_paragraphs
+part collection_moves
 part collection_deletions
 part collection_history
 part collection_rules, collection_spec
@@ -84,6 +85,9 @@ pub type Collection {
 
   // The text that a split, move or merge may still bring back.
   deleted_versions: store.Table<ParagraphId, List<DeletedVersion>> = store.Table(),
+
+  // The edits that have taken each paragraph somewhere.
+  carries: store.Table<(ParagraphId, Revision), Carry> = store.Table(),
 }
 
 pub Collection is store.Tables

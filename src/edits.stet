@@ -120,7 +120,9 @@ pub fn apply(edit collection: Collection, history: History, author: Author, chan
     }
     :split(request) => {
       collection.add_note(author, request.new_note, request.title)
-      move(edit collection, author, request.paragraphs, :start_of(request.new_note))
+      for id in request.paragraphs { check_paragraph(collection, id) }
+      collection.record_carry(author, request.paragraphs, request.new_note)
+      collection.move_paragraphs(author, request.paragraphs, :start_of(request.new_note))
     }
     :merge(request) => {
       for id in [request.note, request.into] { check_note(collection, id) }
@@ -133,12 +135,7 @@ pub fn apply(edit collection: Collection, history: History, author: Author, chan
     }
     :insert(request) => insert(edit collection, author, request)
     :rewrite(request) => write(edit collection, author, request.paragraph, request.text)
-    :move(request) => move(
-      edit collection,
-      author,
-      request.paragraphs,
-      place(collection, request.note, request.after),
-    )
+    :move(request) => move(edit collection, history, author, request)
     :remove(request) => {
       check_paragraph(collection, request.paragraph)
       collection.remove(author, request.paragraph)
@@ -167,7 +164,13 @@ fn create(edit collection: Collection, author: Author, request: Create) {
 }
 
 fn insert(edit collection: Collection, author: Author, request: Insert) {
-  collection.add_paragraphs([request.paragraph], place(collection, request.note, request.after))
+  to = place(collection, request.note, request.after)
+  if request.after is some(neighbor)
+      and collection.home_of(neighbor) != collection.successor(request.note) {
+    collection.record_carry(author, [request.paragraph], request.note)
+  }
+
+  collection.add_paragraphs([request.paragraph], to)
   write(edit collection, author, request.paragraph, request.text)
 }
 
@@ -184,9 +187,39 @@ fn write(edit collection: Collection, author: Author, id: ParagraphId, text: Tex
   collection.rewrite(author, id, [content])
 }
 
-fn move(edit collection: Collection, author: Author, ids: [ParagraphId], to: Place) {
-  for id in ids { check_paragraph(collection, id) }
-  collection.move_paragraphs(author, ids, to)
+fn move(edit collection: Collection, history: History, author: Author, request: Move) {
+  to = place(collection, request.note, request.after)
+  for id in request.paragraphs { check_paragraph(collection, id) }
+  parting = parting_from_neighbor(collection, history, author, request)
+  following = request.paragraphs.filter(id => not parting.has(id))
+  to_end = request.paragraphs.filter(id => parting.has(id))
+
+  collection.record_carry(author, request.paragraphs, request.note)
+  collection.move_paragraphs(author, following, to)
+  if not to_end.is_empty() {
+    collection.move_paragraphs(author, to_end, :end_of(request.note))
+  }
+}
+
+// Returns the paragraphs whose neighbor has since gone into a note that they're being taken out of.
+// If they followed it, a deletion of that note would take them.
+fn parting_from_neighbor(
+  collection: Collection,
+  history: History,
+  author: Author,
+  request: Move,
+) -> Set<ParagraphId> {
+  neighbor = request.after else return Set()
+  (home, named) = (collection.paragraph(neighbor).note, collection.successor(request.note))
+
+  // Only the history knows of a merge, or of a move that an earlier release saved.
+  has_gone = home != named
+    and (collection.was_carried_since(author.seen, neighbor)
+      or history.was_brought_since(author.seen, home, neighbor))
+  if not has_gone { return Set() }
+  Set.of(request.paragraphs.filter(id => {
+    id != neighbor and collection.is_taking_out(author, id, home, named)
+  }))
 }
 
 // If another device has moved the neighbor to a different note, the place has gone with it.

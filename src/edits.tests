@@ -327,6 +327,41 @@ test "a moved paragraph follows its neighbor into any other note" {
   expect desk.read("o") == "Other: junk / my proof"
 }
 
+test "in one move, only the paragraphs that are leaving the neighbor's new note part from it" {
+  var desk = desk_with_scratch()
+  desk.tablet(do.create("i", "Inbox", ["idea"]))
+  desk.tablet(do.insert("s", "s1", "s2", "lemma"))
+  desk.laptop(do.move(["k1"], "s", none))
+  expect desk.tablet(do.move(["s1", each("s1", "k1")], "k", "k1")) fails :repeated_paragraph
+
+  desk.tablet(do.move(["s2", "i1", "s1"], "k", "k1"))
+  expect [desk.read("s"), desk.read("k")]
+    == ["Scratch: intro / idea", "Keep: junk / lemma / my proof"]
+}
+
+test "a paragraph is taken out of the note that showed it, and of the one that has it now" {
+  var desk = desk_with_scratch()
+  desk.laptop(do.split(["s1"], "b", "Bin"))
+  desk.laptop(do.move(["k2"], each("s", "b"), none))
+  desk.tablet(do.move(["s1"], "k", "k2"))
+  expect desk.read("k") == "Keep: intro / my proof"
+}
+
+test "a move within a note takes nothing out of the note that both paragraphs have gone to" {
+  var desk = desk_with_scratch()
+  desk.laptop(do.split(["k1", "k2"], "o", "Other"))
+  desk.tablet(do.move(["k1"], "k", "k2"))
+  desk.tablet(do.insert("k", "k1", "n", "new"))
+  desk.tablet(do.move(["n"], "k", "k2"))
+  expect [desk.read("k"), desk.read("o")] == ["Keep: ", "Other: junk / new / intro"]
+}
+
+test "a paragraph follows a neighbor that its device had seen in another note than it names" {
+  var desk = desk_with_scratch()
+  desk.laptop(do.move(["k1"], "s", "k2"))
+  expect desk.read("k") == "Keep: junk / intro"
+}
+
 const rooms: List<NoteId> = ["s", "k", "o"]
 
 // Makes a move on a device's own copy of the notes, after any paragraph that it shows there.

@@ -36,8 +36,8 @@ pub fn Desk.submit(edit self, device: Device, seen: Revision, change: Edit) {
   @state = draft
 }
 
-// Both devices make edits, having seen all that's here. Returns the outcome of each order that those
-// can arrive in.
+// Both devices make edits, having seen all that's here. Returns the outcome of each order that
+// those can arrive in.
 pub fn Desk.every_crossing(self, laptops: [Edit], tablets: [Edit]) -> List<Desk> {
   @crossings(@state.revision, laptops, tablets)
 }

@@ -428,6 +428,7 @@ type Screen {
   named_at: Map<NoteId, Int> = Map(),    // The step at which the device itself gave a title.
   titles_since_sync: Set<Text> = Set(),  // All that it has shown, in lower case.
   homes: Map<ParagraphId, NoteId> = Map(),
+  homes_since_sync: List<(ParagraphId, NoteId)> = [],  // These include removed paragraphs'.
   texts: Map<ParagraphId, List<Text>> = Map(),
   words: Map<ParagraphId, List<Text>> = Map(),
   past_texts: Map<Text, Text> = Map(),  // By word, as the device would read them back.
@@ -448,6 +449,10 @@ fn Screen.sync(edit self, state: State, model: Model, step: Int) {
     word_count: model.writers.size,
     synced_at: step,
     deleted_words: model.deleted_words,
+  }
+
+  for id, note in model.notes {
+    for paragraph in note.paragraphs { @homes_since_sync.push((paragraph, id)) }
   }
 
   for id, note in @replica.notes {
@@ -611,9 +616,31 @@ fn Run.show_title(edit self, edit screen: Screen, id: NoteId, title: Title) {
 fn Run.place(edit self, edit screen: Screen, ids: List<ParagraphId>, note: NoteId) -> ParagraphId? {
   others = screen.paragraphs_in(note).filter(other => not ids.has(other))
   neighbor = if @rng.below(3) == 0 { none } else { @pick(others) }
-  for id in ids { screen.homes[id] = note }
-  @model.put(screen, ids, note, neighbor)
+  parting = ids.filter(id => neighbor is some(other) and @model.would_stay(screen, id, note, other))
+  for id in ids { screen.put(id, note) }
+  @model.put(screen, ids.filter(id => not parting.has(id)), note, neighbor)
+  last = @model.note(@model.follow(note)).paragraphs.last_where(id => not parting.has(id))
+  @model.put(screen, parting, note, last)
   neighbor
+}
+
+// Whether the neighbor has gone into a note that the device is taking this paragraph out of.
+fn Model.would_stay(
+  self,
+  screen: Screen,
+  id: ParagraphId,
+  note: NoteId,
+  neighbor: ParagraphId,
+) -> Bool {
+  (there, named) = (@home(neighbor), @follow(note))
+  if there == named or not screen.homes.has(id) { return false }
+  shown_in = screen.homes_since_sync.filter(it => it.0 == id).map(it => @follow(it.1))
+  shown_in.has(there) or (@home(id) == there and not shown_in.has(named))
+}
+
+fn Screen.put(edit self, id: ParagraphId, note: NoteId) {
+  @homes[id] = note
+  @homes_since_sync.push((id, note))
 }
 
 fn Screen.forget(edit self, id: ParagraphId) {
@@ -658,7 +685,7 @@ fn Run.revert(edit self, edit screen: Screen, id: NoteId, entry_index: Int, past
     if @model.has_text(paragraph) and @model.home(paragraph) != id { continue }
     @model.note(@model.home(paragraph)).paragraphs.retain(it => it != paragraph)
     @put_back(edit screen, paragraph, words)
-    screen.homes[paragraph] = id
+    screen.put(paragraph, id)
     order.push(paragraph)
   }
 
