@@ -394,6 +394,22 @@ test "what isn't a labeled link stays as it was typed" {
   expect desk.read("l") == "Log: [[Apis|{longest}]] / {other}"
 }
 
+test "a label may have a # after a space, and any other # still begins an id" {
+  var desk = Desk.new()
+  desk.laptop(do.create("b", "Bees", ["dance"]))
+  desk.laptop(do.create("t", "Taxes"))
+  desk.laptop(do.insert("t", none, "3", "due"))
+  desk.laptop(do.create("p", "P(A|B)", ["Bayes"]))
+  texts = ["[[Bees|hive #3]] ![[Bees#b1|fig #4]]", "[[P(A|B)#p1]] [[Bees|C#]]", "[[Bees|hive #4]]"]
+  desk.laptop(do.create("l", "Log", texts))
+  desk.laptop(do.rename("b", "Apis"))
+  desk.laptop(do.rename("p", "Bayes"))
+  expect desk.read("l")
+    == "Log: [[Apis|hive #3]] ![[Apis#b1|fig #4]] / [[Bayes#p1]] [[Bees|C#]] / [[Apis|hive #4]]"
+  expect desk.shown("l") == ["[[Apis|hive #3]] dance"]
+  expect backlinks.of(desk.state.collection, "t").is_empty()
+}
+
 test "a change to a label alone adds an entry, can conflict, and can be put back" {
   var desk = Desk.new()
   desk.laptop(do.create("b", "Bees"))
