@@ -410,6 +410,23 @@ test "a label may have a # after a space, and any other # still begins an id" {
   expect backlinks.of(desk.state.collection, "t").is_empty()
 }
 
+// Most of these would mean something in another part of a link.
+const label_parts = [" #", "a1", "note:j", "missing:~2", "removed:", "Journal", " ", "!", "`", "é"]
+
+type LabelPart = Int where 0 <= it < label_parts.size
+
+test "whatever a label looks like, it comes back as typed, on a link to what was meant" (
+  first: LabelPart,
+  rest: [LabelPart?; 3],
+) {
+  label = label_parts[first] + rest.filter_map(part => label_parts[try part]).join("")
+  form = each("[[@", "[[@#a2", "![[@#a2")
+  var desk = desk_with_link()
+  desk.laptop(do.rewrite("j1", "{form.replace("@", "Bees")}|{label}]]"))
+  desk.laptop(do.rename("a", "Apis"))
+  expect desk.read("j") == "Journal: {form.replace("@", "Apis")}|{label}]]"
+}
+
 test "a change to a label alone adds an entry, can conflict, and can be put back" {
   var desk = Desk.new()
   desk.laptop(do.create("b", "Bees"))

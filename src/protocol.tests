@@ -485,8 +485,8 @@ fn Screen.holder(self, title: Str) -> NoteId? {
 // So few that devices keep reusing them.
 const common_titles: List<Title> = ["A", "a", "B", "b", "C", "D", "A (2)", "a (2)", "A|B", "a|b"]
 
-// Most of these make another title when they follow "A".
-const labels: List<Text> = ["B", "b", "B (2)", " mÿ  Words "]
+// The first three make another title when they follow "A".
+const labels: List<Text> = ["B", "b", "B (2)", " mÿ  Words ", "B #p1"]
 
 type Action = create | rename | split | merge | delete | insert | rewrite | move | remove | revert
 
