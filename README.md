@@ -53,7 +53,8 @@ The trash lists `{"note":"a","title":"Bees","revision":…}`, and `past` shows w
 | `[[Title#deleted:n]]`, `[[Title#missing:n]]`, `[[Title#removed:p]]` | How the server writes a link to a deleted note, a note that hasn't been written, and a removed paragraph. Send these back as they are. A `missing` link whose id doesn't go with its title is read as `[[Title]]` |
 
 A label keeps your wording. If you write `many [[Bees|bees]] fly` and rename the note, it becomes `many [[Apis|bees]] fly`.
-- It goes just before the closing brackets, as in `[[Bees#p|here]]` or `[[Bees#deleted:n|bees]]`. It's 1 to 200 bytes, with no `[`, `]`, `#`, `|` or ASCII control character, and its case and spaces are kept.
+- It goes just before the closing brackets, as in `[[Bees#p|here]]` or `[[Bees#deleted:n|bees]]`. It's 1 to 200 bytes, with no `[`, `]`, `|` or ASCII control character, and its case and spaces are kept.
+- It may have a `#` only just after one of its own spaces, as in `[[Bees|hive #3]]` (see Limits).
 - It's part of your text, so changing it adds a history entry and can conflict, and its bytes count toward the note's size. A link has its label in `shown` too. An embed's label is only in `text`.
 - A title may also have a `|`. If your device has a note called "Bees|Wasps", `[[Bees|Wasps]]` is a link to that note. A link to Bees with the label "Wasps" is then written `[[Bees#note:n|Wasps]]`, by you and by the server.
 - Text that an earlier release saved gains no labels until it's rewritten. If it shows `[[Bees|the bees#missing:n]]`, take off the `#missing:n`. Earlier releases can't open the data after the upgrade, so take a backup first.
@@ -131,6 +132,7 @@ To save an edit from before it started again, a device sends it with `seen` 0 an
 
 ## Limits
 - **A pasted link can switch notes.** If a device gives a title to another note while offline, and then pastes an older link with that title into another paragraph, the server takes it for a link to the new note. The same goes for a pasted `[[Bees|Wasps]]`, if it has given a note that whole title. To keep its note, the device should send a pasted link as `[[Title#note:n]]`, with any label.
+- **A label's `#` needs a space before it.** Any other `#` after the last `|` means that there's no label. So `[[P(A|B)#k]]` and `[[Bees|hive#3]]` are links to the paragraphs `k` and `3`, and `[[Bees|C#]]` is plain text.
 - **A conflict can overfill a note.** A note holds 4 MiB, counting every version. A rewrite that doesn't fit beside the one that it conflicts with is refused with `too_large`, so the device has to hold on to its text. It can make room with a split or a move, and send the rewrite again with the same `seen` and the next number. Or it can save the text in another note.
 
 ## What's proved, and what's tested

@@ -54,6 +54,9 @@ test "brackets that don't end in a label are read as if there were no labels" {
   expect parse("[[|bees]]") == [link_to("|bees")]
   expect parse("[[a|b\n]]") == [link_to("a|b")]
   expect parse("[[a|b#p1]]") == [:passage(Passage { paragraph: "p1", typed_title: "a|b" })]
+  expect parse("[[a |#p1]]") == [:passage(Passage { paragraph: "p1", typed_title: "a |" })]
+  expect parse("[[a #p1]]") == [:passage(Passage { paragraph: "p1", typed_title: "a" })]
+  expect parse("[[a|b #1 c#2]]") == [:words("[[a|b #1 c#2]]")]
   expect parse("[[a|b#missing:~1]]") == [:missing("~1", Titled { title: "a|b" })]
 
   text = "[[a#p1|{each("", "b[", "b]c", "b#", "b|c", "b\tc", "b\u{7f}", "é".repeat(100) + "x")}]]"

@@ -47,9 +47,11 @@ fn is_title(text: Str) -> Bool {
     and text.bytes.all(c => c >= ' ' and c is not '[' | ']' | '#' | 0x7f)
 }
 
+// The server never writes a space before an id's "#", so one that follows a space can be a label's.
 fn is_label(text: Str) -> Bool {
   1 <= text.size <= max_label_size
-    and text.bytes.all(c => c >= ' ' and c is not '[' | ']' | '#' | '|' | 0x7f)
+    and text.bytes.all(c => c >= ' ' and c is not '[' | ']' | '|' | 0x7f)
+    and every i, c in text.bytes { c != '#' or (i > 0 and text[i - 1] == ' ') }
 }
 
 // Returns a title such as "Ideas (2)", shortened if there's no room for the number.

@@ -2,7 +2,7 @@ import clock { FakeRandom }
 import random
 import ./helpers as do { Desk }
 import ./names { NoteId, Title }
-import ./paragraphs { Link, Piece }
+import ./paragraphs { Link, Passage, Piece }
 
 fn Desk.admit(edit self, device: Device, seen: Revision) -> Bool { @state.admit(device, seen) }
 
@@ -187,6 +187,19 @@ test "text that an earlier release saved gains no labels until it's rewritten" {
 
   desk.laptop(do.revert("l", 2))
   expect desk.read("l") == "Log: [[Bees#b1|here]]"
+}
+
+test "a label with a # that an earlier release misread stays as it was saved until it's rewritten" {
+  var desk = Desk.new()
+  desk.laptop(do.create("b", "Bees", ["dance"]))
+  desk.laptop(do.create("l", "Log", [""]))
+  misread = Passage { paragraph: "4", typed_title: "Bees|hive" }
+  desk.store("l1", [:words("[[Bees#b1|fig #4]] "), :passage(misread)])
+  desk.laptop(do.rename("b", "Apis"))
+  expect desk.read("l") == "Log: [[Bees#b1|fig #4]] [[Bees|hive#4]]"
+
+  desk.laptop(do.rewrite("l1", "[[Bees#b1|fig #4]] [[Bees|hive#4]]"))
+  expect desk.read("l") == "Log: [[Apis#b1|fig #4]] [[Bees|hive#4]]"
 }
 
 test "a label that an earlier release took for a missing note's title works when it's typed again" {
