@@ -90,6 +90,31 @@ test "a paragraph comes back from a deleted note, and goes again if that's undon
   expect [desk.read("a"), desk.read("s")] == ["Bees: dance", "Stings: barb"]
 }
 
+// Both devices have seen that Bees' paragraph was split into Stings, and rewritten there.
+fn desk_with_stings() -> Desk {
+  var desk = Desk.new()
+  desk.laptop(do.create("a", "Bees", ["draft"]))
+  desk.laptop(do.split(["a1"], "s", "Stings"))
+  desk.laptop(do.rewrite("a1", "final"))
+  desk.sync_tablet()
+  desk
+}
+
+test "a revert leaves a paragraph in a note whose deletion its device hadn't seen" {
+  rescue = [do.revert("a", 1), do.split(["a1"], "k", "Keep")]
+  for desk in desk_with_stings().every_crossing([do.delete("s", ["a1"])], rescue) {
+    expect [desk.read("k"), desk.read("a"), desk.read("s")] == ["Keep: final", "Bees: ", "gone"]
+  }
+}
+
+test "it takes the paragraph back if its device had seen the deletion, or made one too" {
+  var desk = desk_with_stings()
+  desk.laptop(do.delete("s", ["a1"]))
+  if each(true, false) { desk.sync_tablet() } else { desk.tablet(do.delete("s", ["a1"])) }
+  desk.tablet(do.revert("a", 1))
+  expect desk.read("a") == "Bees: draft"
+}
+
 test "offline edits conflict with text that was put back, and can save text that was taken" {
   var desk = Desk.new()
   desk.laptop(do.create("a", "Bees", ["dance"]))
