@@ -216,10 +216,6 @@ test "text that has come back isn't replaced by a device that synced while it wa
   expect desk.read("s") == "Stings: phone's"
 }
 
-fn Desk.texts_of(self, id: ParagraphId) -> List<Text> {
-  @state.collection.paragraph(id).versions.map(it => links.spell(@state.collection, it.content))
-}
-
 test "however often text is deleted and comes back, only a device that has shown it can take it" (
   seed: u64,
 ) {

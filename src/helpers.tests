@@ -2,6 +2,7 @@
 import format
 import server/saved_state
 import ./edits { Create, Delete, Edit, Insert, Merge, Move, Remove, Rename, Revert, Split, Writing }
+import ./links
 import ./names { NoteId, ParagraphId, Title }
 import ./questions { PastQuestion }
 import ./stamps { Device, Revision }
@@ -65,6 +66,10 @@ pub fn Desk.read(self, id: NoteId) -> Text {
   if @state.collection.heading(id).status is not :live { return "gone" }
   view = views.note_view(@state.collection, id)
   describe(view.title, view.paragraphs)
+}
+
+pub fn Desk.texts_of(self, id: ParagraphId) -> List<Text> {
+  @state.collection.paragraph(id).versions.map(it => links.spell(@state.collection, it.content))
 }
 
 pub fn Desk.past(self, note: NoteId, revision: Revision) -> Text {

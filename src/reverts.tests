@@ -1,4 +1,5 @@
 import ./backlinks
+import ./edits { Edit }
 import ./helpers as do { Desk }
 import ./questions { TrashedNote }
 import ./views
@@ -113,6 +114,60 @@ test "it takes the paragraph back if its device had seen the deletion, or made o
   if each(true, false) { desk.sync_tablet() } else { desk.tablet(do.delete("s", ["a1"])) }
   desk.tablet(do.revert("a", 1))
   expect desk.read("a") == "Bees: draft"
+}
+
+type Detour = revert_bees | undo_revert | rewrite | remove | rename | merge_bees
+
+fn Detour.as_edit(self) -> Edit {
+  match self {
+    :revert_bees => do.revert("a", 1)
+    :undo_revert => do.revert("a", 2)
+    :rewrite => do.rewrite("a1", "tablet's")
+    :remove => do.remove("a1")
+    :rename => do.rename("s", "Barbs")
+    :merge_bees => do.merge("a", "k")
+  }
+}
+
+// Any of these takes the paragraph's text from Stings, but only the first puts that in the trash.
+type Loss = deletion | partial_deletion | revert
+
+test "text that's taken out of a note is what its device showed, whenever a deletion arrives" (
+  detours: [Detour?; 3],
+) {
+  set_time_limit(120s)
+  var start = desk_with_stings()
+  start.laptop(do.create("k", "Keep"))
+  start.laptop(do.insert("s", "a1", "n", "new"))
+  start.laptop(do.remove("a1"))  // So that Stings has an entry without it.
+  start.laptop(do.revert("s", 5))
+  loss = match each(Loss.all) {
+    :deletion => do.delete("s", ["a1", "n"])
+    :partial_deletion => do.delete("s", ["a1"])
+    :revert => do.revert("s", 6)
+  }
+
+  // The tablet makes its edits on its own copy of the notes.
+  carry = each(do.split(["a1"], "new", "New"), do.move(["a1"], "k", none))
+  var screen = copy start, rescue = List<Edit>()
+  for change in detours.filter_map(it => it?.as_edit()) + [carry] {
+    screen.laptop(change) catch :merged { continue }
+    rescue.push(change)
+  }
+
+  for arrival in 0..=rescue.size {
+    var desk = copy start
+    desk.sync_tablet()
+    for i in 0..=rescue.size {
+      if i == arrival {
+        desk.submit("laptop", start.state.revision, loss) catch :unseen_change {}
+      }
+
+      if rescue.get(i) is some(change) { desk.tablet(change) }
+    }
+
+    expect desk.texts_of("a1") == screen.texts_of("a1")
+  }
 }
 
 test "offline edits conflict with text that was put back, and can save text that was taken" {
