@@ -64,7 +64,8 @@
 
 **Reverts**
 - A revert supplies a missing link to the note's title, if its device knew of the link, even if it leaves that title as it is.
-- A revert takes back a paragraph that had moved to a note that's now in the trash. That counts as a rewrite, so neither a revert of that other note nor an offline split or merge of it then brings back the text that the paragraph had there, if the reverting device had seen it. That text can still be read in the other note's past.
+- A revert takes back a paragraph that a deletion or a revert took from another note, but only if its device had seen or made that edit. One that had been removed comes back whatever has happened to its note.
+- Taking a paragraph back counts as a rewrite, so neither a revert of that other note nor an offline split or merge of it then brings back the text that the paragraph had there, if the reverting device had seen it. That text can still be read in the other note's past.
 - Text that a device counts as not having seen, because it was deleted when the device last synced, gets its revert refused with `unseen_change`.
 - A paragraph stays if any move or merge since that entry brought it from another note, even one that began in this note. One that only a revert brought doesn't stay.
 - A paragraph that's removed, or that the revert takes, keeps its place after the one that it followed.

@@ -116,7 +116,7 @@ Failing that, the answer is `no_answer`, with the `note`, and a `reason` of `unk
 
 A `revert` takes the same `note` and `revision` as `past`:
 - The note takes its old title, as by a rename. A deleted note comes back.
-- It gets back the paragraphs that it showed then, in that order, with their ids and all their versions. But one that another note now shows stays there.
+- It gets back the paragraphs that it showed then, in that order, with their ids and all their versions. But one that another note now shows stays there, and so does one that it would show but for a deletion that this device hadn't seen.
 - Text that's put back counts as rewritten by this device. A paragraph that already reads as it did keeps its versions.
 - Paragraphs that a move or a merge has since brought from another note stay, at the end. Any others are taken as a deletion takes them, so an offline split can still save them.
 - It's an entry like any other. To undo it, revert to the entry before it.

@@ -21,6 +21,11 @@ fn Collection.set_deleted(edit self, id: ParagraphId, take deleted: List<Deleted
   if deleted.is_empty() { @deleted_versions.remove(id) } else { @deleted_versions.put(id, deleted) }
 }
 
+// Whether the paragraph has text that the author would bring back by moving it to this note.
+pub fn Collection.has_text_to_save(self, author: Author, id: ParagraphId, note: NoteId) -> Bool {
+  @deleted_versions.read(id, deleted => deleted.any(it => it.is_saved_by(author, note))) else false
+}
+
 // Takes the text that the author knows from those of the listed paragraphs that are in this note.
 pub fn Collection.delete_paragraphs(edit self, author: Author, id: NoteId, listed: [ParagraphId]) {
   claim @records_links(old self, author.stamp.revision)

@@ -683,6 +683,12 @@ fn Run.revert(edit self, edit screen: Screen, id: NoteId, entry_index: Int, past
   var order = List<ParagraphId>()
   for (paragraph, words) in past.paragraphs {
     if @model.has_text(paragraph) and @model.home(paragraph) != id { continue }
+    is_unseen_in_trash = not @model.has_text(paragraph) and @model.deleted_words.any((_, word) => {
+      word.paragraph == paragraph
+        and word.deletions.all(it => it.note != id and not screen.knows(it))
+    })
+
+    if is_unseen_in_trash { continue }
     @model.note(@model.home(paragraph)).paragraphs.retain(it => it != paragraph)
     @put_back(edit screen, paragraph, words)
     screen.put(paragraph, id)

@@ -29,7 +29,7 @@ pub fn revert(
     fail Refusal.unseen_change
   }
 
-  plan = make_plan(collection, history, id, revision, past.paragraphs)
+  plan = make_plan(collection, history, author, id, revision, past.paragraphs)
   collection.reinstate(author, id, past.title)
   collection.record_carry(author, plan.order.filter(it => collection.home_of(it) != id), id)
   collection.arrange(id, plan.order)
@@ -43,6 +43,7 @@ data Plan { returning: List<PastParagraph>, taken: List<ParagraphId>, order: Lis
 fn make_plan(
   collection: Collection,
   history: History,
+  author: Author,
   id: NoteId,
   revision: Revision,
   past: [PastParagraph],
@@ -58,13 +59,20 @@ fn make_plan(
 
   listed = collection.note(id).paragraphs
   prove every each in listed { collection.times_listed(id, each) > 0 }
-  returning = past.filter(it => (collection.note_showing(it.id) else id) == id)
+  returning = past.filter(it => not is_elsewhere(collection, author, id, it.id))
   returning_ids = returning.map(it => it.id)
   back = Set.of(returning_ids)
   newer = listed.filter(it => not back.has(it) and not collection.is_removed(it))
   staying = newer.filter(it => history.was_brought_since(revision, id, it))
   taken = newer.filter(it => not history.was_brought_since(revision, id, it))
   Plan { returning, taken, order: with_hidden(returning_ids + staying, listed) }
+}
+
+// Whether another note shows the paragraph, or would but for a deletion that the author hadn't
+// seen.
+fn is_elsewhere(collection: Collection, author: Author, note: NoteId, id: ParagraphId) -> Bool {
+  if collection.note_showing(id) is some(home) { return home != note }
+  collection.has_text_to_save(author, id, note)
 }
 
 // Adds the listed paragraphs that won't be shown, each after the one that it follows now, since an

@@ -116,6 +116,14 @@ test "it takes the paragraph back if its device had seen the deletion, or made o
   expect desk.read("a") == "Bees: draft"
 }
 
+test "a paragraph that had been removed comes back, whenever its last note is deleted" {
+  var start = desk_with_stings()
+  start.laptop(do.remove("a1"))
+  for desk in start.every_crossing([do.delete("s", [])], [do.revert("a", 1)]) {
+    expect [desk.read("a"), desk.read("s")] == ["Bees: draft", "gone"]
+  }
+}
+
 type Detour = revert_bees | undo_revert | rewrite | remove | rename | merge_bees
 
 fn Detour.as_edit(self) -> Edit {
