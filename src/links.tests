@@ -195,6 +195,33 @@ test "a link joins the oldest of the missing links that its writer knew by that 
   expect desk.read("t") == "Tablet: [[Elk#missing:~11]] / [[Elk#missing:~9]]"
 }
 
+// The laptop links to the planet, while the tablet writes about the metal.
+fn crossings_of_mercury(log_text: Str) -> List<Desk> {
+  var start = Desk.new()
+  start.laptop(do.create("l", "Log", ["[[Mercury]]"]))
+  start.laptop(do.rewrite("l1", log_text))
+  start.every_crossing(
+    [do.create("s", "Sky", ["[[Mercury|the planet]]"])],
+    [do.create("m", "Mercury"), do.rename("m", "Quicksilver")],
+  )
+}
+
+test "a link that had been taken out doesn't make a device know of a later one" {
+  for desk in crossings_of_mercury("nothing") {
+    expect desk.read("s").starts_with("Sky: [[Mercury#missing:~")
+    expect desk.read("s").ends_with("|the planet]]")
+    expect backlinks.of(desk.state.collection, "m").is_empty()
+    expect desk.past("l", 1) == "Log: [[Quicksilver]]"
+  }
+}
+
+test "a link that both devices still showed does" {
+  for desk in crossings_of_mercury("still [[Mercury]]") {
+    expect desk.read("s") == "Sky: [[Quicksilver|the planet]]"
+    expect backlinks.of(desk.state.collection, "m").map(it => it.note) == ["l", "s"]
+  }
+}
+
 test "correcting the title of a missing link changes the note that it waits for" {
   var desk = desk_with_link()
   desk.laptop(do.rewrite("j1", "[[Wsaps]]"))
