@@ -1,6 +1,7 @@
 import ./backlinks
 import ./helpers as do { Desk }
 import ./names { Title }
+import ./stamps { Device }
 
 // Both devices have seen these notes.
 fn desk_with_link() -> Desk {
@@ -219,6 +220,54 @@ test "a link that both devices still showed does" {
   for desk in crossings_of_mercury("still [[Mercury]]") {
     expect desk.read("s") == "Sky: [[Quicksilver|the planet]]"
     expect backlinks.of(desk.state.collection, "m").map(it => it.note) == ["l", "s"]
+  }
+}
+
+// How a link leaves Log, and how another comes to be written.
+type Exit = rewrite | remove | delete | delete_and_restore
+type Entrance = by_title | by_id | in_place | revert
+
+test "a device that shows no link to a title never supplies one that it hasn't seen" {
+  var desk = Desk.new()
+  desk.laptop(do.create("l", "Log", ["[[Mercury]]"]))
+  exit = each(Exit.all)
+  desk.laptop(match exit {
+    :rewrite => do.rewrite("l1", "nothing")
+    :remove => do.remove("l1")
+    :delete | :delete_and_restore => do.delete("l", ["l1"])
+  })
+
+  desk.sync_tablet()
+  if exit is :delete_and_restore {
+    desk.submit("phone", 1, do.split(["l1"], "p", "Saved"))
+    if each(true, false) { desk.submit("phone", 1, do.remove("l1")) }
+  }
+
+  // The writer may or may not have seen the first link go.
+  writer: Device = each("laptop", "watch")
+  seen = each(1, 2)
+  later = match each(Entrance.all) {
+    :by_title => do.create("s", "Sky", ["the planet [[mercury]]"])
+    :by_id => do.create("s", "Sky", ["the planet [[Mercury#missing:~1]]"])
+    :in_place => do.rewrite("l1", "the planet [[Mercury#missing:~1]]")
+    :revert => do.revert("l", 1)
+  }
+
+  is_link_first = each(true, false)
+  naming = each(do.create("m", "Mercury"), do.rename("x", "Mercury"))
+  desk.tablet(do.create("x", "Metals"))
+  if not is_link_first { desk.tablet(naming) }
+  desk.submit(writer, seen, later) catch :unseen_change { return }
+  revision = desk.state.revision
+  if is_link_first { desk.tablet(naming) }
+
+  collection = copy desk.state.collection
+  for id in collection.paragraphs.all().keys() {
+    for version in collection.paragraph(id).versions {
+      if version.stamp.revision == revision {
+        expect spell(collection, version.content).contains("#missing:")
+      }
+    }
   }
 }
 
