@@ -27,7 +27,9 @@
 - If an offline device shows one title on two notes, a link means the one that it named last. Once it has renamed, merged or deleted one of them, a link means the other.
 - If a device gives a title to another note while offline, a paragraph that already showed that title keeps its link, and other paragraphs get the new note, even if the link was pasted from the first.
 - A link to a title that no note has had is shown as missing, and goes to the first note that's given that title by a device that knew of the link. A note that another device made without knowing of the link counts as unrelated.
-- A second link, by a device that was showing the first as missing, goes wherever the first does, even if the note reached the server before it. If that device knew of several, it follows the oldest.
+- A second link, by a device that was showing the first as missing, goes wherever the first does, even if the note reached the server before it. If that device was showing several, it follows the oldest.
+- A link that had been taken out by a device's `seen` doesn't make that device know of a link that's written or put back later, even by a device that was still showing the first. The later link stays missing, and may get a new id.
+- A link that had been taken out still goes to a note that such a device makes, so it works when it's read back. But if a later link has already joined it, both stay missing.
 - After a split, a link to the whole note means the half that keeps the note's id. A link to a paragraph follows that paragraph.
 - Brackets that don't make a link are plain text, and so is a link by an unknown note id, or a `missing` link without its title. A whole note can't be embedded.
 

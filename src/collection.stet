@@ -1,6 +1,7 @@
 // The stored notes and paragraphs. None is ever removed, so a stored id always finds its row.
 part collection_notes
 part collection_titles
+part collection_placeholders
 part collection_paragraphs
 part collection_moves
 part collection_deletions
@@ -48,6 +49,7 @@ pub data ParagraphIndexes {
   cited: store.Index<ParagraphId>,  // by a link or an embed
   embedded: store.Index<ParagraphId>,
   label: store.Index<TitleKey>,
+  placeholder: store.Index<(NoteId, Revision)>,  // with the revision that wrote the link to it
 }
 
 pub ParagraphIndexes is store.Indexes<ParagraphId, Paragraph> {
@@ -63,6 +65,29 @@ pub ParagraphIndexes is store.Indexes<ParagraphId, Paragraph> {
           @embedded.add(passage.paragraph)
         }
       }
+    }
+
+    for version in paragraph.versions {
+      for piece in version.content {
+        if piece is :link(link) and link.note.is_placeholder() {
+          @placeholder.add((link.note, version.stamp.revision))
+        }
+      }
+    }
+  }
+}
+
+// This has the revision that ended a version, and then the one that wrote it.
+type PastLinksKey = (ParagraphId, Revision, Revision)
+
+data PastLinksIndexes {
+  placeholder: store.Index<(NoteId, Revision)>,  // with the revision that ended the link to it
+}
+
+PastLinksIndexes is store.Indexes<PastLinksKey, VersionLinks> {
+  fn add_keys(edit self, key: PastLinksKey, past: VersionLinks) {
+    for link in past.links {
+      if link.note.is_placeholder() { @placeholder.add((link.note, key.1)) }
     }
   }
 }
@@ -80,8 +105,11 @@ pub type Collection {
   // The heading that a note had until that revision.
   past_headings: store.Table<(NoteId, Revision), Heading> = store.Table(),
 
-  // The key has the revision that ended a version, and then the one that wrote it.
-  past_links: store.Table<(ParagraphId, Revision, Revision), VersionLinks> = store.Table(),
+  past_links: store.Table<PastLinksKey, VersionLinks, store.InMemory, PastLinksIndexes> =
+    store.Table(),
+
+  // The edit that supplied a placeholder, if its device was showing no link to it.
+  closings: store.Table<NoteId, Stamp> = store.Table(),
 
   // The text that a split, move or merge may still bring back.
   deleted_versions: store.Table<ParagraphId, List<DeletedVersion>> = store.Table(),

@@ -4,7 +4,7 @@
 part of collection
 
 // The links in what one edit wrote in a paragraph, which are kept once that's replaced or removed.
-data VersionLinks { stamp: Stamp, links: List<Link> }
+data VersionLinks { stamp: Stamp, links: List<Link>, absences: List<Absence> = [] }
 
 // Returns the notes that the author's copy of this paragraph links to, by the titles that it shows.
 pub fn Collection.links_shown_to(self, author: Author, id: ParagraphId) -> Map<TitleKey, NoteId> {
@@ -166,7 +166,8 @@ fn links_of(stamp: Stamp, versions: [Version]) -> VersionLinks {
     []
   })
 
-  VersionLinks { stamp, links }
+  absences = versions.first_where(version => version.stamp == stamp)?.absences else []
+  VersionLinks { stamp, links, absences }
 }
 
 fn links_in(content: [Piece]) -> List<Link> {

@@ -19,11 +19,7 @@ pub fn Collection.target_for(edit self, author: Author, title: Title) -> NoteId 
   claim @merges_only(old self, none)
 
   if @note_known_as(author, title_key(title)) is some(id) { return id }
-  if @placeholders_known_to(author, title).first() is some(id) { return id }
-
-  id = names.placeholder_id(@notes.size())
-  @notes.insert(id, Note { title, status: :missing(author.stamp) })
-  id
+  @placeholder_for(author, title)
 }
 
 // A title means the note that the author's screen shows under it, or else the last that it did.
@@ -117,39 +113,6 @@ fn Collection.history_of(self, key: TitleKey) -> List<Naming> {
   prove every row in rows { row.0.0 == key and @namings.row(row.0) == row.1 }
 
   rows.map(((_, naming)) => naming)
-}
-
-// A placeholder's id says nothing without its title, since a restored server gives the ids out
-// again.
-pub fn Collection.is_placeholder_for(self, id: NoteId, title: Title) -> Bool {
-  @notes.all_with_key(it => it.placeholder_title, title_key(title)).keys().has(id)
-}
-
-// Returns the placeholders that the author knew of and thought were still missing, oldest first.
-// Another device may have supplied their notes since.
-fn Collection.placeholders_known_to(self, author: Author, title: Title) -> List<NoteId> {
-  claim every id in result { id.is_placeholder() }
-
-  ids = @notes.all_with_key(it => it.placeholder_title, title_key(title)).keys()
-  known = ids.filter_map(id => {
-    :missing(first_link) = @heading_at(author.seen, id).status else return none
-    if author.knows(first_link) { (first_link.revision, id) } else { none }
-  })
-
-  known.sorted_by(((revision, _)) => revision).map(((_, id)) => id)
-}
-
-// Someone who knows of a link to a missing note, and gives a note that title, has supplied it. To
-// anyone else, the shared title is a coincidence.
-fn Collection.take_over_placeholders(edit self, author: Author, id: NoteId, title: Title) {
-  claim @records_headings(old self, author.stamp.revision)
-  claim @has_same_titles(old self)
-  claim if (old self).is_sound() and not id.is_placeholder() { @is_sound() }
-  claim @merges_only(old self, none)
-
-  for placeholder in @placeholders_known_to(author, title) {
-    if @heading(placeholder).status is :missing(_) { @set_status(author, placeholder, :merged(id)) }
-  }
 }
 
 // Records that the author asked for this title, and returns the one that the note gets.

@@ -184,7 +184,8 @@ fn write(edit collection: Collection, author: Author, id: ParagraphId, text: Tex
 
   check_paragraph(collection, id)
   content = links.resolve(edit collection, author, id, text)
-  collection.rewrite(author, id, [content])
+  opened = links.opened(edit collection, author, content)
+  collection.rewrite(author, id, [opened])
 }
 
 fn move(edit collection: Collection, history: History, author: Author, request: Move) {

@@ -159,6 +159,20 @@ pub fn retyped(collection: Collection, author: Author, version: Version) -> List
   })
 }
 
+// Returns content that's about to be saved, with no link that would go to a note whose maker knew
+// nothing of it.
+pub fn opened(
+  edit collection: Collection,
+  author: Author,
+  take content: List<Piece>,
+) -> List<Piece> {
+  for edit piece in content {
+    if edit piece is :link(link) { link.note = collection.open_target(author, link.note) }
+  }
+
+  content
+}
+
 pub fn spell(collection: Collection, content: [Piece]) -> Text {
   content.map(piece => spell_piece(collection, piece)).join("")
 }

@@ -43,12 +43,6 @@ fn Replica.versions(self, id: Str) -> List<VersionView> {
 // A word that's put back is a new version, so the model adds "@" and a number to tell it apart.
 fn word_of(text: Str) -> Text { text.cut(';').0.cut('@').0 }
 
-fn shown_once(words: [Text]) -> List<Text> {
-  words.filter(word => words.first_where(it => word_of(it) == word_of(word)) == word)
-}
-
-fn reading(words: [Text]) -> List<Text> { shown_once(words).map(word => word_of(word)) }
-
 fn links_in(text: Str) -> List<Text> { text.split(';').list()[1..].map(link => Text(link)) }
 
 fn with_label(link: Str, label: Text?) -> Text {
@@ -87,6 +81,9 @@ type Intent { target: Target, label: Text? = none }
 // A note that has been linked to, but not written.
 type Awaited { id: NoteId, title: Text }
 
+// An awaited note was supplied by a device that showed no link to it.
+type Closure { title: Text, step: Int, device: Int }
+
 // What titles mean, to the server or to one device.
 type Glossary {
   last_holders: Map<Text, NoteId> = Map(),  // By the title in lower case.
@@ -95,11 +92,6 @@ type Glossary {
 
 fn Glossary.awaited_as(self, title: Str) -> List<NoteId> {
   @awaited.filter(it => it.title.equals_no_case_ascii(title)).map(it => it.id)
-}
-
-fn Glossary.meaning(self, title: Str) -> NoteId? {
-  if @last_holders.get(title.lower_ascii()) is some(id) { return id }
-  @awaited_as(title).first()
 }
 
 // Its paragraphs include those that have been removed.
@@ -126,6 +118,7 @@ type Model {
   notes: Map<NoteId, ModelNote> = Map(),
   merged_into: Map<NoteId, NoteId> = Map(),  // It also has the awaited notes that were supplied.
   glossary: Glossary = Glossary {},
+  closings: Map<NoteId, Closure> = Map(),
   entries: Map<NoteId, List<ModelEntry>> = Map(),
   arrivals: List<Arrival> = [],
 }
@@ -172,7 +165,7 @@ fn Model.give_title(edit self, id: NoteId, wanted: Text) {
 }
 
 fn Model.supply(edit self, awaited: NoteId, note: NoteId) {
-  if not @merged_into.has(awaited) { @merged_into[awaited] = note }
+  @merged_into[awaited] = note
   @glossary.awaited.retain(it => it.id != awaited)
 }
 
@@ -281,11 +274,28 @@ fn Model.spell_passage(self, id: ParagraphId) -> Text {
 }
 
 fn Model.intents_of(self, text: Str) -> List<Intent> {
-  @intents.get(word_of(text)) else panic("nobody wrote that")
+  @intents.get(text.cut(';').0) else panic("nobody wrote that")
 }
 
-fn Model.text(self, word: Str) -> Text {
-  word_of(word) + @intents_of(word).map(intent => ";{@spell(intent)}").join("")
+fn Model.links_after(self, word: Str) -> Text {
+  @intents_of(word).map(intent => ";{@spell(intent)}").join("")
+}
+
+fn Model.text(self, word: Str) -> Text { word_of(word) + @links_after(word) }
+
+// A word that was put back reads as it did, unless one of its missing links has gone its own way.
+fn Model.sense(self, word: Str) -> Text {
+  word_of(word) + @linked_notes(word).map(id => ";{Str(@follow(id))}").join("")
+}
+
+fn Model.shown_once(self, words: [Text]) -> List<Text> {
+  words.filter(word => words.first_where(it => it == word or @sense(it) == @sense(word)) == word)
+}
+
+fn Model.reading(self, words: [Text]) -> List<Text> { @shown_once(words).map(word => @sense(word)) }
+
+fn Model.linked_notes(self, word: Str) -> List<NoteId> {
+  @intents_of(word).filter_map(intent => if intent.target is :link(id) { id } else { none })
 }
 
 fn Model.unlabeled_links(self, text: Str) -> List<Text> {
@@ -321,17 +331,25 @@ fn Model.is_labeled_in(self, texts: [Text], link: Str) -> Bool {
   false
 }
 
-fn Model.links_to(self, source: NoteView, target: NoteView) -> Bool {
-  source.paragraphs.flat_map(paragraph => paragraph.versions).any(version => {
-    @intents_of(version.text).any(intent => match intent.target {
-      :link(id) => @follow(id) == target.note
-      :passage(id) | :embed(id) => @home(id) == target.note
-    })
-  })
+// Returns each note that has a link or an embed, with the note that it leads to.
+fn Model.all_links(self) -> Set<(NoteId, NoteId)> {
+  var found = Set<(NoteId, NoteId)>()
+  for word, paragraph in @kept_words {
+    for intent in @intents_of(word) {
+      target = match intent.target {
+        :link(id) => @follow(id)
+        :passage(id) | :embed(id) => @home(id)
+      }
+
+      found.add((@home(paragraph), target))
+    }
+  }
+
+  found
 }
 
 fn Model.check(self, replica: Replica) {
-  notes = replica.notes.values()
+  (notes, all_links) = (replica.notes.values(), @all_links())
   expect notes.size == @notes.count((_, note) => not note.is_gone)
 
   for note in notes {
@@ -339,16 +357,15 @@ fn Model.check(self, replica: Replica) {
     expect not meant.is_gone and note.title == meant.title
     expect note.paragraphs.map(it => it.paragraph) == meant.paragraphs.filter(id => @has_text(id))
     for paragraph in note.paragraphs {
-      expect paragraph.versions.map(it => word_of(it.text))
-        == reading(@words_in(paragraph.paragraph))
+      expect paragraph.versions.map(it => it.text)
+        == @shown_once(@words_in(paragraph.paragraph)).map(word => @text(word))
       for version in paragraph.versions {
-        expect links_in(version.text) == @intents_of(version.text).map(intent => @spell(intent))
         expect (version.shown else version.text)
           == replica.expand(version.text, [Text(paragraph.paragraph)])
       }
     }
 
-    sources = notes.filter(source => source.note != note.note and @links_to(source, note))
+    sources = notes.filter(it => it.note != note.note and all_links.has((it.note, note.note)))
     expect replica.backlinks.get(note.note)
       == sources
         .map(it => Backlink { note: it.note, title: it.title })
@@ -366,8 +383,9 @@ fn Model.snapshot(self, id: NoteId) -> Snapshot {
   Snapshot { title: note.title, is_live: not note.is_gone, paragraphs }
 }
 
-fn Snapshot.as_read(self) -> Snapshot {
-  Snapshot { ..self, paragraphs: @paragraphs.map(((id, words)) => (copy id, reading(words))) }
+fn Model.as_read(self, snapshot: Snapshot) -> Snapshot {
+  paragraphs = snapshot.paragraphs.map(((id, words)) => (copy id, @reading(words)))
+  Snapshot { ..snapshot, paragraphs }
 }
 
 fn Model.record(edit self, change: Change) {
@@ -375,7 +393,8 @@ fn Model.record(edit self, change: Change) {
     snapshot = @snapshot(id)
     if @entries.get(id)?.last() is some(last) {
       is_final = @merged_into.has(id) and not last.snapshot.is_live
-      if is_final or last.snapshot.as_read() == snapshot.as_read() { continue }
+      if is_final or last.snapshot == snapshot { continue }
+      if @as_read(last.snapshot) == @as_read(snapshot) { continue }
     }
 
     @entries.get_or_insert(id, []).push(ModelEntry { change, snapshot })
@@ -384,7 +403,7 @@ fn Model.record(edit self, change: Change) {
 
 fn Model.view(self, snapshot: Snapshot) -> List<ParagraphView> {
   snapshot.paragraphs.map(((paragraph, words)) => {
-    versions = shown_once(words).map(word => {
+    versions = @shown_once(words).map(word => {
       writer = @writers.get(word) else panic("nobody wrote that")
       VersionView { device: Device("device-{writer}"), text: @text(word), shown: none }
     })
@@ -427,6 +446,8 @@ type Screen {
   titles: Map<NoteId, Title> = Map(),
   named_at: Map<NoteId, Int> = Map(),    // The step at which the device itself gave a title.
   titles_since_sync: Set<Text> = Set(),  // All that it has shown, in lower case.
+  titles_given: Set<Text> = Set(),       // Those of them that it gave out itself.
+  linked_since_sync: Set<NoteId> = Set(),
   homes: Map<ParagraphId, NoteId> = Map(),
   homes_since_sync: List<(ParagraphId, NoteId)> = [],  // These include removed paragraphs'.
   texts: Map<ParagraphId, List<Text>> = Map(),
@@ -445,7 +466,8 @@ fn Screen.sync(edit self, state: State, model: Model, step: Int) {
     device: @device,
     replica: @replica,
     glossary: model.glossary,
-    past_texts: Map.of(model.intents.keys(), word => (copy word, model.text(word))),
+    past_texts: Map.of(model.intents.keys(), word => (copy word, word + model.links_after(word))),
+    linked_since_sync: Set.of(model.kept_words.keys().flat_map(word => model.linked_notes(word))),
     word_count: model.writers.size,
     synced_at: step,
     deleted_words: model.deleted_words,
@@ -460,8 +482,10 @@ fn Screen.sync(edit self, state: State, model: Model, step: Int) {
     @titles_since_sync.add(note.title.lower_ascii())
     for paragraph in note.paragraphs {
       @homes[paragraph.paragraph] = id
-      @texts[paragraph.paragraph] = paragraph.versions.map(version => version.text)
-      @words[paragraph.paragraph] = model.words_in(paragraph.paragraph)
+      words = model.words_in(paragraph.paragraph)
+      @texts[paragraph.paragraph] =
+        model.shown_once(words).filter_map(word => @past_texts.get(word))
+      @words[paragraph.paragraph] = words
     }
   }
 }
@@ -530,8 +554,13 @@ fn Run.write(edit self, edit screen: Screen, id: ParagraphId) -> Text {
   word = "w{@step}"
   var text = copy word, intents = List<Intent>()
   if @pick(old_texts) is some(kept) and @rng.below(5) > 0 {
-    text.add(kept.trim_prefix(word_of(kept)))
+    text.add(kept.trim_prefix(kept.cut(';').0))
     intents = @model.intents_of(kept)
+    for i, link in links_in(kept) {
+      if inside(link).cut_text("#missing:").1 is some(rest) {
+        intents[i].target = :link(NoteId(rest.cut('|').0))
+      }
+    }
   }
 
   if @new_link(screen) is some((unlabeled, by_id)) {
@@ -547,7 +576,7 @@ fn Run.write(edit self, edit screen: Screen, id: ParagraphId) -> Text {
   @model.drop_words(@replaced_words(screen, id))
   @model.add_word(word, id, screen.device)
   @model.revive(@model.home(id))
-  @model.intents[word] = intents
+  @set_intents(edit screen, word, intents)
   screen.texts[id] = [text]
   screen.words[id] = [word]
   screen.past_texts[word] = text
@@ -569,13 +598,45 @@ fn Run.intent_by_title(edit self, edit screen: Screen, old_texts: [Text], link: 
 // Returns the note that a device means by a title, which it may only be hoping for.
 fn Run.guess(edit self, edit screen: Screen, title: Text) -> NoteId {
   if screen.holder(title) is some(id) { return id }
-  if screen.glossary.meaning(title) is some(id) { return id }
+  if screen.glossary.last_holders.get(title.lower_ascii()) is some(id) { return id }
+  @await(edit screen, title)
+}
+
+// A missing link goes wherever the oldest that its device was showing does.
+fn Run.await(edit self, edit screen: Screen, title: Text) -> NoteId {
+  for id in screen.glossary.awaited_as(title) {
+    if screen.linked_since_sync.has(id) and @unseen_closing(screen, id) is none { return id }
+  }
 
   awaited = Awaited { id: NoteId("~{@model.notes.size + @awaited_count}"), title }
   @awaited_count += 1
   screen.glossary.awaited.push(awaited)
+  screen.linked_since_sync.add(awaited.id)
   @model.glossary.awaited.push(awaited)
   awaited.id
+}
+
+fn Run.unseen_closing(self, screen: Screen, id: NoteId) -> Closure? {
+  closing = try @model.closings.get(id)
+  if closing.step >= screen.synced_at and closing.device != screen.device { closing } else { none }
+}
+
+// A link never goes to a note whose maker could only have known of links that were taken out.
+fn Run.set_intents(edit self, edit screen: Screen, word: Text, take intents: List<Intent>) {
+  for edit intent in intents {
+    :link(id) = copy intent.target else continue
+    Closure { title, .. } = @unseen_closing(screen, id) else continue
+    intent.target = :link(
+      if screen.titles_given.has(title.lower_ascii()) {
+        @guess(edit screen, title)
+      } else {
+        @await(edit screen, title)
+      }
+    )
+  }
+
+  @model.intents[word] = intents
+  screen.linked_since_sync.extend(@model.linked_notes(word))
 }
 
 // Returns a link, with its target if it has an id. Where it does, its title may be wrong.
@@ -609,7 +670,24 @@ fn Run.show_title(edit self, edit screen: Screen, id: NoteId, title: Title) {
   screen.named_at[id] = @step
   screen.titles_since_sync.add(title.lower_ascii())
   screen.glossary.last_holders[title.lower_ascii()] = id
-  for awaited in screen.glossary.awaited_as(title) { @model.supply(awaited, id) }
+  screen.titles_given.add(title.lower_ascii())
+  for awaited in screen.glossary.awaited {
+    if not awaited.title.equals_no_case_ascii(title) or @model.merged_into.has(awaited.id) {
+      continue
+    }
+
+    if not screen.linked_since_sync.has(awaited.id) {
+      newer = @model.ranks.filter((_, rank) => rank > screen.word_count).keys()
+      if newer.any(word => @model.linked_notes(word).has(awaited.id)) { continue }
+      @model.closings[awaited.id] = Closure {
+        title: awaited.title,
+        step: @step,
+        device: screen.device,
+      }
+    }
+
+    @model.supply(awaited.id, id)
+  }
 }
 
 // Puts paragraphs in a note, at the start or after a neighbor, and returns that neighbor.
@@ -664,14 +742,17 @@ fn Run.seen_words(self, screen: Screen, id: ParagraphId) -> List<Text> {
 }
 
 fn Run.put_back(edit self, edit screen: Screen, id: ParagraphId, words: [Text]) {
-  if reading(@model.words_in(id)) != reading(words) {
+  if @model.reading(@model.words_in(id)) != @model.reading(words) {
     @model.drop_words(@seen_words(screen, id))
     for word in words {
-      @model.add_word("{word_of(word)}@{@model.writers.size}", id, screen.device)
+      again = "{word_of(word)}@{@model.writers.size}"
+      @model.add_word(again, id, screen.device)
+      @set_intents(edit screen, again, @model.intents_of(word))
+      if screen.past_texts.get(word) is some(text) { screen.past_texts[again] = text }
     }
   }
 
-  screen.texts[id] = reading(words).filter_map(word => screen.past_texts.get(word))
+  screen.texts[id] = @model.shown_once(words).filter_map(word => screen.past_texts.get(word))
   screen.words[id] = @seen_words(screen, id)
 }
 

@@ -3,6 +3,7 @@ import ./collection { Collection }
 import ./history { History, PastParagraph }
 import ./links
 import ./names { NoteId, ParagraphId }
+import ./paragraphs { Piece }
 import ./refusal { Refusal }
 import ./stamps { Author, Revision }
 
@@ -114,6 +115,11 @@ fn put_back(edit collection: Collection, author: Author, past: PastParagraph) {
     return
   }
 
-  contents = past.versions.map(version => links.retyped(collection, author, version))
+  var contents = List<List<Piece>>()
+  for version in past.versions {
+    retyped = links.retyped(collection, author, version)
+    contents.push(links.opened(edit collection, author, retyped))
+  }
+
   collection.rewrite(author, past.id, contents)
 }
