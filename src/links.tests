@@ -612,6 +612,22 @@ test "a paragraph keeps a title that it showed, even on a link that the server g
   expect desk.read("j") == "Journal: [[Apis]] [[Apis|them]]"
 }
 
+test "a web page's title is read whole, while it's missing and once it has been given up" {
+  var desk = Desk.new()
+  desk.laptop(do.create("l", "Log", ["[[Waggle dance | Nature]]"]))
+  expect desk.read("l") == "Log: [[Waggle dance | Nature#missing:~1]]"
+
+  desk.laptop(do.create("n", "Waggle dance | Nature"))
+  expect desk.read("l") == "Log: [[Waggle dance | Nature]]"
+
+  desk.laptop(do.rename("n", "Riley 2005"))
+  desk.laptop(do.create("w", "Waggle dance"))
+  desk.laptop(do.create("r", "Reading", ["[[Waggle dance | Nature]] [[Waggle dance | a review]]"]))
+  desk.laptop(do.rename("w", "Dances"))
+  expect desk.read("l") == "Log: [[Riley 2005]]"
+  expect desk.read("r") == "Reading: [[Riley 2005]] [[Dances| a review]]"
+}
+
 table BarTitle | title: Title {
   plain        | "A"
   barred       | "a|B"
