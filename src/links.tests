@@ -628,6 +628,53 @@ test "a web page's title is read whole, while it's missing and once it has been 
   expect desk.read("r") == "Reading: [[Riley 2005]] [[Dances| a review]]"
 }
 
+// What has become of a title, as far as the tablet can know.
+table Fate | leads_to_note: Bool {
+  unused   | false
+  awaited  | false
+  unseen   | false
+  live     | true
+  renamed  | true
+  deleted  | true
+  offline  | true
+}
+
+test "brackets with a space before the bar have a label only if just their first part has a note" {
+  (whole, part) = (each(Fate.all), each(Fate.all))
+  titles: List<(NoteId, Title, Fate)> = [("w", "Bees | Wiki", whole), ("p", "Bees", part)]
+  var desk = Desk.new()
+  for (id, title, fate) in titles {
+    if fate is :awaited {
+      desk.laptop(do.create(id, "Log", ["[[{title}#missing:~99]]"]))
+    }
+
+    if fate is :live | :renamed | :deleted { desk.laptop(do.create(id, title)) }
+    if fate is :renamed { desk.laptop(do.rename(id, "Other")) }
+    if fate is :deleted { desk.laptop(do.delete(id, [])) }
+  }
+
+  desk.sync_tablet()
+  for (id, title, fate) in titles {
+    if fate is :unseen { desk.laptop(do.create(id, title)) }
+    if fate is :offline { desk.tablet(do.create(id, title)) }
+  }
+
+  desk.tablet(do.create("t", "Tablet", ["[[bees | Wiki]]"]))
+  if whole.leads_to_note {
+    expect desk.links_in("t1") == [("w", none)]
+  } else if part.leads_to_note {
+    expect desk.links_in("t1") == [("p", " Wiki")]
+  } else {
+    expect desk.read("t").lower_ascii().starts_with("tablet: [[bees | wiki#missing:~")
+  }
+
+  // Once it's saved, the link keeps its meaning, whichever title the tablet goes on to use.
+  saved = desk.links_in("t1")
+  desk.tablet(do.create("n", each("Bees", "Bees | Wiki")))
+  desk.tablet(do.rewrite("t1", "see [[bees | Wiki]]"))
+  expect desk.links_in("t1") == saved
+}
+
 table BarTitle | title: Title {
   plain        | "A"
   barred       | "a|B"
