@@ -35,8 +35,10 @@
 
 **Labels**
 - A label begins after the last `|`, so `[[A|B|c]]` is a link to "A|B". If what's before it isn't a link, as in `[[|c]]`, there's no label.
-- `[[A|B]]` is a whole title if a live note had that title at the device's `seen`, or the device has given it to a note since. A title that was given up before then, or that only a missing link has, doesn't count.
+- With no space before the bar, `[[A|B]]` is a whole title if a live note had that title at the device's `seen`, or the device has given it to a note since. A title that was given up before then, or that only a missing link has, doesn't count.
 - If a device gives a note the title "A|B" while offline, a paragraph that already showed a link to A with the label "B" keeps that link.
+- In `[[A | B]]`, a title leads to a note if it's been given up, or its note is deleted, but not if only a missing link has it.
+- Until a device hears from the server, a paragraph in which it has written or put back a link to A with the label " B" reads `[[A | B]]` as that link. If it wrote the whole title there, that stays a title.
 - A paragraph counts as having shown a labeled link's title, even if the server added `#note:n` to it.
 - A revert gives no labels to text that an earlier release saved. Nor does sending back `[[A|B#missing:n]]`, until its `#missing:n` is taken off.
 

@@ -57,6 +57,7 @@ A label keeps your wording. If you write `many [[Bees|bees]] fly` and rename the
 - It may have a `#` only just after one of its own spaces, as in `[[Bees|hive #3]]` (see Limits).
 - It's part of your text, so changing it adds a history entry and can conflict, and its bytes count toward the note's size. A link has its label in `shown` too. An embed's label is only in `text`.
 - A title may also have a `|`. If your device has a note called "Bees|Wasps", `[[Bees|Wasps]]` is a link to that note. A link to Bees with the label "Wasps" is then written `[[Bees#note:n|Wasps]]`, by you and by the server.
+- If there's a space just before the last `|`, as in `[[Waggle dance | Nature]]`, and all that's in the brackets could be a title, it's read as that title, even a missing or given-up one. It has a label only if the part before the bar leads to a note, and the whole doesn't. The server writes a label with no space before its bar. Links that are already saved keep their meaning.
 - Text that an earlier release saved gains no labels until it's rewritten. If it shows `[[Bees|the bees#missing:n]]`, take off the `#missing:n`. Earlier releases can't open the data after the upgrade, so take a backup first.
 
 Code goes from a run of backticks to the next run of the same length in that paragraph, even across line breaks. It comes back exactly as typed, and makes no link, embed or backlink. A run without a partner is ordinary text. A backtick within a link's own brackets belongs to its title or label, and neither opens nor closes code.
@@ -133,6 +134,7 @@ To save an edit from before it started again, a device sends it with `seen` 0 an
 ## Limits
 - **A pasted link can switch notes.** If a device gives a title to another note while offline, and then pastes an older link with that title into another paragraph, the server takes it for a link to the new note. The same goes for a pasted `[[Bees|Wasps]]`, if it has given a note that whole title. To keep its note, the device should send a pasted link as `[[Title#note:n]]`, with any label.
 - **A label's `#` needs a space before it.** Any other `#` after the last `|` means that there's no label. So `[[P(A|B)#k]]` and `[[Bees|hive#3]]` are links to the paragraphs `k` and `3`, and `[[Bees|C#]]` is plain text.
+- **A bar can be misread.** The text can't always say whether it begins a label. With no space before it, `[[P(A|B)]]` is a link to "P(A" with the label "B)", unless the device has a note with the whole title, so create that note first. With a space, `[[Elk | an elk]]` waits for a note called "Elk | an elk" if there's no Elk yet, so write `[[Elk|an elk]]`. And if there's a Waggle dance, `[[Waggle dance | Nature]]` is a labeled link to it until a note has had the whole title.
 - **A conflict can overfill a note.** A note holds 4 MiB, counting every version. A rewrite that doesn't fit beside the one that it conflicts with is refused with `too_large`, so the device has to hold on to its text. It can make room with a split or a move, and send the rewrite again with the same `seen` and the next number. Or it can save the text in another note.
 
 ## What's proved, and what's tested

@@ -10,7 +10,7 @@ part collection_rules, collection_spec
 
 import server/saved_state
 import server/store
-import ./names { NoteId, ParagraphId, Title, TitleKey, title_key }
+import ./names { Label, NoteId, ParagraphId, Title, TitleKey, title_key }
 import ./paragraphs { Absence, Link, Paragraph, Piece, Version }
 import ./refusal { Refusal }
 import ./stamps { Author, Device, Revision, Stamp }

@@ -61,6 +61,15 @@ pub fn Collection.wordings_shown_to(
   }))
 }
 
+// Returns the title's key and the label of each link in that copy, if it's still as the author
+// typed it.
+pub fn Collection.drafted_by(self, author: Author, id: ParagraphId) -> Set<(TitleKey, Label?)> {
+  known = @versions_known_to(author, id)
+  latest = known.max_by(version => version.stamp.revision) else return Set()
+  if latest.stamp.revision <= author.seen { return Set() }
+  Set.of(latest.links.filter_map(link => (try link.typed, link.label)))
+}
+
 // Returns the versions that the author has had, and hasn't heard the server replace. It looks no
 // further back than the last that the author wrote offline, which took the place of all the others.
 fn Collection.versions_known_to(self, author: Author, id: ParagraphId) -> List<VersionLinks> {

@@ -243,6 +243,11 @@ pub spec fn Collection.seen_named(
   if titles.had_shown(naming, author) { naming.note } else { none }
 }
 
+// The author has known some note by this title.
+pub spec fn Collection.knew(self, author: Author, key: TitleKey) -> Bool {
+  any revision: Revision { @seen_named(author, key, revision) is not none }
+}
+
 // When the device last renamed, reverted, merged or deleted the note, or 0 if it never has.
 pub spec fn Collection.released_at(self, device: Device, id: NoteId) -> Revision {
   @releases.row((id, device)) else 0

@@ -68,6 +68,13 @@ pub fn Collection.has_given_title(self, author: Author, key: TitleKey) -> Bool {
     .any(naming => naming.stamp.revision > author.seen and naming.was_shown_to(author))
 }
 
+// Whether the title means a note to the author, even one that has given it up or been deleted.
+pub fn Collection.leads_to_note(self, author: Author, key: TitleKey) -> Bool {
+  claim if @namings_match_keys() { result == @knew(author, key) }
+
+  @history_of(key).any(naming => naming.was_shown_to(author))
+}
+
 pub fn Collection.is_live_title(self, key: TitleKey) -> Bool {
   @notes.count_by(it => it.title, key) > 0
 }

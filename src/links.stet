@@ -91,14 +91,15 @@ fn parse_as_meant(
   text: Str,
 ) -> List<Mark> {
   claim if markup.parse(text) returns parsed {
-    result.size == parsed.size
-      and every i, mark in parsed { is_reading_of(collection, author, mark, result[i]) }
+    result.size == parsed.size and every i, mark in parsed {
+      is_reading_of(collection, author, collection.drafted_by(author, id), mark, result[i])
+    }
   }
 
   marks = markup.parse(text)
   if not marks.any(mark => mark is :ambiguous(_, _)) { return marks }
 
-  shown = collection.wordings_shown_to(author, id)
+  (shown, drafted) = (collection.wordings_shown_to(author, id), collection.drafted_by(author, id))
   marks.map(mark => {
     :ambiguous(whole, labeled) = mark else return mark
     key = title_key(whole)
@@ -107,21 +108,62 @@ fn parse_as_meant(
     was_labeled = not shown.has((key, none))
       and shown.has((title_key(labeled.title), labeled.label.map(label => title_key(label))))
     is_whole = collection.was_sent_title(author, key)
-      or (collection.has_given_title(author, key) and not was_labeled)
+      or if has_spaced_bar(whole) {
+        is_page_title(collection, author, drafted, key, labeled)
+      } else {
+        collection.has_given_title(author, key) and not was_labeled
+      }
+
     :title(if is_whole { Titled { title: whole } } else { labeled })
   })
 }
 
+// Web pages have titles like "A | B". The server never writes a label after a space.
+fn has_spaced_bar(title: Title) -> Bool { title.cut_last('|').0.ends_with(" ") }
+
+// Whether [[A | B]] is one title. A link that's already in the author's draft keeps its reading.
+fn is_page_title(
+  collection: Collection,
+  author: Author,
+  drafted: Set<(TitleKey, Label?)>,
+  whole: TitleKey,
+  labeled: Titled,
+) -> Bool {
+  part = title_key(labeled.title)
+  if drafted.has((whole, none)) { return true }
+  if drafted.has((part, labeled.label)) { return false }
+  collection.leads_to_note(author, whole) or not collection.leads_to_note(author, part)
+}
+
 // A title that the author was sent is never cut short to make a label. Nor is a label ever taken
-// for part of a title that the author didn't know.
-spec fn is_reading_of(collection: Collection, author: Author, mark: Mark, chosen: Mark) -> Bool {
+// for part of a title that the author didn't know, unless there's a space before its bar.
+spec fn is_reading_of(
+  collection: Collection,
+  author: Author,
+  drafted: Set<(TitleKey, Label?)>,
+  mark: Mark,
+  chosen: Mark,
+) -> Bool {
   :ambiguous(whole, labeled) = mark else return chosen == mark
-  key = title_key(whole)
-  was_known = any revision: Revision { collection.seen_named(author, key, revision) is not none }
+  (key, part) = (title_key(whole), title_key(labeled.title))
   :title(titled) = chosen else return false
   is_whole = titled == Titled { title: whole }
-  if not collection.namings_match_keys() { return is_whole or titled == labeled }
-  (is_whole and was_known) or (titled == labeled and not collection.had_sent(author, key))
+  if not is_whole and titled != labeled { return false }
+  if not collection.namings_match_keys() { return true }
+  if collection.had_sent(author, key) { return is_whole }
+  if not whole.cut_last('|').0.ends_with(" ") {
+    return titled == labeled or collection.knew(author, key)
+  }
+
+  // A link in the author's draft keeps its reading. Any other has a label if just its part is
+  // known.
+  if drafted.has((key, none)) { return is_whole }
+  if drafted.has((part, labeled.label)) { return titled == labeled }
+  if collection.knew(author, part) and not collection.knew(author, key) {
+    titled == labeled
+  } else {
+    is_whole
+  }
 }
 
 // A title that the paragraph showed keeps its note. Any other means the last note known by it.

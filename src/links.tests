@@ -675,10 +675,30 @@ test "brackets with a space before the bar have a label only if just their first
   expect desk.links_in("t1") == saved
 }
 
+test "a title with a spaced bar isn't taken for the labeled link that its paragraph has" {
+  var desk = desk_with_link()
+  is_synced = each(true, false)
+  labeled = if is_synced { "[[Bees| Wiki]]" } else { "[[Bees|Wiki]]" }
+  desk.tablet(do.rewrite("j1", labeled))
+  if is_synced { desk.sync_tablet() }
+  desk.tablet(do.create("w", "Bees | Wiki"))
+  desk.tablet(do.rewrite("j1", "{labeled} [[Bees | Wiki]]"))
+  desk.laptop(do.rename("w", "Page"))
+  expect desk.read("j") == "Journal: {labeled} [[Page]]"
+}
+
+test "any other bar still begins a label, though its first part has no note" {
+  var desk = Desk.new()
+  (gap, label) = each(("", " Wiki"), ("\u{a0}", "Wiki"), (" ", " no. #3"), (" ", "x".repeat(200)))
+  desk.laptop(do.create("l", "Log", ["[[Elk{gap}|{label}]]"]))
+  expect desk.read("l") == "Log: [[Elk#missing:~1|{label}]]"
+}
+
 table BarTitle | title: Title {
   plain        | "A"
   barred       | "a|B"
   spaced       | "A| b"
+  page         | "A | b"
   open         | "A|"
   twice        | "A|b|b"
   numbered     | "A|b (2)"

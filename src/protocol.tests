@@ -49,7 +49,7 @@ fn with_label(link: Str, label: Text?) -> Text {
   if label is some(words) { "{link.trim_suffix("]]")}|{words}]]" } else { link }
 }
 
-fn without_label(link: Str) -> Text { "{link.cut_last('|').0}]]" }
+fn without_label(link: Str) -> Text { "{link.cut_last('|').0.trim_end()}]]" }
 
 fn inside(link: Str) -> Str { link.trim_prefix("[[").trim_suffix("]]") }
 
@@ -305,20 +305,19 @@ fn Model.unlabeled_links(self, text: Str) -> List<Text> {
   })
 }
 
-// Returns where a link already leads in these texts, if they have it with any label or none. A link
-// still shows its title if it was the server that added its id.
-fn Model.target_in(self, screen: Screen, texts: [Text], link: Str) -> Target? {
+// Returns what a link already means in these texts, wherever they have it with any label or none. A
+// link still shows its title if it was the server that added its id.
+fn Model.intents_in(self, screen: Screen, texts: [Text], link: Str) -> List<Intent> {
+  var found = List<Intent>()
   for text in texts {
     is_from_server = @ranks.get(word_of(text)) is some(rank) and rank <= screen.word_count
-    at = @unlabeled_links(text).find_where(other => {
+    for at, other in @unlabeled_links(text) {
       title = if is_from_server { inside(other).cut_text("#note:").0 } else { inside(other) }
-      title.equals_no_case_ascii(inside(link))
-    }) else continue
-
-    return @intents_of(text)[at].target
+      if title.equals_no_case_ascii(inside(link)) { found.push(@intents_of(text)[at]) }
+    }
   }
 
-  none
+  found
 }
 
 fn Model.is_labeled_in(self, texts: [Text], link: Str) -> Bool {
@@ -507,10 +506,12 @@ fn Screen.holder(self, title: Str) -> NoteId? {
 }
 
 // So few that devices keep reusing them.
-const common_titles: List<Title> = ["A", "a", "B", "b", "C", "D", "A (2)", "a (2)", "A|B", "a|b"]
+const common_titles: List<Title> = [
+  "A", "a", "B", "b", "C", "D", "A (2)", "a (2)", "A|B", "a|b", "A | B", "New 3 | B",
+]
 
 // The first three make another title when they follow "A".
-const labels: List<Text> = ["B", "b", "B (2)", " mÿ  Words ", "B #p1"]
+const labels: List<Text> = ["B", "b", "B (2)", " B", " mÿ  Words ", "B #p1"]
 
 type Action = create | rename | split | merge | delete | insert | rewrite | move | remove | revert
 
@@ -569,7 +570,7 @@ fn Run.write(edit self, edit screen: Screen, id: ParagraphId) -> Text {
     text.add(";{link}")
     intents.push(match by_id {
       some(target) => Intent { target, label }
-      none => @intent_by_title(edit screen, old_texts, link)
+      none => @intent_by_title(edit screen, id, old_texts, link)
     })
   }
 
@@ -583,14 +584,45 @@ fn Run.write(edit self, edit screen: Screen, id: ParagraphId) -> Text {
   text
 }
 
-fn Run.intent_by_title(edit self, edit screen: Screen, old_texts: [Text], link: Text) -> Intent {
-  is_whole_title = screen.titles_since_sync.has(inside(link).lower_ascii())
-    and not @model.is_labeled_in(old_texts, link)
+fn Run.is_whole_title(
+  self,
+  screen: Screen,
+  id: ParagraphId,
+  old_texts: [Text],
+  link: Text,
+) -> Bool {
+  whole = inside(link).lower_ascii()
+  (part, label) = inside(link).cut_last('|')
+  if not part.ends_with(" ") {
+    return screen.titles_since_sync.has(whole) and not @model.is_labeled_in(old_texts, link)
+  }
+
+  if screen.replica.notes.any((_, note) => note.title.lower_ascii() == whole) { return true }
+  words = screen.words.get(id) else []
+  if words.any(word => @model.ranks.get(word) is some(rank) and rank > screen.word_count) {
+    if @model.intents_in(screen, old_texts, link).any(it => it.label is none) { return true }
+    if @model.intents_in(screen, old_texts, without_label(link)).any(it => it.label == label) {
+      return false
+    }
+  }
+
+  holders = screen.glossary.last_holders
+  holders.has(whole) or not holders.has(part.trim_end().lower_ascii())
+}
+
+fn Run.intent_by_title(
+  edit self,
+  edit screen: Screen,
+  id: ParagraphId,
+  old_texts: [Text],
+  link: Text,
+) -> Intent {
+  is_whole_title = @is_whole_title(screen, id, old_texts, link)
   label: Text? = if is_whole_title { none } else { inside(link).cut_last('|').1 }
   unlabeled = if label is none { link } else { without_label(link) }
 
   // A title can't mean two notes in one paragraph.
-  target = @model.target_in(screen, old_texts, unlabeled)
+  target = @model.intents_in(screen, old_texts, unlabeled).first()?.target
     else :link(@guess(edit screen, inside(unlabeled)))
   Intent { target, label }
 }

@@ -202,6 +202,15 @@ test "a label with a # that an earlier release misread stays as it was saved unt
   expect desk.read("l") == "Log: [[Apis#b1|fig #4]] [[Bees|hive#4]]"
 }
 
+test "a label after a spaced bar that an earlier release saved is still a label" {
+  var desk = Desk.new()
+  desk.laptop(do.create("l", "Log", ["[[Elk| an elk]]"]))  // It stored this for [[Elk | an elk]].
+  (seen, text) = each((1, "[[Elk#missing:~1| an elk]] ran"), (0, "[[Elk | an elk]] ran"))
+  desk.submit("laptop", seen, do.rewrite("l1", text))
+  desk.laptop(do.create("e", "Elk"))
+  expect desk.read("l") == "Log: [[Elk| an elk]] ran"
+}
+
 test "a label that an earlier release took for a missing note's title works when it's typed again" {
   var desk = Desk.new()
   desk.laptop(do.create("b", "Bees"))
