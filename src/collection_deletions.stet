@@ -81,7 +81,7 @@ fn Collection.bring_all_back(edit self, author: Author, ids: [ParagraphId], dest
   claim every id: ParagraphId { @home(id) == (old self).home(id) }
   claim @keeps_texts(old self)
   claim every id in ids { @has_brought_back(old self, author, id, destination) }
-  claim every id: ParagraphId { ids.has(id) or @versions(id) == (old self).versions(id) }
+  claim every id: ParagraphId { ids.has(id) or @has_same_text_in(old self, id) }
 
   for done, moved in ids {
     invariant every id: ParagraphId {

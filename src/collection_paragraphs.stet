@@ -104,6 +104,7 @@ pub fn Collection.move_paragraphs(edit self, author: Author, ids: [ParagraphId],
   claim @merges_only(old self, none)
   claim @keeps_texts(old self)
   claim if succeeds { @brings_back(old self, author, ids) }
+  claim if succeeds { @carries_only(old self, ids) }
 
   moved = Set.of(ids)
   if moved.size < ids.size or (place is :after(neighbor) and moved.has(neighbor)) {

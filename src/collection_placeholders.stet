@@ -16,6 +16,12 @@ fn Collection.placeholder_for(edit self, author: Author, title: Title) -> NoteId
 
 // Returns what to store as the note of a link that the author is writing, or putting back.
 pub fn Collection.open_target(edit self, author: Author, id: NoteId) -> NoteId {
+  claim if not (old self).is_closed_to(author, id) { result == id }
+  claim @records_headings(old self, author.stamp.revision)
+  claim @has_same_titles(old self)
+  claim if (old self).is_sound() { @is_sound() }
+  claim @merges_only(old self, none)
+
   if not @is_closed_to(author, id) { return id }
   title = @heading(id).title
   if @has_given_title(author, title_key(title)) { return @target_for(author, title) }
@@ -67,7 +73,7 @@ fn Collection.take_over_placeholders(edit self, author: Author, id: NoteId, titl
 }
 
 // Whether a device that showed no link to this placeholder has supplied it, unknown to the author.
-fn Collection.is_closed_to(self, author: Author, id: NoteId) -> Bool {
+pub fn Collection.is_closed_to(self, author: Author, id: NoteId) -> Bool {
   @closings.get(id) is some(closing) and not author.knows(closing)
 }
 

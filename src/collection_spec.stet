@@ -436,6 +436,12 @@ spec fn Collection.has_same_text_in(self, before: Collection, id: ParagraphId) -
   @versions(id) == before.versions(id) and @deleted_from(id) == before.deleted_from(id)
 }
 
+pub spec fn Collection.carries_only(self, before: Collection, carried: [ParagraphId]) -> Bool {
+  every id: ParagraphId {
+    carried.has(id) or (@home(id) == before.home(id) and @has_same_text_in(before, id))
+  }
+}
+
 pub spec fn Collection.keeps_texts(self, before: Collection) -> Bool {
   every id: ParagraphId {
     every version in before.versions(id) { @versions(id).has(version) }

@@ -189,6 +189,15 @@ fn write(edit collection: Collection, author: Author, id: ParagraphId, text: Tex
 }
 
 fn move(edit collection: Collection, history: History, author: Author, request: Move) {
+  claim collection.records_headings(old collection, author.stamp.revision)
+  claim collection.extends_history(old collection, author.stamp.revision)
+  claim if succeeds and (old collection).is_sound() { collection.is_sound() }
+  claim collection.merges_only(old collection, none)
+  claim collection.keeps_texts(old collection)
+  claim if succeeds {
+    collection.brings_back(old collection, author, request.paragraphs)
+  }
+
   to = place(collection, request.note, request.after)
   for id in request.paragraphs { check_paragraph(collection, id) }
   parting = parting_from_neighbor(collection, history, author, request)

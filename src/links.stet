@@ -203,16 +203,39 @@ pub fn retyped(collection: Collection, author: Author, version: Version) -> List
 
 // Returns content that's about to be saved, with no link that would go to a note whose maker knew
 // nothing of it.
-pub fn opened(
-  edit collection: Collection,
-  author: Author,
-  take content: List<Piece>,
-) -> List<Piece> {
-  for edit piece in content {
-    if edit piece is :link(link) { link.note = collection.open_target(author, link.note) }
+pub fn opened(edit collection: Collection, author: Author, content: [Piece]) -> List<Piece> {
+  // Only a link to such a note is changed, and it keeps its label.
+  claim result.size == content.size
+    and every i, piece in content { is_opened_as(old collection, author, piece, result[i]) }
+
+  claim collection.records_headings(old collection, author.stamp.revision)
+  claim collection.extends_history(old collection, author.stamp.revision)
+  claim collection.merges_only(old collection, none)
+  claim if (old collection).is_sound() { collection.is_sound() }
+
+  var pieces = List<Piece>()
+  for done, piece in content {
+    invariant pieces.size == done
+    invariant every i in 0..done { is_opened_as(old collection, author, content[i], pieces[i]) }
+
+    pieces.push(
+      if piece is :link(link) {
+        :link(Link { ..link, note: collection.open_target(author, link.note) })
+      } else {
+        piece
+      }
+    )
   }
 
-  content
+  pieces
+}
+
+spec fn is_opened_as(collection: Collection, author: Author, piece: Piece, kept: Piece) -> Bool {
+  if piece is :link(link) and collection.is_closed_to(author, link.note) {
+    return kept is :link(other) and other.typed == link.typed and other.label == link.label
+  }
+
+  kept == piece
 }
 
 pub fn spell(collection: Collection, content: [Piece]) -> Text {

@@ -117,6 +117,11 @@ fn put_back(edit collection: Collection, author: Author, past: PastParagraph) {
 
   var contents = List<List<Piece>>()
   for version in past.versions {
+    invariant collection.records_headings(old collection, author.stamp.revision)
+    invariant collection.extends_history(old collection, author.stamp.revision)
+    invariant collection.merges_only(old collection, none)
+    invariant if (old collection).is_sound() { collection.is_sound() }
+
     retyped = links.retyped(collection, author, version)
     contents.push(links.opened(edit collection, author, retyped))
   }
