@@ -601,6 +601,16 @@ test "nor does it switch once the paragraph has a labeled link to the new note" 
   expect desk.read("j") == "Journal: [[Bees|Wasps]] [[Both|both]]"
 }
 
+test "a title that's given offline isn't taken for a label that has a space in front" {
+  var desk = desk_with_link()
+  desk.tablet(do.rewrite("j1", "[[Bees| Wasps]]"))
+  if each(true, false) { desk.sync_tablet() }
+  desk.tablet(do.create("w", "Bees|Wasps"))
+  desk.tablet(do.rewrite("j1", "[[Bees| Wasps]] [[Bees|Wasps]]"))
+  desk.laptop(do.rename("w", "Both"))
+  expect desk.read("j") == "Journal: [[Bees| Wasps]] [[Both]]"
+}
+
 test "a paragraph keeps a title that it showed, even on a link that the server gave an id" {
   var desk = desk_with_link()
   desk.laptop(do.rewrite("j1", "[[Bees|Wasps]]"))
