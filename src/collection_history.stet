@@ -57,7 +57,7 @@ pub fn Collection.wordings_shown_to(
   links = if is_as_typed { latest.links } else { known.flat_map(version => version.links) }
   Set.of(links.filter_map(link => {
     title = if is_as_typed { link.typed } else { @title_at(author.seen, link.note) }
-    (try title, link.label.map(label => title_key(label)))
+    (try title, link.label.map(label => names.label_key(label)))
   }))
 }
 

@@ -106,7 +106,7 @@ fn parse_as_meant(
 
     // A title that's given offline doesn't take over a labeled link that was already there.
     was_labeled = not shown.has((key, none))
-      and shown.has((title_key(labeled.title), labeled.label.map(label => title_key(label))))
+      and shown.has((title_key(labeled.title), labeled.label.map(label => names.label_key(label))))
     is_whole = collection.was_sent_title(author, key)
       or if has_spaced_bar(whole) {
         is_page_title(collection, author, drafted, key, labeled)

@@ -20,6 +20,9 @@ pub type TitleKey = distinct Text
 
 pub fn title_key(title: Str) -> TitleKey { TitleKey(unicode.name_key(title)) }
 
+// Labels have the same key if they'd make the same title after a bar, so a leading space counts.
+pub fn label_key(label: Label) -> TitleKey { title_key("|{label}") }
+
 pub fn parse_note_id(text: Str) -> NoteId? {
   if is_note_id(text) { NoteId(text) } else { none }
 }
