@@ -358,6 +358,23 @@ test "a paragraph follows a neighbor that its device had seen in another note th
   expect desk.read("k") == "Keep: junk / intro"
 }
 
+test "a paragraph that follows its neighbor survives if that note is merged into its old one" {
+  tidying = [do.split(["k2"], "o", "Other"), do.merge("o", "s"), do.delete("s", ["s1", "k2"])]
+  for desk in desk_with_scratch().every_crossing(tidying, [do.move(["s1"], "k", "k2")]) {
+    expect desk.texts_of("s1") == ["my proof"] and desk.texts_of("k2").is_empty()
+  }
+}
+
+test "so does one that's moved to safety, and follows a neighbor back after its device has synced" {
+  var desk = desk_with_scratch()
+  desk.tablet(do.move(["s1"], "k", none))
+  desk.sync_tablet()
+  desk.submit("laptop", 2, do.move(["k2"], "s", none))
+  desk.tablet(do.move(["s1"], "k", "k2"))
+  desk.submit("laptop", 2, do.delete("s", ["k2", "s1"]))
+  expect desk.read("s") == "Scratch: my proof"
+}
+
 const rooms: List<NoteId> = ["s", "k", "o"]
 
 // Makes a move on a device's own copy of the notes, after any paragraph that it shows there.
@@ -381,10 +398,18 @@ test "text that's moved out of a note survives its deletion, wherever the other 
     tidying.push(laptop.draw_move(edit rng, [others[rng.below(3)]], rooms[rng.below(3)]))
   }
 
+  // Text that the tablet meant for a note that's merged into Scratch is deleted with Scratch.
+  is_merged = rng.below(3) == 0
+  if is_merged {
+    laptop.laptop(do.merge("o", "s"))
+    tidying.push(do.merge("o", "s"))
+  }
+
   tidying.push(do.delete("s", laptop.state.collection.note("s").paragraphs))
   for moves_left in reverse 0..1 + rng.below(3) {
     ids = others.filter(_ => rng.below(4) == 0) + [ParagraphId("s1")]
-    note = if moves_left == 0 { rooms[1 + rng.below(2)] } else { rooms[rng.below(3)] }
+    last_note = rooms[if is_merged { 1 } else { 1 + rng.below(2) }]
+    note = if moves_left == 0 { last_note } else { rooms[rng.below(3)] }
     rescue.push(tablet.draw_move(edit rng, ids, note))
   }
 
