@@ -53,6 +53,7 @@
 - A paragraph is being taken out of each other note that its device has shown it in since `seen`. Unless the device has shown it in the note that the move names, it's also being taken out of the one that has it now.
 - Conflicting rewrites that read the same are shown once. A rewrite by a device that has seen all of the versions ends the conflict.
 - A deletion spares the paragraphs that have left the note, and any text that its device hadn't seen. The note stays if anything is left in it.
+- It also spares a paragraph that an unseen move meant for another note, if following its neighbor brought it into this one, or into a note that was then merged into this one.
 - Text that's brought back keeps its device, and its place among the versions. A device that last synced while it was deleted counts as not having seen it, unless that device wrote it or deleted it.
 - A move within a note doesn't bring back text that an unseen deletion of that note took. A later move out of it still does.
 - A second merge of a note brings back no deleted text. So if the laptop merges Inbox into Bees and deletes Bees, the tablet's offline merge of Inbox into Taxes doesn't save Inbox's text. A split or a move of those paragraphs does.

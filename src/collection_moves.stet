@@ -17,6 +17,19 @@ pub fn Collection.was_carried_since(self, revision: Revision, id: ParagraphId) -
   @carries.all().under(id).after((id, revision)).limit(1).count() > 0
 }
 
+// If the last edit to carry the paragraph meant it for some other note than this, and the author
+// hadn't seen that edit, returns its revision.
+pub fn Collection.unseen_carry_elsewhere(
+  self,
+  author: Author,
+  id: ParagraphId,
+  note: NoteId,
+) -> Revision? {
+  ((_, revision), carry) = try @carries.all().under(id).reversed().limit(1).to_list().first()
+  is_seen = author.knows(Stamp { device: carry.device, revision })
+  if is_seen or @successor(carry.to) == note { none } else { revision }
+}
+
 // Whether the author's move of a paragraph to `to` is meant to leave it out of the note `from`.
 pub fn Collection.is_taking_out(
   self,

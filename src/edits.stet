@@ -131,7 +131,10 @@ pub fn apply(edit collection: Collection, history: History, author: Author, chan
     :delete(request) => {
       check_note(collection, request.note)
       for id in request.paragraphs { check_paragraph(collection, id) }
-      collection.delete(author, request.note, request.paragraphs)
+      listed = request.paragraphs.filter(
+        id => not has_strayed(collection, history, author, id, request.note)
+      )
+      collection.delete(author, request.note, listed)
     }
     :insert(request) => insert(edit collection, author, request)
     :rewrite(request) => write(edit collection, author, request.paragraph, request.text)
@@ -230,6 +233,19 @@ fn parting_from_neighbor(
   Set.of(request.paragraphs.filter(id => {
     id != neighbor and collection.is_taking_out(author, id, home, named)
   }))
+}
+
+// Whether another device meant the paragraph to be elsewhere, and it's only in this note because it
+// followed its neighbor. That may have taken it to a note that was then merged into this one.
+fn has_strayed(
+  collection: Collection,
+  history: History,
+  author: Author,
+  id: ParagraphId,
+  note: NoteId,
+) -> Bool {
+  collection.unseen_carry_elsewhere(author, id, note) is some(revision)
+    and history.was_brought_since(revision - 1, note, id)
 }
 
 // If another device has moved the neighbor to a different note, the place has gone with it.

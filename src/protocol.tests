@@ -108,6 +108,9 @@ type ModelEntry { change: Change, snapshot: Snapshot }
 // A paragraph was carried in from another note, when this one had so many entries.
 type Arrival { paragraph: ParagraphId, note: NoteId, entry_count: Int }
 
+// A paragraph was last meant for this note. `has_left` says whether it has changed notes since.
+type Aim { note: NoteId, step: Int, device: Int, has_left: Bool = false }
+
 type Model {
   intents: Map<Text, List<Intent>> = Map(),  // By the word that begins the text.
   kept_words: Map<Text, ParagraphId> = Map(),
@@ -121,6 +124,7 @@ type Model {
   closings: Map<NoteId, Closure> = Map(),
   entries: Map<NoteId, List<ModelEntry>> = Map(),
   arrivals: List<Arrival> = [],
+  aims: Map<ParagraphId, Aim> = Map(),
 }
 
 fn Model.follow(self, id: NoteId) -> NoteId { @follow(@merged_into.get(id) else return id) }
@@ -188,6 +192,7 @@ fn Model.put(
   home = if neighbor is some(other) { @home(other) } else { @follow(note) }
   for paragraph in ids {
     if @notes.any((id, other) => id != home and other.paragraphs.has(paragraph)) {
+      if edit @aims.get(paragraph) is some(aim) { aim.has_left = true }
       @arrivals.push(Arrival {
         paragraph,
         note: home,
@@ -727,7 +732,7 @@ fn Run.place(edit self, edit screen: Screen, ids: List<ParagraphId>, note: NoteI
   others = screen.paragraphs_in(note).filter(other => not ids.has(other))
   neighbor = if @rng.below(3) == 0 { none } else { @pick(others) }
   parting = ids.filter(id => neighbor is some(other) and @model.would_stay(screen, id, note, other))
-  for id in ids { screen.put(id, note) }
+  for id in ids { @aim(edit screen, id, note) }
   @model.put(screen, ids.filter(id => not parting.has(id)), note, neighbor)
   last = @model.note(@model.follow(note)).paragraphs.last_where(id => not parting.has(id))
   @model.put(screen, parting, note, last)
@@ -748,9 +753,18 @@ fn Model.would_stay(
   shown_in.has(there) or (@home(id) == there and not shown_in.has(named))
 }
 
-fn Screen.put(edit self, id: ParagraphId, note: NoteId) {
-  @homes[id] = note
-  @homes_since_sync.push((id, note))
+fn Run.aim(edit self, edit screen: Screen, id: ParagraphId, note: NoteId) {
+  screen.homes[id] = note
+  screen.homes_since_sync.push((id, note))
+  @model.aims[id] = Aim { note, step: @step, device: screen.device }
+}
+
+// Whether the paragraph came into this note against the wish of an edit that the device hadn't
+// seen.
+fn Model.has_strayed(self, screen: Screen, id: ParagraphId, note: NoteId) -> Bool {
+  aim = @aims.get(id) else return false
+  is_unseen = aim.step >= screen.synced_at and aim.device != screen.device
+  is_unseen and aim.has_left and @follow(aim.note) != note
 }
 
 fn Screen.forget(edit self, id: ParagraphId) {
@@ -802,9 +816,10 @@ fn Run.revert(edit self, edit screen: Screen, id: NoteId, entry_index: Int, past
     })
 
     if is_unseen_in_trash { continue }
+    if @model.home(paragraph) != id { @aim(edit screen, paragraph, id) }
+    screen.homes[paragraph] = id
     @model.note(@model.home(paragraph)).paragraphs.retain(it => it != paragraph)
     @put_back(edit screen, paragraph, words)
-    screen.put(paragraph, id)
     order.push(paragraph)
   }
 
@@ -873,7 +888,7 @@ fn Run.act(edit self, edit screen: Screen, action: Action) -> Edit? {
       listed = screen.paragraphs_in(id)
       deletion = Deletion { note: id, step: @step, device: screen.device }
       for each_id in listed {
-        if @model.home(each_id) == id {
+        if @model.home(each_id) == id and not @model.has_strayed(screen, each_id, id) {
           @model.delete_words(@replaced_words(screen, each_id), deletion)
         }
 
