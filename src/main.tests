@@ -95,7 +95,8 @@ test "labels survive a rename and a power failure" {
     _ = sign_in("before", "laptop")
     first = revision_in(send("before", create_bees))
     log = `"type":"create","note":"log","title":"Log","paragraphs":[{"paragraph":"r",`
-      + `"text":"many [[bees|bees]] fly, [[Bees|THEY  hum ]], see [[bees]]"}]`
+      + `"text":"many [[bees|bees]] fly, [[Bees|THEY  hum ]], see [[bees]]"},`
+      + `{"paragraph":"u","text":"[[Bees|hive #3]]"}]`
     _ = send("before", submission(2, first, log))
     _ = send("before", submission(3, first + 1, `"type":"rename","note":"bees","title":"Apis"`))
 
@@ -103,6 +104,7 @@ test "labels survive a rename and a power failure" {
     start([])
     lines = sign_in("after", "tablet")
     expect lines.join("").contains(`"many [[Apis|bees]] fly, [[Apis|THEY  hum ]], see [[Apis]]"`)
+    expect lines.join("").contains(`"[[Apis|hive #3]]"`)
     expect lines.has(`{"type":"backlinks","note":"bees","from":[{"note":"log","title":"Log"}]}`)
   })
 }

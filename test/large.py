@@ -78,6 +78,30 @@ def use_most_labels(laptop):
     assert laptop.first_version("shortest")["text"] == text.replace("|", "#note:hub|")
 
 
+def use_most_missing_links(laptop):
+    text = "".join(f"[[Page {i} | Site]]" for i in range((MAX_NOTE_SIZE - 100) // 300))
+    save(laptop, "add the most missing links", create("missing", "Missing", [text]))
+    save(laptop, "add them to another note", create("joined", "Joined", [text]))
+    sent = laptop.first_version("missing")["text"]
+    assert sent.startswith("[[Page 0 | Site#missing:")
+    assert laptop.first_version("joined")["text"] == sent
+
+
+def move_most_paragraphs(laptop):
+    ids = paragraph_ids("scratch", MAX_NOTE_SIZE // 100 - 1)
+    notes = [create("scratch", "Scratch", [""] * len(ids)), create("keep", "Keep", [""])]
+    save(laptop, "fill a note", *notes)
+    tablet = Device("tablet")
+    junk = {"type": "move", "paragraphs": ["keep-0"], "note": "scratch"}
+    delete = {"type": "delete", "note": "scratch", "paragraphs": ["keep-0", *ids]}
+    save(laptop, "move a paragraph into it, and delete it", junk, delete)
+    rescue = {"type": "move", "paragraphs": ids, "note": "keep", "after": "keep-0"}
+    save(tablet, "move the rest out, after that paragraph", rescue)
+    tablet.socket.shutdown(socket.SHUT_RDWR)
+    laptop.sync(tablet.seen)
+    assert [it["paragraph"] for it in laptop.notes["keep"]["paragraphs"]] == ids
+
+
 with server() as process:
     laptop, tablet = Device("laptop"), Device("tablet")
     use_large_collection(laptop, tablet)
@@ -85,6 +109,8 @@ with server() as process:
     laptop.sync(tablet.seen)
     use_largest_notes(laptop)
     use_most_labels(laptop)
+    use_most_missing_links(laptop)
+    move_most_paragraphs(laptop)
 
 with timed("restart after a kill, and send everything to a new device"), server() as process:
     fresh = Device("tablet")
