@@ -1,7 +1,7 @@
 # Notes
 
 ## Open questions
-- **What does `[[Bees|Wasps]]` mean if a note has the title "Bees|Wasps"?** Titles have always been allowed a `|`, and that's how a link to such a note is written. So by rule 1 it still means that note, even if there's a Bees too. While that note is live, a link to Bees with the label "Wasps" is written `[[Bees#note:n|Wasps]]`. The other way would be to forbid `|` in titles, and rename the notes that have one.
+None.
 
 ## Rules that must always hold
 1. A link leads to the note that I meant when I wrote it, under that note's present title. It never switches to an unrelated note that later takes the same title.
@@ -34,12 +34,14 @@
 - Brackets that don't make a link are plain text, and so is a link by an unknown note id, or a `missing` link without its title. A whole note can't be embedded.
 
 **Labels**
+- Titles may have a `|`. If a note has the title "Bees|Wasps", `[[Bees|Wasps]]` means that note, even if there's a Bees too. While that note is live, a link to Bees with the label "Wasps" is written `[[Bees#note:n|Wasps]]`.
 - A label begins after the last `|`, so `[[A|B|c]]` is a link to "A|B". If what's before it isn't a link, as in `[[|c]]`, there's no label.
 - With no space before the bar, `[[A|B]]` is a whole title if a live note had that title at the device's `seen`, or the device has given it to a note since. A title that was given up before then, or that only a missing link has, doesn't count.
 - If a device gives a note the title "A|B" while offline, a paragraph that already showed a link to A with the label "B" keeps that link.
 - In `[[A | B]]`, a title leads to a note if it's been given up, or its note is deleted, but not if only a missing link has it.
 - Until a device hears from the server, a paragraph in which it has written or put back a link to A with the label " B" reads `[[A | B]]` as that link. If it wrote the whole title there, that stays a title.
 - A paragraph counts as having shown a labeled link's title, even if the server added `#note:n` to it.
+- A label that an earlier release misread for its `#` stays as it was saved. If it lost the space before the `#`, that has to be typed again.
 - A revert gives no labels to text that an earlier release saved. Nor does sending back `[[A|B#missing:n]]`, until its `#missing:n` is taken off.
 
 **Code**

@@ -9,7 +9,7 @@ Build it with `stet build`, and give each device a name and a random token of it
 
     DEVICES=laptop:2f1c9a7e5b3d4086a1c7,tablet:8d40b6e2c95f1a73d0e4 tmp/main --listen 127.0.0.1:7000 --data data
 
-Connections aren't encrypted, so reach it from other machines through a VPN or an SSH tunnel.
+Connections aren't encrypted, so reach it from other machines through a VPN or an SSH tunnel. Take a backup before you upgrade, since earlier releases can't open the data afterwards.
 
 In this example, a laptop renames a note and reuses its title. Then a tablet sends a link and an embed that it wrote before that, at the revision `$first`. Run it in bash, on a new server:
 
@@ -58,7 +58,7 @@ A label keeps your wording. If you write `many [[Bees|bees]] fly` and rename the
 - It's part of your text, so changing it adds a history entry and can conflict, and its bytes count toward the note's size. A link has its label in `shown` too. An embed's label is only in `text`.
 - A title may also have a `|`. If your device has a note called "Bees|Wasps", `[[Bees|Wasps]]` is a link to that note. A link to Bees with the label "Wasps" is then written `[[Bees#note:n|Wasps]]`, by you and by the server.
 - If there's a space just before the last `|`, as in `[[Waggle dance | Nature]]`, and all that's in the brackets could be a title, it's read as that title, even a missing or given-up one. It has a label only if the part before the bar leads to a note, and the whole doesn't. The server writes a label with no space before its bar. Links that are already saved keep their meaning.
-- Text that an earlier release saved gains no labels until it's rewritten. If it shows `[[Bees|the bees#missing:n]]`, take off the `#missing:n`. Earlier releases can't open the data after the upgrade, so take a backup first.
+- Text that an earlier release saved gains no labels until it's rewritten. If it shows `[[Bees|the bees#missing:n]]`, take off the `#missing:n`.
 
 Code goes from a run of backticks to the next run of the same length in that paragraph, even across line breaks. It comes back exactly as typed, and makes no link, embed or backlink. A run without a partner is ordinary text. A backtick within a link's own brackets belongs to its title or label, and neither opens nor closes code.
 
@@ -83,6 +83,8 @@ Each message is a line of JSON. A device begins with `{"token":…,"seen":…}`,
 | `remove` | `paragraph` | Removes the versions that the device has seen |
 | `revert` | `note`, `revision` | Puts a note back as it was after that entry in its history |
 
+A moved paragraph follows `after`, wherever that has gone. But if it has since gone into a note that the paragraph is being taken out of, the paragraph goes to the end of `note`.
+
 A split, move or merge by a device that hadn't seen a note's deletion brings back the text that the deletion took from the paragraphs that it carries out of that note. A merge carries them all. Text that a `remove` or a `rewrite` replaced, or would have but for the deletion, doesn't come back. Nor does text that was deleted by a release that didn't keep it.
 
 Devices choose the ids of new notes and paragraphs, such as UUIDs. An id is 1 to 64 letters, digits, `-` and `_`, and can't be used again. A title is 1 to 200 bytes, with no `[`, `]`, `#` or ASCII control character, and no space at either end. A device leaves the rewriting of links to the server.
@@ -103,7 +105,7 @@ The server's messages have a `type` too:
 A device should show a batch of updates only once its `synced` has come, and that revision includes all of the device's own edits. That revision is then its `seen`. It may send 8 MiB of edits before it has to read. Only its last 10,000 edits can be confirmed again, so after a broken connection it should count those that it had sent below `next_number` as saved.
 
 ## History
-An edit adds an entry to each note whose title, text, order of paragraphs or being live it changes. A change that only shows through a link or an embed adds none. An entry has `revision`, `device`, `edit` (the edit's type) and `time` (the server's Unix seconds). It's never dropped, and takes room for the paragraphs that changed. On an upgrade, each live note gets one entry, with `edit` "start" and no `device`. Earlier releases can't open the data after that, so take a backup first.
+An edit adds an entry to each note whose title, text, order of paragraphs or being live it changes. A change that only shows through a link or an embed adds none. An entry has `revision`, `device`, `edit` (the edit's type) and `time` (the server's Unix seconds). It's never dropped, and takes room for the paragraphs that changed. On an upgrade, each live note gets one entry, with `edit` "start" and no `device`.
 
 A question has no `number` or `seen`, and changes nothing. Its answer has the same `type` and any `note`, and comes in order, after any updates that are due.
 
@@ -146,26 +148,28 @@ The proofs take the store's tables and the library's check of a token on trust. 
 - If the device has itself given that title to another note since, it means that one. Once the device renames, merges or deletes that one, the title goes back to a note that the device still shows under it.
 - But a title that a paragraph already showed keeps its note in that paragraph. Working out which links and titles the paragraph showed is only tested.
 - Any other title means a note that had it by the device's `seen`, or one that the device gave it to, or else makes a missing link. Where a missing link ends up is only tested, so it isn't proved that such a link never goes to an unrelated note.
+- A last step, before text is saved or put back, may give a link another target. It only does so if the link's note is recorded as one that was missing, and that a device which showed no link to it has supplied without the writer's knowledge. It keeps every label, and changes nothing else. Making that record, and the new target, are only tested.
 - A link is written back with the present title of its note, after any merges, or of the note that now holds its paragraph. `[[Title]]` by itself reads back as that title. For a title with a `|`, that's only proved if the device was sent it on a live note.
 - No edit merges any note but the one that it names, and a second merge of a note changes no note.
 - Only tested: which note a merge leads to, reading a link that has an id, and finding links and code in a longer text.
 
 **Proved about labels**
 - If a link is read as having a label, the label is exactly what follows its last `|`. It's stored, put back and written unchanged, whatever has happened to the link's note or paragraph.
-- `[[A|B]]` is only read as one title if a note had that title by the device's `seen`, or the device has given it to one. While a live note has it, a link to A with the label "B" is written with A's id.
-- Only tested: that a label is recognized as one, and what `[[A|B]]` means if that title was given offline or has been given up.
+- With no space before the bar, `[[A|B]]` is only read as one title if a note had that title by the device's `seen`, or the device has given it to one. While a live note has it, a link to A with the label "B" is written with A's id.
+- If `[[A | B]]` could be either, it has a label just when the device has known a note as "A" and none as "A | B", unless the link is already in the device's unsynced text for that paragraph.
+- Only tested: that a label is recognized as one, including one with a `#`, finding the links in that unsynced text, and what `[[A|B]]` means if that title was given offline or has been given up.
 
 **Proved about text**
 - After any edit, including a deletion, merge, split, move or revert, each text that another device wrote after the edit's `seen` is still in its paragraph, in a live note. Each paragraph is listed once, by its own note alone.
 - The step that rewrites or removes a paragraph drops just the versions that the device had seen, and keeps the new text that it's given.
 - A deletion keeps aside every version that it takes. A split, a move or a note's first merge brings those back in the paragraphs that it carries, unless its device had seen the deletion or is putting them in the deleted note. It changes no other text.
-- Only tested: that such a version stays aside until it's brought back, removed or rewritten, the order of paragraphs, which note an edit puts them in, and turning a stored note into a message. So it isn't proved that text taken out of a note survives that note's deletion, whichever arrives first.
+- Only tested: that such a version stays aside until it's brought back, removed or rewritten, the order of paragraphs, which note an edit puts them in, which paragraphs a deletion spares for having followed a neighbor, and turning a stored note into a message. So it isn't proved that text taken out of a note survives that note's deletion, whichever arrives first.
 
 **Proved about history**
 - Given the paragraphs that an edit changed, the history keeps exactly the versions that they had, with their devices and the notes that their links lead to. No later edit drops or changes those.
 - A paragraph's text at a revision is read from what was kept at its next change, or from its present text if there has been none.
 - A revert changes no text in another note, and takes no paragraph that another note shows.
-- The step that prepares old text to be put back keeps its words and embeds, and each link's note and label.
+- The step that prepares old text to be put back keeps its words and embeds, and each link's note and label. The last step for links, above, comes after it.
 - Only tested: finding the paragraphs that an edit changed, which edits add entries, a note's past title and order, the trash, turning the past into a message, which paragraphs a revert puts back, keeps or takes, and when it's refused. So it isn't proved that every confirmed text can be read back.
 
 **Proved about devices**
@@ -178,8 +182,9 @@ The proofs take the store's tables and the library's check of a token on trust. 
 **Checked on every edit:** the revision is below 2^53, no two live notes share a title, the history of titles, links and notes is never changed, a merge is never undone, a paragraph is listed once by its own note, and only a live note has text.
 
 **Only tested:** everything else, including embeds, backlinks and which updates are sent.
-- Random offline edits from three devices are compared with a model of what each meant. That covers titles, the order of paragraphs, conflicts, splits, merges, deletions, reverts, embeds, backlinks, the updates that are sent, the trash, and each note's entries and its past at every one. It draws links by title, in either case, by note and by paragraph, with and without labels, and titles that have a `|`, that have been given up, that a screen shows twice or that no note has had. After each edit, it tries every title on that device's screen.
-- Random edits around a deletion show that the text is the same whether it arrives before or after a split, move or merge.
-- Random texts show that code comes back as typed, also when embedded, and that no rename turns a link into code. Random titles with a `|` show that a link that's copied as it was sent keeps its note and its label.
+- Random offline edits from three devices are compared with a model of what each meant. That covers titles, the order of paragraphs, conflicts, splits, merges, deletions, reverts, embeds, backlinks, the updates that are sent, the trash, and each note's entries and its past at every one. It draws links by title, in either case, by note and by paragraph, with and without labels, and titles that have a `|` with or without a space, that have been given up, that a screen shows twice or that no note has had. After each edit, it tries every title on that device's screen.
+- Random edits around a deletion show that the text is the same whether it arrives before or after a split, move or merge, even one that follows a revert. Random moves on two devices, in every order that they can arrive, show that text which is moved out of a note survives its deletion.
+- A link is taken out and another is written in each of several ways, and a device that showed neither never supplies the second.
+- Random texts show that code comes back as typed, also when embedded, and that no rename turns a link into code. Random labels that look like parts of links come back as typed. Random titles with a `|` show that a link that's copied as it was sent keeps its note and its label.
 - Simulated crashes, disk faults and races show that a confirmed edit is kept, and is applied once, and that a revert is saved with its entry and never takes a rewrite that races with it. Simulated restores, and random switches among copies of the data, show that each copy believes the revisions that it sent and none that another made, and that links keep their titles when they're sent again.
 - test/large.py runs the built server with 5,000 notes, and with the largest notes and lines and the most labels that it allows. test/history.py reads the largest notes back and reverts them. test/backlog.py checks that 5,000 edits cost about the same offline as online.

@@ -6,28 +6,13 @@ Tried on the built server:
 - Each gap that README.md and NOTES.md name about links, labels, merges and reverts, and the largest and oddest notes.
 - A stranger, malformed lines, a repeat, two writers at once, two servers on one folder, a restore through a symbolic link, and a journal cut short. Upgrades weren't tried.
 
-### Bugs
-Each case begins on a new server. The laptop has seen all that came before its edits, unless the case says otherwise.
-
-**1. Text that's split out offline is swapped for an older draft, if another device's deletion arrives first.**
-- Input: the laptop creates Bees with q "draft" (R1), splits q into Stings, rewrites q to "final" (R3), and deletes Stings. The tablet, at `seen` R3, reverts Bees to R1, and then splits q into Keep.
-- Right answer: Keep has "final". By rule 8, text that's taken out of a note survives another device's deletion of that note, whichever arrives first. On the tablet, Stings still showed q, so its revert left q there.
-- What it did: both edits were confirmed, and Keep has only "draft". "final" is left only in Stings's past. If the deletion arrives last, Keep has "final".
-- NOTES.md says that a revert takes a paragraph back from a note in the trash, and that a split then doesn't bring its text back. If that's meant to cover a device that hadn't seen the deletion, it contradicts rule 8.
-
-**2. A missing link goes to an unrelated note, if an earlier link to that title was once written and taken out.**
-- Input: the laptop creates Log with r `[[Mercury]]`, and rewrites r to "nothing" (R2). The tablet signs in for the first time, so it's sent no link at all. The laptop creates Sky with q `[[Mercury|the planet]]`. The tablet, at `seen` R2, creates Mercury with "a metal", and renames it to Quicksilver.
-- Right answer: q stays `[[Mercury#missing:N|the planet]]`, as it does if r never had a link. NOTES.md says that a note made without knowing of the link is unrelated, and rule 1 that a link never switches to one.
-- What it did: q is `[[Quicksilver|the planet]]`, and Quicksilver's backlinks have Sky. The same happens if Sky arrives last, at `seen` R2.
-
 ### Gaps for the owner to decide
 Each was seen, and each follows the rules as they're written.
-- **Wording with a `#` can be lost.** `[[Bees|hive #3]]` has no label, and is a link to the paragraph whose id is `3`. If Taxes has one, it comes back as `[[Taxes#3]]`. With no such paragraph, `[[Bees|hive #4]]` loses its space, and doesn't link to Bees.
-- **A label can be taken for a title.** With a note "Bees|Wasps", `[[Bees|WASPS]]` links to that note, and becomes `[[Both]]` when it's renamed. This is the open question in NOTES.md.
-- **A title can be taken for a label.** Write `[[P(A|B)]]`, and then create the note "P(A|B)". The link stays `[[P(A#missing:N|B)]]`.
+- **A label can be taken for a title.** With a note "Bees|Wasps", `[[Bees|WASPS]]` links to that note, and becomes `[[Both]]` when it's renamed.
+- **A title can be taken for a label.** Write `[[P(A|B)]]`, and then create the note "P(A|B)". The link stays `[[P(A#missing:N|B)]]`, as README.md's Limits say.
 - **An old title never lapses.** Rename Meeting to Budget. At any later time, write `[[Meeting|today]]`, and then create Meeting. The link is `[[Budget|today]]`.
 - **A pasted link can switch notes,** as README.md's Limits say. A label makes that harder to notice.
-- **A note can come back from the trash empty.** If the laptop makes the revert in bug 1, and later reverts Stings to R3, Stings has no text, though `past` shows "final".
+- **A note can come back from the trash empty.** The laptop creates Bees with q "draft" (R1), splits q into Stings, rewrites q to "final" (R3), deletes Stings, and reverts Bees to R1. If it later reverts Stings to R3, Stings has no text, though `past` shows "final".
 - **A second merge is confirmed, and saves nothing.** The laptop merges Inbox into Bees and deletes Bees. The tablet's offline merge of Inbox into Taxes leaves Taxes empty, and Inbox's text is only in the trash.
 - **A full note can refuse text, or its own past.** The second of two conflicting 3 MB rewrites gets `too_large`. So does a revert to an entry that filled the note, once another paragraph has been added.
 - **Text about brackets can be changed.** ``Type `[[`, a title and ]] to link`` comes back as ``Type `[[`, a title and#missing:N]] to link``.
@@ -35,7 +20,7 @@ Each was seen, and each follows the rules as they're written.
 Also noticed: 1,000 merges, each of the last result into the next note, took 62 s, with one link in each note. Merging the same notes straight into one took 0.9 s.
 
 ## 2027-01-08, at e8c85a2
-This review looked where the one above didn't, whose bugs are still open. Tried on the built server:
+This review looked where the one above didn't. Tried on the built server:
 - Upgrades: 600 random runs of offline edits that began on one of five earlier releases, and passed through up to two more. Text, backlinks, repeats, the past and the trash all carried over. The two earlier releases that were tried on today's data refused it, and left it whole.
 - 1,364 pairings of one device's moves, splits and merges before a deletion with another's attempt to take text out of that note.
 - Long backlogs, long notes, thousands of notes with one title, tangled embeds, unusual Unicode titles, and Markdown that looks like links.
@@ -45,17 +30,12 @@ This review looked where the one above didn't, whose bugs are still open. Tried 
 ### Bugs
 Each case begins on a new server.
 
-**1. A paragraph that's moved to safety is lost with its old note, if the paragraph that it was put after went into that note.**
-- Input: the laptop creates Scratch with p "my proof", and Keep with a "intro" and q "junk" (R2). It moves q into Scratch, and deletes Scratch, listing q and p. The tablet, at `seen` R2, moves p to the end of Keep, so with `note` Keep and `after` q.
-- Right answer: Keep has "intro" and "my proof". By rule 8, text that's taken out of a note survives another device's deletion of that note, whichever arrives first. NOTES.md excepts only a move within a note, and the tablet's move was from Scratch to Keep.
-- What it did: the move was confirmed, and Keep has only "intro". p is in no live note, and can only be read in Scratch's past. The same happens if the move arrives between the laptop's two edits. If it arrives before both, or has `after` a, Keep has p.
-
-**2. Pasting a long text into a note takes minutes, and writes gigabytes.**
+**1. Pasting a long text into a note takes minutes, and writes gigabytes.**
 - Input: create Readings with no paragraphs. Then send 20,000 inserts, each after the last, with UUIDs for ids and a line such as "2027-01-08 hive 3: 17 g". That's 0.5 MB of text, and well within a note's limit. No edit adds several new paragraphs to an existing note.
 - Right answer: seconds. The same inserts spread over notes of 20 paragraphs took 11 s and wrote 47 MB. As one `create`, the text took 0.2 s.
 - What it did: it took 441 s, and wrote 11 GB. With 5,000 inserts, it took 21 s and wrote 700 MB.
 
-**3. A link to a note that its device has just brought back goes to another note.**
+**2. A link to a note that its device has just brought back goes to another note.**
 - Input: the laptop creates Bees with p "dance" (R1). The tablet, at `seen` R1, deletes it, creates another Bees, and renames that to Wasps. Still at R1, it undoes the deletion by rewriting p to "dance", and creates Log with `[[Bees]]`.
 - Right answer: `[[Bees]]`, by rule 1. NOTES.md says that writing in a deleted note brings it back, so that's the one note with this title, on the tablet and on the server.
 - What it did: Log has `[[Wasps]]`, and is in Wasps's backlinks. The link is right if the tablet syncs before writing it, or brings the note back by a revert.
