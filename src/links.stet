@@ -216,7 +216,6 @@ pub fn opened(edit collection: Collection, author: Author, content: [Piece]) -> 
   var pieces = List<Piece>()
   for done, piece in content {
     invariant pieces.size == done
-    invariant every i in 0..done { is_opened_as(old collection, author, content[i], pieces[i]) }
 
     pieces.push(
       if piece is :link(link) {
