@@ -5,8 +5,7 @@ part of collection
 // Returns the placeholder for a link that the author writes to a title that has no note.
 fn Collection.placeholder_for(edit self, author: Author, title: Title) -> NoteId {
   shown = @placeholders_known_to(author, title)
-    .first_where(id => { @shows_link_to(author, id) and not @is_closed_to(author, id) })
-
+    .first_where(id => @shows_link_to(author, id) and not @is_closed_to(author, id))
   if shown is some(id) { return id }
 
   id = names.placeholder_id(@notes.size())

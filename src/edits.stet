@@ -168,6 +168,8 @@ fn create(edit collection: Collection, author: Author, request: Create) {
 
 fn insert(edit collection: Collection, author: Author, request: Insert) {
   to = place(collection, request.note, request.after)
+
+  // Its device shows it in the note that's named, wherever its neighbor takes it.
   if request.after is some(neighbor)
       and collection.home_of(neighbor) != collection.successor(request.note) {
     collection.record_carry(author, [request.paragraph], request.note)

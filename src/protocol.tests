@@ -515,7 +515,7 @@ const common_titles: List<Title> = [
   "A", "a", "B", "b", "C", "D", "A (2)", "a (2)", "A|B", "a|b", "A | B", "New 3 | B",
 ]
 
-// The first three make another title when they follow "A".
+// The first three can make another title when they follow "A".
 const labels: List<Text> = ["B", "b", "B (2)", " B", " mÿ  Words ", "B #p1"]
 
 type Action = create | rename | split | merge | delete | insert | rewrite | move | remove | revert
