@@ -1,9 +1,5 @@
 import ./helpers as do { Desk }
 
-fn Desk.backlinks(self, id: NoteId) -> Text {
-  of(@state.collection, id).map(backlink => Text(backlink.title)).join(", ")
-}
-
 fn Desk.last_backlinks_sent(self) -> List<NoteId> {
   @state.feed.backlinks_since(@state.revision - 1)
 }

@@ -1,10 +1,11 @@
 // A State with two devices, for tests that need no connection.
 import format
 import server/saved_state
+import ./backlinks
 import ./edits { Create, Delete, Edit, Insert, Merge, Move, Remove, Rename, Revert, Split, Writing }
 import ./links
 import ./names { NoteId, ParagraphId, Title }
-import ./questions { PastQuestion }
+import ./questions { PastQuestion, TrashedNote }
 import ./stamps { Device, Revision }
 import ./state { State, Submission }
 import ./views { ParagraphView }
@@ -87,6 +88,13 @@ pub fn Desk.shown(self, id: NoteId) -> List<Text> {
   view = views.note_view(@state.collection, id)
   view.paragraphs.flat_map(paragraph => paragraph.versions.filter_map(version => version.shown))
 }
+
+// Returns the titles of the notes that link to this one, as "Diary, Log".
+pub fn Desk.backlinks(self, id: NoteId) -> Text {
+  backlinks.of(@state.collection, id).map(backlink => Text(backlink.title)).join(", ")
+}
+
+pub fn Desk.trash(self) -> List<TrashedNote> { questions.trash_view(@state).notes }
 
 // Returns a note's entries, newest first, each as "2 laptop rename".
 pub fn Desk.entries(self, id: NoteId) -> List<Text> {

@@ -1,4 +1,3 @@
-import ./backlinks
 import ./helpers as do { Desk }
 import ./names { Title }
 import ./stamps { Device }
@@ -211,7 +210,7 @@ test "a link that had been taken out doesn't make a device know of a later one" 
   for desk in crossings_of_mercury("nothing") {
     expect desk.read("s").starts_with("Sky: [[Mercury#missing:~")
     expect desk.read("s").ends_with("|the planet]]")
-    expect backlinks.of(desk.state.collection, "m").is_empty()
+    expect desk.backlinks("m") == ""
     expect desk.past("l", 1) == "Log: [[Quicksilver]]"
   }
 }
@@ -219,7 +218,7 @@ test "a link that had been taken out doesn't make a device know of a later one" 
 test "a link that both devices still showed does" {
   for desk in crossings_of_mercury("still [[Mercury]]") {
     expect desk.read("s") == "Sky: [[Quicksilver|the planet]]"
-    expect backlinks.of(desk.state.collection, "m").map(it => it.note) == ["l", "s"]
+    expect desk.backlinks("m") == "Log, Sky"
   }
 }
 
@@ -371,7 +370,7 @@ test "a backtick in a title doesn't turn its link into code" {
   desk.laptop(do.rewrite("j1", "6` from [[Hawai`i]]"))
   desk.laptop(do.rename("a", "Maui"))
   expect desk.read("j") == "Journal: 6` from [[Maui]]"
-  expect backlinks.of(desk.state.collection, "a").map(it => it.note) == ["j"]
+  expect desk.backlinks("a") == "Journal"
 }
 
 // The parts of a text. Outside code, one reads as `linked`, with its note's title in place of "@".
@@ -424,7 +423,7 @@ test "through renames and rewrites, code stays as typed and every other link sta
     expect desk.read("j") == "Journal: {text}"
     expect desk.shown("j").size == if expected.contains("![[@") { 1 } else { 0 }
     expect desk.shown("e") == [expected.replace("![[@#a1]]", "one").replace("@", title)]
-    expect backlinks.of(desk.state.collection, "a").size == if expected.has('@') { 1 } else { 0 }
+    expect desk.backlinks("a") == if expected.has('@') { "Journal" } else { "" }
     desk.laptop(do.rewrite("j1", text))
   }
 }
@@ -436,7 +435,7 @@ test "a label stays as it was typed when its note is renamed" {
   desk.laptop(do.rewrite("j1", "many [[bees|bees]] fly, [[Bees|THEY  hum ]], see [[bees]]"))
   desk.laptop(do.rename("a", "Apis"))
   expect desk.read("j") == "Journal: many [[Apis|bees]] fly, [[Apis|THEY  hum ]], see [[Apis]]"
-  expect backlinks.of(desk.state.collection, "a").map(it => it.note) == ["j"]
+  expect desk.backlinks("a") == "Journal"
 }
 
 test "a labeled link that was written offline leads to the note that was meant" {
@@ -445,7 +444,7 @@ test "a labeled link that was written offline leads to the note that was meant" 
   desk.laptop(do.create("b", "Bees"))
   desk.tablet(do.create("l", "Log", ["[[Bees|the bees]] [[Any#note:a|them]]"]))
   expect desk.read("l") == "Log: [[Apis|the bees]] [[Apis|them]]"
-  expect backlinks.of(desk.state.collection, "b").is_empty()
+  expect desk.backlinks("b") == ""
 }
 
 test "a label stays while its note is missing, written and deleted" {
@@ -483,7 +482,7 @@ test "a label may have a # after a space, and any other # still begins an id" {
   expect desk.read("l")
     == "Log: [[Apis|hive #3]] ![[Apis#b1|fig #4]] / [[Bayes#p1]] [[Bees|C#]] / [[Apis|hive #4]]"
   expect desk.shown("l") == ["[[Apis|hive #3]] dance"]
-  expect backlinks.of(desk.state.collection, "t").is_empty()
+  expect desk.backlinks("t") == ""
 }
 
 // Most of these would mean something in another part of a link.

@@ -1,10 +1,7 @@
-import ./backlinks
 import ./edits { Edit }
 import ./helpers as do { Desk }
 import ./questions { TrashedNote }
 import ./views
-
-fn Desk.trash(self) -> List<TrashedNote> { questions.trash_view(@state).notes }
 
 fn Desk.writers(self, id: ParagraphId) -> List<Text> {
   @state.collection.paragraph(id).versions.map(version => Text(version.stamp.device))
@@ -35,7 +32,7 @@ test "a link that's put back leads to the note that it was written for" {
   desk.laptop(do.create("d", "Draft"))
   desk.laptop(do.revert("l", 2))
   expect desk.read("l") == "Log: see [[Paper]]"
-  expect ["p", "d"].map(id => backlinks.of(desk.state.collection, NoteId(id)).size) == [1, 0]
+  expect [desk.backlinks("p"), desk.backlinks("d")] == ["Log", ""]
 
   // The laptop goes on writing before it hears from the server.
   desk.submit("laptop", 5, do.rewrite("l1", "see [[Paper]], not [[Draft]]"))
