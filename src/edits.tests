@@ -115,6 +115,33 @@ test "a second merge of a note is confirmed, and changes no note" {
   expect desk.last_texts_sent().is_empty()
 }
 
+test "a second merge brings back no deleted text, but a split after it does" {
+  var desk = Desk.new()
+  desk.laptop(do.create("i", "Inbox", ["idea"]))
+  desk.laptop(do.create("b", "Bees"))
+  desk.laptop(do.create("t", "Taxes"))
+  desk.sync_tablet()
+  desk.laptop(do.merge("i", "b"))
+  desk.laptop(do.delete("b", ["i1"]))
+  desk.tablet(do.merge("i", "t"))
+  expect [desk.read("i"), desk.read("b"), desk.read("t")] == ["gone", "gone", "Taxes: "]
+
+  desk.tablet(do.split(["i1"], "k", "Keep"))
+  expect desk.read("k") == "Keep: idea"
+  expect desk.trash().map(it => (it.note, it.merged_into)) == [("b", none), ("i", "b")]
+}
+
+test "a merge of a note into itself is confirmed, and changes nothing" {
+  var desk = Desk.new()
+  desk.laptop(do.create("b", "Bees", ["dance"]))
+  desk.laptop(do.create("l", "Log", ["[[Bees]]"]))
+  desk.laptop(do.merge("b", "b"))
+  expect desk.entries("b") == ["1 laptop create"] and desk.trash().is_empty()
+
+  desk.laptop(do.rename("b", "Apis"))
+  expect [desk.read("b"), desk.read("l")] == ["Apis: dance", "Log: [[Apis]]"]
+}
+
 test "deleting a note spares what the device hadn't seen in it" {
   var desk = desk_with_bees()
   desk.laptop(do.insert("a", "a2", "new", "three"))
@@ -363,6 +390,23 @@ test "a paragraph that follows its neighbor survives if that note is merged into
   for desk in desk_with_scratch().every_crossing(tidying, [do.move(["s1"], "k", "k2")]) {
     expect desk.texts_of("s1") == ["my proof"] and desk.texts_of("k2").is_empty()
   }
+}
+
+test "a moved paragraph follows its neighbor before that's merged back, and parts from it after" {
+  var desk = desk_with_scratch()
+  rescue = do.move(["s1"], "k", "k2")
+  is_before_merge = each(true, false)
+  desk.submit("laptop", 2, do.split(["k2"], "o", "Other"))
+  if is_before_merge { desk.tablet(rescue) }
+  desk.submit("laptop", 2, do.merge("o", "s"))
+  if not is_before_merge { desk.tablet(rescue) }
+  desk.submit("laptop", 2, do.delete("s", ["s1", "k2"]))
+  expect [desk.read("s"), desk.read("k"), desk.read("o")]
+    == if is_before_merge {
+      ["Scratch: my proof", "Keep: intro", "gone"]
+    } else {
+      ["gone", "Keep: intro / my proof", "gone"]
+    }
 }
 
 test "so does one that's moved to safety, and follows a neighbor back after its device has synced" {

@@ -222,6 +222,31 @@ test "a link that both devices still showed does" {
   }
 }
 
+test "a device that still showed a missing link keeps it for its own note, and not another's" {
+  var desk = Desk.new()
+  desk.laptop(do.create("l", "Log", ["[[Mercury]]"]))
+  missing_link = desk.texts_of("l1")[0]
+  desk.laptop(do.rewrite("l1", "nothing"))
+  desk.sync_tablet()
+  desk.tablet(do.create("m", "Mercury"))
+  desk.submit("phone", 1, do.create("p", "Mercury"))
+  desk.submit("phone", 1, do.create("s", "Sky", [missing_link]))
+  expect desk.read("s") == "Sky: [[Mercury (2)]]"
+  expect [desk.backlinks("p"), desk.backlinks("m")] == ["Sky", ""]
+  expect desk.past("l", 1) == "Log: [[Mercury]]"
+}
+
+test "a revert that gives a note its old title supplies a missing link to that title" {
+  var desk = Desk.new()
+  desk.laptop(do.create("e", "Elk", ["antlers"]))
+  desk.laptop(do.rename("e", "Deer"))
+  desk.tablet(do.create("l", "Log", ["[[Elk|an elk]]"]))
+  expect desk.read("l") == "Log: [[Elk#missing:~2|an elk]]"
+
+  desk.laptop(do.revert("e", 1))
+  expect desk.read("l") == "Log: [[Elk|an elk]]" and desk.backlinks("e") == "Log"
+}
+
 // How a link leaves Log, and how another comes to be written.
 type Exit = rewrite | remove | delete | delete_and_restore
 type Entrance = by_title | by_id | in_place | revert

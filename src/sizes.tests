@@ -21,6 +21,20 @@ test "deleted text takes no room until it's brought back" {
   expect desk.tablet(do.move(["b1"], "a", none)) succeeds
 }
 
+test "a conflicting rewrite that doesn't fit is saved once its device has made room" {
+  var desk = Desk.new()
+  (laptops, tablets) = ("l".repeat(1_500_000), "t".repeat(1_500_000))
+  desk.laptop(do.create("b", "Big", ["x", "q".repeat(2_000_000)]))
+  desk.sync_tablet()
+  desk.laptop(do.rewrite("b1", laptops))
+  expect desk.tablet(do.rewrite("b1", tablets)) fails :too_large
+  expect desk.state.receipts.next_number("tablet") == 1
+
+  desk.tablet(do.split(["b2"], "o", "Other"))
+  desk.tablet(do.rewrite("b1", tablets))
+  expect desk.texts_of("b1") == [laptops, tablets]
+}
+
 test "a revert is refused if the old text doesn't fit beside what has been moved in" {
   var desk = Desk.new()
   desk.laptop(do.create("a", "Large", ["x".repeat(3 << 20)]))
