@@ -80,6 +80,6 @@ test "a device is shown the links in all the versions that one edit wrote" {
   }
 
   reader = each(author_at(5), Author { stamp: Stamp { device: "tablet", revision: 5 }, seen: 3 })
-  shown = collection.links_shown_to(reader, "p")
+  shown = collection.links_shown_to(reader, "p").notes_by_title()
   expect shown.size == 2 and shown.get("bees") == "a" and shown.get("ants") == "b"
 }

@@ -6,68 +6,103 @@ part of collection
 // The links in what one edit wrote in a paragraph, which are kept once that's replaced or removed.
 data VersionLinks { stamp: Stamp, links: List<Link>, absences: List<Absence> = [] }
 
-// Returns the notes that the author's copy of this paragraph links to, by the titles that it shows.
-pub fn Collection.links_shown_to(self, author: Author, id: ParagraphId) -> Map<TitleKey, NoteId> {
+// A link as a device shows it.
+pub data ShownLink { title: TitleKey, label: Label?, note: NoteId }
+
+// The links in a device's copy of a paragraph. That copy is a draft if the device has written it
+// since it last heard from the server.
+pub data ShownLinks { links: List<ShownLink> = [], is_draft: Bool = false }
+
+pub fn ShownLinks.notes_by_title(self) -> Map<TitleKey, NoteId> {
+  claim every link in @links { result.has(link.title) }
+  claim every title, note in result {
+    any link in @links { link.title == title and link.note == note }
+  }
+
+  Map.of(@links, link => (link.title, link.note))
+}
+
+// A draft has the titles that were typed, and any other copy has those that the server sent. A link
+// is left out if only its id says which note it means.
+pub fn Collection.links_shown_to(self, author: Author, id: ParagraphId) -> ShownLinks {
   spec versions = @versions_known_to(author, id)
 
   // A title only stands for a note that the author knew this paragraph to link to.
-  claim every _, note in result {
+  claim every shown in result.links {
     any version in versions {
-      any link in version.links { link.note == note }
+      any link in version.links { link.note == shown.note }
     }
   }
 
-  // Unless it has rewritten the paragraph since, each link is found by the title that it was sent.
+  // Unless it has rewritten the paragraph since, each link has the title that it was sent.
   claim if every version in versions { version.stamp.revision <= author.seen } {
     every version in versions {
-      every link in version.links { @is_found_by_title(result, author.seen, link) }
+      every link in version.links { @is_found_by_title(result.links, author.seen, link) }
     }
   }
 
-  // If it has, each link in its last text is found by the title that it typed.
+  // If it has, each link in its last text has the title that it typed.
   claim every draft in versions {
     if draft.stamp.revision > author.seen and every other in versions {
       other == draft or other.stamp.revision < draft.stamp.revision
     } {
-      every link in draft.links {
-        if link.typed is some(typed) {
-          result.get(typed) is some(note) and has_typed_link(draft.links, typed, note)
-        }
-      }
+      are_as_typed(result.links, draft.links)
     }
   }
 
   known = @versions_known_to(author, id)
-  latest = known.max_by(version => version.stamp.revision) else return Map()
+  latest = known.max_by(version => version.stamp.revision) else return ShownLinks {}
+  if latest.stamp.revision > author.seen {
+    return ShownLinks { links: as_typed(latest.links), is_draft: true }
+  }
 
-  // Its own text stays as it was typed until it hears from the server.
-  if latest.stamp.revision > author.seen { return by_typed_title(latest.links) }
-  @by_title_at(author.seen, known.flat_map(version => version.links))
+  ShownLinks { links: @as_sent(author.seen, known.flat_map(version => version.links)) }
 }
 
-// Returns the keys of the title and any label that each link has in that copy.
-pub fn Collection.wordings_shown_to(
+fn as_typed(links: [Link]) -> List<ShownLink> {
+  claim are_as_typed(result, links)
+
+  links.filter_map(link => ShownLink { title: try link.typed, label: link.label, note: link.note })
+}
+
+// Each title that was typed is shown, and only on a note that it was typed for.
+spec fn are_as_typed(shown: [ShownLink], links: [Link]) -> Bool {
+  has_each = every link in links {
+    link.typed is none or any each in shown { link.typed == each.title }
+  }
+
+  has_each and every each in shown {
+    any link in links { link.typed == each.title and link.note == each.note }
+  }
+}
+
+fn Collection.as_sent(self, revision: Revision, links: [Link]) -> List<ShownLink> {
+  claim every link in links { @is_found_by_title(result, revision, link) }
+  claim every shown in result {
+    any link in links { link.note == shown.note }
+  }
+
+  var sent = List<ShownLink>()
+  for link in links {
+    invariant every shown in sent { @title_at(revision, shown.note) == shown.title }
+
+    title = @title_at(revision, link.note) else continue
+    sent.push(ShownLink { title, label: link.label, note: link.note })
+  }
+
+  sent
+}
+
+// The title that the link had then is shown, and only on notes that had it.
+spec fn Collection.is_found_by_title(
   self,
-  author: Author,
-  id: ParagraphId,
-) -> Set<(TitleKey, TitleKey?)> {
-  known = @versions_known_to(author, id)
-  latest = known.max_by(version => version.stamp.revision) else return Set()
-  is_as_typed = latest.stamp.revision > author.seen
-  links = if is_as_typed { latest.links } else { known.flat_map(version => version.links) }
-  Set.of(links.filter_map(link => {
-    title = if is_as_typed { link.typed } else { @title_at(author.seen, link.note) }
-    (try title, link.label.map(label => names.label_key(label)))
-  }))
-}
-
-// Returns the title's key and the label of each link in that copy, if it's still as the author
-// typed it.
-pub fn Collection.drafted_by(self, author: Author, id: ParagraphId) -> Set<(TitleKey, Label?)> {
-  known = @versions_known_to(author, id)
-  latest = known.max_by(version => version.stamp.revision) else return Set()
-  if latest.stamp.revision <= author.seen { return Set() }
-  Set.of(latest.links.filter_map(link => (try link.typed, link.label)))
+  shown: [ShownLink],
+  revision: Revision,
+  link: Link,
+) -> Bool {
+  key = @title_at(revision, link.note) else return true
+  is_shown = any each in shown { each.title == key }
+  is_shown and every each in shown { each.title != key or @title_at(revision, each.note) == key }
 }
 
 // Returns the versions that the author has had, and hasn't heard the server replace. It looks no
@@ -89,44 +124,6 @@ fn Collection.versions_known_to(self, author: Author, id: ParagraphId) -> List<V
   }
 
   known
-}
-
-fn by_typed_title(links: [Link]) -> Map<TitleKey, NoteId> {
-  claim every link in links {
-    if link.typed is some(typed) { result.has(typed) }
-  }
-
-  claim every typed, note in result { has_typed_link(links, typed, note) }
-
-  Map.of_pairs(links.filter_map(link => link.typed.map(key => (key, link.note))))
-}
-
-spec fn has_typed_link(links: [Link], typed: TitleKey, note: NoteId) -> Bool {
-  any link in links { link.typed == typed and link.note == note }
-}
-
-fn Collection.by_title_at(self, revision: Revision, links: [Link]) -> Map<TitleKey, NoteId> {
-  claim every link in links { @is_found_by_title(result, revision, link) }
-  claim every _, note in result {
-    any link in links { link.note == note }
-  }
-
-  var shown = Map<TitleKey, NoteId>()
-  for link in links {
-    if @title_at(revision, link.note) is some(key) { shown[key] = link.note }
-  }
-
-  shown
-}
-
-spec fn Collection.is_found_by_title(
-  self,
-  shown: Map<TitleKey, NoteId>,
-  revision: Revision,
-  link: Link,
-) -> Bool {
-  key = @title_at(revision, link.note) else return true
-  shown.get(key) is some(note) and @title_at(revision, note) == key
 }
 
 // Returns the title that a link to this note had at that revision, if the note was live.

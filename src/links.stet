@@ -1,5 +1,6 @@
 // Turns the titles in a device's text into ids as it's saved, and the ids back into present titles
 // as it's sent. So a rename changes no stored paragraph.
+import ./bars
 import ./collection { Collection, Heading }
 import ./markup { link_text, Mark, Titled }
 import ./names { Label, NoteId, ParagraphId, Title, TitleKey, title_key }
@@ -13,24 +14,19 @@ pub fn resolve(
   id: ParagraphId,
   text: Str,
 ) -> List<Piece> {
+  spec was_shown = (old collection).links_shown_to(author, id)
   claim collection.records_headings(old collection, author.stamp.revision)
-  claim if parse_as_meant(old collection, author, id, text) returns marks {
+  claim if bars.parse_as_meant(old collection, author, was_shown, text) returns marks {
     result.size == marks.size and every i, mark in marks {
       if mark is :title(titled) {
         result[i] is :link(link)
-          and is_meant(
-            old collection,
-            author,
-            (old collection).links_shown_to(author, id),
-            titled,
-            link,
-          )
+          and is_meant(old collection, author, was_shown.notes_by_title(), titled, link)
       }
     }
   }
 
   // Each link is stored with the label that it was typed with.
-  claim if parse_as_meant(old collection, author, id, text) returns marks {
+  claim if bars.parse_as_meant(old collection, author, was_shown, text) returns marks {
     result.size == marks.size and every i, mark in marks { keeps_label(mark, result[i]) }
   }
 
@@ -39,15 +35,16 @@ pub fn resolve(
   claim if (old collection).is_sound() { collection.is_sound() }
 
   shown = collection.links_shown_to(author, id)
+  shown_notes = shown.notes_by_title()
+  parsed = bars.parse_as_meant(collection, author, shown, text)
   var content = List<Piece>()
-  parsed = parse_as_meant(collection, author, id, text)
   for done, mark in parsed {
     invariant content.size == done
     invariant every i in 0..done { keeps_label(parsed[i], content[i]) }
     invariant collection.keeps_meanings(old collection, author)
     invariant every i in 0..done {
       if parsed[i] is :title(titled) {
-        content[i] is :link(link) and is_meant(old collection, author, shown, titled, link)
+        content[i] is :link(link) and is_meant(old collection, author, shown_notes, titled, link)
       }
     }
 
@@ -57,7 +54,7 @@ pub fn resolve(
         :link(Link { note, label: titled.label })
       :title(titled) | :missing(_, titled) => {
         typed = title_key(titled.title)
-        note = shown.get(typed) else collection.target_for(author, titled.title)
+        note = shown_notes.get(typed) else collection.target_for(author, titled.title)
         :link(Link { note, typed, label: titled.label })
       }
       :pinned(note, label, as_typed) => if collection.notes.has(note) {
@@ -80,89 +77,6 @@ spec fn keeps_label(mark: Mark, piece: Piece) -> Bool {
     :words(words) => mark is :words(typed) | :pinned(_, _, typed) and words == typed
     :link(link) => link.label == mark.label()
     :passage(passage) | :embed(passage) => passage.label == mark.label()
-  }
-}
-
-// Parses a paragraph's new text, and chooses the reading of each [[A|B]] that its author meant.
-fn parse_as_meant(
-  collection: Collection,
-  author: Author,
-  id: ParagraphId,
-  text: Str,
-) -> List<Mark> {
-  claim if markup.parse(text) returns parsed {
-    result.size == parsed.size and every i, mark in parsed {
-      is_reading_of(collection, author, collection.drafted_by(author, id), mark, result[i])
-    }
-  }
-
-  marks = markup.parse(text)
-  if not marks.any(mark => mark is :ambiguous(_, _)) { return marks }
-
-  (shown, drafted) = (collection.wordings_shown_to(author, id), collection.drafted_by(author, id))
-  marks.map(mark => {
-    :ambiguous(whole, labeled) = mark else return mark
-    key = title_key(whole)
-
-    // A title that's given offline doesn't take over a labeled link that was already there.
-    was_labeled = not shown.has((key, none))
-      and shown.has((title_key(labeled.title), labeled.label.map(label => names.label_key(label))))
-    is_whole = collection.was_sent_title(author, key)
-      or if has_spaced_bar(whole) {
-        is_page_title(collection, author, drafted, key, labeled)
-      } else {
-        collection.has_given_title(author, key) and not was_labeled
-      }
-
-    :title(if is_whole { Titled { title: whole } } else { labeled })
-  })
-}
-
-// Web pages have titles like "A | B". The server never writes a label after a space.
-fn has_spaced_bar(title: Title) -> Bool { title.cut_last('|').0.ends_with(" ") }
-
-// Whether [[A | B]] is one title. A link that's already in the author's draft keeps its reading.
-fn is_page_title(
-  collection: Collection,
-  author: Author,
-  drafted: Set<(TitleKey, Label?)>,
-  whole: TitleKey,
-  labeled: Titled,
-) -> Bool {
-  part = title_key(labeled.title)
-  if drafted.has((whole, none)) { return true }
-  if drafted.has((part, labeled.label)) { return false }
-  collection.leads_to_note(author, whole) or not collection.leads_to_note(author, part)
-}
-
-// A title that the author was sent is never cut short to make a label. Nor is a label ever taken
-// for part of a title that the author didn't know, unless there's a space before its bar.
-spec fn is_reading_of(
-  collection: Collection,
-  author: Author,
-  drafted: Set<(TitleKey, Label?)>,
-  mark: Mark,
-  chosen: Mark,
-) -> Bool {
-  :ambiguous(whole, labeled) = mark else return chosen == mark
-  (key, part) = (title_key(whole), title_key(labeled.title))
-  :title(titled) = chosen else return false
-  is_whole = titled == Titled { title: whole }
-  if not is_whole and titled != labeled { return false }
-  if not collection.namings_match_keys() { return true }
-  if collection.had_sent(author, key) { return is_whole }
-  if not whole.cut_last('|').0.ends_with(" ") {
-    return titled == labeled or collection.knew(author, key)
-  }
-
-  // A link in the author's draft keeps its reading. Any other has a label if just its part is
-  // known.
-  if drafted.has((key, none)) { return is_whole }
-  if drafted.has((part, labeled.label)) { return titled == labeled }
-  if collection.knew(author, part) and not collection.knew(author, key) {
-    titled == labeled
-  } else {
-    is_whole
   }
 }
 
