@@ -4,6 +4,7 @@ import json { Json }
 import ./collection { Collection, Place }
 import ./history { Cause, History }
 import ./links
+import ./missing_links
 import ./names { NoteId, ParagraphId, Title }
 import ./refusal { Refusal }
 import ./reverts
@@ -189,7 +190,7 @@ fn write(edit collection: Collection, author: Author, id: ParagraphId, text: Tex
 
   check_paragraph(collection, id)
   content = links.resolve(edit collection, author, id, text)
-  opened = links.opened(edit collection, author, content)
+  opened = missing_links.opened(edit collection, author, content)
   collection.rewrite(author, id, [opened])
 }
 

@@ -1,9 +1,10 @@
 // Puts each embedded paragraph's text in the place of its embed.
 import ./collection { Collection }
-import ./links
+import ./comparison
 import ./names { ParagraphId }
 import ./paragraphs { Piece }
 import ./sizes
+import ./spelling
 
 const max_depth_of_embeds = 100
 
@@ -26,7 +27,7 @@ pub fn Expander.expand(
     text.add(match piece {
       // allow(may-not-terminate): each level adds to `open`, whose size is limited.
       :embed(passage) => @embedded_text(collection, passage.paragraph)
-      :words(_) | :link(_) | :passage(_) => links.spell_piece(collection, piece)
+      :words(_) | :link(_) | :passage(_) => spelling.spell_piece(collection, piece)
     })
   }
 
@@ -41,7 +42,7 @@ fn Expander.embedded_text(edit self, collection: Collection, id: ParagraphId) ->
   if size > @room { return "[embed too large]" }
   @room -= size
 
-  versions = links.distinct_versions(collection, collection.paragraph(id).versions)
+  versions = comparison.distinct_versions(collection, collection.paragraph(id).versions)
   match versions.map(version => @expand(collection, id, version.content)) {
     [] => "[removed paragraph]"
     [text] => text

@@ -3,9 +3,9 @@ import format
 import server/saved_state
 import ./backlinks
 import ./edits { Create, Delete, Edit, Insert, Merge, Move, Remove, Rename, Revert, Split, Writing }
-import ./links
 import ./names { NoteId, ParagraphId, Title }
 import ./questions { PastQuestion, TrashedNote }
+import ./spelling
 import ./stamps { Device, Revision }
 import ./state { State, Submission }
 import ./views { ParagraphView }
@@ -70,7 +70,7 @@ pub fn Desk.read(self, id: NoteId) -> Text {
 }
 
 pub fn Desk.texts_of(self, id: ParagraphId) -> List<Text> {
-  @state.collection.paragraph(id).versions.map(it => links.spell(@state.collection, it.content))
+  @state.collection.paragraph(id).versions.map(it => spelling.spell(@state.collection, it.content))
 }
 
 pub fn Desk.past(self, note: NoteId, revision: Revision) -> Text {

@@ -6,8 +6,8 @@ part history_texts, history_order
 import server/saved_state
 import server/store
 import ./collection { Collection }
+import ./comparison
 import ./difference { Difference }
-import ./links
 import ./names { NoteId, ParagraphId, Title }
 import ./paragraphs { Piece, Version }
 import ./stamps { Author, Device, Revision, Stamp }
@@ -196,7 +196,7 @@ fn changed_notes(before: Collection, after: Collection, difference: Difference) 
       changed.extend([was_in, is_in].filter_map(note => note))
     } else if is_in is some(note) and not changed.has(note) {
       (was, now) = (before.paragraph(id).versions, after.paragraph(id).versions)
-      if not links.read_the_same(after, was, now) { changed.add(note) }
+      if not comparison.read_the_same(after, was, now) { changed.add(note) }
     }
   }
 

@@ -1,5 +1,6 @@
 import ./helpers as do { Desk }
-import ./names { Title }
+import ./names { Label, Title }
+import ./spelling
 import ./stamps { Device }
 
 // Both devices have seen these notes.
@@ -289,7 +290,7 @@ test "a device that shows no link to a title never supplies one that it hasn't s
   for id in collection.paragraphs.all().keys() {
     for version in collection.paragraph(id).versions {
       if version.stamp.revision == revision {
-        expect spell(collection, version.content).contains("#missing:")
+        expect spelling.spell(collection, version.content).contains("#missing:")
       }
     }
   }

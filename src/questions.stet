@@ -1,8 +1,9 @@
 // What a device can ask about the history of its notes. A question changes nothing.
 import json { Json }
+import ./comparison
 import ./history { Cause }
-import ./links
 import ./names { NoteId, Title }
+import ./spelling
 import ./stamps { Device, Revision }
 import ./state { State }
 import ./views { ParagraphView, VersionView }
@@ -60,8 +61,8 @@ pub fn past_view(state: State, question: PastQuestion) -> PastView {
   past = state.history.note_at(state.collection, revision, note)
     else fail NoAnswer { note, reason: :unknown_past }
   paragraphs = past.paragraphs.map(paragraph => {
-    versions = links.distinct_versions(state.collection, paragraph.versions).map(version => {
-      text = links.spell(state.collection, version.content)
+    versions = comparison.distinct_versions(state.collection, paragraph.versions).map(version => {
+      text = spelling.spell(state.collection, version.content)
       VersionView { device: version.stamp.device, text, shown: none }
     })
 

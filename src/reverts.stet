@@ -1,9 +1,10 @@
 // Puts a note back as it was after one of its entries.
 import ./collection { Collection }
+import ./comparison
 import ./history { History, PastParagraph }
-import ./links
+import ./missing_links
 import ./names { NoteId, ParagraphId }
-import ./paragraphs { Piece }
+import ./paragraphs { Link, Piece, Version }
 import ./refusal { Refusal }
 import ./stamps { Author, Revision }
 
@@ -111,7 +112,7 @@ fn put_back(edit collection: Collection, author: Author, past: PastParagraph) {
       and (id == past.id or collection.versions(id) == (old collection).versions(id))
   }
 
-  if links.read_the_same(collection, collection.paragraph(past.id).versions, past.versions) {
+  if comparison.read_the_same(collection, collection.paragraph(past.id).versions, past.versions) {
     return
   }
 
@@ -122,9 +123,28 @@ fn put_back(edit collection: Collection, author: Author, past: PastParagraph) {
     invariant collection.merges_only(old collection, none)
     invariant if (old collection).is_sound() { collection.is_sound() }
 
-    retyped = links.retyped(collection, author, version)
-    contents.push(links.opened(edit collection, author, retyped))
+    content = retyped(collection, author, version)
+    contents.push(missing_links.opened(edit collection, author, content))
   }
 
   collection.rewrite(author, past.id, contents)
+}
+
+// Returns an old version's content as the author would have typed it, with the titles that it was
+// showing. The titles that were first typed may mean other notes to it by now.
+fn retyped(collection: Collection, author: Author, version: Version) -> List<Piece> {
+  // Each link still has its label and the note that it was written for, and all else is as it was.
+  claim result.size == version.content.size and every i, piece in version.content {
+    if piece is :link(link) {
+      result[i] is :link(kept) and kept.note == link.note and kept.label == link.label
+    } else {
+      result[i] == piece
+    }
+  }
+
+  if version.stamp.revision > author.seen { return version.content }
+  version.content.map(piece => {
+    :link(link) = piece else return piece
+    :link(Link { ..link, typed: collection.title_at(author.seen, link.note) })
+  })
 }

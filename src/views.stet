@@ -1,8 +1,9 @@
 // What a device is shown of a note.
 import ./collection { Collection }
+import ./comparison
 import ./embeds { Expander }
-import ./links
 import ./names { NoteId, ParagraphId, Title }
+import ./spelling
 import ./stamps { Device }
 
 pub data NoteView { note: NoteId, title: Title, paragraphs: List<ParagraphView> }
@@ -18,11 +19,11 @@ pub fn note_view(collection: Collection, id: NoteId) -> NoteView {
   var paragraphs = List<ParagraphView>(), expander = Expander.new()
   for paragraph in note.paragraphs {
     stored = collection.paragraph(paragraph).versions
-    versions = links.distinct_versions(collection, stored).map(version => {
+    versions = comparison.distinct_versions(collection, stored).map(version => {
       has_embeds = version.content.any(piece => piece is :embed(_))
       VersionView {
         device: version.stamp.device,
-        text: links.spell(collection, version.content),
+        text: spelling.spell(collection, version.content),
         shown: if has_embeds {
           expander.expand(collection, paragraph, version.content)
         } else {

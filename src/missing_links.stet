@@ -1,0 +1,41 @@
+// Keeps a missing link from going to an unrelated note that has been given its title. Which notes
+// are unrelated is decided in collection_placeholders.stet.
+import ./collection { Collection }
+import ./paragraphs { Link, Piece }
+import ./stamps { Author }
+
+// Returns content that's about to be saved, with no link that would go to a note whose maker knew
+// nothing of it.
+pub fn opened(edit collection: Collection, author: Author, content: [Piece]) -> List<Piece> {
+  // Only a link to such a note is changed, and it keeps its label.
+  claim result.size == content.size
+    and every i, piece in content { is_opened_as(old collection, author, piece, result[i]) }
+
+  claim collection.records_headings(old collection, author.stamp.revision)
+  claim collection.extends_history(old collection, author.stamp.revision)
+  claim collection.merges_only(old collection, none)
+  claim if (old collection).is_sound() { collection.is_sound() }
+
+  var pieces = List<Piece>()
+  for done, piece in content {
+    invariant pieces.size == done
+
+    pieces.push(
+      if piece is :link(link) {
+        :link(Link { ..link, note: collection.open_target(author, link.note) })
+      } else {
+        piece
+      }
+    )
+  }
+
+  pieces
+}
+
+spec fn is_opened_as(collection: Collection, author: Author, piece: Piece, kept: Piece) -> Bool {
+  if piece is :link(link) and collection.is_closed_to(author, link.note) {
+    return kept is :link(other) and other.typed == link.typed and other.label == link.label
+  }
+
+  kept == piece
+}
