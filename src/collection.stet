@@ -55,7 +55,7 @@ pub data ParagraphIndexes {
 pub ParagraphIndexes is store.Indexes<ParagraphId, Paragraph> {
   fn add_keys(edit self, _id: ParagraphId, paragraph: Paragraph) {
     for piece in paragraph.pieces() {
-      if piece.label() is some(label) { @label.add(title_key(label)) }
+      if piece.label() is some(label) { @label.add(names.label_search_key(label)) }
       match piece {
         :words(_) => {}
         :link(link) => @linked_note.add(link.note)

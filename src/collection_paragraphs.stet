@@ -54,7 +54,7 @@ pub fn Collection.paragraphs_citing_note(self, id: NoteId) -> List<ParagraphId> 
 // Returns those with a label that reads like what follows this title's last bar.
 pub fn Collection.paragraphs_labeled_like(self, title: Title) -> List<ParagraphId> {
   ending = title.cut_last('|').1 else return []
-  @paragraphs.all_with_key(it => it.label, title_key(ending)).keys()
+  @paragraphs.all_with_key(it => it.label, names.label_search_key(ending)).keys()
 }
 
 // Returns these paragraphs, and every one that shows them through any number of embeds.

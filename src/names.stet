@@ -23,6 +23,10 @@ pub fn title_key(title: Str) -> TitleKey { TitleKey(unicode.name_key(title)) }
 // Labels have the same key if they'd make the same title after a bar, so a leading space counts.
 pub fn label_key(label: Label) -> TitleKey { title_key("|{label}") }
 
+// Finds the paragraphs to send again when a title with a bar comes or goes. Unlike `label_key`, it
+// ignores a leading space. Sending a note too many is harmless, but misreading a link isn't.
+pub fn label_search_key(label: Str) -> TitleKey { title_key(label) }
+
 pub fn parse_note_id(text: Str) -> NoteId? {
   if is_note_id(text) { NoteId(text) } else { none }
 }
@@ -67,4 +71,6 @@ pub fn numbered(title: Title, number: Int) -> Title {
 expect numbered("Ideas", 2) == "Ideas (2)"
 expect Title.of("é".repeat(100)) is some(long) and numbered(long, 10) == "{"é".repeat(97)} (10)"
 expect ["", " a", "a ", "a#b", "a]", "[a", "a\nb"].all(text => Title.of(text) is none)
+expect label_key(" Wasps") != label_key("wasps")
+expect label_search_key(" Wasps") == label_search_key("wasps")
 expect title_key("Café") == title_key("CAFE\u{301}")
