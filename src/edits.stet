@@ -10,6 +10,7 @@ import ./refusal { Refusal }
 import ./reverts
 import ./sizes
 import ./stamps { Author, Revision }
+import ./whereabouts
 
 pub type Edit =
   | create(Create)
@@ -119,24 +120,12 @@ pub fn apply(edit collection: Collection, history: History, author: Author, chan
       check_note(collection, request.note)
       collection.rename(author, request.note, request.title)
     }
-    :split(request) => {
-      collection.add_note(author, request.new_note, request.title)
-      for id in request.paragraphs { check_paragraph(collection, id) }
-      collection.record_carry(author, request.paragraphs, request.new_note)
-      collection.move_paragraphs(author, request.paragraphs, :start_of(request.new_note))
-    }
+    :split(request) => split(edit collection, author, request)
     :merge(request) => {
       for id in [request.note, request.into] { check_note(collection, id) }
       collection.merge(author, request.note, request.into)
     }
-    :delete(request) => {
-      check_note(collection, request.note)
-      for id in request.paragraphs { check_paragraph(collection, id) }
-      listed = request.paragraphs.filter(
-        id => not has_strayed(collection, history, author, id, request.note)
-      )
-      collection.delete(author, request.note, listed)
-    }
+    :delete(request) => delete(edit collection, history, author, request)
     :insert(request) => insert(edit collection, author, request)
     :rewrite(request) => write(edit collection, author, request.paragraph, request.text)
     :move(request) => move(edit collection, history, author, request)
@@ -165,6 +154,22 @@ fn create(edit collection: Collection, author: Author, request: Create) {
 
     write(edit collection, author, writing.paragraph, writing.text)
   }
+}
+
+fn split(edit collection: Collection, author: Author, request: Split) {
+  collection.add_note(author, request.new_note, request.title)
+  for id in request.paragraphs { check_paragraph(collection, id) }
+  collection.record_carry(author, request.paragraphs, request.new_note)
+  collection.move_paragraphs(author, request.paragraphs, :start_of(request.new_note))
+}
+
+fn delete(edit collection: Collection, history: History, author: Author, request: Delete) {
+  Delete { note, paragraphs } = request
+  check_note(collection, note)
+  for id in paragraphs { check_paragraph(collection, id) }
+  taken =
+    paragraphs.filter(id => not whereabouts.has_strayed(collection, history, author, id, note))
+  collection.delete(author, note, taken)
 }
 
 fn insert(edit collection: Collection, author: Author, request: Insert) {
@@ -204,51 +209,16 @@ fn move(edit collection: Collection, history: History, author: Author, request: 
     collection.brings_back(old collection, author, request.paragraphs)
   }
 
-  to = place(collection, request.note, request.after)
-  for id in request.paragraphs { check_paragraph(collection, id) }
-  parting = parting_from_neighbor(collection, history, author, request)
-  following = request.paragraphs.filter(id => not parting.has(id))
-  to_end = request.paragraphs.filter(id => parting.has(id))
+  Move { paragraphs, note, after } = request
+  to = place(collection, note, after)
+  for id in paragraphs { check_paragraph(collection, id) }
+  parting = whereabouts.parting_from_neighbor(collection, history, author, paragraphs, note, after)
+  following = paragraphs.filter(id => not parting.has(id))
+  to_end = paragraphs.filter(id => parting.has(id))
 
-  collection.record_carry(author, request.paragraphs, request.note)
+  collection.record_carry(author, paragraphs, note)
   collection.move_paragraphs(author, following, to)
-  if not to_end.is_empty() {
-    collection.move_paragraphs(author, to_end, :end_of(request.note))
-  }
-}
-
-// Returns the paragraphs whose neighbor has since gone into a note that they're being taken out of.
-// If they followed it, a deletion of that note would take them.
-fn parting_from_neighbor(
-  collection: Collection,
-  history: History,
-  author: Author,
-  request: Move,
-) -> Set<ParagraphId> {
-  neighbor = request.after else return Set()
-  (home, named) = (collection.paragraph(neighbor).note, collection.successor(request.note))
-
-  // Only the history knows of a merge, or of a move that an earlier release saved.
-  has_gone = home != named
-    and (collection.was_carried_since(author.seen, neighbor)
-      or history.was_brought_since(author.seen, home, neighbor))
-  if not has_gone { return Set() }
-  Set.of(request.paragraphs.filter(id => {
-    id != neighbor and collection.is_taking_out(author, id, home, named)
-  }))
-}
-
-// Whether another device meant the paragraph to be elsewhere, and it's only in this note because it
-// followed its neighbor. That may have taken it to a note that was then merged into this one.
-fn has_strayed(
-  collection: Collection,
-  history: History,
-  author: Author,
-  id: ParagraphId,
-  note: NoteId,
-) -> Bool {
-  collection.unseen_carry_elsewhere(author, id, note) is some(revision)
-    and history.was_brought_since(revision - 1, note, id)
+  if not to_end.is_empty() { collection.move_paragraphs(author, to_end, :end_of(note)) }
 }
 
 // If another device has moved the neighbor to a different note, the place has gone with it.

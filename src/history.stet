@@ -115,8 +115,9 @@ pub fn History.has_news_for(self, author: Author, id: NoteId) -> Bool {
     .any((((_, device), revision)) => { not author.knows(Stamp { device, revision }) })
 }
 
-pub fn History.was_brought_since(self, revision: Revision, note: NoteId, id: ParagraphId) -> Bool {
-  @arrivals.get((note, id)) is some(arrival) and arrival > revision
+// Returns the last revision at which a move or a merge brought the paragraph to this note.
+pub fn History.last_arrival(self, note: NoteId, id: ParagraphId) -> Revision? {
+  @arrivals.get((note, id))
 }
 
 // Returns the notes that have gone and have a past, the most recently gone first.

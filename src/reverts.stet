@@ -7,6 +7,7 @@ import ./names { NoteId, ParagraphId }
 import ./paragraphs { Link, Piece, Version }
 import ./refusal { Refusal }
 import ./stamps { Author, Revision }
+import ./whereabouts
 
 pub fn revert(
   edit collection: Collection,
@@ -65,8 +66,8 @@ fn make_plan(
   returning_ids = returning.map(it => it.id)
   back = Set.of(returning_ids)
   newer = listed.filter(it => not back.has(it) and not collection.is_removed(it))
-  staying = newer.filter(it => history.was_brought_since(revision, id, it))
-  taken = newer.filter(it => not history.was_brought_since(revision, id, it))
+  staying = newer.filter(it => whereabouts.was_brought_since(history, revision, it, id))
+  taken = newer.filter(it => not whereabouts.was_brought_since(history, revision, it, id))
   Plan { returning, taken, order: with_hidden(returning_ids + staying, listed) }
 }
 
