@@ -12,9 +12,9 @@ fn is_allowed(change: fn(edit Collection)) -> Bool {
   before.add_note(author, "b", "Insects")
   before.add_note(author, "c", "Ants")
   before.add_note(author, "d", "Wasps")
-  before.add_paragraphs(["p", "q"], :start_of("b"))
-  before.add_paragraphs(["r"], :start_of("c"))
-  before.add_paragraphs(["s"], :start_of("d"))
+  before.add_paragraphs(author, ["p", "q"], :start_of("b"))
+  before.add_paragraphs(author, ["r"], :start_of("c"))
+  before.add_paragraphs(author, ["s"], :start_of("d"))
   before.rewrite(author, "p", [[:link(Link { note: "c" })]])
   before.rewrite(author_at(2), "p", [[:words("text")]])
   before.merge(author, "a", "b")
@@ -72,7 +72,7 @@ test "a device is shown the links in all the versions that one edit wrote" {
   var collection = Collection.new()
   collection.add_note(author_at(1), "a", "Bees")
   collection.add_note(author_at(2), "b", "Ants")
-  collection.add_paragraphs(["p"], :start_of("a"))
+  collection.add_paragraphs(author_at(2), ["p"], :start_of("a"))
   (bees, ants) = (Link { note: "a", typed: "bees" }, Link { note: "b", typed: "ants" })
   collection.rewrite(author_at(3), "p", [[:link(bees)], [:link(ants)]])
   if each(true, false) {

@@ -1,12 +1,114 @@
-// Records where each device meant a paragraph to go, which whereabouts.stet reads.
+// Takes paragraphs from one place to another, and records where their device meant them to go.
+// whereabouts.stet has the rules that read that record.
 part of collection
+
+// Takes each paragraph from whichever note it's now in, with any text that a deletion took from it
+// without the author's knowledge.
+pub fn Collection.move_paragraphs(edit self, author: Author, ids: [ParagraphId], place: Place) {
+  @record_carry(author, ids, place.note())
+  @transfer(author, ids, place)
+}
+
+// A move with no carry. A merge needs none, since its note leads to where the paragraphs went.
+fn Collection.transfer(edit self, author: Author, ids: [ParagraphId], place: Place) {
+  claim @records_headings(old self, author.stamp.revision)
+  claim @extends_history(old self, author.stamp.revision)
+  claim if succeeds and (old self).is_sound_but_for(ids) and not place.is_in_placeholder() {
+    @is_sound()
+  }
+
+  claim @merges_only(old self, none)
+  claim @keeps_texts(old self)
+  claim if succeeds { @brings_back(old self, author, ids) }
+  claim if succeeds { @carries_only(old self, ids) }
+
+  moved = Set.of(ids)
+  if moved.size < ids.size or (place is :after(neighbor, _) and moved.has(neighbor)) {
+    fail Refusal.repeated_paragraph
+  }
+
+  prove every id: ParagraphId {
+    ids.count_of(id) == if moved.has(id) { 1 } else { 0 }
+  }
+
+  sources = Set.of(ids.map(id => @paragraph(id).note))
+  prove every id in ids { @home(id) is some(source) and sources.has(source) }
+  @unlist(moved, sources)
+  note = @list_at(ids, place)
+  @set_homes(ids, note)
+  prove if (old self).lists_are_exact() { @lists_are_exact() }
+  prove if (old self).is_sound_but_for(ids) and not place.is_in_placeholder() {
+    @status(note) is some(:live | :deleted) and @is_sound_but_for(ids)
+  }
+
+  @bring_all_back(author, ids, note)
+  if ids.any(id => not @is_removed(id)) { @revive(author, note) }
+}
+
+// Puts paragraphs at the start of a note in this order. Unlike a move, this brings no text back.
+pub fn Collection.arrange(edit self, author: Author, id: NoteId, order: [ParagraphId]) {
+  proved require @status(id) is some(:live)
+  claim every now: Revision { @records_headings(old self, now) }
+  claim @has_same_titles(old self)
+  claim @has_same_statuses(old self)
+  claim @has_same_texts(old self)
+  claim if (old self).is_sound() { @is_sound() }
+  claim every each: ParagraphId {
+    if order.has(each) { @home(each) == id } else { @home(each) == (old self).home(each) }
+  }
+
+  moved = Set.of(order)
+  if moved.size < order.size { panic("an order has each paragraph once") }
+  prove every each: ParagraphId {
+    order.count_of(each) == if moved.has(each) { 1 } else { 0 }
+  }
+
+  sources = Set.of(order.map(paragraph => @paragraph(paragraph).note))
+  prove every each in order { @home(each) is some(source) and sources.has(source) }
+  newcomers = order.filter(paragraph => @home_of(paragraph) != id)
+  @record_carry(author, newcomers, id)
+  @unlist(moved, sources)
+  _ = @list_at(order, :start_of(id))
+  @set_homes(newcomers, id)
+  prove every each: ParagraphId {
+    if moved.has(each) { @home(each) == id } else { @home(each) == (old self).home(each) }
+  }
+
+  prove if (old self).lists_are_exact() { @lists_are_exact() }
+}
+
+fn Collection.unlist(edit self, ids: Set<ParagraphId>, sources: Set<NoteId>) {
+  claim every now: Revision { @records_headings(old self, now) }
+  claim @has_same_titles(old self)
+  claim @has_same_statuses(old self)
+  claim every note: NoteId {
+    every id: ParagraphId {
+      @times_listed(note, id)
+        == if sources.has(note) and ids.has(id) { 0 } else { (old self).times_listed(note, id) }
+    }
+  }
+
+  for source in sources {
+    @update_note(source, note => note.paragraphs.retain(id => not ids.has(id)))
+  }
+}
+
+fn Collection.set_homes(edit self, ids: [ParagraphId], note: NoteId) {
+  claim @has_same_texts(old self)
+  claim every id: ParagraphId {
+    if ids.has(id) { @home(id) == note } else { @home(id) == (old self).home(id) }
+  }
+
+  for id in ids { @update_paragraph(id, paragraph => paragraph.note = note) }
+}
+
+// ## Carries
 
 // `from` is the note that had the paragraph. `to` is the one that the device meant, even if the
 // paragraph followed its neighbor to another.
 pub data Carry { device: Device, from: NoteId, to: NoteId }
 
-// Call this before the paragraphs go. A merge needn't, since its note leads to where they went.
-pub fn Collection.record_carry(edit self, author: Author, ids: [ParagraphId], to: NoteId) {
+fn Collection.record_carry(edit self, author: Author, ids: [ParagraphId], to: NoteId) {
   for id in ids {
     carry = Carry { device: author.stamp.device, from: @home_of(id) else to, to }
     @carries.put((id, author.stamp.revision), carry)

@@ -122,7 +122,7 @@ pub fn Collection.merge(edit self, author: Author, id: NoteId, into: NoteId) {
     @is_sound_but_for(source.paragraphs)
   }
 
-  @move_paragraphs(author, source.paragraphs, :end_of(target_id))
+  @transfer(author, source.paragraphs, :end_of(target_id))
 }
 
 // Removes those of the listed paragraphs that are still in the note. If that leaves anything, which

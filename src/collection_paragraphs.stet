@@ -1,7 +1,14 @@
 // Where each paragraph is, and what it says.
 part of collection
 
-pub type Place = start_of(NoteId) | end_of(NoteId) | after(ParagraphId)
+// Each place has the note that its device named. A neighbor may have left that note since.
+pub type Place = start_of(NoteId) | end_of(NoteId) | after(neighbor: ParagraphId, note: NoteId)
+
+fn Place.note(self) -> NoteId {
+  match self {
+    :start_of(note) | :end_of(note) | :after(_, note) => note
+  }
+}
 
 pub spec fn Place.is_in_placeholder(self) -> Bool {
   self is :start_of(note) | :end_of(note) and note.is_placeholder()
@@ -70,13 +77,16 @@ pub fn Collection.with_embedders(self, take ids: Set<ParagraphId>) -> Set<Paragr
 }
 
 // The new paragraphs have no versions yet.
-pub fn Collection.add_paragraphs(edit self, ids: [ParagraphId], place: Place) {
+pub fn Collection.add_paragraphs(edit self, author: Author, ids: [ParagraphId], place: Place) {
   claim every now: Revision { @records_headings(old self, now) }
   claim @has_same_titles(old self)
   claim if succeeds and (old self).is_sound() and not place.is_in_placeholder() { @is_sound() }
   claim @has_same_texts(old self)
 
   note = @list_at(ids, place)
+
+  // Their device shows them in the note that it named, wherever their neighbor takes them.
+  if note != @successor(place.note()) { @record_carry(author, ids, place.note()) }
   for done, id in ids {
     invariant @has_same_texts(old self)
     invariant every added: ParagraphId {
@@ -90,99 +100,6 @@ pub fn Collection.add_paragraphs(edit self, ids: [ParagraphId], place: Place) {
     if @paragraphs.has(id) { fail Refusal.id_taken }
     @paragraphs.insert(id, Paragraph.new(note))
   }
-}
-
-// Takes each paragraph from whichever note it's now in, with any text that a deletion took from it
-// without the author's knowledge.
-pub fn Collection.move_paragraphs(edit self, author: Author, ids: [ParagraphId], place: Place) {
-  claim @records_headings(old self, author.stamp.revision)
-  claim @extends_history(old self, author.stamp.revision)
-  claim if succeeds and (old self).is_sound_but_for(ids) and not place.is_in_placeholder() {
-    @is_sound()
-  }
-
-  claim @merges_only(old self, none)
-  claim @keeps_texts(old self)
-  claim if succeeds { @brings_back(old self, author, ids) }
-  claim if succeeds { @carries_only(old self, ids) }
-
-  moved = Set.of(ids)
-  if moved.size < ids.size or (place is :after(neighbor) and moved.has(neighbor)) {
-    fail Refusal.repeated_paragraph
-  }
-
-  prove every id: ParagraphId {
-    ids.count_of(id) == if moved.has(id) { 1 } else { 0 }
-  }
-
-  sources = Set.of(ids.map(id => @paragraph(id).note))
-  prove every id in ids { @home(id) is some(source) and sources.has(source) }
-  @unlist(moved, sources)
-  note = @list_at(ids, place)
-  @set_homes(ids, note)
-  prove if (old self).lists_are_exact() { @lists_are_exact() }
-  prove if (old self).is_sound_but_for(ids) and not place.is_in_placeholder() {
-    @status(note) is some(:live | :deleted) and @is_sound_but_for(ids)
-  }
-
-  @bring_all_back(author, ids, note)
-  if ids.any(id => not @is_removed(id)) { @revive(author, note) }
-}
-
-// Puts paragraphs at the start of a note in this order. Unlike a move, this brings no text back.
-pub fn Collection.arrange(edit self, id: NoteId, order: [ParagraphId]) {
-  proved require @status(id) is some(:live)
-  claim every now: Revision { @records_headings(old self, now) }
-  claim @has_same_titles(old self)
-  claim @has_same_statuses(old self)
-  claim @has_same_texts(old self)
-  claim if (old self).is_sound() { @is_sound() }
-  claim every each: ParagraphId {
-    if order.has(each) { @home(each) == id } else { @home(each) == (old self).home(each) }
-  }
-
-  moved = Set.of(order)
-  if moved.size < order.size { panic("an order has each paragraph once") }
-  prove every each: ParagraphId {
-    order.count_of(each) == if moved.has(each) { 1 } else { 0 }
-  }
-
-  sources = Set.of(order.map(paragraph => @paragraph(paragraph).note))
-  prove every each in order { @home(each) is some(source) and sources.has(source) }
-  newcomers = order.filter(paragraph => @home_of(paragraph) != id)
-  @unlist(moved, sources)
-  _ = @list_at(order, :start_of(id))
-  @set_homes(newcomers, id)
-  prove every each: ParagraphId {
-    if moved.has(each) { @home(each) == id } else { @home(each) == (old self).home(each) }
-  }
-
-  prove if (old self).lists_are_exact() { @lists_are_exact() }
-}
-
-fn Collection.unlist(edit self, ids: Set<ParagraphId>, sources: Set<NoteId>) {
-  claim every now: Revision { @records_headings(old self, now) }
-  claim @has_same_titles(old self)
-  claim @has_same_statuses(old self)
-  claim every note: NoteId {
-    every id: ParagraphId {
-      @times_listed(note, id)
-        == if sources.has(note) and ids.has(id) { 0 } else { (old self).times_listed(note, id) }
-    }
-  }
-
-  for source in sources {
-    @update_note(source, note => note.paragraphs.retain(id => not ids.has(id)))
-  }
-}
-
-fn Collection.set_homes(edit self, ids: [ParagraphId], note: NoteId) {
-  claim @has_same_texts(old self)
-  claim every id: ParagraphId {
-    if ids.has(id) { @home(id) == note } else { @home(id) == (old self).home(id) }
-  }
-
-  for id in ids { @update_paragraph(id, paragraph => paragraph.note = note) }
 }
 
 // Adds ids to a note's list, and returns that note.
@@ -200,19 +117,19 @@ fn Collection.list_at(edit self, ids: [ParagraphId], place: Place) -> NoteId {
 
   claim match place {
     :start_of(note) | :end_of(note) => result == (old self).successor(note)
-    :after(neighbor) => @home(neighbor) == result
+    :after(neighbor, _) => @home(neighbor) == result
   }
 
   id = match place {
     :start_of(note) | :end_of(note) => @successor(note)
-    :after(neighbor) => @paragraph(neighbor).note
+    :after(neighbor, _) => @paragraph(neighbor).note
   }
 
   @update_note(id, note => {
     index = match place {
       :start_of(_) => 0
       :end_of(_) => note.paragraphs.size
-      :after(neighbor) => 1 + (note.paragraphs.find(neighbor) else panic("its note lists it"))
+      :after(neighbor, _) => 1 + (note.paragraphs.find(neighbor) else panic("its note lists it"))
     }
 
     later = note.paragraphs.split_off(index)

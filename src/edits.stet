@@ -148,7 +148,7 @@ fn create(edit collection: Collection, author: Author, request: Create) {
 
   collection.add_note(author, request.note, request.title)
   ids = request.paragraphs.map(writing => writing.paragraph)
-  collection.add_paragraphs(ids, :start_of(request.note))
+  collection.add_paragraphs(author, ids, :start_of(request.note))
   for writing in request.paragraphs {
     invariant collection.merges_only(old collection, none)
 
@@ -159,7 +159,6 @@ fn create(edit collection: Collection, author: Author, request: Create) {
 fn split(edit collection: Collection, author: Author, request: Split) {
   collection.add_note(author, request.new_note, request.title)
   for id in request.paragraphs { check_paragraph(collection, id) }
-  collection.record_carry(author, request.paragraphs, request.new_note)
   collection.move_paragraphs(author, request.paragraphs, :start_of(request.new_note))
 }
 
@@ -174,14 +173,7 @@ fn delete(edit collection: Collection, history: History, author: Author, request
 
 fn insert(edit collection: Collection, author: Author, request: Insert) {
   to = place(collection, request.note, request.after)
-
-  // Its device shows it in the note that's named, wherever its neighbor takes it.
-  if request.after is some(neighbor)
-      and collection.home_of(neighbor) != collection.successor(request.note) {
-    collection.record_carry(author, [request.paragraph], request.note)
-  }
-
-  collection.add_paragraphs([request.paragraph], to)
+  collection.add_paragraphs(author, [request.paragraph], to)
   write(edit collection, author, request.paragraph, request.text)
 }
 
@@ -216,7 +208,6 @@ fn move(edit collection: Collection, history: History, author: Author, request: 
   following = paragraphs.filter(id => not parting.has(id))
   to_end = paragraphs.filter(id => parting.has(id))
 
-  collection.record_carry(author, paragraphs, note)
   collection.move_paragraphs(author, following, to)
   if not to_end.is_empty() { collection.move_paragraphs(author, to_end, :end_of(note)) }
 }
@@ -226,7 +217,7 @@ fn place(collection: Collection, note: NoteId, after: ParagraphId?) -> Place {
   check_note(collection, note)
   neighbor = after else return :start_of(note)
   check_paragraph(collection, neighbor)
-  :after(neighbor)
+  :after(neighbor, note)
 }
 
 fn check_note(collection: Collection, id: NoteId) {

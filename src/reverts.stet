@@ -34,8 +34,7 @@ pub fn revert(
 
   plan = make_plan(collection, history, author, id, revision, past.paragraphs)
   collection.reinstate(author, id, past.title)
-  collection.record_carry(author, plan.order.filter(it => collection.home_of(it) != id), id)
-  collection.arrange(id, plan.order)
+  collection.arrange(author, id, plan.order)
   for paragraph in plan.returning { put_back(edit collection, author, paragraph) }
   collection.delete_paragraphs(author, id, plan.taken)
 }
