@@ -22,25 +22,7 @@ fn Collection.transfer(edit self, author: Author, ids: [ParagraphId], place: Pla
   claim if succeeds { @brings_back(old self, author, ids) }
   claim if succeeds { @carries_only(old self, ids) }
 
-  moved = Set.of(ids)
-  if moved.size < ids.size or (place is :after(neighbor, _) and moved.has(neighbor)) {
-    fail Refusal.repeated_paragraph
-  }
-
-  prove every id: ParagraphId {
-    ids.count_of(id) == if moved.has(id) { 1 } else { 0 }
-  }
-
-  sources = Set.of(ids.map(id => @paragraph(id).note))
-  prove every id in ids { @home(id) is some(source) and sources.has(source) }
-  @unlist(moved, sources)
-  note = @list_at(ids, place)
-  @set_homes(ids, note)
-  prove if (old self).lists_are_exact() { @lists_are_exact() }
-  prove if (old self).is_sound_but_for(ids) and not place.is_in_placeholder() {
-    @status(note) is some(:live | :deleted) and @is_sound_but_for(ids)
-  }
-
+  note = @relocate(ids, place)
   @bring_all_back(author, ids, note)
   if ids.any(id => not @is_removed(id)) { @revive(author, note) }
 }
@@ -57,24 +39,48 @@ pub fn Collection.arrange(edit self, author: Author, id: NoteId, order: [Paragra
     if order.has(each) { @home(each) == id } else { @home(each) == (old self).home(each) }
   }
 
-  moved = Set.of(order)
-  if moved.size < order.size { panic("an order has each paragraph once") }
-  prove every each: ParagraphId {
-    order.count_of(each) == if moved.has(each) { 1 } else { 0 }
+  @record_carry(author, order.filter(paragraph => @home_of(paragraph) != id), id)
+  _ = @relocate(order, :start_of(id)) catch _ { panic("an order has each paragraph once") }
+}
+
+// Takes paragraphs off their notes' lists and puts them in a place, whose note it returns.
+fn Collection.relocate(edit self, ids: [ParagraphId], place: Place) -> NoteId {
+  claim every now: Revision { @records_headings(old self, now) }
+  claim @has_same_titles(old self)
+  claim @has_same_statuses(old self)
+  claim @has_same_texts(old self)
+  claim if succeeds and (old self).lists_are_exact() { @lists_are_exact() }
+  claim if succeeds {
+    every id: ParagraphId {
+      ids.count_of(id) <= 1
+        and if ids.has(id) { @home(id) == result } else { @home(id) == (old self).home(id) }
+    }
   }
 
-  sources = Set.of(order.map(paragraph => @paragraph(paragraph).note))
-  prove every each in order { @home(each) is some(source) and sources.has(source) }
-  newcomers = order.filter(paragraph => @home_of(paragraph) != id)
-  @record_carry(author, newcomers, id)
+  claim if succeeds and place is :start_of(note) and @status(note) is some(:live) { result == note }
+  claim if succeeds and (old self).is_sound_but_for(ids) and not place.is_in_placeholder() {
+    @status(result) is some(:live | :deleted) and @is_sound_but_for(ids)
+  }
+
+  moved = Set.of(ids)
+  if moved.size < ids.size or (place is :after(neighbor, _) and moved.has(neighbor)) {
+    fail Refusal.repeated_paragraph
+  }
+
+  prove every id: ParagraphId {
+    ids.count_of(id) == if moved.has(id) { 1 } else { 0 }
+  }
+
+  sources = Set.of(ids.map(id => @home_of(id) else panic("no such paragraph")))
+  prove every id in ids { @home(id) is some(source) and sources.has(source) }
   @unlist(moved, sources)
-  _ = @list_at(order, :start_of(id))
-  @set_homes(newcomers, id)
-  prove every each: ParagraphId {
-    if moved.has(each) { @home(each) == id } else { @home(each) == (old self).home(each) }
+  note = @list_at(ids, place)
+  @set_homes(ids.filter(id => @home_of(id) != note), note)
+  prove every id: ParagraphId {
+    if moved.has(id) { @home(id) == note } else { @home(id) == (old self).home(id) }
   }
 
-  prove if (old self).lists_are_exact() { @lists_are_exact() }
+  note
 }
 
 fn Collection.unlist(edit self, ids: Set<ParagraphId>, sources: Set<NoteId>) {

@@ -62,17 +62,25 @@ pub fn Collection.add_note(edit self, author: Author, id: NoteId, title: Title) 
   @take_over_placeholders(author, id, title)
 }
 
-pub fn Collection.rename(edit self, author: Author, id: NoteId, title: Title) {
+// With `revives`, a deleted note comes back under that title. Don't ask that of a merged one.
+pub fn Collection.rename(
+  edit self,
+  author: Author,
+  id: NoteId,
+  title: Title,
+  revives: Bool = false,
+) {
   claim @records_headings(old self, author.stamp.revision)
   claim @extends_history(old self, author.stamp.revision)
   claim @was_asked_for(title_key(title), author.stamp, id)
   claim if (old self).is_sound() and not id.is_placeholder() { @is_sound() }
   claim @merges_only(old self, none)
+  claim if revives { @status(id) is some(:live) }
 
   @release_title(author, id)
   @take_over_placeholders(author, id, title)
   status = @heading(id).status
-  if status is :live {
+  if status is :live or revives {
     granted = @claim_title(author, id, title)
     return @set_heading(author, id, granted, :live)
   }
@@ -80,21 +88,6 @@ pub fn Collection.rename(edit self, author: Author, id: NoteId, title: Title) {
   // The note has gone, but the author's next edits may link to it by this title, or revive it.
   @add_naming(author, id, title, :only_asked_for)
   if status is :deleted { @set_heading(author, id, title, :deleted) }
-}
-
-// Renames a note that hasn't been merged, and brings it back if it has been deleted.
-pub fn Collection.reinstate(edit self, author: Author, id: NoteId, title: Title) {
-  claim @records_headings(old self, author.stamp.revision)
-  claim @extends_history(old self, author.stamp.revision)
-  claim @was_asked_for(title_key(title), author.stamp, id)
-  claim if (old self).is_sound() and not id.is_placeholder() { @is_sound() }
-  claim @merges_only(old self, none)
-  claim @status(id) is some(:live)
-
-  @release_title(author, id)
-  @take_over_placeholders(author, id, title)
-  granted = @claim_title(author, id, title)
-  @set_heading(author, id, granted, :live)
 }
 
 // The first merge of a note stands. If `into` has been merged, this one follows it, unless that

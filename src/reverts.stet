@@ -33,7 +33,7 @@ pub fn revert(
   }
 
   plan = make_plan(collection, history, author, id, revision, past.paragraphs)
-  collection.reinstate(author, id, past.title)
+  collection.rename(author, id, past.title, revives: true)
   collection.arrange(author, id, plan.order)
   for paragraph in plan.returning { put_back(edit collection, author, paragraph) }
   collection.delete_paragraphs(author, id, plan.taken)
