@@ -5,7 +5,8 @@ part collection_placeholders
 part collection_paragraphs
 part collection_moves
 part collection_deletions
-part collection_history
+part collection_headings
+part collection_shown_links
 part collection_rules, collection_spec
 
 import server/saved_state

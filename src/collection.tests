@@ -26,7 +26,7 @@ fn is_allowed(change: fn(edit Collection)) -> Bool {
   tx.broken_rule is none
 }
 
-test "a title's history and a merge can't be undone" {
+test "a naming, a past heading, a past link and a merge can't be undone" {
   expect is_allowed(after => after.update_note("c", note => note.status = :deleted))
   expect not is_allowed(after => after.update_note("a", note => note.status = :live))
   expect not is_allowed(after => after.namings.remove(("bees", 1)))

@@ -79,7 +79,7 @@ fn Collection.forget_deleted(edit self, author: Author, id: ParagraphId) {
 fn Collection.bring_all_back(edit self, author: Author, ids: [ParagraphId], destination: NoteId) {
   proved require every id: ParagraphId { ids.count_of(id) <= 1 }
   claim every id: ParagraphId { @home(id) == (old self).home(id) }
-  claim @keeps_texts(old self)
+  claim @drops_no_version(old self)
   claim every id in ids { @has_brought_back(old self, author, id, destination) }
   claim every id: ParagraphId { ids.has(id) or @has_same_text_in(old self, id) }
 

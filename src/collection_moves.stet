@@ -12,13 +12,13 @@ pub fn Collection.move_paragraphs(edit self, author: Author, ids: [ParagraphId],
 // A move with no carry. A merge needs none, since its note leads to where the paragraphs went.
 fn Collection.transfer(edit self, author: Author, ids: [ParagraphId], place: Place) {
   claim @records_headings(old self, author.stamp.revision)
-  claim @extends_history(old self, author.stamp.revision)
+  claim @extends_namings(old self, author.stamp.revision)
   claim if succeeds and (old self).is_sound_but_for(ids) and not place.is_in_placeholder() {
     @is_sound()
   }
 
   claim @merges_only(old self, none)
-  claim @keeps_texts(old self)
+  claim @drops_no_version(old self)
   claim if succeeds { @brings_back(old self, author, ids) }
   claim if succeeds { @carries_only(old self, ids) }
 

@@ -52,7 +52,7 @@ fn Collection.update_note(edit self, id: NoteId, change: fn(edit Note)) {
 
 pub fn Collection.add_note(edit self, author: Author, id: NoteId, title: Title) {
   claim @records_headings(old self, author.stamp.revision)
-  claim @extends_history(old self, author.stamp.revision)
+  claim @extends_namings(old self, author.stamp.revision)
   claim if succeeds { @was_asked_for(title_key(title), author.stamp, id) }
   claim if succeeds and (old self).is_sound() { @is_sound() }
   claim @merges_only(old self, none)
@@ -71,7 +71,7 @@ pub fn Collection.rename(
   revives: Bool = false,
 ) {
   claim @records_headings(old self, author.stamp.revision)
-  claim @extends_history(old self, author.stamp.revision)
+  claim @extends_namings(old self, author.stamp.revision)
   claim @was_asked_for(title_key(title), author.stamp, id)
   claim if (old self).is_sound() and not id.is_placeholder() { @is_sound() }
   claim @merges_only(old self, none)
@@ -94,10 +94,10 @@ pub fn Collection.rename(
 // would make a circle.
 pub fn Collection.merge(edit self, author: Author, id: NoteId, into: NoteId) {
   claim @records_headings(old self, author.stamp.revision)
-  claim @extends_history(old self, author.stamp.revision)
+  claim @extends_namings(old self, author.stamp.revision)
   claim if succeeds and (old self).is_sound() and not into.is_placeholder() { @is_sound() }
   claim @merges_only(old self, id)
-  claim @keeps_texts(old self)
+  claim @drops_no_version(old self)
   claim if (old self).status(id) is some(:merged(_)) or (old self).successor(into) == id {
     succeeds and identical(@notes, old @notes) and identical(@paragraphs, old @paragraphs)
   } else if succeeds {
@@ -123,7 +123,7 @@ pub fn Collection.merge(edit self, author: Author, id: NoteId, into: NoteId) {
 pub fn Collection.delete(edit self, author: Author, id: NoteId, listed: [ParagraphId]) {
   claim @records_headings(old self, author.stamp.revision)
   claim @records_links(old self, author.stamp.revision)
-  claim @extends_history(old self, author.stamp.revision)
+  claim @extends_namings(old self, author.stamp.revision)
   claim if (old self).is_sound() { @is_sound() }
   claim @keeps_unseen(old self, author)
   claim @keeps_deleted(old self, author.stamp, id)
@@ -139,7 +139,7 @@ pub fn Collection.delete(edit self, author: Author, id: NoteId, listed: [Paragra
 // Brings back a deleted note, because something has been written in it.
 fn Collection.revive(edit self, author: Author, id: NoteId) {
   claim @records_headings(old self, author.stamp.revision)
-  claim @extends_history(old self, author.stamp.revision)
+  claim @extends_namings(old self, author.stamp.revision)
   claim @has_same_lists(old self)
   claim @notes.differs_only_at(old @notes, id)
   claim @status(id)

@@ -143,7 +143,7 @@ fn Collection.list_at(edit self, ids: [ParagraphId], place: Place) -> NoteId {
 pub fn Collection.rewrite(edit self, author: Author, id: ParagraphId, contents: [List<Piece>]) {
   claim @records_headings(old self, author.stamp.revision)
   claim @records_links(old self, author.stamp.revision)
-  claim @extends_history(old self, author.stamp.revision)
+  claim @extends_namings(old self, author.stamp.revision)
   claim if (old self).is_sound() { @is_sound() }
   claim @keeps_unseen(old self, author)
 

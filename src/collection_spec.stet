@@ -146,7 +146,7 @@ pub spec fn Collection.brings_back(
   }
 }
 
-// ## The history of titles
+// ## Namings
 
 pub spec fn Collection.holds_title(self, id: NoteId, key: TitleKey) -> Bool {
   @notes.row(id) is some(note)
@@ -166,7 +166,7 @@ pub spec fn Collection.is_last_grant(self, key: TitleKey, revision: Revision, id
     and every later: Revision { later <= revision or @granted_to(key, later) is none }
 }
 
-// The history of each live note's title ends with that note.
+// Each live note is the last that was granted its title.
 pub spec fn Collection.titles_are_recorded(self) -> Bool {
   every id: NoteId {
     every key: TitleKey {
@@ -183,18 +183,18 @@ pub spec fn Collection.namings_match_keys(self) -> Bool {
   }
 }
 
-pub spec fn Collection.has_history_to(self, now: Revision) -> Bool {
+pub spec fn Collection.has_namings_to(self, now: Revision) -> Bool {
   @titles_are_recorded()
     and @namings_match_keys()
     and every key: (TitleKey, Revision) { key.1 <= now or @namings.row(key) is none }
 }
 
-pub spec fn Collection.shares_history_to(self, other: Collection, end: Revision) -> Bool {
+pub spec fn Collection.shares_namings_to(self, other: Collection, end: Revision) -> Bool {
   every key: (TitleKey, Revision) { key.1 > end or @namings.row(key) == other.namings.row(key) }
 }
 
-// The history has only gained namings of this revision, and has one for each title that has moved.
-pub spec fn Collection.extends_history(self, before: Collection, now: Revision) -> Bool {
+// The only new namings are of this revision, and there's one for each title that has moved.
+pub spec fn Collection.extends_namings(self, before: Collection, now: Revision) -> Bool {
   only_adds = every key: (TitleKey, Revision) {
     @namings.row(key) == before.namings.row(key)
       or (key.1 == now
@@ -442,7 +442,7 @@ pub spec fn Collection.carries_only(self, before: Collection, carried: [Paragrap
   }
 }
 
-pub spec fn Collection.keeps_texts(self, before: Collection) -> Bool {
+pub spec fn Collection.drops_no_version(self, before: Collection) -> Bool {
   every id: ParagraphId {
     every version in before.versions(id) { @versions(id).has(version) }
   }

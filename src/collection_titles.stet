@@ -1,4 +1,4 @@
-// Gives out titles, and keeps their history.
+// Gives out titles, records each as a naming, and works out from those which note a title means.
 part of collection
 
 // Returns the note that the author means by a title, or else a placeholder for it.
@@ -32,7 +32,7 @@ fn Collection.note_known_as(self, author: Author, key: TitleKey) -> NoteId? {
     if @namings_match_keys() and @means(author, key, id) { result == id }
   }
 
-  namings = @history_of(key)
+  namings = @namings_of(key)
   @note_on_screen(author, key, namings) else titles.meaning(namings, author)
 }
 
@@ -51,7 +51,7 @@ fn Collection.note_on_screen(self, author: Author, key: TitleKey, namings: [Nami
 pub fn Collection.was_sent_title(self, author: Author, key: TitleKey) -> Bool {
   claim if @namings_match_keys() { result == @had_sent(author, key) }
 
-  @history_of(key).any(naming => {
+  @namings_of(key).any(naming => {
     naming.stamp.revision <= author.seen
       and naming.was_shown_to(author)
       and @had_title(author.seen, naming.note, key)
@@ -64,7 +64,7 @@ pub fn Collection.has_given_title(self, author: Author, key: TitleKey) -> Bool {
     result == @has_asked_since(author.stamp.device, key, author.seen)
   }
 
-  @history_of(key)
+  @namings_of(key)
     .any(naming => naming.stamp.revision > author.seen and naming.was_shown_to(author))
 }
 
@@ -72,7 +72,7 @@ pub fn Collection.has_given_title(self, author: Author, key: TitleKey) -> Bool {
 pub fn Collection.leads_to_note(self, author: Author, key: TitleKey) -> Bool {
   claim if @namings_match_keys() { result == @knew(author, key) }
 
-  @history_of(key).any(naming => naming.was_shown_to(author))
+  @namings_of(key).any(naming => naming.was_shown_to(author))
 }
 
 pub fn Collection.is_live_title(self, key: TitleKey) -> Bool {
@@ -101,7 +101,7 @@ fn Collection.release_title(edit self, author: Author, id: NoteId) {
   @releases.put((id, author.stamp.device), author.stamp.revision)
 }
 
-fn Collection.history_of(self, key: TitleKey) -> List<Naming> {
+fn Collection.namings_of(self, key: TitleKey) -> List<Naming> {
   claim every revision: Revision {
     if @namings.row((key, revision)) is some(naming) { result.has(naming) }
   }
@@ -165,8 +165,8 @@ pub proof fn a_shown_title_keeps_its_meaning(
   key: TitleKey,
   id: NoteId,
 ) {
-  require shown.has_history_to(author.seen) and shown.holds_title(id, key)
-  require now.namings_match_keys() and now.shares_history_to(shown, author.seen)
+  require shown.has_namings_to(author.seen) and shown.holds_title(id, key)
+  require now.namings_match_keys() and now.shares_namings_to(shown, author.seen)
   require not now.has_asked_since(author.stamp.device, key, author.seen)
   claim now.means(author, key, id)
 }
@@ -195,21 +195,21 @@ pub proof fn a_borrowed_title_goes_back(
   key: TitleKey,
   id: NoteId,
 ) {
-  require shown.has_history_to(author.seen) and shown.holds_title(id, key)
-  require now.namings_match_keys() and now.shares_history_to(shown, author.seen)
+  require shown.has_namings_to(author.seen) and shown.holds_title(id, key)
+  require now.namings_match_keys() and now.shares_namings_to(shown, author.seen)
   require now.held_title_at(author.seen, id, key)
   require now.released_at(author.stamp.device, id) <= author.seen
   require now.has_taken_back_after(author, key, author.seen)
   claim now.means(author, key, id)
 }
 
-pub proof fn an_edit_keeps_the_history(
+pub proof fn an_edit_keeps_earlier_namings(
   before: Collection,
   after: Collection,
   was: Revision,
   now: Revision,
 ) {
-  require was < now and after.extends_history(before, now)
-  claim after.shares_history_to(before, was)
-  claim if before.has_history_to(was) { after.has_history_to(now) }
+  require was < now and after.extends_namings(before, now)
+  claim after.shares_namings_to(before, was)
+  claim if before.has_namings_to(was) { after.has_namings_to(now) }
 }

@@ -83,7 +83,7 @@ pub fn apply(edit collection: Collection, history: History, author: Author, chan
 
   claim collection.records_headings(old collection, author.stamp.revision)
   claim collection.records_links(old collection, author.stamp.revision)
-  claim collection.extends_history(old collection, author.stamp.revision)
+  claim collection.extends_namings(old collection, author.stamp.revision)
   claim collection.keeps_unseen(old collection, author)
   claim if succeeds and (old collection).is_sound() { collection.is_sound() }
 
@@ -141,7 +141,7 @@ pub fn apply(edit collection: Collection, history: History, author: Author, chan
 fn create(edit collection: Collection, author: Author, request: Create) {
   claim collection.records_headings(old collection, author.stamp.revision)
   claim collection.records_links(old collection, author.stamp.revision)
-  claim collection.extends_history(old collection, author.stamp.revision)
+  claim collection.extends_namings(old collection, author.stamp.revision)
   claim collection.keeps_unseen(old collection, author)
   claim if succeeds and (old collection).is_sound() { collection.is_sound() }
   claim collection.merges_only(old collection, none)
@@ -180,7 +180,7 @@ fn insert(edit collection: Collection, author: Author, request: Insert) {
 fn write(edit collection: Collection, author: Author, id: ParagraphId, text: Text) {
   claim collection.records_headings(old collection, author.stamp.revision)
   claim collection.records_links(old collection, author.stamp.revision)
-  claim collection.extends_history(old collection, author.stamp.revision)
+  claim collection.extends_namings(old collection, author.stamp.revision)
   claim collection.keeps_unseen(old collection, author)
   claim if succeeds and (old collection).is_sound() { collection.is_sound() }
   claim collection.merges_only(old collection, none)
@@ -193,10 +193,10 @@ fn write(edit collection: Collection, author: Author, id: ParagraphId, text: Tex
 
 fn move(edit collection: Collection, history: History, author: Author, request: Move) {
   claim collection.records_headings(old collection, author.stamp.revision)
-  claim collection.extends_history(old collection, author.stamp.revision)
+  claim collection.extends_namings(old collection, author.stamp.revision)
   claim if succeeds and (old collection).is_sound() { collection.is_sound() }
   claim collection.merges_only(old collection, none)
-  claim collection.keeps_texts(old collection)
+  claim collection.drops_no_version(old collection)
   claim if succeeds {
     collection.brings_back(old collection, author, request.paragraphs)
   }

@@ -150,7 +150,7 @@ pub fn History.record(
   cause: Cause,
   now: Moment,
 ) {
-  claim @keeps_texts(old self)
+  claim @keeps_past_texts(old self)
   claim every id in difference.paragraphs { @records_text(before, after, id, stamp.revision) }
 
   for id in changed_notes(before, after, difference) {
@@ -173,7 +173,7 @@ pub fn History.record(
     }
   }
 
-  @keep_texts(before, after, difference.paragraphs, stamp.revision)
+  @keep_replaced_texts(before, after, difference.paragraphs, stamp.revision)
   for id in difference.notes {
     was = before.notes.get(id) else continue
     @keep_order(id, was.paragraphs, after.note(id).paragraphs, stamp.revision)

@@ -15,7 +15,7 @@ pub spec fn History.has_kept(self, id: ParagraphId, versions: [Version], end: Re
 }
 
 // No text that had been kept is dropped or changed.
-pub spec fn History.keeps_texts(self, before: History) -> Bool {
+pub spec fn History.keeps_past_texts(self, before: History) -> Bool {
   keeps_contents = every number: ContentNumber {
     before.contents.row(number) is none or @contents.row(number) == before.contents.row(number)
   }
@@ -63,14 +63,14 @@ fn History.versions_at(
   })
 }
 
-fn History.keep_texts(
+fn History.keep_replaced_texts(
   edit self,
   before: Collection,
   after: Collection,
   ids: [ParagraphId],
   end: Revision,
 ) {
-  claim @keeps_texts(old self)
+  claim @keeps_past_texts(old self)
   claim every id in ids { @records_text(before, after, id, end) }
 
   for id in ids {
@@ -94,7 +94,7 @@ pub spec fn History.records_text(
 
 fn History.keep_versions(edit self, id: ParagraphId, versions: [Version], end: Revision) {
   claim @has_kept(id, versions, end)
-  claim @keeps_texts(old self)
+  claim @keeps_past_texts(old self)
 
   previous = @past_versions.all().under(id).reversed().limit(1).values().flat_map(row => row)
   var kept = List<PastVersion>()
@@ -114,7 +114,7 @@ fn History.keep_versions(edit self, id: ParagraphId, versions: [Version], end: R
 // is rewritten.
 fn History.keep_content(edit self, content: List<Piece>, previous: [PastVersion]) -> ContentNumber {
   claim @contents.row(result) == content
-  claim @keeps_texts(old self)
+  claim @keeps_past_texts(old self)
 
   for past in previous {
     if @contents.read(past.content, kept => kept == content) == true { return past.content }

@@ -30,7 +30,7 @@ pub fn resolve(
     result.size == marks.size and every i, mark in marks { keeps_label(mark, result[i]) }
   }
 
-  claim collection.extends_history(old collection, author.stamp.revision)
+  claim collection.extends_namings(old collection, author.stamp.revision)
   claim collection.merges_only(old collection, none)
   claim if (old collection).is_sound() { collection.is_sound() }
 

@@ -12,7 +12,7 @@ pub fn opened(edit collection: Collection, author: Author, content: [Piece]) -> 
     and every i, piece in content { is_opened_as(old collection, author, piece, result[i]) }
 
   claim collection.records_headings(old collection, author.stamp.revision)
-  claim collection.extends_history(old collection, author.stamp.revision)
+  claim collection.extends_namings(old collection, author.stamp.revision)
   claim collection.merges_only(old collection, none)
   claim if (old collection).is_sound() { collection.is_sound() }
 

@@ -19,7 +19,7 @@ pub fn revert(
   claim if succeeds { collection.records_release(old collection, author.stamp, id) }
   claim collection.records_headings(old collection, author.stamp.revision)
   claim collection.records_links(old collection, author.stamp.revision)
-  claim collection.extends_history(old collection, author.stamp.revision)
+  claim collection.extends_namings(old collection, author.stamp.revision)
   claim collection.keeps_unseen(old collection, author)
   claim if (old collection).is_sound() { collection.is_sound() }
   claim collection.merges_only(old collection, none)
@@ -103,7 +103,7 @@ fn with_hidden(shown: [ParagraphId], listed: [ParagraphId]) -> List<ParagraphId>
 fn put_back(edit collection: Collection, author: Author, past: PastParagraph) {
   claim collection.records_headings(old collection, author.stamp.revision)
   claim collection.records_links(old collection, author.stamp.revision)
-  claim collection.extends_history(old collection, author.stamp.revision)
+  claim collection.extends_namings(old collection, author.stamp.revision)
   claim collection.keeps_unseen(old collection, author)
   claim if (old collection).is_sound() { collection.is_sound() }
   claim collection.merges_only(old collection, none)
@@ -119,7 +119,7 @@ fn put_back(edit collection: Collection, author: Author, past: PastParagraph) {
   var contents = List<List<Piece>>()
   for version in past.versions {
     invariant collection.records_headings(old collection, author.stamp.revision)
-    invariant collection.extends_history(old collection, author.stamp.revision)
+    invariant collection.extends_namings(old collection, author.stamp.revision)
     invariant collection.merges_only(old collection, none)
     invariant if (old collection).is_sound() { collection.is_sound() }
 

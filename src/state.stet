@@ -40,7 +40,7 @@ pub State is saved_state.Stored {
       proved require if before.is_valid() { after.is_valid() }
       proved require after.receipts.remembers(before.receipts)
       proved require after.revision >= before.revision
-      proved require after.collection.shares_history_to(before.collection, before.revision)
+      proved require after.collection.shares_namings_to(before.collection, before.revision)
     }
   }
 }
@@ -48,7 +48,7 @@ pub State is saved_state.Stored {
 // This is true of a new server, and `rules` has every change prove that it stays true.
 spec fn State.is_valid(self) -> Bool {
   @collection.is_sound()
-    and @collection.has_history_to(@revision)
+    and @collection.has_namings_to(@revision)
     and @visits.is_valid_at(@revision)
 }
 
@@ -109,7 +109,7 @@ pub data Submission is Json { number: EditNumber, seen: Revision, change: format
 // fails, discard the State.
 pub fn State.submit(edit self, device: Device, submission: Submission, now: Moment) -> Revision {
   claim @revision >= old @revision
-  claim @collection.shares_history_to(old @collection, old @revision)
+  claim @collection.shares_namings_to(old @collection, old @revision)
   claim if succeeds and (old self).is_valid() { @is_valid() }
 
   // Whatever the edit, a text that its device hadn't seen is still in a live note, just once.
@@ -127,7 +127,7 @@ pub fn State.submit(edit self, device: Device, submission: Submission, now: Mome
   }
 
   // No edit drops or changes any text that the history has kept.
-  claim @history.keeps_texts(old @history)
+  claim @history.keeps_past_texts(old @history)
 
   // An edit changes nothing unless its device is believed about what it has seen.
   claim identical(self, old self) or (old self).may_have_sent(device, submission.seen)
@@ -158,7 +158,7 @@ pub fn State.submit(edit self, device: Device, submission: Submission, now: Mome
   before = copy @collection
   change = submission.change.value
   edits.apply(edit @collection, @history, author, change)
-  proof collection.an_edit_keeps_the_history(before, @collection, old @revision, @revision)
+  proof collection.an_edit_keeps_earlier_namings(before, @collection, old @revision, @revision)
   changed = difference.compare(before, @collection)
   for id in changed.homes(@collection) { sizes.check_note(@collection, id) }
 
