@@ -109,8 +109,8 @@ pub type Collection {
   past_links: store.Table<PastLinksKey, VersionLinks, store.InMemory, PastLinksIndexes> =
     store.Table(),
 
-  // The edit that supplied a placeholder, if its device was showing no link to it.
-  closings: store.Table<NoteId, Stamp> = store.Table(),
+  // The edit that supplied a placeholder unprompted, which is when its device showed no link to it.
+  unprompted_supplies: store.Table<NoteId, Stamp> = store.Table(),
 
   // The text that a split, move or merge may still bring back.
   deleted_versions: store.Table<ParagraphId, List<DeletedVersion>> = store.Table(),
@@ -119,6 +119,6 @@ pub type Collection {
   carries: store.Table<(ParagraphId, Revision), Carry> = store.Table(),
 }
 
-pub Collection is store.Tables
+pub Collection is store.Tables { unprompted_supplies as "closings" }  // as it was first saved
 
 pub fn Collection.new() -> Collection { Collection {} }

@@ -5,7 +5,7 @@ part of collection
 // Returns the placeholder for a link that the author writes to a title that has no note.
 fn Collection.placeholder_for(edit self, author: Author, title: Title) -> NoteId {
   shown = @placeholders_known_to(author, title)
-    .first_where(id => @shows_link_to(author, id) and not @is_closed_to(author, id))
+    .first_where(id => @shows_link_to(author, id) and not @leads_to_unrelated_note(author, id))
   if shown is some(id) { return id }
 
   id = names.placeholder_id(@notes.size())
@@ -13,15 +13,16 @@ fn Collection.placeholder_for(edit self, author: Author, title: Title) -> NoteId
   id
 }
 
-// Returns what to store as the note of a link that the author is writing, or putting back.
-pub fn Collection.open_target(edit self, author: Author, id: NoteId) -> NoteId {
-  claim if not (old self).is_closed_to(author, id) { result == id }
+// Returns what to store as the note of a link that the author is writing, or putting back. That's
+// `id`, unless it leads to an unrelated note, and then the link goes by its title again.
+pub fn Collection.avoid_unrelated_note(edit self, author: Author, id: NoteId) -> NoteId {
+  claim if not (old self).leads_to_unrelated_note(author, id) { result == id }
   claim @records_headings(old self, author.stamp.revision)
   claim @has_same_titles(old self)
   claim if (old self).is_sound() { @is_sound() }
   claim @merges_only(old self, none)
 
-  if not @is_closed_to(author, id) { return id }
+  if not @leads_to_unrelated_note(author, id) { return id }
   title = @heading(id).title
   if @has_given_title(author, title_key(title)) { return @target_for(author, title) }
   @placeholder_for(author, title)
@@ -64,7 +65,7 @@ fn Collection.take_over_placeholders(edit self, author: Author, id: NoteId, titl
         continue
       }
 
-      @closings.put(placeholder, author.stamp)
+      @unprompted_supplies.put(placeholder, author.stamp)
     }
 
     @set_status(author, placeholder, :merged(id))
@@ -72,8 +73,9 @@ fn Collection.take_over_placeholders(edit self, author: Author, id: NoteId, titl
 }
 
 // Whether a device that showed no link to this placeholder has supplied it, unknown to the author.
-pub fn Collection.is_closed_to(self, author: Author, id: NoteId) -> Bool {
-  @closings.get(id) is some(closing) and not author.knows(closing)
+// That note then has nothing to do with a link that the author writes.
+pub fn Collection.leads_to_unrelated_note(self, author: Author, id: NoteId) -> Bool {
+  @unprompted_supplies.get(id) is some(supply) and not author.knows(supply)
 }
 
 // Whether the author's screen has had a link to a placeholder that it knows of, from its `seen` on.

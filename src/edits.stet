@@ -186,9 +186,9 @@ fn write(edit collection: Collection, author: Author, id: ParagraphId, text: Tex
   claim collection.merges_only(old collection, none)
 
   check_paragraph(collection, id)
-  content = links.resolve(edit collection, author, id, text)
-  opened = missing_links.opened(edit collection, author, content)
-  collection.rewrite(author, id, [opened])
+  resolved = links.resolve(edit collection, author, id, text)
+  content = missing_links.avoid_unrelated_notes(edit collection, author, resolved)
+  collection.rewrite(author, id, [content])
 }
 
 fn move(edit collection: Collection, history: History, author: Author, request: Move) {

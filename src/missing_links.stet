@@ -6,10 +6,15 @@ import ./stamps { Author }
 
 // Returns content that's about to be saved, with no link that would go to a note whose maker knew
 // nothing of it.
-pub fn opened(edit collection: Collection, author: Author, content: [Piece]) -> List<Piece> {
+pub fn avoid_unrelated_notes(
+  edit collection: Collection,
+  author: Author,
+  content: [Piece],
+) -> List<Piece> {
   // Only a link to such a note is changed, and it keeps its label.
-  claim result.size == content.size
-    and every i, piece in content { is_opened_as(old collection, author, piece, result[i]) }
+  claim result.size == content.size and every i, piece in content {
+    is_kept_or_retargeted(old collection, author, piece, result[i])
+  }
 
   claim collection.records_headings(old collection, author.stamp.revision)
   claim collection.extends_namings(old collection, author.stamp.revision)
@@ -22,7 +27,7 @@ pub fn opened(edit collection: Collection, author: Author, content: [Piece]) -> 
 
     pieces.push(
       if piece is :link(link) {
-        :link(Link { ..link, note: collection.open_target(author, link.note) })
+        :link(Link { ..link, note: collection.avoid_unrelated_note(author, link.note) })
       } else {
         piece
       }
@@ -32,8 +37,13 @@ pub fn opened(edit collection: Collection, author: Author, content: [Piece]) -> 
   pieces
 }
 
-spec fn is_opened_as(collection: Collection, author: Author, piece: Piece, kept: Piece) -> Bool {
-  if piece is :link(link) and collection.is_closed_to(author, link.note) {
+spec fn is_kept_or_retargeted(
+  collection: Collection,
+  author: Author,
+  piece: Piece,
+  kept: Piece,
+) -> Bool {
+  if piece is :link(link) and collection.leads_to_unrelated_note(author, link.note) {
     return kept is :link(other) and other.typed == link.typed and other.label == link.label
   }
 

@@ -124,7 +124,7 @@ fn put_back(edit collection: Collection, author: Author, past: PastParagraph) {
     invariant if (old collection).is_sound() { collection.is_sound() }
 
     content = retyped(collection, author, version)
-    contents.push(missing_links.opened(edit collection, author, content))
+    contents.push(missing_links.avoid_unrelated_notes(edit collection, author, content))
   }
 
   collection.rewrite(author, past.id, contents)
