@@ -29,7 +29,7 @@ pub fn Collection.has_text_to_save(self, author: Author, id: ParagraphId, note: 
 // Takes the text that the author knows from those of the listed paragraphs that are in this note.
 pub fn Collection.delete_paragraphs(edit self, author: Author, id: NoteId, listed: [ParagraphId]) {
   claim @records_links(old self, author.stamp.revision)
-  claim if (old self).is_sound() { @is_sound() }
+  claim @stays_sound(old self)
   claim @keeps_unseen(old self, author)
   claim @keeps_deleted(old self, author.stamp, id)
   claim @keeps_text_outside(old self, id)
@@ -39,7 +39,7 @@ pub fn Collection.delete_paragraphs(edit self, author: Author, id: NoteId, liste
   for paragraph in once_each {
     invariant @keeps_deleted(old self, author.stamp, id)
     invariant @keeps_text_outside(old self, id)
-    invariant if (old self).is_sound() { @is_sound() }
+    invariant @stays_sound(old self)
     invariant every other: ParagraphId {
       if _rest.has(other) { @versions(other) == (old self).versions(other) }
     }
@@ -50,7 +50,7 @@ pub fn Collection.delete_paragraphs(edit self, author: Author, id: NoteId, liste
 
 fn Collection.delete_versions(edit self, author: Author, id: ParagraphId) {
   claim @records_links(old self, author.stamp.revision)
-  claim if (old self).is_sound() { @is_sound() }
+  claim @stays_sound(old self)
   claim @keeps_unseen(old self, author)
   claim (old self).home(id) is some(note) and @keeps_deleted(old self, author.stamp, note)
   claim every other: ParagraphId { other == id or @has_same_text_in(old self, other) }

@@ -34,7 +34,7 @@ pub fn Collection.arrange(edit self, author: Author, id: NoteId, order: [Paragra
   claim @has_same_titles(old self)
   claim @has_same_statuses(old self)
   claim @has_same_texts(old self)
-  claim if (old self).is_sound() { @is_sound() }
+  claim @stays_sound(old self)
   claim every each: ParagraphId {
     if order.has(each) { @home(each) == id } else { @home(each) == (old self).home(each) }
   }

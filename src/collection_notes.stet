@@ -54,7 +54,7 @@ pub fn Collection.add_note(edit self, author: Author, id: NoteId, title: Title) 
   claim @records_headings(old self, author.stamp.revision)
   claim @extends_namings(old self, author.stamp.revision)
   claim if succeeds { @was_asked_for(title_key(title), author.stamp, id) }
-  claim if succeeds and (old self).is_sound() { @is_sound() }
+  claim if succeeds { @stays_sound(old self) }
   claim @merges_only(old self, none)
 
   if @notes.has(id) or id.is_placeholder() { fail Refusal.id_taken }
@@ -121,13 +121,9 @@ pub fn Collection.merge(edit self, author: Author, id: NoteId, into: NoteId) {
 // Removes those of the listed paragraphs that are still in the note. If that leaves anything, which
 // the author can't have seen there, the note stays.
 pub fn Collection.delete(edit self, author: Author, id: NoteId, listed: [ParagraphId]) {
-  claim @records_headings(old self, author.stamp.revision)
-  claim @records_links(old self, author.stamp.revision)
-  claim @extends_namings(old self, author.stamp.revision)
-  claim if (old self).is_sound() { @is_sound() }
-  claim @keeps_unseen(old self, author)
+  claim @keeps_edit_rules(old self, author, merged: none)
+  claim @stays_sound(old self)
   claim @keeps_deleted(old self, author.stamp, id)
-  claim @merges_only(old self, none)
 
   @release_title(author, id)
   note = @note(id)

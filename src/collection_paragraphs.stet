@@ -144,7 +144,7 @@ pub fn Collection.rewrite(edit self, author: Author, id: ParagraphId, contents: 
   claim @records_headings(old self, author.stamp.revision)
   claim @records_links(old self, author.stamp.revision)
   claim @extends_namings(old self, author.stamp.revision)
-  claim if (old self).is_sound() { @is_sound() }
+  claim @stays_sound(old self)
   claim @keeps_unseen(old self, author)
 
   @forget_deleted(author, id)
@@ -155,7 +155,7 @@ pub fn Collection.rewrite(edit self, author: Author, id: ParagraphId, contents: 
 
 pub fn Collection.remove(edit self, author: Author, id: ParagraphId) {
   claim @records_links(old self, author.stamp.revision)
-  claim if (old self).is_sound() { @is_sound() }
+  claim @stays_sound(old self)
   claim @keeps_unseen(old self, author)
 
   @forget_deleted(author, id)
@@ -164,7 +164,7 @@ pub fn Collection.remove(edit self, author: Author, id: ParagraphId) {
 
 fn Collection.drop_versions(edit self, author: Author, id: ParagraphId) {
   claim @records_links(old self, author.stamp.revision)
-  claim if (old self).is_sound() { @is_sound() }
+  claim @stays_sound(old self)
   claim @keeps_unseen(old self, author)
 
   @keep_past_links(author, id)

@@ -19,7 +19,7 @@ pub fn Collection.avoid_unrelated_note(edit self, author: Author, id: NoteId) ->
   claim if not (old self).leads_to_unrelated_note(author, id) { result == id }
   claim @records_headings(old self, author.stamp.revision)
   claim @has_same_titles(old self)
-  claim if (old self).is_sound() { @is_sound() }
+  claim @stays_sound(old self)
   claim @merges_only(old self, none)
 
   if not @leads_to_unrelated_note(author, id) { return id }

@@ -1,6 +1,29 @@
 // The words that claims about the collection use. None of this runs.
 part of collection
 
+// ## What every edit keeps to
+
+// The edit has recorded the headings, links and titles that it replaced or gave out, has kept each
+// text that its author hadn't seen, and has merged no note but this one.
+pub spec fn Collection.keeps_edit_rules(
+  self,
+  before: Collection,
+  author: Author,
+  merged: NoteId?,
+) -> Bool {
+  now = author.stamp.revision
+  @records_headings(before, now)
+    and @records_links(before, now)
+    and @extends_namings(before, now)
+    and @keeps_unseen(before, author)
+    and @merges_only(before, merged)
+}
+
+// This is apart from those rules, since an edit that's refused partway needn't keep it.
+pub spec fn Collection.stays_sound(self, before: Collection) -> Bool {
+  if before.is_sound() { @is_sound() }
+}
+
 // ## Rows
 
 pub spec fn Collection.status(self, id: NoteId) -> Status? { @notes.row(id)?.status }

@@ -15,7 +15,7 @@ pub fn Collection.target_for(edit self, author: Author, title: Title) -> NoteId 
 
   claim @has_same_titles(old self)
   claim @keeps_meanings(old self, author)
-  claim if (old self).is_sound() { @is_sound() }
+  claim @stays_sound(old self)
   claim @merges_only(old self, none)
 
   if @note_known_as(author, title_key(title)) is some(id) { return id }

@@ -77,18 +77,11 @@ spec fn Edit.merged_note(self) -> NoteId? {
 }
 
 pub fn apply(edit collection: Collection, history: History, author: Author, change: Edit) {
+  claim collection.keeps_edit_rules(old collection, author, change.merged_note())
+  claim if succeeds { collection.stays_sound(old collection) }
   claim if succeeds {
     collection.records_release(old collection, author.stamp, change.released_note())
   }
-
-  claim collection.records_headings(old collection, author.stamp.revision)
-  claim collection.records_links(old collection, author.stamp.revision)
-  claim collection.extends_namings(old collection, author.stamp.revision)
-  claim collection.keeps_unseen(old collection, author)
-  claim if succeeds and (old collection).is_sound() { collection.is_sound() }
-
-  // A note only becomes part of another if the edit is a merge of that very note.
-  claim collection.merges_only(old collection, change.merged_note())
 
   // A deletion keeps what it takes, and a device that hadn't seen it brings back what it carries.
   claim if succeeds {
@@ -139,18 +132,14 @@ pub fn apply(edit collection: Collection, history: History, author: Author, chan
 }
 
 fn create(edit collection: Collection, author: Author, request: Create) {
-  claim collection.records_headings(old collection, author.stamp.revision)
-  claim collection.records_links(old collection, author.stamp.revision)
-  claim collection.extends_namings(old collection, author.stamp.revision)
-  claim collection.keeps_unseen(old collection, author)
-  claim if succeeds and (old collection).is_sound() { collection.is_sound() }
-  claim collection.merges_only(old collection, none)
+  claim collection.keeps_edit_rules(old collection, author, merged: none)
+  claim if succeeds { collection.stays_sound(old collection) }
 
   collection.add_note(author, request.note, request.title)
   ids = request.paragraphs.map(writing => writing.paragraph)
   collection.add_paragraphs(author, ids, :start_of(request.note))
   for writing in request.paragraphs {
-    invariant collection.merges_only(old collection, none)
+    invariant collection.keeps_edit_rules(old collection, author, merged: none)
 
     write(edit collection, author, writing.paragraph, writing.text)
   }
@@ -178,12 +167,8 @@ fn insert(edit collection: Collection, author: Author, request: Insert) {
 }
 
 fn write(edit collection: Collection, author: Author, id: ParagraphId, text: Text) {
-  claim collection.records_headings(old collection, author.stamp.revision)
-  claim collection.records_links(old collection, author.stamp.revision)
-  claim collection.extends_namings(old collection, author.stamp.revision)
-  claim collection.keeps_unseen(old collection, author)
-  claim if succeeds and (old collection).is_sound() { collection.is_sound() }
-  claim collection.merges_only(old collection, none)
+  claim collection.keeps_edit_rules(old collection, author, merged: none)
+  claim if succeeds { collection.stays_sound(old collection) }
 
   check_paragraph(collection, id)
   resolved = links.resolve(edit collection, author, id, text)
@@ -192,10 +177,8 @@ fn write(edit collection: Collection, author: Author, id: ParagraphId, text: Tex
 }
 
 fn move(edit collection: Collection, history: History, author: Author, request: Move) {
-  claim collection.records_headings(old collection, author.stamp.revision)
-  claim collection.extends_namings(old collection, author.stamp.revision)
-  claim if succeeds and (old collection).is_sound() { collection.is_sound() }
-  claim collection.merges_only(old collection, none)
+  claim collection.keeps_edit_rules(old collection, author, merged: none)
+  claim if succeeds { collection.stays_sound(old collection) }
   claim collection.drops_no_version(old collection)
   claim if succeeds {
     collection.brings_back(old collection, author, request.paragraphs)

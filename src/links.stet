@@ -32,7 +32,7 @@ pub fn resolve(
 
   claim collection.extends_namings(old collection, author.stamp.revision)
   claim collection.merges_only(old collection, none)
-  claim if (old collection).is_sound() { collection.is_sound() }
+  claim collection.stays_sound(old collection)
 
   shown = collection.links_shown_to(author, id)
   shown_notes = shown.notes_by_title()

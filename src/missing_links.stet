@@ -19,7 +19,7 @@ pub fn avoid_unrelated_notes(
   claim collection.records_headings(old collection, author.stamp.revision)
   claim collection.extends_namings(old collection, author.stamp.revision)
   claim collection.merges_only(old collection, none)
-  claim if (old collection).is_sound() { collection.is_sound() }
+  claim collection.stays_sound(old collection)
 
   var pieces = List<Piece>()
   for done, piece in content {

@@ -16,13 +16,9 @@ pub fn revert(
   id: NoteId,
   revision: Revision,
 ) {
+  claim collection.keeps_edit_rules(old collection, author, merged: none)
+  claim collection.stays_sound(old collection)
   claim if succeeds { collection.records_release(old collection, author.stamp, id) }
-  claim collection.records_headings(old collection, author.stamp.revision)
-  claim collection.records_links(old collection, author.stamp.revision)
-  claim collection.extends_namings(old collection, author.stamp.revision)
-  claim collection.keeps_unseen(old collection, author)
-  claim if (old collection).is_sound() { collection.is_sound() }
-  claim collection.merges_only(old collection, none)
   claim if (old collection).is_sound() { collection.keeps_text_outside(old collection, id) }
 
   if not collection.has_note(id) { fail Refusal.unknown_note }
@@ -35,7 +31,14 @@ pub fn revert(
   plan = make_plan(collection, history, author, id, revision, past.paragraphs)
   collection.rename(author, id, past.title, revives: true)
   collection.arrange(author, id, plan.order)
-  for paragraph in plan.returning { put_back(edit collection, author, paragraph) }
+  prove if (old collection).is_sound() { collection.keeps_text_outside(old collection, id) }
+  for paragraph in plan.returning {
+    invariant every each in plan.returning { collection.home(each.id) == id }
+    invariant if (old collection).is_sound() { collection.keeps_text_outside(old collection, id) }
+
+    put_back(edit collection, author, paragraph)
+  }
+
   collection.delete_paragraphs(author, id, plan.taken)
 }
 
@@ -101,12 +104,8 @@ fn with_hidden(shown: [ParagraphId], listed: [ParagraphId]) -> List<ParagraphId>
 }
 
 fn put_back(edit collection: Collection, author: Author, past: PastParagraph) {
-  claim collection.records_headings(old collection, author.stamp.revision)
-  claim collection.records_links(old collection, author.stamp.revision)
-  claim collection.extends_namings(old collection, author.stamp.revision)
-  claim collection.keeps_unseen(old collection, author)
-  claim if (old collection).is_sound() { collection.is_sound() }
-  claim collection.merges_only(old collection, none)
+  claim collection.keeps_edit_rules(old collection, author, merged: none)
+  claim collection.stays_sound(old collection)
   claim every id: ParagraphId {
     collection.home(id) == (old collection).home(id)
       and (id == past.id or collection.versions(id) == (old collection).versions(id))
@@ -118,10 +117,8 @@ fn put_back(edit collection: Collection, author: Author, past: PastParagraph) {
 
   var contents = List<List<Piece>>()
   for version in past.versions {
-    invariant collection.records_headings(old collection, author.stamp.revision)
-    invariant collection.extends_namings(old collection, author.stamp.revision)
-    invariant collection.merges_only(old collection, none)
-    invariant if (old collection).is_sound() { collection.is_sound() }
+    invariant collection.keeps_edit_rules(old collection, author, merged: none)
+    invariant collection.stays_sound(old collection)
 
     content = retyped(collection, author, version)
     contents.push(missing_links.avoid_unrelated_notes(edit collection, author, content))
