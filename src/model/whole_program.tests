@@ -1,11 +1,16 @@
-// Three devices edit at random, and seldom sync. A model records what each of them meant, and after
-// every edit, that's compared with what the server sends.
+// Tests the whole program against a model. Three devices edit at random, and seldom sync. The model
+// records what each of them meant, and after every edit, the server has to agree.
 import random { Rng }
-import ./edits { Create, Edit, Writing }
-import ./helpers as do { Desk }
-import ./names { ParagraphId, Title }
-import ./questions { PastQuestion, TrashedNote }
-import ./views { ParagraphView, VersionView }
+import /src/backlinks { Backlink }
+import /src/edits { Create, Edit, Writing }
+import /src/helpers as do { Desk }
+import /src/names { NoteId, ParagraphId, Title }
+import /src/protocol { answer, send_updates }
+import /src/questions { PastQuestion, TrashedNote }
+import /src/refusal { Refusal }
+import /src/stamps { Device, Revision }
+import /src/state { State }
+import /src/views { NoteView, ParagraphView, VersionView }
 
 // ## What the server sends
 
@@ -78,20 +83,20 @@ fn Replica.expand(self, text: Str, open: List<Text>) -> Text {
 type Target = link(NoteId) | passage(ParagraphId) | embed(ParagraphId)
 type Intent { target: Target, label: Text? = none }
 
-// A note that has been linked to, but not written.
-type Awaited { id: NoteId, title: Text }
+// Stands for a note that has been linked to, but not written.
+type Placeholder { id: NoteId, title: Text }
 
-// An awaited note was supplied by a device that showed no link to it.
-type Closure { title: Text, step: Int, device: Int }
+// A placeholder's note was supplied by a device that showed no link to it.
+type UnpromptedSupply { title: Text, step: Int, device: Int }
 
 // What titles mean, to the server or to one device.
 type Glossary {
   last_holders: Map<Text, NoteId> = Map(),  // By the title in lower case.
-  awaited: List<Awaited> = [],              // The oldest is first.
+  placeholders: List<Placeholder> = [],     // The oldest is first.
 }
 
-fn Glossary.awaited_as(self, title: Str) -> List<NoteId> {
-  @awaited.filter(it => it.title.equals_no_case_ascii(title)).map(it => it.id)
+fn Glossary.placeholders_for(self, title: Str) -> List<NoteId> {
+  @placeholders.filter(it => it.title.equals_no_case_ascii(title)).map(it => it.id)
 }
 
 // Its paragraphs include those that have been removed.
@@ -109,7 +114,7 @@ type ModelEntry { change: Change, snapshot: Snapshot }
 type Arrival { paragraph: ParagraphId, note: NoteId, entry_count: Int }
 
 // A paragraph was last meant for this note. `has_left` says whether it has changed notes since.
-type Aim { note: NoteId, step: Int, device: Int, has_left: Bool = false }
+type Carry { note: NoteId, step: Int, device: Int, has_left: Bool = false }
 
 type Model {
   intents: Map<Text, List<Intent>> = Map(),  // By the word that begins the text.
@@ -119,12 +124,12 @@ type Model {
   ranks: Map<Text, Int> = Map(),           // The order in which the words were written.
   brought_back: Set<(Text, Int)> = Set(),  // Each word, with the step that had deleted it.
   notes: Map<NoteId, ModelNote> = Map(),
-  merged_into: Map<NoteId, NoteId> = Map(),  // It also has the awaited notes that were supplied.
+  merged_into: Map<NoteId, NoteId> = Map(),  // It also has the placeholders that were supplied.
   glossary: Glossary = Glossary {},
-  closings: Map<NoteId, Closure> = Map(),
+  unprompted_supplies: Map<NoteId, UnpromptedSupply> = Map(),
   entries: Map<NoteId, List<ModelEntry>> = Map(),
   arrivals: List<Arrival> = [],
-  aims: Map<ParagraphId, Aim> = Map(),
+  carries: Map<ParagraphId, Carry> = Map(),
 }
 
 fn Model.follow(self, id: NoteId) -> NoteId { @follow(@merged_into.get(id) else return id) }
@@ -168,9 +173,9 @@ fn Model.give_title(edit self, id: NoteId, wanted: Text) {
   @glossary.last_holders[title.lower_ascii()] = id
 }
 
-fn Model.supply(edit self, awaited: NoteId, note: NoteId) {
-  @merged_into[awaited] = note
-  @glossary.awaited.retain(it => it.id != awaited)
+fn Model.supply(edit self, placeholder: NoteId, note: NoteId) {
+  @merged_into[placeholder] = note
+  @glossary.placeholders.retain(it => it.id != placeholder)
 }
 
 fn Model.revive(edit self, id: NoteId) {
@@ -192,7 +197,7 @@ fn Model.put(
   home = if neighbor is some(other) { @home(other) } else { @follow(note) }
   for paragraph in ids {
     if @notes.any((id, other) => id != home and other.paragraphs.has(paragraph)) {
-      if edit @aims.get(paragraph) is some(aim) { aim.has_left = true }
+      if edit @carries.get(paragraph) is some(carry) { carry.has_left = true }
       @arrivals.push(Arrival {
         paragraph,
         note: home,
@@ -260,8 +265,8 @@ fn Model.spell(self, intent: Intent) -> Text {
 }
 
 fn Model.spell_link(self, id: NoteId, label: Text?) -> Text {
-  if @glossary.awaited.first_where(it => it.id == id) is some(awaited) {
-    return "[[{awaited.title}#missing:{Str(id)}]]"
+  if @glossary.placeholders.first_where(it => it.id == id) is some(placeholder) {
+    return "[[{placeholder.title}#missing:{Str(id)}]]"
   }
 
   note = @note(id)
@@ -524,7 +529,7 @@ type Run {
   rng: Rng,
   model: Model = Model {},
   step: Int = 0,
-  awaited_count: Int = 0,
+  placeholder_count: Int = 0,
   refusal: Refusal? = none,
 }
 
@@ -636,38 +641,38 @@ fn Run.intent_by_title(
 fn Run.guess(edit self, edit screen: Screen, title: Text) -> NoteId {
   if screen.holder(title) is some(id) { return id }
   if screen.glossary.last_holders.get(title.lower_ascii()) is some(id) { return id }
-  @await(edit screen, title)
+  @placeholder_for(edit screen, title)
 }
 
 // A missing link goes wherever the oldest that its device was showing does.
-fn Run.await(edit self, edit screen: Screen, title: Text) -> NoteId {
-  for id in screen.glossary.awaited_as(title) {
-    if screen.linked_since_sync.has(id) and @unseen_closing(screen, id) is none { return id }
+fn Run.placeholder_for(edit self, edit screen: Screen, title: Text) -> NoteId {
+  for id in screen.glossary.placeholders_for(title) {
+    if screen.linked_since_sync.has(id) and @unseen_supply(screen, id) is none { return id }
   }
 
-  awaited = Awaited { id: NoteId("~{@model.notes.size + @awaited_count}"), title }
-  @awaited_count += 1
-  screen.glossary.awaited.push(awaited)
-  screen.linked_since_sync.add(awaited.id)
-  @model.glossary.awaited.push(awaited)
-  awaited.id
+  placeholder = Placeholder { id: NoteId("~{@model.notes.size + @placeholder_count}"), title }
+  @placeholder_count += 1
+  screen.glossary.placeholders.push(placeholder)
+  screen.linked_since_sync.add(placeholder.id)
+  @model.glossary.placeholders.push(placeholder)
+  placeholder.id
 }
 
-fn Run.unseen_closing(self, screen: Screen, id: NoteId) -> Closure? {
-  closing = try @model.closings.get(id)
-  if closing.step >= screen.synced_at and closing.device != screen.device { closing } else { none }
+fn Run.unseen_supply(self, screen: Screen, id: NoteId) -> UnpromptedSupply? {
+  supply = try @model.unprompted_supplies.get(id)
+  if supply.step >= screen.synced_at and supply.device != screen.device { supply } else { none }
 }
 
 // A link never goes to a note whose maker could only have known of links that were taken out.
 fn Run.set_intents(edit self, edit screen: Screen, word: Text, take intents: List<Intent>) {
   for edit intent in intents {
     :link(id) = copy intent.target else continue
-    Closure { title, .. } = @unseen_closing(screen, id) else continue
+    UnpromptedSupply { title, .. } = @unseen_supply(screen, id) else continue
     intent.target = :link(
       if screen.titles_given.has(title.lower_ascii()) {
         @guess(edit screen, title)
       } else {
-        @await(edit screen, title)
+        @placeholder_for(edit screen, title)
       }
     )
   }
@@ -708,22 +713,22 @@ fn Run.show_title(edit self, edit screen: Screen, id: NoteId, title: Title) {
   screen.titles_since_sync.add(title.lower_ascii())
   screen.glossary.last_holders[title.lower_ascii()] = id
   screen.titles_given.add(title.lower_ascii())
-  for awaited in screen.glossary.awaited {
-    if not awaited.title.equals_no_case_ascii(title) or @model.merged_into.has(awaited.id) {
+  for placeholder in screen.glossary.placeholders {
+    if not placeholder.title.equals_no_case_ascii(title) or @model.merged_into.has(placeholder.id) {
       continue
     }
 
-    if not screen.linked_since_sync.has(awaited.id) {
+    if not screen.linked_since_sync.has(placeholder.id) {
       newer = @model.ranks.filter((_, rank) => rank > screen.word_count).keys()
-      if newer.any(word => @model.linked_notes(word).has(awaited.id)) { continue }
-      @model.closings[awaited.id] = Closure {
-        title: awaited.title,
+      if newer.any(word => @model.linked_notes(word).has(placeholder.id)) { continue }
+      @model.unprompted_supplies[placeholder.id] = UnpromptedSupply {
+        title: placeholder.title,
         step: @step,
         device: screen.device,
       }
     }
 
-    @model.supply(awaited.id, id)
+    @model.supply(placeholder.id, id)
   }
 }
 
@@ -731,8 +736,10 @@ fn Run.show_title(edit self, edit screen: Screen, id: NoteId, title: Title) {
 fn Run.place(edit self, edit screen: Screen, ids: List<ParagraphId>, note: NoteId) -> ParagraphId? {
   others = screen.paragraphs_in(note).filter(other => not ids.has(other))
   neighbor = if @rng.below(3) == 0 { none } else { @pick(others) }
-  parting = ids.filter(id => neighbor is some(other) and @model.would_stay(screen, id, note, other))
-  for id in ids { @aim(edit screen, id, note) }
+  parting = ids.filter(
+    id => neighbor is some(other) and @model.parts_from_neighbor(screen, id, note, other)
+  )
+  for id in ids { @carry(edit screen, id, note) }
   @model.put(screen, ids.filter(id => not parting.has(id)), note, neighbor)
   last = @model.note(@model.follow(note)).paragraphs.last_where(id => not parting.has(id))
   @model.put(screen, parting, note, last)
@@ -740,7 +747,7 @@ fn Run.place(edit self, edit screen: Screen, ids: List<ParagraphId>, note: NoteI
 }
 
 // Whether the neighbor has gone into a note that the device is taking this paragraph out of.
-fn Model.would_stay(
+fn Model.parts_from_neighbor(
   self,
   screen: Screen,
   id: ParagraphId,
@@ -753,18 +760,18 @@ fn Model.would_stay(
   shown_in.has(there) or (@home(id) == there and not shown_in.has(named))
 }
 
-fn Run.aim(edit self, edit screen: Screen, id: ParagraphId, note: NoteId) {
+fn Run.carry(edit self, edit screen: Screen, id: ParagraphId, note: NoteId) {
   screen.homes[id] = note
   screen.homes_since_sync.push((id, note))
-  @model.aims[id] = Aim { note, step: @step, device: screen.device }
+  @model.carries[id] = Carry { note, step: @step, device: screen.device }
 }
 
 // Whether the paragraph came into this note against the wish of an edit that the device hadn't
 // seen.
 fn Model.has_strayed(self, screen: Screen, id: ParagraphId, note: NoteId) -> Bool {
-  aim = @aims.get(id) else return false
-  is_unseen = aim.step >= screen.synced_at and aim.device != screen.device
-  is_unseen and aim.has_left and @follow(aim.note) != note
+  carry = @carries.get(id) else return false
+  is_unseen = carry.step >= screen.synced_at and carry.device != screen.device
+  is_unseen and carry.has_left and @follow(carry.note) != note
 }
 
 fn Screen.forget(edit self, id: ParagraphId) {
@@ -816,7 +823,7 @@ fn Run.revert(edit self, edit screen: Screen, id: NoteId, entry_index: Int, past
     })
 
     if is_unseen_in_trash { continue }
-    if @model.home(paragraph) != id { @aim(edit screen, paragraph, id) }
+    if @model.home(paragraph) != id { @carry(edit screen, paragraph, id) }
     screen.homes[paragraph] = id
     @model.note(@model.home(paragraph)).paragraphs.retain(it => it != paragraph)
     @put_back(edit screen, paragraph, words)
@@ -985,7 +992,9 @@ test "links, texts, embeds, backlinks and history are what their authors meant" 
   check_random_run(seed, 130, [:create, :rename, :insert, :insert, :rewrite, :rewrite, :rewrite])
 }
 
-test "so they are when notes keep being put back" (seed: u64) {
+test "links, texts and history are what their authors meant when notes keep being put back" (
+  seed: u64,
+) {
   set_time_limit(120s)
   check_random_run(seed, 130, List.filled(6, Action.revert) + [:insert, :move, :rewrite, :rewrite])
 }
