@@ -5,80 +5,14 @@ import /src/backlinks { Backlink }
 import /src/edits { Create, Edit, Writing }
 import /src/helpers as do { Desk }
 import /src/names { NoteId, ParagraphId, Title }
-import /src/protocol { answer, send_updates }
+import /src/protocol { answer }
 import /src/questions { PastQuestion, TrashedNote }
 import /src/refusal { Refusal }
 import /src/stamps { Device, Revision }
 import /src/state { State }
-import /src/views { NoteView, ParagraphView, VersionView }
-
-// ## What the server sends
-
-type Replica {
-  notes: Map<NoteId, NoteView> = Map(),
-  backlinks: Map<NoteId, List<Backlink>> = Map(),
-  revision: Revision = 0,
-}
-
-fn Replica.catch_up(edit self, state: State) {
-  seen = @revision
-  send_updates(state, seen, message => match message {
-    :note(view) => @notes[view.note] = view
-    :backlinks(list) => @backlinks[list.note] = list.from
-    :gone(gone) => {
-      _ = @notes.swap_remove(gone.note)
-      _ = @backlinks.swap_remove(gone.note)
-    }
-    :synced(synced) => @revision = synced.revision
-    else => panic("that isn't an update")
-  })
-}
-
-fn Replica.versions(self, id: Str) -> List<VersionView> {
-  for _, note in @notes {
-    if note.paragraphs.first_where(it => Str(it.paragraph) == id) is some(found) {
-      return found.versions
-    }
-  }
-
-  []
-}
-
-// Every text here is a word that's never typed again, and then its links, with ";" before each.
-// A word that's put back is a new version, so the model adds "@" and a number to tell it apart.
-fn word_of(text: Str) -> Text { text.cut(';').0.cut('@').0 }
-
-fn links_in(text: Str) -> List<Text> { text.split(';').list()[1..].map(link => Text(link)) }
-
-fn with_label(link: Str, label: Text?) -> Text {
-  if label is some(words) { "{link.trim_suffix("]]")}|{words}]]" } else { link }
-}
-
-fn without_label(link: Str) -> Text { "{link.cut_last('|').0.trim_end()}]]" }
-
-fn inside(link: Str) -> Str { link.trim_prefix("[[").trim_suffix("]]") }
-
-// Returns the id in "[[Title#id]]" or "[[Title#removed:id]]", with or without a "!" or a label.
-fn cited_id(part: Str) -> Str? {
-  id = (try part.cut('#').1).trim_prefix("removed:").trim_suffix("]]").cut('|').0
-  if id.has(':') { none } else { id }
-}
-
-fn embedded_id(part: Str) -> Str? { cited_id(try part.strip_prefix("!")) }
-
-fn Replica.expand(self, text: Str, open: List<Text>) -> Text {
-  parts = text.split(';').map(part => {
-    id = embedded_id(part) else return Text(part)
-    if open.any(it => it == id) { return "[circular embed]" }
-    texts = @versions(id).map(version => @expand(version.text, open + [Text(id)]))
-    if texts.is_empty() { return "[removed paragraph]" }
-    if texts.size == 1 { texts[0] } else { "[conflict: {texts.join(" | ")}]" }
-  })
-
-  parts.join(";")
-}
-
-// ## What was meant
+import /src/views { ParagraphView, VersionView }
+import ./replica { Replica }
+import ./texts { inside, links_in, with_label, without_label, word_of }
 
 type Target = link(NoteId) | passage(ParagraphId) | embed(ParagraphId)
 type Intent { target: Target, label: Text? = none }
