@@ -1,21 +1,19 @@
 // Tests the whole program against a model. Three devices edit at random, and seldom sync. The model
 // records what each of them meant, and after every edit, the server has to agree.
 import random { Rng }
-import /src/backlinks { Backlink }
 import /src/edits { Create, Edit, Writing }
 import /src/helpers as do { Desk }
 import /src/names { NoteId, ParagraphId, Title }
-import /src/protocol { answer }
-import /src/questions { PastQuestion, TrashedNote }
 import /src/refusal { Refusal }
 import /src/stamps { Device, Revision }
-import /src/state { State }
 import /src/views
+import ./checks
 import ./model {
   Action, Arrival, Carry, Change, DeletedWord, Deletion, Glossary, Intent, Model, Placeholder,
   Snapshot, Target, UnpromptedSupply,
 }
 import ./replica { Replica }
+import ./screen { Screen }
 import ./texts { inside, links_in, with_label, without_label, word_of }
 
 // Puts paragraphs after their neighbor, wherever that is, or else at the start of the note.
@@ -80,125 +78,6 @@ fn Model.intents_in(self, screen: Screen, texts: [Text], link: Str) -> List<Inte
   found
 }
 
-fn Model.check(self, replica: Replica) {
-  (notes, all_links) = (replica.notes.values(), @all_links())
-  expect notes.size == @notes.count((_, note) => not note.is_gone)
-
-  for note in notes {
-    meant = @note(note.note)
-    expect not meant.is_gone and note.title == meant.title
-    expect note.paragraphs.map(it => it.paragraph) == meant.paragraphs.filter(id => @has_text(id))
-    for paragraph in note.paragraphs {
-      expect paragraph.versions.map(it => it.text)
-        == @shown_once(@words_in(paragraph.paragraph)).map(word => @text(word))
-      for version in paragraph.versions {
-        expect (version.shown else version.text)
-          == replica.expand(version.text, [Text(paragraph.paragraph)])
-      }
-    }
-
-    sources = notes.filter(it => it.note != note.note and all_links.has((it.note, note.note)))
-    expect replica.backlinks.get(note.note)
-      == sources
-        .map(it => Backlink { note: it.note, title: it.title })
-        .sorted_by(it => it.title.lower_ascii())
-  }
-
-  expect @kept_words.all((_, paragraph) => replica.notes.has(@home(paragraph)))
-}
-
-fn Model.check_history(self, desk: Desk) {
-  var trash = List<(Revision, TrashedNote)>()
-  for note, entries in @entries {
-    expect desk.entries(note).reversed() == entries.map(entry => {
-      "{entry.change.revision} device-{entry.change.device} {entry.change.action.name}"
-    })
-
-    for i, entry in entries {
-      revision = entry.change.revision
-      reply = answer(desk.state, :past(PastQuestion { note, revision }))
-      expect (reply is :past(_)) == entry.snapshot.is_live
-      :past(past) = reply else continue
-      expect past.title == entry.snapshot.title and past.paragraphs == @view(entry.snapshot)
-      if entries.get(i + 1) is some(next) and entries[i + 1..].all(it => not it.snapshot.is_live) {
-        merged_into = @merged_into.get(note)
-        trash.push(
-          (next.change.revision, TrashedNote { note, title: past.title, revision, merged_into })
-        )
-      }
-    }
-  }
-
-  expect questions.trash_view(desk.state).notes == trash.sorted_by(it => -it.0).map(it => it.1)
-}
-
-// What a device shows: the last update that it received, with its own edits on top.
-type Screen {
-  device: Int,
-  replica: Replica = Replica {},
-  titles: Map<NoteId, Title> = Map(),
-  named_at: Map<NoteId, Int> = Map(),    // The step at which the device itself gave a title.
-  titles_since_sync: Set<Text> = Set(),  // All that it has shown, in lower case.
-  titles_given: Set<Text> = Set(),       // Those of them that it gave out itself.
-  linked_since_sync: Set<NoteId> = Set(),
-  homes: Map<ParagraphId, NoteId> = Map(),
-  homes_since_sync: List<(ParagraphId, NoteId)> = [],  // These include removed paragraphs'.
-  texts: Map<ParagraphId, List<Text>> = Map(),
-  words: Map<ParagraphId, List<Text>> = Map(),
-  past_texts: Map<Text, Text> = Map(),  // By word, as the device would read them back.
-  word_count: Int = 0,                  // How many had been written when it synced.
-  glossary: Glossary = Glossary {},
-  synced_at: Int = 0,
-  deleted_words: Map<Text, DeletedWord> = Map(),  // It would show these, but for a deletion.
-  own_deletions: List<Deletion> = [],
-}
-
-fn Screen.sync(edit self, state: State, model: Model, step: Int) {
-  @replica.catch_up(state)
-  self = Screen {
-    device: @device,
-    replica: @replica,
-    glossary: model.glossary,
-    past_texts: Map.of(model.intents.keys(), word => (copy word, word + model.links_after(word))),
-    linked_since_sync: Set.of(model.kept_words.keys().flat_map(word => model.linked_notes(word))),
-    word_count: model.writers.size,
-    synced_at: step,
-    deleted_words: model.deleted_words,
-  }
-
-  for id, note in model.notes {
-    for paragraph in note.paragraphs { @homes_since_sync.push((paragraph, id)) }
-  }
-
-  for id, note in @replica.notes {
-    @titles[id] = note.title
-    @titles_since_sync.add(note.title.lower_ascii())
-    for paragraph in note.paragraphs {
-      @homes[paragraph.paragraph] = id
-      words = model.words_in(paragraph.paragraph)
-      @texts[paragraph.paragraph] =
-        model.shown_once(words).filter_map(word => @past_texts.get(word))
-      @words[paragraph.paragraph] = words
-    }
-  }
-}
-
-fn Screen.knows(self, deletion: Deletion) -> Bool {
-  deletion.step < @synced_at or @own_deletions.has(deletion)
-}
-
-fn Screen.paragraphs_in(self, note: NoteId) -> List<ParagraphId> {
-  @homes.filter_map((id, home) => if home == note { id } else { none })
-}
-
-fn Screen.title(self, note: NoteId) -> Title { @titles.get(note) else panic("it isn't shown") }
-
-// Returns the note that the screen shows under this title, or of several, the one named last.
-fn Screen.holder(self, title: Str) -> NoteId? {
-  holders = @titles.keys().filter(id => @title(id).equals_no_case_ascii(title))
-  holders.max_by(id => @named_at.get(id) else -1)
-}
-
 // So few that devices keep reusing them.
 const common_titles: List<Title> = [
   "A", "a", "B", "b", "C", "D", "A (2)", "a (2)", "A|B", "a|b", "A | B", "New 3 | B",
@@ -221,24 +100,6 @@ fn Run.pick<T: Copy + Owned>(edit self, items: [T]) -> T? { @rng.choice(items) }
 fn Run.title_pool(self) -> List<Title> {
   fresh = ["New {@step / 15}", "NEW {@step / 15}", "new {@step / 15 + 1}"]
   common_titles + fresh.filter_map(title => Title.of(title))
-}
-
-// An edit replaces the words on its screen, and those that are only off it because they're deleted.
-// If one of those has come back, only a device that wrote or deleted it may replace it.
-fn Run.replaced_words(self, screen: Screen, id: ParagraphId) -> List<Text> {
-  var words = copy screen.words.get(id) else []
-  for word, deleted in screen.deleted_words {
-    if deleted.paragraph == id and @has_seen(screen, word) { words.push_unique(word) }
-  }
-
-  words
-}
-
-fn Run.has_seen(self, screen: Screen, word: Text) -> Bool {
-  if @model.writers.get(word) == screen.device { return true }
-  if @model.ranks.get(word) is some(rank) and rank > screen.word_count { return false }
-  deletion = (screen.deleted_words.get(word) else return true).deletions[0]
-  deletion.device == screen.device or not @model.brought_back.has((word, deletion.step))
 }
 
 // Writes a new text for a paragraph, which keeps the links of the old one and may add another.
@@ -266,7 +127,7 @@ fn Run.write(edit self, edit screen: Screen, id: ParagraphId) -> Text {
     })
   }
 
-  @model.drop_words(@replaced_words(screen, id))
+  @model.drop_words(screen.replaced_words(@model, id))
   @model.add_word(word, id, screen.device)
   @model.revive(@model.home(id))
   @set_intents(edit screen, word, intents)
@@ -329,7 +190,7 @@ fn Run.guess(edit self, edit screen: Screen, title: Text) -> NoteId {
 // A missing link goes wherever the oldest that its device was showing does.
 fn Run.placeholder_for(edit self, edit screen: Screen, title: Text) -> NoteId {
   for id in screen.glossary.placeholders_for(title) {
-    if screen.linked_since_sync.has(id) and @unseen_supply(screen, id) is none { return id }
+    if screen.linked_since_sync.has(id) and screen.unseen_supply(@model, id) is none { return id }
   }
 
   placeholder = Placeholder { id: NoteId("~{@model.notes.size + @placeholder_count}"), title }
@@ -340,16 +201,11 @@ fn Run.placeholder_for(edit self, edit screen: Screen, title: Text) -> NoteId {
   placeholder.id
 }
 
-fn Run.unseen_supply(self, screen: Screen, id: NoteId) -> UnpromptedSupply? {
-  supply = try @model.unprompted_supplies.get(id)
-  if supply.step >= screen.synced_at and supply.device != screen.device { supply } else { none }
-}
-
 // A link never goes to a note whose maker could only have known of links that were taken out.
 fn Run.set_intents(edit self, edit screen: Screen, word: Text, take intents: List<Intent>) {
   for edit intent in intents {
     :link(id) = copy intent.target else continue
-    UnpromptedSupply { title, .. } = @unseen_supply(screen, id) else continue
+    UnpromptedSupply { title, .. } = screen.unseen_supply(@model, id) else continue
     intent.target = :link(
       if screen.titles_given.has(title.lower_ascii()) {
         @guess(edit screen, title)
@@ -456,29 +312,22 @@ fn Model.has_strayed(self, screen: Screen, id: ParagraphId, note: NoteId) -> Boo
   is_unseen and carry.has_left and @follow(carry.note) != note
 }
 
-fn Screen.forget(edit self, id: ParagraphId) {
-  _ = @texts.swap_remove(id) else panic("it isn't shown")
-  _ = @homes.swap_remove(id)
-}
-
 fn Run.revert_refusal(self, screen: Screen, id: NoteId, past: Snapshot) -> Refusal? {
   if @model.merged_into.has(id) { return :merged }
   if not past.is_live { return :unknown_past }
   changes = (@model.entries.get(id) else []).map(entry => entry.change)
   words = @model.snapshot(id).paragraphs.flat_map(it => it.1)
   is_behind = changes.any(it => it.step >= screen.synced_at and it.device != screen.device)
-  if is_behind or not words.all(word => @has_seen(screen, word)) { :unseen_change } else { none }
-}
-
-// A revert also reaches paragraphs that aren't on its screen.
-fn Run.seen_words(self, screen: Screen, id: ParagraphId) -> List<Text> {
-  deleted = @model.deleted_words.filter((_, it) => it.paragraph == id).keys()
-  (@model.words_in(id) + deleted).filter(word => @has_seen(screen, word))
+  if is_behind or not words.all(word => screen.has_seen(@model, word)) {
+    :unseen_change
+  } else {
+    none
+  }
 }
 
 fn Run.put_back(edit self, edit screen: Screen, id: ParagraphId, words: [Text]) {
   if @model.reading(@model.words_in(id)) != @model.reading(words) {
-    @model.drop_words(@seen_words(screen, id))
+    @model.drop_words(screen.seen_words(@model, id))
     for word in words {
       again = "{word_of(word)}@{@model.writers.size}"
       @model.add_word(again, id, screen.device)
@@ -488,7 +337,7 @@ fn Run.put_back(edit self, edit screen: Screen, id: ParagraphId, words: [Text]) 
   }
 
   screen.texts[id] = @model.shown_once(words).filter_map(word => screen.past_texts.get(word))
-  screen.words[id] = @seen_words(screen, id)
+  screen.words[id] = screen.seen_words(@model, id)
 }
 
 fn Run.revert(edit self, edit screen: Screen, id: NoteId, entry_index: Int, past: Snapshot) {
@@ -520,7 +369,7 @@ fn Run.revert(edit self, edit screen: Screen, id: NoteId, entry_index: Int, past
     if arrivals.any(it => it.paragraph == paragraph) {
       order.push(paragraph)
     } else {
-      @model.delete_words(@seen_words(screen, paragraph), deletion)
+      @model.delete_words(screen.seen_words(@model, paragraph), deletion)
       if screen.texts.has(paragraph) { screen.forget(paragraph) }
     }
   }
@@ -578,7 +427,7 @@ fn Run.act(edit self, edit screen: Screen, action: Action) -> Edit? {
       deletion = Deletion { note: id, step: @step, device: screen.device }
       for each_id in listed {
         if @model.home(each_id) == id and not @model.has_strayed(screen, each_id, id) {
-          @model.delete_words(@replaced_words(screen, each_id), deletion)
+          @model.delete_words(screen.replaced_words(@model, each_id), deletion)
         }
 
         screen.forget(each_id)
@@ -601,7 +450,7 @@ fn Run.act(edit self, edit screen: Screen, action: Action) -> Edit? {
       do.move(moved, try note, @place(edit screen, moved, try note))
     }
     :remove => {
-      @model.drop_words(@replaced_words(screen, try paragraph))
+      @model.drop_words(screen.replaced_words(@model, try paragraph))
       screen.forget(try paragraph)
       do.remove(try paragraph)
     }
@@ -615,17 +464,6 @@ fn Run.act(edit self, edit screen: Screen, action: Action) -> Edit? {
       do.revert(id, entries[index].change.revision)
     }
   }
-}
-
-// Each title on a screen leads to the note that shows it. This is tried on a copy of the server.
-fn Model.check_titles(self, take desk: Desk, device: Device, screen: Screen) {
-  titles = screen.titles.values()
-  text = titles.map(title => "[[{title}]]").join("")
-  desk.submit(device, screen.replica.revision, do.create("trial", "Trial", [text]))
-
-  holders = titles.filter_map(title => screen.holder(title))
-  expect desk.read("trial")
-    == "Trial: {holders.map(id => @spell(Intent { target: :link(id) })).join("")}"
 }
 
 fn check_random_run(seed: u64, steps: Int, favorites: [Action]) {
@@ -660,13 +498,13 @@ fn check_random_run(seed: u64, steps: Int, favorites: [Action]) {
 
     // The watcher is only sent what changed, so this also finds an update that's left out.
     watcher.catch_up(desk.state)
-    run.model.check(watcher)
-    run.model.check_titles(copy desk, name, screen)
+    checks.check_notes(run.model, watcher)
+    checks.check_titles(run.model, copy desk, name, screen)
     for id, view in watcher.notes { expect view == views.note_view(desk.state.collection, id) }
-    if step % 40 == 20 { run.model.check_history(desk) }
+    if step % 40 == 20 { checks.check_history(run.model, desk) }
   }
 
-  run.model.check_history(desk)
+  checks.check_history(run.model, desk)
 }
 
 test "links, texts, embeds, backlinks and history are what their authors meant" (seed: u64) {
