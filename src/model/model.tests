@@ -54,6 +54,8 @@ pub data Arrival { paragraph: ParagraphId, note: NoteId, entry_count: Int }
 pub data Carry { note: NoteId, step: Int, device: Int, has_left: Bool = false }
 
 pub data Model {
+  step: Int = 0,  // Counts the turns that the devices have taken.
+  placeholder_count: Int = 0,
   intents: Map<Text, List<Intent>> = Map(),  // By the word that begins the text.
   kept_words: Map<Text, ParagraphId> = Map(),
   deleted_words: Map<Text, DeletedWord> = Map(),

@@ -8,6 +8,7 @@ import /src/refusal { Refusal }
 import /src/stamps { Device, Revision }
 import /src/views
 import ./checks
+import ./meanings
 import ./model {
   Action, Arrival, Carry, Change, DeletedWord, Deletion, Glossary, Intent, Model, Placeholder,
   Snapshot, Target, UnpromptedSupply,
@@ -63,21 +64,6 @@ fn Model.merge(edit self, screen: Screen, source: NoteId, into: NoteId) {
   @put(screen, was.paragraphs, target, @note(target).paragraphs.last())
 }
 
-// Returns what a link already means in these texts, wherever they have it with any label or none. A
-// link still shows its title if it was the server that added its id.
-fn Model.intents_in(self, screen: Screen, texts: [Text], link: Str) -> List<Intent> {
-  var found = List<Intent>()
-  for text in texts {
-    is_from_server = @ranks.get(word_of(text)) is some(rank) and rank <= screen.word_count
-    for at, other in @unlabeled_links(text) {
-      title = if is_from_server { inside(other).cut_text("#note:").0 } else { inside(other) }
-      if title.equals_no_case_ascii(inside(link)) { found.push(@intents_of(text)[at]) }
-    }
-  }
-
-  found
-}
-
 // So few that devices keep reusing them.
 const common_titles: List<Title> = [
   "A", "a", "B", "b", "C", "D", "A (2)", "a (2)", "A|B", "a|b", "A | B", "New 3 | B",
@@ -86,26 +72,20 @@ const common_titles: List<Title> = [
 // The first three can make another title when they follow "A".
 const labels: List<Text> = ["B", "b", "B (2)", " B", " mÿ  Words ", "B #p1"]
 
-type Run {
-  rng: Rng,
-  model: Model = Model {},
-  step: Int = 0,
-  placeholder_count: Int = 0,
-  refusal: Refusal? = none,
-}
+type Run { rng: Rng, model: Model = Model {}, refusal: Refusal? = none }
 
 fn Run.pick<T: Copy + Owned>(edit self, items: [T]) -> T? { @rng.choice(items) }
 
 // New titles keep coming into use, so that there are always some that no note has had.
 fn Run.title_pool(self) -> List<Title> {
-  fresh = ["New {@step / 15}", "NEW {@step / 15}", "new {@step / 15 + 1}"]
+  fresh = ["New {@model.step / 15}", "NEW {@model.step / 15}", "new {@model.step / 15 + 1}"]
   common_titles + fresh.filter_map(title => Title.of(title))
 }
 
 // Writes a new text for a paragraph, which keeps the links of the old one and may add another.
 fn Run.write(edit self, edit screen: Screen, id: ParagraphId) -> Text {
   old_texts = copy screen.texts.get(id) else []
-  word = "w{@step}"
+  word = "w{@model.step}"
   var text = copy word, intents = List<Intent>()
   if @pick(old_texts) is some(kept) and @rng.below(5) > 0 {
     text.add(kept.trim_prefix(kept.cut(';').0))
@@ -123,100 +103,18 @@ fn Run.write(edit self, edit screen: Screen, id: ParagraphId) -> Text {
     text.add(";{link}")
     intents.push(match by_id {
       some(target) => Intent { target, label }
-      none => @intent_by_title(edit screen, id, old_texts, link)
+      none => meanings.intent_by_title(edit @model, edit screen, id, old_texts, link)
     })
   }
 
   @model.drop_words(screen.replaced_words(@model, id))
   @model.add_word(word, id, screen.device)
   @model.revive(@model.home(id))
-  @set_intents(edit screen, word, intents)
+  meanings.set_intents(edit @model, edit screen, word, intents)
   screen.texts[id] = [text]
   screen.words[id] = [word]
   screen.past_texts[word] = text
   text
-}
-
-fn Run.is_whole_title(
-  self,
-  screen: Screen,
-  id: ParagraphId,
-  old_texts: [Text],
-  link: Text,
-) -> Bool {
-  whole = inside(link).lower_ascii()
-  (part, label) = inside(link).cut_last('|')
-  if not part.ends_with(" ") {
-    return screen.titles_since_sync.has(whole) and not @model.is_labeled_in(old_texts, link)
-  }
-
-  if screen.replica.notes.any((_, note) => note.title.lower_ascii() == whole) { return true }
-  words = screen.words.get(id) else []
-  if words.any(word => @model.ranks.get(word) is some(rank) and rank > screen.word_count) {
-    if @model.intents_in(screen, old_texts, link).any(it => it.label is none) { return true }
-    if @model.intents_in(screen, old_texts, without_label(link)).any(it => it.label == label) {
-      return false
-    }
-  }
-
-  holders = screen.glossary.last_holders
-  holders.has(whole) or not holders.has(part.trim_end().lower_ascii())
-}
-
-fn Run.intent_by_title(
-  edit self,
-  edit screen: Screen,
-  id: ParagraphId,
-  old_texts: [Text],
-  link: Text,
-) -> Intent {
-  is_whole_title = @is_whole_title(screen, id, old_texts, link)
-  label: Text? = if is_whole_title { none } else { inside(link).cut_last('|').1 }
-  unlabeled = if label is none { link } else { without_label(link) }
-
-  // A title can't mean two notes in one paragraph.
-  target = @model.intents_in(screen, old_texts, unlabeled).first()?.target
-    else :link(@guess(edit screen, inside(unlabeled)))
-  Intent { target, label }
-}
-
-// Returns the note that a device means by a title, which it may only be hoping for.
-fn Run.guess(edit self, edit screen: Screen, title: Text) -> NoteId {
-  if screen.holder(title) is some(id) { return id }
-  if screen.glossary.last_holders.get(title.lower_ascii()) is some(id) { return id }
-  @placeholder_for(edit screen, title)
-}
-
-// A missing link goes wherever the oldest that its device was showing does.
-fn Run.placeholder_for(edit self, edit screen: Screen, title: Text) -> NoteId {
-  for id in screen.glossary.placeholders_for(title) {
-    if screen.linked_since_sync.has(id) and screen.unseen_supply(@model, id) is none { return id }
-  }
-
-  placeholder = Placeholder { id: NoteId("~{@model.notes.size + @placeholder_count}"), title }
-  @placeholder_count += 1
-  screen.glossary.placeholders.push(placeholder)
-  screen.linked_since_sync.add(placeholder.id)
-  @model.glossary.placeholders.push(placeholder)
-  placeholder.id
-}
-
-// A link never goes to a note whose maker could only have known of links that were taken out.
-fn Run.set_intents(edit self, edit screen: Screen, word: Text, take intents: List<Intent>) {
-  for edit intent in intents {
-    :link(id) = copy intent.target else continue
-    UnpromptedSupply { title, .. } = screen.unseen_supply(@model, id) else continue
-    intent.target = :link(
-      if screen.titles_given.has(title.lower_ascii()) {
-        @guess(edit screen, title)
-      } else {
-        @placeholder_for(edit screen, title)
-      }
-    )
-  }
-
-  @model.intents[word] = intents
-  screen.linked_since_sync.extend(@model.linked_notes(word))
 }
 
 // Returns a link, with its target if it has an id. Where it does, its title may be wrong.
@@ -241,33 +139,8 @@ fn Run.retitle(edit self, edit screen: Screen, id: NoteId) -> Title? {
   may_clash = @rng.below(2) == 0
   title =
     try @pick(@title_pool().filter(title => may_clash or (screen.holder(title) else id) == id))
-  @show_title(edit screen, id, title)
+  meanings.show_title(edit @model, edit screen, id, title)
   title
-}
-
-fn Run.show_title(edit self, edit screen: Screen, id: NoteId, title: Title) {
-  screen.titles[id] = title
-  screen.named_at[id] = @step
-  screen.titles_since_sync.add(title.lower_ascii())
-  screen.glossary.last_holders[title.lower_ascii()] = id
-  screen.titles_given.add(title.lower_ascii())
-  for placeholder in screen.glossary.placeholders {
-    if not placeholder.title.equals_no_case_ascii(title) or @model.merged_into.has(placeholder.id) {
-      continue
-    }
-
-    if not screen.linked_since_sync.has(placeholder.id) {
-      newer = @model.ranks.filter((_, rank) => rank > screen.word_count).keys()
-      if newer.any(word => @model.linked_notes(word).has(placeholder.id)) { continue }
-      @model.unprompted_supplies[placeholder.id] = UnpromptedSupply {
-        title: placeholder.title,
-        step: @step,
-        device: screen.device,
-      }
-    }
-
-    @model.supply(placeholder.id, id)
-  }
 }
 
 // Puts paragraphs in a note, at the start or after a neighbor, and returns that neighbor.
@@ -301,7 +174,7 @@ fn Model.parts_from_neighbor(
 fn Run.carry(edit self, edit screen: Screen, id: ParagraphId, note: NoteId) {
   screen.homes[id] = note
   screen.homes_since_sync.push((id, note))
-  @model.carries[id] = Carry { note, step: @step, device: screen.device }
+  @model.carries[id] = Carry { note, step: @model.step, device: screen.device }
 }
 
 // Whether the paragraph came into this note against the wish of an edit that the device hadn't
@@ -331,7 +204,7 @@ fn Run.put_back(edit self, edit screen: Screen, id: ParagraphId, words: [Text]) 
     for word in words {
       again = "{word_of(word)}@{@model.writers.size}"
       @model.add_word(again, id, screen.device)
-      @set_intents(edit screen, again, @model.intents_of(word))
+      meanings.set_intents(edit @model, edit screen, again, @model.intents_of(word))
       if screen.past_texts.get(word) is some(text) { screen.past_texts[again] = text }
     }
   }
@@ -342,7 +215,12 @@ fn Run.put_back(edit self, edit screen: Screen, id: ParagraphId, words: [Text]) 
 
 fn Run.revert(edit self, edit screen: Screen, id: NoteId, entry_index: Int, past: Snapshot) {
   listed = copy @model.note(id).paragraphs
-  @show_title(edit screen, id, Title.of(past.title) else panic("that isn't a title"))
+  meanings.show_title(
+    edit @model,
+    edit screen,
+    id,
+    Title.of(past.title) else panic("that isn't a title"),
+  )
   @model.give_title(id, past.title)
 
   var order = List<ParagraphId>()
@@ -361,7 +239,7 @@ fn Run.revert(edit self, edit screen: Screen, id: NoteId, entry_index: Int, past
     order.push(paragraph)
   }
 
-  deletion = Deletion { note: id, step: @step, device: screen.device }
+  deletion = Deletion { note: id, step: @model.step, device: screen.device }
   screen.own_deletions.push(deletion)
   arrivals = @model.arrivals.filter(it => it.note == id and it.entry_count > entry_index)
   for paragraph in listed {
@@ -387,7 +265,7 @@ fn Run.revert(edit self, edit screen: Screen, id: NoteId, entry_index: Int, past
 
 // Makes an edit on the screen and in the model, unless the screen has nothing to make it on.
 fn Run.act(edit self, edit screen: Screen, action: Action) -> Edit? {
-  (new_note, new_paragraph) = (NoteId("n{@step}"), ParagraphId("p{@step}"))
+  (new_note, new_paragraph) = (NoteId("n{@model.step}"), ParagraphId("p{@model.step}"))
   (note, paragraph) = (@pick(screen.titles.keys()), @pick(screen.homes.keys()))
   match action {
     :create => {
@@ -424,7 +302,7 @@ fn Run.act(edit self, edit screen: Screen, action: Action) -> Edit? {
     :delete => {
       id = try note
       listed = screen.paragraphs_in(id)
-      deletion = Deletion { note: id, step: @step, device: screen.device }
+      deletion = Deletion { note: id, step: @model.step, device: screen.device }
       for each_id in listed {
         if @model.home(each_id) == id and not @model.has_strayed(screen, each_id, id) {
           @model.delete_words(screen.replaced_words(@model, each_id), deletion)
@@ -471,7 +349,7 @@ fn check_random_run(seed: u64, steps: Int, favorites: [Action]) {
   var screens = List.filled_by(3, device => Screen { device })
   actions = Action.all[..] + favorites
   for step in 0..steps {
-    run.step = step
+    run.model.step = step
     device = run.rng.below(3)
     name = Device("device-{device}")
     edit screen = screens[device]
