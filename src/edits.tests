@@ -343,7 +343,7 @@ test "a paragraph that's moved to safety doesn't follow its neighbor back into a
   }
 }
 
-test "a moved paragraph follows its neighbor into any other note" {
+test "a moved paragraph follows its neighbor into a note that it isn't being taken out of" {
   var desk = desk_with_scratch()
   desk.laptop(do.split(["k2"], "o", "Other"))
   desk.tablet(do.move(["s1"], "k", "k2"))
@@ -409,7 +409,7 @@ test "a moved paragraph follows its neighbor before that's merged back, and part
     }
 }
 
-test "so does one that's moved to safety, and follows a neighbor back after its device has synced" {
+test "a paragraph that's moved to safety survives, even if it follows a neighbor back after a sync" {
   var desk = desk_with_scratch()
   desk.tablet(do.move(["s1"], "k", none))
   desk.sync_tablet()

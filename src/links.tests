@@ -216,7 +216,7 @@ test "a link that had been taken out doesn't make a device know of a later one" 
   }
 }
 
-test "a link that both devices still showed does" {
+test "a missing link that both devices still showed makes one know of the other's later link" {
   for desk in crossings_of_mercury("still [[Mercury]]") {
     expect desk.read("s") == "Sky: [[Quicksilver|the planet]]"
     expect desk.backlinks("m") == "Log, Sky"
@@ -326,7 +326,7 @@ test "a paragraph's links don't switch when their own device reuses the title of
   expect desk.read("j") == "Journal: [[Honeybees]]! / [[Spelling bees]]!"
 }
 
-test "nor do they switch if another device has replaced the text and merged the note meanwhile" {
+test "a paragraph's links don't switch, even if another device replaces them and merges their note" {
   var desk = desk_with_link()
   desk.laptop(do.rewrite("j1", "nothing"))
   desk.laptop(do.create("i", "Insects"))
@@ -346,7 +346,7 @@ test "a title that a paragraph no longer shows is free to mean a new note" {
   expect desk.read("j") == "Journal: [[Honeybees]] and [[Bees]]"
 }
 
-test "so is one that its device took out offline, even if another device has replaced that text" {
+test "a title that's taken out offline is free again, even if another device replaces that text" {
   var desk = desk_with_link()
   desk.tablet(do.rewrite("j1", "no link"))
   desk.laptop(do.rewrite("j1", "laptop's"))
@@ -614,7 +614,7 @@ test "a paragraph's labeled link doesn't switch when its own device gives that t
   expect desk.read("j") == "Journal: [[Bees|Wasps]]! / [[Both]] [[Bees|Wasps]]!"
 }
 
-test "nor does it switch once the paragraph has a labeled link to the new note" {
+test "a labeled link doesn't switch to a title that's given offline, even beside a link to that" {
   var desk = desk_with_link()
   desk.tablet(do.rewrite("j1", "[[Bees|Wasps]]"))
   desk.tablet(do.create("w", "Bees|Wasps"))
@@ -722,7 +722,7 @@ test "a title with a spaced bar isn't taken for the labeled link that its paragr
   expect desk.read("j") == "Journal: {labeled} [[Page]]"
 }
 
-test "any other bar still begins a label, though its first part has no note" {
+test "a bar begins a label if it has no space before it, or the brackets can't be a title" {
   var desk = Desk.new()
   (gap, label) = each(("", " Wiki"), ("\u{a0}", "Wiki"), (" ", " no. #3"), (" ", "x".repeat(200)))
   desk.laptop(do.create("l", "Log", ["[[Elk{gap}|{label}]]"]))

@@ -17,7 +17,7 @@ test "only a paragraph can be embedded" {
   expect parse("![[Bees]]") == [:words("!"), link_to("Bees")]
 }
 
-test "other brackets are words" {
+test "brackets that don't make a link are words" {
   text = each(
     "[[",
     "]]",

@@ -105,7 +105,7 @@ test "a revert leaves a paragraph in a note whose deletion its device hadn't see
   }
 }
 
-test "it takes the paragraph back if its device had seen the deletion, or made one too" {
+test "a revert takes a paragraph from a deleted note if its device had seen or made the deletion" {
   var desk = desk_with_stings()
   desk.laptop(do.delete("s", ["a1"]))
   if each(true, false) { desk.sync_tablet() } else { desk.tablet(do.delete("s", ["a1"])) }
