@@ -17,6 +17,15 @@ pub type Desk { pub state: State, tablet_seen: Revision = 0 }
 
 pub fn Desk.new() -> Desk { Desk { state: State.new() } }
 
+// Both devices have seen Bees, and a Journal that links to it.
+pub fn desk_with_link() -> Desk {
+  var desk = Desk.new()
+  desk.laptop(create("a", "Bees", ["one", "two"]))
+  desk.laptop(create("j", "Journal", ["see [[bees]]"]))
+  desk.sync_tablet()
+  desk
+}
+
 pub fn Desk.start(edit self, skip: Size) { @state.start(skip, Moment.epoch()) }
 
 pub fn Desk.restart(edit self) { @start(visits.random_skip(@state.revision)) }
