@@ -30,6 +30,8 @@ pub fn Desk.start(edit self, skip: Size) { @state.start(skip, Moment.epoch()) }
 
 pub fn Desk.restart(edit self) { @start(visits.random_skip(@state.revision)) }
 
+pub fn Desk.admit(edit self, device: Device, seen: Revision) -> Bool { @state.admit(device, seen) }
+
 pub fn Desk.laptop(edit self, change: Edit) { @submit("laptop", @state.revision, change) }
 
 pub fn Desk.tablet(edit self, change: Edit) { @submit("tablet", @tablet_seen, change) }
