@@ -17,10 +17,17 @@ pub type Desk { pub state: State, tablet_seen: Revision = 0 }
 
 pub fn Desk.new() -> Desk { Desk { state: State.new() } }
 
-// Both devices have seen Bees, and a Journal that links to it.
-pub fn desk_with_link() -> Desk {
+// Both devices have seen Bees.
+pub fn desk_with_bees() -> Desk {
   var desk = Desk.new()
   desk.laptop(create("a", "Bees", ["one", "two"]))
+  desk.sync_tablet()
+  desk
+}
+
+// Both devices have seen Bees, and a Journal that links to it.
+pub fn desk_with_link() -> Desk {
+  var desk = desk_with_bees()
   desk.laptop(create("j", "Journal", ["see [[bees]]"]))
   desk.sync_tablet()
   desk
