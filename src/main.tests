@@ -3,110 +3,13 @@ import json
 import tasks
 import server/scenarios { checkpoint, power_loss, send_sigterm, set_disk_fault, start, write_bytes }
 import ./questions { EntryView }
+import ./wire { refused, saved, synced }
 
 with scenarios
 
 fn with_server(scenario: fn()) {
   devices = "DEVICES=laptop:laptop-0123456789abcdef,tablet:tablet-0123456789abcdef"
   scenarios.run(main, settings: ["--listen", "127.0.0.1:8090", devices], scenario)
-}
-
-// Sends a line on the named connection, which stays open, and returns the lines that come back.
-fn send(connection: Str, line: Str) -> List<Text> { exchange(connection, "{line}\n") }
-
-fn receive(connection: Str) -> List<Text> { exchange(connection, "") }
-
-fn exchange(connection: Str, text: Str) -> List<Text> {
-  write_bytes(connection, text, 10s).bytes().utf8_lossy().lines().map(reply => Text(reply))
-}
-
-fn sign_in(connection: Str, device: Str, seen: Int = 0) -> List<Text> {
-  send(connection, "\{\"token\":\"{device}-0123456789abcdef\",\"seen\":{seen}}")
-}
-
-fn saved(number: Int, revision: Int) -> Text {
-  "\{\"type\":\"saved\",\"number\":{number},\"revision\":{revision}}"
-}
-
-fn synced(revision: Int) -> Text { "\{\"type\":\"synced\",\"revision\":{revision}}" }
-
-// The revision in the last of these lines, which is a `synced` or a `saved`.
-fn revision_in(lines: [Text]) -> Int {
-  digits = lines[lines.size - 1].cut_text(`"revision":`).1 else panic("no revision")
-  digits.trim_suffix("}").to_int() else panic("not a number")
-}
-
-fn submission(number: Int, seen: Int, fields: Str) -> Text {
-  "\{\"number\":{number},\"seen\":{seen},{fields}}"
-}
-
-const turned_away = `{"type":"closing","reason":"unknown_revision"}`
-const not_believed = `{"type":"refused","number":1,"reason":"unknown_revision"}`
-const bees = `{"type":"note","note":"bees","title":"Bees","paragraphs":[]}`
-const no_backlinks = `{"type":"backlinks","note":"bees","from":[]}`
-const create_bees = `{"number":1,"seen":0,"type":"create","note":"bees","title":"Bees"}`
-
-test "a confirmed note survives a power failure" {
-  with_server(() => {
-    expect sign_in("before", "laptop")
-      == [`{"type":"welcome","device":"laptop","next_number":1}`, synced(0)]
-    replies = send("before", create_bees)
-    first = revision_in(replies)
-    expect first > 0 and replies == [saved(1, first), bees, no_backlinks, synced(first)]
-
-    power_loss()
-    start([])
-    expect sign_in("after", "tablet")[1..] == [bees, no_backlinks, synced(first)]
-    expect send("after", create_bees) == [`{"type":"refused","number":1,"reason":"id_taken"}`]
-  })
-}
-
-// This runs many times, with a crash, a power loss or a bad disk at each write and sync in turn.
-test "whatever fails, a confirmed edit is kept, and one that's sent again is applied once" {
-  with_server(() => {
-    _ = sign_in("before", "laptop")
-    replies = simulate(() => send("before", create_bees))
-
-    welcome = sign_in("after", "laptop")[0]
-    again = send("after", create_bees)[0]
-    if replies.first_where(line => line.contains(`"saved"`)) is some(confirmation) {
-      expect welcome.contains(`"next_number":2`) and again == confirmation
-    }
-
-    later = sign_in("later", "laptop")
-    expect later[0].contains(`"next_number":2`) and again == saved(1, revision_in(later))
-  })
-}
-
-fn rewrite(number: Int, seen: Int, text: Str) -> Text {
-  submission(number, seen, `"type":"rewrite","paragraph":"p","text":"TEXT"`.replace("TEXT", text))
-}
-
-fn create(number: Int, seen: Int, title: Str) -> Text {
-  id = title.lower_ascii()
-  submission(number, seen, "\"type\":\"create\",\"note\":\"{id}\",\"title\":\"{title}\"")
-}
-
-const create_with_text = `{"number":1,"seen":0,"type":"create","note":"bees","title":"Bees",`
-  + `"paragraphs":[{"paragraph":"p","text":"old"}]}`
-
-test "labels survive a rename and a power failure" {
-  with_server(() => {
-    _ = sign_in("before", "laptop")
-    first = revision_in(send("before", create_bees))
-    log = `"type":"create","note":"log","title":"Log","paragraphs":[{"paragraph":"r",`
-      + `"text":"many [[bees|bees]] fly, [[Bees|THEY  hum ]], see [[bees]]"},`
-      + `{"paragraph":"u","text":"[[Bees|hive #3]]"}]`
-    _ = send("before", submission(2, first, log))
-    _ = send("before", submission(3, first + 1, `"type":"rename","note":"bees","title":"Apis"`))
-
-    power_loss()
-    start([])
-    lines = sign_in("after", "tablet")
-    expect lines.join("").contains(`"many [[Apis|bees]] fly, [[Apis|THEY  hum ]], see [[Apis]]"`)
-    expect lines.join("").contains(`"[[Apis|hive #3]]"`)
-    expect lines.has(`{"type":"backlinks","note":"bees","from":[{"note":"log","title":"Log"}]}`)
-  })
 }
 
 fn files_on_disk() -> Map<Text, List<u8>> {
@@ -120,89 +23,219 @@ fn start_on(files: Map<Text, List<u8>>) {
   start([])
 }
 
-test "after a restore, a device that has lost revisions can't miss or overwrite the new ones" {
-  with_server(() => {
-    for device in ["laptop", "tablet"] { _ = sign_in("lost-{device}", device) }
-    first = revision_in(send("lost-laptop", create_with_text))
-    backup = files_on_disk()
-    for number in [2, 3] { _ = send("lost-laptop", rewrite(number, first, "lost")) }
-    lost = first + 2
-    expect receive("lost-tablet").has(synced(lost))
+// Sends a line on the named connection, which stays open, and returns the lines that come back.
+fn send(connection: Str, line: Str) -> List<Text> { exchange(connection, "{line}\n") }
 
-    start_on(backup)
+fn receive(connection: Str) -> List<Text> { exchange(connection, "") }
+
+fn exchange(connection: Str, text: Str) -> List<Text> {
+  write_bytes(connection, text, 10s).bytes().utf8_lossy().lines().map(reply => Text(reply))
+}
+
+fn sign_in(connection: Str, device: Str, seen: Int = 0) -> List<Text> {
+  send(connection, wire.hello("{device}-0123456789abcdef", seen))
+}
+
+// The revision in the last of these lines, which is a `synced` or a `saved`.
+fn revision_in(lines: [Text]) -> Int {
+  digits = lines[lines.size - 1].cut_text(`"revision":`).1 else panic("no revision")
+  digits.trim_suffix("}").to_int() else panic("not a number")
+}
+
+fn entries_in(answer: Str) -> List<EntryView> {
+  json.parse(answer).at("entries").decode<List<EntryView>>()
+}
+
+// The rest of this line is a `detail`.
+fn is_malformed(reply: Str) -> Bool {
+  reply.starts_with(wire.closing("malformed").trim_suffix("}"))
+}
+
+const create_bees = wire.create(1, 0, "bees", "Bees")
+const create_with_text = wire.create(1, 0, "bees", "Bees", [("p", "old")])
+const ask_history = wire.ask_history("bees")
+const bees = wire.note("bees", "Bees")
+const no_backlinks = wire.backlinks("bees")
+const turned_away = wire.closing("unknown_revision")
+
+// ## Edits, updates and answers
+
+test "an open device is sent each change, and one that returns is sent just what it missed" {
+  with_server(() => {
     _ = sign_in("laptop", "laptop")
-    second = revision_in(send("laptop", rewrite(2, first, "laptop's")))
-    expect send("laptop", create(3, second, "Ants"))[0] == saved(3, second + 1)
-    expect sign_in("stale", "tablet", lost) == [turned_away]
-
-    everything = sign_in("tablet", "tablet").join("")
-    expect everything.contains("laptop's") and everything.contains("Ants")
-    expect send("tablet", rewrite(1, lost, "tablet's")) == [not_believed]
-
-    both = send("tablet", rewrite(1, 0, "tablet's"))[1]
-    expect both.contains("laptop's") and both.contains("tablet's")
-  })
-}
-
-test "a revision from an older backup isn't believed back on the newer data" {
-  with_server(() => {
-    for device in ["laptop", "tablet"] { _ = sign_in("first-{device}", device) }
-    first = revision_in(send("first-laptop", create_with_text))
-    backup = files_on_disk()
-    laptop_seen = revision_in(send("first-laptop", rewrite(2, first, "waggle")))
-    newer = files_on_disk()
-
-    start_on(backup)
-    _ = sign_in("astray", "tablet", first)
-    stray = revision_in(send("astray", create(1, first, "Stray")))
-
-    start_on(newer)
-    expect sign_in("stale", "tablet", stray) == [turned_away]
     _ = sign_in("tablet", "tablet")
-    expect send("tablet", rewrite(1, stray, "hum")) == [not_believed]
+    first = revision_in(send("laptop", create_bees))
+    expect receive("tablet") == [bees, no_backlinks, synced(first)]
 
-    both = send("tablet", rewrite(1, 0, "hum"))[1]
-    expect both.contains("waggle") and both.contains("hum")
-    expect sign_in("laptop", "laptop", laptop_seen)[1] == both
+    _ = send("laptop", wire.create(2, first, "ants", "Ants"))
+    expect sign_in("returning", "tablet", seen: first)[1..]
+      == [wire.note("ants", "Ants"), wire.backlinks("ants"), synced(first + 1)]
+    expect sign_in("ahead", "tablet", seen: first + 2) == [turned_away]
   })
 }
 
-test "a revision from one data folder isn't believed in another" {
+test "a tablet's offline link and embed catch up with a split and a rename" {
   with_server(() => {
-    _ = sign_in("first", "laptop")
-    laptop_seen = revision_in(send("first", create_bees))
-    right_folder = files_on_disk()
+    _ = sign_in("laptop", "laptop")
+    first = revision_in(send("laptop", create_bees))
+    for line in [
+      wire.insert(2, first, "bees", "p", "They dance."),
+      wire.split(3, first + 1, ["p"], "dance", "Dance"),
+      wire.rename(4, first + 2, "bees", "Apis"),
+      wire.create(5, first + 3, "spelling", "Bees"),
+    ] {
+      _ = send("laptop", line)
+    }
 
-    start_on(Map())
-    _ = sign_in("astray", "tablet")
-    _ = send("astray", create(1, 0, "Stray"))
-    stray = revision_in(send("astray", create(2, 0, "Other")))
-    expect sign_in("elsewhere", "laptop", laptop_seen) == [turned_away]
+    _ = sign_in("tablet", "tablet", seen: first + 1)
+    _ = send("tablet", wire.create(1, first + 1, "log", "Log", [("q", "[[Bees]]: ![[Bees#p]]")]))
+    caught_up = wire.paragraph("q", "tablet", "[[Apis]]: ![[Dance#p]]", "[[Apis]]: They dance.")
+    expect receive("laptop") == [
+      wire.note("log", "Log", [caught_up]),
+      wire.backlinks("bees", [("log", "Log")]),
+      wire.backlinks("dance", [("log", "Log")]),
+      wire.backlinks("log"),
+      synced(first + 5),
+    ]
 
-    start_on(right_folder)
-    expect sign_in("laptop", "laptop", laptop_seen)[1..] == [synced(laptop_seen)]
-    for number in 2..5 { _ = send("laptop", create(number, laptop_seen, "N{number}")) }
-    expect sign_in("stale", "tablet", stray) == [turned_away]
+    _ = send("laptop", wire.merge(6, first + 5, "dance", "bees"))
+    lines = receive("tablet")
+    expect lines.has(wire.merged("dance", into: "bees"))
+    expect lines.any(line => line.contains("[[Apis]]: ![[Apis#p]]"))
   })
 }
 
-test "an edit on a lost revision is refused, though its device started again by itself" {
+test "answers come in order, after the updates that are due, even if one has no answer" {
   with_server(() => {
-    _ = sign_in("first", "laptop")
-    first = revision_in(send("first", create_with_text))
-    backup = files_on_disk()
-    _ = sign_in("lost", "tablet")
-    lost = revision_in(send("lost", create(1, first, "Lost")))
+    _ = sign_in("laptop", "laptop")
+    lines = send("laptop", [ask_history, create_bees, ask_history].join("\n"))
+    expect lines[0] == wire.no_answer("bees", "unknown_note")
 
-    start_on(backup)
-    for device in ["tablet", "laptop"] { _ = sign_in(device, device) }
-    _ = send("laptop", rewrite(2, first, "waggle"))
-    waggle = receive("tablet")[0]
-    expect send("tablet", rewrite(1, lost, "hum")) == [not_believed]
+    first = entries_in(lines[5])[0].revision
+    expect lines[1..5] == [saved(1, first), bees, no_backlinks, synced(first)] and lines.size == 6
+    expect send("laptop", wire.ask_trash()) == [wire.empty_trash()]
+  })
+}
 
-    // The edit may still have the number that it was given before the restore.
-    expect send("tablet", rewrite(2, lost, "hum")) == [not_believed.replace("1", "2")]
-    expect waggle.contains("waggle") and sign_in("later", "laptop")[1] == waggle
+test "a revert waits until its device has seen every change, and is then applied once" {
+  with_server(() => {
+    for device in ["laptop", "tablet"] { _ = sign_in(device, device) }
+    first = revision_in(send("laptop", create_with_text))
+    _ = send("laptop", wire.rewrite(2, first, "p", "waggle"))
+    _ = send("tablet", wire.rewrite(1, first + 1, "p", "hum"))
+    expect receive("laptop")[0].contains("hum")
+    expect send("laptop", wire.revert(3, first + 1, "bees", first)) == [refused(3, "unseen_change")]
+
+    replies = send("laptop", wire.revert(3, first + 2, "bees", first))
+    expect replies[0] == saved(3, first + 3)
+    expect replies[1].contains(wire.paragraph("p", "laptop", "old"))
+    expect send("laptop", wire.revert(3, first + 2, "bees", first)) == [saved(3, first + 3)]
+    expect entries_in(send("laptop", ask_history)[0]).size == 4
+    expect send("laptop", wire.ask_past("bees", first + 2))[0]
+      .contains(wire.paragraph("p", "tablet", "hum"))
+  })
+}
+
+test "a refused edit doesn't use up its number, so the edits after it wait" {
+  with_server(() => {
+    _ = sign_in("laptop", "laptop")
+    expect send("laptop", wire.create(1, 1, "bees", "Bees")) == [refused(1, "unknown_revision")]
+    expect send("laptop", wire.create(2, 0, "bees", "Bees")) == [refused(2, "out_of_order")]
+
+    replies = send("laptop", create_bees)
+    expect replies[0] == saved(1, revision_in(replies))
+  })
+}
+
+// ## Crashes, faults and restarts
+
+test "a confirmed note survives a power failure" {
+  with_server(() => {
+    expect sign_in("before", "laptop") == [wire.welcome("laptop", 1), synced(0)]
+    replies = send("before", create_bees)
+    first = revision_in(replies)
+    expect first > 0 and replies == [saved(1, first), bees, no_backlinks, synced(first)]
+
+    power_loss()
+    start([])
+    expect sign_in("after", "tablet")[1..] == [bees, no_backlinks, synced(first)]
+    expect send("after", create_bees) == [refused(1, "id_taken")]
+  })
+}
+
+test "labels survive a rename and a power failure" {
+  with_server(() => {
+    _ = sign_in("before", "laptop")
+    first = revision_in(send("before", create_bees))
+    text = "many [[bees|bees]] fly, [[Bees|THEY  hum ]], see [[bees]]"
+    log = wire.create(2, first, "log", "Log", [("r", text), ("u", "[[Bees|hive #3]]")])
+    _ = send("before", log)
+    _ = send("before", wire.rename(3, first + 1, "bees", "Apis"))
+
+    power_loss()
+    start([])
+    lines = sign_in("after", "tablet")
+    expect lines.join("").contains(`"many [[Apis|bees]] fly, [[Apis|THEY  hum ]], see [[Apis]]"`)
+    expect lines.join("").contains(`"[[Apis|hive #3]]"`)
+    expect lines.has(wire.backlinks("bees", [("log", "Log")]))
+  })
+}
+
+test "a paragraph that was split off offline outlives a deletion and a restart" {
+  with_server(() => {
+    _ = sign_in("laptop", "laptop")
+    first = revision_in(send("laptop", create_with_text))
+    _ = send("laptop", wire.delete(2, first, "bees", ["p"]))
+
+    power_loss()
+    start([])
+    _ = sign_in("tablet", "tablet", first)
+    replies = send("tablet", wire.split(1, first, ["p"], "s", "Stings"))
+    expect replies.has(wire.note("s", "Stings", [wire.paragraph("p", "laptop", "old")]))
+  })
+}
+
+test "a note's history and its past outlive a power failure" {
+  with_server(() => {
+    for device in ["laptop", "tablet"] { _ = sign_in(device, device) }
+    first = revision_in(send("laptop", create_with_text))
+    scenarios.move_clock(scenarios.day)
+    _ = send("tablet", wire.rewrite(1, first, "p", "waggle"))
+
+    power_loss()
+    start([])
+    _ = sign_in("after", "laptop")
+    answers = send("after", ask_history)
+    times = entries_in(answers[0]).map(entry => entry.time)
+    expect 86_400 <= times[0] - times[1] < 86_460
+    entries: List<Text> = [
+      wire.entry(first + 1, "tablet", "rewrite", times[0]),
+      wire.entry(first, "laptop", "create", times[1]),
+    ]
+    expect answers == [wire.whole_history("bees", entries)]
+
+    asked = [first - 1, first].map(revision => wire.ask_past("bees", revision))
+    expect send("after", asked.join("\n")) == [
+      wire.no_answer("bees", "unknown_past"),
+      wire.past("bees", first, "Bees", [wire.paragraph("p", "laptop", "old")]),
+    ]
+  })
+}
+
+// This runs many times, with a crash, a power loss or a bad disk at each write and sync in turn.
+test "whatever fails, a confirmed edit is kept, and one that's sent again is applied once" {
+  with_server(() => {
+    _ = sign_in("before", "laptop")
+    replies = simulate(() => send("before", create_bees))
+
+    welcome = sign_in("after", "laptop")[0]
+    again = send("after", create_bees)[0]
+    if replies.first_where(line => line.contains(`"saved"`)) is some(confirmation) {
+      expect welcome == wire.welcome("laptop", 2) and again == confirmation
+    }
+
+    later = sign_in("later", "laptop")
+    expect later[0] == wire.welcome("laptop", 2) and again == saved(1, revision_in(later))
   })
 }
 
@@ -220,203 +253,17 @@ test "whatever fails, a device is believed about a revision that it was sent" {
   })
 }
 
-test "a restart turns no device away, even if the clock was set back" {
-  with_server(() => {
-    _ = sign_in("before", "laptop")
-    first = revision_in(send("before", create_bees))
-
-    send_sigterm()
-    scenarios.move_clock(scenarios.day * -400)
-    start([])
-    expect sign_in("after", "laptop", first)[1..] == [synced(first)]
-    expect revision_in(send("after", create(2, first, "Ants"))) > first
-  })
-}
-
-test "an open device is sent each change, and one that returns is sent just what it missed" {
-  with_server(() => {
-    _ = sign_in("laptop", "laptop")
-    _ = sign_in("tablet", "tablet")
-    first = revision_in(send("laptop", create_bees))
-    expect receive("tablet") == [bees, no_backlinks, synced(first)]
-
-    _ = send("laptop", create(2, first, "Ants"))
-    expect sign_in("returning", "tablet", seen: first)[1..] == [
-      `{"type":"note","note":"ants","title":"Ants","paragraphs":[]}`,
-      no_backlinks.replace("bees", "ants"),
-      synced(first + 1),
-    ]
-    expect sign_in("ahead", "tablet", seen: first + 2) == [turned_away]
-  })
-}
-
-test "a tablet's offline link and embed catch up with a split and a rename" {
-  with_server(() => {
-    _ = sign_in("laptop", "laptop")
-    first = revision_in(send("laptop", create_bees))
-    for i, fields in [
-      `"type":"insert","note":"bees","paragraph":"p","text":"They dance."`,
-      `"type":"split","paragraphs":["p"],"new_note":"dance","title":"Dance"`,
-      `"type":"rename","note":"bees","title":"Apis"`,
-      `"type":"create","note":"spelling","title":"Bees"`,
-    ] {
-      _ = send("laptop", submission(2 + i, first + i, fields))
-    }
-
-    _ = sign_in("tablet", "tablet", seen: first + 1)
-    log = `"type":"create","note":"log","title":"Log",`
-      + `"paragraphs":[{"paragraph":"q","text":"[[Bees]]: ![[Bees#p]]"}]`
-    _ = send("tablet", submission(1, first + 1, log))
-    expect receive("laptop") == [
-      `{"type":"note","note":"log","title":"Log","paragraphs":[{"paragraph":"q","versions":[`
-        + `{"device":"tablet","text":"[[Apis]]: ![[Dance#p]]","shown":"[[Apis]]: They dance."}]}]}`,
-      `{"type":"backlinks","note":"bees","from":[{"note":"log","title":"Log"}]}`,
-      `{"type":"backlinks","note":"dance","from":[{"note":"log","title":"Log"}]}`,
-      `{"type":"backlinks","note":"log","from":[]}`,
-      synced(first + 5),
-    ]
-
-    _ = send("laptop", submission(6, first + 5, `"type":"merge","note":"dance","into":"bees"`))
-    lines = receive("tablet")
-    expect lines.has(`{"type":"gone","note":"dance","merged_into":"bees"}`)
-    expect lines.any(line => line.contains("[[Apis]]: ![[Apis#p]]"))
-  })
-}
-
-test "a paragraph that was split off offline outlives a deletion and a restart" {
-  with_server(() => {
-    _ = sign_in("laptop", "laptop")
-    first = revision_in(send("laptop", create_with_text))
-    _ = send("laptop", submission(2, first, `"type":"delete","note":"bees","paragraphs":["p"]`))
-
-    power_loss()
-    start([])
-    _ = sign_in("tablet", "tablet", first)
-    split = `"type":"split","paragraphs":["p"],"new_note":"s","title":"Stings"`
-    expect send("tablet", submission(1, first, split)).has(
-      `{"type":"note","note":"s","title":"Stings",`
-        + `"paragraphs":[{"paragraph":"p","versions":[{"device":"laptop","text":"old"}]}]}`
-    )
-  })
-}
-
-const ask_history = `{"type":"history","note":"bees"}`
-
-fn entries_in(answer: Str) -> List<EntryView> {
-  json.parse(answer).at("entries").decode<List<EntryView>>()
-}
-
-test "a note's history and its past outlive a power failure" {
-  with_server(() => {
-    for device in ["laptop", "tablet"] { _ = sign_in(device, device) }
-    first = revision_in(send("laptop", create_with_text))
-    scenarios.move_clock(scenarios.day)
-    _ = send("tablet", rewrite(1, first, "waggle"))
-
-    power_loss()
-    start([])
-    _ = sign_in("after", "laptop")
-    answers = send("after", ask_history)
-    times = entries_in(answers[0]).map(entry => entry.time)
-    expect 86_400 <= times[0] - times[1] < 86_460
-    expect answers == [
-      `{"type":"history","note":"bees","entries":[`
-        + "\{\"revision\":{first + 1},\"device\":\"tablet\",\"edit\":\"rewrite\",\"time\":{times[0]}},"
-        + "\{\"revision\":{first},\"device\":\"laptop\",\"edit\":\"create\",\"time\":{times[1]}}"
-        + `],"more":false}`,
-    ]
-
-    expect send("after", "{ask_past(first - 1)}\n{ask_past(first)}") == [
-      `{"type":"no_answer","note":"bees","reason":"unknown_past"}`,
-      "\{\"type\":\"past\",\"note\":\"bees\",\"revision\":{first},\"title\":\"Bees\","
-        + `"paragraphs":[{"paragraph":"p","versions":[{"device":"laptop","text":"old"}]}]}`,
-    ]
-  })
-}
-
-test "answers come in order, after the updates that are due, even if one has no answer" {
-  with_server(() => {
-    _ = sign_in("laptop", "laptop")
-    lines = send("laptop", [ask_history, create_bees, ask_history].join("\n"))
-    expect lines[0] == `{"type":"no_answer","note":"bees","reason":"unknown_note"}`
-
-    first = entries_in(lines[5])[0].revision
-    expect lines[1..5] == [saved(1, first), bees, no_backlinks, synced(first)] and lines.size == 6
-    expect send("laptop", `{"type":"trash"}`) == [`{"type":"trash","notes":[]}`]
-  })
-}
-
-fn revert(number: Int, seen: Int, revision: Int) -> Text {
-  submission(number, seen, "\"type\":\"revert\",\"note\":\"bees\",\"revision\":{revision}")
-}
-
-fn ask_past(revision: Int) -> Text {
-  "\{\"type\":\"past\",\"note\":\"bees\",\"revision\":{revision}}"
-}
-
-test "a revert waits until its device has seen every change, and is then applied once" {
-  with_server(() => {
-    for device in ["laptop", "tablet"] { _ = sign_in(device, device) }
-    first = revision_in(send("laptop", create_with_text))
-    _ = send("laptop", rewrite(2, first, "waggle"))
-    _ = send("tablet", rewrite(1, first + 1, "hum"))
-    expect receive("laptop")[0].contains("hum")
-    expect send("laptop", revert(3, first + 1, first))
-      == [`{"type":"refused","number":3,"reason":"unseen_change"}`]
-
-    replies = send("laptop", revert(3, first + 2, first))
-    expect replies[0] == saved(3, first + 3)
-    expect replies[1].contains(`[{"device":"laptop","text":"old"}]`)
-    expect send("laptop", revert(3, first + 2, first)) == [saved(3, first + 3)]
-    expect entries_in(send("laptop", ask_history)[0]).size == 4
-    expect send("laptop", ask_past(first + 2))[0].contains(`[{"device":"tablet","text":"hum"}]`)
-  })
-}
-
 test "whatever fails, a revert is saved with its entry, and what it replaced can be read back" {
   with_server(() => {
     _ = sign_in("before", "laptop")
     first = revision_in(send("before", create_with_text))
-    _ = send("before", rewrite(2, first, "waggle"))
-    replies = simulate(() => send("before", revert(3, first + 1, first)))
+    _ = send("before", wire.rewrite(2, first, "p", "waggle"))
+    replies = simulate(() => send("before", wire.revert(3, first + 1, "bees", first)))
 
     is_back = sign_in("after", "laptop")[1].contains(`"text":"old"`)
     expect is_back or not replies.any(line => line.contains(`"saved"`))
     expect entries_in(send("after", ask_history)[0]).size == if is_back { 3 } else { 2 }
-    expect send("after", ask_past(first + 1))[0].contains("waggle")
-  })
-}
-
-test "a revert that races with a rewrite never takes its text" {
-  with_server(() => {
-    for device in ["laptop", "tablet"] { _ = sign_in(device, device) }
-    first = revision_in(send("laptop", create_with_text))
-    _ = send("laptop", rewrite(2, first, "waggle"))
-
-    edits = [("laptop", revert(3, first + 1, first)), ("tablet", rewrite(1, first + 1, "hum"))]
-    replies = simulate(only: [], () => tasks.map(edits, ((device, line)) => send(device, line)))
-    note = sign_in("later", "laptop")[1]
-    expect note.contains("hum") and not note.contains("waggle")
-    expect note.contains("old") != replies[0].any(line => line.contains("unseen_change"))
-  })
-}
-
-test "an answer has the titles that its device was last sent, even during a rename" {
-  with_server(() => {
-    for device in ["laptop", "tablet"] { _ = sign_in(device, device) }
-    first = revision_in(send("laptop", create_with_text.replace("old", "[[Bees]]")))
-    requests = [
-      ("laptop", "{create(2, first, "Ants")}\n{ask_past(first)}\n{ask_past(first)}"),
-      ("tablet", submission(1, first, `"type":"rename","note":"bees","title":"Apis"`)),
-    ]
-    replies = simulate(only: [], () => tasks.map(requests, ((device, line)) => send(device, line)))
-
-    var is_renamed = false
-    expect replies[0].count(line => line.contains(`"past"`)) == 2
-    for line in replies[0] {
-      if line.contains(`"title":"Apis"`) { is_renamed = true }
-      if line.contains(`"past"`) { expect line.contains("[[Apis]]") == is_renamed }
-    }
+    expect send("after", wire.ask_past("bees", first + 1))[0].contains("waggle")
   })
 }
 
@@ -425,7 +272,7 @@ test "an edit that can't be saved isn't shown to anyone" {
     _ = sign_in("laptop", "laptop")
     _ = sign_in("tablet", "tablet")
     set_disk_fault(:full)
-    expect send("laptop", create_bees) == [`{"type":"closing","reason":"unavailable"}`]
+    expect send("laptop", create_bees) == [wire.closing("unavailable")]
     expect receive("tablet").is_empty()
   })
 }
@@ -440,16 +287,135 @@ test "notes can still be read after a restart on a full disk" {
   })
 }
 
+test "a restart turns no device away, even if the clock was set back" {
+  with_server(() => {
+    _ = sign_in("before", "laptop")
+    first = revision_in(send("before", create_bees))
+
+    send_sigterm()
+    scenarios.move_clock(scenarios.day * -400)
+    start([])
+    expect sign_in("after", "laptop", first)[1..] == [synced(first)]
+    expect revision_in(send("after", wire.create(2, first, "ants", "Ants"))) > first
+  })
+}
+
+test "a shutdown doesn't wait for an idle device" {
+  with_server(() => {
+    _ = sign_in("laptop", "laptop")
+    since = checkpoint()
+    send_sigterm()
+    expect since.exit_codes() == [0]
+    expect checkpoint().at - since.at < 1000
+  })
+}
+
+// ## Restores
+
+test "after a restore, a device that has lost revisions can't miss or overwrite the new ones" {
+  with_server(() => {
+    for device in ["laptop", "tablet"] { _ = sign_in("lost-{device}", device) }
+    first = revision_in(send("lost-laptop", create_with_text))
+    backup = files_on_disk()
+    for number in [2, 3] {
+      _ = send("lost-laptop", wire.rewrite(number, first, "p", "lost"))
+    }
+
+    lost = first + 2
+    expect receive("lost-tablet").has(synced(lost))
+
+    start_on(backup)
+    _ = sign_in("laptop", "laptop")
+    second = revision_in(send("laptop", wire.rewrite(2, first, "p", "laptop's")))
+    expect send("laptop", wire.create(3, second, "ants", "Ants"))[0] == saved(3, second + 1)
+    expect sign_in("stale", "tablet", lost) == [turned_away]
+
+    everything = sign_in("tablet", "tablet").join("")
+    expect everything.contains("laptop's") and everything.contains("Ants")
+    expect send("tablet", wire.rewrite(1, lost, "p", "tablet's"))
+      == [refused(1, "unknown_revision")]
+
+    both = send("tablet", wire.rewrite(1, 0, "p", "tablet's"))[1]
+    expect both.contains("laptop's") and both.contains("tablet's")
+  })
+}
+
+test "a revision from an older backup isn't believed back on the newer data" {
+  with_server(() => {
+    for device in ["laptop", "tablet"] { _ = sign_in("first-{device}", device) }
+    first = revision_in(send("first-laptop", create_with_text))
+    backup = files_on_disk()
+    laptop_seen = revision_in(send("first-laptop", wire.rewrite(2, first, "p", "waggle")))
+    newer = files_on_disk()
+
+    start_on(backup)
+    _ = sign_in("astray", "tablet", first)
+    stray = revision_in(send("astray", wire.create(1, first, "stray", "Stray")))
+
+    start_on(newer)
+    expect sign_in("stale", "tablet", stray) == [turned_away]
+    _ = sign_in("tablet", "tablet")
+    expect send("tablet", wire.rewrite(1, stray, "p", "hum")) == [refused(1, "unknown_revision")]
+
+    both = send("tablet", wire.rewrite(1, 0, "p", "hum"))[1]
+    expect both.contains("waggle") and both.contains("hum")
+    expect sign_in("laptop", "laptop", laptop_seen)[1] == both
+  })
+}
+
+test "a revision from one data folder isn't believed in another" {
+  with_server(() => {
+    _ = sign_in("first", "laptop")
+    laptop_seen = revision_in(send("first", create_bees))
+    right_folder = files_on_disk()
+
+    start_on(Map())
+    _ = sign_in("astray", "tablet")
+    _ = send("astray", wire.create(1, 0, "stray", "Stray"))
+    stray = revision_in(send("astray", wire.create(2, 0, "other", "Other")))
+    expect sign_in("elsewhere", "laptop", laptop_seen) == [turned_away]
+
+    start_on(right_folder)
+    expect sign_in("laptop", "laptop", laptop_seen)[1..] == [synced(laptop_seen)]
+    for number in 2..5 {
+      _ = send("laptop", wire.create(number, laptop_seen, "n{number}", "N{number}"))
+    }
+
+    expect sign_in("stale", "tablet", stray) == [turned_away]
+  })
+}
+
+test "an edit on a lost revision is refused, though its device started again by itself" {
+  with_server(() => {
+    _ = sign_in("first", "laptop")
+    first = revision_in(send("first", create_with_text))
+    backup = files_on_disk()
+    _ = sign_in("lost", "tablet")
+    lost = revision_in(send("lost", wire.create(1, first, "lost", "Lost")))
+
+    start_on(backup)
+    for device in ["tablet", "laptop"] { _ = sign_in(device, device) }
+    _ = send("laptop", wire.rewrite(2, first, "p", "waggle"))
+    waggle = receive("tablet")[0]
+    expect send("tablet", wire.rewrite(1, lost, "p", "hum")) == [refused(1, "unknown_revision")]
+
+    // The edit may still have the number that it was given before the restore.
+    expect send("tablet", wire.rewrite(2, lost, "p", "hum")) == [refused(2, "unknown_revision")]
+    expect waggle.contains("waggle") and sign_in("later", "laptop")[1] == waggle
+  })
+}
+
+// ## Races
+
 test "devices that rewrite a paragraph at once both end up with both texts" {
   with_server(() => {
     devices = ["laptop", "tablet"]
     for device in devices { _ = sign_in(device, device) }
     first = revision_in(send("laptop", create_bees))
-    insert = `"type":"insert","note":"bees","paragraph":"p","text":"old"`
-    _ = send("tablet", submission(1, first, insert))
+    _ = send("tablet", wire.insert(1, first, "bees", "p", "old"))
 
     replies = simulate(only: [], () => {
-      tasks.map(devices, device => send(device, rewrite(2, first + 1, "by {device}")))
+      tasks.map(devices, device => send(device, wire.rewrite(2, first + 1, "p", "by {device}")))
     })
 
     for i, device in devices {
@@ -472,29 +438,57 @@ test "an edit that's sent on two connections at once is applied once" {
   })
 }
 
-test "a refused edit doesn't use up its number, so the edits after it wait" {
+test "a revert that races with a rewrite never takes its text" {
   with_server(() => {
-    _ = sign_in("laptop", "laptop")
-    expect send("laptop", create_bees.replace(`"seen":0`, `"seen":1`)) == [not_believed]
-    expect send("laptop", create_bees.replace(`"number":1`, `"number":2`))
-      == [`{"type":"refused","number":2,"reason":"out_of_order"}`]
+    for device in ["laptop", "tablet"] { _ = sign_in(device, device) }
+    first = revision_in(send("laptop", create_with_text))
+    _ = send("laptop", wire.rewrite(2, first, "p", "waggle"))
 
-    replies = send("laptop", create_bees)
-    expect replies[0] == saved(1, revision_in(replies))
+    edits = [
+      ("laptop", wire.revert(3, first + 1, "bees", first)),
+      ("tablet", wire.rewrite(1, first + 1, "p", "hum")),
+    ]
+    replies = simulate(only: [], () => tasks.map(edits, ((device, line)) => send(device, line)))
+    note = sign_in("later", "laptop")[1]
+    expect note.contains("hum") and not note.contains("waggle")
+    expect note.contains("old") != replies[0].any(line => line.contains("unseen_change"))
   })
 }
 
+test "an answer has the titles that its device was last sent, even during a rename" {
+  with_server(() => {
+    for device in ["laptop", "tablet"] { _ = sign_in(device, device) }
+    first = revision_in(send("laptop", wire.create(1, 0, "bees", "Bees", [("p", "[[Bees]]")])))
+    ask_past = wire.ask_past("bees", first)
+    requests = [
+      ("laptop", [wire.create(2, first, "ants", "Ants"), ask_past, ask_past].join("\n")),
+      ("tablet", wire.rename(1, first, "bees", "Apis")),
+    ]
+    replies = simulate(only: [], () => tasks.map(requests, ((device, line)) => send(device, line)))
+
+    var is_renamed = false
+    expect replies[0].count(line => line.contains(`"past"`)) == 2
+    for line in replies[0] {
+      if line.contains(`"title":"Apis"`) { is_renamed = true }
+      if line.contains(`"past"`) { expect line.contains("[[Apis]]") == is_renamed }
+    }
+  })
+}
+
+// ## Strangers and malformed lines
+
 test "a stranger is told nothing and changes nothing" {
   with_server(() => {
-    reply = write_bytes("guesser", `{"token":"guess","seen":0}` + "\n{create_bees}\n", 1s)
-    expect reply.bytes() == `{"type":"closing","reason":"bad_token"}` + "\n"
+    reply = write_bytes("guesser", "{wire.hello("guess", 0)}\n{create_bees}\n", 1s)
+    expect reply.bytes() == wire.closing("bad_token") + "\n"
     expect reply.is_closed()
-    expect send("hasty", create_bees)[0].starts_with(`{"type":"closing","reason":"malformed"`)
-    expect send("nosy", ask_history)[0].starts_with(`{"type":"closing","reason":"malformed"`)
-    expect send("long", "x".repeat(5000)) == [`{"type":"closing","reason":"too_long"}`]
+    expect is_malformed(send("hasty", create_bees)[0])
+    expect is_malformed(send("nosy", ask_history)[0])
+    expect send("long", "x".repeat(5000)) == [wire.closing("too_long")]
 
     _ = sign_in("laptop", "laptop")
-    expect send("laptop", create_bees)[0].starts_with(`{"type":"saved"`)
+    replies = send("laptop", create_bees)
+    expect replies[0] == saved(1, revision_in(replies))
   })
 }
 
@@ -506,7 +500,7 @@ test "a stranger gets the same replies whatever the notes are" {
     }
 
     for seen in 0..3 {
-      expect sign_in("try-{seen}", "nobody", seen) == [`{"type":"closing","reason":"bad_token"}`]
+      expect sign_in("try-{seen}", "nobody", seen) == [wire.closing("bad_token")]
     }
   })
 }
@@ -514,7 +508,8 @@ test "a stranger gets the same replies whatever the notes are" {
 test "a malformed line is explained, and closes the connection" {
   with_server(() => {
     _ = sign_in("laptop", "laptop")
-    reply = write_bytes("laptop", "{create_bees.replace("Bees", "C#")}\n{create_bees}\n", 1s)
+    bad_title = wire.create(1, 0, "bees", "C#")
+    reply = write_bytes("laptop", "{bad_title}\n{create_bees}\n", 1s)
     expect reply.bytes().utf8_lossy().lines().size == 1
     expect reply.bytes().contains("without [, ] or #")
     expect reply.is_closed()
@@ -524,26 +519,16 @@ test "a malformed line is explained, and closes the connection" {
 test "a misspelled field or a number out of range is malformed" {
   with_server(() => {
     for i, line in [
-      create_bees.replace(`"title"`, `"paragraph":[],"title"`),
-      create_bees.replace(`"number":1`, `"number":0`),
-      create_bees.replace(`"seen":0`, `"seen":-1`),
-      create_bees.replace(`"bees"`, `"two words"`),
-      ask_history.replace("}", `,"seen":0}`),
-      ask_history.replace("}", `,"before":-1}`),
+      `{"number":1,"seen":0,"type":"create","note":"bees","paragraph":[],"title":"Bees"}`,
+      `{"number":0,"seen":0,"type":"create","note":"bees","title":"Bees"}`,
+      `{"number":1,"seen":-1,"type":"create","note":"bees","title":"Bees"}`,
+      `{"number":1,"seen":0,"type":"create","note":"two words","title":"Bees"}`,
+      `{"type":"history","note":"bees","seen":0}`,
+      `{"type":"history","note":"bees","before":-1}`,
       `{"type":"trash","note":"bees"}`,
     ] {
       _ = sign_in("try-{i}", "laptop")
-      expect send("try-{i}", line)[0].starts_with(`{"type":"closing","reason":"malformed"`)
+      expect is_malformed(send("try-{i}", line)[0])
     }
-  })
-}
-
-test "a shutdown doesn't wait for an idle device" {
-  with_server(() => {
-    _ = sign_in("laptop", "laptop")
-    since = checkpoint()
-    send_sigterm()
-    expect since.exit_codes() == [0]
-    expect checkpoint().at - since.at < 1000
   })
 }
