@@ -28,7 +28,7 @@
 **Bars**
 - A label begins after the last `|`, so `[[A|B|c]]` is a link to "A|B". If what's before it isn't a link, as in `[[|c]]`, there's no label.
 - With no space before the bar, `[[A|B]]` is a whole title, in any case of letters, if a live note had that title at the device's `seen`, or the device has given it to a note since. A title that was given up before then, or that only a missing link has, doesn't count.
-- In `[[A | B]]`, a title leads to a note if it's been given up, or its note is deleted, but not if only a missing link has it. Until a device hears from the server, such brackets keep the reading that they have in a paragraph that it has written or put back.
+- In `[[A | B]]`, a title leads to a note if it's been given up, or its note is deleted, but not if only a missing link has it. A link that's already saved keeps its meaning. Until a device hears from the server, such brackets keep the reading that they have in a paragraph that it has written or put back.
 
 **Edits that cross**
 - Of two renames of a note, or two splits or moves of a paragraph, the one that arrives later wins. A split takes only the paragraphs that it lists.
@@ -37,7 +37,8 @@
   - If following its neighbor brings it into a note that the move didn't mean, or into one that's then merged into such a note, a deletion there that hadn't seen the move spares it.
 - Conflicting rewrites that read the same are shown once.
 - A deletion spares the paragraphs that have left the note, and any text that its device hadn't seen. The note stays if anything is left in it.
-- Deleted text isn't brought back by a move within its note, by a second merge of that note, or by a device that has deleted the note too. A later split, or move out of the note, by another device still brings it back.
+- A move within a deleted note, or a second merge of it, brings back none of its text, though a later split or move out of it still does. A device that has deleted the note too brings back nothing.
+- Nor does text come back if a removal or a rewrite would have replaced it but for the deletion, or if it was deleted by a release that didn't keep it.
 - Text that's brought back keeps its device, and its place among the versions. A device that last synced while it was deleted counts as not having seen it, even for a revert's `unseen_change`, unless that device wrote it or deleted it.
 - Writing in a deleted note, or moving or merging into it, brings it back with just that text.
 - Merging into or adding to a note that has been merged acts on the note that took it in. Renaming or deleting it leaves that note alone.
@@ -46,6 +47,7 @@
 - An edit that leaves a note reading as it did adds no entry, even if it's a revert, or another device's rewrite in the same words.
 - Renaming a deleted note adds an entry, and merging one adds none. Neither changes its place or its title in the trash.
 - The trash's `merged_into` is the note that took it in at the time, as in `gone`.
+- An entry takes room for the paragraphs that changed, and not for its whole note.
 - A "start" entry has the revision that the data was at, and the time of the upgrade. A note that had gone by then has an empty history.
 
 **Reverts**
@@ -56,7 +58,7 @@
 - Until a device hears from the server, the links that it put back have the titles that they had at its `seen`, or that it has typed since.
 
 **Text that an earlier release saved**
-- It keeps the reading that it had then, even through a revert, until it's rewritten. So it may have links between backticks, or a label that was misread for its `#`. If such a label lost the space before its `#`, that has to be typed again.
+- It keeps the reading that it had then, even through a revert, until it's rewritten. So it may have links between backticks, or a label that was misread for its `#`. If such a label lost the space before its `#`, that has to be typed again. `[[Bees|the bees#missing:n]]` only gains its label once the `#missing:n` is taken off.
 
 **What's sent**
 - Backlinks are in the order of their titles, and leave out a note's links to itself.
@@ -70,5 +72,6 @@
 
 **Restarts and restores**
 - A device is believed about a revision only if the saved data shows that the server was at that revision between one of the device's sign-ins and the next stop, or before the data's first restart. Otherwise its sign-in or its edit gets `unknown_revision`, whatever the edit's number is. A device that's given a new name in DEVICES has to start again too.
+- The jump after a start doesn't depend on the clock. If a copy of the data has had 10,000 edits of its own, the chance that it mistakes another's revision for one of them is about one in ten million. Revisions from releases that counted 1, 2, 3 are still believed, and two copies may share those.
 - A start by itself makes no revision, so an empty server is at 0. Set `DATA_THERE=1` to keep the server from starting on an empty folder.
 - Each start is saved, and so is each device's first sign-in after it. That works on a full disk, but not on one that takes no writes at all.

@@ -87,6 +87,23 @@ test "a second merge brings back no deleted text, but a split after it does" {
   expect desk.trash().map(it => (it.note, it.merged_into)) == [("b", none), ("i", "b")]
 }
 
+// This falls short of the rule for text that's taken out of a note, as README.md's Limits say.
+test "text whose new note is merged back and deleted can be had from the trash" {
+  var start = Desk.new()
+  start.laptop(do.create("b", "Bees", ["dance"]))
+  start.laptop(do.create("i", "Inbox", ["idea"]))
+  tidying = [do.merge("b", "i"), do.delete("i", ["i1", "b1"])]
+  rescue = each(do.move(["i1"], "b", none), do.merge("i", "b"))
+  var outcomes = start.every_crossing(tidying, [rescue])
+  for edit desk in outcomes {
+    if desk.trash().first_where(it => it.merged_into is none) is some(deleted) {
+      desk.laptop(do.revert(deleted.note, deleted.revision))
+    }
+
+    expect [desk.texts_of("i1"), desk.texts_of("b1")] == [["idea"], ["dance"]]
+  }
+}
+
 test "a device that has deleted the note itself brings nothing back, even if it wasn't the first" {
   var desk = desk_with_bees()
   if each(true, false) { desk.laptop(do.delete("a", ["a1", "a2"])) }
