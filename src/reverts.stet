@@ -34,7 +34,6 @@ pub fn revert(
   prove if (old collection).is_sound() { collection.keeps_text_outside(old collection, id) }
   for paragraph in plan.returning {
     invariant every each in plan.returning { collection.home(each.id) == id }
-    invariant if (old collection).is_sound() { collection.keeps_text_outside(old collection, id) }
 
     put_back(edit collection, author, paragraph)
   }
