@@ -146,6 +146,9 @@ fn create(edit collection: Collection, author: Author, request: Create) {
 }
 
 fn split(edit collection: Collection, author: Author, request: Split) {
+  claim collection.keeps_edit_rules(old collection, author, merged: none)
+  claim if succeeds { collection.stays_sound(old collection) }
+
   collection.add_note(author, request.new_note, request.title)
   for id in request.paragraphs { check_paragraph(collection, id) }
   collection.move_paragraphs(author, request.paragraphs, :start_of(request.new_note))
@@ -161,6 +164,9 @@ fn delete(edit collection: Collection, history: History, author: Author, request
 }
 
 fn insert(edit collection: Collection, author: Author, request: Insert) {
+  claim collection.keeps_edit_rules(old collection, author, merged: none)
+  claim if succeeds { collection.stays_sound(old collection) }
+
   to = place(collection, request.note, request.after)
   collection.add_paragraphs(author, [request.paragraph], to)
   write(edit collection, author, request.paragraph, request.text)
@@ -192,6 +198,7 @@ fn move(edit collection: Collection, history: History, author: Author, request: 
   to_end = paragraphs.filter(id => parting.has(id))
 
   collection.move_paragraphs(author, following, to)
+  prove collection.stays_sound(old collection)  // This keeps the search for the proof short.
   if not to_end.is_empty() { collection.move_paragraphs(author, to_end, :end_of(note)) }
 }
 
