@@ -198,7 +198,11 @@ fn move(edit collection: Collection, history: History, author: Author, request: 
   to_end = paragraphs.filter(id => parting.has(id))
 
   collection.move_paragraphs(author, following, to)
-  prove collection.stays_sound(old collection)  // This keeps the search for the proof short.
+
+  // These steps keep the search for the proof short.
+  prove collection.stays_sound(old collection)
+  prove collection.brings_back(old collection, author, following)
+  prove collection.carries_only(old collection, following)
   if not to_end.is_empty() { collection.move_paragraphs(author, to_end, :end_of(note)) }
 }
 
