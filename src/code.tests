@@ -1,5 +1,5 @@
 // Code between backticks comes back as it was typed.
-import ./helpers as do { Desk, desk_with_link }
+import ./helpers as do { desk_with_link }
 import ./names { Title }
 
 test "code comes back as it was typed, and a backtick without a partner doesn't start any" {

@@ -1,4 +1,4 @@
-import ./helpers as do { Desk, desk_with_link }
+import ./helpers as do { desk_with_link }
 
 test "a link is rewritten when its note is renamed" {
   var desk = desk_with_link()
